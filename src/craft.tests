@@ -1,0 +1,51 @@
+import ./samples { satellite, satellite_file }
+
+// The message that the sample gets once a piece of it is replaced.
+fn complaint(piece: Str, replacement: Str) -> Text {
+  _ = read(satellite_file.replace(piece, replacement)) catch e { return e.message }
+  "accepted"
+}
+
+test "essential functions rank first, and the first to be shed ranks last" {
+  expect satellite().functions.map(function => function.name)
+    == ["power", "attitude", "command", "thermal", "downlink", "imaging", "science"]
+}
+
+test "a task knows its function and its devices" {
+  sample = satellite()
+  expect sample.tasks_of(1).map(task => sample.tasks[task].name) == ["estimate", "steer"]
+  expect sample.tasks[2].devices.map(device => sample.devices[device]) == ["wheels"]
+}
+
+test "a standby costs as much as its task unless the file says otherwise" {
+  expect satellite().tasks[0].standby_cost == 5
+  expect satellite().tasks[3].standby_cost == 20
+}
+
+test "a mistake in the file is named" {
+  expect complaint(`"obc-b"`, `"obc-a"`) == "obc-a names two computers"
+  expect complaint(`"command"`, `"power"`) == "power names two functions"
+  expect complaint(`"steer"`, `"charge"`) == "charge names two tasks"
+  expect complaint(`["wheels"]`, `["wheel"]`) == "there's no connected device named wheel"
+  expect complaint(`["wheels"]`, `["radio"]`) == "radio is used twice, but a device has one task"
+  expect complaint(`"standbys": 1`, `"standbys": 3`)
+    == "charge has more copies than there are computers"
+  expect complaint(`[{ "name": "heat", "cost": 15, "devices": ["heaters"] }]`, "[]")
+    == "thermal has no tasks"
+  expect read(`{"computers": [], "functions": []}`) fails Mistake {
+    message: "there are no computers",
+  }
+}
+
+test "shed_order has each optional function once, and nothing else" {
+  expect complaint(`["science", `, `[`) == "science is optional, so it has to be in shed_order"
+  expect complaint(`["science", `, `["science", "science", `) == "science is in shed_order twice"
+  expect complaint(`["science", `, `["science", "power", `)
+    == "power is in shed_order, but isn't an optional function"
+}
+
+test "a bad number, name or field is refused with its place" {
+  expect complaint(`"budget": 90`, `"budget": -1`).contains("computers[2].budget")
+  expect complaint(`"obc-b"`, `"obc b"`).contains("computers[1].name")
+  expect complaint(`"essential"`, `"esential"`).contains("esential")
+}
