@@ -1,8 +1,44 @@
 // Spacecraft that several modules' tests use.
-import ./craft { Craft }
+import random
+import ./craft { Computer, Craft, Cycles, Function, Load, Task, Timing, positions }
 
 pub const satellite_file: [u8] = embed "../examples/satellite.json"
 
 pub fn satellite() -> Craft {
   craft.read(satellite_file) catch e { panic("{e.message}") }
+}
+
+pub fn parse(source: Str) -> Craft {
+  craft.read(source) catch e { panic("{e.message}") }
+}
+
+// A small spacecraft that often can't run everything. Task n may use device n.
+pub fn random_craft(edit rng: random.Rng, computer_count: Size, task_count: Size) -> Craft {
+  computers = positions(computer_count).map(at => Computer {
+    name: "c{at}",
+    budget: Load(4 + rng.below(10)),
+    devices: positions(task_count).filter(_ => rng.below(4) > 0),
+  })
+
+  essential_count = rng.below(4)
+  var functions = List<Function>(), tasks = List<Task>()
+  for at in positions(task_count) {
+    if at == 0 or rng.below(3) > 0 {
+      is_essential = functions.size < essential_count
+      functions.push(Function { name: "f{functions.size}", is_essential })
+    }
+
+    tasks.push(Task {
+      name: "t{at}",
+      function: Size(functions.size - 1),
+      cost: Load(1 + rng.below(7)),
+      devices: if rng.below(4) > 0 { [at] } else { [] },
+      standbys: Size(if rng.below(3) == 0 { rng.below(computer_count) } else { 0 }),
+      standby_cost: Load(rng.below(4)),
+      warmup: Cycles(rng.below(3)),
+    })
+  }
+
+  devices = positions(task_count).map(at => "d{at}")
+  Craft { computers, devices, functions, tasks, timing: Timing {} }
 }

@@ -1,0 +1,116 @@
+// Chooses what the surviving computers will run, and where.
+import ./craft { Craft, Load, positions }
+import ./packing { Piece }
+
+// A working computer, and the devices that it can reach now.
+pub data Survivor { computer: Size, devices: List<Size> }
+
+// Something that's kept or shed as a whole. A task's standbys are numbered from 1.
+pub type Want = function(Size) | standby(task: Size, number: Size)
+
+pub type Role = primary | standby
+
+// One copy of a task on one computer.
+pub data Seat { task: Size, role: Role, computer: Size }
+
+pub data Arrangement { kept: List<Want>, shed: List<Want>, seats: List<Seat> }
+
+// Every computer but the failed ones, each with all of its connections.
+pub fn survivors_without(craft: Craft, failed: [Size]) -> List<Survivor> {
+  positions(craft.computers.size)
+    .filter(computer => not failed.has(computer))
+    .map(computer => Survivor { computer, devices: craft.computers[computer].devices })
+}
+
+// Takes the wants in order of rank, and keeps each one that fits beside those already kept. They
+// may all be moved to make room for it.
+pub fn arrange(craft: Craft, survivors: [Survivor]) -> Arrangement {
+  var kept = List<Want>(), shed = List<Want>(), seats = List<Seat>()
+  for want in ranking(craft) {
+    if seat_all(craft, survivors, kept + [want]) is some(found) {
+      kept.push(want)
+      seats = found
+    } else {
+      shed.push(want)
+    }
+  }
+
+  Arrangement { kept, shed, seats }
+}
+
+// All that could be run, with the most important first.
+fn ranking(craft: Craft) -> List<Want> {
+  functions(craft, is_essential: true)
+    + standbys(craft, is_essential: true)
+    + functions(craft, is_essential: false)
+    + standbys(craft, is_essential: false)
+}
+
+fn functions(craft: Craft, is_essential: Bool) -> List<Want> {
+  positions(craft.functions.size)
+    .filter(function => craft.functions[function].is_essential == is_essential)
+    .map(function => Want.function(function))
+}
+
+// Every task gets its first standby before any gets its second.
+fn standbys(craft: Craft, is_essential: Bool) -> List<Want> {
+  var wants = List<Want>()
+  for number in 1..craft.computers.size {
+    for at, task in craft.tasks {
+      if number <= task.standbys and craft.functions[task.function].is_essential == is_essential {
+        wants.push(:standby(at, number))
+      }
+    }
+  }
+
+  wants
+}
+
+fn seat_all(craft: Craft, survivors: [Survivor], wants: [Want]) -> List<Seat>? {
+  pieces = pieces_for(craft, survivors, wants)
+  hosts = try packing.pack(pieces, craft.computers.map(computer => Int(computer.budget)))
+  positions(pieces.size).map(at => Seat {
+    task: pieces[at].task,
+    role: if at > 0 and pieces[at - 1].task == pieces[at].task { :standby } else { :primary },
+    computer: hosts[at],
+  })
+}
+
+// Each task's primary, followed by its standbys. A standby whose function isn't wanted needs
+// nothing. The tasks that are hardest to place come first, so that a hopeless search fails early.
+fn pieces_for(craft: Craft, survivors: [Survivor], wants: [Want]) -> List<Piece> {
+  var by_task = List<List<Piece>>()
+  for at, task in craft.tasks {
+    if not wants.has(:function(task.function)) { continue }
+    hosts = hosts_for(task.devices, survivors)
+    standby_count = wants.count(want => want is :standby(of, _) and of == at)
+    by_task.push(
+      [Piece { task: at, cost: task.cost, hosts }]
+        + List.filled(standby_count, Piece { task: at, cost: task.standby_cost, hosts })
+    )
+  }
+
+  by_task.sort_by(copies => (copies[0].hosts.size, -copies[0].cost))
+  by_task.flat_map(copies => copies)
+}
+
+// The survivors that reach all of the devices.
+pub fn hosts_for(devices: [Size], survivors: [Survivor]) -> List<Size> {
+  survivors
+    .filter(survivor => devices.all(device => survivor.devices.has(device)))
+    .map(survivor => survivor.computer)
+}
+
+pub fn Seat.cost(self, craft: Craft) -> Load {
+  match @role {
+    :primary => craft.tasks[@task].cost
+    :standby => craft.tasks[@task].standby_cost
+  }
+}
+
+pub fn Want.label(self, craft: Craft) -> Text {
+  match self {
+    :function(function) => craft.functions[function].name
+    :standby(task, number) => "standby {number} of {craft.tasks[task].name}"
+  }
+}

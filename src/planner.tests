@@ -1,0 +1,102 @@
+import random
+import ./samples { parse, random_craft, satellite }
+
+fn shed_without(craft: Craft, failed: [Size]) -> List<Text> {
+  arrange(craft, survivors_without(craft, failed)).shed.map(want => want.label(craft))
+}
+
+test "the sample sheds more as computers fail" {
+  expect shed_without(satellite(), []) == []
+  expect shed_without(satellite(), [2]) == ["imaging", "science"]
+  expect shed_without(satellite(), [0, 1, 2])
+    == ["power", "attitude", "command", "thermal", "downlink", "imaging", "science"]
+}
+
+test "an essential function displaces an optional one that's listed before it" {
+  sample = parse(`
+    {"computers": [{"name": "a", "budget": 10}], "shed_order": ["extra"], "functions": [
+      {"name": "extra", "tasks": [{"name": "x", "cost": 1}]},
+      {"name": "vital", "essential": true, "tasks": [{"name": "v", "cost": 10}]}]}
+    `)
+  expect shed_without(sample, []) == ["extra"]
+}
+
+test "a group is shed whole, and leaves its room to less important work" {
+  sample = parse(`
+    {"computers": [{"name": "a", "budget": 10}], "shed_order": ["small", "pair"],
+      "functions": [
+      {"name": "pair", "tasks": [{"name": "x", "cost": 6}, {"name": "y", "cost": 6}]},
+      {"name": "small", "tasks": [{"name": "z", "cost": 6}]}]}
+    `)
+  expect arrange(sample, survivors_without(sample, [])).seats
+    == [Seat { task: 2, role: :primary, computer: 0 }]
+}
+
+test "an essential task's standby gives way to essential functions, and not to optional ones" {
+  source = `
+    {"computers": [{"name": "a", "budget": 10}, {"name": "b", "budget": 10}], "functions": [
+      {"name": "first", "essential": true, "tasks": [{"name": "x", "cost": 10, "standbys": 1}]},
+      {"name": "second", "essential": true, "tasks": [{"name": "y", "cost": 10}]}], "shed_order": []}
+    `
+  expect shed_without(parse(source), []) == ["standby 1 of x"]
+  optional = source.replace(`"second", "essential": true`, `"second"`).replace("[]", `["second"]`)
+  expect shed_without(parse(optional), []) == ["second"]
+}
+
+// The model: each copy is a task and a cost, and every computer is tried for it.
+fn fits(craft: Craft, alive: [Size], copies: [(Size, Int)], placed: [(Size, Int, Size)]) -> Bool {
+  (task, cost) = copies.first() else return true
+  alive.any(computer => {
+    here = placed.filter(each => each.2 == computer)
+    here.sum(each => each.1) + cost <= craft.computers[computer].budget
+      and here.all(each => each.0 != task)
+      and craft.tasks[task].devices.all(device => craft.computers[computer].devices.has(device))
+      and fits(craft, alive, copies[1..], placed + [(task, cost, computer)])
+  })
+}
+
+// The copies that should run, by the order of ranks that NOTES.md gives.
+fn model_copies(craft: Craft, alive: [Size]) -> List<(Size, Int)> {
+  var copies = List<(Size, Int)>()
+  for is_essential in [true, false] {
+    var running = List<Size>()
+    for at, function in craft.functions {
+      group = craft.tasks_of(at).map(task => (task, Int(craft.tasks[task].cost)))
+      if function.is_essential == is_essential and fits(craft, alive, copies + group, []) {
+        copies.extend(group)
+        running.extend(craft.tasks_of(at))
+      }
+    }
+
+    for number in 1..=3 {
+      for task in running.filter(each => craft.tasks[each].standbys >= number) {
+        standby = (task, Int(craft.tasks[task].standby_cost))
+        if fits(craft, alive, copies + [standby], []) { copies.push(standby) }
+      }
+    }
+  }
+
+  copies
+}
+
+test "keeps exactly what a slow model keeps, and seats it by the rules" {
+  var rng = random.new(1)
+  for _ in 0..600 {
+    sample = random_craft(edit rng, 3, 6)
+    failed = positions(3).filter(_ => rng.below(4) == 0)
+    alive = positions(3).filter(computer => not failed.has(computer))
+    seats = arrange(sample, survivors_without(sample, failed)).seats
+    expect seats.map(seat => (seat.task, Int(seat.cost(sample)))).sorted()
+      == model_copies(sample, alive).sorted()
+
+    for seat in seats {
+      computer = sample.computers[seat.computer]
+      here = seats.filter(other => other.computer == seat.computer)
+      expect alive.has(seat.computer)
+      expect here.sum(other => Int(other.cost(sample))) <= computer.budget
+      expect here.count(other => other.task == seat.task) == 1
+      expect sample.tasks[seat.task].devices.all(device => computer.devices.has(device))
+      expect seats.count(other => other.task == seat.task and other.role == :primary) == 1
+    }
+  }
+}
