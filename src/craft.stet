@@ -44,6 +44,14 @@ pub fn Craft.tasks_of(self, function: Size) -> List<Size> {
   positions(@tasks.size).filter(task => @tasks[task].function == function)
 }
 
+pub fn Craft.computer_named(self, name: Str) -> Size {
+  position_of(@computers.map(computer => computer.name), name, "computer")
+}
+
+pub fn Craft.computer_names(self, computers: [Size]) -> Text {
+  computers.map(computer => @computers[computer].name).join(", ")
+}
+
 // Returns 0, 1 and so on, up to but not including `size`.
 pub fn positions(size: Size) -> List<Size> { List.filled_by(size, at => Size(at)) }
 

@@ -3,12 +3,20 @@ import cli
 import io
 import system
 import ./craft { Craft, Mistake }
+import ./overview
+import ./planner
 
 // Shows what a spacecraft can still do as its computers fail.
 type Command =
-  | check(craft: cli.File)  // check a spacecraft's description, and rank its functions
+  | check(craft: cli.File)              // check a spacecraft's description, and rank its functions
+  | plan(craft: cli.File, PlanOptions)  // show what runs where, and explain what's shed
+
+data PlanOptions {
+  failed: List<Text>,  // leave out this computer
+}
 
 Command is cli.Cli
+PlanOptions is cli.Cli { failed as "--failed COMPUTER" }
 
 fn read_craft(file: cli.File) -> Craft {
   craft.read(io.read(file.path())) catch Mistake(mistake) {
@@ -21,6 +29,11 @@ fn answer(command: Command) -> Text {
     :check(file) => {
       names = read_craft(file).functions.map(function => function.name)
       "Most important first: {names.join(", ")}\n"
+    }
+    :plan(file, options) => {
+      described = read_craft(file)
+      failed = options.failed.map(name => described.computer_named(name))
+      overview.plan(described, planner.survivors_without(described, failed))
     }
   }
 }

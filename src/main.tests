@@ -27,3 +27,23 @@ test "a file that's missing or wrong ends the command with 2" with scenarios {
     expect run_command("check x") == refusal(`"x": no such file or folder`)
   })
 }
+
+test "plan shows what's left without a computer" with scenarios {
+  with_tool(() => {
+    expect run_command("plan craft --failed obc-a --failed payload").stdout == """
+      Computers
+        obc-b  80/100  charge, estimate, steer, uplink
+
+      Shed
+        standby 1 of charge: each copy needs its own computer, and only obc-b can run the task
+        standby 1 of estimate: each copy needs its own computer, and only obc-b can run the task
+        standby 1 of steer: each copy needs its own computer, and only obc-b can run the task
+        thermal: heat needs a computer that reaches heaters, and none does
+        downlink: it doesn't fit beside higher-ranked power, attitude, command (cost 115, budget 100 on obc-b)
+        imaging: it doesn't fit beside higher-ranked attitude (cost 115, budget 100 on obc-b)
+        science: sample needs a computer that reaches magnetometer, and none does
+
+      """
+    expect run_command("plan craft --failed obc-c") == refusal("there's no computer named obc-c")
+  })
+}

@@ -27,7 +27,7 @@ pub fn survivors_without(craft: Craft, failed: [Size]) -> List<Survivor> {
 pub fn arrange(craft: Craft, survivors: [Survivor]) -> Arrangement {
   var kept = List<Want>(), shed = List<Want>(), seats = List<Seat>()
   for want in ranking(craft) {
-    if seat_all(craft, survivors, kept + [want]) is some(found) {
+    if seat_all(craft, survivors, copy kept + [want]) is some(found) {
       kept.push(want)
       seats = found
     } else {
@@ -39,7 +39,7 @@ pub fn arrange(craft: Craft, survivors: [Survivor]) -> Arrangement {
 }
 
 // All that could be run, with the most important first.
-fn ranking(craft: Craft) -> List<Want> {
+pub fn ranking(craft: Craft) -> List<Want> {
   functions(craft, is_essential: true)
     + standbys(craft, is_essential: true)
     + functions(craft, is_essential: false)
@@ -66,7 +66,8 @@ fn standbys(craft: Craft, is_essential: Bool) -> List<Want> {
   wants
 }
 
-fn seat_all(craft: Craft, survivors: [Survivor], wants: [Want]) -> List<Seat>? {
+// Returns none if the wants don't all fit together.
+pub fn seat_all(craft: Craft, survivors: [Survivor], wants: [Want]) -> List<Seat>? {
   pieces = pieces_for(craft, survivors, wants)
   hosts = try packing.pack(pieces, craft.computers.map(computer => Int(computer.budget)))
   positions(pieces.size).map(at => Seat {
@@ -78,7 +79,7 @@ fn seat_all(craft: Craft, survivors: [Survivor], wants: [Want]) -> List<Seat>? {
 
 // Each task's primary, followed by its standbys. A standby whose function isn't wanted needs
 // nothing. The tasks that are hardest to place come first, so that a hopeless search fails early.
-fn pieces_for(craft: Craft, survivors: [Survivor], wants: [Want]) -> List<Piece> {
+pub fn pieces_for(craft: Craft, survivors: [Survivor], wants: [Want]) -> List<Piece> {
   var by_task = List<List<Piece>>()
   for at, task in craft.tasks {
     if not wants.has(:function(task.function)) { continue }
@@ -113,4 +114,8 @@ pub fn Want.label(self, craft: Craft) -> Text {
     :function(function) => craft.functions[function].name
     :standby(task, number) => "standby {number} of {craft.tasks[task].name}"
   }
+}
+
+pub fn Want.is_essential_function(self, craft: Craft) -> Bool {
+  self is :function(function) and craft.functions[function].is_essential
 }

@@ -1,0 +1,81 @@
+// Explains why work was shed, in terms that an engineer can act on.
+import ./craft { Craft }
+import ./planner { Arrangement, Survivor, Want }
+
+pub type Reason =
+  | no_computers
+  | out_of_reach(task: Size)         // no survivor reaches all of the task's devices
+  | too_few_hosts(task: Size)        // each copy needs a computer of its own
+  | too_large                        // it wouldn't fit even with nothing else running
+  | crowded_out(rivals: List<Want>)  // it would fit beside these if any one of them were gone
+
+// Returns a line for each want that the arrangement sheds.
+pub fn explain(craft: Craft, survivors: [Survivor], arrangement: Arrangement) -> List<Text> {
+  arrangement.shed.map(want => {
+    why = describe(craft, survivors, want, reason(craft, survivors, arrangement, want))
+    "{want.label(craft)}{if want.is_essential_function(craft) { " (ESSENTIAL)" } else { "" }}: {why}"
+  })
+}
+
+fn reason(craft: Craft, survivors: [Survivor], arrangement: Arrangement, want: Want) -> Reason {
+  if survivors.is_empty() { return :no_computers }
+  needed = with_prerequisites(craft, want)
+  pieces = planner.pieces_for(craft, survivors, needed)
+  for piece in pieces {
+    if piece.hosts.is_empty() { return :out_of_reach(piece.task) }
+    if pieces.count(other => other.task == piece.task) > piece.hosts.size {
+      return :too_few_hosts(piece.task)
+    }
+  }
+
+  if planner.seat_all(craft, survivors, needed) is none { return :too_large }
+
+  // Start from all the kept work that outranks it, and let off whatever isn't to blame.
+  ranking = planner.ranking(craft)
+  rank = ranking.find(want) else panic("every want has a rank")
+  var rivals = ranking[..rank].filter(each => arrangement.kept.has(each) and not needed.has(each))
+  for suspect in rivals.reversed() {
+    others = rivals.filter(each => each != suspect)
+    if planner.seat_all(craft, survivors, copy needed + others) is none { rivals = others }
+  }
+
+  :crowded_out(rivals)
+}
+
+// A standby is only run with its function and its task's earlier standbys.
+fn with_prerequisites(craft: Craft, want: Want) -> List<Want> {
+  :standby(task, number) = want else return [want]
+  [Want.function(craft.tasks[task].function)]
+    + List.filled_by(number, earlier => Want.standby(task, Size(earlier + 1)))
+}
+
+fn describe(craft: Craft, survivors: [Survivor], want: Want, why: Reason) -> Text {
+  needed = with_prerequisites(craft, want)
+  subject = if want is :standby(_, _) { "with its function, it" } else { "it" }
+  match why {
+    :no_computers => "no computer is working"
+    :out_of_reach(task) => {
+      devices = craft.tasks[task].devices.map(device => craft.devices[device])
+      "{craft.tasks[task].name} needs a computer that reaches {devices.join(" and ")}, and none does"
+    }
+    :too_few_hosts(task) => {
+      hosts = planner.hosts_for(craft.tasks[task].devices, survivors)
+      "each copy needs its own computer, and only {craft.computer_names(hosts)} can run the task"
+    }
+    :too_large => "{subject} doesn't fit even alone ({shortage(craft, survivors, needed)})"
+    :crowded_out(rivals) => {
+      names = rivals.map(rival => rival.label(craft)).join(", ")
+      "{subject} doesn't fit beside higher-ranked {names} ({shortage(craft, survivors, needed + rivals)})"
+    }
+  }
+}
+
+// Compares what the wants cost with the budgets of the computers that could run any of them.
+fn shortage(craft: Craft, survivors: [Survivor], wants: [Want]) -> Text {
+  pieces = planner.pieces_for(craft, survivors, wants)
+  hosts = Set.of(pieces.flat_map(piece => piece.hosts)).keys().sorted()
+  cost = pieces.sum(piece => Int(piece.cost))
+  budget = hosts.sum(host => Int(craft.computers[host].budget))
+  totals = "cost {cost}, budget {budget} on {craft.computer_names(hosts)}"
+  if cost > budget { totals } else { "{totals}, but no division among them works" }
+}

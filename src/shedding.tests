@@ -1,0 +1,53 @@
+import random
+import ./samples { parse, random_craft, satellite }
+
+fn explained(craft: Craft, failed: [Size]) -> List<Text> {
+  survivors = planner.survivors_without(craft, failed)
+  explain(craft, survivors, planner.arrange(craft, survivors))
+}
+
+test "the lone payload computer lacks devices, and a partner for a standby" {
+  expect explained(satellite(), [0, 1]) == [
+    "attitude (ESSENTIAL): estimate needs a computer that reaches star-tracker, and none does",
+    "command (ESSENTIAL): uplink needs a computer that reaches radio, and none does",
+    "standby 1 of charge: each copy needs its own computer, and only payload can run the task",
+    "imaging: it doesn't fit beside higher-ranked power, thermal (cost 100, budget 90 on payload)",
+  ]
+}
+
+test "with no computers, that's the reason for everything" {
+  expect explained(satellite(), [0, 1, 2]).all(line => line.ends_with(": no computer is working"))
+}
+
+test "work can be too large for the computers although the totals would allow it" {
+  sample = parse(`
+    {"computers": [{"name": "a", "budget": 10}, {"name": "b", "budget": 10}], "shed_order": ["big"],
+      "functions": [{"name": "big", "tasks": [{"name": "x", "cost": 11}]}]}
+    `)
+  expect explained(sample, []) == [
+    "big: it doesn't fit even alone (cost 11, budget 20 on a, b, but no division among them works)",
+  ]
+}
+
+test "the rivals that are named are kept, are enough to keep it out, and are all to blame" {
+  var rng = random.new(2), crowded_count = 0
+  for _ in 0..500 {
+    sample = random_craft(edit rng, 3, 7)
+    survivors = planner.survivors_without(sample, [])
+    arrangement = planner.arrange(sample, survivors)
+    for want in arrangement.shed {
+      :crowded_out(rivals) = reason(sample, survivors, arrangement, want) else continue
+      crowded_count += 1
+      needed = with_prerequisites(sample, want)
+      expect not rivals.is_empty() and planner.seat_all(sample, survivors, needed + rivals) is none
+      for rival in rivals {
+        expect arrangement.kept.has(rival)
+        expect rival.is_essential_function(sample) or not want.is_essential_function(sample)
+        others = rivals.filter(each => each != rival)
+        expect planner.seat_all(sample, survivors, needed + others) is not none
+      }
+    }
+  }
+
+  expect crowded_count > 200
+}
