@@ -10,12 +10,19 @@ import ./planner
 type Command =
   | check(craft: cli.File)              // check a spacecraft's description, and rank its functions
   | plan(craft: cli.File, PlanOptions)  // show what runs where, and explain what's shed
+  // list what's shed for each combination of failed computers
+  | survey(craft: cli.File, SurveyOptions)
 
 data PlanOptions {
   failed: List<Text>,  // leave out this computer
 }
 
+data SurveyOptions {
+  failures: Size = 2,  // try up to N failed computers at once
+}
+
 Command is cli.Cli
+SurveyOptions is cli.Cli { failures as "--failures N" }
 PlanOptions is cli.Cli { failed as "--failed COMPUTER" }
 
 fn read_craft(file: cli.File) -> Craft {
@@ -35,6 +42,7 @@ fn answer(command: Command) -> Text {
       failed = options.failed.map(name => described.computer_named(name))
       overview.plan(described, planner.survivors_without(described, failed))
     }
+    :survey(file, options) => overview.survey(read_craft(file), options.failures)
   }
 }
 

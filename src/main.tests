@@ -47,3 +47,20 @@ test "plan shows what's left without a computer" with scenarios {
     expect run_command("plan craft --failed obc-c") == refusal("there's no computer named obc-c")
   })
 }
+
+test "survey has a row for each combination of failures" with scenarios {
+  with_tool(() => {
+    expect run_command("survey craft").stdout == """
+      failed          essential functions shed  optional functions shed              standbys shed
+      -               -                         -                                    0
+      obc-a           -                         imaging                              2
+      obc-b           -                         imaging                              2
+      payload         -                         imaging, science                     0
+      obc-a, obc-b    attitude, command         imaging                              1
+      obc-a, payload  -                         thermal, downlink, imaging, science  3
+      obc-b, payload  -                         downlink, imaging, science           3
+
+      """
+    expect run_command("survey craft --failures 3").stdout.lines().size == 9
+  })
+}

@@ -1,7 +1,7 @@
 // Reports on arrangements alone, with no simulation.
 import unicode
-import ./craft { Craft }
-import ./planner { Seat, Survivor }
+import ./craft { Craft, positions }
+import ./planner { Seat, Survivor, Want }
 import ./shedding
 
 pub fn plan(craft: Craft, survivors: [Survivor]) -> Text {
@@ -9,6 +9,44 @@ pub fn plan(craft: Craft, survivors: [Survivor]) -> Text {
   section("Computers", seating(craft, survivors, arrangement.seats))
     + "\n"
     + section("Shed", shedding.explain(craft, survivors, arrangement))
+}
+
+// A table of what's shed, for each way that up to `most_failures` computers can fail.
+pub fn survey(craft: Craft, most_failures: Size) -> Text {
+  var rows: List<List<Text>> = [
+    ["failed", "essential functions shed", "optional functions shed", "standbys shed"],
+  ]
+  for failed in failure_sets(craft.computers.size, most_failures) {
+    shed = planner.arrange(craft, planner.survivors_without(craft, failed)).shed
+    functions = shed.filter(want => want is :function(_))
+    rows.push([
+      if failed.is_empty() { "-" } else { craft.computer_names(failed) },
+      labels(craft, functions.filter(want => want.is_essential_function(craft))),
+      labels(craft, functions.filter(want => not want.is_essential_function(craft))),
+      "{shed.size - functions.size}",
+    ])
+  }
+
+  unicode.format_table(rows, [])
+}
+
+// The sets of at most `most` computers, with the smaller sets first.
+fn failure_sets(computer_count: Size, most: Size) -> List<List<Size>> {
+  var sets: List<List<Size>> = [[]], next = 0
+  while next < sets.size and sets[next].size < most {
+    smaller = copy sets[next]
+    for computer in positions(computer_count) {
+      if smaller.all(each => each < computer) { sets.push(copy smaller + [computer]) }
+    }
+
+    next += 1
+  }
+
+  sets
+}
+
+fn labels(craft: Craft, wants: [Want]) -> Text {
+  if wants.is_empty() { "-" } else { wants.map(want => want.label(craft)).join(", ") }
 }
 
 // Returns a line for each survivor, with its load and what it holds.
@@ -42,3 +80,6 @@ pub fn section(title: Str, lines: [Text]) -> Text {
   if lines.is_empty() { text.add("  none\n") }
   text
 }
+
+expect failure_sets(3, 0) == [[]]
+expect failure_sets(3, 9) == [[], [0], [1], [2], [0, 1], [0, 2], [1, 2], [0, 1, 2]]
