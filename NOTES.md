@@ -6,6 +6,7 @@
 - **Can a group mix essential and optional tasks?** No. A group is a function, which is essential or optional as a whole, and is placed whole or not at all.
 - **What if the essential functions don't all fit?** The one that's listed first wins.
 - **Is the shedding order a strict cut-off?** No. A function that's early in the order stays if it fits beside all the more important work that's kept, even when a later one had to go.
+- **How long may planning take?** Exact packing can take ages, so each question of fit gets `search_steps` steps. Work that's still undecided is shed, and the report says so. If that work is an essential function, no optional work runs.
 - **Must a majority agree on a plan?** No, since the last computer has to carry on alone. So while the bus is split, each side follows its own plan, and each device chooses between them.
 
 ## Rules that must always hold

@@ -6,6 +6,7 @@ import json { Json }
 pub type Load = Int where 0 <= it <= 4_000_000_000
 pub type Cycles = Int where 0 <= it <= 4_000_000_000
 pub type SomeCycles = Int where 1 <= it <= 4_000_000_000
+pub type Steps = Int where 0 <= it <= 4_000_000_000
 pub type Name = Text where is_name(it), "must be letters, digits, '-', '_' or '.'"
 
 fn is_name(text: Str) -> Bool {
@@ -38,6 +39,7 @@ pub data Craft {
   functions: List<Function>,  // the most important first
   tasks: List<Task>,
   timing: Timing,
+  search_steps: Steps,  // how long the planner may search to settle whether something fits
 }
 
 pub fn Craft.tasks_of(self, function: Size) -> List<Size> {
@@ -69,6 +71,7 @@ data CraftEntry is Json {
   functions: List<FunctionEntry>,
   shed_order: List<Name> = [],
   timing: Timing = Timing {},
+  search_steps: Steps = 200_000,
 }
 
 data ComputerEntry { name: Name, budget: Load, devices: List<Name> = [] }
@@ -114,7 +117,14 @@ pub fn read(source: [u8]) -> Craft {
     }
   }
 
-  Craft { computers, devices, functions, tasks, timing: entry.timing }
+  Craft {
+    computers,
+    devices,
+    functions,
+    tasks,
+    timing: entry.timing,
+    search_steps: entry.search_steps,
+  }
 }
 
 fn check_entry(entry: CraftEntry) {

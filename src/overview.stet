@@ -1,7 +1,7 @@
 // Reports on arrangements alone, with no simulation.
 import unicode
 import ./craft { Craft, positions }
-import ./planner { Seat, Survivor, Want }
+import ./planner { Seat, Shed, Survivor }
 import ./shedding
 
 pub fn plan(craft: Craft, survivors: [Survivor]) -> Text {
@@ -18,11 +18,11 @@ pub fn survey(craft: Craft, most_failures: Size) -> Text {
   ]
   for failed in failure_sets(craft.computers.size, most_failures) {
     shed = planner.arrange(craft, planner.survivors_without(craft, failed)).shed
-    functions = shed.filter(want => want is :function(_))
+    functions = shed.filter(each => each.want is :function(_))
     rows.push([
       if failed.is_empty() { "-" } else { craft.computer_names(failed) },
-      labels(craft, functions.filter(want => want.is_essential_function(craft))),
-      labels(craft, functions.filter(want => not want.is_essential_function(craft))),
+      labels(craft, functions.filter(each => each.want.is_essential_function(craft))),
+      labels(craft, functions.filter(each => not each.want.is_essential_function(craft))),
       "{shed.size - functions.size}",
     ])
   }
@@ -45,8 +45,11 @@ fn failure_sets(computer_count: Size, most: Size) -> List<List<Size>> {
   sets
 }
 
-fn labels(craft: Craft, wants: [Want]) -> Text {
-  if wants.is_empty() { "-" } else { wants.map(want => want.label(craft)).join(", ") }
+fn labels(craft: Craft, shed: [Shed]) -> Text {
+  if shed.is_empty() { return "-" }
+  shed
+    .map(each => each.want.label(craft) + if each.cause == :no_room { "" } else { " (unsettled)" })
+    .join(", ")
 }
 
 // Returns a line for each survivor, with its load and what it holds.

@@ -5,23 +5,73 @@ import ./craft { Load }
 // One copy of a task, and the computers that could hold it.
 pub data Piece { task: Size, cost: Load, hosts: List<Size> }
 
-// Returns a computer for each piece, so that no budget is exceeded and no computer has two copies
-// of a task, or none if that can't be done. The copies of a task have to be next to each other.
-pub fn pack(pieces: [Piece], budgets: [Int]) -> List<Size>? { place(pieces, budgets, []) }
+// An exact answer can take ages when the work is within a hair of the budgets, so the search may
+// end undecided.
+pub type Fit = fits(hosts: List<Size>) | impossible | undecided
 
-// `taken` has the computers that already hold a copy of the first piece's task.
-fn place(pieces: [Piece], room: [Int], taken: [Size]) -> List<Size>? {
-  piece = pieces.first() else return []
+// A point in the search. `taken` has the computers that already hold a copy of the next piece's
+// task.
+data Position { pieces_left: Size, room: List<Int>, taken: List<Size> }
+
+type Search { steps_left: Size, dead_ends: Set<Position> = Set() }
+
+// Finds a computer for each piece, so that no budget is exceeded and no computer has two copies of
+// a task. The copies of a task have to be next to each other.
+pub fn pack(pieces: [Piece], budgets: [Int], steps: Size) -> Fit {
+  if is_plainly_impossible(pieces, budgets) { return :impossible }
+  var search = Search { steps_left: steps }
+  search.place(pieces, budgets, [])
+}
+
+fn Search.place(edit self, pieces: [Piece], room: [Int], taken: [Size]) -> Fit {
+  piece = pieces.first() else return :fits([])
+  if @steps_left == 0 { return :undecided }
+  @steps_left -= 1
+  if wastes_too_much(pieces, room) { return :impossible }
+  position = Position { pieces_left: pieces.size, room, taken }
+  if @dead_ends.has(position) { return :impossible }
+
   rest = pieces[1..]
   has_sibling = rest.size > 0 and rest[0].task == piece.task
-  for host in piece.hosts {
+  for at, host in piece.hosts {
     if taken.has(host) or room[host] < piece.cost { continue }
+    if piece.hosts[..at].any(tried => are_alike(rest, room, taken, tried, host)) { continue }
     var left = copy room
     left[host] -= piece.cost
-    if place(rest, left, if has_sibling { taken + [host] } else { [] }) is some(hosts) {
-      return [host] + hosts
+    match @place(rest, left, if has_sibling { taken + [host] } else { [] }) {
+      :fits(hosts) => return :fits([host] + hosts)
+      :undecided => return :undecided
+      :impossible => {}
     }
   }
 
-  none
+  @dead_ends.add(position)
+  :impossible
+}
+
+// Whether it makes no difference to the pieces which of the two computers is which.
+fn are_alike(pieces: [Piece], room: [Int], taken: [Size], a: Size, b: Size) -> Bool {
+  room[a] == room[b]
+    and taken.has(a) == taken.has(b)
+    and pieces.all(piece => piece.hosts.has(a) == piece.hosts.has(b))
+}
+
+// Room that's too small for any of the pieces doesn't count.
+fn wastes_too_much(pieces: [Piece], room: [Int]) -> Bool {
+  smallest = pieces.min_by(piece => piece.cost)?.cost else return false
+  pieces.sum(piece => Int(piece.cost)) > room.sum(left => if left >= smallest { left } else { 0 })
+}
+
+// Looks for a set of computers that hasn't the room for the pieces that can go nowhere else.
+// Counting in whole units also shows that, say, seven pieces of 30 don't fit in two budgets of 110.
+fn is_plainly_impossible(pieces: [Piece], room: [Int]) -> Bool {
+  var zones = Set.of(pieces.map(piece => piece.hosts))
+  zones.add(Set.of(pieces.flat_map(piece => piece.hosts)).keys())
+  units = Set.of([1] + pieces.map(piece => Int(piece.cost)).filter(cost => cost > 0))
+  zones.any(zone => {
+    confined = pieces.filter(piece => piece.hosts.all(host => zone.has(host)))
+    units.any(
+      unit => confined.sum(piece => piece.cost / unit) > zone.sum(host => room[host] / unit)
+    )
+  })
 }

@@ -1,6 +1,8 @@
 import random
 import ./craft { positions }
 
+const ample = 100_000  // steps
+
 // Pieces of different tasks that can go on any of the computers.
 fn loose(costs: [Load], computers: Size) -> List<Piece> {
   positions(costs.size).map(task => Piece { task, cost: costs[task], hosts: positions(computers) })
@@ -43,25 +45,39 @@ fn tight_problem(seed: Int) -> (List<Piece>, List<Int>) {
 
 test "finds a division that a first fit misses" {
   pieces = loose([4, 4, 3, 3, 3, 3], 2)
-  expect pack(pieces, [10, 10]) is some(hosts) and obeys_the_rules(pieces, [10, 10], hosts)
+  expect pack(pieces, [10, 10], ample) is :fits(hosts) and obeys_the_rules(pieces, [10, 10], hosts)
 }
 
 test "room on two computers doesn't add up for one piece" {
-  expect pack(loose([6], 2), [5, 5]) is none
+  expect pack(loose([6], 2), [5, 5], ample) == :impossible
 }
 
 test "two copies of a task never share a computer" {
   piece = Piece { task: 0, cost: 1, hosts: [0, 1] }
-  expect pack([piece, piece], [9, 1]) == [0, 1]
-  expect pack([piece, piece], [9, 0]) is none
+  expect pack([piece, piece], [9, 1], ample) == :fits([0, 1])
+  expect pack([piece, piece], [9, 0], ample) == :impossible
 }
 
 test "agrees with trying every division" {
   for seed in 0..3000 {
     (pieces, budgets) = tight_problem(seed)
-    match pack(pieces, budgets) {
-      some(hosts) => expect obeys_the_rules(pieces, budgets, hosts)
-      none => expect not can_be_packed(pieces, budgets)
+    match pack(pieces, budgets, ample) {
+      :fits(hosts) => expect obeys_the_rules(pieces, budgets, hosts)
+      :impossible => expect not can_be_packed(pieces, budgets)
+      :undecided => panic("a small problem is always decided")
     }
   }
+}
+
+test "many equal pieces are ruled out with no search" {
+  expect pack(loose(List.filled(25, Load(30)), 8), List.filled(8, 110), 0) == :impossible
+}
+
+test "computers that are alike aren't tried in every order" {
+  costs = List.filled(8, Load(61)) + List.filled(9, Load(23)) + [Load(22)]
+  expect pack(loose(costs, 8), List.filled(8, 105), 2000) == :impossible
+}
+
+test "a search that runs out of steps says so" {
+  expect pack(loose([4, 4, 3, 3, 3, 3], 2), [10, 10], 3) == :undecided
 }

@@ -1,6 +1,6 @@
 // Chooses what the surviving computers will run, and where.
 import ./craft { Craft, Load, positions }
-import ./packing { Piece }
+import ./packing { Fit, Piece }
 
 // A working computer, and the devices that it can reach now.
 pub data Survivor { computer: Size, devices: List<Size> }
@@ -13,7 +13,14 @@ pub type Role = primary | standby
 // One copy of a task on one computer.
 pub data Seat { task: Size, role: Role, computer: Size }
 
-pub data Arrangement { kept: List<Want>, shed: List<Want>, seats: List<Seat> }
+pub type Cause =
+  | no_room    // it can't fit beside the kept work that outranks it
+  | undecided  // the search ran out of steps
+  | held_back  // it's optional, and an essential function was left undecided
+
+pub data Shed { want: Want, cause: Cause }
+
+pub data Arrangement { kept: List<Want>, shed: List<Shed>, seats: List<Seat> }
 
 // Every computer but the failed ones, each with all of its connections.
 pub fn survivors_without(craft: Craft, failed: [Size]) -> List<Survivor> {
@@ -25,17 +32,31 @@ pub fn survivors_without(craft: Craft, failed: [Size]) -> List<Survivor> {
 // Takes the wants in order of rank, and keeps each one that fits beside those already kept. They
 // may all be moved to make room for it.
 pub fn arrange(craft: Craft, survivors: [Survivor]) -> Arrangement {
-  var kept = List<Want>(), shed = List<Want>(), seats = List<Seat>()
+  var kept = List<Want>(), shed = List<Shed>(), hosts = List<Size>(), is_in_doubt = false
   for want in ranking(craft) {
-    if seat_all(craft, survivors, copy kept + [want]) is some(found) {
-      kept.push(want)
-      seats = found
-    } else {
-      shed.push(want)
+    // A standby goes with its function, and isn't listed as shed.
+    if want is :standby(_, _) and not kept.has(:function(want.function_in(craft))) { continue }
+
+    // Optional work never runs while an essential function that might fit doesn't.
+    if is_in_doubt and not craft.functions[want.function_in(craft)].is_essential {
+      shed.push(Shed { want, cause: :held_back })
+      continue
+    }
+
+    match fit(craft, survivors, copy kept + [want]) {
+      :fits(found) => {
+        kept.push(want)
+        hosts = found
+      }
+      :impossible => shed.push(Shed { want, cause: :no_room })
+      :undecided => {
+        shed.push(Shed { want, cause: :undecided })
+        if want.is_essential_function(craft) { is_in_doubt = true }
+      }
     }
   }
 
-  Arrangement { kept, shed, seats }
+  Arrangement { kept, shed, seats: seats_for(pieces_for(craft, survivors, kept), hosts) }
 }
 
 // All that could be run, with the most important first.
@@ -66,10 +87,13 @@ fn standbys(craft: Craft, is_essential: Bool) -> List<Want> {
   wants
 }
 
-// Returns none if the wants don't all fit together.
-pub fn seat_all(craft: Craft, survivors: [Survivor], wants: [Want]) -> List<Seat>? {
-  pieces = pieces_for(craft, survivors, wants)
-  hosts = try packing.pack(pieces, craft.computers.map(computer => Int(computer.budget)))
+// Whether the wants all fit together.
+pub fn fit(craft: Craft, survivors: [Survivor], wants: [Want]) -> Fit {
+  budgets = craft.computers.map(computer => Int(computer.budget))
+  packing.pack(pieces_for(craft, survivors, wants), budgets, craft.search_steps)
+}
+
+fn seats_for(pieces: [Piece], hosts: [Size]) -> List<Seat> {
   positions(pieces.size).map(at => Seat {
     task: pieces[at].task,
     role: if at > 0 and pieces[at - 1].task == pieces[at].task { :standby } else { :primary },
@@ -118,4 +142,11 @@ pub fn Want.label(self, craft: Craft) -> Text {
 
 pub fn Want.is_essential_function(self, craft: Craft) -> Bool {
   self is :function(function) and craft.functions[function].is_essential
+}
+
+fn Want.function_in(self, craft: Craft) -> Size {
+  match self {
+    :function(function) => function
+    :standby(task, _) => craft.tasks[task].function
+  }
 }

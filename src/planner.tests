@@ -2,7 +2,7 @@ import random
 import ./samples { parse, random_craft, satellite }
 
 fn shed_without(craft: Craft, failed: [Size]) -> List<Text> {
-  arrange(craft, survivors_without(craft, failed)).shed.map(want => want.label(craft))
+  arrange(craft, survivors_without(craft, failed)).shed.map(shed => shed.want.label(craft))
 }
 
 test "the sample sheds more as computers fail" {
@@ -41,6 +41,20 @@ test "an essential task's standby gives way to essential functions, and not to o
   expect shed_without(parse(source), []) == ["standby 1 of x"]
   optional = source.replace(`"second", "essential": true`, `"second"`).replace("[]", `["second"]`)
   expect shed_without(parse(optional), []) == ["second"]
+}
+
+test "no optional work runs while it's in doubt whether an essential function fits" {
+  sample = parse(`
+    {"computers": [{"name": "a", "budget": 10}, {"name": "b", "budget": 10}], "search_steps": 1,
+      "shed_order": ["extra"], "functions": [
+      {"name": "extra", "tasks": [{"name": "e", "cost": 1}]},
+      {"name": "vital", "essential": true, "tasks": [
+        {"name": "x", "cost": 7}, {"name": "y", "cost": 7}, {"name": "z", "cost": 4}]}]}
+    `)
+  expect arrange(sample, survivors_without(sample, [])).shed == [
+    Shed { want: :function(0), cause: :undecided },
+    Shed { want: :function(1), cause: :held_back },
+  ]
 }
 
 // The model: each copy is a task and a cost, and every computer is tried for it.

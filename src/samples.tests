@@ -40,5 +40,5 @@ pub fn random_craft(edit rng: random.Rng, computer_count: Size, task_count: Size
   }
 
   devices = positions(task_count).map(at => "d{at}")
-  Craft { computers, devices, functions, tasks, timing: Timing {} }
+  Craft { computers, devices, functions, tasks, timing: Timing {}, search_steps: 200_000 }
 }

@@ -7,13 +7,20 @@ pub type Reason =
   | out_of_reach(task: Size)         // no survivor reaches all of the task's devices
   | too_few_hosts(task: Size)        // each copy needs a computer of its own
   | too_large                        // it wouldn't fit even with nothing else running
-  | crowded_out(rivals: List<Want>)  // it would fit beside these if any one of them were gone
+  | crowded_out(rivals: List<Want>)  // it can't fit beside these, and none of them could be let off
 
 // Returns a line for each want that the arrangement sheds.
 pub fn explain(craft: Craft, survivors: [Survivor], arrangement: Arrangement) -> List<Text> {
-  arrangement.shed.map(want => {
-    why = describe(craft, survivors, want, reason(craft, survivors, arrangement, want))
-    "{want.label(craft)}{if want.is_essential_function(craft) { " (ESSENTIAL)" } else { "" }}: {why}"
+  arrangement.shed.map(shed => {
+    why = match shed.cause {
+      :no_room =>
+        describe(craft, survivors, shed.want, reason(craft, survivors, arrangement, shed.want))
+      :undecided => "it may fit, but the search gave up (search_steps is {craft.search_steps})"
+      :held_back => "no optional work runs while an essential function that may fit is shed"
+    }
+
+    mark = if shed.want.is_essential_function(craft) { " (ESSENTIAL)" } else { "" }
+    "{shed.want.label(craft)}{mark}: {why}"
   })
 }
 
@@ -28,7 +35,7 @@ fn reason(craft: Craft, survivors: [Survivor], arrangement: Arrangement, want: W
     }
   }
 
-  if planner.seat_all(craft, survivors, needed) is none { return :too_large }
+  if planner.fit(craft, survivors, needed) == :impossible { return :too_large }
 
   // Start from all the kept work that outranks it, and let off whatever isn't to blame.
   ranking = planner.ranking(craft)
@@ -36,7 +43,7 @@ fn reason(craft: Craft, survivors: [Survivor], arrangement: Arrangement, want: W
   var rivals = ranking[..rank].filter(each => arrangement.kept.has(each) and not needed.has(each))
   for suspect in rivals.reversed() {
     others = rivals.filter(each => each != suspect)
-    if planner.seat_all(craft, survivors, copy needed + others) is none { rivals = others }
+    if planner.fit(craft, survivors, copy needed + others) == :impossible { rivals = others }
   }
 
   :crowded_out(rivals)

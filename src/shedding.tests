@@ -35,16 +35,17 @@ test "the rivals that are named are kept, are enough to keep it out, and are all
     sample = random_craft(edit rng, 3, 7)
     survivors = planner.survivors_without(sample, [])
     arrangement = planner.arrange(sample, survivors)
-    for want in arrangement.shed {
+    for want in arrangement.shed.map(shed => shed.want) {
       :crowded_out(rivals) = reason(sample, survivors, arrangement, want) else continue
       crowded_count += 1
       needed = with_prerequisites(sample, want)
-      expect not rivals.is_empty() and planner.seat_all(sample, survivors, needed + rivals) is none
+      expect not rivals.is_empty()
+        and planner.fit(sample, survivors, needed + rivals) == :impossible
       for rival in rivals {
         expect arrangement.kept.has(rival)
         expect rival.is_essential_function(sample) or not want.is_essential_function(sample)
         others = rivals.filter(each => each != rival)
-        expect planner.seat_all(sample, survivors, needed + others) is not none
+        expect planner.fit(sample, survivors, needed + others) is :fits(_)
       }
     }
   }
