@@ -1,5 +1,6 @@
 // Divides work among computers. The search is exact, since a first fit would sometimes shed a
 // function that another division has room for.
+import ./balancing
 import ./craft { Load }
 
 // One copy of a task, and the computers that could hold it.
@@ -19,8 +20,32 @@ type Search { steps_left: Size, dead_ends: Set<Position> = Set() }
 // a task. The copies of a task have to be next to each other.
 pub fn pack(pieces: [Piece], budgets: [Int], steps: Size) -> Fit {
   if is_plainly_impossible(pieces, budgets) { return :impossible }
-  var search = Search { steps_left: steps }
-  search.place(pieces, budgets, [])
+  if balancing.propose(pieces, budgets) is some(hosts) and is_packing(pieces, budgets, hosts) {
+    return :fits(hosts)
+  }
+
+  search(pieces, budgets, steps)
+}
+
+pub fn is_packing(pieces: [Piece], budgets: [Int], hosts: [Size]) -> Bool {
+  if hosts.size != pieces.size { return false }
+  var room = copy budgets
+  for at, piece in pieces {
+    host = hosts[at]
+    if not piece.hosts.has(host) or room[host] < piece.cost { return false }
+    for earlier in 0..at {
+      if hosts[earlier] == host and pieces[earlier].task == piece.task { return false }
+    }
+
+    room[host] -= piece.cost
+  }
+
+  true
+}
+
+fn search(pieces: [Piece], budgets: [Int], steps: Size) -> Fit {
+  var state = Search { steps_left: steps }
+  state.place(pieces, budgets, [])
 }
 
 fn Search.place(edit self, pieces: [Piece], room: [Int], taken: [Size]) -> Fit {

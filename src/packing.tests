@@ -59,9 +59,14 @@ test "two copies of a task never share a computer" {
 }
 
 test "agrees with trying every division" {
+  is_search_alone = each(false, true)
   for seed in 0..3000 {
     (pieces, budgets) = tight_problem(seed)
-    match pack(pieces, budgets, ample) {
+    match if is_search_alone {
+      search(pieces, budgets, ample)
+    } else {
+      pack(pieces, budgets, ample)
+    } {
       :fits(hosts) => expect obeys_the_rules(pieces, budgets, hosts)
       :impossible => expect not can_be_packed(pieces, budgets)
       :undecided => panic("a small problem is always decided")
@@ -79,5 +84,21 @@ test "computers that are alike aren't tried in every order" {
 }
 
 test "a search that runs out of steps says so" {
-  expect pack(loose([4, 4, 3, 3, 3, 3], 2), [10, 10], 3) == :undecided
+  expect search(loose([4, 4, 3, 3, 3, 3], 2), [10, 10], 3) == :undecided
+}
+
+test "a large problem with no room to spare is solved with no search" {
+  var rng = random.new(3)
+  costs = List.filled_by(60, _ => Load(5 + rng.below(36)))
+  budgets = List.filled_by(6, at => costs[at * 10..at * 10 + 10].sum(cost => Int(cost)))
+  pieces = loose(costs.sorted().reversed(), 6)
+  expect pack(pieces, budgets, 0) is :fits(hosts) and obeys_the_rules(pieces, budgets, hosts)
+}
+
+test "the check refuses a proposal that breaks any rule" {
+  piece = Piece { task: 0, cost: 2, hosts: [0, 1] }
+  expect is_packing([piece, piece], [9, 2, 9], [0, 1])
+  expect not is_packing([piece, piece], [9, 2, 9], [0])
+  expect not is_packing([piece, piece], [9, 2, 9], [0, each(0, 2)])
+  expect not is_packing([piece, piece], [9, 1, 9], [0, 1])
 }
