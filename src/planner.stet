@@ -1,4 +1,5 @@
 // Chooses what the surviving computers will run, and where.
+import ./balancing
 import ./craft { Craft, Load, positions }
 import ./packing { Fit, Piece }
 
@@ -59,6 +60,28 @@ pub fn arrange(craft: Craft, survivors: [Survivor]) -> Arrangement {
   Arrangement { kept, shed, seats: seats_for(pieces_for(craft, survivors, kept), hosts) }
 }
 
+// Keeps and sheds what `arrange` does, but tries to leave tasks where they were, and to replace a
+// lost primary with its standby.
+pub fn rearrange(craft: Craft, survivors: [Survivor], before: [Seat]) -> Arrangement {
+  var arrangement = arrange(craft, survivors)
+  pieces = pieces_for(craft, survivors, arrangement.kept)
+  if balancing.propose(pieces, budgets(craft), homes(pieces, before)) is some(hosts)
+      and packing.is_packing(pieces, budgets(craft), hosts) {
+    arrangement.seats = seats_for(pieces, hosts)
+  }
+
+  arrangement
+}
+
+// A task's copies take over its old seats in order, leaving out those that can't be used now.
+fn homes(pieces: [Piece], before: [Seat]) -> List<Size?> {
+  positions(pieces.size).map(at => {
+    piece = pieces[at]
+    usable = before.filter(seat => seat.task == piece.task and piece.hosts.has(seat.computer))
+    usable.get(pieces[..at].count(earlier => earlier.task == piece.task))?.computer
+  })
+}
+
 // All that could be run, with the most important first.
 pub fn ranking(craft: Craft) -> List<Want> {
   functions(craft, is_essential: true)
@@ -89,9 +112,10 @@ fn standbys(craft: Craft, is_essential: Bool) -> List<Want> {
 
 // Whether the wants all fit together.
 pub fn fit(craft: Craft, survivors: [Survivor], wants: [Want]) -> Fit {
-  budgets = craft.computers.map(computer => Int(computer.budget))
-  packing.pack(pieces_for(craft, survivors, wants), budgets, craft.search_steps)
+  packing.pack(pieces_for(craft, survivors, wants), budgets(craft), craft.search_steps)
 }
+
+fn budgets(craft: Craft) -> List<Int> { craft.computers.map(computer => Int(computer.budget)) }
 
 fn seats_for(pieces: [Piece], hosts: [Size]) -> List<Seat> {
   positions(pieces.size).map(at => Seat {

@@ -57,6 +57,25 @@ test "no optional work runs while it's in doubt whether an essential function fi
   ]
 }
 
+test "a lost primary's standby takes over, and other tasks stay where they are" {
+  sample = parse(`
+    {"computers": [{"name": "a", "budget": 9}, {"name": "b", "budget": 9}, {"name": "c", "budget": 99}],
+      "functions": [{"name": "f", "essential": true, "tasks": [
+        {"name": "x", "cost": 4, "standbys": 1}, {"name": "y", "cost": 4}]}]}
+    `)
+  before = [
+    Seat { task: 0, role: :primary, computer: 0 },
+    Seat { task: 0, role: :standby, computer: 1 },
+    Seat { task: 1, role: :primary, computer: 1 },
+  ]
+  expect rearrange(sample, survivors_without(sample, []), before).seats == before
+  expect rearrange(sample, survivors_without(sample, [0]), before).seats == [
+    Seat { task: 0, role: :primary, computer: 1 },
+    Seat { task: 0, role: :standby, computer: 2 },
+    Seat { task: 1, role: :primary, computer: 1 },
+  ]
+}
+
 // The model: each copy is a task and a cost, and every computer is tried for it.
 fn fits(craft: Craft, alive: [Size], copies: [(Size, Int)], placed: [(Size, Int, Size)]) -> Bool {
   (task, cost) = copies.first() else return true
@@ -94,12 +113,20 @@ fn model_copies(craft: Craft, alive: [Size]) -> List<(Size, Int)> {
 }
 
 test "keeps exactly what a slow model keeps, and seats it by the rules" {
+  has_history = each(false, true)
   var rng = random.new(1)
   for _ in 0..600 {
     sample = random_craft(edit rng, 3, 6)
     failed = positions(3).filter(_ => rng.below(4) == 0)
     alive = positions(3).filter(computer => not failed.has(computer))
-    seats = arrange(sample, survivors_without(sample, failed)).seats
+    before = arrange(sample, survivors_without(sample, [])).seats
+    survivors = survivors_without(sample, failed)
+    seats = if has_history {
+      rearrange(sample, survivors, before).seats
+    } else {
+      arrange(sample, survivors).seats
+    }
+
     expect seats.map(seat => (seat.task, Int(seat.cost(sample)))).sorted()
       == model_copies(sample, alive).sorted()
 
