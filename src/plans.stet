@@ -1,0 +1,61 @@
+// Plans, and the rule for which one is in force in a cycle.
+import ./planner { Arrangement, Seat, Survivor }
+
+// The cycle count is common to all computers and survives resets, and a computer makes at most one
+// plan in a cycle. So no id is used twice, though nothing is kept through a reset.
+pub data PlanId { start: Int, author: Size }
+
+// Of two plans for the same cycle, the one by the computer that's listed first wins.
+pub fn PlanId.is_newer_than(self, other: PlanId) -> Bool {
+  @start > other.start or (@start == other.start and @author < other.author)
+}
+
+pub data Plan { id: PlanId, survivors: List<Survivor>, arrangement: Arrangement }
+
+pub fn Plan.includes(self, computer: Size) -> Bool {
+  @survivors.any(survivor => survivor.computer == computer)
+}
+
+pub fn Plan.primary_of(self, task: Size) -> Size? {
+  @arrangement.seats.first_where(seat => seat.task == task and seat.role == :primary)?.computer
+}
+
+pub fn Plan.seats_on(self, computer: Size) -> List<Seat> {
+  @arrangement.seats.filter(seat => seat.computer == computer)
+}
+
+// The plans that a computer knows of, and that are in force or still to come.
+pub type Agenda { pub readonly plans: List<Frozen<Plan>> = [] }
+
+pub fn Agenda.empty() -> Agenda { Agenda {} }
+
+pub fn Agenda.learn(edit self, plan: Frozen<Plan>) {
+  if not @plans.any(known => known.id == plan.id) { @plans.push(plan) }
+}
+
+// The newest plan whose first cycle has come.
+pub fn Agenda.in_force(self, cycle: Int) -> Frozen<Plan>? {
+  claim (result is none) == @plans.all(plan => plan.id.start > cycle)
+  claim if result is some(chosen) {
+    chosen.id.start <= cycle and @plans.has(chosen) and every other in @plans {
+      if other.id.start <= cycle { not other.id.is_newer_than(chosen.id) }
+    }
+  }
+
+  var chosen: Frozen<Plan>? = none
+  for plan in @plans {
+    if plan.id.start > cycle { continue }
+    if chosen is some(best) and not plan.id.is_newer_than(best.id) { continue }
+    chosen = plan
+  }
+
+  chosen
+}
+
+pub fn Agenda.newest(self) -> Frozen<Plan>? { @in_force(Int.max_value()) }
+
+// Drops the plans that can never be in force again.
+pub fn Agenda.forget_replaced(edit self, cycle: Int) {
+  current = @in_force(cycle) else return
+  @plans.retain(plan => not current.id.is_newer_than(plan.id))
+}
