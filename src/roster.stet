@@ -1,0 +1,82 @@
+// How a computer decides which others are working, and whether it's the one to make a plan.
+import ./craft { SomeCycles }
+import ./planner { Survivor }
+
+// What a computer says of itself in every cycle.
+pub data Status {
+  sender: Size,
+  devices: List<Size>,  // those that it can reach
+  hears: List<Size>,    // the computers that it has heard lately
+  group_size: Size,     // how many of those hear it too, counting itself
+  is_listening: Bool,   // it has just started, and won't lead in the cycle when this arrives
+}
+
+data Heard { cycle: Int, status: Status }
+
+pub type Roster {
+  me: Size,
+  silence: SomeCycles,
+  started: Int,
+  latest: List<Heard> = [],  // one for each computer that has been heard lately
+
+  // This computer and those that it's in touch with both ways, in order. One that only talks is
+  // left out, since it would never learn what it had been given to do.
+  pub readonly group: List<Survivor> = [],
+  is_group_steady: Bool = false,
+}
+
+// A status takes one cycle to reach the others, and their replies take another to come back.
+const round_trip = 2
+
+pub fn Roster.new(me: Size, silence: SomeCycles, started: Int) -> Roster {
+  Roster { me, silence, started }
+}
+
+// Takes in the statuses that arrived for this cycle, and returns the one to send.
+pub fn Roster.update(edit self, cycle: Int, devices: [Size], arrived: [Status]) -> Status {
+  @latest.retain(heard => {
+    cycle - heard.cycle < @silence
+      and not arrived.any(status => status.sender == heard.status.sender)
+  })
+
+  for status in arrived { @latest.push(Heard { cycle, status }) }
+
+  var group = @latest
+    .filter(heard => heard.status.hears.has(@me))
+    .map(heard => Survivor { computer: heard.status.sender, devices: heard.status.devices })
+  group.push(Survivor { computer: @me, devices })
+  group.sort_by(member => member.computer)
+  @is_group_steady = group == @group
+  @group = group
+
+  Status {
+    sender: @me,
+    devices,
+    hears: @latest.map(heard => heard.status.sender),
+    group_size: @group.size,
+    is_listening: @is_listening(cycle + 1),
+  }
+}
+
+fn Roster.is_listening(self, cycle: Int) -> Bool { cycle - @started < @silence + round_trip }
+
+// The others' statuses are a cycle old, so a group that has only just changed can't be compared
+// with theirs.
+pub fn Roster.leads(self, cycle: Int) -> Bool {
+  @is_group_steady
+    and not @is_listening(cycle)
+    and not @latest.any(heard => @defers_to(heard.status))
+}
+
+// The larger group leads, so a computer that has missed some messages doesn't drop one that the
+// others still hear. In a tie, a computer gives way to one that's listed earlier, or that can't
+// hear it.
+fn Roster.defers_to(self, other: Status) -> Bool {
+  if other.is_listening { return false }
+  if other.group_size != @group.size { return other.group_size > @group.size }
+  other.sender < @me or not other.hears.has(@me)
+}
+
+pub fn Roster.has_heard_since(self, computer: Size, cycle: Int) -> Bool {
+  computer == @me or @latest.any(heard => heard.status.sender == computer and heard.cycle >= cycle)
+}
