@@ -1,0 +1,51 @@
+// How a task's state follows the task from one computer to another.
+
+// A stand-in for a real task's data, with enough in it to tell whether any was lost.
+pub data State {
+  born: Int,  // the cycle in which the task last started from nothing
+  runs: Int,  // how many times it has run since
+}
+
+fn State.is_ahead_of(self, other: State) -> Bool {
+  @runs > other.runs or (@runs == other.runs and @born < other.born)
+}
+
+// What one computer has of one task's state.
+pub type Slot = unused | awaited(since: Int) | held(State)
+
+// The computer has, or is about to have, a copy of the task.
+pub fn Slot.want(edit self, cycle: Int) {
+  if self == :unused { self = :awaited(cycle) }
+}
+
+// Another computer has sent its state. The one that's further on is kept, so a late or repeated
+// message never sets a task back.
+pub fn Slot.offer(edit self, offered: State) {
+  match self {
+    :unused => {}
+    :awaited(_) => self = :held(offered)
+    :held(state) => if offered.is_ahead_of(state) { self = :held(offered) }
+  }
+}
+
+// The computer no longer has a copy of the task. It goes on sending the state until the task's new
+// primary is heard to have caught up, so that missed messages can't lose it.
+pub fn Slot.hand_over(edit self, at_primary: State?) {
+  if self is :held(state) and not (at_primary is some(theirs) and not state.is_ahead_of(theirs)) {
+    return
+  }
+
+  self = :unused
+}
+
+// Runs the task once, from nothing if there's no state.
+pub fn Slot.run(edit self, cycle: Int) -> State {
+  before = @state() else State { born: cycle, runs: 0 }
+  after = State { ..before, runs: before.runs + 1 }
+  self = :held(after)
+  after
+}
+
+pub fn Slot.state(self) -> State? {
+  if self is :held(state) { state } else { none }
+}

@@ -1,0 +1,35 @@
+const early = State { born: 0, runs: 5 }
+const late = State { born: 0, runs: 6 }
+
+test "a computer only keeps state that it wants" {
+  var slot = Slot.unused
+  slot.offer(early)
+  expect slot == :unused
+  slot.want(3)
+  slot.want(4)
+  expect slot == :awaited(3)
+  slot.offer(early)
+  expect slot.run(9) == late
+}
+
+test "a late message doesn't set a task back" {
+  var slot = Slot.held(late)
+  slot.offer(early)
+  expect slot == :held(late)
+}
+
+test "a task that started from nothing takes up its old state if that turns up" {
+  var slot = Slot.awaited(7)
+  expect slot.run(9) == State { born: 9, runs: 1 }
+  slot.offer(early)
+  expect slot == :held(early)
+}
+
+test "state is kept until the new primary has caught up" {
+  var slot = Slot.held(late)
+  slot.hand_over(none)
+  slot.hand_over(early)
+  expect slot == :held(late)
+  slot.hand_over(late)
+  expect slot == :unused
+}
