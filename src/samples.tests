@@ -42,3 +42,19 @@ pub fn random_craft(edit rng: random.Rng, computer_count: Size, task_count: Size
   devices = positions(task_count).map(at => "d{at}")
   Craft { computers, devices, functions, tasks, timing: Timing {}, search_steps: 200_000 }
 }
+
+// Three computers, with one task that has a standby and one that doesn't. At first, a runs `steer`,
+// c stands by for it, and b runs `snap`.
+pub fn trio() -> Craft {
+  parse(`
+    {"computers": [
+      {"name": "a", "budget": 10, "devices": ["wheel"]},
+      {"name": "b", "budget": 10, "devices": ["wheel", "camera"]},
+      {"name": "c", "budget": 10, "devices": ["wheel", "camera"]}],
+    "functions": [
+      {"name": "pointing", "essential": true, "tasks": [
+        {"name": "steer", "cost": 6, "devices": ["wheel"], "standbys": 1, "standby_cost": 1, "warmup": 4}]},
+      {"name": "imaging", "tasks": [{"name": "snap", "cost": 5, "devices": ["camera"], "warmup": 2}]}],
+    "shed_order": ["imaging"]}
+    `)
+}

@@ -1,0 +1,165 @@
+// The rules that every computer follows. A computer knows the spacecraft's description, the cycle
+// number, which devices it can reach, and the frames that arrive from the others, and nothing else.
+import ./craft { Craft, positions }
+import ./handover { Slot, State }
+import ./planner { Seat }
+import ./plans { Agenda, Plan, PlanId }
+import ./roster { Roster, Status }
+
+// What a computer broadcasts at the end of every cycle. Each frame repeats all that the others
+// need, so there are no acknowledgments, and any one frame makes up for those that were missed.
+pub data Frame { status: Status, plans: List<Frozen<Plan>>, states: List<State?> }
+
+pub type Activity =
+  | standing_by
+  | awaiting_state
+  | warming_up
+  | working(State)  // the only one that commands the task's devices
+
+pub data Job { seat: Seat, activity: Activity }
+
+// What a computer did in one cycle.
+pub data Turn { plan: Frozen<Plan>?, jobs: List<Job>, announced: Frozen<Plan>?, frame: Frame }
+
+// All of this is lost in a reset.
+pub type Node {
+  pub readonly me: Size,
+  roster: Roster,
+  agenda: Agenda,
+  slots: List<Slot>,     // one for each task
+  newest_seen: PlanId?,  // of all the plans that have arrived, even those that weren't adopted
+}
+
+// A computer that has just been reset.
+pub fn Node.boot(craft: Craft, me: Size, cycle: Int) -> Node {
+  Node {
+    me,
+    roster: Roster(me, craft.timing.silence, cycle),
+    agenda: Agenda.empty(),
+    slots: List.filled(craft.tasks.size, Slot.unused),
+    newest_seen: none,
+  }
+}
+
+// The plan for a spacecraft with nothing wrong, which is in force from cycle 0.
+pub fn first_plan(craft: Craft) -> Frozen<Plan> {
+  survivors = planner.survivors_without(craft, [])
+  arrangement = planner.arrange(craft, survivors)
+  Frozen.of(Plan { id: PlanId { start: 0, author: 0 }, survivors, arrangement })
+}
+
+// A computer at cycle 0, with its tasks already warmed up.
+pub fn Node.launch(craft: Craft, me: Size, plan: Frozen<Plan>) -> Node {
+  var node = Node.boot(craft, me, 0)
+  node.agenda.learn(plan)
+  for seat in plan.seats_on(me) {
+    node.slots[seat.task] = :held(State { born: -1, runs: craft.tasks[seat.task].warmup })
+  }
+
+  node
+}
+
+pub fn Node.step(
+  edit self,
+  craft: Craft,
+  cycle: Int,
+  reachable: [Size],
+  inbox: [Frozen<Frame>],
+) -> Turn {
+  status = @roster.update(cycle, reachable, inbox.map(frame => frame.status))
+  for frame in inbox {
+    for plan in frame.plans { @consider(plan) }
+  }
+
+  announced = if @roster.leads(cycle) and @needs_new_plan() {
+    @announce(craft, cycle)
+  } else {
+    none
+  }
+
+  @agenda.forget_replaced(cycle)
+  plan = @agenda.in_force(cycle)
+  @take_in_states(cycle, plan, inbox)
+
+  var jobs = List<Job>()
+  if plan is some(current) {
+    for seat in duties(craft, current, @me, reachable) {
+      jobs.push(Job { seat, activity: @perform(craft, cycle, current, seat) })
+    }
+  }
+
+  frame = Frame { status, plans: @agenda.plans, states: @slots.map(slot => slot.state()) }
+  Turn { plan, jobs, announced, frame }
+}
+
+// A deaf computer believes that it's alone, and plans accordingly. A larger group doesn't stop its
+// work for such a plan.
+fn Node.consider(edit self, plan: Frozen<Plan>) {
+  if plan.includes(@me) or plan.survivors.size >= @roster.group.size { @agenda.learn(plan) }
+  if @newest_seen is some(seen) and not plan.id.is_newer_than(seen) { return }
+  @newest_seen = plan.id
+}
+
+// A plan that this computer turned down may have followers, and only a newer one will win them
+// back.
+fn Node.needs_new_plan(self) -> Bool {
+  newest = @agenda.newest() else return true
+  newest.survivors != @roster.group
+    or (@newest_seen is some(seen) and seen.is_newer_than(newest.id))
+}
+
+fn Node.announce(edit self, craft: Craft, cycle: Int) -> Frozen<Plan> {
+  before = @agenda.newest().map(plan => plan.arrangement.seats) else []
+  plan = Frozen.of(Plan {
+    id: PlanId { start: cycle + craft.timing.notice, author: @me },
+    survivors: @roster.group,
+    arrangement: planner.rearrange(craft, @roster.group, before),
+  })
+
+  @agenda.learn(plan)
+  plan
+}
+
+// A computer collects a task's state from the time that it learns it's to have a copy.
+fn Node.take_in_states(edit self, cycle: Int, in_force: Frozen<Plan>?, inbox: [Frozen<Frame>]) {
+  mine = @agenda.plans.flat_map(plan => plan.seats_on(@me))
+  for task in positions(@slots.size) {
+    edit slot = @slots[task]
+    if mine.any(seat => seat.task == task) {
+      slot.want(cycle)
+      for frame in inbox {
+        if frame.states[task] is some(state) { slot.offer(state) }
+      }
+    } else if slot != :unused {
+      // A task that's shed starts from nothing if it returns.
+      if @agenda.plans.all(plan => plan.primary_of(task) is none) { slot = :unused }
+      primary = in_force?.primary_of(task)
+      slot.hand_over(inbox.first_where(frame => frame.status.sender == primary)?.states[task])
+    }
+  }
+}
+
+// The computer's part of the plan, less any task whose devices it can no longer reach.
+fn duties(craft: Craft, plan: Plan, me: Size, reachable: [Size]) -> List<Seat> {
+  seats = plan.seats_on(me)
+    .filter(seat => craft.tasks[seat.task].devices.all(device => reachable.has(device)))
+  if seats.sum(seat => Int(seat.cost(craft))) > craft.computers[me].budget {
+    panic("the planner never overloads a computer")
+  }
+
+  seats
+}
+
+fn Node.perform(edit self, craft: Craft, cycle: Int, plan: Plan, seat: Seat) -> Activity {
+  if seat.role == :standby { return :standing_by }
+
+  // Before a task starts from nothing, each of the others gets the chance to send its state.
+  if @slots[seat.task] is :awaited(since)
+      and cycle - since < craft.timing.silence
+      and not plan.survivors.all(survivor => @roster.has_heard_since(survivor.computer, since)) {
+    return :awaiting_state
+  }
+
+  state = @slots[seat.task].run(cycle)
+  if state.runs > craft.tasks[seat.task].warmup { :working(state) } else { :warming_up }
+}

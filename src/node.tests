@@ -1,0 +1,65 @@
+import ./samples { trio }
+
+const wheel: Size = 0
+
+fn frame_from(sender: Size, plans: [Frozen<Plan>], states: [State?]) -> Frozen<Frame> {
+  status = Status { sender, devices: [0, 1], hears: [0, 1, 2], group_size: 3, is_listening: false }
+  Frozen.of(Frame { status, plans, states })
+}
+
+fn plan_without(failed: [Size], start: Int) -> Frozen<Plan> {
+  survivors = planner.survivors_without(trio(), failed)
+  arrangement = planner.arrange(trio(), survivors)
+  Frozen.of(Plan { id: PlanId { start, author: survivors[0].computer }, survivors, arrangement })
+}
+
+fn launched(me: Size) -> Node { Node.launch(trio(), me, first_plan(trio())) }
+
+fn activities(turn: Turn) -> List<Activity> { turn.jobs.map(job => job.activity) }
+
+test "the trio starts as its description says" {
+  expect first_plan(trio()).arrangement.seats
+      .sorted_by(seat => seat.computer)
+      .map(seat => (seat.task, seat.role))
+    == [(0, :primary), (1, :primary), (0, :standby)]
+}
+
+test "a task stops in the very cycle that its device is out of reach" {
+  var node = launched(0)
+  expect activities(node.step(trio(), 0, [wheel], [])) == [:working(State { born: -1, runs: 5 })]
+  expect node.step(trio(), 1, [], []).jobs == []
+}
+
+test "one frame is enough to switch in the plan's own cycle" {
+  var node = launched(2)
+  next = plan_without([0], 3)
+  expect node.step(trio(), 1, [0, 1], [frame_from(1, [next], [none, none])]).plan
+    == first_plan(trio())
+  expect node.step(trio(), 2, [0, 1], []).plan == first_plan(trio())
+  expect node.step(trio(), 3, [0, 1], []).plan == next
+}
+
+test "a plan for a smaller group that leaves this computer out isn't followed" {
+  var node = launched(2)
+  inbox = [frame_from(1, [plan_without([1, 2], 1)], [none, none])]
+  expect node.step(trio(), 1, [0, 1], inbox).plan == first_plan(trio())
+}
+
+test "after a reset, a task waits for the computer that may have its state" {
+  var node = Node.boot(trio(), 0, 20)
+  plan = first_plan(trio())
+  expect node.step(trio(), 20, [wheel], []).jobs == []
+  expect activities(node.step(trio(), 21, [wheel], [frame_from(2, [plan], [none, none])]))
+    == [:awaiting_state]
+  from_standby = frame_from(1, [plan], [State { born: -1, runs: 24 }, none])
+  expect activities(node.step(trio(), 22, [wheel], [from_standby]))
+    == [:working(State { born: -1, runs: 25 })]
+}
+
+test "a computer that hears nobody plans for itself, and gives notice" {
+  var node = Node.boot(trio(), 1, 20)
+  turns = List.filled_by(13, at => node.step(trio(), 20 + at, [0, 1], []))
+  expect turns.filter_map(turn => turn.announced?.id) == [PlanId { start: 28, author: 1 }]
+  expect turns.find_where(turn => activities(turn) == [:warming_up]) == 8
+  expect activities(turns[12]) == [:working(State { born: 28, runs: 5 })]
+}
