@@ -1,0 +1,85 @@
+// The computers, the bus between them and the devices, run a cycle at a time.
+import random
+import ./craft { Craft, positions }
+import ./device { Command }
+import ./node { Frame, Node, Turn }
+import ./plans { Plan }
+import ./scenario { Scenario, Trouble }
+
+// What one device was sent in a cycle, and which of it was obeyed.
+pub data Traffic { sent: List<Command>, obeyed: Command? }
+
+// All that happened in one cycle.
+pub data Snapshot {
+  cycle: Int,
+  troubles: List<Trouble>,
+  turns: List<Turn?>,  // none for a computer that's down
+  devices: List<Traffic>,
+  frames_missed: Int,
+}
+
+type World {
+  nodes: List<Node?>,
+  on_bus: List<Frozen<Frame>>,  // sent in the last cycle, to arrive in this one
+  rng: random.Rng,
+}
+
+pub fn fly(craft: Craft, scenario: Scenario, first_plan: Frozen<Plan>, watch: fn(Snapshot)) {
+  var world = World {
+    nodes: positions(craft.computers.size).map(me => some(Node.launch(craft, me, first_plan))),
+    on_bus: [],
+    rng: random.new(scenario.seed),
+  }
+
+  for cycle in 0..scenario.cycles { watch(world.step(craft, scenario, cycle)) }
+}
+
+fn World.step(edit self, craft: Craft, scenario: Scenario, cycle: Int) -> Snapshot {
+  troubles = scenario.troubles_in(cycle)
+  arriving = @on_bus.take()
+  var turns = List<Turn?>(), frames_missed = 0
+  for me, computer in craft.computers {
+    if troubles.has(:down(me)) {
+      @nodes[me] = none
+      turns.push(none)
+      continue
+    }
+
+    var inbox = List<Frozen<Frame>>()
+    for frame in arriving {
+      sender = frame.status.sender
+      if sender == me { continue }
+      if @rng.below(100) < scenario.loss_percent
+          or troubles.any(trouble => trouble.blocks(sender, me)) {
+        frames_missed += 1
+      } else {
+        inbox.push(frame)
+      }
+    }
+
+    reachable = computer.devices.filter(device => not troubles.has(:cut(me, device)))
+    var running = @nodes[me].take() else Node.boot(craft, me, cycle)
+    turn = running.step(craft, cycle, reachable, inbox)
+    @nodes[me] = running
+    @on_bus.push(Frozen.of(turn.frame))
+    turns.push(turn)
+  }
+
+  Snapshot { cycle, troubles, devices: command_devices(craft, turns), turns, frames_missed }
+}
+
+fn command_devices(craft: Craft, turns: [Turn?]) -> List<Traffic> {
+  var sent = List.filled(craft.devices.size, List<Command>())
+  for computer, maybe_turn in turns {
+    turn = maybe_turn else continue
+    plan = turn.plan else continue
+    for job in turn.jobs {
+      if job.activity is not :working(_) { continue }
+      for target in craft.tasks[job.seat.task].devices {
+        sent[target].push(Command { computer, plan: plan.id })
+      }
+    }
+  }
+
+  sent.map(commands => Traffic { sent: commands, obeyed: device.obeyed(commands) })
+}

@@ -1,0 +1,184 @@
+import ./craft { Cycles, SomeCycles, Timing }
+import ./handover { State }
+import ./planner
+import ./samples { random_craft, trio }
+import ./scenario { Fault, Percent }
+
+fn flight(sample: Craft, scenario: Scenario) -> List<Snapshot> {
+  var snapshots = List<Snapshot>()
+  fly(sample, scenario, node.first_plan(sample), snapshot => snapshots.push(snapshot))
+  snapshots
+}
+
+fn fault(trouble: Trouble, at: Cycles, cycles: SomeCycles? = none) -> Fault {
+  Fault { trouble, at, cycles }
+}
+
+// A letter for each of 30 cycles, which names the computer that a device of the trio obeys.
+fn driver(target: Size, faults: [Fault]) -> Text {
+  flight(trio(), Scenario { cycles: 30, faults })
+    .map(
+      snapshot => snapshot.devices[target].obeyed.map(
+        command => trio().computers[command.computer].name
+      ) else "."
+    )
+    .join("")
+}
+
+const wheel: Size = 0
+const camera: Size = 1
+
+test "with no faults, the first plan stays" {
+  expect flight(trio(), Scenario { cycles: 30 })
+    .all(snapshot => snapshot.turns.all(turn => turn is some(up) and up.announced is none))
+}
+
+test "a standby takes over with no warm-up, and a task with no standby needs one" {
+  expect driver(wheel, [fault(:down(0), 5)]) == "aaaaa.......cccccccccccccccccc"
+  expect driver(camera, [fault(:down(1), 5)]) == "bbbbb.........cccccccccccccccc"
+}
+
+test "after a short reset, a task resumes where it was, with its standby's state" {
+  expect driver(wheel, [fault(:down(0), 5, 1)]) == "aaaaa.aaaaaaaaaaaaaaaaaaaaaaaa"
+}
+
+test "a computer that misses the announcement twice still switches on time" {
+  expect driver(wheel, [fault(:down(0), 5), fault(:miss(none, 2), 10, 2)])
+    == "aaaaa.......cccccccccccccccccc"
+}
+
+test "a deaf computer doesn't interrupt the others' work" {
+  expect driver(camera, [fault(:miss(none, 0), 5)]) == "b".repeat(30)
+  expect not driver(wheel, [fault(:miss(none, 0), 5)]).contains(".")
+}
+
+test "the last computer carries on alone" {
+  expect driver(wheel, [fault(:down(0), 5), fault(:down(2), 5)]) == "aaaaa...........bbbbbbbbbbbbbb"
+}
+
+test "when all the computers reset at once, they agree on a plan from nothing" {
+  faults = positions(3).map(computer => fault(:down(computer), 5, 1))
+  expect driver(wheel, faults) == "aaaaa.............aaaaaaaaaaaa"
+}
+
+test "on a dead bus every computer runs the essential task, and the device obeys one" {
+  last = flight(trio(), Scenario { cycles: 30, loss_percent: 100 })[29].devices[wheel]
+  expect last.sent.size == 3 and last.obeyed?.computer == 0
+}
+
+// Faults that begin in the first 40 cycles. Missed messages and resets are over by cycle 55.
+fn random_faults(edit rng: random.Rng, sample: Craft) -> List<Fault> {
+  count = sample.computers.size
+  List.filled_by(rng.below(10), _ => {
+    (one, other) = (Size(rng.below(count)), Size(rng.below(count)))
+    (at, cycles) = (Cycles(rng.below(40)), SomeCycles(1 + rng.below(15)))
+    match rng.below(9) {
+      0 => fault(:down(one), at)
+      1 | 2 => fault(:down(one), at, cycles)
+      3 => fault(:cut(one, Size(rng.below(sample.devices.size))), at)
+      4 => fault(:cut(one, Size(rng.below(sample.devices.size))), at, cycles)
+      5 => fault(:miss(one, other), at, cycles)
+      6 => fault(:miss(none, one), at, cycles)
+      7 => fault(:miss(one, none), at, cycles)
+      else => fault(:miss(none, none), at, cycles)
+    }
+  })
+}
+
+fn random_spacecraft(edit rng: random.Rng) -> Craft {
+  timing = Timing { silence: SomeCycles(1 + rng.below(4)), notice: SomeCycles(1 + rng.below(4)) }
+  computer_count = Size(1 + rng.below(5))
+  Craft { ..random_craft(edit rng, computer_count, 5), timing }
+}
+
+fn expect_safe(sample: Craft, snapshot: Snapshot) {
+  for me, computer in sample.computers {
+    turn = snapshot.turns[me] else continue
+    expect turn.plan is none or (turn.plan is some(plan) and plan.id.start <= snapshot.cycle)
+    var load = 0
+    for job in turn.jobs {
+      task = sample.tasks[job.seat.task]
+      load += if job.activity == :standing_by { task.standby_cost } else { task.cost }
+      expect task.devices.all(
+        each => computer.devices.has(each) and not snapshot.troubles.has(:cut(me, each))
+      )
+    }
+
+    expect load <= computer.budget
+  }
+
+  for traffic in snapshot.devices {
+    expect traffic.sent.count(command => command == traffic.obeyed) == min(traffic.sent.size, 1)
+  }
+}
+
+test "no budget, connection or device is misused, whatever goes wrong" {
+  set_time_limit(120s)
+  for seed in 0..300 {
+    var rng = random.new(seed)
+    sample = random_spacecraft(edit rng)
+    faults = random_faults(edit rng, sample)
+    scenario = Scenario { cycles: 60, faults, loss_percent: Percent(rng.below(70)), seed }
+    for snapshot in flight(sample, scenario) { expect_safe(sample, snapshot) }
+  }
+}
+
+test "once the faults stop, the survivors settle on one plan and run all that fits" {
+  set_time_limit(120s)
+  for seed in 0..600 {
+    var rng = random.new(seed)
+    sample = random_spacecraft(edit rng)
+    snapshots = flight(sample, Scenario { cycles: 85, faults: random_faults(edit rng, sample) })
+    last = snapshots[84]
+    turns = last.turns.filter_map(turn => turn)
+    if turns.is_empty() { continue }
+    plan = turns[0].plan else panic("seed {seed}: no plan")
+    expect turns.all(turn => turn.plan == plan)
+    expect snapshots[70..].all(snapshot => snapshot.turns.all(turn => turn?.announced is none))
+
+    survivors = planner.survivors_without(
+      sample,
+      positions(sample.computers.size).filter(me => last.turns[me] is none),
+    )
+      .map(each => planner.Survivor {
+        ..each,
+        devices: each.devices.filter(target => not last.troubles.has(:cut(each.computer, target))),
+      })
+
+    kept = planner.arrange(sample, survivors).kept
+    jobs = turns.flat_map(turn => turn.jobs)
+    for at, task in sample.tasks {
+      working = jobs.count(job => job.seat.task == at and job.activity is :working(_))
+      expect working == if kept.has(:function(task.function)) { 1 } else { 0 }
+    }
+  }
+}
+
+// With no faults on the bus, a task that two plans in a row both keep has to be handed over whole.
+test "on a sound bus, all switch in the same cycle, and a task that moves loses no state" {
+  set_time_limit(120s)
+  var moves = 0
+  for seed in 0..400 {
+    var rng = random.new(seed)
+    sample = random_spacecraft(edit rng)
+    faults = random_faults(edit rng, sample)
+      .filter(each => each.trouble is not :miss(_, _) and each.cycles is none)
+    var before = Map<Size, (Size, State)>()
+    for snapshot in flight(sample, Scenario { cycles: 60, faults }) {
+      turns = snapshot.turns.filter_map(turn => turn)
+      expect turns.all(turn => turn.plan == turns[0].plan)
+      var now = Map<Size, (Size, State)>()
+      for job in turns.flat_map(turn => turn.jobs) {
+        if job.activity is :working(state) { now[job.seat.task] = (job.seat.computer, state) }
+        (computer, earlier) = before.get(job.seat.task) else continue
+        if job.seat.role == :standby { continue }
+        expect job.activity == :working(State { ..earlier, runs: earlier.runs + 1 })
+        if computer != job.seat.computer { moves += 1 }
+      }
+
+      before = now
+    }
+  }
+
+  expect moves > 20
+}
