@@ -1,18 +1,8 @@
-import ./craft { Cycles, SomeCycles, Timing }
+import ./flights { fault, flight, random_faults, random_spacecraft }
 import ./handover { State }
 import ./planner
-import ./samples { random_craft, trio }
+import ./samples { trio }
 import ./scenario { Fault, Percent }
-
-fn flight(sample: Craft, scenario: Scenario) -> List<Snapshot> {
-  var snapshots = List<Snapshot>()
-  fly(sample, scenario, node.first_plan(sample), snapshot => snapshots.push(snapshot))
-  snapshots
-}
-
-fn fault(trouble: Trouble, at: Cycles, cycles: SomeCycles? = none) -> Fault {
-  Fault { trouble, at, cycles }
-}
 
 // A letter for each of 30 cycles, which names the computer that a device of the trio obeys.
 fn driver(target: Size, faults: [Fault]) -> Text {
@@ -64,31 +54,6 @@ test "when all the computers reset at once, they agree on a plan from nothing" {
 test "on a dead bus every computer runs the essential task, and the device obeys one" {
   last = flight(trio(), Scenario { cycles: 30, loss_percent: 100 })[29].devices[wheel]
   expect last.sent.size == 3 and last.obeyed?.computer == 0
-}
-
-// Faults that begin in the first 40 cycles. Missed messages and resets are over by cycle 55.
-fn random_faults(edit rng: random.Rng, sample: Craft) -> List<Fault> {
-  count = sample.computers.size
-  List.filled_by(rng.below(10), _ => {
-    (one, other) = (Size(rng.below(count)), Size(rng.below(count)))
-    (at, cycles) = (Cycles(rng.below(40)), SomeCycles(1 + rng.below(15)))
-    match rng.below(9) {
-      0 => fault(:down(one), at)
-      1 | 2 => fault(:down(one), at, cycles)
-      3 => fault(:cut(one, Size(rng.below(sample.devices.size))), at)
-      4 => fault(:cut(one, Size(rng.below(sample.devices.size))), at, cycles)
-      5 => fault(:miss(one, other), at, cycles)
-      6 => fault(:miss(none, one), at, cycles)
-      7 => fault(:miss(one, none), at, cycles)
-      else => fault(:miss(none, none), at, cycles)
-    }
-  })
-}
-
-fn random_spacecraft(edit rng: random.Rng) -> Craft {
-  timing = Timing { silence: SomeCycles(1 + rng.below(4)), notice: SomeCycles(1 + rng.below(4)) }
-  computer_count = Size(1 + rng.below(5))
-  Craft { ..random_craft(edit rng, computer_count, 5), timing }
 }
 
 fn expect_safe(sample: Craft, snapshot: Snapshot) {

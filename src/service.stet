@@ -1,0 +1,103 @@
+// Judges from outside whether each function was served, and if not, why not.
+import ./craft { Craft }
+import ./handover { State }
+import ./plans { Plan, PlanId }
+import ./simulation { Snapshot }
+
+// The copy of a task whose work counted in a cycle.
+pub data Run { computer: Size, plan: PlanId, state: State }
+
+pub type Obstacle =
+  | no_computers
+  | no_plan
+  | shed
+  | down(computer: Size)
+  | cut_off(task: Size, computer: Size)
+  | on_another_plan(computer: Size)
+  | awaiting_state(task: Size)
+  | warming_up(task: Size)
+
+// Consecutive cycles with the same obstacle.
+pub data Phase { obstacle: Obstacle, cycles: Int }
+
+// Consecutive cycles in which a function wasn't served.
+pub data Interruption { first: Int, last: Int, phases: List<Phase> }
+
+pub fn Interruption.cycles(self) -> Int { @last - @first + 1 }
+
+// A run counts if all of its task's devices obeyed it. Where copies of a task with no devices ran,
+// the one with the newest plan counts.
+pub fn effective_run(craft: Craft, snapshot: Snapshot, task: Size) -> Run? {
+  var best: Run? = none
+  for computer, maybe_turn in snapshot.turns {
+    turn = maybe_turn else continue
+    plan = turn.plan else continue
+    job = turn.jobs.first_where(each => each.seat.task == task) else continue
+    :working(state) = job.activity else continue
+    if craft.tasks[task].devices.any(
+      target => snapshot.devices[target].obeyed?.computer != computer
+    ) {
+      continue
+    }
+
+    if best is some(other) and not plan.id.is_newer_than(other.plan) { continue }
+    best = Run { computer, plan: plan.id, state }
+  }
+
+  best
+}
+
+// A function is served in a cycle only if every one of its tasks has a run that counts.
+pub fn obstacle(craft: Craft, snapshot: Snapshot, function: Size) -> Obstacle? {
+  task =
+    try craft.tasks_of(function).first_where(each => effective_run(craft, snapshot, each) is none)
+  if snapshot.turns.all(turn => turn is none) { return :no_computers }
+  plan = prevailing_plan(snapshot) else return :no_plan
+  computer = plan.primary_of(task) else return :shed
+  turn = snapshot.turns[computer] else return :down(computer)
+  if turn.plan?.id != plan.id { return :on_another_plan(computer) }
+  job = turn.jobs.first_where(each => each.seat.task == task) else return :cut_off(task, computer)
+  match job.activity {
+    :awaiting_state => :awaiting_state(task)
+    :warming_up => :warming_up(task)
+    :standing_by | :working(_) => panic("a working primary, or a newer one, is obeyed")
+  }
+}
+
+// The plan that the most computers follow, or the newest of those.
+fn prevailing_plan(snapshot: Snapshot) -> Frozen<Plan>? {
+  followed = snapshot.turns.filter_map(turn => turn?.plan)
+  followed.max_by(
+    plan => (followed.count(other => other.id == plan.id), plan.id.start, -plan.id.author)
+  )
+}
+
+// Adds a cycle in which the function wasn't served.
+pub fn record(edit interruptions: List<Interruption>, cycle: Int, obstacle: Obstacle) {
+  if interruptions.last()?.last != cycle - 1 {
+    interruptions.push(Interruption { first: cycle, last: cycle, phases: [] })
+  }
+
+  edit latest = interruptions[interruptions.size - 1]
+  latest.last = cycle
+  edit phases = latest.phases
+  if phases.last()?.obstacle == obstacle {
+    phases[phases.size - 1].cycles += 1
+  } else {
+    phases.push(Phase { obstacle, cycles: 1 })
+  }
+}
+
+pub fn Obstacle.label(self, craft: Craft) -> Text {
+  match self {
+    :no_computers => "no computer working"
+    :no_plan => "no plan in force"
+    :shed => "shed"
+    :down(computer) => "{craft.computers[computer].name} down"
+    :cut_off(task, computer) =>
+      "{craft.tasks[task].name} cut off on {craft.computers[computer].name}"
+    :on_another_plan(computer) => "{craft.computers[computer].name} not yet on the plan"
+    :awaiting_state(task) => "{craft.tasks[task].name} awaiting its state"
+    :warming_up(task) => "{craft.tasks[task].name} warming up"
+  }
+}

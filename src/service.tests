@@ -1,0 +1,76 @@
+import random
+import ./flights { fault, flight, random_faults, random_spacecraft }
+import ./samples { satellite, trio }
+import ./scenario { Fault, Percent, Scenario }
+
+// Each interruption's first cycle and its phases, in a flight of 30 cycles.
+fn interruptions_of(sample: Craft, function: Size, faults: [Fault]) -> List<Text> {
+  var interruptions = List<Interruption>()
+  for snapshot in flight(sample, Scenario { cycles: 30, faults }) {
+    if obstacle(sample, snapshot, function) is some(found) {
+      record(edit interruptions, snapshot.cycle, found)
+    }
+  }
+
+  interruptions.map(each => {
+    phases = each.phases.map(phase => "{phase.obstacle.label(sample)} {phase.cycles}")
+    "{each.first}: {phases.join(", ")}"
+  })
+}
+
+test "an interruption is split by what stood in the way" {
+  expect interruptions_of(trio(), 0, [fault(:down(1), 5)]) == []
+  expect interruptions_of(trio(), 1, [fault(:down(1), 5)]) == ["5: b down 7, snap warming up 2"]
+  expect interruptions_of(trio(), 1, [fault(:down(1), 5), fault(:down(2), 5)])
+    == ["5: b down 7, shed 18"]
+  expect interruptions_of(trio(), 0, [fault(:cut(0, 0), 5)]) == ["5: steer cut off on a 4"]
+}
+
+test "separate interruptions are kept apart" {
+  expect interruptions_of(trio(), 0, [fault(:down(0), 0, 1), fault(:down(0), 9, 1)])
+    == ["0: a down 1", "9: a down 1"]
+}
+
+test "a reset of everything is followed by a time with no plan" {
+  expect interruptions_of(trio(), 0, [
+    fault(:down(0), 5, 2),
+    fault(:down(1), 5, 2),
+    fault(:down(2), 5, 2),
+  ]) == ["5: no computer working 2, no plan in force 8, steer warming up 4"]
+}
+
+test "a group is interrupted when any one of its tasks is" {
+  sample = satellite()
+  (attitude, steer, wheels) = (Size(1), Size(2), Size(0))
+  host = flight(sample, Scenario { cycles: 1 })[0].devices[wheels].obeyed?.computer
+    else panic("steer runs")
+  faults = [fault(:cut(host, wheels), 5, 1)]
+  expect effective_run(sample, flight(sample, Scenario { cycles: 6, faults })[5], steer - 1)
+    is not none
+  expect interruptions_of(sample, attitude, faults)
+    == ["5: steer cut off on {sample.computers[host].name} 1"]
+}
+
+test "a function is served just when each of its tasks is working somewhere" {
+  set_time_limit(120s)
+  for seed in 0..200 {
+    var rng = random.new(seed)
+    sample = random_spacecraft(edit rng)
+    faults = random_faults(edit rng, sample)
+    for snapshot in flight(sample, Scenario {
+      cycles: 60,
+      faults,
+      loss_percent: Percent(rng.below(60)),
+      seed,
+    }) {
+      working = snapshot.turns
+        .filter_map(turn => turn)
+        .flat_map(turn => turn.jobs)
+        .filter(job => job.activity is :working(_))
+      for function in 0..sample.functions.size {
+        expect (obstacle(sample, snapshot, function) is none)
+          == sample.tasks_of(function).all(task => working.any(job => job.seat.task == task))
+      }
+    }
+  }
+}
