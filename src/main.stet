@@ -5,6 +5,8 @@ import system
 import ./craft { Craft, Mistake }
 import ./overview
 import ./planner
+import ./report
+import ./scenario { Scenario }
 
 // Shows what a spacecraft can still do as its computers fail.
 type Command =
@@ -12,6 +14,8 @@ type Command =
   | plan(craft: cli.File, PlanOptions)  // show what runs where, and explain what's shed
   // list what's shed for each combination of failed computers
   | survey(craft: cli.File, SurveyOptions)
+  // simulate a scenario of faults, and report on each function
+  | run(craft: cli.File, scenario: cli.File)
 
 data PlanOptions {
   failed: List<Text>,  // leave out this computer
@@ -31,6 +35,12 @@ fn read_craft(file: cli.File) -> Craft {
   }
 }
 
+fn read_scenario(file: cli.File, described: Craft) -> Scenario {
+  scenario.read(io.read(file.path()), described) catch Mistake(mistake) {
+    fail Mistake { message: "{file}: {mistake.message}" }
+  }
+}
+
 fn answer(command: Command) -> Text {
   match command {
     :check(file) => {
@@ -43,6 +53,10 @@ fn answer(command: Command) -> Text {
       overview.plan(described, planner.survivors_without(described, failed))
     }
     :survey(file, options) => overview.survey(read_craft(file), options.failures)
+    :run(craft_file, scenario_file) => {
+      described = read_craft(craft_file)
+      report.run(described, read_scenario(scenario_file, described))
+    }
   }
 }
 

@@ -64,3 +64,15 @@ test "survey has a row for each combination of failures" with scenarios {
     expect run_command("survey craft --failures 3").stdout.lines().size == 9
   })
 }
+
+test "run reports on a scenario, and says which file is wrong" with scenarios {
+  with_tool(() => {
+    write_file(
+      "day",
+      `{"cycles": 20, "faults": [{"type": "fail", "computer": "payload", "at": 5}]}`,
+    )
+    expect run_command("run craft day").stdout.contains("payload down (7), shed (8)")
+    write_file("typo", `{"cycles": 20, "faults": [{"type": "fail", "computer": "obc", "at": 5}]}`)
+    expect run_command("run craft typo") == refusal("typo: there's no computer named obc")
+  })
+}

@@ -23,6 +23,15 @@ cp "$(dirname "$0")"/../examples/*.json .
 expect_exit 0 "$PROGRAM" check satellite.json
 expect_text out 'power, attitude, command'
 
+expect_exit 0 "$PROGRAM" plan satellite.json --failed payload
+expect_text out 'science: sample needs a computer that reaches magnetometer, and none does'
+
+expect_exit 0 "$PROGRAM" survey satellite.json
+expect_text out 'obc-a, obc-b    attitude, command'
+
+expect_exit 0 "$PROGRAM" run satellite.json bad-day.json
+expect_text out 'obc-a down (1), uplink warming up (3)'
+
 expect_exit 2 "$PROGRAM" check missing
 expect_text err 'no such file or folder'
 

@@ -1,0 +1,62 @@
+// Flies a scenario, and reports on what became of each function.
+import ./craft { Craft, positions }
+import ./node
+import ./overview { aligned, section }
+import ./scenario { Scenario }
+import ./service { Interruption }
+import ./simulation { Snapshot }
+
+// What's kept of a flight. The snapshots aren't, so a long flight needs little memory.
+type Log {
+  interruptions: List<List<Interruption>>,  // for each function
+}
+
+pub fn run(craft: Craft, scenario: Scenario) -> Text {
+  var log = Log { interruptions: List.filled(craft.functions.size, List<Interruption>()) }
+  simulation.fly(craft, scenario, node.first_plan(craft), snapshot => log.note(craft, snapshot))
+  [
+    section("Functions", log.function_table(craft, scenario.cycles)),
+    section("Interruptions", log.interruption_table(craft)),
+  ].join("\n")
+}
+
+fn Log.note(edit self, craft: Craft, snapshot: Snapshot) {
+  for function in positions(craft.functions.size) {
+    if service.obstacle(craft, snapshot, function) is some(obstacle) {
+      service.record(edit @interruptions[function], snapshot.cycle, obstacle)
+    }
+  }
+}
+
+fn Log.function_table(self, craft: Craft, cycles: Int) -> List<Text> {
+  var rows: List<List<Text>> = [
+    ["function", "kind", "served", "interruptions", "longest", "at the end"],
+  ]
+  for at, function in craft.functions {
+    lengths = @interruptions[at].map(interruption => interruption.cycles())
+    rows.push([
+      function.name,
+      if function.is_essential { "essential" } else { "optional" },
+      "{cycles - lengths.sum()}/{cycles}",
+      "{lengths.size}",
+      "{lengths.max() else 0}",
+      if @interruptions[at].last()?.last == cycles - 1 { "not served" } else { "served" },
+    ])
+  }
+
+  aligned(rows)
+}
+
+fn Log.interruption_table(self, craft: Craft) -> List<Text> {
+  var rows = List<List<Text>>()
+  for at, function in craft.functions {
+    for each in @interruptions[at] {
+      phases = each.phases.map(phase => "{phase.obstacle.label(craft)} ({phase.cycles})")
+      rows.push([function.name, "{each.first}-{each.last}", "{each.cycles()}", phases.join(", ")])
+    }
+  }
+
+  if rows.is_empty() { return [] }
+  rows.insert(0, ["function", "cycles", "length", "why"])
+  aligned(rows)
+}
