@@ -1,4 +1,5 @@
 // Flies a scenario, and reports on what became of each function.
+import ./archive { Archive }
 import ./craft { Craft, positions }
 import ./node
 import ./overview { aligned, section }
@@ -9,18 +10,27 @@ import ./simulation { Snapshot }
 // What's kept of a flight. The snapshots aren't, so a long flight needs little memory.
 type Log {
   interruptions: List<List<Interruption>>,  // for each function
+  archive: Archive,
 }
 
 pub fn run(craft: Craft, scenario: Scenario) -> Text {
-  var log = Log { interruptions: List.filled(craft.functions.size, List<Interruption>()) }
-  simulation.fly(craft, scenario, node.first_plan(craft), snapshot => log.note(craft, snapshot))
-  [
+  first_plan = node.first_plan(craft)
+  var log = Log {
+    interruptions: List.filled(craft.functions.size, List<Interruption>()),
+    archive: Archive(first_plan),
+  }
+
+  simulation.fly(craft, scenario, first_plan, snapshot => log.note(craft, snapshot))
+  var sections: List<Text> = [
     section("Functions", log.function_table(craft, scenario.cycles)),
     section("Interruptions", log.interruption_table(craft)),
-  ].join("\n")
+  ]
+  sections += log.archive.sections(craft)
+  sections.join("\n")
 }
 
 fn Log.note(edit self, craft: Craft, snapshot: Snapshot) {
+  @archive.note(snapshot)
   for function in positions(craft.functions.size) {
     if service.obstacle(craft, snapshot, function) is some(obstacle) {
       service.record(edit @interruptions[function], snapshot.cycle, obstacle)
