@@ -6,6 +6,9 @@ pub data State {
   runs: Int,  // how many times it has run since
 }
 
+// When the state of the tasks in the first plan was born.
+pub const before_launch = -1
+
 fn State.is_ahead_of(self, other: State) -> Bool {
   @runs > other.runs or (@runs == other.runs and @born < other.born)
 }

@@ -53,7 +53,8 @@ pub fn Node.launch(craft: Craft, me: Size, plan: Frozen<Plan>) -> Node {
   var node = Node.boot(craft, me, 0)
   node.agenda.learn(plan)
   for seat in plan.seats_on(me) {
-    node.slots[seat.task] = :held(State { born: -1, runs: craft.tasks[seat.task].warmup })
+    node.slots[seat.task] =
+      :held(State { born: handover.before_launch, runs: craft.tasks[seat.task].warmup })
   }
 
   node

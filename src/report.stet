@@ -6,11 +6,13 @@ import ./overview { aligned, section }
 import ./scenario { Scenario }
 import ./service { Interruption }
 import ./simulation { Snapshot }
+import ./timeline { Timeline }
 
 // What's kept of a flight. The snapshots aren't, so a long flight needs little memory.
 type Log {
   interruptions: List<List<Interruption>>,  // for each function
   archive: Archive,
+  timeline: Timeline,
 }
 
 pub fn run(craft: Craft, scenario: Scenario) -> Text {
@@ -18,12 +20,14 @@ pub fn run(craft: Craft, scenario: Scenario) -> Text {
   var log = Log {
     interruptions: List.filled(craft.functions.size, List<Interruption>()),
     archive: Archive(first_plan),
+    timeline: Timeline(craft, first_plan.id),
   }
 
   simulation.fly(craft, scenario, first_plan, snapshot => log.note(craft, snapshot))
   var sections: List<Text> = [
     section("Functions", log.function_table(craft, scenario.cycles)),
     section("Interruptions", log.interruption_table(craft)),
+    section("Timeline", log.timeline.lines()),
   ]
   sections += log.archive.sections(craft)
   sections.join("\n")
@@ -31,6 +35,7 @@ pub fn run(craft: Craft, scenario: Scenario) -> Text {
 
 fn Log.note(edit self, craft: Craft, snapshot: Snapshot) {
   @archive.note(snapshot)
+  @timeline.note(craft, @archive, snapshot)
   for function in positions(craft.functions.size) {
     if service.obstacle(craft, snapshot, function) is some(obstacle) {
       service.record(edit @interruptions[function], snapshot.cycle, obstacle)

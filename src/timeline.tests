@@ -1,0 +1,61 @@
+import ./flights { fault, flight }
+import ./node
+import ./samples { trio }
+import ./scenario { Fault, Scenario }
+
+fn story(faults: [Fault]) -> Text {
+  first_plan = node.first_plan(trio())
+  var plans = Archive(first_plan), timeline = Timeline(trio(), first_plan.id)
+  for snapshot in flight(trio(), Scenario { cycles: 40, faults }) {
+    plans.note(snapshot)
+    timeline.note(trio(), plans, snapshot)
+  }
+
+  timeline.lines().join("\n")
+}
+
+expect story([]) == ""
+
+test "a standby takes over with the state, and a task without one starts from nothing" {
+  expect story([fault(:down(0), 5), fault(:down(1), 5)]) == """
+    5   a goes down
+    5   b goes down
+    9   c announces plan 2 for cycle 12, without a, b
+    12  plan 2 takes effect on c
+    12  steer runs on c, with its state intact
+    """
+  expect story([fault(:down(1), 5)])
+    .ends_with("14  snap runs on c, having started from nothing in cycle 12")
+}
+
+test "a standby that missed the last messages has lost some state" {
+  expect story([fault(:miss(0, 2), 4, 2), fault(:down(0), 5)])
+    .ends_with("12  steer runs on c, with 2 cycles of its state lost")
+}
+
+test "a computer that misses every announcement switches late" {
+  expect story([fault(:cut(1, 1), 5), fault(:miss(none, 2), 8, 3)]) == """
+    5   b loses its link to camera
+    7   a announces plan 2 for cycle 10, without b's link to camera
+    8   the bus starts losing all messages to c
+    10  plan 2 takes effect on a, b
+    11  the bus stops losing all messages to c
+    11  plan 2 takes effect on c, 1 cycle after it began
+    11  snap runs on c, with its state intact
+    """
+}
+
+test "a fault isn't over while another like it lasts" {
+  expect story([fault(:down(2), 5, 2), fault(:down(2), 6, 1)]).count("c goes down") == 1
+  expect story([fault(:down(2), 5, 2), fault(:down(2), 5, 1)]).contains("7  c restarts")
+}
+
+test "a task that was shed from the first plan has no state to lose" {
+  run = Run {
+    computer: 0,
+    plan: PlanId { start: 7, author: 0 },
+    state: handover.State { born: 7, runs: 1 },
+  }
+
+  expect state_damage(none, run) == "having started from nothing in cycle 7"
+}
