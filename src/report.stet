@@ -13,6 +13,9 @@ type Log {
   interruptions: List<List<Interruption>>,  // for each function
   archive: Archive,
   timeline: Timeline,
+  peak_loads: List<Int>,  // for each computer
+  frames_missed: Int = 0,
+  commands_refused: Int = 0,
 }
 
 pub fn run(craft: Craft, scenario: Scenario) -> Text {
@@ -21,6 +24,7 @@ pub fn run(craft: Craft, scenario: Scenario) -> Text {
     interruptions: List.filled(craft.functions.size, List<Interruption>()),
     archive: Archive(first_plan),
     timeline: Timeline(craft, first_plan.id),
+    peak_loads: List.filled(craft.computers.size, 0),
   }
 
   simulation.fly(craft, scenario, first_plan, snapshot => log.note(craft, snapshot))
@@ -30,6 +34,7 @@ pub fn run(craft: Craft, scenario: Scenario) -> Text {
     section("Timeline", log.timeline.lines()),
   ]
   sections += log.archive.sections(craft)
+  sections.push(section("Totals", log.totals(craft)))
   sections.join("\n")
 }
 
@@ -40,6 +45,17 @@ fn Log.note(edit self, craft: Craft, snapshot: Snapshot) {
     if service.obstacle(craft, snapshot, function) is some(obstacle) {
       service.record(edit @interruptions[function], snapshot.cycle, obstacle)
     }
+  }
+
+  for computer, maybe_turn in snapshot.turns {
+    turn = maybe_turn else continue
+    load = turn.jobs.sum(job => Int(job.seat.cost(craft)))
+    @peak_loads[computer] = max(@peak_loads[computer], load)
+  }
+
+  @frames_missed += snapshot.frames_missed
+  for traffic in snapshot.devices {
+    @commands_refused += traffic.sent.count(command => command != traffic.obeyed)
   }
 }
 
@@ -74,4 +90,16 @@ fn Log.interruption_table(self, craft: Craft) -> List<Text> {
   if rows.is_empty() { return [] }
   rows.insert(0, ["function", "cycles", "length", "why"])
   aligned(rows)
+}
+
+fn Log.totals(self, craft: Craft) -> List<Text> {
+  peaks = positions(craft.computers.size).map(at => {
+    "{craft.computers[at].name} {@peak_loads[at]}/{craft.computers[at].budget}"
+  })
+
+  [
+    "highest load in a cycle: {peaks.join(", ")}",
+    "bus messages missed: {@frames_missed}",
+    "commands that a device refused from a second copy of its task: {@commands_refused}",
+  ]
 }

@@ -28,3 +28,13 @@ test "each function's interruptions are totaled, and then listed" {
       imaging   20-29   10      c down (7), shed (3)
     """
 }
+
+test "the totals count what a split bus cost" {
+  // From cycle 20, a is deaf. In the plan for 27, c takes over `steer` and b stands by for it.
+  expect part("Totals", [fault(:miss(none, 0), 20)]) == """
+    Totals
+      highest load in a cycle: a 6/10, b 6/10, c 6/10
+      bus messages missed: 20
+      commands that a device refused from a second copy of its task: 3
+    """
+}
