@@ -26,8 +26,9 @@ pub type Node {
   pub readonly me: Size,
   roster: Roster,
   agenda: Agenda,
-  slots: List<Slot>,     // one for each task
-  newest_seen: PlanId?,  // of all the plans that have arrived, even those that weren't adopted
+  slots: List<Slot>,  // one for each task
+  // of all the plans that have arrived, even those that weren't adopted
+  newest_seen: Frozen<Plan>?,
 }
 
 // A computer that has just been reset.
@@ -93,12 +94,13 @@ pub fn Node.step(
   Turn { plan, jobs, announced, frame }
 }
 
-// A deaf computer believes that it's alone, and plans accordingly. A larger group doesn't stop its
-// work for such a plan.
+// A plan that leaves this computer out was made by one that took it for dead. It carries on with
+// its own, since it may be the only one that can run some task, and a device that's given two
+// commands obeys the newer plan anyway.
 fn Node.consider(edit self, plan: Frozen<Plan>) {
-  if plan.includes(@me) or plan.survivors.size >= @roster.group.size { @agenda.learn(plan) }
-  if @newest_seen is some(seen) and not plan.id.is_newer_than(seen) { return }
-  @newest_seen = plan.id
+  if plan.includes(@me) { @agenda.learn(plan) }
+  if @newest_seen is some(seen) and not plan.id.is_newer_than(seen.id) { return }
+  @newest_seen = plan
 }
 
 // A plan that this computer turned down may have followers, and only a newer one will win them
@@ -106,11 +108,11 @@ fn Node.consider(edit self, plan: Frozen<Plan>) {
 fn Node.needs_new_plan(self) -> Bool {
   newest = @agenda.newest() else return true
   newest.survivors != @roster.group
-    or (@newest_seen is some(seen) and seen.is_newer_than(newest.id))
+    or (@newest_seen is some(seen) and seen.id.is_newer_than(newest.id))
 }
 
 fn Node.announce(edit self, craft: Craft, cycle: Int) -> Frozen<Plan> {
-  before = @agenda.newest().map(plan => plan.arrangement.seats) else []
+  before = (@agenda.newest() else @newest_seen).map(plan => plan.arrangement.seats) else []
   plan = Frozen.of(Plan {
     id: PlanId { start: cycle + craft.timing.notice, author: @me },
     survivors: @roster.group,

@@ -39,9 +39,10 @@ test "one frame is enough to switch in the plan's own cycle" {
   expect node.step(trio(), 3, [0, 1], []).plan == next
 }
 
-test "a plan for a smaller group that leaves this computer out isn't followed" {
+test "a plan that leaves this computer out isn't followed" {
   var node = launched(2)
-  inbox = [frame_from(1, [plan_without([1, 2], 1)], [none, none])]
+  failed: List<Size> = each([1, 2], [2])
+  inbox = [frame_from(1, [plan_without(failed, 1)], [none, none])]
   expect node.step(trio(), 1, [0, 1], inbox).plan == first_plan(trio())
 }
 

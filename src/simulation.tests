@@ -42,6 +42,19 @@ test "a deaf computer doesn't interrupt the others' work" {
   expect not driver(wheel, [fault(:miss(none, 0), 5)]).contains(".")
 }
 
+test "a computer that nobody hears carries on until its tasks are taken over" {
+  expect driver(camera, [fault(:miss(1, none), 5)]) == "bbbbbbbbbbbbbccccccccccccccccc"
+}
+
+test "a computer that isn't heard keeps up a task that no other could run" {
+  faults = [fault(:cut(2, camera), 0), fault(:miss(1, none), 5)]
+  expect driver(camera, faults) == "b".repeat(30)
+}
+
+test "a computer that comes back leaves the tasks where they went" {
+  expect driver(wheel, [fault(:down(0), 2, 10)]) == "aa.......ccccccccccccccccccccc"
+}
+
 test "the last computer carries on alone" {
   expect driver(wheel, [fault(:down(0), 5), fault(:down(2), 5)]) == "aaaaa...........bbbbbbbbbbbbbb"
 }
