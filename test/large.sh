@@ -1,0 +1,50 @@
+#!/bin/sh
+# Runs a large spacecraft and a long flight through the built program, $PROGRAM.
+set -eu
+
+# 10 computers and 100 tasks in 50 functions, which use about 90% of the budgets with their
+# standbys. Each device is connected to 4 computers.
+awk 'BEGIN {
+  printf "{\"computers\": ["
+  for (c = 0; c < 10; c++) {
+    printf "%s{\"name\": \"c%d\", \"budget\": 1000, \"devices\": [", c ? "," : "", c
+    n = 0
+    for (d = 0; d < 50; d++) if ((d + c * 3) % 10 < 4) printf "%s\"d%d\"", n++ ? "," : "", d
+    printf "]}"
+  }
+  printf "], \"functions\": ["
+  for (f = 0; f < 50; f++) {
+    printf "%s{\"name\": \"f%d\", \"essential\": %s, \"tasks\": [", f ? "," : "", f, f < 15 ? "true" : "false"
+    printf "{\"name\": \"drive%d\", \"cost\": %d, \"devices\": [\"d%d\"], \"warmup\": 2,", f, 40 + f * 37 % 19 * 5, f
+    printf " \"standbys\": %d, \"standby_cost\": 20},", f < 20
+    printf "{\"name\": \"think%d\", \"cost\": %d}]}", f, 30 + f * 53 % 23 * 5
+  }
+  printf "], \"shed_order\": ["
+  for (f = 49; f >= 15; f--) printf "%s\"f%d\"", f < 49 ? "," : "", f
+  print "]}"
+}' > large.json
+
+cat > day.json <<'END'
+{"cycles": 5000, "loss_percent": 10, "faults": [
+  {"type": "fail", "computer": "c0", "at": 500},
+  {"type": "reset", "computer": "c1", "at": 1000, "cycles": 50},
+  {"type": "fail", "computer": "c5", "at": 2000},
+  {"type": "fail", "computer": "c8", "at": 3000}]}
+END
+
+"$PROGRAM" check large.json | grep -q 'f0, f1, .*, f49$'
+
+"$PROGRAM" plan large.json --failed c0 --failed c5 --failed c8 > out
+grep -q "^  f49: it doesn't fit beside" out
+if grep 'ESSENTIAL\|gave up' out; then exit 1; fi
+
+"$PROGRAM" survey large.json --failures 1 > out
+[ "$(grep -c '^c[0-9]  *-  ' out)" = 10 ]
+
+"$PROGRAM" run large.json day.json > out
+[ "$(grep -c ' essential .*[0-9]  *served$' out)" = 15 ]
+
+# A million cycles of the small one.
+echo '{"cycles": 1000000, "loss_percent": 20}' > long.json
+"$PROGRAM" run "$(dirname "$0")/../examples/satellite.json" long.json > out
+grep -q '^  power  *essential  *1000000/1000000' out
