@@ -68,6 +68,9 @@ pub fn Node.step(
   reachable: [Size],
   inbox: [Frozen<Frame>],
 ) -> Turn {
+  claim result.plan is none or (result.plan is some(plan) and plan.id.start <= cycle)
+  claim may_run(craft, @me, reachable, result.jobs.map(job => job.seat))
+
   status = @roster.update(cycle, reachable, inbox.map(frame => frame.status))
   for frame in inbox {
     for plan in frame.plans { @consider(plan) }
@@ -85,7 +88,10 @@ pub fn Node.step(
 
   var jobs = List<Job>()
   if plan is some(current) {
-    for seat in duties(craft, current, @me, reachable) {
+    seats = duties(craft, current, @me, reachable)
+    for at, seat in seats {
+      invariant jobs.map(job => job.seat) == seats[..at]
+
       jobs.push(Job { seat, activity: @perform(craft, cycle, current, seat) })
     }
   }
@@ -142,8 +148,22 @@ fn Node.take_in_states(edit self, cycle: Int, in_force: Frozen<Plan>?, inbox: [F
   }
 }
 
+// The seats are this computer's, and are within its reach and its budget.
+pub spec fn may_run(craft: Craft, me: Size, reachable: [Size], seats: [Seat]) -> Bool {
+  (every seat in seats {
+    seat.computer == me
+      and seat.task < craft.tasks.size
+      and every device in craft.tasks[seat.task].devices { reachable.has(device) }
+  })
+    and (seats.is_empty()
+      or (me < craft.computers.size
+        and seats.sum(seat => planner.cost_on(me, craft, seat)) <= craft.computers[me].budget))
+}
+
 // The computer's part of the plan, less any task whose devices it can no longer reach.
 fn duties(craft: Craft, plan: Plan, me: Size, reachable: [Size]) -> List<Seat> {
+  claim may_run(craft, me, reachable, result)
+
   seats = plan.seats_on(me)
     .filter(seat => craft.tasks[seat.task].devices.all(device => reachable.has(device)))
   if seats.sum(seat => Int(seat.cost(craft))) > craft.computers[me].budget {

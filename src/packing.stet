@@ -4,7 +4,7 @@ import ./balancing
 import ./craft { Load }
 
 // One copy of a task, and the computers that could hold it.
-pub data Piece { task: Size, cost: Load, hosts: List<Size> }
+pub data Piece { task: Size, cost: Load, hosts: List<Size>, is_standby: Bool = false }
 
 // An exact answer can take ages when the work is within a hair of the budgets, so the search may
 // end undecided.
@@ -16,9 +16,27 @@ data Position { pieces_left: Size, room: List<Int>, taken: List<Size> }
 
 type Search { steps_left: Size, dead_ends: Set<Position> = Set() }
 
+// What a computer is given, when piece n goes to `hosts[n]`.
+pub spec fn load_on(computer: Int, pieces: [Piece], hosts: [Size]) -> Int {
+  claim result >= 0
+
+  if pieces.is_empty() or hosts.is_empty() { return 0 }
+  load_on(computer, pieces[1..], hosts[1..]) + if hosts[0] == computer { pieces[0].cost } else { 0 }
+}
+
+// Every piece is on a computer that suits it, and no budget is exceeded.
+pub spec fn is_within_limits(pieces: [Piece], budgets: [Int], hosts: [Size]) -> Bool {
+  hosts.size == pieces.size
+    and every at, piece in pieces { piece.hosts.has(hosts[at]) and hosts[at] < budgets.size }
+    and every computer, budget in budgets { load_on(computer, pieces, hosts) <= budget }
+}
+
 // Finds a computer for each piece, so that no budget is exceeded and no computer has two copies of
 // a task. The copies of a task have to be next to each other.
 pub fn pack(pieces: [Piece], budgets: [Int], steps: Size) -> Fit {
+  proved require every budget in budgets { budget >= 0 }
+  claim if result is :fits(hosts) { is_within_limits(pieces, budgets, hosts) }
+
   if is_plainly_impossible(pieces, budgets) { return :impossible }
   if balancing.propose(pieces, budgets) is some(hosts) and is_packing(pieces, budgets, hosts) {
     return :fits(hosts)
@@ -28,9 +46,23 @@ pub fn pack(pieces: [Piece], budgets: [Int], steps: Size) -> Fit {
 }
 
 pub fn is_packing(pieces: [Piece], budgets: [Int], hosts: [Size]) -> Bool {
+  proved require every budget in budgets { budget >= 0 }
+  claim if result { is_within_limits(pieces, budgets, hosts) }
+
   if hosts.size != pieces.size { return false }
   var room = copy budgets
   for at, piece in pieces {
+    invariant room.size == budgets.size
+    invariant every done in 0..at {
+      pieces[done].hosts.has(hosts[done]) and hosts[done] < room.size
+    }
+
+    invariant every computer, left in room {
+      left >= 0
+        and budgets[computer] - left + load_on(computer, pieces[at..], hosts[at..])
+          == load_on(computer, pieces, hosts)
+    }
+
     host = hosts[at]
     if not piece.hosts.has(host) or room[host] < piece.cost { return false }
     for earlier in 0..at {
@@ -44,11 +76,16 @@ pub fn is_packing(pieces: [Piece], budgets: [Int], hosts: [Size]) -> Bool {
 }
 
 fn search(pieces: [Piece], budgets: [Int], steps: Size) -> Fit {
+  proved require every budget in budgets { budget >= 0 }
+
   var state = Search { steps_left: steps }
   state.place(pieces, budgets, [])
 }
 
 fn Search.place(edit self, pieces: [Piece], room: [Int], taken: [Size]) -> Fit {
+  proved require every left in room { left >= 0 }
+  claim if result is :fits(hosts) { is_within_limits(pieces, room, hosts) }
+
   piece = pieces.first() else return :fits([])
   if @steps_left == 0 { return :undecided }
   @steps_left -= 1

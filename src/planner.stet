@@ -1,4 +1,6 @@
 // Chooses what the surviving computers will run, and where.
+part proofs/planner
+
 import ./balancing
 import ./craft { Craft, Load, positions }
 import ./packing { Fit, Piece }
@@ -30,11 +32,44 @@ pub fn survivors_without(craft: Craft, failed: [Size]) -> List<Survivor> {
     .map(computer => Survivor { computer, devices: craft.computers[computer].devices })
 }
 
+// The computer is working, and is connected to all of the devices.
+pub spec fn reaches(survivors: [Survivor], computer: Size, devices: [Size]) -> Bool {
+  any survivor in survivors {
+    survivor.computer == computer and every device in devices { survivor.devices.has(device) }
+  }
+}
+
+pub spec fn cost_on(computer: Int, craft: Craft, seat: Seat) -> Int {
+  task = craft.tasks.get(seat.task) else return 0
+  if seat.computer != computer {
+    0
+  } else if seat.role == :primary {
+    task.cost
+  } else {
+    task.standby_cost
+  }
+}
+
+// Every copy can reach its task's devices, and no computer is over its budget.
+pub spec fn is_safe(craft: Craft, survivors: [Survivor], seats: [Seat]) -> Bool {
+  (every seat in seats {
+    seat.task < craft.tasks.size
+      and reaches(survivors, seat.computer, craft.tasks[seat.task].devices)
+  })
+    and every at, computer in craft.computers {
+      seats.sum(seat => cost_on(at, craft, seat)) <= computer.budget
+    }
+}
+
 // Takes the wants in order of rank, and keeps each one that fits beside those already kept. They
 // may all be moved to make room for it.
 pub fn arrange(craft: Craft, survivors: [Survivor]) -> Arrangement {
-  var kept = List<Want>(), shed = List<Shed>(), hosts = List<Size>(), is_in_doubt = false
+  claim is_safe(craft, survivors, result.seats)
+
+  var kept = List<Want>(), shed = List<Shed>(), seats = List<Seat>(), is_in_doubt = false
   for want in ranking(craft) {
+    invariant is_safe(craft, survivors, seats)
+
     // A standby goes with its function, and isn't listed as shed.
     if want is :standby(_, _) and not kept.has(:function(want.function_in(craft))) { continue }
 
@@ -44,10 +79,12 @@ pub fn arrange(craft: Craft, survivors: [Survivor]) -> Arrangement {
       continue
     }
 
-    match fit(craft, survivors, copy kept + [want]) {
-      :fits(found) => {
+    pieces = pieces_for(craft, survivors, copy kept + [want])
+    match packing.pack(pieces, budgets(craft), craft.search_steps) {
+      :fits(hosts) => {
         kept.push(want)
-        hosts = found
+        seats = seats_for(pieces, hosts)
+        proof seats_are_safe(craft, survivors, pieces, hosts, seats)
       }
       :impossible => shed.push(Shed { want, cause: :no_room })
       :undecided => {
@@ -57,17 +94,20 @@ pub fn arrange(craft: Craft, survivors: [Survivor]) -> Arrangement {
     }
   }
 
-  Arrangement { kept, shed, seats: seats_for(pieces_for(craft, survivors, kept), hosts) }
+  Arrangement { kept, shed, seats }
 }
 
 // Keeps and sheds what `arrange` does, but tries to leave tasks where they were, and to replace a
 // lost primary with its standby.
 pub fn rearrange(craft: Craft, survivors: [Survivor], before: [Seat]) -> Arrangement {
+  claim is_safe(craft, survivors, result.seats)
+
   var arrangement = arrange(craft, survivors)
   pieces = pieces_for(craft, survivors, arrangement.kept)
   if balancing.propose(pieces, budgets(craft), homes(pieces, before)) is some(hosts)
       and packing.is_packing(pieces, budgets(craft), hosts) {
     arrangement.seats = seats_for(pieces, hosts)
+    proof seats_are_safe(craft, survivors, pieces, hosts, arrangement.seats)
   }
 
   arrangement
@@ -120,7 +160,7 @@ fn budgets(craft: Craft) -> List<Int> { craft.computers.map(computer => Int(comp
 fn seats_for(pieces: [Piece], hosts: [Size]) -> List<Seat> {
   positions(pieces.size).map(at => Seat {
     task: pieces[at].task,
-    role: if at > 0 and pieces[at - 1].task == pieces[at].task { :standby } else { :primary },
+    role: if pieces[at].is_standby { :standby } else { :primary },
     computer: hosts[at],
   })
 }
@@ -128,23 +168,47 @@ fn seats_for(pieces: [Piece], hosts: [Size]) -> List<Seat> {
 // Each task's primary, followed by its standbys. A standby whose function isn't wanted needs
 // nothing. The tasks that are hardest to place come first, so that a hopeless search fails early.
 pub fn pieces_for(craft: Craft, survivors: [Survivor], wants: [Want]) -> List<Piece> {
-  var by_task = List<List<Piece>>()
+  claim every piece in result { is_true_to_its_task(craft, survivors, piece) }
+
+  var primaries = List<Piece>()
   for at, task in craft.tasks {
-    if not wants.has(:function(task.function)) { continue }
-    hosts = hosts_for(task.devices, survivors)
-    standby_count = wants.count(want => want is :standby(of, _) and of == at)
-    by_task.push(
-      [Piece { task: at, cost: task.cost, hosts }]
-        + List.filled(standby_count, Piece { task: at, cost: task.standby_cost, hosts })
-    )
+    invariant every piece in primaries { is_true_to_its_task(craft, survivors, piece) }
+
+    if wants.has(:function(task.function)) {
+      primaries.push(Piece { task: at, cost: task.cost, hosts: hosts_for(task.devices, survivors) })
+    }
   }
 
-  by_task.sort_by(copies => (copies[0].hosts.size, -copies[0].cost))
-  by_task.flat_map(copies => copies)
+  primaries.sort_by(primary => (primary.hosts.size, -primary.cost))
+  var pieces = List<Piece>()
+  for primary in primaries {
+    invariant every piece in pieces { is_true_to_its_task(craft, survivors, piece) }
+
+    standby = Piece {
+      ..copy primary,
+      cost: craft.tasks[primary.task].standby_cost,
+      is_standby: true,
+    }
+
+    pieces.push(primary)
+    pieces.grow_by(wants.count(want => want is :standby(of, _) and of == primary.task), standby)
+  }
+
+  pieces
+}
+
+spec fn is_true_to_its_task(craft: Craft, survivors: [Survivor], piece: Piece) -> Bool {
+  task = craft.tasks.get(piece.task) else return false
+  piece.cost == (if piece.is_standby { task.standby_cost } else { task.cost })
+    and every host in piece.hosts { reaches(survivors, host, task.devices) }
 }
 
 // The survivors that reach all of the devices.
 pub fn hosts_for(devices: [Size], survivors: [Survivor]) -> List<Size> {
+  claim every computer: Size {
+    result.has(computer) == reaches(survivors, computer, devices)
+  }
+
   survivors
     .filter(survivor => devices.all(device => survivor.devices.has(device)))
     .map(survivor => survivor.computer)
