@@ -61,14 +61,29 @@ pub spec fn is_safe(craft: Craft, survivors: [Survivor], seats: [Seat]) -> Bool 
     }
 }
 
+// Each task of a kept function has one primary, and no other task has any copy.
+pub spec fn runs_just(craft: Craft, kept: [Want], seats: [Seat]) -> Bool {
+  (every seat in seats { is_wanted(craft, kept, seat.task) })
+    and every task in 0..craft.tasks.size {
+      if is_wanted(craft, kept, task) {
+        seats.count(seat => seat.task == task and seat.role == :primary) == 1
+      }
+    }
+}
+
+pub spec fn is_wanted(craft: Craft, wants: [Want], task: Int) -> Bool {
+  0 <= task < craft.tasks.size and wants.has(:function(craft.tasks[task].function))
+}
+
 // Takes the wants in order of rank, and keeps each one that fits beside those already kept. They
 // may all be moved to make room for it.
 pub fn arrange(craft: Craft, survivors: [Survivor]) -> Arrangement {
   claim is_safe(craft, survivors, result.seats)
+  claim runs_just(craft, result.kept, result.seats)
 
   var kept = List<Want>(), shed = List<Shed>(), seats = List<Seat>(), is_in_doubt = false
   for want in ranking(craft) {
-    invariant is_safe(craft, survivors, seats)
+    invariant is_safe(craft, survivors, seats) and runs_just(craft, kept, seats)
 
     // A standby goes with its function, and isn't listed as shed.
     if want is :standby(_, _) and not kept.has(:function(want.function_in(craft))) { continue }
@@ -85,6 +100,7 @@ pub fn arrange(craft: Craft, survivors: [Survivor]) -> Arrangement {
         kept.push(want)
         seats = seats_for(pieces, hosts)
         proof seats_are_safe(craft, survivors, pieces, hosts, seats)
+        proof seats_cover(craft, kept, pieces, hosts, seats)
       }
       :impossible => shed.push(Shed { want, cause: :no_room })
       :undecided => {
@@ -101,6 +117,7 @@ pub fn arrange(craft: Craft, survivors: [Survivor]) -> Arrangement {
 // lost primary with its standby.
 pub fn rearrange(craft: Craft, survivors: [Survivor], before: [Seat]) -> Arrangement {
   claim is_safe(craft, survivors, result.seats)
+  claim runs_just(craft, result.kept, result.seats)
 
   var arrangement = arrange(craft, survivors)
   pieces = pieces_for(craft, survivors, arrangement.kept)
@@ -108,6 +125,7 @@ pub fn rearrange(craft: Craft, survivors: [Survivor], before: [Seat]) -> Arrange
       and packing.is_packing(pieces, budgets(craft), hosts) {
     arrangement.seats = seats_for(pieces, hosts)
     proof seats_are_safe(craft, survivors, pieces, hosts, arrangement.seats)
+    proof seats_cover(craft, arrangement.kept, pieces, hosts, arrangement.seats)
   }
 
   arrangement
@@ -169,10 +187,18 @@ fn seats_for(pieces: [Piece], hosts: [Size]) -> List<Seat> {
 // nothing. The tasks that are hardest to place come first, so that a hopeless search fails early.
 pub fn pieces_for(craft: Craft, survivors: [Survivor], wants: [Want]) -> List<Piece> {
   claim every piece in result { is_true_to_its_task(craft, survivors, piece) }
+  claim covers(craft, wants, result)
 
   var primaries = List<Piece>()
   for at, task in craft.tasks {
     invariant every piece in primaries { is_true_to_its_task(craft, survivors, piece) }
+    invariant every piece in primaries {
+      piece.task < at and is_wanted(craft, wants, piece.task) and not piece.is_standby
+    }
+
+    invariant every done in 0..at {
+      if is_wanted(craft, wants, done) { primaries_of(done, primaries) == 1 }
+    }
 
     if wants.has(:function(task.function)) {
       primaries.push(Piece { task: at, cost: task.cost, hosts: hosts_for(task.devices, survivors) })
@@ -181,7 +207,12 @@ pub fn pieces_for(craft: Craft, survivors: [Survivor], wants: [Want]) -> List<Pi
 
   primaries.sort_by(primary => (primary.hosts.size, -primary.cost))
   var pieces = List<Piece>()
-  for primary in primaries {
+  for at, primary in primaries {
+    invariant every piece in pieces { is_wanted(craft, wants, piece.task) }
+    invariant every task in 0..craft.tasks.size {
+      primaries_of(task, pieces) == primaries_of(task, primaries[..at])
+    }
+
     invariant every piece in pieces { is_true_to_its_task(craft, survivors, piece) }
 
     standby = Piece {

@@ -49,3 +49,33 @@ proof fn loads_agree(
     loads_agree(computer, craft, survivors, pieces[1..], hosts[1..], seats[1..])
   }
 }
+
+spec fn primaries_of(task: Int, pieces: [Piece]) -> Int {
+  pieces.count(piece => piece.task == task and not piece.is_standby)
+}
+
+spec fn covers(craft: Craft, wants: [Want], pieces: [Piece]) -> Bool {
+  (every piece in pieces { is_wanted(craft, wants, piece.task) })
+    and every task in 0..craft.tasks.size {
+      if is_wanted(craft, wants, task) { primaries_of(task, pieces) == 1 }
+    }
+}
+
+proof fn seats_cover(craft: Craft, wants: [Want], pieces: [Piece], hosts: [Size], seats: [Seat]) {
+  require covers(craft, wants, pieces), is_seating(pieces, hosts, seats)
+  claim runs_just(craft, wants, seats)
+
+  prove every task in 0..craft.tasks.size {
+    seats.count(seat => seat.task == task and seat.role == :primary) == primaries_of(task, pieces)
+  } by {
+    primaries_agree(task, pieces, hosts, seats)
+  }
+}
+
+proof fn primaries_agree(task: Int, pieces: [Piece], hosts: [Size], seats: [Seat]) {
+  require is_seating(pieces, hosts, seats)
+  claim seats.count(seat => seat.task == task and seat.role == :primary)
+    == primaries_of(task, pieces)
+
+  if pieces.size > 0 { primaries_agree(task, pieces[1..], hosts[1..], seats[1..]) }
+}
