@@ -75,14 +75,94 @@ pub spec fn is_wanted(craft: Craft, wants: [Want], task: Int) -> Bool {
   0 <= task < craft.tasks.size and wants.has(:function(craft.tasks[task].function))
 }
 
+// Optional work runs only if each essential function that's shed couldn't have run anyway.
+pub spec fn puts_essentials_first(craft: Craft, survivors: [Survivor], kept: [Want]) -> Bool {
+  if kept.any(want => is_optional(craft, want)) {
+    every at, function in craft.functions {
+      if function.is_essential and not kept.has(:function(at)) {
+        cannot_run(craft, survivors, kept, at)
+      }
+    }
+  }
+}
+
+pub spec fn is_optional(craft: Craft, want: Want) -> Bool {
+  function = match want {
+    :function(function) => some(function)
+    :standby(task, _) => craft.tasks.get(task)?.function
+  }
+
+  not (function is some(at) and at < craft.functions.size and craft.functions[at].is_essential)
+}
+
+// However the tasks are placed, one that's needed can't reach its devices, or the ones that are
+// needed overload a computer. Task n goes on `placement[n]`.
+pub spec fn cannot_run(craft: Craft, survivors: [Survivor], kept: [Want], function: Size) -> Bool {
+  every placement: List<Size> { not would_do(craft, survivors, kept, function, placement) }
+}
+
+pub spec fn would_do(
+  craft: Craft,
+  survivors: [Survivor],
+  kept: [Want],
+  function: Size,
+  placement: [Size],
+) -> Bool {
+  placement.size == craft.tasks.size
+    and (every at, task in craft.tasks {
+      if is_needed(craft, kept, function, task.function) {
+        placement[at] < craft.computers.size and reaches(survivors, placement[at], task.devices)
+      }
+    })
+    and every at, computer in craft.computers {
+      range_list(0, craft.tasks.size)
+          .sum(task => needed_on(at, craft, kept, function, placement, task))
+        <= computer.budget
+    }
+}
+
+pub spec fn needed_on(
+  computer: Int,
+  craft: Craft,
+  kept: [Want],
+  function: Size,
+  placement: [Size],
+  task: Int,
+) -> Int {
+  if 0 <= task < craft.tasks.size
+      and task < placement.size
+      and placement[task] == computer
+      and is_needed(craft, kept, function, craft.tasks[task].function) {
+    craft.tasks[task].cost
+  } else {
+    0
+  }
+}
+
+// A function only has to share with the essential ones that are listed before it, and kept.
+pub spec fn is_needed(craft: Craft, kept: [Want], function: Size, other: Size) -> Bool {
+  other == function
+    or (other < function
+      and not is_optional(craft, :function(other))
+      and kept.has(:function(other)))
+}
+
 // Takes the wants in order of rank, and keeps each one that fits beside those already kept. They
 // may all be moved to make room for it.
 pub fn arrange(craft: Craft, survivors: [Survivor]) -> Arrangement {
   claim is_safe(craft, survivors, result.seats)
   claim runs_just(craft, result.kept, result.seats)
+  claim puts_essentials_first(craft, survivors, result.kept)
 
   var kept = List<Want>(), shed = List<Shed>(), seats = List<Seat>(), is_in_doubt = false
-  for want in ranking(craft) {
+  ranked = ranking(craft)
+  for at, want in ranked {
+    invariant every each in kept { ranked[..at].has(each) }
+    invariant if is_in_doubt {
+      every each in kept { not is_optional(craft, each) }
+    }
+
+    invariant is_in_doubt or are_settled(craft, survivors, kept, ranked[..at])
     invariant is_safe(craft, survivors, seats) and runs_just(craft, kept, seats)
 
     // A standby goes with its function, and isn't listed as shed.
@@ -97,12 +177,16 @@ pub fn arrange(craft: Craft, survivors: [Survivor]) -> Arrangement {
     pieces = pieces_for(craft, survivors, copy kept + [want])
     match packing.pack(pieces, budgets(craft), craft.search_steps) {
       :fits(hosts) => {
+        proof stay_settled(craft, survivors, kept, ranked[..at], want)
         kept.push(want)
         seats = seats_for(pieces, hosts)
         proof seats_are_safe(craft, survivors, pieces, hosts, seats)
         proof seats_cover(craft, kept, pieces, hosts, seats)
       }
-      :impossible => shed.push(Shed { want, cause: :no_room })
+      :impossible => {
+        proof no_room_is_final(craft, survivors, kept, want, pieces)
+        shed.push(Shed { want, cause: :no_room })
+      }
       :undecided => {
         shed.push(Shed { want, cause: :undecided })
         if want.is_essential_function(craft) { is_in_doubt = true }
@@ -118,6 +202,7 @@ pub fn arrange(craft: Craft, survivors: [Survivor]) -> Arrangement {
 pub fn rearrange(craft: Craft, survivors: [Survivor], before: [Seat]) -> Arrangement {
   claim is_safe(craft, survivors, result.seats)
   claim runs_just(craft, result.kept, result.seats)
+  claim puts_essentials_first(craft, survivors, result.kept)
 
   var arrangement = arrange(craft, survivors)
   pieces = pieces_for(craft, survivors, arrangement.kept)
@@ -142,6 +227,14 @@ fn homes(pieces: [Piece], before: [Seat]) -> List<Size?> {
 
 // All that could be run, with the most important first.
 pub fn ranking(craft: Craft) -> List<Want> {
+  claim every at, function in craft.functions {
+    if function.is_essential { result.has(:function(at)) }
+  }
+
+  claim every at, want in result {
+    every earlier in result[..at] { may_precede(craft, earlier, want) }
+  }
+
   functions(craft, is_essential: true)
     + standbys(craft, is_essential: true)
     + functions(craft, is_essential: false)
@@ -188,6 +281,9 @@ fn seats_for(pieces: [Piece], hosts: [Size]) -> List<Seat> {
 pub fn pieces_for(craft: Craft, survivors: [Survivor], wants: [Want]) -> List<Piece> {
   claim every piece in result { is_true_to_its_task(craft, survivors, piece) }
   claim covers(craft, wants, result)
+  claim if wants.all(want => want is :function(_)) {
+    every piece in result { not piece.is_standby }
+  }
 
   var primaries = List<Piece>()
   for at, task in craft.tasks {
@@ -209,6 +305,10 @@ pub fn pieces_for(craft: Craft, survivors: [Survivor], wants: [Want]) -> List<Pi
   var pieces = List<Piece>()
   for at, primary in primaries {
     invariant every piece in pieces { is_wanted(craft, wants, piece.task) }
+    invariant if wants.all(want => want is :function(_)) {
+      every piece in pieces { not piece.is_standby }
+    }
+
     invariant every task in 0..craft.tasks.size {
       primaries_of(task, pieces) == primaries_of(task, primaries[..at])
     }
@@ -231,7 +331,9 @@ pub fn pieces_for(craft: Craft, survivors: [Survivor], wants: [Want]) -> List<Pi
 spec fn is_true_to_its_task(craft: Craft, survivors: [Survivor], piece: Piece) -> Bool {
   task = craft.tasks.get(piece.task) else return false
   piece.cost == (if piece.is_standby { task.standby_cost } else { task.cost })
-    and every host in piece.hosts { reaches(survivors, host, task.devices) }
+    and every host: Size {
+      piece.hosts.has(host) == reaches(survivors, host, task.devices)
+    }
 }
 
 // The survivors that reach all of the devices.

@@ -79,3 +79,202 @@ proof fn primaries_agree(task: Int, pieces: [Piece], hosts: [Size], seats: [Seat
 
   if pieces.size > 0 { primaries_agree(task, pieces[1..], hosts[1..], seats[1..]) }
 }
+
+// Only an essential function that's listed earlier ranks above an essential function.
+spec fn may_precede(craft: Craft, earlier: Want, later: Want) -> Bool {
+  if later is :function(function) and not is_optional(craft, later) {
+    earlier is :function(other) and other < function and not is_optional(craft, earlier)
+  }
+}
+
+// Each essential function that has been considered is kept, or can't run.
+spec fn are_settled(craft: Craft, survivors: [Survivor], kept: [Want], considered: [Want]) -> Bool {
+  every want in considered {
+    if want is :function(function) and not is_optional(craft, want) {
+      kept.has(want) or cannot_run(craft, survivors, kept, function)
+    }
+  }
+}
+
+proof fn stay_settled(
+  craft: Craft,
+  survivors: [Survivor],
+  kept: [Want],
+  considered: [Want],
+  next: Want,
+) {
+  claim if are_settled(craft, survivors, kept, considered) {
+    are_settled(craft, survivors, kept + [next], considered)
+  }
+
+  prove every function: Size {
+    if cannot_run(craft, survivors, kept, function) {
+      cannot_run(craft, survivors, kept + [next], function)
+    }
+  } by {
+    prove every placement: List<Size> {
+      if would_do(craft, survivors, kept + [next], function, placement) {
+        would_do(craft, survivors, kept, function, placement)
+      }
+    } by {
+      less_would_do(craft, survivors, kept, next, function, placement)
+    }
+  }
+}
+
+proof fn less_would_do(
+  craft: Craft,
+  survivors: [Survivor],
+  kept: [Want],
+  next: Want,
+  function: Size,
+  placement: [Size],
+) {
+  require would_do(craft, survivors, kept + [next], function, placement)
+  claim would_do(craft, survivors, kept, function, placement)
+
+  prove every at in 0..craft.computers.size {
+    range_list(0, craft.tasks.size)
+        .sum(task => needed_on(at, craft, kept, function, placement, task))
+      <= range_list(0, craft.tasks.size)
+        .sum(task => needed_on(at, craft, kept + [next], function, placement, task))
+  } by {
+    sum_le(
+      range_list(0, craft.tasks.size),
+      task => needed_on(at, craft, kept, function, placement, task),
+      task => needed_on(at, craft, kept + [next], function, placement, task),
+    )
+  }
+}
+
+// The pieces are the primaries of just the tasks that the function needs.
+spec fn are_needed(
+  craft: Craft,
+  survivors: [Survivor],
+  kept: [Want],
+  function: Size,
+  pieces: [Piece],
+) -> Bool {
+  every piece in pieces {
+    is_true_to_its_task(craft, survivors, piece)
+      and not piece.is_standby
+      and is_needed(craft, kept, function, craft.tasks[piece.task].function)
+      and primaries_of(piece.task, pieces) == 1
+  }
+}
+
+proof fn no_room_is_final(
+  craft: Craft,
+  survivors: [Survivor],
+  kept: [Want],
+  want: Want,
+  pieces: [Piece],
+) {
+  require every earlier in kept { may_precede(craft, earlier, want) }
+  require every piece in pieces { is_true_to_its_task(craft, survivors, piece) }
+  require covers(craft, kept + [want], pieces)
+  require if (kept + [want]).all(each => each is :function(_)) {
+    every piece in pieces { not piece.is_standby }
+  }
+
+  require every hosts: List<Size> {
+    not (packing.is_within_limits(
+      pieces,
+      craft.computers.map(computer => Int(computer.budget)),
+      hosts,
+    ) and packing.keeps_copies_apart(pieces, hosts))
+  }
+
+  claim if want is :function(function) and not is_optional(craft, want) {
+    cannot_run(craft, survivors, kept, function)
+  }
+
+  if want is :function(function) and not is_optional(craft, want) {
+    prove are_needed(craft, survivors, kept, function, pieces)
+    prove every placement: List<Size> {
+      not would_do(craft, survivors, kept, function, placement)
+    } by {
+      if would_do(craft, survivors, kept, function, placement) {
+        placement_is_a_division(craft, survivors, kept, function, pieces, placement)
+      }
+    }
+  }
+}
+
+spec fn hosts_by(placement: [Size], pieces: [Piece]) -> [Size] {
+  pieces.map(piece => placement.get(piece.task) else 0)
+}
+
+proof fn placement_is_a_division(
+  craft: Craft,
+  survivors: [Survivor],
+  kept: [Want],
+  function: Size,
+  pieces: [Piece],
+  placement: [Size],
+) {
+  require are_needed(craft, survivors, kept, function, pieces)
+  require would_do(craft, survivors, kept, function, placement)
+  claim packing.is_within_limits(
+    pieces,
+    craft.computers.map(computer => Int(computer.budget)),
+    hosts_by(placement, pieces),
+  )
+  claim packing.keeps_copies_apart(pieces, hosts_by(placement, pieces))
+
+  prove every one in 0..pieces.size {
+    every other in 0..one { pieces[one].task != pieces[other].task }
+  }
+
+  prove every at in 0..craft.computers.size {
+    packing.load_on(at, pieces, hosts_by(placement, pieces)) <= range_list(0, craft.tasks.size)
+      .sum(task => needed_on(at, craft, kept, function, placement, task))
+  } by {
+    load_is_a_sum(at, pieces, placement)
+    sum_of_distinct(
+      pieces,
+      craft.tasks.size,
+      task => needed_on(at, craft, kept, function, placement, task),
+    )
+    sum_same(
+      pieces,
+      piece => if (placement.get(piece.task) else 0) == at { piece.cost } else { 0 },
+      piece => needed_on(at, craft, kept, function, placement, piece.task),
+    )
+  }
+}
+
+proof fn load_is_a_sum(computer: Int, pieces: [Piece], placement: [Size]) {
+  claim packing.load_on(computer, pieces, hosts_by(placement, pieces))
+    == pieces.sum(piece => if (placement.get(piece.task) else 0) == computer {
+      piece.cost
+    } else {
+      0
+    })
+
+  if pieces.size > 0 {
+    prove hosts_by(placement, pieces)[1..] == hosts_by(placement, pieces[1..])
+    load_is_a_sum(computer, pieces[1..], placement)
+  }
+}
+
+// Some of the tasks, each taken once, cost no more than all of them.
+proof fn sum_of_distinct(pieces: [Piece], task_count: Int, cost: fn(Int) -> Int) {
+  require every piece in pieces { piece.task < task_count }
+  require every one in 0..pieces.size {
+    every other in 0..one { pieces[one].task != pieces[other].task }
+  }
+
+  require every task in 0..task_count { cost(task) >= 0 }
+  claim pieces.sum(piece => cost(piece.task)) <= range_list(0, task_count).sum(cost)
+  decreases task_count
+
+  if task_count > 0 {
+    if pieces.find_where(piece => piece.task == task_count - 1) is some(at) {
+      sum_without(pieces, at, piece => cost(piece.task))
+      sum_of_distinct(pieces.without(at), task_count - 1, cost)
+    } else {
+      sum_of_distinct(pieces, task_count - 1, cost)
+    }
+  }
+}
