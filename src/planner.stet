@@ -154,9 +154,19 @@ pub fn arrange(craft: Craft, survivors: [Survivor]) -> Arrangement {
   claim runs_just(craft, result.kept, result.seats)
   claim puts_essentials_first(craft, survivors, result.kept)
 
+  // No function goes missing without a cause.
+  claim every function in 0..craft.functions.size {
+    result.kept.has(:function(function))
+      or result.shed.any(each => each.want == :function(function))
+  }
+
   var kept = List<Want>(), shed = List<Shed>(), seats = List<Seat>(), is_in_doubt = false
   ranked = ranking(craft)
   for at, want in ranked {
+    invariant every done in ranked[..at] {
+      done is :standby(_, _) or kept.has(done) or shed.any(each => each.want == done)
+    }
+
     invariant every each in kept { ranked[..at].has(each) }
     invariant if is_in_doubt {
       every each in kept { not is_optional(craft, each) }
@@ -227,9 +237,7 @@ fn homes(pieces: [Piece], before: [Seat]) -> List<Size?> {
 
 // All that could be run, with the most important first.
 pub fn ranking(craft: Craft) -> List<Want> {
-  claim every at, function in craft.functions {
-    if function.is_essential { result.has(:function(at)) }
-  }
+  claim every function in 0..craft.functions.size { result.has(:function(function)) }
 
   claim every at, want in result {
     every earlier in result[..at] { may_precede(craft, earlier, want) }
