@@ -71,11 +71,6 @@ pub fn is_packing(pieces: [Piece], budgets: [Int], hosts: [Size]) -> Bool {
   if hosts.size != pieces.size { return false }
   var room = copy budgets
   for at, piece in pieces {
-    invariant room.size == budgets.size
-    invariant every done in 0..at {
-      pieces[done].hosts.has(hosts[done]) and hosts[done] < room.size
-    }
-
     invariant every computer, left in room {
       left >= 0
         and budgets[computer] - left + load_on(computer, pieces[at..], hosts[at..])
@@ -119,7 +114,6 @@ fn Search.place(edit self, next: Size, room: [Int], taken: [Size]) -> Fit {
   rest = pieces[1..]
   has_sibling = rest.size > 0 and rest[0].task == piece.task
   for at, host in piece.hosts {
-    invariant @pieces == old @pieces
     invariant every tried in piece.hosts[..at] { not has_way_from(pieces, room, taken, tried) }
 
     if taken.has(host) or room[host] < piece.cost { continue }

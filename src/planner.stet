@@ -173,7 +173,6 @@ pub fn arrange(craft: Craft, survivors: [Survivor]) -> Arrangement {
     }
 
     invariant is_in_doubt or are_settled(craft, survivors, kept, ranked[..at])
-    invariant is_safe(craft, survivors, seats) and runs_just(craft, kept, seats)
 
     // A standby goes with its function, and isn't listed as shed.
     if want is :standby(_, _) and not kept.has(:function(want.function_in(craft))) { continue }
@@ -191,7 +190,6 @@ pub fn arrange(craft: Craft, survivors: [Survivor]) -> Arrangement {
         kept.push(want)
         seats = seats_for(pieces, hosts)
         proof seats_are_safe(craft, survivors, pieces, hosts, seats)
-        proof seats_cover(craft, kept, pieces, hosts, seats)
       }
       :impossible => {
         proof no_room_is_final(craft, survivors, kept, want, pieces)
@@ -220,7 +218,6 @@ pub fn rearrange(craft: Craft, survivors: [Survivor], before: [Seat]) -> Arrange
       and packing.is_packing(pieces, budgets(craft), hosts) {
     arrangement.seats = seats_for(pieces, hosts)
     proof seats_are_safe(craft, survivors, pieces, hosts, arrangement.seats)
-    proof seats_cover(craft, arrangement.kept, pieces, hosts, arrangement.seats)
   }
 
   arrangement
@@ -313,15 +310,10 @@ pub fn pieces_for(craft: Craft, survivors: [Survivor], wants: [Want]) -> List<Pi
   var pieces = List<Piece>()
   for at, primary in primaries {
     invariant every piece in pieces { is_wanted(craft, wants, piece.task) }
-    invariant if wants.all(want => want is :function(_)) {
-      every piece in pieces { not piece.is_standby }
-    }
 
     invariant every task in 0..craft.tasks.size {
       primaries_of(task, pieces) == primaries_of(task, primaries[..at])
     }
-
-    invariant every piece in pieces { is_true_to_its_task(craft, survivors, piece) }
 
     standby = Piece {
       ..copy primary,

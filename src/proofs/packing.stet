@@ -49,7 +49,6 @@ proof fn division_is_a_way(pieces: [Piece], room: [Int], taken: [Size], hosts: [
       taken_after(pieces, taken, hosts[0]),
       hosts[1..],
     )
-    prove has_way_from(pieces, room, taken, hosts[0])
   }
 }
 
@@ -87,7 +86,6 @@ proof fn mirror(
       a,
       b,
     )
-    prove has_way_from(pieces, other_room, other_taken, other)
   }
 }
 

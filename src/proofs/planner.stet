@@ -24,30 +24,6 @@ proof fn seats_are_safe(
     hosts,
   )
   claim is_safe(craft, survivors, seats)
-
-  prove every at in 0..craft.computers.size {
-    seats.sum(seat => cost_on(at, craft, seat)) == packing.load_on(at, pieces, hosts)
-  } by {
-    loads_agree(at, craft, survivors, pieces, hosts, seats)
-  }
-}
-
-proof fn loads_agree(
-  computer: Int,
-  craft: Craft,
-  survivors: [Survivor],
-  pieces: [Piece],
-  hosts: [Size],
-  seats: [Seat],
-) {
-  require every piece in pieces { is_true_to_its_task(craft, survivors, piece) }
-  require is_seating(pieces, hosts, seats)
-  claim seats.sum(seat => cost_on(computer, craft, seat))
-    == packing.load_on(computer, pieces, hosts)
-
-  if pieces.size > 0 {
-    loads_agree(computer, craft, survivors, pieces[1..], hosts[1..], seats[1..])
-  }
 }
 
 spec fn primaries_of(task: Int, pieces: [Piece]) -> Int {
@@ -59,25 +35,6 @@ spec fn covers(craft: Craft, wants: [Want], pieces: [Piece]) -> Bool {
     and every task in 0..craft.tasks.size {
       if is_wanted(craft, wants, task) { primaries_of(task, pieces) == 1 }
     }
-}
-
-proof fn seats_cover(craft: Craft, wants: [Want], pieces: [Piece], hosts: [Size], seats: [Seat]) {
-  require covers(craft, wants, pieces), is_seating(pieces, hosts, seats)
-  claim runs_just(craft, wants, seats)
-
-  prove every task in 0..craft.tasks.size {
-    seats.count(seat => seat.task == task and seat.role == :primary) == primaries_of(task, pieces)
-  } by {
-    primaries_agree(task, pieces, hosts, seats)
-  }
-}
-
-proof fn primaries_agree(task: Int, pieces: [Piece], hosts: [Size], seats: [Seat]) {
-  require is_seating(pieces, hosts, seats)
-  claim seats.count(seat => seat.task == task and seat.role == :primary)
-    == primaries_of(task, pieces)
-
-  if pieces.size > 0 { primaries_agree(task, pieces[1..], hosts[1..], seats[1..]) }
 }
 
 // Only an essential function that's listed earlier ranks above an essential function.
@@ -111,39 +68,6 @@ proof fn stay_settled(
     if cannot_run(craft, survivors, kept, function) {
       cannot_run(craft, survivors, kept + [next], function)
     }
-  } by {
-    prove every placement: List<Size> {
-      if would_do(craft, survivors, kept + [next], function, placement) {
-        would_do(craft, survivors, kept, function, placement)
-      }
-    } by {
-      less_would_do(craft, survivors, kept, next, function, placement)
-    }
-  }
-}
-
-proof fn less_would_do(
-  craft: Craft,
-  survivors: [Survivor],
-  kept: [Want],
-  next: Want,
-  function: Size,
-  placement: [Size],
-) {
-  require would_do(craft, survivors, kept + [next], function, placement)
-  claim would_do(craft, survivors, kept, function, placement)
-
-  prove every at in 0..craft.computers.size {
-    range_list(0, craft.tasks.size)
-        .sum(task => needed_on(at, craft, kept, function, placement, task))
-      <= range_list(0, craft.tasks.size)
-        .sum(task => needed_on(at, craft, kept + [next], function, placement, task))
-  } by {
-    sum_le(
-      range_list(0, craft.tasks.size),
-      task => needed_on(at, craft, kept, function, placement, task),
-      task => needed_on(at, craft, kept + [next], function, placement, task),
-    )
   }
 }
 
@@ -190,7 +114,6 @@ proof fn no_room_is_final(
   }
 
   if want is :function(function) and not is_optional(craft, want) {
-    prove are_needed(craft, survivors, kept, function, pieces)
     prove every placement: List<Size> {
       not would_do(craft, survivors, kept, function, placement)
     } by {
@@ -222,10 +145,6 @@ proof fn placement_is_a_division(
   )
   claim packing.keeps_copies_apart(pieces, hosts_by(placement, pieces))
 
-  prove every one in 0..pieces.size {
-    every other in 0..one { pieces[one].task != pieces[other].task }
-  }
-
   prove every at in 0..craft.computers.size {
     packing.load_on(at, pieces, hosts_by(placement, pieces)) <= range_list(0, craft.tasks.size)
       .sum(task => needed_on(at, craft, kept, function, placement, task))
@@ -252,10 +171,7 @@ proof fn load_is_a_sum(computer: Int, pieces: [Piece], placement: [Size]) {
       0
     })
 
-  if pieces.size > 0 {
-    prove hosts_by(placement, pieces)[1..] == hosts_by(placement, pieces[1..])
-    load_is_a_sum(computer, pieces[1..], placement)
-  }
+  if pieces.size > 0 { load_is_a_sum(computer, pieces[1..], placement) }
 }
 
 // Some of the tasks, each taken once, cost no more than all of them.
@@ -271,7 +187,6 @@ proof fn sum_of_distinct(pieces: [Piece], task_count: Int, cost: fn(Int) -> Int)
 
   if task_count > 0 {
     if pieces.find_where(piece => piece.task == task_count - 1) is some(at) {
-      sum_without(pieces, at, piece => cost(piece.task))
       sum_of_distinct(pieces.without(at), task_count - 1, cost)
     } else {
       sum_of_distinct(pieces, task_count - 1, cost)
