@@ -1,0 +1,117 @@
+// What the planner's claims mean. None of this runs, and it calls none of the planner's code.
+part of planner
+
+// The computer is working, and is connected to all of the devices.
+pub spec fn reaches(survivors: [Survivor], computer: Size, devices: [Size]) -> Bool {
+  any survivor in survivors {
+    survivor.computer == computer and every device in devices { survivor.devices.has(device) }
+  }
+}
+
+pub spec fn cost_on(computer: Int, craft: Craft, seat: Seat) -> Int {
+  task = craft.tasks.get(seat.task) else return 0
+  if seat.computer != computer {
+    0
+  } else if seat.role == :primary {
+    task.cost
+  } else {
+    task.standby_cost
+  }
+}
+
+// Every copy can reach its task's devices, and no computer is over its budget.
+pub spec fn is_safe(craft: Craft, survivors: [Survivor], seats: [Seat]) -> Bool {
+  (every seat in seats {
+    seat.task < craft.tasks.size
+      and reaches(survivors, seat.computer, craft.tasks[seat.task].devices)
+  })
+    and every at, computer in craft.computers {
+      seats.sum(seat => cost_on(at, craft, seat)) <= computer.budget
+    }
+}
+
+// Each task of a kept function has one primary, and no other task has any copy.
+pub spec fn runs_just(craft: Craft, kept: [Want], seats: [Seat]) -> Bool {
+  (every seat in seats { is_wanted(craft, kept, seat.task) })
+    and every task in 0..craft.tasks.size {
+      if is_wanted(craft, kept, task) {
+        seats.count(seat => seat.task == task and seat.role == :primary) == 1
+      }
+    }
+}
+
+pub spec fn is_wanted(craft: Craft, wants: [Want], task: Int) -> Bool {
+  0 <= task < craft.tasks.size and wants.has(:function(craft.tasks[task].function))
+}
+
+// Optional work runs only if each essential function that's shed couldn't have run anyway.
+pub spec fn puts_essentials_first(craft: Craft, survivors: [Survivor], kept: [Want]) -> Bool {
+  if kept.any(want => is_optional(craft, want)) {
+    every at, function in craft.functions {
+      if function.is_essential and not kept.has(:function(at)) {
+        cannot_run(craft, survivors, kept, at)
+      }
+    }
+  }
+}
+
+pub spec fn is_optional(craft: Craft, want: Want) -> Bool {
+  function = match want {
+    :function(function) => some(function)
+    :standby(task, _) => craft.tasks.get(task)?.function
+  }
+
+  not (function is some(at) and at < craft.functions.size and craft.functions[at].is_essential)
+}
+
+// However the tasks are placed, one that's needed can't reach its devices, or the ones that are
+// needed overload a computer. Task n goes on `placement[n]`.
+pub spec fn cannot_run(craft: Craft, survivors: [Survivor], kept: [Want], function: Size) -> Bool {
+  every placement: List<Size> { not would_do(craft, survivors, kept, function, placement) }
+}
+
+pub spec fn would_do(
+  craft: Craft,
+  survivors: [Survivor],
+  kept: [Want],
+  function: Size,
+  placement: [Size],
+) -> Bool {
+  placement.size == craft.tasks.size
+    and (every at, task in craft.tasks {
+      if is_needed(craft, kept, function, task.function) {
+        placement[at] < craft.computers.size and reaches(survivors, placement[at], task.devices)
+      }
+    })
+    and every at, computer in craft.computers {
+      range_list(0, craft.tasks.size)
+          .sum(task => needed_on(at, craft, kept, function, placement, task))
+        <= computer.budget
+    }
+}
+
+pub spec fn needed_on(
+  computer: Int,
+  craft: Craft,
+  kept: [Want],
+  function: Size,
+  placement: [Size],
+  task: Int,
+) -> Int {
+  if 0 <= task < craft.tasks.size
+      and task < placement.size
+      and placement[task] == computer
+      and is_needed(craft, kept, function, craft.tasks[task].function) {
+    craft.tasks[task].cost
+  } else {
+    0
+  }
+}
+
+// A function only has to share with the essential ones that are listed before it, and kept.
+pub spec fn is_needed(craft: Craft, kept: [Want], function: Size, other: Size) -> Bool {
+  other == function
+    or (other < function
+      and not is_optional(craft, :function(other))
+      and kept.has(:function(other)))
+}
