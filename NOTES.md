@@ -8,6 +8,7 @@
 - **Is the shedding order a strict cut-off?** No. A function that's early in the order stays if it fits beside all the more important work that's kept, even when a later one had to go.
 - **How long may planning take?** Exact packing can take ages, so each question of fit gets `search_steps` steps. Work that's still undecided is shed, and the report says so. If that work is an essential function, no optional work runs.
 - **Must a majority agree on a plan?** No, since the last computer has to carry on alone. So while the bus is split, each side follows its own plan, and each device chooses between them.
+- **Can every computer be sure to switch in the same cycle?** Not on a bus that loses messages. One that misses every announcement switches as soon as it hears, and the report says how late it was.
 
 ## Rules that must always hold
 1. No computer is given more work in a cycle than its budget.
@@ -16,3 +17,18 @@
 4. A device obeys only one copy of its task in a cycle.
 5. Functions are shed whole and in the declared order, and the report explains each one.
 6. No computer switches to a plan before its numbered cycle, and once the faults stop, all the survivors follow one plan.
+
+## Other rules
+- Cycle 0 starts with the first plan in force, and its tasks warmed up.
+- The cycle count is common to all computers, and survives resets. Nothing else does.
+- A message arrives in the cycle after it's sent. Device links are separate from the bus, and a computer knows at once when one is cut.
+- Planning takes no simulated time, and none of the budget.
+- A device belongs to one task, and a description that gives it two is refused.
+- A standby has to reach its task's devices too, and each copy of a task needs a computer of its own. Every task gets its first standby before any of the same rank gets its second.
+- A standby takes over only when a plan says so. It saves the state and the warm-up, and not the wait for that plan.
+- A new plan leaves tasks where they are if it easily can, so they don't move back to a computer that returns. Shed work returns when there's room for it.
+- A task that was shed starts from nothing when it returns.
+- A computer that nobody hears is planned without. It carries on with its last plan, so a function may be served while the newest plan sheds it.
+- A function is served in a cycle only if each of its tasks is warmed up and running somewhere, and obeyed by its devices.
+- The report explains each plan that any computer followed. What's shed is blamed on a set of higher-ranked work from which the search could let none off.
+- A survey marks a function "(unsettled)" if it was shed because the search gave up, on it or on an essential function.

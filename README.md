@@ -1,3 +1,83 @@
 # survive
 
-Shows what a spacecraft can still do as its computers fail. SPEC.md has the brief.
+Simulates spacecraft computers that redistribute their periodic tasks after failures. They shed optional functions in a declared order, hand over task state, and switch plans on a numbered cycle, despite missed bus messages and resets. The report gives each function's interruptions, and explains everything that was shed.
+
+## Run it
+Build it with `stet build`, which makes `tmp/main`.
+
+```sh
+tmp/main run examples/satellite.json examples/bad-day.json  # simulate, and report
+tmp/main plan examples/satellite.json --failed obc-b        # what runs where without obc-b
+tmp/main survey examples/satellite.json --failures 2        # what's shed for any two failures
+tmp/main check examples/satellite.json                      # check the file, and rank its functions
+```
+
+Here are a few lines of the first report. It also has each function's totals, and each computer's tasks in every plan.
+
+```
+Interruptions
+  function  cycles   length  why
+  command   10-13    4       obc-a down (1), uplink warming up (3)
+  downlink  100-119  20      payload down (7), shed (13)
+
+Timeline
+  30   obc-b goes down
+  34   obc-a announces plan 2 for cycle 37, without obc-b
+  37   plan 2 takes effect on obc-a, payload
+
+Plan 5, from cycle 107, without obc-b, payload
+  sheds downlink: transmit needs a computer that reaches x-band, and none does
+```
+
+The exit code is 0 whatever was shed, 2 for a mistake in the arguments or a file, and 3 if the output couldn't be written.
+
+## Describe a spacecraft
+See [examples/satellite.json](examples/satellite.json). Numbers are whole, and at most 4,000,000,000. Names are made of letters, digits, `-`, `_` and `.`.
+
+| Field | Meaning |
+|-|-|
+| `computers` | Each has a `name`, a `budget` for one cycle, and the `devices` that it's connected to. |
+| `functions` | Each is a group of `tasks` that are only useful together. It has a `name`, and is optional unless `essential` is true. |
+| `tasks` | Each has a `name` and a `cost` in every cycle. It may have `devices`, a number of `standbys`, a `standby_cost` (its `cost` by default), and a `warmup`: the cycles for which it's of no use after losing its state. |
+| `shed_order` | Every optional function, beginning with the first to go. |
+| `timing` | `silence` is how many cycles a computer goes unheard before it's given up, and `notice` is how many cycles ahead a plan is announced. Both are 3 by default. |
+| `search_steps` | How long the planner may search to settle whether something fits. The default is 200,000. |
+
+## Describe a scenario
+See [examples/bad-day.json](examples/bad-day.json). It has a number of `cycles`, counted from 0, and may have `faults`, a `loss_percent` for messages that are missed at random, and a `seed`. Each fault has a `type`, and begins `at` a cycle.
+
+| Type | Fields | What happens |
+|-|-|-|
+| `fail` | `computer` | It stops for good. |
+| `reset` | `computer`, `cycles` | It stops for that long (1 by default), and restarts with its memory wiped. |
+| `cut` | `computer`, `device`, `cycles` | The link is lost for that long, or for good. |
+| `miss` | `from`, `to`, `cycles` | Messages that were due to arrive are lost for that long, or for good. Leave out `from` or `to` to mean every computer. |
+
+## How the computers agree
+[src/node.stet](src/node.stet) has the rules that each one follows, and [src/simulation.stet](src/simulation.stet) has the bus and the devices.
+
+1. In every cycle, each computer broadcasts who it hears, which devices it reaches, the plans that it knows and its tasks' state. Any one message makes up for those that were missed.
+2. When the set of computers that hear each other changes, or their links do, their leader makes a plan and announces it for a cycle that's `notice` ahead.
+3. A computer follows the newest plan that includes it, once that plan's cycle has come. It goes on sending a task's state until the new owner has it.
+4. If the bus is split, two computers may run the same task. The device obeys the one with the newer plan.
+
+With the default timing, a failed computer's tasks start elsewhere 7 cycles after it stops.
+
+## What's proved
+- No plan puts a computer over its budget, or puts a task or a standby on a computer that can't reach its devices.
+- In no cycle does a computer run a task whose device it can't reach then, or follow a plan whose cycle hasn't come, whatever messages it gets.
+- A plan has optional work only if each essential function that it sheds couldn't have run anyway: no placement of tasks fits it beside the kept essential functions that are listed before it.
+- A plan gives each task of a kept function exactly one primary copy, and has no copy of any other task. Every function that it doesn't keep is on its list of what's shed.
+- When the search says that some copies can't be divided among the computers, no division exists.
+- Of the commands that a device gets in a cycle, it obeys exactly one, and never prefers one from an older plan.
+
+## What's checked as it runs
+In every cycle, each computer adds up its work before it does any. The program stops if that's over the budget.
+
+## What's only tested
+- That the planner keeps all that fits, in the declared order, and puts a task's copies on different computers. The tests compare it with trying every division, on small spacecraft.
+- That the survivors settle on one plan once the faults stop, and that on a sound bus they switch in the same cycle and lose no state. The tests fly hundreds of random spacecraft through random faults.
+- The simulated bus and devices, including that each computer is told its real links and each device gets the commands that were sent.
+- Reading the files, and the report's figures and explanations.
+
+A flight of 5,000 cycles with 10 computers and 100 tasks takes under a second. Planning can take several seconds when the costs come within a hair of the budgets.
