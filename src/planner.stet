@@ -132,6 +132,14 @@ pub fn ranking(craft: Craft) -> List<Want> {
 }
 
 fn functions(craft: Craft, is_essential: Bool) -> List<Want> {
+  claim every want in result {
+    want is :function(_) and is_optional(craft, want) != is_essential
+  }
+
+  claim every at, want in result {
+    every earlier in result[..at] { may_precede(craft, earlier, want) }
+  }
+
   positions(craft.functions.size)
     .filter(function => craft.functions[function].is_essential == is_essential)
     .map(function => Want.function(function))
@@ -139,6 +147,8 @@ fn functions(craft: Craft, is_essential: Bool) -> List<Want> {
 
 // Every task gets its first standby before any gets its second.
 fn standbys(craft: Craft, is_essential: Bool) -> List<Want> {
+  claim every want in result { want is :standby(_, _) }
+
   var wants = List<Want>()
   for number in 1..craft.computers.size {
     for at, task in craft.tasks {
