@@ -58,3 +58,18 @@ pub fn trio() -> Craft {
     "shed_order": ["imaging"]}
     `)
 }
+
+// Only a and b reach the wheels, and b has to give up imaging to steer. c is a bystander.
+pub fn pair_and_bystander() -> Craft {
+  parse(`
+    {"computers": [
+      {"name": "a", "budget": 10, "devices": ["wheels"]},
+      {"name": "b", "budget": 10, "devices": ["wheels", "camera"]},
+      {"name": "c", "budget": 5, "devices": []}],
+    "functions": [
+      {"name": "attitude", "essential": true, "tasks": [
+        {"name": "steer", "cost": 8, "devices": ["wheels"], "standbys": 1, "standby_cost": 2, "warmup": 2}]},
+      {"name": "imaging", "tasks": [{"name": "capture", "cost": 6, "devices": ["camera"]}]}],
+    "shed_order": ["imaging"]}
+    `)
+}

@@ -1,12 +1,18 @@
 import random
+import ./craft { SomeCycles }
 import ./flights { fault, flight, random_faults, random_spacecraft }
 import ./samples { satellite, trio }
 import ./scenario { Fault, Percent, Scenario }
 
-// Each interruption's first cycle and its phases, in a flight of 30 cycles.
-fn interruptions_of(sample: Craft, function: Size, faults: [Fault]) -> List<Text> {
+// Each interruption's first cycle and its phases, in a flight.
+fn interruptions_of(
+  sample: Craft,
+  function: Size,
+  faults: [Fault],
+  cycles: SomeCycles = 30,
+) -> List<Text> {
   var interruptions = List<Interruption>()
-  for snapshot in flight(sample, Scenario { cycles: 30, faults }) {
+  for snapshot in flight(sample, Scenario { cycles, faults }) {
     if obstacle(sample, snapshot, function) is some(found) {
       record(edit interruptions, snapshot.cycle, found)
     }
@@ -49,6 +55,18 @@ test "a group is interrupted when any one of its tasks is" {
     is not none
   expect interruptions_of(sample, attitude, faults)
     == ["5: steer cut off on {sample.computers[host].name} 1"]
+}
+
+test "with a deaf bystander, the satellite gets over a failure as soon as it does without" {
+  (attitude, command, downlink, science) = (Size(1), Size(2), Size(4), Size(6))
+  deaf_payload = [fault(:miss(none, 2), 10), fault(:down(0), 50)]
+  expect interruptions_of(satellite(), attitude, deaf_payload, 200) == ["50: obc-a down 7"]
+  expect interruptions_of(satellite(), command, deaf_payload, 200)
+    == ["50: obc-a down 7, uplink warming up 3"]
+
+  deaf_obc = [fault(:miss(none, 0), 10), fault(:down(2), 50)]
+  expect interruptions_of(satellite(), each(downlink, science), deaf_obc, 200)
+    == ["50: payload down 7, shed 143"]
 }
 
 test "a function is served just when each of its tasks is working somewhere" {
