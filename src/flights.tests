@@ -1,6 +1,6 @@
 // Simulated flights that several modules' tests use.
 import random
-import ./craft { Craft, Cycles, SomeCycles, Timing }
+import ./craft { Craft, Cycles, SomeCycles, Timing, positions }
 import ./node
 import ./samples { random_craft }
 import ./scenario { Fault, Scenario, Trouble }
@@ -35,8 +35,31 @@ pub fn random_faults(edit rng: random.Rng, sample: Craft) -> List<Fault> {
   })
 }
 
-pub fn random_spacecraft(edit rng: random.Rng) -> Craft {
+// Those faults, and more that begin in the same cycles and last for good. They can leave any set of
+// computers working, and any of those hearing any others.
+pub fn random_lasting_faults(edit rng: random.Rng, sample: Craft) -> List<Fault> {
+  var troubles = List<Trouble>()
+  computers = positions(sample.computers.size)
+  (one_way_percent, two_way_percent) = (rng.below(3) * 25, rng.below(3) * 25)
+  for one in computers {
+    if rng.below(5) == 0 { troubles.push(:down(one)) }
+    if rng.below(8) == 0 { troubles.push(:miss(none, one)) }
+    if rng.below(5) == 0 { troubles.push(:miss(one, none)) }
+    for other in computers[..one] {
+      is_two_way = rng.below(100) < two_way_percent
+      if is_two_way or rng.below(100) < one_way_percent { troubles.push(:miss(one, other)) }
+      if is_two_way or rng.below(100) < one_way_percent { troubles.push(:miss(other, one)) }
+    }
+  }
+
+  // Faults that come close together leave no time for a plan between them.
+  spread = [1, 6, 40][rng.below(3)]
+  faults = troubles.map(trouble => fault(trouble, Cycles(39 - rng.below(spread))))
+  if rng.below(2) == 0 { faults } else { faults + random_faults(edit rng, sample) }
+}
+
+pub fn random_spacecraft(edit rng: random.Rng, max_computers: Size = 5) -> Craft {
   timing = Timing { silence: SomeCycles(1 + rng.below(4)), notice: SomeCycles(1 + rng.below(4)) }
-  computer_count = Size(1 + rng.below(5))
+  computer_count = Size(1 + rng.below(max_computers))
   Craft { ..random_craft(edit rng, computer_count, 5), timing }
 }

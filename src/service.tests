@@ -1,6 +1,6 @@
 import random
 import ./craft { SomeCycles }
-import ./flights { fault, flight, random_faults, random_spacecraft }
+import ./flights { fault, flight, random_faults, random_lasting_faults, random_spacecraft }
 import ./samples { satellite, trio }
 import ./scenario { Fault, Percent, Scenario }
 
@@ -88,6 +88,22 @@ test "a function is served just when each of its tasks is working somewhere" {
       for function in 0..sample.functions.size {
         expect (obstacle(sample, snapshot, function) is none)
           == sample.tasks_of(function).all(task => working.any(job => job.seat.task == task))
+      }
+    }
+  }
+}
+
+test "whatever faults last, each function ends up served or shed while any computer works" {
+  set_time_limit(120s)
+  for seed in 0..3000 {
+    var rng = random.new(seed)
+    sample = random_spacecraft(edit rng, max_computers: 7)
+    faults = random_lasting_faults(edit rng, sample)
+    for snapshot in flight(sample, Scenario { cycles: 100, faults })[90..] {
+      if snapshot.turns.all(turn => turn is none) { continue }
+      for function in 0..sample.functions.size {
+        found = obstacle(sample, snapshot, function) else continue
+        expect (seed, found) == (seed, :shed)
       }
     }
   }
