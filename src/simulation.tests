@@ -1,4 +1,4 @@
-import ./flights { fault, flight, random_faults, random_spacecraft }
+import ./flights { fault, flight, random_faults, random_lasting_faults, random_spacecraft }
 import ./handover { State }
 import ./planner
 import ./samples { trio }
@@ -69,6 +69,17 @@ test "on a dead bus every computer runs the essential task, and the device obeys
   expect last.sent.size == 3 and last.obeyed?.computer == 0
 }
 
+test "two leaders that share their followers don't keep replacing each other's plans" {
+  var sample = trio()
+  sample.computers.push(craft.Computer { name: "d", budget: 10, devices: [] })
+
+  // a and b miss each other, and so do c and d.
+  faults = positions(4).map(from => fault(:miss(from, Size([1, 0, 3, 2][from])), 5))
+  expect flight(sample, Scenario { cycles: 40, faults })
+      .flat_map(snapshot => snapshot.turns.filter_map(turn => turn?.announced?.id.author))
+    == [0, 1]
+}
+
 fn expect_safe(sample: Craft, snapshot: Snapshot) {
   for me, computer in sample.computers {
     turn = snapshot.turns[me] else continue
@@ -129,6 +140,18 @@ test "once the faults stop, the survivors settle on one plan and run all that fi
       working = jobs.count(job => job.seat.task == at and job.activity is :working(_))
       expect working == if kept.has(:function(task.function)) { 1 } else { 0 }
     }
+  }
+}
+
+test "whatever faults last, new plans stop coming" {
+  set_time_limit(120s)
+  for seed in 0..3000 {
+    var rng = random.new(seed)
+    sample = random_spacecraft(edit rng, max_computers: 7)
+    faults = random_lasting_faults(edit rng, sample)
+    late = flight(sample, Scenario { cycles: 100, faults })[80..]
+      .flat_map(snapshot => snapshot.turns.filter_map(turn => turn?.announced?.id))
+    expect (seed, late) == (seed, [])
   }
 }
 
