@@ -114,7 +114,13 @@ fn Node.consider(edit self, plan: Frozen<Plan>) {
 fn Node.needs_new_plan(self) -> Bool {
   newest = @agenda.newest() else return true
   newest.survivors != @roster.group
-    or (@newest_seen is some(seen) and seen.id.is_newer_than(newest.id))
+    or (@newest_seen is some(seen) and seen.id.is_newer_than(newest.id) and not @lets_stand(seen))
+}
+
+// A leader that's out of touch would answer a newer plan with one of its own, and so on for ever.
+// So only the one with the larger group insists.
+fn Node.lets_stand(self, rival: Plan) -> Bool {
+  @roster.is_out_of_touch(rival.id.author) and rival.survivors.size >= @roster.group.size
 }
 
 fn Node.announce(edit self, craft: Craft, cycle: Int) -> Frozen<Plan> {

@@ -77,6 +77,12 @@ fn Roster.defers_to(self, other: Status) -> Bool {
   other.sender < @me or not other.hears.has(@me)
 }
 
+// The computer isn't in the group, but is heard here or by one that's heard here.
+pub fn Roster.is_out_of_touch(self, computer: Size) -> Bool {
+  not @group.any(member => member.computer == computer)
+    and @latest.any(heard => heard.status.sender == computer or heard.status.hears.has(computer))
+}
+
 pub fn Roster.has_heard_since(self, computer: Size, cycle: Int) -> Bool {
   computer == @me or @latest.any(heard => heard.status.sender == computer and heard.cycle >= cycle)
 }
