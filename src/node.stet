@@ -76,7 +76,7 @@ pub fn Node.step(
     for plan in frame.plans { @consider(plan) }
   }
 
-  announced = if @roster.leads(cycle) and @needs_new_plan() {
+  announced = if @roster.leads(cycle, @agenda.newest()) and @needs_new_plan() {
     @announce(craft, cycle)
   } else {
     none

@@ -1,6 +1,7 @@
 // How a computer decides which others are working, and whether it's the one to make a plan.
 import ./craft { SomeCycles }
 import ./planner { Survivor }
+import ./plans { Plan }
 
 // What a computer says of itself in every cycle.
 pub data Status {
@@ -61,18 +62,24 @@ pub fn Roster.update(edit self, cycle: Int, devices: [Size], arrived: [Status]) 
 fn Roster.is_listening(self, cycle: Int) -> Bool { cycle - @started < @silence + round_trip }
 
 // The others' statuses are a cycle old, so a group that has only just changed can't be compared
-// with theirs.
-pub fn Roster.leads(self, cycle: Int) -> Bool {
+// with theirs. `plan` is the newest that includes this computer.
+pub fn Roster.leads(self, cycle: Int, plan: Frozen<Plan>?) -> Bool {
   @is_group_steady
     and not @is_listening(cycle)
-    and not @latest.any(heard => @defers_to(heard.status))
+    and not @latest.any(heard => @defers_to(heard.status, plan))
 }
 
 // The larger group leads, so a computer that has missed some messages doesn't drop one that the
 // others still hear. In a tie, a computer gives way to one that's listed earlier, or that can't
 // hear it.
-fn Roster.defers_to(self, other: Status) -> Bool {
+fn Roster.defers_to(self, other: Status, plan: Frozen<Plan>?) -> Bool {
   if other.is_listening { return false }
+
+  // One that can't hear this computer, and has already been planned without, has no say.
+  if plan is some(mine) and not other.hears.has(@me) and not mine.includes(other.sender) {
+    return false
+  }
+
   if other.group_size != @group.size { return other.group_size > @group.size }
   other.sender < @me or not other.hears.has(@me)
 }

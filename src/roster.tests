@@ -19,14 +19,14 @@ fn rosters_at(last: Int, count: Size, arrives: fn(Size, Size) -> Bool) -> List<R
 // The group of each computer that leads.
 fn led_groups(last: Int, count: Size, arrives: fn(Size, Size) -> Bool) -> List<List<Size>> {
   rosters_at(last, count, arrives)
-    .filter(roster => roster.leads(last))
+    .filter(roster => roster.leads(last, none))
     .map(roster => roster.group.map(member => member.computer))
 }
 
 test "nobody leads before it has listened, and then only the first computer does" {
   expect led_groups(each(0..5), 3, (_, _) => true) == []
   expect led_groups(5, 3, (_, _) => true) == [[0, 1, 2]]
-  expect rosters_at(5, 3, (_, _) => true)[0].leads(5)
+  expect rosters_at(5, 3, (_, _) => true)[0].leads(5, none)
 }
 
 test "a computer is given up after three silent cycles, and not before" {
