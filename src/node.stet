@@ -2,6 +2,7 @@
 // number, which devices it can reach, and the frames that arrive from the others, and nothing else.
 import ./craft { Craft, positions }
 import ./handover { Slot, State }
+import ./lookout { Lookout }
 import ./planner { Seat }
 import ./plans { Agenda, Plan, PlanId }
 import ./roster { Roster, Status }
@@ -25,6 +26,7 @@ pub data Turn { plan: Frozen<Plan>?, jobs: List<Job>, announced: Frozen<Plan>?, 
 pub type Node {
   pub readonly me: Size,
   roster: Roster,
+  lookout: Lookout,
   agenda: Agenda,
   slots: List<Slot>,  // one for each task
   // of all the plans that have arrived, even those that weren't adopted
@@ -36,6 +38,7 @@ pub fn Node.boot(craft: Craft, me: Size, cycle: Int) -> Node {
   Node {
     me,
     roster: Roster(me, craft.timing.silence, cycle),
+    lookout: Lookout(),
     agenda: Agenda.empty(),
     slots: List.filled(craft.tasks.size, Slot.unused),
     newest_seen: none,
@@ -71,15 +74,16 @@ pub fn Node.step(
   claim result.plan is none or (result.plan is some(plan) and plan.id.start <= cycle)
   claim may_run(craft, @me, reachable, result.jobs.map(job => job.seat))
 
-  status = @roster.update(cycle, reachable, inbox.map(frame => frame.status))
+  @roster.update(cycle, reachable, inbox.map(frame => frame.status))
   for frame in inbox {
     for plan in frame.plans { @consider(plan) }
   }
 
-  announced = if @roster.leads(cycle, @agenda.newest()) and @needs_new_plan() {
-    @announce(craft, cycle)
-  } else {
-    none
+  var status = @roster.status(cycle, reachable, @agenda.newest()), announced: Frozen<Plan>? = none
+  finding = @lookout.update(cycle, @roster, status)
+  if finding == :must_plan or (@roster.leads(cycle, status.plan) and @needs_new_plan()) {
+    announced = @announce(craft, cycle)
+    status = @roster.status(cycle, reachable, announced)
   }
 
   @agenda.forget_replaced(cycle)

@@ -3,7 +3,16 @@ import ./samples { trio }
 const wheel: Size = 0
 
 fn frame_from(sender: Size, plans: [Frozen<Plan>], states: [State?]) -> Frozen<Frame> {
-  status = Status { sender, devices: [0, 1], hears: [0, 1, 2], group_size: 3, is_listening: false }
+  status = Status {
+    sender,
+    devices: [0, 1],
+    hears: [0, 1, 2],
+    group_size: 3,
+    is_listening: false,
+    plan: plans.last(),
+    standing: :current,
+  }
+
   Frozen.of(Frame { status, plans, states })
 }
 

@@ -3,6 +3,12 @@ import ./craft { SomeCycles }
 import ./planner { Survivor }
 import ./plans { Plan }
 
+// What a computer can see for itself of its plan.
+pub type Standing =
+  | deserted  // one of the plan's computers has a newer plan
+  | current   // it's for just this computer's group
+  | unsure
+
 // What a computer says of itself in every cycle.
 pub data Status {
   sender: Size,
@@ -10,6 +16,8 @@ pub data Status {
   hears: List<Size>,    // the computers that it has heard lately
   group_size: Size,     // how many of those hear it too, counting itself
   is_listening: Bool,   // it has just started, and won't lead in the cycle when this arrives
+  plan: Frozen<Plan>?,  // the newest that includes it
+  standing: Standing,
 }
 
 data Heard { cycle: Int, status: Status }
@@ -33,8 +41,8 @@ pub fn Roster.new(me: Size, silence: SomeCycles, started: Int) -> Roster {
   Roster { me, silence, started }
 }
 
-// Takes in the statuses that arrived for this cycle, and returns the one to send.
-pub fn Roster.update(edit self, cycle: Int, devices: [Size], arrived: [Status]) -> Status {
+// Takes in the statuses that arrived for this cycle.
+pub fn Roster.update(edit self, cycle: Int, devices: [Size], arrived: [Status]) {
   @latest.retain(heard => {
     cycle - heard.cycle < @silence
       and not arrived.any(status => status.sender == heard.status.sender)
@@ -49,14 +57,35 @@ pub fn Roster.update(edit self, cycle: Int, devices: [Size], arrived: [Status]) 
   group.sort_by(member => member.computer)
   @is_group_steady = group == @group
   @group = group
+}
 
+pub fn Roster.status(self, cycle: Int, devices: [Size], plan: Frozen<Plan>?) -> Status {
   Status {
     sender: @me,
     devices,
     hears: @latest.map(heard => heard.status.sender),
     group_size: @group.size,
     is_listening: @is_listening(cycle + 1),
+    plan,
+    standing: @standing(plan),
   }
+}
+
+fn Roster.standing(self, plan: Frozen<Plan>?) -> Standing {
+  if @hears_any(other => other.has_left(plan)) { return :deserted }
+  if plan is some(mine) and mine.survivors == @group { :current } else { :unsure }
+}
+
+// To a computer with no plan, any that has one has gone on without it.
+fn Status.has_left(self, plan: Frozen<Plan>?) -> Bool {
+  theirs = @plan else return false
+  mine = plan else return true
+  theirs.id.is_newer_than(mine.id) and mine.includes(@sender)
+}
+
+// Tests the latest status of each computer that has been heard lately.
+pub fn Roster.hears_any(self, passes: fn(Status) -> Bool) -> Bool {
+  @latest.any(heard => passes(heard.status))
 }
 
 fn Roster.is_listening(self, cycle: Int) -> Bool { cycle - @started < @silence + round_trip }
@@ -64,9 +93,7 @@ fn Roster.is_listening(self, cycle: Int) -> Bool { cycle - @started < @silence +
 // The others' statuses are a cycle old, so a group that has only just changed can't be compared
 // with theirs. `plan` is the newest that includes this computer.
 pub fn Roster.leads(self, cycle: Int, plan: Frozen<Plan>?) -> Bool {
-  @is_group_steady
-    and not @is_listening(cycle)
-    and not @latest.any(heard => @defers_to(heard.status, plan))
+  @is_group_steady and not @is_listening(cycle) and not @hears_any(other => @defers_to(other, plan))
 }
 
 // The larger group leads, so a computer that has missed some messages doesn't drop one that the
@@ -84,10 +111,20 @@ fn Roster.defers_to(self, other: Status, plan: Frozen<Plan>?) -> Bool {
   other.sender < @me or not other.hears.has(@me)
 }
 
+// Nothing would keep a leader from planning: the group is steady, and nobody in it has just started
+// or fallen silent.
+pub fn Roster.is_calm(self, cycle: Int) -> Bool {
+  @is_group_steady
+    and not @is_listening(cycle)
+    and not @latest.any(
+      heard => (heard.cycle < cycle or heard.status.is_listening) and heard.status.hears.has(@me)
+    )
+}
+
 // The computer isn't in the group, but is heard here or by one that's heard here.
 pub fn Roster.is_out_of_touch(self, computer: Size) -> Bool {
   not @group.any(member => member.computer == computer)
-    and @latest.any(heard => heard.status.sender == computer or heard.status.hears.has(computer))
+    and @hears_any(other => other.sender == computer or other.hears.has(computer))
 }
 
 pub fn Roster.has_heard_since(self, computer: Size, cycle: Int) -> Bool {

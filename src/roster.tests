@@ -9,7 +9,8 @@ fn rosters_at(last: Int, count: Size, arrives: fn(Size, Size) -> Bool) -> List<R
     for me, edit roster in rosters {
       arrived =
         on_bus.filter(status => status.sender != me and (cycle < 10 or arrives(status.sender, me)))
-      sent.push(roster.update(cycle, [], arrived))
+      roster.update(cycle, [], arrived)
+      sent.push(roster.status(cycle, [], none))
     }
   }
 

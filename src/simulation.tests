@@ -80,6 +80,15 @@ test "two leaders that share their followers don't keep replacing each other's p
     == [0, 1]
 }
 
+test "computers that all give way to each other still get over a failure" {
+  var sample = trio()
+  sample.computers.push(craft.Computer { name: "d", budget: 5, devices: [camera] })
+
+  // Of those that are left, a only hears c, c only hears d, and d only hears a.
+  faults = [:down(1), :miss(3, 0), :miss(0, 2), Trouble.miss(2, 3)].map(each => fault(each, 5))
+  expect flight(sample, Scenario { cycles: 30, faults })[29].devices[camera].obeyed?.computer == 3
+}
+
 fn expect_safe(sample: Craft, snapshot: Snapshot) {
   for me, computer in sample.computers {
     turn = snapshot.turns[me] else continue

@@ -1,0 +1,35 @@
+// How a computer that doesn't lead finds out that it's waiting for a plan that will never come. The
+// one that it gives way to may not hear it, or may itself be giving way to another.
+import ./roster { Roster, Standing, Status }
+
+pub type Finding =
+  | nothing_amiss
+  | left_out   // others have gone on without this computer, and it carries on with its last plan
+  | must_plan  // nobody else is going to
+
+// A leader plans in the cycle after a change, and its followers repeat the plan in the next. So
+// every answer has arrived by the third cycle.
+const patience = 3
+
+pub type Lookout { suspected: Finding = :nothing_amiss, for_cycles: Int = 0 }
+
+pub fn Lookout.new() -> Lookout { Lookout {} }
+
+// Returns a finding once it has lasted for long enough that the others would have answered it.
+pub fn Lookout.update(edit self, cycle: Int, roster: Roster, own: Status) -> Finding {
+  suspected = suspect(roster, own)
+  @for_cycles = if suspected == @suspected and roster.is_calm(cycle) { @for_cycles + 1 } else { 0 }
+  @suspected = suspected
+  if @for_cycles >= patience { suspected } else { :nothing_amiss }
+}
+
+fn suspect(roster: Roster, own: Status) -> Finding {
+  if is_said_to_be(:deserted, roster, own) { return :left_out }
+  if is_said_to_be(:current, roster, own) { :nothing_amiss } else { :must_plan }
+}
+
+// A plan's computers needn't all hear each other, so each takes the others' word on their plan.
+fn is_said_to_be(standing: Standing, roster: Roster, own: Status) -> Bool {
+  own.standing == standing
+    or roster.hears_any(other => other.standing == standing and other.plan?.id == own.plan?.id)
+}
