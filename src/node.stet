@@ -20,7 +20,13 @@ pub type Activity =
 pub data Job { seat: Seat, activity: Activity }
 
 // What a computer did in one cycle.
-pub data Turn { plan: Frozen<Plan>?, jobs: List<Job>, announced: Frozen<Plan>?, frame: Frame }
+pub data Turn {
+  plan: Frozen<Plan>?,
+  is_left_out: Bool,  // others have moved on from its plan to one that doesn't include it
+  jobs: List<Job>,
+  announced: Frozen<Plan>?,
+  frame: Frame,
+}
 
 // All of this is lost in a reset.
 pub type Node {
@@ -101,7 +107,7 @@ pub fn Node.step(
   }
 
   frame = Frame { status, plans: @agenda.plans, states: @slots.map(slot => slot.state()) }
-  Turn { plan, jobs, announced, frame }
+  Turn { plan, is_left_out: finding == :left_out, jobs, announced, frame }
 }
 
 // A plan that leaves this computer out was made by one that took it for dead. It carries on with

@@ -59,6 +59,13 @@ pub fn trio() -> Craft {
     `)
 }
 
+// The trio and d, which only reaches the camera. Here it's c that runs `snap` at first.
+pub fn quartet() -> Craft {
+  var sample = trio()
+  sample.computers.push(Computer { name: "d", budget: 5, devices: [1] })
+  sample
+}
+
 // Only a and b reach the wheels, and b has to give up imaging to steer. c is a bystander.
 pub fn pair_and_bystander() -> Craft {
   parse(`

@@ -64,12 +64,15 @@ pub fn obstacle(craft: Craft, snapshot: Snapshot, function: Size) -> Obstacle? {
   }
 }
 
-// The plan that the most computers follow, or the newest of those.
+// The plan that the most computers follow, or the newest of those. Computers that were left out
+// don't count, since their plan takes no account of what has failed since.
 fn prevailing_plan(snapshot: Snapshot) -> Frozen<Plan>? {
-  followed = snapshot.turns.filter_map(turn => turn?.plan)
-  followed.max_by(
-    plan => (followed.count(other => other.id == plan.id), plan.id.start, -plan.id.author)
-  )
+  snapshot.turns.filter_map(turn => turn?.plan).max_by(plan => {
+    followers = snapshot.turns.count(
+      turn => turn is some(up) and up.plan?.id == plan.id and not up.is_left_out
+    )
+    (followers, plan.id.start, -plan.id.author)
+  })
 }
 
 // Adds a cycle in which the function wasn't served.

@@ -1,7 +1,7 @@
 import random
 import ./craft { SomeCycles }
 import ./flights { fault, flight, random_faults, random_lasting_faults, random_spacecraft }
-import ./samples { satellite, trio }
+import ./samples { quartet, satellite, trio }
 import ./scenario { Fault, Percent, Scenario }
 
 // Each interruption's first cycle and its phases, in a flight.
@@ -67,6 +67,11 @@ test "with a deaf bystander, the satellite gets over a failure as soon as it doe
   deaf_obc = [fault(:miss(none, 0), 10), fault(:down(2), 50)]
   expect interruptions_of(satellite(), each(downlink, science), deaf_obc, 200)
     == ["50: payload down 7, shed 143"]
+}
+
+test "a function is shed even if more computers were left with the plan that kept it" {
+  faults = [fault(:miss(0, none), 2), fault(:miss(3, none), 2), fault(:down(2), 15)]
+  expect interruptions_of(quartet(), 1, faults) == ["15: c down 7, shed 8"]
 }
 
 test "a function is served just when each of its tasks is working somewhere" {

@@ -1,7 +1,7 @@
 import ./flights { fault, flight, random_faults, random_lasting_faults, random_spacecraft }
 import ./handover { State }
 import ./planner
-import ./samples { trio }
+import ./samples { quartet, trio }
 import ./scenario { Fault, Percent }
 
 // A letter for each of 30 cycles, which names the computer that a device of the trio obeys.
@@ -70,23 +70,18 @@ test "on a dead bus every computer runs the essential task, and the device obeys
 }
 
 test "two leaders that share their followers don't keep replacing each other's plans" {
-  var sample = trio()
-  sample.computers.push(craft.Computer { name: "d", budget: 10, devices: [] })
-
   // a and b miss each other, and so do c and d.
   faults = positions(4).map(from => fault(:miss(from, Size([1, 0, 3, 2][from])), 5))
-  expect flight(sample, Scenario { cycles: 40, faults })
+  expect flight(quartet(), Scenario { cycles: 40, faults })
       .flat_map(snapshot => snapshot.turns.filter_map(turn => turn?.announced?.id.author))
     == [0, 1]
 }
 
 test "computers that all give way to each other still get over a failure" {
-  var sample = trio()
-  sample.computers.push(craft.Computer { name: "d", budget: 5, devices: [camera] })
-
-  // Of those that are left, a only hears c, c only hears d, and d only hears a.
-  faults = [:down(1), :miss(3, 0), :miss(0, 2), Trouble.miss(2, 3)].map(each => fault(each, 5))
-  expect flight(sample, Scenario { cycles: 30, faults })[29].devices[camera].obeyed?.computer == 3
+  // Of those that are left, a only hears b, b only hears d, and d only hears a.
+  faults = [Trouble.down(2), :miss(3, 0), :miss(0, 1), :miss(1, 3)].map(each => fault(each, 5))
+  expect flight(quartet(), Scenario { cycles: 30, faults })[29].devices[camera].obeyed?.computer
+    == 3
 }
 
 fn expect_safe(sample: Craft, snapshot: Snapshot) {
