@@ -197,3 +197,93 @@ test "a deaf computer and the others each make one plan" {
 
     """
 }
+
+test "an unheard computer makes no plan while the essential functions are served" {
+  faults = [fault(:miss(1, none), 10)]
+  expect run(pair_and_bystander(), Scenario { cycles: 60, faults }) == """
+    Functions
+      function  kind       served  interruptions  longest  at the end
+      attitude  essential  60/60   0              0        served
+      imaging   optional   60/60   0              0        served
+
+    Interruptions
+      none
+
+    Timeline
+      10  the bus starts losing all messages from b
+      13  a announces plan 2 for cycle 16, without b
+      16  plan 2 takes effect on a, c
+
+    Plan 1, from cycle 0, with everything working
+      a  8/10  steer
+      b  8/10  steer (standby), capture
+      c  0/5
+      sheds nothing
+
+    Plan 2, from cycle 16, without b
+      a  8/10  steer
+      c  0/5
+      sheds standby 1 of steer: each copy needs its own computer, and only a can run the task
+      sheds imaging: capture needs a computer that reaches camera, and none does
+
+    Totals
+      highest load in a cycle: a 8/10, b 8/10, c 0/5
+      bus messages missed: 100
+      commands that a device refused from a second copy of its task: 0
+
+    """
+}
+
+test "a computer that's both deaf and unheard is ready for the others to fail" {
+  faults = [fault(:miss(1, none), 10), fault(:miss(none, 1), 10), fault(:down(0), 30)]
+  expect run(pair_and_bystander(), Scenario { cycles: 60, faults }) == """
+    Functions
+      function  kind       served  interruptions  longest  at the end
+      attitude  essential  60/60   0              0        served
+      imaging   optional   16/60   1              44       not served
+
+    Interruptions
+      function  cycles  length  why
+      imaging   16-59   44      shed (44)
+
+    Timeline
+      10  the bus starts losing all messages from b
+      10  the bus starts losing all messages to b
+      13  a announces plan 2 for cycle 16, without b
+      13  b announces plan 3 for cycle 16, without a, c
+      16  plan 2 takes effect on a, c
+      16  plan 3 takes effect on b
+      30  a goes down
+      30  steer runs on b, with 7 cycles of its state lost
+      34  c announces plan 4 for cycle 37, without a, b
+      37  plan 4 takes effect on c
+
+    Plan 1, from cycle 0, with everything working
+      a  8/10  steer
+      b  8/10  steer (standby), capture
+      c  0/5
+      sheds nothing
+
+    Plan 2, from cycle 16, without b
+      a  8/10  steer
+      c  0/5
+      sheds standby 1 of steer: each copy needs its own computer, and only a can run the task
+      sheds imaging: capture needs a computer that reaches camera, and none does
+
+    Plan 3, from cycle 16, without a, c
+      b  8/10  steer
+      sheds standby 1 of steer: each copy needs its own computer, and only b can run the task
+      sheds imaging: it doesn't fit beside higher-ranked attitude (cost 14, budget 10 on b)
+
+    Plan 4, from cycle 37, without a, b
+      c  0/5
+      sheds attitude (ESSENTIAL): steer needs a computer that reaches wheels, and none does
+      sheds imaging: capture needs a computer that reaches camera, and none does
+
+    Totals
+      highest load in a cycle: a 8/10, b 8/10, c 0/5
+      bus messages missed: 141
+      commands that a device refused from a second copy of its task: 14
+
+    """
+}

@@ -69,6 +69,19 @@ test "with a deaf bystander, the satellite gets over a failure as soon as it doe
     == ["50: payload down 7, shed 143"]
 }
 
+test "an unheard computer takes over the essential functions that the others lose" {
+  (attitude, command, wheels) = (Size(1), Size(2), Size(0))
+  failure = [fault(:miss(1, each(none, some(Size(2)))), 10), fault(:down(0), 50)]
+  expect interruptions_of(satellite(), attitude, failure, 200) == ["50: obc-a down 7, shed 2"]
+  expect interruptions_of(satellite(), command, failure, 200)
+    == ["50: obc-a down 7, shed 2, uplink warming up 3"]
+
+  cut = [fault(:miss(1, none), 10), fault(:cut(0, wheels), 50)]
+  expect interruptions_of(satellite(), attitude, cut, 200)
+    == ["50: steer cut off on obc-a 4, shed 3"]
+  expect interruptions_of(satellite(), command, cut, 200) == []
+}
+
 test "a function is shed even if more computers were left with the plan that kept it" {
   faults = [fault(:miss(0, none), 2), fault(:miss(3, none), 2), fault(:down(2), 15)]
   expect interruptions_of(quartet(), 1, faults) == ["15: c down 7, shed 8"]
