@@ -3,6 +3,7 @@ import ./handover { State }
 import ./planner
 import ./samples { quartet, trio }
 import ./scenario { Fault, Percent }
+import ./service
 
 // A letter for each of 30 cycles, which names the computer that a device of the trio obeys.
 fn driver(target: Size, faults: [Fault]) -> Text {
@@ -157,6 +158,74 @@ test "whatever faults last, new plans stop coming" {
       .flat_map(snapshot => snapshot.turns.filter_map(turn => turn?.announced?.id))
     expect (seed, late) == (seed, [])
   }
+}
+
+// The tasks of each essential function that would be kept, if it were the last, by a working
+// computer that's in touch both ways with no other.
+fn tasks_of_lone_computers(sample: Craft, troubles: [Trouble]) -> List<Size> {
+  working = positions(sample.computers.size).filter(me => not troubles.has(:down(me)))
+  lone = working.filter(
+    me => working.all(
+      other => other == me or troubles.any(each => each.blocks(me, other) or each.blocks(other, me))
+    )
+  )
+  kept = lone.flat_map(me => {
+    devices = sample.computers[me].devices.filter(target => not troubles.has(:cut(me, target)))
+    planner.arrange(sample, [planner.Survivor { computer: me, devices }]).kept
+  })
+
+  positions(sample.functions.size)
+    .filter(function => sample.functions[function].is_essential and kept.has(:function(function)))
+    .flat_map(function => sample.tasks_of(function))
+}
+
+test "whatever faults last, the essential functions that a lone computer would keep are served" {
+  set_time_limit(120s)
+  var checked = 0
+  for seed in 0..3000 {
+    var rng = random.new(seed)
+    sample = random_spacecraft(edit rng, max_computers: 7)
+    faults = random_lasting_faults(edit rng, sample)
+    late = flight(sample, Scenario { cycles: 100, faults })[90..]
+    for task in tasks_of_lone_computers(sample, late[0].troubles) {
+      unserved = late.count(snapshot => service.effective_run(sample, snapshot, task) is none)
+      expect (seed, task, unserved) == (seed, task, 0)
+      checked += 1
+    }
+  }
+
+  expect checked > 1000
+}
+
+test "after a bus fault and another, those functions start within silence + notice + 6 cycles" {
+  set_time_limit(120s)
+  var checked = 0
+  for seed in 0..6000 {
+    var rng = random.new(seed)
+    sample = random_spacecraft(edit rng)
+    count = sample.computers.size
+    (one, other, victim) = (Size(rng.below(count)), Size(rng.below(count)), Size(rng.below(count)))
+    on_bus = [Trouble.miss(one, none), :miss(none, one), :miss(one, other)][rng.below(3)]
+    loss = [Trouble.down(victim), :cut(victim, Size(rng.below(sample.devices.size)))][rng.below(2)]
+    faults = [on_bus, loss].map(trouble => fault(trouble, craft.Cycles(rng.below(20))))
+
+    limit = max(faults[0].at, faults[1].at) + sample.timing.silence + sample.timing.notice + 6
+    late = flight(sample, Scenario { cycles: 45, faults })[limit..]
+    for task in tasks_of_lone_computers(sample, late[0].troubles) {
+      idle = late.count(snapshot => not is_started(snapshot, task))
+      expect (seed, task, idle) == (seed, task, 0)
+      checked += 1
+    }
+  }
+
+  expect checked > 1000
+}
+
+fn is_started(snapshot: Snapshot, task: Size) -> Bool {
+  snapshot.turns.any(
+    turn => turn is some(up)
+      and up.jobs.any(job => job.seat.task == task and job.activity is :warming_up | :working(_))
+  )
 }
 
 // With no faults on the bus, a task that two plans in a row both keep has to be handed over whole.
