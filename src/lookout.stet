@@ -1,5 +1,7 @@
 // How a computer that doesn't lead finds out that it's waiting for a plan that will never come. The
 // one that it gives way to may not hear it, or may itself be giving way to another.
+import ./craft { Craft, positions }
+import ./planner { Survivor, Want }
 import ./roster { Roster, Standing, Status }
 
 pub type Finding =
@@ -11,19 +13,30 @@ pub type Finding =
 // every answer has arrived by the third cycle.
 const patience = 3
 
-pub type Lookout { suspected: Finding = :nothing_amiss, for_cycles: Int = 0 }
+pub type Lookout {
+  suspected: Finding = :nothing_amiss,
+  for_cycles: Int = 0,
+
+  // What a plan for this group would keep. Planning is too slow to repeat in every cycle.
+  group: List<Survivor> = [],
+  would_keep: List<Want> = [],
+}
 
 pub fn Lookout.new() -> Lookout { Lookout {} }
 
 // Returns a finding once it has lasted for long enough that the others would have answered it.
-pub fn Lookout.update(edit self, cycle: Int, roster: Roster, own: Status) -> Finding {
-  suspected = suspect(roster, own)
+pub fn Lookout.update(edit self, craft: Craft, cycle: Int, roster: Roster, own: Status) -> Finding {
+  suspected = @suspect(craft, roster, own)
   @for_cycles = if suspected == @suspected and roster.is_calm(cycle) { @for_cycles + 1 } else { 0 }
   @suspected = suspected
   if @for_cycles >= patience { suspected } else { :nothing_amiss }
 }
 
-fn suspect(roster: Roster, own: Status) -> Finding {
+fn Lookout.suspect(edit self, craft: Craft, roster: Roster, own: Status) -> Finding {
+  if roster.defers_only_to_outsiders(own.plan) and @could_restore_essential(craft, roster, own) {
+    return :must_plan
+  }
+
   if is_said_to_be(:deserted, roster, own) { return :left_out }
   if is_said_to_be(:current, roster, own) { :nothing_amiss } else { :must_plan }
 }
@@ -32,4 +45,28 @@ fn suspect(roster: Roster, own: Status) -> Finding {
 fn is_said_to_be(standing: Standing, roster: Roster, own: Status) -> Bool {
   own.standing == standing
     or roster.hears_any(other => other.standing == standing and other.plan?.id == own.plan?.id)
+}
+
+// Its group would keep an essential function with a task that nobody is heard to run.
+fn Lookout.could_restore_essential(edit self, craft: Craft, roster: Roster, own: Status) -> Bool {
+  lost = positions(craft.tasks.size).filter(task => {
+    craft.functions[craft.tasks[task].function].is_essential
+      and not runs(craft, own, task)
+      and not roster.hears_any(other => runs(craft, other, task))
+  })
+
+  if lost.is_empty() { return false }
+  if @group != roster.group {
+    @group = roster.group
+    @would_keep = planner.arrange(craft, @group).kept
+  }
+
+  lost.any(task => @would_keep.has(:function(craft.tasks[task].function)))
+}
+
+// The sender runs the task, or will once its newest plan begins. Only its own word counts, since
+// another's plan may give the task to a computer that has failed or follows a different one.
+fn runs(craft: Craft, status: Status, task: Size) -> Bool {
+  craft.tasks[task].devices.all(device => status.devices.has(device))
+    and status.plan?.primary_of(task) == status.sender
 }

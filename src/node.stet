@@ -86,7 +86,7 @@ pub fn Node.step(
   }
 
   var status = @roster.status(cycle, reachable, @agenda.newest()), announced: Frozen<Plan>? = none
-  finding = @lookout.update(cycle, @roster, status)
+  finding = @lookout.update(craft, cycle, @roster, status)
   if finding == :must_plan or (@roster.leads(cycle, status.plan) and @needs_new_plan()) {
     announced = @announce(craft, cycle)
     status = @roster.status(cycle, reachable, announced)

@@ -96,6 +96,12 @@ pub fn Roster.leads(self, cycle: Int, plan: Frozen<Plan>?) -> Bool {
   @is_group_steady and not @is_listening(cycle) and not @hears_any(other => @defers_to(other, plan))
 }
 
+// It gives way, but only to computers that can't hear it, and so will never plan for it.
+pub fn Roster.defers_only_to_outsiders(self, plan: Frozen<Plan>?) -> Bool {
+  not @hears_any(other => other.hears.has(@me) and @defers_to(other, plan))
+    and @hears_any(other => @defers_to(other, plan))
+}
+
 // The larger group leads, so a computer that has missed some messages doesn't drop one that the
 // others still hear. In a tie, a computer gives way to one that's listed earlier, or that can't
 // hear it.
