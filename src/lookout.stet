@@ -52,7 +52,7 @@ fn Lookout.could_restore_essential(edit self, craft: Craft, roster: Roster, own:
   lost = positions(craft.tasks.size).filter(task => {
     craft.functions[craft.tasks[task].function].is_essential
       and not runs(craft, own, task)
-      and not roster.hears_any(other => runs(craft, other, task))
+      and not roster.hears_any(other => runs(craft, other, task) and not is_behind(roster, other))
   })
 
   if lost.is_empty() { return false }
@@ -69,4 +69,14 @@ fn Lookout.could_restore_essential(edit self, craft: Craft, roster: Roster, own:
 fn runs(craft: Craft, status: Status, task: Size) -> Bool {
   craft.tasks[task].devices.all(device => status.devices.has(device))
     and status.plan?.primary_of(task) == status.sender
+}
+
+// Another computer is heard to have a newer plan for the sender.
+fn is_behind(roster: Roster, status: Status) -> Bool {
+  plan = status.plan else return true
+  roster.hears_any(
+    other => other.plan is some(next)
+      and next.id.is_newer_than(plan.id)
+      and next.includes(status.sender)
+  )
 }

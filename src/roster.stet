@@ -7,7 +7,7 @@ import ./plans { Plan }
 pub type Standing =
   | deserted  // one of the plan's computers has a newer plan
   | current   // it's for just this computer's group
-  | unsure
+  | unsure    // it may be for another's group, or out of date
 
 // What a computer says of itself in every cycle.
 pub data Status {

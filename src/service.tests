@@ -1,7 +1,7 @@
 import random
 import ./craft { SomeCycles }
 import ./flights { fault, flight, random_faults, random_lasting_faults, random_spacecraft }
-import ./samples { quartet, satellite, trio }
+import ./samples { parse, quartet, satellite, trio }
 import ./scenario { Fault, Percent, Scenario }
 
 // Each interruption's first cycle and its phases, in a flight.
@@ -80,6 +80,39 @@ test "an unheard computer takes over the essential functions that the others los
   expect interruptions_of(satellite(), attitude, cut, 200)
     == ["50: steer cut off on obc-a 4, shed 3"]
   expect interruptions_of(satellite(), command, cut, 200) == []
+}
+
+// The leader is still listening, so it plans late, and only its plan takes attitude off b.
+test "a computer that's unheard from launch still takes over by cycle 12" {
+  sample = parse(`
+    {"computers": [
+      {"name": "a", "budget": 1, "devices": ["panels"]},
+      {"name": "b", "budget": 10, "devices": ["wheels"]},
+      {"name": "c", "budget": 10, "devices": ["wheels"]}],
+    "functions": [
+      {"name": "power", "essential": true, "tasks": [
+        {"name": "track", "cost": 1, "devices": ["panels"]}, {"name": "forecast", "cost": 7}]},
+      {"name": "attitude", "essential": true, "tasks": [
+        {"name": "steer", "cost": 8, "devices": ["wheels"]}]}]}
+    `)
+  expect interruptions_of(sample, 1, [fault(:miss(2, none), 0)]) == ["8: shed 2"]
+}
+
+test "an unheard computer keeps its optional work while the others cope" {
+  downlink: Size = 4
+  expect interruptions_of(
+    satellite(),
+    downlink,
+    [fault(:miss(1, none), 10), fault(:down(2), 50)],
+    200,
+  ) == []
+
+  // Here c has to take over from a, and b waits long enough to hear that it will.
+  expect interruptions_of(trio(), 1, [
+    fault(:miss(1, none), 2),
+    fault(:cut(2, 1), 2),
+    fault(:down(0), 15),
+  ]) == []
 }
 
 test "a function is shed even if more computers were left with the plan that kept it" {
