@@ -9,6 +9,9 @@
 - **How long may planning take?** Exact packing can take ages, so each question of fit gets `search_steps` steps. Work that's still undecided is shed, and the report says so. If that work is an essential function, no optional work runs.
 - **Must a majority agree on a plan?** No, since the last computer has to carry on alone. So while the bus is split, each side follows its own plan, and each device chooses between them.
 - **Can every computer be sure to switch in the same cycle?** Not on a bus that loses messages. One that misses every announcement switches as soon as it hears, and the report says how late it was.
+- **Should an unheard computer take on only what's lost?** Here it plans as the last computer would. So it also takes over essential tasks that the others still run, and may drop work that only it was running, even an essential function that doesn't fit beside those listed earlier.
+- **What if it's only unheard for a while?** It can't know that, so it steps in just the same for an essential function that's lost meanwhile.
+- **What about a computer that's in touch with a follower, but not with its leader?** Plans aren't made through a go-between. It's planned without and carries on with its last plan, so a function that only it could take over is shed.
 
 ## Rules that must always hold
 1. No computer is given more work in a cycle than its budget.
@@ -17,6 +20,8 @@
 4. A device obeys only one copy of its task in a cycle.
 5. Functions are shed whole and in the declared order, and the report explains each one.
 6. No computer switches to a plan before its numbered cycle, and once the faults stop, all the survivors follow one plan.
+7. Once the faults stop changing, even if some last for good, new plans stop coming, and no function waits for ever on a failed computer. It's moved, or shed and explained.
+8. By then, if a working computer is in touch both ways with no other, every essential function that it would keep as the last computer is served somewhere.
 
 ## Other rules
 - Cycle 0 starts with the first plan in force, and its tasks warmed up.
@@ -28,7 +33,9 @@
 - A standby takes over only when a plan says so. It saves the state and the warm-up, and not the wait for that plan.
 - A new plan leaves tasks where they are if it easily can, so they don't move back to a computer that returns. Shed work returns when there's room for it.
 - A task that was shed starts from nothing when it returns.
-- A computer that nobody hears is planned without. It carries on with its last plan, so a function may be served while the newest plan sheds it.
+- A computer that nobody hears is planned without. It carries on with its last plan, so a function may be served while the newest plan sheds it. But it plans for itself if an essential function that it would keep alone has a task that neither it nor any computer that it hears is running. It then stays on its own until it's heard again. A group that the others don't hear does the same.
+- Of two leaders that are out of touch, only one with a larger group replaces the other's newer plan.
+- An interruption is explained by the plan that most computers follow, not counting those that were left out of a newer one.
 - A function is served in a cycle only if each of its tasks is warmed up and running somewhere, and obeyed by its devices.
 - The report explains each plan that any computer followed. What's shed is blamed on a set of higher-ranked work from which the search could let none off.
 - A survey marks a function "(unsettled)" if it was shed because the search gave up, on it or on an essential function.

@@ -60,8 +60,11 @@ See [examples/bad-day.json](examples/bad-day.json). It has a number of `cycles`,
 2. When the set of computers that hear each other changes, or their links do, their leader makes a plan and announces it for a cycle that's `notice` ahead.
 3. A computer follows the newest plan that includes it, once that plan's cycle has come. It goes on sending a task's state until the new owner has it.
 4. If the bus is split, two computers may run the same task. The device obeys the one with the newer plan.
+5. A computer that the others don't hear carries on with its last plan. It makes its own if an essential function that it could run is lost, or if nobody else plans for a change ([src/lookout.stet](src/lookout.stet)).
 
-With the default timing, a failed computer's tasks start elsewhere 7 cycles after it stops.
+A failed computer's tasks start elsewhere `silence` + `notice` + 1 cycles after it stops, which is 7 by default. A deaf computer that has already been planned without doesn't delay that.
+
+If one computer is unheard, and another fails or loses a link, the unheard one starts the lost essential tasks that it would keep as the last computer. It does so within `silence` + `notice` + 6 cycles of the second fault, whichever comes first, which is 12 by default. Warm-up is extra in both cases.
 
 ## What's proved
 - No plan puts a computer over its budget, or puts a task or a standby on a computer that can't reach its devices.
@@ -77,6 +80,7 @@ In every cycle, each computer adds up its work before it does any. The program s
 ## What's only tested
 - That the planner keeps all that fits, in the declared order, and puts a task's copies on different computers. The tests compare it with trying every division, on small spacecraft.
 - That the survivors settle on one plan once the faults stop, and that on a sound bus they switch in the same cycle and lose no state. The tests fly hundreds of random spacecraft through random faults.
+- That when faults last for good, plans stop coming, each function ends up served or shed, and the essential functions of a computer that's in touch with no other are served. After just two faults, that they start within the limit above. The tests fly thousands of random cases of each.
 - The simulated bus and devices, including that each computer is told its real links and each device gets the commands that were sent.
 - Reading the files, and the report's figures and explanations.
 
