@@ -58,6 +58,29 @@ pub fn random_lasting_faults(edit rng: random.Rng, sample: Craft) -> List<Fault>
   if rng.below(2) == 0 { faults } else { faults + random_faults(edit rng, sample) }
 }
 
+// Faults that split the computers into as many as three groups for good. Between two groups,
+// messages are lost one way or both. The other faults are those of `random_faults`.
+pub fn random_split(edit rng: random.Rng, sample: Craft) -> List<Fault> {
+  var faults = random_faults(edit rng, sample)
+  computers = positions(sample.computers.size)
+  group_count = 2 + rng.below(2)
+  groups = computers.map(_ => rng.below(group_count))
+  for one in 0..group_count {
+    for other in 0..one {
+      at = Cycles(rng.below(40))
+      lost = [(one, other), (other, one)]
+      ways = [lost[..1], lost[1..], lost[..]][rng.below(3)]
+      for from in computers {
+        for to in computers {
+          if ways.has((groups[from], groups[to])) { faults.push(fault(:miss(from, to), at)) }
+        }
+      }
+    }
+  }
+
+  faults
+}
+
 pub fn random_spacecraft(edit rng: random.Rng, max_computers: Size = 5) -> Craft {
   timing = Timing { silence: SomeCycles(1 + rng.below(4)), notice: SomeCycles(1 + rng.below(4)) }
   computer_count = Size(1 + rng.below(max_computers))

@@ -80,3 +80,10 @@ pub fn pair_and_bystander() -> Craft {
     "shed_order": ["imaging"]}
     `)
 }
+
+// The sample satellite with obc-c, which is listed last and is like obc-a.
+pub fn satellite_with_spare() -> Craft {
+  var sample = satellite()
+  sample.computers.push(Computer { ..copy sample.computers[0], name: "obc-c" })
+  sample
+}

@@ -1,7 +1,7 @@
 import random
 import ./craft { SomeCycles }
 import ./flights { fault, flight, random_faults, random_lasting_faults, random_spacecraft }
-import ./samples { parse, quartet, satellite, trio }
+import ./samples { parse, quartet, satellite, satellite_with_spare, trio }
 import ./scenario { Fault, Percent, Scenario }
 
 // Each interruption's first cycle and its phases, in a flight.
@@ -80,6 +80,17 @@ test "an unheard computer takes over the essential functions that the others los
   expect interruptions_of(satellite(), attitude, cut, 200)
     == ["50: steer cut off on obc-a 4, shed 3"]
   expect interruptions_of(satellite(), command, cut, 200) == []
+}
+
+test "a group that the others don't hear takes over as a lone computer does" {
+  (obc_a, obc_b, payload, obc_c) = (Size(0), Size(1), Size(2), Size(3))
+  (attitude, wheels) = (Size(1), Size(0))
+  var faults: List<Fault> = [fault(:cut(obc_a, wheels), 50)]
+  for from in [obc_b, obc_c] {
+    for to in [obc_a, payload] { faults.push(fault(:miss(from, to), 10)) }
+  }
+
+  expect interruptions_of(satellite_with_spare(), attitude, faults, 200) == ["54: shed 4"]
 }
 
 // The leader is still listening, so it plans late, and only its plan takes attitude off b.

@@ -1,4 +1,6 @@
-import ./flights { fault, flight, random_faults, random_lasting_faults, random_spacecraft }
+import ./flights {
+  fault, flight, random_faults, random_lasting_faults, random_spacecraft, random_split,
+}
 import ./handover { State }
 import ./planner
 import ./samples { quartet, trio }
@@ -169,11 +171,17 @@ fn tasks_of_lone_computers(sample: Craft, troubles: [Trouble]) -> List<Size> {
       other => other == me or troubles.any(each => each.blocks(me, other) or each.blocks(other, me))
     )
   )
-  kept = lone.flat_map(me => {
-    devices = sample.computers[me].devices.filter(target => not troubles.has(:cut(me, target)))
-    planner.arrange(sample, [planner.Survivor { computer: me, devices }]).kept
+  lone.flat_map(me => essential_tasks_kept(sample, troubles, [me]))
+}
+
+// The tasks of each essential function that the group would keep if it were all that was left.
+fn essential_tasks_kept(sample: Craft, troubles: [Trouble], group: [Size]) -> List<Size> {
+  survivors = group.map(me => planner.Survivor {
+    computer: me,
+    devices: sample.computers[me].devices.filter(target => not troubles.has(:cut(me, target))),
   })
 
+  kept = planner.arrange(sample, survivors).kept
   positions(sample.functions.size)
     .filter(function => sample.functions[function].is_essential and kept.has(:function(function)))
     .flat_map(function => sample.tasks_of(function))
@@ -191,6 +199,42 @@ test "whatever faults last, the essential functions that a lone computer would k
       unserved = late.count(snapshot => service.effective_run(sample, snapshot, task) is none)
       expect (seed, task, unserved) == (seed, task, 0)
       checked += 1
+    }
+  }
+
+  expect checked > 1000
+}
+
+// The groups of two or more working computers that all hear each other, and of which none is in
+// touch both ways with any other computer.
+fn separate_groups(sample: Craft, troubles: [Trouble]) -> List<List<Size>> {
+  working = positions(sample.computers.size).filter(me => not troubles.has(:down(me)))
+  in_touch = working.map(
+    me => working.filter(
+      other => other == me
+        or not troubles.any(each => each.blocks(me, other) or each.blocks(other, me))
+    )
+  )
+
+  Set.of(in_touch)
+    .keys()
+    .filter(group => group.size > 1 and in_touch.count(each => each == group) == group.size)
+}
+
+test "whatever faults last, the essential functions that a separate group would keep are served" {
+  set_time_limit(120s)
+  var checked = 0
+  for seed in 0..3000 {
+    var rng = random.new(seed)
+    sample = random_spacecraft(edit rng, max_computers: 7)
+    faults = random_split(edit rng, sample)
+    late = flight(sample, Scenario { cycles: 100, faults })[90..]
+    for group in separate_groups(sample, late[0].troubles) {
+      for task in essential_tasks_kept(sample, late[0].troubles, group) {
+        unserved = late.count(snapshot => service.effective_run(sample, snapshot, task) is none)
+        expect (seed, task, unserved) == (seed, task, 0)
+        checked += 1
+      }
     }
   }
 
