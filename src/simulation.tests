@@ -205,20 +205,23 @@ test "whatever faults last, the essential functions that a lone computer would k
   expect checked > 1000
 }
 
-// The groups of two or more working computers that all hear each other, and of which none is in
-// touch both ways with any other computer.
-fn separate_groups(sample: Craft, troubles: [Trouble]) -> List<List<Size>> {
+// For each working computer, itself and those that it's in touch with both ways.
+fn groups(sample: Craft, troubles: [Trouble]) -> List<List<Size>> {
   working = positions(sample.computers.size).filter(me => not troubles.has(:down(me)))
-  in_touch = working.map(
+  working.map(
     me => working.filter(
       other => other == me
         or not troubles.any(each => each.blocks(me, other) or each.blocks(other, me))
     )
   )
+}
 
-  Set.of(in_touch)
+// The groups of two or more that all hear each other, and are in touch with no other computer.
+fn separate_groups(sample: Craft, troubles: [Trouble]) -> List<List<Size>> {
+  all = groups(sample, troubles)
+  Set.of(all)
     .keys()
-    .filter(group => group.size > 1 and in_touch.count(each => each == group) == group.size)
+    .filter(group => group.size > 1 and all.count(each => each == group) == group.size)
 }
 
 test "whatever faults last, the essential functions that a separate group would keep are served" {
@@ -236,6 +239,28 @@ test "whatever faults last, the essential functions that a separate group would 
         checked += 1
       }
     }
+  }
+
+  expect checked > 1000
+}
+
+test "whatever faults last, a group that's larger than any other follows a plan for just itself" {
+  set_time_limit(120s)
+  var checked = 0
+  for seed in 0..3000 {
+    var rng = random.new(seed)
+    sample = random_spacecraft(edit rng, max_computers: 7)
+    faults = random_lasting_faults(edit rng, sample)
+    last = flight(sample, Scenario { cycles: 100, faults })[99]
+    all = groups(sample, last.troubles)
+    largest = all.max_by(group => group.size) else continue
+    if all.any(group => group.size == largest.size and group != largest) { continue }
+    for me in largest {
+      planned_for = last.turns[me]?.plan.map(plan => plan.survivors.map(each => each.computer))
+      expect (seed, planned_for) == (seed, some(largest))
+    }
+
+    checked += 1
   }
 
   expect checked > 1000
