@@ -9,7 +9,7 @@ import ./roster { Roster, Status }
 
 // What a computer broadcasts at the end of every cycle. Each frame repeats all that the others
 // need, so there are no acknowledgments, and any one frame makes up for those that were missed.
-pub data Frame { status: Status, plans: List<Frozen<Plan>>, states: List<State?> }
+pub data Frame { status: Frozen<Status>, plans: List<Frozen<Plan>>, states: List<State?> }
 
 pub type Activity =
   | standing_by
@@ -106,7 +106,12 @@ pub fn Node.step(
     }
   }
 
-  frame = Frame { status, plans: @agenda.plans, states: @slots.map(slot => slot.state()) }
+  frame = Frame {
+    status: Frozen.of(status),
+    plans: @agenda.plans,
+    states: @slots.map(slot => slot.state()),
+  }
+
   Turn { plan, is_left_out: finding == :left_out, jobs, announced, frame }
 }
 

@@ -7,13 +7,13 @@ fn frame_from(sender: Size, plans: [Frozen<Plan>], states: [State?]) -> Frozen<F
     sender,
     devices: [0, 1],
     hears: [0, 1, 2],
-    group_size: 3,
+    group: [0, 1, 2],
     is_listening: false,
     plan: plans.last(),
     standing: :current,
   }
 
-  Frozen.of(Frame { status, plans, states })
+  Frozen.of(Frame { status: Frozen.of(status), plans, states })
 }
 
 fn plan_without(failed: [Size], start: Int) -> Frozen<Plan> {

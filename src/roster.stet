@@ -14,13 +14,13 @@ pub data Status {
   sender: Size,
   devices: List<Size>,  // those that it can reach
   hears: List<Size>,    // the computers that it has heard lately
-  group_size: Size,     // how many of those hear it too, counting itself
+  group: List<Size>,    // itself, and those of them that hear it too
   is_listening: Bool,   // it has just started, and won't lead in the cycle when this arrives
   plan: Frozen<Plan>?,  // the newest that includes it
   standing: Standing,
 }
 
-data Heard { cycle: Int, status: Status }
+data Heard { cycle: Int, status: Frozen<Status> }
 
 pub type Roster {
   me: Size,
@@ -42,7 +42,7 @@ pub fn Roster.new(me: Size, silence: SomeCycles, started: Int) -> Roster {
 }
 
 // Takes in the statuses that arrived for this cycle.
-pub fn Roster.update(edit self, cycle: Int, devices: [Size], arrived: [Status]) {
+pub fn Roster.update(edit self, cycle: Int, devices: [Size], arrived: [Frozen<Status>]) {
   @latest.retain(heard => {
     cycle - heard.cycle < @silence
       and not arrived.any(status => status.sender == heard.status.sender)
@@ -64,7 +64,7 @@ pub fn Roster.status(self, cycle: Int, devices: [Size], plan: Frozen<Plan>?) -> 
     sender: @me,
     devices,
     hears: @latest.map(heard => heard.status.sender),
-    group_size: @group.size,
+    group: @group.map(member => member.computer),
     is_listening: @is_listening(cycle + 1),
     plan,
     standing: @standing(plan),
@@ -113,7 +113,7 @@ fn Roster.defers_to(self, other: Status, plan: Frozen<Plan>?) -> Bool {
     return false
   }
 
-  if other.group_size != @group.size { return other.group_size > @group.size }
+  if other.group.size != @group.size { return other.group.size > @group.size }
   other.sender < @me or not other.hears.has(@me)
 }
 
@@ -127,10 +127,12 @@ pub fn Roster.is_calm(self, cycle: Int) -> Bool {
     )
 }
 
-// The computer isn't in the group, but is heard here or by one that's heard here.
+// The computer isn't in the group, but is heard here, or is in the group of one that's heard here.
+// It isn't enough that another hears it. A leader that has gone deaf has lost its followers, and
+// they don't pass on the plan in which it says so.
 pub fn Roster.is_out_of_touch(self, computer: Size) -> Bool {
   not @group.any(member => member.computer == computer)
-    and @hears_any(other => other.sender == computer or other.hears.has(computer))
+    and @hears_any(other => other.group.has(computer))
 }
 
 pub fn Roster.has_heard_since(self, computer: Size, cycle: Int) -> Bool {

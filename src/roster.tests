@@ -3,14 +3,14 @@ import ./craft { positions }
 // Runs the computers up to and including cycle `last`. From cycle 10 on, a status only arrives if
 // `arrives(from, to)`.
 fn rosters_at(last: Int, count: Size, arrives: fn(Size, Size) -> Bool) -> List<Roster> {
-  var rosters = positions(count).map(me => Roster(me, 3, 0)), sent = List<Status>()
+  var rosters = positions(count).map(me => Roster(me, 3, 0)), sent = List<Frozen<Status>>()
   for cycle in 0..=last {
     on_bus = sent.take()
     for me, edit roster in rosters {
       arrived =
         on_bus.filter(status => status.sender != me and (cycle < 10 or arrives(status.sender, me)))
       roster.update(cycle, [], arrived)
-      sent.push(roster.status(cycle, [], none))
+      sent.push(Frozen.of(roster.status(cycle, [], none)))
     }
   }
 

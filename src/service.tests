@@ -106,6 +106,19 @@ test "the leader of a larger group wins back a follower from a newer plan that s
   expect interruptions_of(satellite_with_spare(), attitude, faults, 200) == ["39: shed 1"]
 }
 
+// obc-a and obc-b miss each other and lead the same two followers, who take obc-a's plan.
+test "a leader takes over from a rival that goes deaf" {
+  (obc_a, obc_b, payload, obc_c) = (Size(0), Size(1), Size(2), Size(3))
+  (attitude, wheels) = (Size(1), Size(0))
+  var faults: List<Fault> = [fault(:cut(obc_a, wheels), 2), fault(:miss(none, obc_a), 50)]
+  for (one, other) in [(obc_a, obc_b), (payload, obc_c)] {
+    faults += [fault(:miss(one, other), 10), fault(:miss(other, one), 10)]
+  }
+
+  expect interruptions_of(satellite_with_spare(), attitude, faults, 200)
+    == ["56: obc-a not yet on the plan 1"]
+}
+
 // The leader is still listening, so it plans late, and only its plan takes attitude off b.
 test "a computer that's unheard from launch still takes over by cycle 12" {
   sample = parse(`

@@ -216,21 +216,31 @@ fn groups(sample: Craft, troubles: [Trouble]) -> List<List<Size>> {
   )
 }
 
-// The groups of two or more that all hear each other, and are in touch with no other computer.
+// The groups of two or more in which nobody is in touch both ways with a computer outside it.
 fn separate_groups(sample: Craft, troubles: [Trouble]) -> List<List<Size>> {
   all = groups(sample, troubles)
-  Set.of(all)
-    .keys()
-    .filter(group => group.size > 1 and all.count(each => each == group) == group.size)
+  Set.of(all).keys().filter(group => {
+    overlapping = all.filter(other => other.any(me => group.has(me)))
+    group.size > 1 and overlapping.all(other => other.all(me => group.has(me)))
+  })
 }
+
+// In these flights, a leader once left its followers to a rival that had lost touch with them.
+const deserted_seeds: List<Size> = [6466, 18179, 106380]
 
 test "whatever faults last, the essential functions that a separate group would keep are served" {
   set_time_limit(120s)
+  is_split = each(false, true)
   var checked = 0
-  for seed in 0..3000 {
+  for seed in positions(3000) + deserted_seeds {
     var rng = random.new(seed)
     sample = random_spacecraft(edit rng, max_computers: 7)
-    faults = random_split(edit rng, sample)
+    faults = if is_split {
+      random_split(edit rng, sample)
+    } else {
+      random_lasting_faults(edit rng, sample)
+    }
+
     late = flight(sample, Scenario { cycles: 100, faults })[90..]
     for group in separate_groups(sample, late[0].troubles) {
       for task in essential_tasks_kept(sample, late[0].troubles, group) {
@@ -247,7 +257,7 @@ test "whatever faults last, the essential functions that a separate group would 
 test "whatever faults last, a group that's larger than any other follows a plan for just itself" {
   set_time_limit(120s)
   var checked = 0
-  for seed in 0..3000 {
+  for seed in positions(3000) + deserted_seeds {
     var rng = random.new(seed)
     sample = random_spacecraft(edit rng, max_computers: 7)
     faults = random_lasting_faults(edit rng, sample)
