@@ -30,6 +30,15 @@ pub spec fn is_safe(craft: Craft, survivors: [Survivor], seats: [Seat]) -> Bool 
     }
 }
 
+// No computer has two copies of a task.
+pub spec fn are_apart(seats: [Seat]) -> Bool {
+  every one in 0..seats.size {
+    every other in 0..one {
+      seats[one].task != seats[other].task or seats[one].computer != seats[other].computer
+    }
+  }
+}
+
 // Each task of a kept function has one primary, and no other task has any copy.
 pub spec fn runs_just(craft: Craft, kept: [Want], seats: [Seat]) -> Bool {
   (every seat in seats { is_wanted(craft, kept, seat.task) })

@@ -44,11 +44,21 @@ pub spec fn keeps_copies_apart(pieces: [Piece], hosts: [Size]) -> Bool {
   }
 }
 
+// The copies of each task are next to each other.
+pub spec fn is_grouped(pieces: [Piece]) -> Bool {
+  every one in 0..pieces.size {
+    every other in 0..one {
+      if pieces[one].task == pieces[other].task { pieces[other + 1].task == pieces[other].task }
+    }
+  }
+}
+
 // Finds a computer for each piece, so that no budget is exceeded and no computer has two copies of
-// a task. The copies of a task have to be next to each other.
+// a task.
 pub fn pack(pieces: [Piece], budgets: [Int], steps: Size) -> Fit {
-  proved require every budget in budgets { budget >= 0 }
+  proved require is_grouped(pieces), every budget in budgets { budget >= 0 }
   claim if result is :fits(hosts) { is_within_limits(pieces, budgets, hosts) }
+  claim if result is :fits(hosts) { keeps_copies_apart(pieces, hosts) }
   claim if result == :impossible {
     every hosts: List<Size> {
       not (is_within_limits(pieces, budgets, hosts) and keeps_copies_apart(pieces, hosts))
@@ -67,6 +77,7 @@ pub fn pack(pieces: [Piece], budgets: [Int], steps: Size) -> Fit {
 pub fn is_packing(pieces: [Piece], budgets: [Int], hosts: [Size]) -> Bool {
   proved require every budget in budgets { budget >= 0 }
   claim if result { is_within_limits(pieces, budgets, hosts) }
+  claim if result { keeps_copies_apart(pieces, hosts) }
 
   if hosts.size != pieces.size { return false }
   var room = copy budgets
@@ -90,7 +101,7 @@ pub fn is_packing(pieces: [Piece], budgets: [Int], hosts: [Size]) -> Bool {
 }
 
 fn search(pieces: [Piece], budgets: [Int], steps: Size) -> Fit {
-  proved require every budget in budgets { budget >= 0 }
+  proved require is_grouped(pieces), every budget in budgets { budget >= 0 }
 
   var state = Search { pieces, steps_left: steps }
   state.place(0, budgets, [])
@@ -99,7 +110,10 @@ fn search(pieces: [Piece], budgets: [Int], steps: Size) -> Fit {
 // Places the pieces from `next` on.
 fn Search.place(edit self, next: Size, room: [Int], taken: [Size]) -> Fit {
   proved require next <= @pieces.size, every left in room { left >= 0 }
+  proved require is_grouped(@pieces)
   claim @pieces == old @pieces
+  claim if result is :fits(hosts) { keeps_copies_apart(@pieces[next..], hosts) }
+  claim if result is :fits(hosts) { avoids(taken, @pieces[next..], hosts) }
   claim if result is :fits(hosts) { is_within_limits(@pieces[next..], room, hosts) }
   claim if result == :impossible { not has_way(@pieces[next..], room, taken) }
 
@@ -126,7 +140,10 @@ fn Search.place(edit self, next: Size, room: [Int], taken: [Size]) -> Fit {
     var left = copy room
     left[host] -= piece.cost
     match @place(next + 1, left, if has_sibling { taken + [host] } else { [] }) {
-      :fits(hosts) => return :fits([host] + hosts)
+      :fits(hosts) => {
+        proof stay_apart(pieces, taken, host, hosts)
+        return :fits([host] + hosts)
+      }
       :undecided => return :undecided
       :impossible => {}
     }

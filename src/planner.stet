@@ -36,6 +36,7 @@ pub fn survivors_without(craft: Craft, failed: [Size]) -> List<Survivor> {
 // may all be moved to make room for it.
 pub fn arrange(craft: Craft, survivors: [Survivor]) -> Arrangement {
   claim is_safe(craft, survivors, result.seats)
+  claim are_apart(result.seats)
   claim runs_just(craft, result.kept, result.seats)
   claim puts_essentials_first(craft, survivors, result.kept)
 
@@ -94,6 +95,7 @@ pub fn arrange(craft: Craft, survivors: [Survivor]) -> Arrangement {
 // lost primary with its standby.
 pub fn rearrange(craft: Craft, survivors: [Survivor], before: [Seat]) -> Arrangement {
   claim is_safe(craft, survivors, result.seats)
+  claim are_apart(result.seats)
   claim runs_just(craft, result.kept, result.seats)
   claim puts_essentials_first(craft, survivors, result.kept)
 
@@ -181,6 +183,7 @@ fn seats_for(pieces: [Piece], hosts: [Size]) -> List<Seat> {
 pub fn pieces_for(craft: Craft, survivors: [Survivor], wants: [Want]) -> List<Piece> {
   claim every piece in result { is_true_to_its_task(craft, survivors, piece) }
   claim covers(craft, wants, result)
+  claim packing.is_grouped(result)
   claim if wants.all(want => want is :function(_)) {
     every piece in result { not piece.is_standby }
   }
@@ -205,6 +208,8 @@ pub fn pieces_for(craft: Craft, survivors: [Survivor], wants: [Want]) -> List<Pi
   var pieces = List<Piece>()
   for at, primary in primaries {
     invariant every piece in pieces { is_wanted(craft, wants, piece.task) }
+    invariant packing.is_grouped(pieces)
+    invariant every piece in pieces { primaries_of(piece.task, primaries[..at]) > 0 }
 
     invariant every task in 0..craft.tasks.size {
       primaries_of(task, pieces) == primaries_of(task, primaries[..at])
@@ -216,6 +221,9 @@ pub fn pieces_for(craft: Craft, survivors: [Survivor], wants: [Want]) -> List<Pi
       is_standby: true,
     }
 
+    prove primaries_of(primary.task, primaries) == 1
+    prove primaries_of(primary.task, primaries[..at]) == 0
+    prove every piece in pieces { piece.task != primary.task }
     pieces.push(primary)
     pieces.grow_by(wants.count(want => want is :standby(of, _) and of == primary.task), standby)
   }

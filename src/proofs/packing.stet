@@ -27,6 +27,20 @@ spec fn taken_after(pieces: [Piece], taken: [Size], host: Size) -> [Size] {
   if pieces.size > 1 and pieces[1].task == pieces[0].task { taken + [host] } else { [] }
 }
 
+// No copy of the first piece's task is on a computer that's taken.
+spec fn avoids(taken: [Size], pieces: [Piece], hosts: [Size]) -> Bool {
+  hosts.size == pieces.size
+    and every at, piece in pieces { piece.task != pieces[0].task or not taken.has(hosts[at]) }
+}
+
+proof fn stay_apart(pieces: [Piece], taken: [Size], host: Size, hosts: [Size]) {
+  require pieces.size > 0, is_grouped(pieces), not taken.has(host)
+  require keeps_copies_apart(pieces[1..], hosts)
+  require avoids(taken_after(pieces, taken, host), pieces[1..], hosts)
+  claim keeps_copies_apart(pieces, [host] + hosts)
+  claim avoids(taken, pieces, [host] + hosts)
+}
+
 proof fn any_division_is_a_way(pieces: [Piece], budgets: [Int]) {
   claim every hosts: List<Size> {
     if is_within_limits(pieces, budgets, hosts) and keeps_copies_apart(pieces, hosts) {
