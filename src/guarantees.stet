@@ -53,6 +53,27 @@ pub spec fn is_wanted(craft: Craft, wants: [Want], task: Int) -> Bool {
   0 <= task < craft.tasks.size and wants.has(:function(craft.tasks[task].function))
 }
 
+// Each task of a kept function has as many standbys as were kept for it.
+pub spec fn has_standbys(craft: Craft, kept: [Want], seats: [Seat]) -> Bool {
+  every task in 0..craft.tasks.size {
+    if is_wanted(craft, kept, task) {
+      seats.count(seat => seat.task == task and seat.role == :standby) == standbys_in(kept, task)
+    }
+  }
+}
+
+pub spec fn standbys_in(wants: [Want], task: Int) -> Int {
+  wants.count(want => want is :standby(of, _) and of == task)
+}
+
+// The seats run just what's wanted, and keep to every rule.
+pub spec fn carries_out(craft: Craft, survivors: [Survivor], wants: [Want], seats: [Seat]) -> Bool {
+  is_safe(craft, survivors, seats)
+    and are_apart(seats)
+    and runs_just(craft, wants, seats)
+    and has_standbys(craft, wants, seats)
+}
+
 // Optional work runs only if each essential function that's shed couldn't have run anyway.
 pub spec fn puts_essentials_first(craft: Craft, survivors: [Survivor], kept: [Want]) -> Bool {
   if kept.any(want => is_optional(craft, want)) {

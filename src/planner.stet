@@ -35,9 +35,7 @@ pub fn survivors_without(craft: Craft, failed: [Size]) -> List<Survivor> {
 // Takes the wants in order of rank, and keeps each one that fits beside those already kept. They
 // may all be moved to make room for it.
 pub fn arrange(craft: Craft, survivors: [Survivor]) -> Arrangement {
-  claim is_safe(craft, survivors, result.seats)
-  claim are_apart(result.seats)
-  claim runs_just(craft, result.kept, result.seats)
+  claim carries_out(craft, survivors, result.kept, result.seats)
   claim puts_essentials_first(craft, survivors, result.kept)
 
   // No function goes missing without a cause.
@@ -94,9 +92,7 @@ pub fn arrange(craft: Craft, survivors: [Survivor]) -> Arrangement {
 // Keeps and sheds what `arrange` does, but tries to leave tasks where they were, and to replace a
 // lost primary with its standby.
 pub fn rearrange(craft: Craft, survivors: [Survivor], before: [Seat]) -> Arrangement {
-  claim is_safe(craft, survivors, result.seats)
-  claim are_apart(result.seats)
-  claim runs_just(craft, result.kept, result.seats)
+  claim carries_out(craft, survivors, result.kept, result.seats)
   claim puts_essentials_first(craft, survivors, result.kept)
 
   var arrangement = arrange(craft, survivors)
@@ -183,6 +179,7 @@ fn seats_for(pieces: [Piece], hosts: [Size]) -> List<Seat> {
 pub fn pieces_for(craft: Craft, survivors: [Survivor], wants: [Want]) -> List<Piece> {
   claim every piece in result { is_true_to_its_task(craft, survivors, piece) }
   claim covers(craft, wants, result)
+  claim has_spares(craft, wants, result)
   claim packing.is_grouped(result)
   claim if wants.all(want => want is :function(_)) {
     every piece in result { not piece.is_standby }
@@ -209,6 +206,11 @@ pub fn pieces_for(craft: Craft, survivors: [Survivor], wants: [Want]) -> List<Pi
   for at, primary in primaries {
     invariant every piece in pieces { is_wanted(craft, wants, piece.task) }
     invariant packing.is_grouped(pieces)
+    invariant every task in 0..craft.tasks.size {
+      spares_of(task, pieces)
+        == if primaries_of(task, primaries[..at]) > 0 { standbys_in(wants, task) } else { 0 }
+    }
+
     invariant every piece in pieces { primaries_of(piece.task, primaries[..at]) > 0 }
 
     invariant every task in 0..craft.tasks.size {

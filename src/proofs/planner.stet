@@ -37,6 +37,16 @@ spec fn covers(craft: Craft, wants: [Want], pieces: [Piece]) -> Bool {
     }
 }
 
+spec fn spares_of(task: Int, pieces: [Piece]) -> Int {
+  pieces.count(piece => piece.task == task and piece.is_standby)
+}
+
+spec fn has_spares(craft: Craft, wants: [Want], pieces: [Piece]) -> Bool {
+  every task in 0..craft.tasks.size {
+    if is_wanted(craft, wants, task) { spares_of(task, pieces) == standbys_in(wants, task) }
+  }
+}
+
 // Only an essential function that's listed earlier ranks above an essential function.
 spec fn may_precede(craft: Craft, earlier: Want, later: Want) -> Bool {
   if later is :function(function) and not is_optional(craft, later) {
