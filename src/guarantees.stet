@@ -23,6 +23,7 @@ pub spec fn cost_on(computer: Int, craft: Craft, seat: Seat) -> Int {
 pub spec fn is_safe(craft: Craft, survivors: [Survivor], seats: [Seat]) -> Bool {
   (every seat in seats {
     seat.task < craft.tasks.size
+      and seat.computer < craft.computers.size
       and reaches(survivors, seat.computer, craft.tasks[seat.task].devices)
   })
     and every at, computer in craft.computers {
@@ -72,6 +73,49 @@ pub spec fn carries_out(craft: Craft, survivors: [Survivor], wants: [Want], seat
     and are_apart(seats)
     and runs_just(craft, wants, seats)
     and has_standbys(craft, wants, seats)
+}
+
+// The declared order. Essential functions come first, then their standbys, then optional functions,
+// and then theirs. Every task gets its first standby before any of its tier gets a second.
+pub spec fn outranks(craft: Craft, one: Want, other: Want) -> Bool {
+  if tier(craft, one) != tier(craft, other) { return tier(craft, one) < tier(craft, other) }
+  match one {
+    :function(function) => other is :function(later) and function < later
+    :standby(task, number) => other is :standby(other_task, other_number)
+      and (number < other_number or (number == other_number and task < other_task))
+  }
+}
+
+pub spec fn tier(craft: Craft, want: Want) -> Int {
+  (if is_optional(craft, want) { 2 } else { 0 }) + if want is :standby(_, _) { 1 } else { 0 }
+}
+
+// Nothing that's shed is also kept, and its cause is true. Work that ranks lower is never a cause.
+pub spec fn sheds_in_order(
+  craft: Craft,
+  survivors: [Survivor],
+  kept: [Want],
+  shed: [Shed],
+) -> Bool {
+  every each in shed {
+    not kept.has(each.want) and match each.cause {
+      :no_room => cannot_fit(craft, survivors, above(craft, kept, each.want) + [each.want])
+      :undecided => true
+      :held_back => is_optional(craft, each.want) and doubts_an_essential(craft, shed)
+    }
+  }
+}
+
+pub spec fn above(craft: Craft, kept: [Want], want: Want) -> [Want] {
+  kept.filter(each => outranks(craft, each, want))
+}
+
+pub spec fn cannot_fit(craft: Craft, survivors: [Survivor], wants: [Want]) -> Bool {
+  every seats: List<Seat> { not carries_out(craft, survivors, wants, seats) }
+}
+
+pub spec fn doubts_an_essential(craft: Craft, shed: [Shed]) -> Bool {
+  any each in shed { each.cause == :undecided and tier(craft, each.want) == 0 }
 }
 
 // Optional work runs only if each essential function that's shed couldn't have run anyway.

@@ -36,6 +36,7 @@ pub fn survivors_without(craft: Craft, failed: [Size]) -> List<Survivor> {
 // may all be moved to make room for it.
 pub fn arrange(craft: Craft, survivors: [Survivor]) -> Arrangement {
   claim carries_out(craft, survivors, result.kept, result.seats)
+  claim sheds_in_order(craft, survivors, result.kept, result.shed)
   claim puts_essentials_first(craft, survivors, result.kept)
 
   // No function goes missing without a cause.
@@ -57,6 +58,13 @@ pub fn arrange(craft: Craft, survivors: [Survivor]) -> Arrangement {
     }
 
     invariant is_in_doubt or are_settled(craft, survivors, kept, ranked[..at])
+    invariant every each in shed { ranked[..at].has(each.want) }
+    invariant if is_in_doubt { doubts_an_essential(craft, shed) }
+    invariant sheds_in_order(craft, survivors, kept, shed)
+
+    prove every each in kept { outranks(craft, each, want) }
+    prove every each in shed { outranks(craft, each.want, want) }
+    prove not kept.has(want)
 
     // A standby goes with its function, and isn't listed as shed.
     if want is :standby(_, _) and not kept.has(:function(want.function_in(craft))) { continue }
@@ -71,12 +79,15 @@ pub fn arrange(craft: Craft, survivors: [Survivor]) -> Arrangement {
     match packing.pack(pieces, budgets(craft), craft.search_steps) {
       :fits(hosts) => {
         proof stay_settled(craft, survivors, kept, ranked[..at], want)
+        proof causes_stay_true(craft, survivors, kept, shed, want)
         kept.push(want)
         seats = seats_for(pieces, hosts)
         proof seats_are_safe(craft, survivors, pieces, hosts, seats)
       }
       :impossible => {
         proof no_room_is_final(craft, survivors, kept, want, pieces)
+        proof no_seating_fits(craft, survivors, kept + [want], pieces)
+        prove above(craft, kept, want) == kept
         shed.push(Shed { want, cause: :no_room })
       }
       :undecided => {
@@ -93,6 +104,7 @@ pub fn arrange(craft: Craft, survivors: [Survivor]) -> Arrangement {
 // lost primary with its standby.
 pub fn rearrange(craft: Craft, survivors: [Survivor], before: [Seat]) -> Arrangement {
   claim carries_out(craft, survivors, result.kept, result.seats)
+  claim sheds_in_order(craft, survivors, result.kept, result.shed)
   claim puts_essentials_first(craft, survivors, result.kept)
 
   var arrangement = arrange(craft, survivors)
@@ -118,10 +130,7 @@ fn homes(pieces: [Piece], before: [Seat]) -> List<Size?> {
 // All that could be run, with the most important first.
 pub fn ranking(craft: Craft) -> List<Want> {
   claim every function in 0..craft.functions.size { result.has(:function(function)) }
-
-  claim every at, want in result {
-    every earlier in result[..at] { may_precede(craft, earlier, want) }
-  }
+  claim is_ranked(craft, result)
 
   functions(craft, is_essential: true)
     + standbys(craft, is_essential: true)
@@ -134,9 +143,7 @@ fn functions(craft: Craft, is_essential: Bool) -> List<Want> {
     want is :function(_) and is_optional(craft, want) != is_essential
   }
 
-  claim every at, want in result {
-    every earlier in result[..at] { may_precede(craft, earlier, want) }
-  }
+  claim is_ranked(craft, result)
 
   positions(craft.functions.size)
     .filter(function => craft.functions[function].is_essential == is_essential)
@@ -145,11 +152,21 @@ fn functions(craft: Craft, is_essential: Bool) -> List<Want> {
 
 // Every task gets its first standby before any gets its second.
 fn standbys(craft: Craft, is_essential: Bool) -> List<Want> {
-  claim every want in result { want is :standby(_, _) }
+  claim every want in result {
+    want is :standby(_, _) and is_optional(craft, want) != is_essential
+  }
+
+  claim is_ranked(craft, result)
 
   var wants = List<Want>()
   for number in 1..craft.computers.size {
+    invariant every want in wants { want is :standby(_, earlier) and earlier < number }
+
     for at, task in craft.tasks {
+      invariant every want in wants {
+        want is :standby(of, earlier) and (earlier < number or (earlier == number and of < at))
+      }
+
       if number <= task.standbys and craft.functions[task.function].is_essential == is_essential {
         wants.push(:standby(at, number))
       }

@@ -47,6 +47,12 @@ spec fn has_spares(craft: Craft, wants: [Want], pieces: [Piece]) -> Bool {
   }
 }
 
+spec fn is_ranked(craft: Craft, wants: [Want]) -> Bool {
+  every later in 0..wants.size {
+    every earlier in 0..later { outranks(craft, wants[earlier], wants[later]) }
+  }
+}
+
 // Only an essential function that's listed earlier ranks above an essential function.
 spec fn may_precede(craft: Craft, earlier: Want, later: Want) -> Bool {
   if later is :function(function) and not is_optional(craft, later) {
@@ -200,6 +206,104 @@ proof fn sum_of_distinct(pieces: [Piece], task_count: Int, cost: fn(Int) -> Int)
       sum_of_distinct(pieces.without(at), task_count - 1, cost)
     } else {
       sum_of_distinct(pieces, task_count - 1, cost)
+    }
+  }
+}
+
+// Keeping work that ranks below all that's shed doesn't change why any of that was shed.
+proof fn causes_stay_true(
+  craft: Craft,
+  survivors: [Survivor],
+  kept: [Want],
+  shed: [Shed],
+  next: Want,
+) {
+  require sheds_in_order(craft, survivors, kept, shed)
+  require every each in shed { outranks(craft, each.want, next) }
+  claim sheds_in_order(craft, survivors, kept + [next], shed)
+
+  prove every each in shed {
+    each.want != next and above(craft, kept + [next], each.want) == above(craft, kept, each.want)
+  }
+}
+
+// Any seating of the wants would give a division of their pieces.
+proof fn no_seating_fits(craft: Craft, survivors: [Survivor], wants: [Want], pieces: [Piece]) {
+  require every piece in pieces { is_true_to_its_task(craft, survivors, piece) }
+  require covers(craft, wants, pieces), has_spares(craft, wants, pieces)
+  require every hosts: List<Size> {
+    not (packing.is_within_limits(
+      pieces,
+      craft.computers.map(computer => Int(computer.budget)),
+      hosts,
+    ) and packing.keeps_copies_apart(pieces, hosts))
+  }
+
+  claim cannot_fit(craft, survivors, wants)
+
+  prove every seats: List<Seat> { not carries_out(craft, survivors, wants, seats) } by {
+    if carries_out(craft, survivors, wants, seats) {
+      prove has_seats_for(pieces, seats)
+      seating_is_a_division(craft, survivors, pieces, seats)
+    }
+  }
+}
+
+spec fn is_seat_for(piece: Piece, seat: Seat) -> Bool {
+  seat.task == piece.task and (seat.role == :standby) == piece.is_standby
+}
+
+spec fn has_seats_for(pieces: [Piece], seats: [Seat]) -> Bool {
+  every piece in pieces {
+    primaries_of(piece.task, pieces)
+        <= seats.count(seat => seat.task == piece.task and seat.role == :primary)
+      and spares_of(piece.task, pieces)
+        <= seats.count(seat => seat.task == piece.task and seat.role == :standby)
+  }
+}
+
+// Each piece takes the first seat that suits it, of those that are left.
+spec fn hosts_in(seats: [Seat], pieces: [Piece]) -> [Size] {
+  decreases pieces.size
+
+  piece = pieces.first() else return []
+  at = seats.find_where(seat => is_seat_for(piece, seat)) else return []
+  [seats[at].computer] + hosts_in(seats.without(at), pieces[1..])
+}
+
+proof fn seating_is_a_division(
+  craft: Craft,
+  survivors: [Survivor],
+  pieces: [Piece],
+  seats: [Seat],
+) {
+  require every piece in pieces { is_true_to_its_task(craft, survivors, piece) }
+  require has_seats_for(pieces, seats), are_apart(seats)
+  claim hosts_in(seats, pieces).size == pieces.size
+  claim every at, piece in pieces {
+    any seat in seats {
+      seat.task == piece.task and seat.computer == hosts_in(seats, pieces)[at]
+    }
+  }
+
+  claim packing.keeps_copies_apart(pieces, hosts_in(seats, pieces))
+  claim every computer in 0..craft.computers.size {
+    packing.load_on(computer, pieces, hosts_in(seats, pieces))
+      <= seats.sum(seat => cost_on(computer, craft, seat))
+  }
+
+  decreases pieces.size
+
+  if pieces.size > 0 {
+    prove any seat in seats { is_seat_for(pieces[0], seat) }
+    if seats.find_where(seat => is_seat_for(pieces[0], seat)) is some(at) {
+      prove has_seats_for(pieces[1..], seats.without(at))
+      prove are_apart(seats.without(at))
+      prove every seat in seats.without(at) {
+        seats.has(seat) and (seat.task != seats[at].task or seat.computer != seats[at].computer)
+      }
+
+      seating_is_a_division(craft, survivors, pieces[1..], seats.without(at))
     }
   }
 }
