@@ -70,7 +70,7 @@ If one computer is unheard, and another fails or loses a link, the unheard one s
 - No plan puts a computer over its budget, or puts a task or a standby on a computer that can't reach its devices, or two copies of a task on one computer.
 - In no cycle does a computer run a task whose device it can't reach then, or follow a plan whose cycle hasn't come, whatever messages it gets.
 - A plan has optional work only if each essential function that it sheds couldn't have run anyway: no placement of tasks fits it beside the kept essential functions that are listed before it.
-- A plan gives each task of a kept function exactly one primary copy and the standbys that it keeps, and has no copy of any other task. Every function that it doesn't keep is on its list of what's shed.
+- A plan gives each task of a kept function exactly one primary copy and the standbys that it keeps, and has no copy of any other task. Every other function, and every other standby of a kept one, is on its list of what's shed.
 - Work is shed for lack of room only if no seating at all fits it beside the kept work that outranks it. The only other causes are that the search gave up on it, or that it's optional and the search gave up on an essential function.
 - When the search says that some copies can't be divided among the computers, no division exists.
 - Of the commands that a device gets in a cycle, it obeys exactly one, and never prefers one from an older plan.

@@ -75,6 +75,28 @@ pub spec fn carries_out(craft: Craft, survivors: [Survivor], wants: [Want], seat
     and has_standbys(craft, wants, seats)
 }
 
+// Nothing goes missing without a cause. A standby goes with its function, and isn't listed as shed.
+pub spec fn accounts_for_all(craft: Craft, kept: [Want], shed: [Shed]) -> Bool {
+  every want: Want {
+    if is_asked_for(craft, want) { is_accounted_for(craft, kept, shed, want) }
+  }
+}
+
+pub spec fn is_accounted_for(craft: Craft, kept: [Want], shed: [Shed], want: Want) -> Bool {
+  kept.has(want)
+    or shed.any(each => each.want == want)
+    or (want is :standby(task, _) and not is_wanted(craft, kept, task))
+}
+
+pub spec fn is_asked_for(craft: Craft, want: Want) -> Bool {
+  match want {
+    :function(function) => function < craft.functions.size
+    :standby(task, number) => task < craft.tasks.size
+      and 1 <= number <= craft.tasks[task].standbys
+      and number < craft.computers.size
+  }
+}
+
 // The declared order. Essential functions come first, then their standbys, then optional functions,
 // and then theirs. Every task gets its first standby before any of its tier gets a second.
 pub spec fn outranks(craft: Craft, one: Want, other: Want) -> Bool {

@@ -38,20 +38,13 @@ pub fn arrange(craft: Craft, survivors: [Survivor]) -> Arrangement {
   claim carries_out(craft, survivors, result.kept, result.seats)
   claim sheds_in_order(craft, survivors, result.kept, result.shed)
   claim puts_essentials_first(craft, survivors, result.kept)
-
-  // No function goes missing without a cause.
-  claim every function in 0..craft.functions.size {
-    result.kept.has(:function(function))
-      or result.shed.any(each => each.want == :function(function))
-  }
+  claim accounts_for_all(craft, result.kept, result.shed)
+  claim every want in result.kept { is_asked_for(craft, want) }
 
   var kept = List<Want>(), shed = List<Shed>(), seats = List<Seat>(), is_in_doubt = false
   ranked = ranking(craft)
   for at, want in ranked {
-    invariant every done in ranked[..at] {
-      done is :standby(_, _) or kept.has(done) or shed.any(each => each.want == done)
-    }
-
+    invariant every done in ranked[..at] { is_accounted_for(craft, kept, shed, done) }
     invariant every each in kept { ranked[..at].has(each) }
     invariant if is_in_doubt {
       every each in kept { not is_optional(craft, each) }
@@ -65,6 +58,12 @@ pub fn arrange(craft: Craft, survivors: [Survivor]) -> Arrangement {
     prove every each in kept { outranks(craft, each, want) }
     prove every each in shed { outranks(craft, each.want, want) }
     prove not kept.has(want)
+    prove every done in ranked[..at] { outranks(craft, done, want) }
+    prove every done in ranked[..at] {
+      if done is :standby(task, _) and task < craft.tasks.size {
+        want != :function(craft.tasks[task].function)
+      }
+    }
 
     // A standby goes with its function, and isn't listed as shed.
     if want is :standby(_, _) and not kept.has(:function(want.function_in(craft))) { continue }
@@ -106,6 +105,8 @@ pub fn rearrange(craft: Craft, survivors: [Survivor], before: [Seat]) -> Arrange
   claim carries_out(craft, survivors, result.kept, result.seats)
   claim sheds_in_order(craft, survivors, result.kept, result.shed)
   claim puts_essentials_first(craft, survivors, result.kept)
+  claim accounts_for_all(craft, result.kept, result.shed)
+  claim every want in result.kept { is_asked_for(craft, want) }
 
   var arrangement = arrange(craft, survivors)
   pieces = pieces_for(craft, survivors, arrangement.kept)
@@ -129,7 +130,7 @@ fn homes(pieces: [Piece], before: [Seat]) -> List<Size?> {
 
 // All that could be run, with the most important first.
 pub fn ranking(craft: Craft) -> List<Want> {
-  claim every function in 0..craft.functions.size { result.has(:function(function)) }
+  claim every want: Want { result.has(want) == is_asked_for(craft, want) }
   claim is_ranked(craft, result)
 
   functions(craft, is_essential: true)
@@ -139,21 +140,33 @@ pub fn ranking(craft: Craft) -> List<Want> {
 }
 
 fn functions(craft: Craft, is_essential: Bool) -> List<Want> {
-  claim every want in result {
-    want is :function(_) and is_optional(craft, want) != is_essential
+  claim every want: Want {
+    result.has(want)
+      == (want is :function(_)
+        and is_asked_for(craft, want)
+        and is_optional(craft, want) != is_essential)
   }
 
   claim is_ranked(craft, result)
 
-  positions(craft.functions.size)
+  chosen = positions(craft.functions.size)
     .filter(function => craft.functions[function].is_essential == is_essential)
-    .map(function => Want.function(function))
+  prove every at, function in craft.functions {
+    if function.is_essential == is_essential {
+      positions(craft.functions.size)[at] == at and chosen.has(at)
+    }
+  }
+
+  chosen.map(function => Want.function(function))
 }
 
 // Every task gets its first standby before any gets its second.
 fn standbys(craft: Craft, is_essential: Bool) -> List<Want> {
-  claim every want in result {
-    want is :standby(_, _) and is_optional(craft, want) != is_essential
+  claim every want: Want {
+    result.has(want)
+      == (want is :standby(_, _)
+        and is_asked_for(craft, want)
+        and is_optional(craft, want) != is_essential)
   }
 
   claim is_ranked(craft, result)
@@ -161,10 +174,25 @@ fn standbys(craft: Craft, is_essential: Bool) -> List<Want> {
   var wants = List<Want>()
   for number in 1..craft.computers.size {
     invariant every want in wants { want is :standby(_, earlier) and earlier < number }
+    invariant every want: Want {
+      wants.has(want)
+        == (want is :standby(_, earlier)
+          and earlier < number
+          and is_asked_for(craft, want)
+          and is_optional(craft, want) != is_essential)
+    }
 
     for at, task in craft.tasks {
       invariant every want in wants {
         want is :standby(of, earlier) and (earlier < number or (earlier == number and of < at))
+      }
+
+      invariant every want: Want {
+        wants.has(want)
+          == (want is :standby(of, earlier)
+            and (earlier < number or (earlier == number and of < at))
+            and is_asked_for(craft, want)
+            and is_optional(craft, want) != is_essential)
       }
 
       if number <= task.standbys and craft.functions[task.function].is_essential == is_essential {
