@@ -68,6 +68,7 @@ If one computer is unheard, and another fails or loses a link, the unheard one s
 
 ## What's proved
 - No plan puts a computer over its budget, or puts a task or a standby on a computer that can't reach its devices, or two copies of a task on one computer.
+- Every plan that a computer follows in a flight keeps the planner's promises, however it arrived. So in no cycle is a computer over its budget.
 - In no cycle does a computer run a task whose device it can't reach then, or follow a plan whose cycle hasn't come, whatever messages it gets.
 - A plan has optional work only if each essential function that it sheds couldn't have run anyway: no placement of tasks fits it beside the kept essential functions that are listed before it.
 - A plan gives each task of a kept function exactly one primary copy and the standbys that it keeps, and has no copy of any other task. Every other function, and every other standby of a kept one, is on its list of what's shed.
@@ -75,14 +76,11 @@ If one computer is unheard, and another fails or loses a link, the unheard one s
 - When the search says that some copies can't be divided among the computers, no division exists.
 - Of the commands that a device gets in a cycle, it obeys exactly one, and never prefers one from an older plan.
 
-## What's checked as it runs
-In every cycle, each computer adds up its work before it does any. The program stops if that's over the budget.
-
 ## What's only tested
 - That the search doesn't give up too soon. The tests compare the planner with trying every division, on small spacecraft.
 - That the survivors settle on one plan once the faults stop, and that on a sound bus they switch in the same cycle and lose no state. The tests fly hundreds of random spacecraft through random faults.
 - That when faults last for good, plans stop coming, each function ends up served or shed, and the essential functions of a computer that's in touch with no other are served. After just two faults, that they start within the limit above. The tests fly thousands of random cases of each.
-- The simulated bus and devices, including that each computer is told its real links and each device gets the commands that were sent.
+- The simulated bus and devices, including that each device gets the commands that were sent.
 - Reading the files, and the report's figures and explanations.
 
 A flight of 5,000 cycles with 10 computers and 100 tasks takes under a second. Planning can take several seconds when the costs come within a hair of the budgets.

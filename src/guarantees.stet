@@ -1,6 +1,17 @@
 // What the planner's claims mean. None of this runs, and it calls none of the planner's code.
 part of planner
 
+// All that the planner promises of an arrangement.
+pub spec fn Arrangement.is_sound(self, craft: Craft, survivors: [Survivor]) -> Bool {
+  opaque
+
+  carries_out(craft, survivors, @kept, @seats)
+    and sheds_in_order(craft, survivors, @kept, @shed)
+    and puts_essentials_first(craft, survivors, @kept)
+    and accounts_for_all(craft, @kept, @shed)
+    and every want in @kept { is_asked_for(craft, want) }
+}
+
 // The computer is working, and is connected to all of the devices.
 pub spec fn reaches(survivors: [Survivor], computer: Size, devices: [Size]) -> Bool {
   any survivor in survivors {

@@ -39,8 +39,13 @@ pub type Node {
   newest_seen: Frozen<Plan>?,
 }
 
+// Every plan that it might follow or pass on keeps the planner's promises.
+pub spec fn Node.is_sound(self, craft: Craft) -> Bool { plans.are_sound(craft, @agenda.plans) }
+
 // A computer that has just been reset.
 pub fn Node.boot(craft: Craft, me: Size, cycle: Int) -> Node {
+  claim result.me == me and result.is_sound(craft)
+
   Node {
     me,
     roster: Roster(me, craft.timing.silence, cycle),
@@ -53,6 +58,8 @@ pub fn Node.boot(craft: Craft, me: Size, cycle: Int) -> Node {
 
 // The plan for a spacecraft with nothing wrong, which is in force from cycle 0.
 pub fn first_plan(craft: Craft) -> Frozen<Plan> {
+  claim result.is_sound(craft)
+
   survivors = planner.survivors_without(craft, [])
   arrangement = planner.arrange(craft, survivors)
   Frozen.of(Plan { id: PlanId { start: 0, author: 0 }, survivors, arrangement })
@@ -60,6 +67,9 @@ pub fn first_plan(craft: Craft) -> Frozen<Plan> {
 
 // A computer at cycle 0, with its tasks already warmed up.
 pub fn Node.launch(craft: Craft, me: Size, plan: Frozen<Plan>) -> Node {
+  proved require plan.is_sound(craft)
+  claim result.me == me and result.is_sound(craft)
+
   var node = Node.boot(craft, me, 0)
   node.agenda.learn(plan)
   for seat in plan.seats_on(me) {
@@ -77,12 +87,33 @@ pub fn Node.step(
   reachable: [Size],
   inbox: [Frozen<Frame>],
 ) -> Turn {
-  claim result.plan is none or (result.plan is some(plan) and plan.id.start <= cycle)
-  claim may_run(craft, @me, reachable, result.jobs.map(job => job.seat))
+  claim if result.plan is some(plan) { plan.id.start <= cycle } else { result.jobs.is_empty() }
+  claim are_in_reach(craft, @me, reachable, result.seats())
+  claim every job in result.jobs {
+    (job.activity == :standing_by) == (job.seat.role == :standby)
+  }
+
+  claim @me == old @me
+
+  // A computer doesn't check the plans that it's sent. None that isn't sound gets on the bus.
+  claim if (old self).is_sound(craft) and inbox.all(frame => plans.are_sound(craft, frame.plans)) {
+    @is_sound(craft)
+      and plans.are_sound(craft, result.frame.plans)
+      and (result.plan is none or (result.plan is some(plan) and plan.is_sound(craft)))
+      and is_within_budget(craft, @me, result.seats())
+      and planner.are_apart(result.seats())
+  }
 
   @roster.update(cycle, reachable, inbox.map(frame => frame.status))
+  spec is_trusted = @is_sound(craft) and inbox.all(frame => plans.are_sound(craft, frame.plans))
   for frame in inbox {
-    for plan in frame.plans { @consider(plan) }
+    invariant if is_trusted { @is_sound(craft) }
+
+    for plan in frame.plans {
+      invariant if is_trusted { @is_sound(craft) }
+
+      @consider(plan)
+    }
   }
 
   var status = @roster.status(cycle, reachable, @agenda.newest()), announced: Frozen<Plan>? = none
@@ -94,6 +125,7 @@ pub fn Node.step(
 
   @agenda.forget_replaced(cycle)
   plan = @agenda.in_force(cycle)
+  prove if is_trusted { @is_sound(craft) }
   @take_in_states(cycle, plan, inbox)
 
   var jobs = List<Job>()
@@ -139,6 +171,8 @@ fn Node.lets_stand(self, rival: Plan) -> Bool {
 }
 
 fn Node.announce(edit self, craft: Craft, cycle: Int) -> Frozen<Plan> {
+  claim if (old self).is_sound(craft) { @is_sound(craft) }
+
   before = (@agenda.newest() else @newest_seen).map(plan => plan.arrangement.seats) else []
   plan = Frozen.of(Plan {
     id: PlanId { start: cycle + craft.timing.notice, author: @me },
@@ -169,29 +203,30 @@ fn Node.take_in_states(edit self, cycle: Int, in_force: Frozen<Plan>?, inbox: [F
   }
 }
 
-// The seats are this computer's, and are within its reach and its budget.
-pub spec fn may_run(craft: Craft, me: Size, reachable: [Size], seats: [Seat]) -> Bool {
-  (every seat in seats {
+pub spec fn Turn.seats(self) -> [Seat] { @jobs.map(job => job.seat) }
+
+// The seats are this computer's, and it can reach their tasks' devices.
+pub spec fn are_in_reach(craft: Craft, me: Size, reachable: [Size], seats: [Seat]) -> Bool {
+  every seat in seats {
     seat.computer == me
       and seat.task < craft.tasks.size
       and every device in craft.tasks[seat.task].devices { reachable.has(device) }
-  })
-    and (seats.is_empty()
-      or (me < craft.computers.size
-        and seats.sum(seat => planner.cost_on(me, craft, seat)) <= craft.computers[me].budget))
+  }
+}
+
+pub spec fn is_within_budget(craft: Craft, me: Size, seats: [Seat]) -> Bool {
+  seats.sum(seat => planner.cost_on(me, craft, seat)) <= (craft.computers.get(me)?.budget else 0)
 }
 
 // The computer's part of the plan, less any task whose devices it can no longer reach.
 fn duties(craft: Craft, plan: Plan, me: Size, reachable: [Size]) -> List<Seat> {
-  claim may_run(craft, me, reachable, result)
-
-  seats = plan.seats_on(me)
-    .filter(seat => craft.tasks[seat.task].devices.all(device => reachable.has(device)))
-  if seats.sum(seat => Int(seat.cost(craft))) > craft.computers[me].budget {
-    panic("the planner never overloads a computer")
+  claim are_in_reach(craft, me, reachable, result)
+  claim if plan.is_sound(craft) {
+    is_within_budget(craft, me, result) and planner.are_apart(result)
   }
 
-  seats
+  plan.seats_on(me)
+    .filter(seat => craft.tasks[seat.task].devices.all(device => reachable.has(device)))
 }
 
 fn Node.perform(edit self, craft: Craft, cycle: Int, plan: Plan, seat: Seat) -> Activity {

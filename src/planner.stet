@@ -35,11 +35,7 @@ pub fn survivors_without(craft: Craft, failed: [Size]) -> List<Survivor> {
 // Takes the wants in order of rank, and keeps each one that fits beside those already kept. They
 // may all be moved to make room for it.
 pub fn arrange(craft: Craft, survivors: [Survivor]) -> Arrangement {
-  claim carries_out(craft, survivors, result.kept, result.seats)
-  claim sheds_in_order(craft, survivors, result.kept, result.shed)
-  claim puts_essentials_first(craft, survivors, result.kept)
-  claim accounts_for_all(craft, result.kept, result.shed)
-  claim every want in result.kept { is_asked_for(craft, want) }
+  claim result.is_sound(craft, survivors)
 
   var kept = List<Want>(), shed = List<Shed>(), seats = List<Seat>(), is_in_doubt = false
   ranked = ranking(craft)
@@ -54,6 +50,7 @@ pub fn arrange(craft: Craft, survivors: [Survivor]) -> Arrangement {
     invariant every each in shed { ranked[..at].has(each.want) }
     invariant if is_in_doubt { doubts_an_essential(craft, shed) }
     invariant sheds_in_order(craft, survivors, kept, shed)
+    invariant carries_out(craft, survivors, kept, seats)
 
     prove every each in kept { outranks(craft, each, want) }
     prove every each in shed { outranks(craft, each.want, want) }
@@ -96,17 +93,15 @@ pub fn arrange(craft: Craft, survivors: [Survivor]) -> Arrangement {
     }
   }
 
+  prove accounts_for_all(craft, kept, shed)
+  prove puts_essentials_first(craft, survivors, kept)
   Arrangement { kept, shed, seats }
 }
 
 // Keeps and sheds what `arrange` does, but tries to leave tasks where they were, and to replace a
 // lost primary with its standby.
 pub fn rearrange(craft: Craft, survivors: [Survivor], before: [Seat]) -> Arrangement {
-  claim carries_out(craft, survivors, result.kept, result.seats)
-  claim sheds_in_order(craft, survivors, result.kept, result.shed)
-  claim puts_essentials_first(craft, survivors, result.kept)
-  claim accounts_for_all(craft, result.kept, result.shed)
-  claim every want in result.kept { is_asked_for(craft, want) }
+  claim result.is_sound(craft, survivors)
 
   var arrangement = arrange(craft, survivors)
   pieces = pieces_for(craft, survivors, arrangement.kept)

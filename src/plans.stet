@@ -1,4 +1,5 @@
 // Plans, and the rule for which one is in force in a cycle.
+import ./craft { Craft }
 import ./planner { Arrangement, Seat, Survivor }
 
 // The cycle count is common to all computers and survives resets, and a computer makes at most one
@@ -11,6 +12,12 @@ pub fn PlanId.is_newer_than(self, other: PlanId) -> Bool {
 }
 
 pub data Plan { id: PlanId, survivors: List<Survivor>, arrangement: Arrangement }
+
+pub spec fn Plan.is_sound(self, craft: Craft) -> Bool { @arrangement.is_sound(craft, @survivors) }
+
+pub spec fn are_sound(craft: Craft, plans: [Frozen<Plan>]) -> Bool {
+  every plan in plans { plan.is_sound(craft) }
+}
 
 pub fn Plan.includes(self, computer: Size) -> Bool {
   @survivors.any(survivor => survivor.computer == computer)

@@ -20,6 +20,14 @@ pub data Scenario {
 }
 
 pub fn Scenario.troubles_in(self, cycle: Int) -> List<Trouble> {
+  claim every trouble: Trouble {
+    result.has(trouble) == any fault in @faults {
+      fault.trouble == trouble
+        and fault.at <= cycle
+        and not (fault.cycles is some(cycles) and cycle - fault.at >= cycles)
+    }
+  }
+
   @faults.filter(fault => fault.is_active(cycle)).map(fault => fault.trouble)
 }
 

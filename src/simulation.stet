@@ -1,8 +1,11 @@
 // The computers, the bus between them and the devices, run a cycle at a time.
+part flight_rules
+
 import random
 import ./craft { Craft, positions }
 import ./device { Command }
 import ./node { Frame, Node, Turn }
+import ./planner
 import ./plans { Plan }
 import ./scenario { Scenario, Trouble }
 
@@ -24,21 +27,53 @@ type World {
   rng: random.Rng,
 }
 
+// Every plan that a computer knows, or that's on the bus, keeps the planner's promises.
+spec fn World.is_sound(self, craft: Craft) -> Bool {
+  are_sound(craft, @nodes) and every frame in @on_bus { plans.are_sound(craft, frame.plans) }
+}
+
+spec fn are_sound(craft: Craft, nodes: [Node?]) -> Bool {
+  every me, maybe_node in nodes {
+    if maybe_node is some(running) { running.me == me and running.is_sound(craft) }
+  }
+}
+
 pub fn fly(craft: Craft, scenario: Scenario, first_plan: Frozen<Plan>, watch: fn(Snapshot)) {
+  proved require first_plan.is_sound(craft)
+
   var world = World {
     nodes: positions(craft.computers.size).map(me => some(Node.launch(craft, me, first_plan))),
     on_bus: [],
     rng: random.new(scenario.seed),
   }
 
-  for cycle in 0..scenario.cycles { watch(world.step(craft, scenario, cycle)) }
+  for cycle in 0..scenario.cycles {
+    invariant world.is_sound(craft)
+
+    show(craft, world.step(craft, scenario, cycle), watch)
+  }
+}
+
+// Every cycle of every flight passes through here.
+fn show(craft: Craft, snapshot: Snapshot, watch: fn(Snapshot)) {
+  proved require snapshot.has_safe_turns(craft)
+
+  watch(snapshot)
 }
 
 fn World.step(edit self, craft: Craft, scenario: Scenario, cycle: Int) -> Snapshot {
+  proved require @is_sound(craft)
+  claim @is_sound(craft)
+  claim result.cycle == cycle and result.troubles == scenario.troubles_in(cycle)
+  claim result.has_safe_turns(craft)
+
   troubles = scenario.troubles_in(cycle)
   arriving = @on_bus.take()
   var turns = List<Turn?>(), frames_missed = 0
   for me, computer in craft.computers {
+    invariant @is_sound(craft) and turns.size == me
+    invariant every earlier, turn in turns { is_safe_turn(craft, cycle, troubles, earlier, turn) }
+
     if troubles.has(:down(me)) {
       @nodes[me] = none
       turns.push(none)
