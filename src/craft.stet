@@ -1,5 +1,7 @@
 // The spacecraft as its engineers describe it. Once it's read, a computer, a device, a task or a
 // function is known by its position in the Craft's list of them.
+part proofs/craft
+
 import json { Json }
 
 // Processing time in one cycle, in whatever unit the engineers choose.
@@ -40,6 +42,15 @@ pub data Craft {
   tasks: List<Task>,
   timing: Timing,
   search_steps: Steps,  // how long the planner may search to settle whether something fits
+}
+
+// No two tasks share a device.
+pub spec fn Craft.has_one_task_per_device(self) -> Bool {
+  every device in 0..@devices.size { users_of(device, @tasks) <= 1 }
+}
+
+pub spec fn users_of(device: Int, tasks: [Task]) -> Int {
+  tasks.count(task => task.devices.any(each => each == device))
 }
 
 pub fn Craft.tasks_of(self, function: Size) -> List<Size> {
@@ -87,6 +98,8 @@ data TaskEntry {
 }
 
 pub fn read(source: [u8]) -> Craft {
+  claim if succeeds { result.has_one_task_per_device() }
+
   entry = json.decode_strict<CraftEntry>(source) catch e { fail Mistake { message: "{e}" } }
   check_entry(entry)
 
@@ -102,9 +115,17 @@ pub fn read(source: [u8]) -> Craft {
   })
 
   var functions = List<Function>(), tasks = List<Task>()
-  for at, function in by_importance(entry) {
+  ranked = by_importance(entry)
+  for at, function in ranked {
+    invariant every device, name in devices { users_of(device, tasks) <= uses(name, ranked[..at]) }
+
     functions.push(Function { name: function.name, is_essential: function.essential })
-    for task in function.tasks {
+    for number, task in function.tasks {
+      invariant every device, name in devices {
+        users_of(device, tasks)
+          <= uses(name, ranked[..at]) + uses_by(name, function.tasks[..number])
+      }
+
       tasks.push(Task {
         name: task.name,
         function: at,
@@ -128,12 +149,22 @@ pub fn read(source: [u8]) -> Craft {
 }
 
 fn check_entry(entry: CraftEntry) {
+  claim if succeeds {
+    every device: Text { uses(device, entry.functions) <= 1 }
+  }
+
+  claim if succeeds { are_distinct(entry.shed_order) }
+
   if entry.computers.is_empty() { fail Mistake { message: "there are no computers" } }
   tasks = entry.functions.flat_map(function => function.tasks)
   check_distinct(entry.computers.map(computer => computer.name), "names two computers")
   check_distinct(entry.functions.map(function => function.name), "names two functions")
   check_distinct(tasks.map(task => task.name), "names two tasks")
   check_distinct(tasks.flat_map(task => task.devices), "is used twice, but a device has one task")
+  prove every device: Text { uses(device, entry.functions) <= 1 } by {
+    uses_are_listed(device, entry.functions)
+  }
+
   check_distinct(entry.shed_order, "is in shed_order twice")
 
   if entry.functions.first_where(function => function.tasks.is_empty()) is some(function) {
@@ -146,8 +177,13 @@ fn check_entry(entry: CraftEntry) {
 }
 
 fn check_distinct(names: [Name], complaint: Str) {
+  claim succeeds == are_distinct(names)
+
   var seen = Set<Text>()
-  for name in names {
+  for at, name in names {
+    invariant are_distinct(names[..at])
+    invariant every other: Text { seen.has(other) == names[..at].any(each => each == other) }
+
     if seen.has(name) { fail Mistake { message: "{name} {complaint}" } }
     seen.add(name)
   }
@@ -155,10 +191,31 @@ fn check_distinct(names: [Name], complaint: Str) {
 
 // The essential functions as they're listed, and then the others, ending with the first to be shed.
 fn by_importance(entry: CraftEntry) -> List<FunctionEntry> {
+  proved require are_distinct(entry.shed_order)
+  claim if succeeds {
+    every device: Text { uses(device, result) <= uses(device, entry.functions) }
+  }
+
   var ranked = entry.functions.filter(function => function.essential)
-  for name in entry.shed_order.reversed() {
+  last_first = entry.shed_order.reversed()
+  for at, name in last_first {
+    invariant every device: Text {
+      uses(device, ranked)
+        <= entry.functions.sum(each => uses_if_ranked(device, last_first[..at], each))
+    }
+
     function = entry.functions.first_where(each => each.name == name and not each.essential)
       else fail Mistake { message: "{name} is in shed_order, but isn't an optional function" }
+    prove not last_first[..at].has(name)
+    prove last_first[..at + 1] == last_first[..at] + [name]
+    prove every device: Text {
+      entry.functions.sum(each => uses_if_ranked(device, last_first[..at], each))
+          + uses_by(device, function.tasks)
+        <= entry.functions.sum(each => uses_if_ranked(device, last_first[..at + 1], each))
+    } by {
+      one_more_is_ranked(device, last_first[..at], entry.functions, function)
+    }
+
     ranked.push(function)
   }
 
