@@ -74,13 +74,13 @@ If one computer is unheard, and another fails or loses a link, the unheard one s
 - A plan gives each task of a kept function exactly one primary copy and the standbys that it keeps, and has no copy of any other task. Every other function, and every other standby of a kept one, is on its list of what's shed.
 - Work is shed for lack of room only if no seating at all fits it beside the kept work that outranks it. The only other causes are that the search gave up on it, or that it's optional and the search gave up on an essential function.
 - When the search says that some copies can't be divided among the computers, no division exists.
-- Of the commands that a device gets in a cycle, it obeys exactly one, and never prefers one from an older plan.
+- In every cycle, a device gets a command from each working copy of its task and from nothing else. If it gets any, it obeys exactly one copy, and never prefers one with an older plan.
 
 ## What's only tested
 - That the search doesn't give up too soon. The tests compare the planner with trying every division, on small spacecraft.
 - That the survivors settle on one plan once the faults stop, and that on a sound bus they switch in the same cycle and lose no state. The tests fly hundreds of random spacecraft through random faults.
 - That when faults last for good, plans stop coming, each function ends up served or shed, and the essential functions of a computer that's in touch with no other are served. After just two faults, that they start within the limit above. The tests fly thousands of random cases of each.
-- The simulated bus and devices, including that each device gets the commands that were sent.
+- The simulated bus.
 - Reading the files, and the report's figures and explanations.
 
 A flight of 5,000 cycles with 10 computers and 100 tasks takes under a second. Planning can take several seconds when the costs come within a hair of the budgets.

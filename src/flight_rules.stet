@@ -40,3 +40,45 @@ pub spec fn is_connected(craft: Craft, troubles: [Trouble], me: Size, task: Size
       craft.computers[me].devices.has(target) and not troubles.has(:cut(me, target))
     }
 }
+
+pub spec fn Snapshot.has_safe_devices(self, craft: Craft) -> Bool {
+  @devices.size == craft.devices.size
+    and every target, traffic in @devices { obeys_one_copy(craft, @turns, target, traffic) }
+}
+
+// The device gets a command from each computer that's working on its task, and from no other. If
+// there are any, it obeys one with the newest plan, and just one job there is driving it.
+pub spec fn obeys_one_copy(craft: Craft, turns: [Turn?], target: Size, traffic: Traffic) -> Bool {
+  (every command: Command {
+    traffic.sent.has(command) == is_sent(craft, turns, target, command)
+  })
+    and if traffic.obeyed is some(chosen) {
+      traffic.sent.has(chosen)
+        and drivers(craft, turns, chosen.computer, target) == 1
+        and every other in traffic.sent { not other.plan.is_newer_than(chosen.plan) }
+    } else {
+      traffic.sent.is_empty()
+    }
+}
+
+pub spec fn is_sent(craft: Craft, turns: [Turn?], target: Size, command: Command) -> Bool {
+  command.computer < turns.size
+    and turns[command.computer] is some(turn)
+    and turn.plan is some(plan)
+    and plan.id == command.plan
+    and any job in turn.jobs { drives(craft, job, target) }
+}
+
+pub spec fn drivers(craft: Craft, turns: [Turn?], computer: Size, target: Size) -> Int {
+  if computer < turns.size and turns[computer] is some(turn) {
+    turn.jobs.count(job => drives(craft, job, target))
+  } else {
+    0
+  }
+}
+
+pub spec fn drives(craft: Craft, job: Job, target: Size) -> Bool {
+  job.activity is :working(_)
+    and job.seat.task < craft.tasks.size
+    and craft.tasks[job.seat.task].devices.has(target)
+}

@@ -8,7 +8,15 @@ pub data PlanId { start: Int, author: Size }
 
 // Of two plans for the same cycle, the one by the computer that's listed first wins.
 pub fn PlanId.is_newer_than(self, other: PlanId) -> Bool {
+  claim if @start != other.start { result == (@start > other.start) }
+
   @start > other.start or (@start == other.start and @author < other.author)
+}
+
+// Of any two plans just one is the newer, so no computer or device has to guess.
+pub proof fn plans_are_in_one_order(a: PlanId, b: PlanId, c: PlanId) {
+  claim if a == b { not a.is_newer_than(b) } else { a.is_newer_than(b) != b.is_newer_than(a) }
+  claim if a.is_newer_than(b) and b.is_newer_than(c) { a.is_newer_than(c) }
 }
 
 pub data Plan { id: PlanId, survivors: List<Survivor>, arrangement: Arrangement }

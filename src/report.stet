@@ -19,6 +19,8 @@ type Log {
 }
 
 pub fn run(craft: Craft, scenario: Scenario) -> Text {
+  proved require craft.has_one_task_per_device()
+
   first_plan = node.first_plan(craft)
   var log = Log {
     interruptions: List.filled(craft.functions.size, List<Interruption>()),

@@ -1,10 +1,10 @@
 // The computers, the bus between them and the devices, run a cycle at a time.
-part flight_rules
+part flight_rules, proofs/simulation
 
 import random
-import ./craft { Craft, positions }
+import ./craft { Craft, Task, positions }
 import ./device { Command }
-import ./node { Frame, Node, Turn }
+import ./node { Frame, Job, Node, Turn }
 import ./planner
 import ./plans { Plan }
 import ./scenario { Scenario, Trouble }
@@ -39,7 +39,7 @@ spec fn are_sound(craft: Craft, nodes: [Node?]) -> Bool {
 }
 
 pub fn fly(craft: Craft, scenario: Scenario, first_plan: Frozen<Plan>, watch: fn(Snapshot)) {
-  proved require first_plan.is_sound(craft)
+  proved require craft.has_one_task_per_device(), first_plan.is_sound(craft)
 
   var world = World {
     nodes: positions(craft.computers.size).map(me => some(Node.launch(craft, me, first_plan))),
@@ -56,16 +56,17 @@ pub fn fly(craft: Craft, scenario: Scenario, first_plan: Frozen<Plan>, watch: fn
 
 // Every cycle of every flight passes through here.
 fn show(craft: Craft, snapshot: Snapshot, watch: fn(Snapshot)) {
-  proved require snapshot.has_safe_turns(craft)
+  proved require snapshot.has_safe_turns(craft), snapshot.has_safe_devices(craft)
 
   watch(snapshot)
 }
 
 fn World.step(edit self, craft: Craft, scenario: Scenario, cycle: Int) -> Snapshot {
-  proved require @is_sound(craft)
+  proved require craft.has_one_task_per_device(), @is_sound(craft)
   claim @is_sound(craft)
   claim result.cycle == cycle and result.troubles == scenario.troubles_in(cycle)
   claim result.has_safe_turns(craft)
+  claim result.has_safe_devices(craft)
 
   troubles = scenario.troubles_in(cycle)
   arriving = @on_bus.take()
@@ -104,17 +105,84 @@ fn World.step(edit self, craft: Craft, scenario: Scenario, cycle: Int) -> Snapsh
 }
 
 fn command_devices(craft: Craft, turns: [Turn?]) -> List<Traffic> {
-  var sent = List.filled(craft.devices.size, List<Command>())
-  for computer, maybe_turn in turns {
-    turn = maybe_turn else continue
-    plan = turn.plan else continue
-    for job in turn.jobs {
-      if job.activity is not :working(_) { continue }
-      for target in craft.tasks[job.seat.task].devices {
-        sent[target].push(Command { computer, plan: plan.id })
-      }
+  proved require craft.has_one_task_per_device()
+  proved require every me, turn in turns {
+    if turn is some(up) { holds_copies_once(me, up.jobs) }
+  }
+
+  claim result.size == craft.devices.size
+  claim every target, traffic in result { obeys_one_copy(craft, turns, target, traffic) }
+
+  sent = commands_sent(craft, turns)
+  prove every target, commands in sent {
+    every command in commands { drivers(craft, turns, command.computer, target) == 1 }
+  } by {
+    if turns.get(command.computer) is some(some(turn)) {
+      one_job_drives(craft, command.computer, turn.jobs, target)
     }
   }
 
   sent.map(commands => Traffic { sent: commands, obeyed: device.obeyed(commands) })
+}
+
+// The commands that each device gets.
+fn commands_sent(craft: Craft, turns: [Turn?]) -> List<List<Command>> {
+  claim result.size == craft.devices.size
+  claim every target, commands in result {
+    every command: Command {
+      commands.has(command) == is_sent(craft, turns, target, command)
+    }
+  }
+
+  var sent = List.filled(craft.devices.size, List<Command>())
+  for computer, maybe_turn in turns {
+    invariant every target, commands in sent {
+      every command: Command {
+        commands.has(command)
+          == (command.computer < computer and is_sent(craft, turns, target, command))
+      }
+    }
+
+    turn = maybe_turn else continue
+    plan = turn.plan else continue
+    send(edit sent, craft, turn.jobs, Command { computer, plan: plan.id })
+  }
+
+  sent
+}
+
+// Gives the command to the devices of each job that's working.
+fn send(edit sent: List<List<Command>>, craft: Craft, jobs: [Job], command: Command) {
+  claim sent.size == (old sent).size
+  claim every target, commands in sent {
+    every each: Command {
+      commands.has(each)
+        == ((old sent)[target].has(each)
+          or (each == command and jobs.any(job => drives(craft, job, target))))
+    }
+  }
+
+  for at, job in jobs {
+    invariant every target, commands in sent {
+      every each: Command {
+        commands.has(each)
+          == ((old sent)[target].has(each)
+            or (each == command and jobs[..at].any(done => drives(craft, done, target))))
+      }
+    }
+
+    if job.activity is not :working(_) { continue }
+    targets = craft.tasks[job.seat.task].devices
+    spec before = sent
+    for number, target in targets {
+      invariant every other, commands in sent {
+        every each: Command {
+          commands.has(each)
+            == (before[other].has(each) or (each == command and targets[..number].has(other)))
+        }
+      }
+
+      sent[target].push(command)
+    }
+  }
 }
