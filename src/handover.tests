@@ -33,3 +33,11 @@ test "state is kept until the new primary has caught up" {
   slot.hand_over(late)
   expect slot == :unused
 }
+
+test "of two states that are equally far on, every computer keeps the older" {
+  younger = State { ..early, born: 3 }
+  (held, offered) = each((early, younger), (younger, early))
+  var slot = Slot.held(held)
+  slot.offer(offered)
+  expect slot == :held(early)
+}

@@ -73,3 +73,39 @@ test "a computer that hears nobody plans for itself, and gives notice" {
   expect turns.find_where(turn => activities(turn) == [:warming_up]) == 8
   expect activities(turns[12]) == [:working(State { born: 28, runs: 5 })]
 }
+
+test "a task waits for its state for just `silence` cycles" {
+  var node = Node.boot(trio(), 0, 20)
+  inbox = [frame_from(2, [first_plan(trio())], [none, none])]
+  expect List.filled_by(4, at => node.step(trio(), 20 + at, [wheel], inbox).jobs[0].activity)
+    == [:awaiting_state, :awaiting_state, :awaiting_state, :warming_up]
+}
+
+test "a task's state is sent until its new primary has it, whoever else does" {
+  snap: Size = 1
+  var node = launched(1)
+  state = node.step(trio(), 0, [0, 1], []).frame.states[snap]
+  moved = Frozen.of(Plan {
+    ..plan_without([1], 1).into_owned(),
+    survivors: planner.survivors_without(trio(), []),
+  })
+
+  expect state is not none and moved.primary_of(snap) == 2
+  expect node.step(trio(), 1, [0, 1], [frame_from(0, [moved], [none, state])]).frame.states[snap]
+    == state
+  expect node.step(trio(), 2, [0, 1], [frame_from(2, [moved], [none, none])]).frame.states[snap]
+    == state
+  expect node.step(trio(), 3, [0, 1], [frame_from(2, [moved], [none, state])]).frame.states[snap]
+    is none
+}
+
+test "a restarted computer that has to plan leaves the tasks where the others' plan has them" {
+  var node = Node.boot(trio(), 0, 20)
+  theirs = plan_without([0], 9)
+  inbox = [frame_from(1, [theirs], [none, none]), frame_from(2, [theirs], [none, none])]
+  [mine] = List
+      .filled_by(6, at => node.step(trio(), 20 + at, [wheel], inbox))
+      .filter_map(turn => turn.announced)
+    else panic("one plan")
+  expect mine.includes(0) and Set.of(mine.arrangement.seats) == Set.of(theirs.arrangement.seats)
+}

@@ -1,4 +1,6 @@
 import ./craft { positions }
+import ./planner { Arrangement }
+import ./plans { PlanId }
 
 // Runs the computers up to and including cycle `last`. From cycle 10 on, a status only arrives if
 // `arrives(from, to)`.
@@ -47,4 +49,74 @@ test "a deaf computer is left out by the others" {
 
 test "when two computers miss each other, the one that hears both leads" {
   expect led_groups(each(14..20), 3, (from, to) => from + to != 1) == [[0, 1, 2]]
+}
+
+// The status of a computer that's in touch with computer 1 alone.
+fn partner(sender: Size) -> Status {
+  Status {
+    sender,
+    devices: [],
+    hears: [1],
+    group: [sender, 1],
+    is_listening: false,
+    plan: none,
+    standing: :unsure,
+  }
+}
+
+// Computer 1, once it has heard these statuses in each cycle up to 9.
+fn having_heard(statuses: [Status]) -> Roster {
+  var roster = Roster(1, 3, 0)
+  for cycle in 0..=9 {
+    roster.update(cycle, [], statuses.map(status => Frozen.of(status)))
+  }
+
+  roster
+}
+
+fn plan_for(computers: [Size], start: Int) -> Frozen<Plan> {
+  Frozen.of(Plan {
+    id: PlanId { start, author: computers[0] },
+    survivors: computers.map(computer => Survivor { computer, devices: [] }),
+    arrangement: Arrangement { kept: [], shed: [], seats: [] },
+  })
+}
+
+test "nobody waits for a computer that has just restarted to lead" {
+  expect not having_heard([partner(0)]).leads(9, none)
+  expect having_heard([Status { ..partner(0), is_listening: true }]).leads(9, none)
+}
+
+test "a plan is deserted only when one of its own computers has moved on" {
+  roster = having_heard([Status { ..partner(0), plan: plan_for([0], 5) }])
+  expect roster.standing(plan_for([0, 1], 4)) == :deserted
+  expect roster.standing(plan_for([0, 1], 6)) == :current
+  expect roster.standing(plan_for([1, 2], 4)) == :unsure
+  expect roster.standing(none) == :deserted
+}
+
+test "a group isn't calm while it changes, or while a member is silent or has just started" {
+  expect having_heard([partner(0)]).is_calm(9)
+  expect not having_heard([Status { ..partner(0), is_listening: true }]).is_calm(9)
+
+  var roster = having_heard([partner(0)])
+  roster.update(10, [], each([], [Frozen.of(Status { ..partner(0), devices: [0] })]))
+  expect not roster.is_calm(10)
+}
+
+test "a computer outside the group can't keep it from being calm" {
+  outsider = Status { ..partner(0), hears: [], group: [0], is_listening: true }
+  expect having_heard([outsider]).is_calm(9)
+}
+
+test "a rival is out of touch if it's heard here or has a follower here, and isn't in the group" {
+  expect having_heard([Status { ..partner(0), hears: [], group: [0] }]).is_out_of_touch(0)
+  expect having_heard([Status { ..partner(0), hears: [1, 2], group: [0, 1, 2] }]).is_out_of_touch(2)
+  expect not having_heard([Status { ..partner(0), hears: [1, 2] }]).is_out_of_touch(2)
+  expect not having_heard([partner(0)]).is_out_of_touch(0)
+}
+
+test "only a message from that cycle or later counts as heard since" {
+  expect having_heard([partner(0)]).has_heard_since(0, 9)
+  expect not having_heard([partner(0)]).has_heard_since(0, 10)
 }

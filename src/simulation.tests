@@ -3,7 +3,7 @@ import ./flights {
 }
 import ./handover { State }
 import ./planner
-import ./samples { quartet, trio }
+import ./samples { quartet, satellite, satellite_with_spare, trio }
 import ./scenario { Fault, Percent }
 import ./service
 
@@ -29,6 +29,18 @@ test "with no faults, the first plan stays" {
 test "a standby takes over with no warm-up, and a task with no standby needs one" {
   expect driver(wheel, [fault(:down(0), 5)]) == "aaaaa.......cccccccccccccccccc"
   expect driver(camera, [fault(:down(1), 5)]) == "bbbbb.........cccccccccccccccc"
+}
+
+test "a failed computer's task starts elsewhere silence + notice + 1 cycles later" {
+  timing = craft.Timing {
+    silence: craft.SomeCycles(each(1..7)),
+    notice: craft.SomeCycles(each(1..5)),
+  }
+
+  snapshots =
+    flight(Craft { ..trio(), timing }, Scenario { cycles: 40, faults: [fault(:down(0), 20)] })
+  expect snapshots[20..].find_where(snapshot => snapshot.devices[wheel].obeyed is not none)
+    == timing.silence + timing.notice + 1
 }
 
 test "after a short reset, a task resumes where it was, with its standby's state" {
@@ -58,6 +70,15 @@ test "a computer that comes back leaves the tasks where they went" {
   expect driver(wheel, [fault(:down(0), 2, 10)]) == "aa.......ccccccccccccccccccccc"
 }
 
+test "a computer that comes back leaves every copy where it went" {
+  sample = satellite_with_spare()
+  snapshots = flight(sample, Scenario { cycles: 60, faults: [fault(:down(0), 5, 25)] })
+  before = snapshots[29].turns[1]?.plan else panic("obc-b has a plan")
+  after = snapshots[59].turns[1]?.plan else panic("obc-b has a plan")
+  expect after.includes(0) and not before.includes(0)
+  expect after.arrangement.seats.all(seat => before.arrangement.seats.has(seat))
+}
+
 test "the last computer carries on alone" {
   expect driver(wheel, [fault(:down(0), 5), fault(:down(2), 5)]) == "aaaaa...........bbbbbbbbbbbbbb"
 }
@@ -70,6 +91,13 @@ test "when all the computers reset at once, they agree on a plan from nothing" {
 test "on a dead bus every computer runs the essential task, and the device obeys one" {
   last = flight(trio(), Scenario { cycles: 30, loss_percent: 100 })[29].devices[wheel]
   expect last.sent.size == 3 and last.obeyed?.computer == 0
+}
+
+test "an unheard computer makes no plan for an essential function that it couldn't run" {
+  // Nobody hears payload, and then the only two computers that reach the wheels lose them.
+  faults = [fault(:miss(2, none), 10), fault(:cut(0, wheel), 30), fault(:cut(1, wheel), 30)]
+  expect flight(satellite(), Scenario { cycles: 60, faults })
+    .all(snapshot => snapshot.turns[2]?.announced is none)
 }
 
 test "two leaders that share their followers don't keep replacing each other's plans" {

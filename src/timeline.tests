@@ -45,6 +45,12 @@ test "a computer that misses every announcement switches late" {
     """
 }
 
+test "a task that was shed starts from nothing when it returns" {
+  text = story([fault(:cut(2, 1), 0), fault(:cut(1, 1), 10, 10)])
+  expect text.contains("20  b regains its link to camera")
+  expect text.ends_with("27  snap runs on b, having started from nothing in cycle 25")
+}
+
 test "a fault isn't over while another like it lasts" {
   expect story([fault(:down(2), 5, 2), fault(:down(2), 6, 1)]).count("c goes down") == 1
   expect story([fault(:down(2), 5, 2), fault(:down(2), 5, 1)]).contains("7  c restarts")
