@@ -42,6 +42,14 @@ test "each plan says what it does without, and explains what it sheds just once"
       """
 }
 
+test "a plan that nobody came to follow has no section" {
+  // a is the last computer. It announces a plan in cycle 9, and fails before that begins.
+  faults = [fault(:down(1), 5), fault(:down(2), 5), fault(:down(0), 10)]
+  snapshots = flight(trio(), Scenario { cycles: 20, faults })
+  expect snapshots.any(snapshot => snapshot.turns[0]?.announced is not none)
+  expect sections_of(trio(), snapshots).count("Plan ") == 1
+}
+
 test "everything that any computer's plan shed is explained" {
   set_time_limit(120s)
   for seed in 0..100 {

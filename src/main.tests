@@ -76,3 +76,35 @@ test "run reports on a scenario, and says which file is wrong" with scenarios {
     expect run_command("run craft typo") == refusal("typo: there's no computer named obc")
   })
 }
+
+test "plan and survey say when the search gave up" with scenarios {
+  with_tool(() => {
+    write_file(
+      "hasty",
+      `
+        {"computers": [{"name": "a", "budget": 10}, {"name": "b", "budget": 10}], "search_steps": 1,
+          "shed_order": ["extra"], "functions": [
+          {"name": "extra", "tasks": [{"name": "e", "cost": 1}]},
+          {"name": "vital", "essential": true, "tasks": [
+            {"name": "x", "cost": 7}, {"name": "y", "cost": 7}, {"name": "z", "cost": 4}]}]}
+        `,
+    )
+    expect run_command("plan hasty").stdout == """
+      Computers
+        a  0/10
+        b  0/10
+
+      Shed
+        vital (ESSENTIAL): it may fit, but the search gave up (search_steps is 1)
+        extra: no optional work runs while an essential function that may fit is shed
+
+      """
+    expect run_command("survey hasty --failures 1").stdout == """
+      failed  essential functions shed  optional functions shed  standbys shed
+      -       vital (unsettled)         extra (unsettled)        0
+      a       vital                     -                        0
+      b       vital                     -                        0
+
+      """
+  })
+}

@@ -39,6 +39,10 @@ test "the totals count what a split bus cost" {
     """
 }
 
+test "the highest load is that of any cycle, and not of the last" {
+  expect part("Totals", [fault(:cut(0, 0), 5)]).contains("a 6/10")
+}
+
 test "a deaf bystander doesn't hold up a takeover" {
   faults = [fault(:miss(none, 2), 10), fault(:down(0), 30)]
   expect run(pair_and_bystander(), Scenario { cycles: 60, faults }) == """

@@ -20,6 +20,11 @@ test "a reset lasts one cycle by default, and other faults last for good" {
   expect active_cycles(`{"type": "miss", "at": 6}`) == [6, 7]
 }
 
+test "the share of lost messages and the seed are read" {
+  expect read(`{"cycles": 5, "loss_percent": 20, "seed": 7}`, trio())
+    == Scenario { cycles: 5, loss_percent: 20, seed: 7 }
+}
+
 test "a miss that names no sender is of every sender" {
   [trouble] =
     with_fault(`{"type": "miss", "to": "b", "at": 0}`).troubles_in(0) else panic("one fault")

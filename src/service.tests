@@ -45,6 +45,19 @@ test "a reset of everything is followed by a time with no plan" {
   ]) == ["5: no computer working 2, no plan in force 8, steer warming up 4"]
 }
 
+test "a restarted task waits for a standby that has fallen silent" {
+  faults = [fault(:down(0), 5, 1), fault(:miss(2, none), 5, 2)]
+  expect interruptions_of(trio(), 0, faults) == ["5: a down 1, steer awaiting its state 1"]
+}
+
+test "of the copies of a task with no devices, the one with the newest plan counts" {
+  var sample = trio()
+  sample.tasks[0].devices = []
+  last = flight(sample, Scenario { cycles: 30, faults: [fault(:miss(0, none), 5)] })[29]
+  expect last.turns[0]?.jobs.first()?.activity is some(:working(_))
+  expect effective_run(sample, last, 0)?.computer == 2
+}
+
 test "a group is interrupted when any one of its tasks is" {
   sample = satellite()
   (attitude, steer, wheels) = (Size(1), Size(2), Size(0))

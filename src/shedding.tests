@@ -52,3 +52,30 @@ test "the rivals that are named are kept, are enough to keep it out, and are all
 
   expect crowded_count > 200
 }
+
+test "only higher-ranked work is blamed, and never on the word of a search that gave up" {
+  set_time_limit(120s)
+  search_steps = craft.Steps(each(0, 3, 200_000))
+  var rng = random.new(4), checked = 0
+  for _ in 0..1500 {
+    patient = random_craft(edit rng, 3, 7)
+    sample = Craft { ..copy patient, search_steps }
+    survivors = planner.survivors_without(sample, [])
+    arrangement = planner.arrange(sample, survivors)
+    ranking = planner.ranking(sample)
+    for shed in arrangement.shed.filter(each => each.cause == :no_room) {
+      rivals = match reason(sample, survivors, arrangement, shed.want) {
+        :crowded_out(some_rivals) => some_rivals
+        else => List<Want>()
+      }
+
+      rank = ranking.find(shed.want) else panic("every want has a rank")
+      expect rivals.all(rival => ranking[..rank].has(rival))
+      expect planner.fit(patient, survivors, with_prerequisites(sample, shed.want) + rivals)
+        == :impossible
+      checked += 1
+    }
+  }
+
+  expect checked > 1000
+}

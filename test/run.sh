@@ -35,5 +35,10 @@ expect_text out 'obc-a down (1), uplink warming up (3)'
 expect_exit 2 "$PROGRAM" check missing
 expect_text err 'no such file or folder'
 
+if [ -c /dev/full ]; then
+  expect_exit 3 sh -c '"$PROGRAM" check satellite.json > /dev/full'
+  expect_text err 'output was lost'
+fi
+
 expect_exit 0 "$PROGRAM" --help
 expect_text out usage
