@@ -181,7 +181,6 @@ fn check_distinct(names: [Name], complaint: Str) {
 
   var seen = Set<Text>()
   for at, name in names {
-    invariant are_distinct(names[..at])
     invariant every other: Text { seen.has(other) == names[..at].any(each => each == other) }
 
     if seen.has(name) { fail Mistake { message: "{name} {complaint}" } }

@@ -140,10 +140,7 @@ fn Search.place(edit self, next: Size, room: [Int], taken: [Size]) -> Fit {
     var left = copy room
     left[host] -= piece.cost
     match @place(next + 1, left, if has_sibling { taken + [host] } else { [] }) {
-      :fits(hosts) => {
-        proof stay_apart(pieces, taken, host, hosts)
-        return :fits([host] + hosts)
-      }
+      :fits(hosts) => return :fits([host] + hosts)
       :undecided => return :undecided
       :impossible => {}
     }

@@ -168,15 +168,6 @@ fn standbys(craft: Craft, is_essential: Bool) -> List<Want> {
 
   var wants = List<Want>()
   for number in 1..craft.computers.size {
-    invariant every want in wants { want is :standby(_, earlier) and earlier < number }
-    invariant every want: Want {
-      wants.has(want)
-        == (want is :standby(_, earlier)
-          and earlier < number
-          and is_asked_for(craft, want)
-          and is_optional(craft, want) != is_essential)
-    }
-
     for at, task in craft.tasks {
       invariant every want in wants {
         want is :standby(of, earlier) and (earlier < number or (earlier == number and of < at))

@@ -33,14 +33,6 @@ spec fn avoids(taken: [Size], pieces: [Piece], hosts: [Size]) -> Bool {
     and every at, piece in pieces { piece.task != pieces[0].task or not taken.has(hosts[at]) }
 }
 
-proof fn stay_apart(pieces: [Piece], taken: [Size], host: Size, hosts: [Size]) {
-  require pieces.size > 0, is_grouped(pieces), not taken.has(host)
-  require keeps_copies_apart(pieces[1..], hosts)
-  require avoids(taken_after(pieces, taken, host), pieces[1..], hosts)
-  claim keeps_copies_apart(pieces, [host] + hosts)
-  claim avoids(taken, pieces, [host] + hosts)
-}
-
 proof fn any_division_is_a_way(pieces: [Piece], budgets: [Int]) {
   claim every hosts: List<Size> {
     if is_within_limits(pieces, budgets, hosts) and keeps_copies_apart(pieces, hosts) {

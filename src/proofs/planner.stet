@@ -221,10 +221,6 @@ proof fn causes_stay_true(
   require sheds_in_order(craft, survivors, kept, shed)
   require every each in shed { outranks(craft, each.want, next) }
   claim sheds_in_order(craft, survivors, kept + [next], shed)
-
-  prove every each in shed {
-    each.want != next and above(craft, kept + [next], each.want) == above(craft, kept, each.want)
-  }
 }
 
 // Any seating of the wants would give a division of their pieces.
@@ -243,7 +239,6 @@ proof fn no_seating_fits(craft: Craft, survivors: [Survivor], wants: [Want], pie
 
   prove every seats: List<Seat> { not carries_out(craft, survivors, wants, seats) } by {
     if carries_out(craft, survivors, wants, seats) {
-      prove has_seats_for(pieces, seats)
       seating_is_a_division(craft, survivors, pieces, seats)
     }
   }
@@ -295,10 +290,8 @@ proof fn seating_is_a_division(
   decreases pieces.size
 
   if pieces.size > 0 {
-    prove any seat in seats { is_seat_for(pieces[0], seat) }
     if seats.find_where(seat => is_seat_for(pieces[0], seat)) is some(at) {
       prove has_seats_for(pieces[1..], seats.without(at))
-      prove are_apart(seats.without(at))
       prove every seat in seats.without(at) {
         seats.has(seat) and (seat.task != seats[at].task or seat.computer != seats[at].computer)
       }
