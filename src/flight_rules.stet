@@ -19,7 +19,9 @@ pub spec fn is_safe_turn(
   turn = maybe_turn else return troubles.has(:down(me))
   not troubles.has(:down(me))
     and (if turn.plan is some(plan) {
-      plan.id.start <= cycle and plan.is_sound(craft)
+      plan.id.start <= cycle
+        and plan.is_sound(craft)
+        and does_its_share(craft, troubles, me, plan, turn)
     } else {
       turn.jobs.is_empty()
     })
@@ -30,6 +32,22 @@ pub spec fn is_safe_turn(
         and (job.activity == :standing_by) == (job.seat.role == :standby)
         and is_connected(craft, troubles, me, job.seat.task)
     }
+}
+
+// It runs all that the plan gives it and that it's connected for, and nothing else.
+pub spec fn does_its_share(
+  craft: Craft,
+  troubles: [Trouble],
+  me: Size,
+  plan: Plan,
+  turn: Turn,
+) -> Bool {
+  every seat: Seat {
+    turn.seats().has(seat)
+      == (plan.arrangement.seats.has(seat)
+        and seat.computer == me
+        and is_connected(craft, troubles, me, seat.task))
+  }
 }
 
 // The computer has a link to each of the task's devices, and none of those is cut.

@@ -89,6 +89,7 @@ pub fn Node.step(
 ) -> Turn {
   claim if result.plan is some(plan) { plan.id.start <= cycle } else { result.jobs.is_empty() }
   claim are_in_reach(craft, @me, reachable, result.seats())
+  claim if result.plan is some(plan) { are_share_of(plan, craft, @me, reachable, result.seats()) }
   claim every job in result.jobs {
     (job.activity == :standing_by) == (job.seat.role == :standby)
   }
@@ -214,6 +215,20 @@ pub spec fn are_in_reach(craft: Craft, me: Size, reachable: [Size], seats: [Seat
   }
 }
 
+// The seats are all those that the plan gives this computer and that are in reach, and no others.
+pub spec fn are_share_of(
+  plan: Plan,
+  craft: Craft,
+  me: Size,
+  reachable: [Size],
+  seats: [Seat],
+) -> Bool {
+  every seat: Seat {
+    seats.has(seat)
+      == (plan.arrangement.seats.has(seat) and are_in_reach(craft, me, reachable, [seat]))
+  }
+}
+
 pub spec fn is_within_budget(craft: Craft, me: Size, seats: [Seat]) -> Bool {
   seats.sum(seat => planner.cost_on(me, craft, seat)) <= (craft.computers.get(me)?.budget else 0)
 }
@@ -221,6 +236,7 @@ pub spec fn is_within_budget(craft: Craft, me: Size, seats: [Seat]) -> Bool {
 // The computer's part of the plan, less any task whose devices it can no longer reach.
 fn duties(craft: Craft, plan: Plan, me: Size, reachable: [Size]) -> List<Seat> {
   claim are_in_reach(craft, me, reachable, result)
+  claim are_share_of(plan, craft, me, reachable, result)
   claim if plan.is_sound(craft) {
     is_within_budget(craft, me, result) and planner.are_apart(result)
   }

@@ -5,7 +5,7 @@ import random
 import ./craft { Craft, positions }
 import ./device { Command }
 import ./node { Frame, Job, Node, Turn }
-import ./planner
+import ./planner { Seat }
 import ./plans { Plan }
 import ./scenario { Scenario, Trouble }
 
