@@ -67,20 +67,35 @@ A failed computer's tasks start elsewhere `silence` + `notice` + 1 cycles after 
 If one computer is unheard, and another fails or loses a link, the unheard one starts the lost essential tasks that it would keep as the last computer. It does so within `silence` + `notice` + 6 cycles of the second fault, whichever comes first, which is 12 by default. Warm-up is extra in both cases.
 
 ## What's proved
-- No plan puts a computer over its budget, or puts a task or a standby on a computer that can't reach its devices, or two copies of a task on one computer.
-- Every plan that a computer follows in a flight keeps the planner's promises, however it arrived. So in no cycle is a computer over its budget.
-- In no cycle does a computer run a task whose device it can't reach then, or follow a plan whose cycle hasn't come, whatever messages it gets.
-- A plan has optional work only if each essential function that it sheds couldn't have run anyway: no placement of tasks fits it beside the kept essential functions that are listed before it.
-- A plan gives each task of a kept function exactly one primary copy and the standbys that it keeps, and has no copy of any other task. Every other function, and every other standby of a kept one, is on its list of what's shed.
+Of every plan ([src/guarantees.stet](src/guarantees.stet) has the exact terms):
+- No computer is over its budget, has a task or a standby whose devices it can't reach, or has two copies of one task.
+- Each task of a kept function has exactly one primary copy and the standbys that were kept for it, and no other task has any copy. Every other function, and every other standby of a kept one, is on the list of what's shed.
 - Work is shed for lack of room only if no seating at all fits it beside the kept work that outranks it. The only other causes are that the search gave up on it, or that it's optional and the search gave up on an essential function.
-- When the search says that some copies can't be divided among the computers, no division exists.
-- In every cycle, a device gets a command from each working copy of its task and from nothing else. If it gets any, it obeys exactly one copy, and never prefers one with an older plan.
+- There's optional work only if each essential function that's shed couldn't have run anyway: no placement of tasks fits it beside the kept essential functions that are listed before it.
+
+Of every cycle of every flight, whatever the faults ([src/flight_rules.stet](src/flight_rules.stet)):
+- Any plan that a computer follows keeps all of those promises, however it arrived, and its cycle has come.
+- A working computer runs just what that plan gives it, less any task with a device that it can't reach in that cycle. So it's never over its budget. One that's down, or has no plan, runs nothing.
+- A device gets a command from each copy of its task that's running and warmed up, and from nothing else. If it gets any, it obeys exactly one copy, and never prefers one with an older plan.
+
+Where the proofs stop:
+- They begin once the files have been read. Of the reading, it's only proved that no two tasks share a device. Turning `shed_order` into ranks is tested.
+- They end before the report is written, so they cover the cause that a plan records for shedding something, and not the work that the report blames.
+- A plan is proved right for the computers and links that its author counted on. That those are the working ones, and that any plan is ever made or arrives, is tested.
+- They allow the search to give up on any question.
+- A computer doesn't check the plans that it's sent. The budget proof relies on a bus that loses messages but never alters them, as the simulated one does.
+
+## What's checked as it runs
+The quick way of dividing work, in [src/balancing.stet](src/balancing.stet), has no proof. Each of its proposals goes through a proved check, and the exact search's answer is used if that fails.
+
+The program isn't proved never to stop on a bug, such as an index that's out of range. The proofs cover the cycles and plans that it completes.
 
 ## What's only tested
 - That the search doesn't give up too soon. The tests compare the planner with trying every division, on small spacecraft.
 - That the survivors settle on one plan once the faults stop, and that on a sound bus they switch in the same cycle and lose no state. The tests fly hundreds of random spacecraft through random faults.
-- That when faults last for good, plans stop coming, each function ends up served or shed, and the essential functions of a computer that's in touch with no other are served. After just two faults, that they start within the limit above. The tests fly thousands of random cases of each.
-- The simulated bus.
+- That when faults last for good, plans stop coming, and each function ends up served or shed. That the essential functions of a computer or a group that's in touch with no other are served, and that a group that's larger than any other ends up on a plan for just itself. The tests fly thousands of random cases of each.
+- The two limits above on how soon tasks start, and how long a task waits for its state and warms up.
+- Which messages the simulated bus loses.
 - Reading the files, and the report's figures and explanations.
 
 A flight of 5,000 cycles with 10 computers and 100 tasks takes under a second. Planning can take several seconds when the costs come within a hair of the budgets.
