@@ -43,6 +43,11 @@ test "a failed computer's task starts elsewhere silence + notice + 1 cycles late
     == timing.silence + timing.notice + 1
 }
 
+test "a failure or a cut link at launch is got over as quickly as a later one" {
+  expect driver(wheel, [fault(:down(0), 0)]) == ".......ccccccccccccccccccccccc"
+  expect driver(wheel, [fault(:cut(0, wheel), 0)]) == "....cccccccccccccccccccccccccc"
+}
+
 test "after a short reset, a task resumes where it was, with its standby's state" {
   expect driver(wheel, [fault(:down(0), 5, 1)]) == "aaaaa.aaaaaaaaaaaaaaaaaaaaaaaa"
 }
