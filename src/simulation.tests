@@ -205,6 +205,34 @@ test "once the faults stop, the survivors settle on one plan and run all that fi
   }
 }
 
+// For each cycle, the copies that the computers hold, and whether each is working.
+fn work_done(snapshots: [Snapshot]) -> List<List<(Seat, Bool)>> {
+  snapshots.map(snapshot => {
+    jobs = snapshot.turns.filter_map(turn => turn).flat_map(turn => turn.jobs)
+    jobs.map(job => (job.seat, job.activity is :working(_)))
+  })
+}
+
+test "faults have the same effect however long after launch they begin" {
+  set_time_limit(120s)
+  delay = 20
+  for seed in 0..1000 {
+    var rng = random.new(seed)
+    sample = random_spacecraft(edit rng)
+
+    // No message is due in cycle 0, so none can be missed then.
+    early = random_faults(edit rng, sample).map(each => {
+      first = if each.trouble is :miss(_, _) { 1 } else { 0 }
+      Fault { ..each, at: craft.Cycles(first + rng.below(8)) }
+    })
+
+    late = early.map(each => Fault { ..each, at: craft.Cycles(each.at + delay) })
+    is_same = work_done(flight(sample, Scenario { cycles: 40, faults: early }))
+      == work_done(flight(sample, Scenario { cycles: 60, faults: late })[delay..])
+    expect (seed, is_same) == (seed, true)
+  }
+}
+
 test "whatever faults last, new plans stop coming" {
   set_time_limit(120s)
   for seed in 0..3000 {
