@@ -71,6 +71,7 @@ pub fn Node.launch(craft: Craft, me: Size, plan: Frozen<Plan>) -> Node {
   claim result.me == me and result.is_sound(craft)
 
   var node = Node.boot(craft, me, 0)
+  node.roster = Roster.launch(me, craft.timing.silence, plan)
   node.agenda.learn(plan)
   for seat in plan.seats_on(me) {
     node.slots[seat.task] =

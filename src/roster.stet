@@ -25,7 +25,7 @@ data Heard { cycle: Int, status: Frozen<Status> }
 pub type Roster {
   me: Size,
   silence: SomeCycles,
-  started: Int,
+  listens_until: Int,        // the first cycle in which it may lead
   latest: List<Heard> = [],  // one for each computer that has been heard lately
 
   // This computer and those that it's in touch with both ways, in order. One that only talks is
@@ -37,8 +37,29 @@ pub type Roster {
 // A status takes one cycle to reach the others, and their replies take another to come back.
 const round_trip = 2
 
+// After a reset, a computer has to find out who else is working.
 pub fn Roster.new(me: Size, silence: SomeCycles, started: Int) -> Roster {
-  Roster { me, silence, started }
+  Roster { me, silence, listens_until: started + silence + round_trip }
+}
+
+// In cycle 0, the first plan's computers have all just heard each other.
+pub fn Roster.launch(me: Size, silence: SomeCycles, plan: Frozen<Plan>) -> Roster {
+  everyone = plan.survivors.map(member => member.computer)
+  latest = plan.survivors.filter(member => member.computer != me).map(other => {
+    status = Status {
+      sender: other.computer,
+      devices: other.devices,
+      hears: everyone.filter(computer => computer != other.computer),
+      group: everyone,
+      is_listening: false,
+      plan,
+      standing: :current,
+    }
+
+    Heard { cycle: 0, status: Frozen.of(status) }
+  })
+
+  Roster { me, silence, listens_until: 0, latest, group: plan.survivors }
 }
 
 // Takes in the statuses that arrived for this cycle.
@@ -88,7 +109,7 @@ pub fn Roster.hears_any(self, passes: fn(Status) -> Bool) -> Bool {
   @latest.any(heard => passes(heard.status))
 }
 
-fn Roster.is_listening(self, cycle: Int) -> Bool { cycle - @started < @silence + round_trip }
+fn Roster.is_listening(self, cycle: Int) -> Bool { cycle < @listens_until }
 
 // The others' statuses are a cycle old, so a group that has only just changed can't be compared
 // with theirs. `plan` is the newest that includes this computer.

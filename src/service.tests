@@ -132,7 +132,7 @@ test "a leader takes over from a rival that goes deaf" {
     == ["56: obc-a not yet on the plan 1"]
 }
 
-// The leader is still listening, so it plans late, and only its plan takes attitude off b.
+// Only the leader's plan takes attitude off b, and c doesn't wait for b to repeat that plan.
 test "a computer that's unheard from launch still takes over by cycle 12" {
   sample = parse(`
     {"computers": [
@@ -145,7 +145,7 @@ test "a computer that's unheard from launch still takes over by cycle 12" {
       {"name": "attitude", "essential": true, "tasks": [
         {"name": "steer", "cost": 8, "devices": ["wheels"]}]}]}
     `)
-  expect interruptions_of(sample, 1, [fault(:miss(2, none), 0)]) == ["8: shed 2"]
+  expect interruptions_of(sample, 1, [fault(:miss(2, none), 0)]) == ["7: shed 3"]
 }
 
 test "an unheard computer keeps its optional work while the others cope" {
