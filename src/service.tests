@@ -82,6 +82,17 @@ test "with a deaf bystander, the satellite gets over a failure as soon as it doe
     == ["50: payload down 7, shed 143"]
 }
 
+test "a loose magnetometer doesn't keep the satellite from getting over a failure" {
+  (obc_a, payload, attitude, magnetometer) = (Size(0), Size(2), Size(1), Size(7))
+  var faults: List<Fault> = [fault(:down(obc_a), 20)]
+  for at in 10..200 by 2 {
+    faults.push(fault(:cut(payload, magnetometer), craft.Cycles(at), 1))
+  }
+
+  last = flight(satellite(), Scenario { cycles: 200, faults })[199]
+  expect obstacle(satellite(), last, attitude) is none
+}
+
 test "an unheard computer takes over the essential functions that the others lose" {
   (attitude, command, wheels) = (Size(1), Size(2), Size(0))
   failure = [fault(:miss(1, each(none, some(Size(2)))), 10), fault(:down(0), 50)]
