@@ -383,6 +383,64 @@ test "after a bus fault and another, those functions start within silence + noti
   expect checked > 1000
 }
 
+// Adds a computer that can run no task, and gives every computer a device that no task uses.
+fn with_idlers(take sample: Craft, idler: Size) -> Craft {
+  sample.computers.insert(idler, craft.Computer { name: "idler", budget: 0, devices: [] })
+  for edit computer in sample.computers { computer.devices.push(sample.devices.size) }
+  sample.devices.push("unused")
+  sample
+}
+
+// One fault that comes back every few cycles, and takes away nothing that a task needs.
+fn random_nuisance(edit rng: random.Rng, sample: Craft, idler: Size) -> List<Fault> {
+  anyone = Size(rng.below(sample.computers.size))
+  length = 1 + rng.below(3)
+  (trouble, cycles) = match rng.below(5) {
+    0 => (Trouble.down(idler), length)
+    1 => (Trouble.miss(idler, none), length)
+    2 => (Trouble.miss(none, idler), length)
+    3 if sample.timing.silence > 1 => (Trouble.miss(anyone, none), 1)
+    else => (Trouble.cut(anyone, Size(sample.devices.size - 1)), length)
+  }
+
+  period = cycles + 1 + rng.below(3)
+  List.filled_by(50, turn => fault(trouble, craft.Cycles(turn * period), craft.SomeCycles(cycles)))
+}
+
+// In these flights, whether a computer gives way to another changes in every cycle.
+const alternating_seeds: List<Size> = [7345, 35269, 37217]
+
+test "a fault that keeps coming back doesn't stop the computers from getting over one that lasts" {
+  set_time_limit(120s)
+  var checked = 0
+  for seed in positions(3000) + alternating_seeds {
+    var rng = random.new(seed)
+    plain = random_spacecraft(edit rng)
+    count = plain.computers.size + 1
+    (idler, one, victim) = (Size(rng.below(count)), Size(rng.below(count)), Size(rng.below(count)))
+    sample = with_idlers(plain, idler)
+    loss = [Trouble.down(victim), :cut(victim, Size(rng.below(plain.devices.size)))][rng.below(2)]
+    var lasting: List<Trouble> = [loss]
+    if rng.below(2) == 0 {
+      lasting.push([Trouble.miss(one, none), :miss(none, one)][rng.below(2)])
+    }
+
+    faults = lasting.map(trouble => fault(trouble, craft.Cycles(rng.below(20))))
+      + random_nuisance(edit rng, sample, idler)
+
+    late = flight(sample, Scenario { cycles: 70, faults })[55..]
+    tasks = tasks_of_lone_computers(sample, lasting) + separate_groups(sample, lasting)
+      .flat_map(group => essential_tasks_kept(sample, lasting, group))
+    for task in tasks {
+      idle = late.count(snapshot => not is_started(snapshot, task))
+      expect (seed, task, idle) == (seed, task, 0)
+      checked += 1
+    }
+  }
+
+  expect checked > 1000
+}
+
 fn is_started(snapshot: Snapshot, task: Size) -> Bool {
   snapshot.turns.any(
     turn => turn is some(up)
