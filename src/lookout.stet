@@ -1,5 +1,6 @@
 // How a computer that doesn't lead finds out that it's waiting for a plan that will never come. The
-// one that it gives way to may not hear it, or may itself be giving way to another.
+// one that it gives way to may not hear it, or may itself be giving way to another. Or the group
+// may never be steady for long enough to have a leader.
 import ./craft { Craft, positions }
 import ./planner { Survivor, Want }
 import ./roster { Roster, Standing, Status }
@@ -15,7 +16,8 @@ const patience = 3
 
 pub type Lookout {
   suspected: Finding = :nothing_amiss,
-  for_cycles: Int = 0,
+  for_cycles: Int = 0,  // calm ones in a row, with this suspicion
+  waited: Int = 0,      // cycles in a row with a suspicion that calm hasn't confirmed
 
   // What a plan for this group would keep. Planning is too slow to repeat in every cycle.
   group: List<Survivor> = [],
@@ -29,7 +31,17 @@ pub fn Lookout.update(edit self, craft: Craft, cycle: Int, roster: Roster, own: 
   suspected = @suspect(craft, roster, own)
   @for_cycles = if suspected == @suspected and roster.is_calm(cycle) { @for_cycles + 1 } else { 0 }
   @suspected = suspected
-  if @for_cycles >= patience { suspected } else { :nothing_amiss }
+  if suspected == :nothing_amiss or @for_cycles >= patience {
+    @waited = 0
+    return suspected
+  }
+
+  // A fault that keeps coming back may never leave the group calm, so the wait has a limit.
+  @waited += 1
+  if @waited <= roster.settling_time() + patience { return :nothing_amiss }
+  if suspected == :left_out and roster.is_outranked(own.plan) { return :left_out }
+  @waited = 0
+  :must_plan
 }
 
 fn Lookout.suspect(edit self, craft: Craft, roster: Roster, own: Status) -> Finding {

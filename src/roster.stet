@@ -123,6 +123,13 @@ pub fn Roster.defers_only_to_outsiders(self, plan: Frozen<Plan>?) -> Bool {
     and @hears_any(other => @defers_to(other, plan))
 }
 
+// It gives way to another, and not just because that one is listed earlier.
+pub fn Roster.is_outranked(self, plan: Frozen<Plan>?) -> Bool {
+  @hears_any(other => {
+    @defers_to(other, plan) and (other.group.size > @group.size or not other.hears.has(@me))
+  })
+}
+
 // The larger group leads, so a computer that has missed some messages doesn't drop one that the
 // others still hear. In a tie, a computer gives way to one that's listed earlier, or that can't
 // hear it.
@@ -147,6 +154,9 @@ pub fn Roster.is_calm(self, cycle: Int) -> Bool {
       heard => (heard.cycle < cycle or heard.status.is_listening) and heard.status.hears.has(@me)
     )
 }
+
+// The longest that one fault keeps a group from being calm.
+pub fn Roster.settling_time(self) -> Int { @silence + round_trip }
 
 // The computer isn't in the group, but is heard here, or is in the group of one that's heard here.
 // It isn't enough that another hears it. A leader that has gone deaf has lost its followers, and
