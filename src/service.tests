@@ -1,7 +1,7 @@
 import random
-import ./craft { SomeCycles }
+import ./craft { Computer, SomeCycles }
 import ./flights { fault, flight, random_faults, random_lasting_faults, random_spacecraft }
-import ./samples { parse, quartet, satellite, satellite_with_spare, trio }
+import ./samples { pair_and_bystander, parse, quartet, satellite, satellite_with_spare, trio }
 import ./scenario { Fault, Percent, Scenario }
 
 // Each interruption's first cycle and its phases, in a flight.
@@ -174,6 +174,15 @@ test "an unheard computer keeps its optional work while the others cope" {
     fault(:cut(2, 1), 2),
     fault(:down(0), 15),
   ]) == []
+}
+
+test "a function that an unheard computer has taken over is warming up, and not shed" {
+  var sample = pair_and_bystander()
+  sample.computers.push(Computer { name: "d", budget: 5, devices: [] })
+  sample.tasks[0].standbys = 0
+  sample.tasks[0].warmup = 20
+  expect interruptions_of(sample, 0, [fault(:miss(1, none), 10), fault(:down(0), 40)], 100)
+    == ["40: a down 7, shed 2, steer warming up 20"]
 }
 
 test "a function is shed even if more computers were left with the plan that kept it" {
