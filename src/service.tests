@@ -214,6 +214,29 @@ test "a function is served just when each of its tasks is working somewhere" {
   }
 }
 
+test "no function is said to be shed while each of its tasks has a primary at work somewhere" {
+  set_time_limit(120s)
+  var checked = 0
+  for seed in 0..1000 {
+    var rng = random.new(seed)
+    sample = random_spacecraft(edit rng)
+    faults = random_lasting_faults(edit rng, sample)
+    for snapshot in flight(sample, Scenario { cycles: 70, faults }) {
+      seats =
+        snapshot.turns.filter_map(turn => turn).flat_map(turn => turn.jobs.map(job => job.seat))
+      taken_on = Set.of(seats.filter(seat => seat.role == :primary).map(seat => seat.task))
+      for function in 0..sample.functions.size {
+        if obstacle(sample, snapshot, function) != :shed { continue }
+        is_taken_on = sample.tasks_of(function).all(task => taken_on.has(task))
+        expect (seed, is_taken_on) == (seed, false)
+        checked += 1
+      }
+    }
+  }
+
+  expect checked > 1000
+}
+
 test "whatever faults last, each function ends up served or shed while any computer works" {
   set_time_limit(120s)
   for seed in 0..3000 {
