@@ -35,7 +35,7 @@
 - A task that was shed starts from nothing when it returns.
 - A computer that nobody hears is planned without. It carries on with its last plan, so a function may be served while the newest plan sheds it. But it plans for itself if an essential function that it would keep alone has a task that neither it nor any computer that it hears is running. It then stays on its own until it's heard again. A group that the others don't hear does the same.
 - Of two leaders that are out of touch, only one with a larger group replaces the other's newer plan. But a leader that has lost touch with its followers has no such say, and its plan is replaced.
-- An interruption is explained by the plan that most computers follow, not counting those that were left out of a newer one.
+- An interruption is explained by the plan that most computers follow, not counting those that were left out of a newer one. But a function that other computers are starting up is never called shed.
 - A function is served in a cycle only if each of its tasks is warmed up and running somewhere, and obeyed by its devices.
 - The report explains each plan that any computer followed. What's shed is blamed on a set of higher-ranked work from which the search could let none off.
 - A survey marks a function "(unsettled)" if it was shed because the search gave up, on it or on an essential function.

@@ -53,7 +53,7 @@ pub fn obstacle(craft: Craft, snapshot: Snapshot, function: Size) -> Obstacle? {
     try craft.tasks_of(function).first_where(each => effective_run(craft, snapshot, each) is none)
   if snapshot.turns.all(turn => turn is none) { return :no_computers }
   plan = prevailing_plan(snapshot) else return :no_plan
-  computer = plan.primary_of(task) else return :shed
+  computer = plan.primary_of(task) else return shed_or_starting(craft, snapshot, task)
   turn = snapshot.turns[computer] else return :down(computer)
   if turn.plan?.id != plan.id { return :on_another_plan(computer) }
   job = turn.jobs.first_where(each => each.seat.task == task) else return :cut_off(task, computer)
@@ -61,6 +61,19 @@ pub fn obstacle(craft: Craft, snapshot: Snapshot, function: Size) -> Obstacle? {
     :awaiting_state => :awaiting_state(task)
     :warming_up => :warming_up(task)
     :standing_by | :working(_) => panic("a working primary, or a newer one, is obeyed")
+  }
+}
+
+// A function that the prevailing plan sheds may be starting up on computers that follow another.
+fn shed_or_starting(craft: Craft, snapshot: Snapshot, unserved: Size) -> Obstacle {
+  primaries =
+    snapshot.turns.flat_map(turn => turn?.jobs else []).filter(job => job.seat.role == :primary)
+  tasks = craft.tasks_of(craft.tasks[unserved].function)
+  if not tasks.all(task => primaries.any(job => job.seat.task == task)) { return :shed }
+  if primaries.any(job => job.seat.task == unserved and job.activity == :warming_up) {
+    :warming_up(unserved)
+  } else {
+    :awaiting_state(unserved)
   }
 }
 
