@@ -29,6 +29,21 @@ test "work can be too large for the computers although the totals would allow it
   ]
 }
 
+test "a standby with no computer of its own is explained, however much else there is to place" {
+  computers = List.filled_by(4, at => "\{\"name\": \"c{at}\", \"budget\": 1000}")
+  chores = List.filled_by(20, at => "\{\"name\": \"t{at}\", \"cost\": {20 + at * 37 % 90}}")
+  source = `
+    {"computers": [COMPUTERS], "functions": [
+      {"name": "safety", "essential": true, "tasks": [{"name": "watch", "cost": 5, "standbys": 3}]},
+      {"name": "chores", "essential": true, "tasks": [CHORES]}]}
+    `
+  sample =
+    parse(source.replace("COMPUTERS", computers.join(",")).replace("CHORES", chores.join(",")))
+  expect explained(sample, [0]) == [
+    "standby 3 of watch: each copy needs its own computer, and only c1, c2, c3 can run the task",
+  ]
+}
+
 test "the rivals that are named are kept, are enough to keep it out, and are all to blame" {
   var rng = random.new(2), crowded_count = 0
   for _ in 0..500 {
