@@ -57,6 +57,27 @@ test "no optional work runs while it's in doubt whether an essential function fi
   ]
 }
 
+test "however soon the search gives up, only work that larger budgets would hold is left in doubt" {
+  search_steps = craft.Steps(each(0, 3))
+  var rng = random.new(5), checked = 0
+  for _ in 0..1000 {
+    sample = Craft { ..random_craft(edit rng, 4, 7), search_steps }
+    var roomy = copy sample
+    for edit computer in roomy.computers { computer.budget = 1000 }
+    survivors = survivors_without(sample, positions(4).filter(_ => rng.below(4) == 0))
+    arrangement = arrange(sample, survivors)
+    for shed in arrangement.shed.filter(each => each.cause == :undecided) {
+      ranked = ranking(sample)
+      rank = ranked.find(shed.want) else panic("every want has a rank")
+      wants = ranked[..rank].filter(each => arrangement.kept.has(each)) + [shed.want]
+      expect fit(roomy, survivors, wants) is :fits(_)
+      checked += 1
+    }
+  }
+
+  expect checked > 50
+}
+
 test "a lost primary's standby takes over, and other tasks stay where they are" {
   sample = parse(`
     {"computers": [{"name": "a", "budget": 9}, {"name": "b", "budget": 9}, {"name": "c", "budget": 99}],
