@@ -66,7 +66,7 @@ pub fn pack(pieces: [Piece], budgets: [Int], steps: Size) -> Fit {
   }
 
   proof any_division_is_a_way(pieces, budgets)
-  if is_plainly_impossible(pieces, budgets) { return :impossible }
+  if lacks_hosts(pieces) or is_plainly_impossible(pieces, budgets) { return :impossible }
   if balancing.propose(pieces, budgets) is some(hosts) and is_packing(pieces, budgets, hosts) {
     return :fits(hosts)
   }
@@ -174,6 +174,30 @@ fn wastes_too_much(pieces: [Piece], room: [Int]) -> Bool {
   }
 
   pieces.sum(piece => Int(piece.cost)) > room.sum(left => if left >= smallest { left } else { 0 })
+}
+
+// Looks for a task with more copies than there are computers that could hold them.
+fn lacks_hosts(pieces: [Piece]) -> Bool {
+  claim if result {
+    every hosts: List<Size> {
+      not (suits(pieces, hosts) and keeps_copies_apart(pieces, hosts))
+    }
+  }
+
+  for piece in pieces {
+    copies = pieces.count(other => other.task == piece.task and other.hosts == piece.hosts)
+    if copies > piece.hosts.size {
+      prove every hosts: List<Size> {
+        if suits(pieces, hosts) and keeps_copies_apart(pieces, hosts) { copies <= piece.hosts.size }
+      } by {
+        copies_need_hosts(pieces, hosts, piece, piece.hosts)
+      }
+
+      return true
+    }
+  }
+
+  false
 }
 
 // Looks for a set of computers that hasn't the room for the pieces that can go nowhere else.

@@ -58,6 +58,31 @@ proof fn division_is_a_way(pieces: [Piece], room: [Int], taken: [Size], hosts: [
   }
 }
 
+spec fn suits(pieces: [Piece], hosts: [Size]) -> Bool {
+  hosts.size == pieces.size and every at, piece in pieces { piece.hosts.has(hosts[at]) }
+}
+
+// Each copy that's like `piece` uses up one of the free computers.
+proof fn copies_need_hosts(pieces: [Piece], hosts: [Size], piece: Piece, free: [Size]) {
+  require keeps_copies_apart(pieces, hosts)
+  require every at, other in pieces {
+    if other.task == piece.task and other.hosts == piece.hosts { free.has(hosts[at]) }
+  }
+
+  claim pieces.count(other => other.task == piece.task and other.hosts == piece.hosts) <= free.size
+
+  if pieces.size > 0 {
+    if pieces[0].task == piece.task and pieces[0].hosts == piece.hosts {
+      left = free.filter(host => host != hosts[0])
+      prove free.has(hosts[0])
+      prove left.size < free.size
+      copies_need_hosts(pieces[1..], hosts[1..], piece, left)
+    } else {
+      copies_need_hosts(pieces[1..], hosts[1..], piece, free)
+    }
+  }
+}
+
 spec fn swapped(host: Size, a: Size, b: Size) -> Size {
   if host == a { b } else if host == b { a } else { host }
 }
