@@ -109,8 +109,6 @@ pub fn Node.step(
   @roster.update(cycle, reachable, inbox.map(frame => frame.status))
   spec is_trusted = @is_sound(craft) and inbox.all(frame => plans.are_sound(craft, frame.plans))
   for frame in inbox {
-    invariant if is_trusted { @is_sound(craft) }
-
     for plan in frame.plans {
       invariant if is_trusted { @is_sound(craft) }
 

@@ -173,6 +173,7 @@ fn standbys(craft: Craft, is_essential: Bool) -> List<Want> {
         want is :standby(of, earlier) and (earlier < number or (earlier == number and of < at))
       }
 
+      // So far it has just the standbys that come before this one.
       invariant every want: Want {
         wants.has(want)
           == (want is :standby(of, earlier)

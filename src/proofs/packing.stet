@@ -74,8 +74,6 @@ proof fn copies_need_hosts(pieces: [Piece], hosts: [Size], piece: Piece, free: [
   if pieces.size > 0 {
     if pieces[0].task == piece.task and pieces[0].hosts == piece.hosts {
       left = free.filter(host => host != hosts[0])
-      prove free.has(hosts[0])
-      prove left.size < free.size
       copies_need_hosts(pieces[1..], hosts[1..], piece, left)
     } else {
       copies_need_hosts(pieces[1..], hosts[1..], piece, free)

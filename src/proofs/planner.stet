@@ -291,7 +291,6 @@ proof fn seating_is_a_division(
 
   if pieces.size > 0 {
     if seats.find_where(seat => is_seat_for(pieces[0], seat)) is some(at) {
-      prove has_seats_for(pieces[1..], seats.without(at))
       prove every seat in seats.without(at) {
         seats.has(seat) and (seat.task != seats[at].task or seat.computer != seats[at].computer)
       }
