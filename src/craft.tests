@@ -17,6 +17,11 @@ test "a task knows its function and its devices" {
   expect sample.tasks[2].devices.map(device => sample.devices[device]) == ["wheels"]
 }
 
+test "a device that a computer lists twice is one link" {
+  expect read(satellite_file.replace(`"radio", "heaters"`, `"radio", "heaters", "radio"`))
+    == satellite()
+}
+
 test "a standby costs as much as its task unless the file says otherwise" {
   expect satellite().tasks[0].standby_cost == 5
   expect satellite().tasks[3].standby_cost == 20
