@@ -111,7 +111,7 @@ pub fn read(source: [u8]) -> Craft {
   computers = entry.computers.map(computer => Computer {
     name: computer.name,
     budget: computer.budget,
-    devices: computer.devices.map(device => position_of(devices, device, "device")),
+    devices: Set.of(computer.devices).map(device => position_of(devices, device, "device")),
   })
 
   var functions = List<Function>(), tasks = List<Task>()
