@@ -142,6 +142,22 @@ test "computers that all give way to each other still get over a failure" {
     == 3
 }
 
+// The link is cut in every other cycle.
+fn loose_link(computer: Size, target: Size) -> List<Fault> {
+  List.filled_by(50, turn => fault(:cut(computer, target), craft.Cycles(2 * turn), 1))
+}
+
+test "a group that's never steady gets over a failure silence + 4 cycles late" {
+  expect driver(wheel, loose_link(2, camera) + [fault(:down(0), 5)])
+    == "aaaaa..............ccccccccccc"
+}
+
+test "a loose link doesn't make a computer that was left out plan for itself" {
+  faults = loose_link(1, wheel) + [fault(:miss(1, none), 5)]
+  expect flight(trio(), Scenario { cycles: 100, faults })
+    .all(snapshot => snapshot.turns[1]?.announced is none)
+}
+
 fn expect_safe(sample: Craft, snapshot: Snapshot) {
   for me, computer in sample.computers {
     turn = snapshot.turns[me] else continue
