@@ -22,6 +22,12 @@ test "a device that a computer lists twice is one link" {
     == satellite()
 }
 
+test "budgets and costs are read exactly, at both of their limits" {
+  load = each(0, 4_000_000_000)
+  sample = read(satellite_file.replace(": 90", ": {load}").replace(": 15", ": {load}"))
+  expect sample.computers[2].budget == load and sample.tasks[0].cost == load
+}
+
 test "a standby costs as much as its task unless the file says otherwise" {
   expect satellite().tasks[0].standby_cost == 5
   expect satellite().tasks[3].standby_cost == 20

@@ -57,6 +57,23 @@ test "no optional work runs while it's in doubt whether an essential function fi
   ]
 }
 
+test "the search gets all of its steps, and by default those find a division with no room spare" {
+  costs = [
+    3201, 2033, 5179, 2931, 9117, 8364, 8737, 7219, 4439, 2537, 8993, 1464, 7386, 8090, 1034, 8297,
+    5363, 4748,
+  ]
+  tasks = costs.map(cost => "\{\"name\": \"t{cost}\", \"cost\": {cost}}")
+  source = `
+    {"computers": [
+      {"name": "a", "budget": 29506}, {"name": "b", "budget": 25772},
+      {"name": "c", "budget": 23943}, {"name": "d", "budget": 19911}],
+    "functions": [{"name": "vital", "essential": true, "tasks": [TASKS]}]}
+    `
+  sample = parse(source.replace("TASKS", tasks.join(",")))
+  expect shed_without(sample, []) == []
+  expect shed_without(Craft { ..sample, search_steps: 150_000 }, []) == ["vital"]
+}
+
 test "however soon the search gives up, only work that larger budgets would hold is left in doubt" {
   search_steps = craft.Steps(each(0, 3))
   var rng = random.new(5), checked = 0

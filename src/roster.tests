@@ -87,6 +87,12 @@ test "nobody waits for a computer that has just restarted to lead" {
   expect having_heard([Status { ..partner(0), is_listening: true }]).leads(9, none)
 }
 
+test "a larger group outranks a computer, as does one that can't hear it, but not an equal" {
+  expect having_heard([Status { ..partner(0), group: [0, 1, 2] }]).is_outranked(none)
+  expect having_heard([Status { ..partner(0), hears: [], group: [0] }]).is_outranked(none)
+  expect not having_heard([partner(0)]).is_outranked(none)
+}
+
 test "a plan is deserted only when one of its own computers has moved on" {
   roster = having_heard([Status { ..partner(0), plan: plan_for([0], 5) }])
   expect roster.standing(plan_for([0, 1], 4)) == :deserted
