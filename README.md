@@ -29,7 +29,7 @@ Plan 5, from cycle 107, without obc-b, payload
   sheds downlink: transmit needs a computer that reaches x-band, and none does
 ```
 
-The exit code is 0 whatever was shed, 2 for a mistake in the arguments or a file, and 3 if the output couldn't be written.
+The exit code is 0 whatever was shed, 2 for a mistake in the arguments or a file, and 3 if the output couldn't be written. A closed pipe ends it quietly, with 141.
 
 ## Describe a spacecraft
 See [examples/satellite.json](examples/satellite.json). Numbers are whole, and at most 4,000,000,000. Names are made of letters, digits, `-`, `_` and `.`.
@@ -58,11 +58,12 @@ See [examples/bad-day.json](examples/bad-day.json). It has a number of `cycles`,
 
 1. In every cycle, each computer broadcasts who it hears, which devices it reaches, the plans that it knows and its tasks' state. Any one message makes up for those that were missed.
 2. When the set of computers that hear each other changes, or their links do, their leader makes a plan and announces it for a cycle that's `notice` ahead.
-3. A computer follows the newest plan that includes it, once that plan's cycle has come. It goes on sending a task's state until the new owner has it.
+3. A computer follows the newest plan that includes it, once that plan's cycle has come. It goes on sending a task's state until the new owner has it, but only a computer with a copy of the task passes that on.
 4. If the bus is split, two computers may run the same task. The device obeys the one with the newer plan.
 5. A computer that the others don't hear carries on with its last plan. It makes its own if an essential function that it could run is lost, or if nobody else plans for a change ([src/lookout.stet](src/lookout.stet)).
+6. A leader waits for a cycle in which nothing changes. If a fault keeps coming back, as a loose link does, there may be none. So a computer whose plan stays out of date makes one in the end, whoever leads.
 
-A failed computer's tasks start elsewhere `silence` + `notice` + 1 cycles after it stops, which is 7 by default. A deaf computer that has already been planned without doesn't delay that.
+A failed computer's tasks start elsewhere `silence` + `notice` + 1 cycles after it stops, which is 7 by default. A deaf computer that has already been planned without doesn't delay that. Other faults in those cycles may, and a link that changes in every cycle adds `silence` + 4.
 
 If one computer is unheard, and another fails or loses a link, the unheard one starts the lost essential tasks that it would keep as the last computer. It does so within `silence` + `notice` + 6 cycles of the second fault, whichever comes first, which is 12 by default. Warm-up is extra in both cases.
 
@@ -81,8 +82,9 @@ Of every cycle of every flight, whatever the faults ([src/flight_rules.stet](src
 Where the proofs stop:
 - They begin once the files have been read. Of the reading, it's only proved that no two tasks share a device. Turning `shed_order` into ranks is tested.
 - They end before the report is written, so they cover the cause that a plan records for shedding something, and not the work that the report blames.
-- A plan is proved right for the computers and links that its author counted on. That those are the working ones, and that any plan is ever made or arrives, is tested.
-- They allow the search to give up on any question.
+- A plan is proved right for the computers and links that its author counted on. That those are the working ones, and that any plan is ever made or arrives, is tested. So on a split bus, a computer that's left out may run optional work while an essential function that it could run is shed. [NOTES.md](NOTES.md) has the cases.
+- They allow the search to give up on any question, and so to shed an essential function that would fit.
+- They take a computer's word for whether a copy is warmed up.
 - A computer doesn't check the plans that it's sent. The budget proof relies on a bus that loses messages but never alters them, as the simulated one does.
 
 ## What's checked as it runs
@@ -91,10 +93,11 @@ The quick way of dividing work, in [src/balancing.stet](src/balancing.stet), has
 The program isn't proved never to stop on a bug, such as an index that's out of range. The proofs cover the cycles and plans that it completes.
 
 ## What's only tested
-- That the search doesn't give up too soon. The tests compare the planner with trying every division, on small spacecraft.
+- That the search doesn't give up too soon. The tests compare the planner with trying every division, on small spacecraft. They also check that it gets all of its steps, and only gives up on questions of room.
 - That the survivors settle on one plan once the faults stop, and that on a sound bus they switch in the same cycle and lose no state. The tests fly hundreds of random spacecraft through random faults.
 - That when faults last for good, plans stop coming, and each function ends up served or shed. That the essential functions of a computer or a group that's in touch with no other are served, and that a group that's larger than any other ends up on a plan for just itself. The tests fly thousands of random cases of each.
-- The two limits above on how soon tasks start, and how long a task waits for its state and warms up.
+- That a fault that keeps coming back doesn't stop essential tasks from being taken over, and that faults at launch have the same effect as later ones.
+- The limits above on how soon tasks start, and how long a task waits for its state and warms up.
 - Which messages the simulated bus loses.
 - Reading the files, and the report's figures and explanations.
 
