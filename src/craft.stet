@@ -33,6 +33,12 @@ pub data Function { name: Text, is_essential: Bool }
 pub data Timing {
   silence: SomeCycles = 3,  // how long a computer goes unheard before it's given up
   notice: SomeCycles = 3,   // how long before its first cycle a plan is announced
+  expiry: SomeCycles? = none,
+}
+
+// For how many cycles a state can be used, after the one in which its task last updated it.
+pub fn Timing.state_lifetime(self) -> Int {
+  if @expiry is some(cycles) { cycles } else { 10 * (@silence + @notice) }
 }
 
 pub data Craft {

@@ -60,3 +60,16 @@ test "a bad number, name or field is refused with its place" {
   expect complaint(`"obc-b"`, `"obc b"`).contains("computers[1].name")
   expect complaint(`"essential"`, `"esential"`).contains("esential")
 }
+
+test "expiry is at least 1, and by default ten times silence + notice" {
+  (timing, lifetime) = each(
+    (`{}`, 60),
+    (`{"expiry": 1}`, 1),
+    (`{"silence": 2, "notice": 5}`, 70),
+    (`{"silence": 4000000000, "notice": 4000000000}`, 80_000_000_000),
+  )
+  sample = read(satellite_file.replace(`"shed_order"`, "\"timing\": {timing}, \"shed_order\""))
+  expect sample.timing.state_lifetime() == lifetime
+  expect complaint(`"shed_order"`, `"timing": {"expiry": 0}, "shed_order"`)
+    .contains("timing.expiry")
+}

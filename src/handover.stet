@@ -1,12 +1,14 @@
 // How a task's state follows the task from one computer to another.
+import ./craft { Timing }
 
 // A stand-in for a real task's data, with enough in it to tell whether any was lost.
 pub data State {
-  born: Int,  // the cycle in which the task last started from nothing
-  runs: Int,  // how many times it has run since
+  born: Int,     // the cycle in which the task last started from nothing
+  runs: Int,     // how many times it has run since
+  updated: Int,  // the cycle in which it last ran
 }
 
-// When the state of the tasks in the first plan was born.
+// When the state of the tasks in the first plan was born, and last updated.
 pub const before_launch = -1
 
 fn State.is_ahead_of(self, other: State) -> Bool {
@@ -16,6 +18,11 @@ fn State.is_ahead_of(self, other: State) -> Bool {
 // What one computer has of one task's state.
 pub type Slot = unused | awaited(since: Int) | held(State)
 
+// It holds no state that has expired by this cycle.
+pub spec fn Slot.is_fresh(self, cycle: Int, timing: Timing) -> Bool {
+  if self is :held(state) { cycle <= state.updated + timing.state_lifetime() }
+}
+
 // The computer has, or is about to have, a copy of the task.
 pub fn Slot.want(edit self, cycle: Int) {
   if self == :unused { self = :awaited(cycle) }
@@ -24,6 +31,8 @@ pub fn Slot.want(edit self, cycle: Int) {
 // Another computer has sent its state. The one that's further on is kept, so a late or repeated
 // message never sets a task back.
 pub fn Slot.offer(edit self, offered: State) {
+  claim self == old self or self == :held(offered)
+
   match self {
     :unused => {}
     :awaited(_) => self = :held(offered)
@@ -42,9 +51,12 @@ pub fn Slot.hand_over(edit self, at_primary: State?) {
 }
 
 // Runs the task once, from nothing if there's no state.
-pub fn Slot.run(edit self, cycle: Int) -> State {
-  before = @state() else State { born: cycle, runs: 0 }
-  after = State { ..before, runs: before.runs + 1 }
+pub fn Slot.run(edit self, cycle: Int, timing: Timing) -> State {
+  proved require @is_fresh(cycle, timing)
+  claim result.updated == cycle
+
+  before = @state() else State { born: cycle, runs: 0, updated: cycle }
+  after = State { ..before, runs: before.runs + 1, updated: cycle }
   self = :held(after)
   after
 }

@@ -74,8 +74,11 @@ pub fn Node.launch(craft: Craft, me: Size, plan: Frozen<Plan>) -> Node {
   node.roster = Roster.launch(me, craft.timing.silence, plan)
   node.agenda.learn(plan)
   for seat in plan.seats_on(me) {
-    node.slots[seat.task] =
-      :held(State { born: handover.before_launch, runs: craft.tasks[seat.task].warmup })
+    node.slots[seat.task] = :held(State {
+      born: handover.before_launch,
+      runs: craft.tasks[seat.task].warmup,
+      updated: handover.before_launch,
+    })
   }
 
   node
@@ -254,6 +257,6 @@ fn Node.perform(edit self, craft: Craft, cycle: Int, plan: Plan, seat: Seat) -> 
     return :awaiting_state
   }
 
-  state = @slots[seat.task].run(cycle)
+  state = @slots[seat.task].run(cycle, craft.timing)
   if state.runs > craft.tasks[seat.task].warmup { :working(state) } else { :warming_up }
 }

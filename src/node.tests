@@ -35,7 +35,8 @@ test "the trio starts as its description says" {
 
 test "a task stops in the very cycle that its device is out of reach" {
   var node = launched(0)
-  expect activities(node.step(trio(), 0, [wheel], [])) == [:working(State { born: -1, runs: 5 })]
+  expect activities(node.step(trio(), 0, [wheel], []))
+    == [:working(State { born: -1, runs: 5, updated: 0 })]
   expect node.step(trio(), 1, [], []).jobs == []
 }
 
@@ -61,9 +62,9 @@ test "after a reset, a task waits for the computer that may have its state" {
   expect node.step(trio(), 20, [wheel], []).jobs == []
   expect activities(node.step(trio(), 21, [wheel], [frame_from(2, [plan], [none, none])]))
     == [:awaiting_state]
-  from_standby = frame_from(1, [plan], [State { born: -1, runs: 24 }, none])
+  from_standby = frame_from(1, [plan], [State { born: -1, runs: 24, updated: 19 }, none])
   expect activities(node.step(trio(), 22, [wheel], [from_standby]))
-    == [:working(State { born: -1, runs: 25 })]
+    == [:working(State { born: -1, runs: 25, updated: 22 })]
 }
 
 test "a computer that hears nobody plans for itself, and gives notice" {
@@ -71,7 +72,7 @@ test "a computer that hears nobody plans for itself, and gives notice" {
   turns = List.filled_by(13, at => node.step(trio(), 20 + at, [0, 1], []))
   expect turns.filter_map(turn => turn.announced?.id) == [PlanId { start: 28, author: 1 }]
   expect turns.find_where(turn => activities(turn) == [:warming_up]) == 8
-  expect activities(turns[12]) == [:working(State { born: 28, runs: 5 })]
+  expect activities(turns[12]) == [:working(State { born: 28, runs: 5, updated: 32 })]
 }
 
 test "a task waits for its state for just `silence` cycles" {

@@ -482,7 +482,8 @@ test "on a sound bus, all switch in the same cycle, and a task that moves loses 
         if job.activity is :working(state) { now[job.seat.task] = (job.seat.computer, state) }
         (computer, earlier) = before.get(job.seat.task) else continue
         if job.seat.role == :standby { continue }
-        expect job.activity == :working(State { ..earlier, runs: earlier.runs + 1 })
+        expect job.activity
+          == :working(State { ..earlier, runs: earlier.runs + 1, updated: snapshot.cycle })
         if computer != job.seat.computer { moves += 1 }
       }
 
@@ -491,4 +492,43 @@ test "on a sound bus, all switch in the same cycle, and a task that moves loses 
   }
 
   expect moves > 20
+}
+
+// This goes by when each state was seen to be made, and not by the date that it carries.
+test "whatever goes wrong, no task runs on a state that has expired" {
+  set_time_limit(120s)
+  var just_in_time = 0
+  for seed in 0..1000 {
+    var rng = random.new(seed), sample = random_spacecraft(edit rng)
+    expiry = craft.SomeCycles(1 + rng.below(15))
+    sample.timing.expiry = expiry
+    faults = random_lasting_faults(edit rng, sample)
+    scenario = Scenario { cycles: 70, faults, loss_percent: Percent(rng.below(2) * 30), seed }
+
+    var made_in = Map<(Size, Int, Int), Int>()  // by a state's task, birth and runs
+    for at, task in sample.tasks { made_in[(at, -1, task.warmup)] = -1 }
+    for snapshot in flight(sample, scenario) {
+      made = states_made(snapshot)
+      for (task, state) in made {
+        if state.born == snapshot.cycle and state.runs == 1 { continue }
+        age = snapshot.cycle - made_in[(task, state.born, state.runs - 1)]
+        expect (seed, age <= expiry) == (seed, true)
+        if age == expiry and expiry > 1 { just_in_time += 1 }
+      }
+
+      for (task, state) in made { made_in[(task, state.born, state.runs)] = snapshot.cycle }
+    }
+  }
+
+  expect just_in_time > 50
+}
+
+// The task and the new state of each copy that ran.
+fn states_made(snapshot: Snapshot) -> List<(Size, State)> {
+  snapshot.turns.filter_map(turn => turn).flat_map(turn => {
+    ran = turn.jobs
+      .filter(job => job.activity is :warming_up | :working(_))
+      .map(job => job.seat.task)
+    ran.map(task => (task, turn.frame.states[task] else panic("a task that ran has a state")))
+  })
 }

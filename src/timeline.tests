@@ -60,7 +60,7 @@ test "a task that was shed from the first plan has no state to lose" {
   run = Run {
     computer: 0,
     plan: PlanId { start: 7, author: 0 },
-    state: handover.State { born: 7, runs: 1 },
+    state: handover.State { born: 7, runs: 1, updated: 7 },
   }
 
   expect state_damage(none, run) == "having started from nothing in cycle 7"
