@@ -13,7 +13,7 @@
 - **What if it's only unheard for a while?** It can't know that, so it steps in just the same for an essential function that's lost meanwhile.
 - **What about a computer that's in touch with a follower, but not with its leader?** Plans aren't made through a go-between. It's planned without and carries on with its last plan, so a function that only it could take over is shed, even an essential one while it runs optional work.
 - **Should other computers relay a task's state?** They don't, and a plan doesn't ask who hears whom. So a standby that never hears its primary takes over with old state, and a task that moves to a computer that can't hear the old one starts from nothing.
-- **Does state get too old to use?** Here it never does, and old state needs no warm-up. Of two states, the one that has run for more cycles wins, even over one that started afresh and has been in use for hundreds of cycles.
+- **Which of two states is the better?** Of those that haven't expired, the one that has run for more cycles, even over one that started afresh and was updated later.
 - **Should a computer that keeps resetting be given up?** It isn't, if it's back within `silence` cycles each time. So a task there with no standby may never finish warming up, though another computer could run it. A link that's only ever lost for one cycle at a time prompts no plan either.
 
 ## Rules that must always hold
@@ -25,6 +25,7 @@
 6. No computer switches to a plan before its numbered cycle, and once the faults stop, all the survivors follow one plan.
 7. Once the faults stop changing, even if some last for good, new plans stop coming, and no function waits for ever on a failed computer. It's moved, or shed and explained.
 8. By then, if a working computer is in touch both ways with no other, every essential function that it would keep as the last computer is served somewhere.
+9. No task ever runs on a state that has expired.
 
 ## Other rules
 - Cycle 0 starts with the first plan in force, its tasks warmed up, and all the computers in touch.

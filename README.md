@@ -40,7 +40,7 @@ See [examples/satellite.json](examples/satellite.json). Numbers are whole, and a
 | `functions` | Each is a group of `tasks` that are only useful together. It has a `name`, and is optional unless `essential` is true. |
 | `tasks` | Each has a `name` and a `cost` in every cycle. It may have `devices`, a number of `standbys`, a `standby_cost` (its `cost` by default), and a `warmup`: the cycles for which it's of no use after losing its state. |
 | `shed_order` | Every optional function, beginning with the first to go. |
-| `timing` | `silence` is how many cycles a computer goes unheard before it's given up, and `notice` is how many cycles ahead a plan is announced. Both are 3 by default. |
+| `timing` | `silence` is how many cycles a computer goes unheard before it's given up, and `notice` is how many cycles ahead a plan is announced. Both are 3 by default. `expiry` is how long a task's state lasts, and is 10 × (`silence` + `notice`) by default. Each is at least 1. |
 | `search_steps` | How long the planner may search to settle whether something fits. The default is 200,000. |
 
 ## Describe a scenario
@@ -67,6 +67,9 @@ A failed computer's tasks start elsewhere `silence` + `notice` + 1 cycles after 
 
 If one computer is unheard, and another fails or loses a link, the unheard one starts the lost essential tasks that it would keep as the last computer. It does so within `silence` + `notice` + 6 cycles of the second fault, whichever comes first, which is 12 by default. Warm-up is extra in both cases.
 
+### Old state
+A state that its task last updated in cycle T can be used up to and including cycle T + `expiry`. Launch state counts as updated in cycle -1, and holding or passing on a state doesn't refresh it. After that it counts as no state, so a task with nothing better starts from nothing and warms up.
+
 ## What's proved
 Of every plan ([src/guarantees.stet](src/guarantees.stet) has the exact terms):
 - No computer is over its budget, has a task or a standby whose devices it can't reach, or has two copies of one task.
@@ -78,6 +81,7 @@ Of every cycle of every flight, whatever the faults ([src/flight_rules.stet](src
 - Any plan that a computer follows keeps all of those promises, however it arrived, and its cycle has come.
 - A working computer runs just what that plan gives it, less any task with a device that it can't reach in that cycle. So it's never over its budget. One that's down, or has no plan, runs nothing.
 - A device gets a command from each copy of its task that's running and warmed up, and from nothing else. If it gets any, it obeys exactly one copy, and never prefers one with an older plan.
+- No task runs on a state that has expired, going by the cycle that the state carries ([src/handover.stet](src/handover.stet)). That nothing but a run changes that cycle is tested.
 
 Where the proofs stop:
 - They begin once the files have been read. Of the reading, it's only proved that no two tasks share a device. Turning `shed_order` into ranks is tested.

@@ -15,12 +15,26 @@ fn State.is_ahead_of(self, other: State) -> Bool {
   @runs > other.runs or (@runs == other.runs and @born < other.born)
 }
 
+pub fn State.unless_expired(self, cycle: Int, timing: Timing) -> State? {
+  if cycle - @updated <= timing.state_lifetime() { self } else { none }
+}
+
 // What one computer has of one task's state.
 pub type Slot = unused | awaited(since: Int) | held(State)
 
 // It holds no state that has expired by this cycle.
 pub spec fn Slot.is_fresh(self, cycle: Int, timing: Timing) -> Bool {
   if self is :held(state) { cycle <= state.updated + timing.state_lifetime() }
+}
+
+// The wait for a newer state has been going on all along, so it doesn't begin again.
+pub fn Slot.expire(edit self, cycle: Int, timing: Timing) {
+  claim @is_fresh(cycle, timing)
+  claim if (old self).is_fresh(cycle, timing) { self == old self }
+
+  if self is :held(state) and state.unless_expired(cycle, timing) is none {
+    self = :awaited(state.updated + 1)
+  }
 }
 
 // The computer has, or is about to have, a copy of the task.

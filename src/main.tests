@@ -28,6 +28,18 @@ test "a file that's missing or wrong ends the command with 2" with scenarios {
   })
 }
 
+test "an expiry of 0 is refused" with scenarios {
+  with_tool(() => {
+    write_file(
+      "craft",
+      satellite_file.replace(`"shed_order"`, `"timing": {"expiry": 0}, "shed_order"`),
+    )
+    write_file("day", `{"cycles": 60}`)
+    outcome = run_command("run craft day")
+    expect outcome.exit_code == 2 and outcome.stdout == "" and outcome.stderr.contains("expiry")
+  })
+}
+
 test "plan shows what's left without a computer" with scenarios {
   with_tool(() => {
     expect run_command("plan craft --failed obc-a --failed payload").stdout == """

@@ -1,6 +1,6 @@
 // The rules that every computer follows. A computer knows the spacecraft's description, the cycle
 // number, which devices it can reach, and the frames that arrive from the others, and nothing else.
-import ./craft { Craft, positions }
+import ./craft { Craft }
 import ./handover { Slot, State }
 import ./lookout { Lookout }
 import ./planner { Seat }
@@ -41,6 +41,10 @@ pub type Node {
 
 // Every plan that it might follow or pass on keeps the planner's promises.
 pub spec fn Node.is_sound(self, craft: Craft) -> Bool { plans.are_sound(craft, @agenda.plans) }
+
+spec fn Node.has_fresh_states(self, craft: Craft, cycle: Int) -> Bool {
+  every slot in @slots { slot.is_fresh(cycle, craft.timing) }
+}
 
 // A computer that has just been reset.
 pub fn Node.boot(craft: Craft, me: Size, cycle: Int) -> Node {
@@ -129,13 +133,14 @@ pub fn Node.step(
   @agenda.forget_replaced(cycle)
   plan = @agenda.in_force(cycle)
   prove if is_trusted { @is_sound(craft) }
-  @take_in_states(cycle, plan, inbox)
+  @take_in_states(craft, cycle, plan, inbox)
 
   var jobs = List<Job>()
   if plan is some(current) {
     seats = duties(craft, current, @me, reachable)
     for at, seat in seats {
       invariant jobs.map(job => job.seat) == seats[..at]
+      invariant @has_fresh_states(craft, cycle)
 
       jobs.push(Job { seat, activity: @perform(craft, cycle, current, seat) })
     }
@@ -188,20 +193,31 @@ fn Node.announce(edit self, craft: Craft, cycle: Int) -> Frozen<Plan> {
 }
 
 // A computer collects a task's state from the time that it learns it's to have a copy.
-fn Node.take_in_states(edit self, cycle: Int, in_force: Frozen<Plan>?, inbox: [Frozen<Frame>]) {
+fn Node.take_in_states(
+  edit self,
+  craft: Craft,
+  cycle: Int,
+  in_force: Frozen<Plan>?,
+  inbox: [Frozen<Frame>],
+) {
+  claim @has_fresh_states(craft, cycle)
+
   mine = @agenda.plans.flat_map(plan => plan.seats_on(@me))
-  for task in positions(@slots.size) {
-    edit slot = @slots[task]
+  for task, edit slot in @slots {
+    slot.expire(cycle, craft.timing)
     if mine.any(seat => seat.task == task) {
       slot.want(cycle)
       for frame in inbox {
-        if frame.states[task] is some(state) { slot.offer(state) }
+        if frame.states[task]?.unless_expired(cycle, craft.timing) is some(state) {
+          slot.offer(state)
+        }
       }
     } else if slot != :unused {
       // A task that's shed starts from nothing if it returns.
       if @agenda.plans.all(plan => plan.primary_of(task) is none) { slot = :unused }
       primary = in_force?.primary_of(task)
-      slot.hand_over(inbox.first_where(frame => frame.status.sender == primary)?.states[task])
+      theirs = inbox.first_where(frame => frame.status.sender == primary)?.states[task]
+      slot.hand_over(theirs?.unless_expired(cycle, craft.timing))
     }
   }
 }
@@ -248,6 +264,9 @@ fn duties(craft: Craft, plan: Plan, me: Size, reachable: [Size]) -> List<Seat> {
 }
 
 fn Node.perform(edit self, craft: Craft, cycle: Int, plan: Plan, seat: Seat) -> Activity {
+  proved require @has_fresh_states(craft, cycle)
+  claim @has_fresh_states(craft, cycle)
+
   if seat.role == :standby { return :standing_by }
 
   // Before a task starts from nothing, each of the others gets the chance to send its state.

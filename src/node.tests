@@ -110,3 +110,19 @@ test "a restarted computer that has to plan leaves the tasks where the others' p
     else panic("one plan")
   expect mine.includes(0) and Set.of(mine.arrangement.seats) == Set.of(theirs.arrangement.seats)
 }
+
+test "a state that's further on replaces another only until it expires" {
+  var node = launched(0)
+  for cycle in 0..100 { _ = node.step(trio(), cycle, [wheel], []) }
+  (updated, runs) = each((40, 501), (39, 105))
+  inbox = [frame_from(2, [], [State { born: -1, runs: 500, updated }, none])]
+  expect activities(node.step(trio(), 100, [wheel], inbox))
+    == [:working(State { born: -1, runs, updated: 100 })]
+}
+
+test "launch state counts as updated in cycle -1, and holding it doesn't refresh it" {
+  var standby = launched(2)
+  inbox = [0, 1].map(sender => frame_from(Size(sender), [first_plan(trio())], [none, none]))
+  sent = List.filled_by(70, cycle => standby.step(trio(), cycle, [0, 1], inbox).frame.states[0])
+  expect sent.find_where(state => state is none) == 60
+}

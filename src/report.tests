@@ -1,5 +1,5 @@
 import ./flights { fault }
-import ./samples { pair_and_bystander, parse, trio }
+import ./samples { pair_and_bystander, parse, steering_pair, trio }
 import ./scenario { Fault }
 
 // The part of a 30-cycle flight's report that has this title.
@@ -289,5 +289,70 @@ test "a computer that's both deaf and unheard is ready for the others to fail" {
       bus messages missed: 141
       commands that a device refused from a second copy of its task: 14
 
+    """
+}
+
+// The report as far as the end of its timeline.
+fn summary(sample: Craft, scenario: Scenario) -> Text {
+  "{run(sample, scenario).cut_text("\n\nPlan 1,").0}"
+}
+
+test "a state can be used in the last cycle before it expires" {
+  faults = [fault(:miss(0, 1), 10), fault(:down(0), 61)]
+  expect summary(steering_pair(), Scenario { cycles: 100, faults }) == """
+    Functions
+      function  kind       served  interruptions  longest  at the end
+      attitude  essential  93/100  1              7        served
+
+    Interruptions
+      function  cycles  length  why
+      attitude  61-67   7       a down (7)
+
+    Timeline
+      10  the bus starts losing all messages from a to b
+      61  a goes down
+      65  b announces plan 2 for cycle 68, without a
+      68  plan 2 takes effect on b, c
+      68  steer runs on b, with 52 cycles of its state lost
+    """
+}
+
+test "a cycle later, the task starts from nothing" {
+  faults = [fault(:miss(0, 1), 10), fault(:down(0), 62)]
+  expect summary(steering_pair(), Scenario { cycles: 100, faults }) == """
+    Functions
+      function  kind       served  interruptions  longest  at the end
+      attitude  essential  89/100  1              11       served
+
+    Interruptions
+      function  cycles  length  why
+      attitude  62-72   11      a down (7), steer warming up (4)
+
+    Timeline
+      10  the bus starts losing all messages from a to b
+      62  a goes down
+      66  b announces plan 2 for cycle 69, without a
+      69  plan 2 takes effect on b, c
+      73  steer runs on b, having started from nothing in cycle 69
+    """
+}
+
+test "with a short expiry, a standby's state expires while it waits for the plan" {
+  var sample = steering_pair()
+  sample.timing.expiry = 7
+  expect summary(sample, Scenario { cycles: 60, faults: [fault(:down(0), 30)] }) == """
+    Functions
+      function  kind       served  interruptions  longest  at the end
+      attitude  essential  49/60   1              11       served
+
+    Interruptions
+      function  cycles  length  why
+      attitude  30-40   11      a down (7), steer warming up (4)
+
+    Timeline
+      30  a goes down
+      34  b announces plan 2 for cycle 37, without a
+      37  plan 2 takes effect on b, c
+      41  steer runs on b, having started from nothing in cycle 37
     """
 }

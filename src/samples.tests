@@ -81,6 +81,19 @@ pub fn pair_and_bystander() -> Craft {
     `)
 }
 
+// The same with no imaging, and a longer warm-up.
+pub fn steering_pair() -> Craft {
+  parse(`
+    {"computers": [
+      {"name": "a", "budget": 10, "devices": ["wheels"]},
+      {"name": "b", "budget": 10, "devices": ["wheels"]},
+      {"name": "c", "budget": 5, "devices": []}],
+    "functions": [
+      {"name": "attitude", "essential": true, "tasks": [
+        {"name": "steer", "cost": 8, "devices": ["wheels"], "standbys": 1, "standby_cost": 2, "warmup": 4}]}]}
+    `)
+}
+
 // The sample satellite with obc-c, which is listed last and is like obc-a.
 pub fn satellite_with_spare() -> Craft {
   var sample = satellite()

@@ -498,7 +498,7 @@ test "on a sound bus, all switch in the same cycle, and a task that moves loses 
 test "whatever goes wrong, no task runs on a state that has expired" {
   set_time_limit(120s)
   var just_in_time = 0
-  for seed in 0..1000 {
+  for seed in 0..2000 {
     var rng = random.new(seed), sample = random_spacecraft(edit rng)
     expiry = craft.SomeCycles(1 + rng.below(15))
     sample.timing.expiry = expiry
