@@ -1,5 +1,5 @@
 import ./flights { fault }
-import ./samples { pair_and_bystander, parse, steering_pair, trio }
+import ./samples { pair_and_bystander, parse, steering_pair, trio, with_understudy }
 import ./scenario { Fault }
 
 // The part of a 30-cycle flight's report that has this title.
@@ -354,5 +354,26 @@ test "with a short expiry, a standby's state expires while it waits for the plan
       34  b announces plan 2 for cycle 37, without a
       37  plan 2 takes effect on b, c
       41  steer runs on b, having started from nothing in cycle 37
+    """
+}
+
+test "a computer that's in touch with only a follower makes no plan while nothing is lost" {
+  faults = [fault(:miss(3, 0), 10), fault(:miss(3, 1), 10), fault(:miss(2, 0), 10)]
+  expect summary(with_understudy(), Scenario { cycles: 100, faults }) == """
+    Functions
+      function  kind       served   interruptions  longest  at the end
+      attitude  essential  100/100  0              0        served
+      command   essential  100/100  0              0        served
+      imaging   optional   100/100  0              0        served
+
+    Interruptions
+      none
+
+    Timeline
+      10  the bus starts losing all messages from d to a
+      10  the bus starts losing all messages from d to b
+      10  the bus starts losing all messages from c to a
+      14  b announces plan 2 for cycle 17, without d
+      17  plan 2 takes effect on a, b, c
     """
 }

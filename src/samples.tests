@@ -94,6 +94,22 @@ pub fn steering_pair() -> Craft {
     `)
 }
 
+// a runs `steer` and b runs `uplink`. d could run either, but not both, in place of `capture`.
+pub fn with_understudy() -> Craft {
+  parse(`
+    {"computers": [
+      {"name": "a", "budget": 10, "devices": ["wheels"]},
+      {"name": "b", "budget": 10, "devices": ["radio"]},
+      {"name": "c", "budget": 10, "devices": []},
+      {"name": "d", "budget": 10, "devices": ["wheels", "radio", "camera"]}],
+    "functions": [
+      {"name": "attitude", "essential": true, "tasks": [{"name": "steer", "cost": 8, "devices": ["wheels"]}]},
+      {"name": "command", "essential": true, "tasks": [{"name": "uplink", "cost": 8, "devices": ["radio"]}]},
+      {"name": "imaging", "tasks": [{"name": "capture", "cost": 6, "devices": ["camera"]}]}],
+    "shed_order": ["imaging"]}
+    `)
+}
+
 // The sample satellite with obc-c, which is listed last and is like obc-a.
 pub fn satellite_with_spare() -> Craft {
   var sample = satellite()

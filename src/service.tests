@@ -1,7 +1,9 @@
 import random
 import ./craft { Computer, SomeCycles }
 import ./flights { fault, flight, random_faults, random_lasting_faults, random_spacecraft }
-import ./samples { pair_and_bystander, parse, quartet, satellite, satellite_with_spare, trio }
+import ./samples {
+  pair_and_bystander, parse, quartet, satellite, satellite_with_spare, trio, with_understudy,
+}
 import ./scenario { Fault, Percent, Scenario }
 
 // Each interruption's first cycle and its phases, in a flight.
@@ -104,6 +106,25 @@ test "an unheard computer takes over the essential functions that the others los
   expect interruptions_of(satellite(), attitude, cut, 200)
     == ["50: steer cut off on obc-a 4, shed 3"]
   expect interruptions_of(satellite(), command, cut, 200) == []
+}
+
+test "a computer that's left out gives up its optional work for a lost essential function" {
+  (a, b, c, d, radio) = (Size(0), Size(1), Size(2), Size(3), Size(1))
+  on_bus: List<Fault> = each(
+    [fault(:miss(d, none), 10)],
+    [fault(:miss(d, a), 10), fault(:miss(d, b), 10), fault(:miss(c, a), 10)],
+  )
+  sample = with_understudy()
+  snapshots = flight(sample, Scenario { cycles: 100, faults: on_bus + [fault(:cut(b, radio), 50)] })
+
+  (attitude, command, imaging) = (Size(0), Size(1), Size(2))
+  expect snapshots.all(snapshot => obstacle(sample, snapshot, attitude) is none)
+  expect snapshots[..50].all(snapshot => obstacle(sample, snapshot, imaging) is none)
+  for snapshot in snapshots[62..] {
+    expect obstacle(sample, snapshot, command) is none
+    expect obstacle(sample, snapshot, imaging) == :shed
+    expect snapshot.turns.all(turn => turn?.announced is none)
+  }
 }
 
 test "a group that the others don't hear takes over as a lone computer does" {
