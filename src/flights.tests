@@ -86,3 +86,11 @@ pub fn random_spacecraft(edit rng: random.Rng, max_computers: Size = 5) -> Craft
   computer_count = Size(1 + rng.below(max_computers))
   Craft { ..random_craft(edit rng, computer_count, 5), timing }
 }
+
+// One whose essential functions have to compete for the few computers that reach their devices.
+pub fn random_crowded_spacecraft(edit rng: random.Rng) -> Craft {
+  var sample = random_spacecraft(edit rng, max_computers: 7)
+  for at, edit function in sample.functions { function.is_essential = at < 4 }
+  for edit computer in sample.computers { computer.devices.retain(_ => rng.below(4) > 0) }
+  sample
+}

@@ -1,5 +1,6 @@
 import ./flights {
-  fault, flight, random_faults, random_lasting_faults, random_spacecraft, random_split,
+  fault, flight, random_crowded_spacecraft, random_faults, random_lasting_faults, random_spacecraft,
+  random_split,
 }
 import ./handover { State }
 import ./planner
@@ -392,6 +393,85 @@ test "after a bus fault and another, those functions start within silence + noti
     for task in tasks_of_lone_computers(sample, late[0].troubles) {
       idle = late.count(snapshot => not is_started(snapshot, task))
       expect (seed, task, idle) == (seed, task, 0)
+      checked += 1
+    }
+  }
+
+  expect checked > 1000
+}
+
+// The other working computers from which some chain of messages reaches this one.
+fn upstream_of(snapshot: Snapshot, me: Size) -> List<Size> {
+  var found: List<Size> = [me], next = 0
+  while next < found.size {
+    for other, turn in snapshot.turns {
+      if turn is not none and not snapshot.troubles.any(each => each.blocks(other, found[next])) {
+        found.push_unique(other)
+      }
+    }
+
+    next += 1
+  }
+
+  found[1..]
+}
+
+// The essential tasks that the computer runs, less those of functions that it can know others to
+// be serving.
+fn essential_duties(sample: Craft, snapshot: Snapshot, me: Size) -> List<Size> {
+  served_by_others = upstream_of(snapshot, me)
+    .flat_map(other => snapshot.turns[other]?.jobs else [])
+    .filter(job => job.activity is :working(_))
+    .map(job => job.seat.task)
+  primaries = (snapshot.turns[me]?.jobs else []).filter(job => job.seat.role == :primary)
+  primaries.map(job => job.seat.task).filter(task => {
+    function = sample.tasks[task].function
+    sample.functions[function].is_essential
+      and not sample.tasks_of(function).all(each => served_by_others.has(each))
+  })
+}
+
+fn could_run(sample: Craft, snapshot: Snapshot, me: Size, tasks: [Size]) -> Bool {
+  computer = sample.computers[me]
+  snapshot.turns[me] is not none
+    and Set.of(tasks).keys().sum(task => Int(sample.tasks[task].cost)) <= computer.budget
+    and tasks
+      .flat_map(task => sample.tasks[task].devices)
+      .all(target => computer.devices.has(target) and not snapshot.troubles.has(:cut(me, target)))
+}
+
+fn unserved_essentials(sample: Craft, snapshot: Snapshot) -> List<Size> {
+  positions(sample.functions.size).filter(function => {
+    sample.functions[function].is_essential
+      and service.obstacle(sample, snapshot, function) is not none
+  })
+}
+
+test "whatever faults last, an essential function is served if any computer has room for it" {
+  set_time_limit(120s)
+  is_split = each(false, true)
+  var checked = 0
+  for seed in 0..2000 {
+    var rng = random.new(seed)
+    sample = random_crowded_spacecraft(edit rng)
+    faults = if is_split {
+      random_split(edit rng, sample)
+    } else {
+      random_lasting_faults(edit rng, sample)
+    }
+
+    late = flight(sample, Scenario { cycles: 120, faults })[100..]
+    has_settled = late.all(snapshot => snapshot.turns.all(turn => turn?.announced is none))
+    expect (seed, has_settled) == (seed, true)
+
+    last = late[19]
+    for function in unserved_essentials(sample, last) {
+      with_room = positions(sample.computers.size).filter(me => {
+        tasks = essential_duties(sample, last, me) + sample.tasks_of(function)
+        could_run(sample, last, me, tasks)
+      })
+
+      expect (seed, function, with_room) == (seed, function, [])
       checked += 1
     }
   }
