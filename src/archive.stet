@@ -1,7 +1,7 @@
 // The plans that were made in a flight, and what each of them shed.
 import ./craft { Craft, positions }
 import ./overview { section }
-import ./planner { Survivor }
+import ./planner { Shed, Survivor }
 import ./plans { Plan, PlanId }
 import ./shedding
 import ./simulation { Snapshot }
@@ -31,21 +31,22 @@ pub fn Archive.note(edit self, snapshot: Snapshot) {
 // Plans are numbered from 1, in the order that they were announced.
 pub fn Archive.number_of(self, id: PlanId) -> Int { @entries[id].number }
 
-// A section for each plan that any computer followed. What's shed depends only on the survivors, so
-// it's explained once for each set of them.
+// A section for each plan that any computer followed. Where the same survivors shed the same work,
+// it's only explained once.
 pub fn Archive.sections(self, craft: Craft) -> List<Text> {
-  var sections = List<Text>(), explained_in = Map<List<Survivor>, Int>()
+  var sections = List<Text>(), explained_in = Map<(List<Survivor>, List<Shed>), Int>()
   for id, entry in @entries {
     if not entry.was_followed { continue }
     plan = entry.plan
+    situation = (copy plan.survivors, copy plan.arrangement.shed)
     var lines = overview.seating(craft, plan.survivors, plan.arrangement.seats)
     if plan.arrangement.shed.is_empty() {
       lines.push("sheds nothing")
-    } else if explained_in.get(plan.survivors) is some(earlier) {
+    } else if explained_in.get(situation) is some(earlier) {
       lines.push("sheds what plan {earlier} does, for the same reasons")
     } else {
       lines += shedding.explain(craft, plan.survivors, plan.arrangement).map(why => "sheds {why}")
-      explained_in[plan.survivors] = entry.number
+      explained_in[situation] = entry.number
     }
 
     title = "Plan {entry.number}, from cycle {id.start}, {losses(craft, plan)}"

@@ -7,7 +7,7 @@ pub spec fn Arrangement.is_sound(self, craft: Craft, survivors: [Survivor]) -> B
 
   carries_out(craft, survivors, @kept, @seats)
     and sheds_in_order(craft, survivors, @kept, @shed)
-    and puts_essentials_first(craft, survivors, @kept)
+    and puts_essentials_first(craft, survivors, @kept, @shed)
     and accounts_for_all(craft, @kept, @shed)
     and every want in @kept { is_asked_for(craft, want) }
 }
@@ -133,7 +133,7 @@ pub spec fn sheds_in_order(
   every each in shed {
     not kept.has(each.want) and match each.cause {
       :no_room => cannot_fit(craft, survivors, above(craft, kept, each.want) + [each.want])
-      :undecided => true
+      :undecided | :left_to_others => true
       :held_back => is_optional(craft, each.want) and doubts_an_essential(craft, shed)
     }
   }
@@ -151,12 +151,31 @@ pub spec fn doubts_an_essential(craft: Craft, shed: [Shed]) -> Bool {
   any each in shed { each.cause == :undecided and tier(craft, each.want) == 0 }
 }
 
-// Optional work runs only if each essential function that's shed couldn't have run anyway.
-pub spec fn puts_essentials_first(craft: Craft, survivors: [Survivor], kept: [Want]) -> Bool {
+// Nothing is left to others but functions that the planner was told they run.
+pub spec fn leaves_only(elsewhere: [Size], shed: [Shed]) -> Bool {
+  every each in shed {
+    if each.cause == :left_to_others {
+      each.want is :function(function) and elsewhere.has(function)
+    }
+  }
+}
+
+pub spec fn is_left_to_others(shed: [Shed], want: Want) -> Bool {
+  shed.has(Shed { want, cause: :left_to_others })
+}
+
+// Optional work runs only if each essential function that's shed is left to others, or couldn't
+// have run anyway.
+pub spec fn puts_essentials_first(
+  craft: Craft,
+  survivors: [Survivor],
+  kept: [Want],
+  shed: [Shed],
+) -> Bool {
   if kept.any(want => is_optional(craft, want)) {
     every at, function in craft.functions {
       if function.is_essential and not kept.has(:function(at)) {
-        cannot_run(craft, survivors, kept, at)
+        is_left_to_others(shed, :function(at)) or cannot_run(craft, survivors, kept, at)
       }
     }
   }

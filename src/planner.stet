@@ -17,9 +17,10 @@ pub type Role = primary | standby
 pub data Seat { task: Size, role: Role, computer: Size }
 
 pub type Cause =
-  | no_room    // it can't fit beside the kept work that outranks it
-  | undecided  // the search ran out of steps
-  | held_back  // it's optional, and an essential function was left undecided
+  | no_room         // it can't fit beside the kept work that outranks it
+  | undecided       // the search ran out of steps
+  | held_back       // it's optional, and an essential function was left undecided
+  | left_to_others  // computers outside the plan run it
 
 pub data Shed { want: Want, cause: Cause }
 
@@ -33,9 +34,17 @@ pub fn survivors_without(craft: Craft, failed: [Size]) -> List<Survivor> {
 }
 
 // Takes the wants in order of rank, and keeps each one that fits beside those already kept. They
-// may all be moved to make room for it.
-pub fn arrange(craft: Craft, survivors: [Survivor]) -> Arrangement {
+// may all be moved to make room for it. The functions in `elsewhere` are run by other computers, so
+// they only get room that no other essential function needs.
+pub fn arrange(craft: Craft, survivors: [Survivor], elsewhere: [Size] = []) -> Arrangement {
   claim result.is_sound(craft, survivors)
+  claim leaves_only(elsewhere, result.shed)
+
+  reserved = if elsewhere.is_empty() {
+    List<Want>()
+  } else {
+    essentials_kept(craft, survivors, elsewhere)
+  }
 
   var kept = List<Want>(), shed = List<Shed>(), seats = List<Seat>(), is_in_doubt = false
   ranked = ranking(craft)
@@ -46,7 +55,8 @@ pub fn arrange(craft: Craft, survivors: [Survivor]) -> Arrangement {
       every each in kept { not is_optional(craft, each) }
     }
 
-    invariant is_in_doubt or are_settled(craft, survivors, kept, ranked[..at])
+    invariant is_in_doubt or are_settled(craft, survivors, kept, shed, ranked[..at])
+    invariant leaves_only(elsewhere, shed)
     invariant every each in shed { ranked[..at].has(each.want) }
     invariant if is_in_doubt { doubts_an_essential(craft, shed) }
     invariant sheds_in_order(craft, survivors, kept, shed)
@@ -65,6 +75,14 @@ pub fn arrange(craft: Craft, survivors: [Survivor]) -> Arrangement {
     // A standby goes with its function, and isn't listed as shed.
     if want is :standby(_, _) and not kept.has(:function(want.function_in(craft))) { continue }
 
+    if want is :function(function)
+        and elsewhere.has(function)
+        and is_in_reach(craft, survivors, function)
+        and fit(craft, survivors, copy kept + copy reserved + [want]) is not :fits(_) {
+      shed.push(Shed { want, cause: :left_to_others })
+      continue
+    }
+
     // Optional work never runs while an essential function that might fit doesn't.
     if is_in_doubt and not craft.functions[want.function_in(craft)].is_essential {
       shed.push(Shed { want, cause: :held_back })
@@ -74,7 +92,7 @@ pub fn arrange(craft: Craft, survivors: [Survivor]) -> Arrangement {
     pieces = pieces_for(craft, survivors, copy kept + [want])
     match packing.pack(pieces, budgets(craft), craft.search_steps) {
       :fits(hosts) => {
-        proof stay_settled(craft, survivors, kept, ranked[..at], want)
+        proof stay_settled(craft, survivors, kept, shed, ranked[..at], want)
         proof causes_stay_true(craft, survivors, kept, shed, want)
         kept.push(want)
         seats = seats_for(pieces, hosts)
@@ -94,16 +112,39 @@ pub fn arrange(craft: Craft, survivors: [Survivor]) -> Arrangement {
   }
 
   prove accounts_for_all(craft, kept, shed)
-  prove puts_essentials_first(craft, survivors, kept)
+  prove puts_essentials_first(craft, survivors, kept, shed)
   Arrangement { kept, shed, seats }
+}
+
+// The essential functions that there's room for, in order of rank, if those in `elsewhere` need
+// none.
+pub fn essentials_kept(craft: Craft, survivors: [Survivor], elsewhere: [Size] = []) -> List<Want> {
+  var kept = List<Want>()
+  for want in functions(craft, is_essential: true) {
+    if elsewhere.has(want.function_in(craft)) { continue }
+    if fit(craft, survivors, copy kept + [want]) is :fits(_) { kept.push(want) }
+  }
+
+  kept
+}
+
+fn is_in_reach(craft: Craft, survivors: [Survivor], function: Size) -> Bool {
+  craft.tasks_of(function)
+    .all(task => not hosts_for(craft.tasks[task].devices, survivors).is_empty())
 }
 
 // Keeps and sheds what `arrange` does, but tries to leave tasks where they were, and to replace a
 // lost primary with its standby.
-pub fn rearrange(craft: Craft, survivors: [Survivor], before: [Seat]) -> Arrangement {
+pub fn rearrange(
+  craft: Craft,
+  survivors: [Survivor],
+  before: [Seat],
+  elsewhere: [Size] = [],
+) -> Arrangement {
   claim result.is_sound(craft, survivors)
+  claim leaves_only(elsewhere, result.shed)
 
-  var arrangement = arrange(craft, survivors)
+  var arrangement = arrange(craft, survivors, elsewhere)
   pieces = pieces_for(craft, survivors, arrangement.kept)
   if balancing.propose(pieces, budgets(craft), homes(pieces, before)) is some(hosts)
       and packing.is_packing(pieces, budgets(craft), hosts) {

@@ -114,6 +114,27 @@ test "a lost primary's standby takes over, and other tasks stay where they are" 
   ]
 }
 
+test "a function that others run never takes room from an essential one that they don't" {
+  var rng = random.new(6), changed = 0
+  for _ in 0..2000 {
+    sample = random_craft(edit rng, 2, 6)
+    survivors = survivors_without(sample, [])
+    elsewhere = positions(sample.functions.size).filter(_ => rng.below(2) == 0)
+    needed = essentials_kept(sample, survivors, elsewhere)
+    (usual, arranged) = (arrange(sample, survivors), arrange(sample, survivors, elsewhere))
+    expect needed.all(want => arranged.kept.has(want))
+
+    // Where it takes none anyway, it's kept as ever.
+    if needed.all(want => usual.kept.has(want)) {
+      expect arranged.seats == usual.seats
+    } else {
+      changed += 1
+    }
+  }
+
+  expect changed > 20
+}
+
 // The model: each copy is a task and a cost, and every computer is tried for it.
 fn fits(craft: Craft, alive: [Size], copies: [(Size, Int)], placed: [(Size, Int, Size)]) -> Bool {
   (task, cost) = copies.first() else return true

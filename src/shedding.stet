@@ -17,6 +17,7 @@ pub fn explain(craft: Craft, survivors: [Survivor], arrangement: Arrangement) ->
         describe(craft, survivors, shed.want, reason(craft, survivors, arrangement, shed.want))
       :undecided => "it may fit, but the search gave up (search_steps is {craft.search_steps})"
       :held_back => "no optional work runs while an essential function that may fit is shed"
+      :left_to_others => "it's left to computers outside this plan, which were heard to run it"
     }
 
     mark = if shed.want.is_essential_function(craft) { " (ESSENTIAL)" } else { "" }

@@ -1,5 +1,5 @@
 import random
-import ./samples { parse, random_craft, satellite }
+import ./samples { parse, random_craft, satellite, with_understudy }
 
 fn explained(craft: Craft, failed: [Size]) -> List<Text> {
   survivors = planner.survivors_without(craft, failed)
@@ -12,6 +12,15 @@ test "the lone payload computer lacks devices, and a partner for a standby" {
     "command (ESSENTIAL): uplink needs a computer that reaches radio, and none does",
     "standby 1 of charge: each copy needs its own computer, and only payload can run the task",
     "imaging: it doesn't fit beside higher-ranked power, thermal (cost 100, budget 90 on payload)",
+  ]
+}
+
+test "lack of room isn't blamed for what's left to others" {
+  sample = with_understudy()
+  survivors = planner.survivors_without(sample, [0, 1, 2])
+  expect explain(sample, survivors, planner.arrange(sample, survivors, elsewhere: [0])) == [
+    "attitude (ESSENTIAL): it's left to computers outside this plan, which were heard to run it",
+    "imaging: it doesn't fit beside higher-ranked command (cost 14, budget 10 on d)",
   ]
 }
 

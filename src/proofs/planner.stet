@@ -60,11 +60,19 @@ spec fn may_precede(craft: Craft, earlier: Want, later: Want) -> Bool {
   }
 }
 
-// Each essential function that has been considered is kept, or can't run.
-spec fn are_settled(craft: Craft, survivors: [Survivor], kept: [Want], considered: [Want]) -> Bool {
+// Each essential function that has been considered is kept, is left to others, or can't run.
+spec fn are_settled(
+  craft: Craft,
+  survivors: [Survivor],
+  kept: [Want],
+  shed: [Shed],
+  considered: [Want],
+) -> Bool {
   every want in considered {
     if want is :function(function) and not is_optional(craft, want) {
-      kept.has(want) or cannot_run(craft, survivors, kept, function)
+      kept.has(want)
+        or is_left_to_others(shed, want)
+        or cannot_run(craft, survivors, kept, function)
     }
   }
 }
@@ -73,11 +81,12 @@ proof fn stay_settled(
   craft: Craft,
   survivors: [Survivor],
   kept: [Want],
+  shed: [Shed],
   considered: [Want],
   next: Want,
 ) {
-  claim if are_settled(craft, survivors, kept, considered) {
-    are_settled(craft, survivors, kept + [next], considered)
+  claim if are_settled(craft, survivors, kept, shed, considered) {
+    are_settled(craft, survivors, kept + [next], shed, considered)
   }
 
   prove every function: Size {
