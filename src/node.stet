@@ -2,6 +2,7 @@
 // number, which devices it can reach, and the frames that arrive from the others, and nothing else.
 import ./craft { Craft }
 import ./handover { Slot, State }
+import ./hearsay { Hearsay, Word }
 import ./lookout { Lookout }
 import ./planner { Seat }
 import ./plans { Agenda, Plan, PlanId }
@@ -9,7 +10,12 @@ import ./roster { Roster, Status }
 
 // What a computer broadcasts at the end of every cycle. Each frame repeats all that the others
 // need, so there are no acknowledgments, and any one frame makes up for those that were missed.
-pub data Frame { status: Frozen<Status>, plans: List<Frozen<Plan>>, states: List<State?> }
+pub data Frame {
+  status: Frozen<Status>,
+  plans: List<Frozen<Plan>>,
+  states: List<State?>,
+  words: List<Frozen<Word>> = [],  // its own, and those that it passes on
+}
 
 pub type Activity =
   | standing_by
@@ -32,6 +38,7 @@ pub data Turn {
 pub type Node {
   pub readonly me: Size,
   roster: Roster,
+  hearsay: Hearsay,
   lookout: Lookout,
   agenda: Agenda,
   slots: List<Slot>,  // one for each task
@@ -53,6 +60,7 @@ pub fn Node.boot(craft: Craft, me: Size, cycle: Int) -> Node {
   Node {
     me,
     roster: Roster(me, craft.timing.silence, cycle),
+    hearsay: Hearsay(craft, me),
     lookout: Lookout(),
     agenda: Agenda.empty(),
     slots: List.filled(craft.tasks.size, Slot.unused),
@@ -116,6 +124,7 @@ pub fn Node.step(
   @roster.update(cycle, reachable, inbox.map(frame => frame.status))
   spec is_trusted = @is_sound(craft) and inbox.all(frame => plans.are_sound(craft, frame.plans))
   for frame in inbox {
+    @hearsay.learn(cycle, frame.words)
     for plan in frame.plans {
       invariant if is_trusted { @is_sound(craft) }
 
@@ -146,13 +155,15 @@ pub fn Node.step(
     }
   }
 
-  frame = Frame {
-    status: Frozen.of(status),
-    plans: @agenda.plans,
-    states: @slots.map(slot => slot.state()),
-  }
-
+  frame = @frame(cycle, Frozen.of(status), jobs)
   Turn { plan, is_left_out: finding == :left_out, jobs, announced, frame }
+}
+
+fn Node.frame(self, cycle: Int, status: Frozen<Status>, jobs: [Job]) -> Frame {
+  working = jobs.filter(job => job.activity is :working(_)).map(job => job.seat.task)
+  var words = @hearsay.news(cycle)
+  words.push(Frozen.of(Word { cycle, status, working }))
+  Frame { status, plans: @agenda.plans, states: @slots.map(slot => slot.state()), words }
 }
 
 // A plan that leaves this computer out was made by one that took it for dead. It carries on with
