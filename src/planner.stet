@@ -43,7 +43,7 @@ pub fn arrange(craft: Craft, survivors: [Survivor], elsewhere: [Size] = []) -> A
   reserved = if elsewhere.is_empty() {
     List<Want>()
   } else {
-    essentials_kept(craft, survivors, elsewhere)
+    essentials_needed(craft, survivors, elsewhere)
   }
 
   var kept = List<Want>(), shed = List<Shed>(), seats = List<Seat>(), is_in_doubt = false
@@ -116,12 +116,20 @@ pub fn arrange(craft: Craft, survivors: [Survivor], elsewhere: [Size] = []) -> A
   Arrangement { kept, shed, seats }
 }
 
-// The essential functions that there's room for, in order of rank, if those in `elsewhere` need
-// none.
-pub fn essentials_kept(craft: Craft, survivors: [Survivor], elsewhere: [Size] = []) -> List<Want> {
+// The essential functions that a plan keeps, besides any in `elsewhere`. Leaving those to others
+// never costs one that it would have kept anyway.
+pub fn essentials_needed(craft: Craft, survivors: [Survivor], elsewhere: [Size]) -> List<Want> {
+  usual =
+    essentials_kept(craft, survivors).filter(want => not elsewhere.has(want.function_in(craft)))
+  widened = essentials_kept(craft, survivors, elsewhere)
+  if usual.all(want => widened.has(want)) { widened } else { usual }
+}
+
+// The essential functions that there's room for, taken in order of rank.
+fn essentials_kept(craft: Craft, survivors: [Survivor], skipped: [Size] = []) -> List<Want> {
   var kept = List<Want>()
   for want in functions(craft, is_essential: true) {
-    if elsewhere.has(want.function_in(craft)) { continue }
+    if skipped.has(want.function_in(craft)) { continue }
     if fit(craft, survivors, copy kept + [want]) is :fits(_) { kept.push(want) }
   }
 
@@ -343,7 +351,7 @@ pub fn Want.is_essential_function(self, craft: Craft) -> Bool {
   self is :function(function) and craft.functions[function].is_essential
 }
 
-fn Want.function_in(self, craft: Craft) -> Size {
+pub fn Want.function_in(self, craft: Craft) -> Size {
   match self {
     :function(function) => function
     :standby(task, _) => craft.tasks[task].function

@@ -114,17 +114,19 @@ test "a lost primary's standby takes over, and other tasks stay where they are" 
   ]
 }
 
-test "a function that others run never takes room from an essential one that they don't" {
+test "functions are left to others only to gain an essential one, and never at the cost of one" {
   var rng = random.new(6), changed = 0
   for _ in 0..2000 {
     sample = random_craft(edit rng, 2, 6)
     survivors = survivors_without(sample, [])
     elsewhere = positions(sample.functions.size).filter(_ => rng.below(2) == 0)
-    needed = essentials_kept(sample, survivors, elsewhere)
+    needed = essentials_needed(sample, survivors, elsewhere)
     (usual, arranged) = (arrange(sample, survivors), arrange(sample, survivors, elsewhere))
     expect needed.all(want => arranged.kept.has(want))
+    for want in usual.kept.filter(each => each.is_essential_function(sample)) {
+      expect arranged.kept.has(want) or elsewhere.has(want.function_in(sample))
+    }
 
-    // Where it takes none anyway, it's kept as ever.
     if needed.all(want => usual.kept.has(want)) {
       expect arranged.seats == usual.seats
     } else {
