@@ -8,6 +8,7 @@ pub data Word {
   cycle: Int,
   status: Frozen<Status>,
   working: List<Size>,  // the tasks that it ran, warmed up
+  queued: Int? = none,  // its place in the queue to step in
 }
 
 data Heard { cycle: Int, word: Frozen<Word> }

@@ -1,8 +1,6 @@
 // How a computer that doesn't lead finds out that it's waiting for a plan that will never come. The
 // one that it gives way to may not hear it, or may itself be giving way to another. Or the group
 // may never be steady for long enough to have a leader.
-import ./craft { Craft, positions }
-import ./planner { Survivor, Want }
 import ./roster { Roster, Standing, Status }
 
 pub type Finding =
@@ -12,23 +10,19 @@ pub type Finding =
 
 // A leader plans in the cycle after a change, and its followers repeat the plan in the next. So
 // every answer has arrived by the third cycle.
-const patience = 3
+pub const patience = 3
 
 pub type Lookout {
   suspected: Finding = :nothing_amiss,
   for_cycles: Int = 0,  // calm ones in a row, with this suspicion
   waited: Int = 0,      // cycles in a row with a suspicion that calm hasn't confirmed
-
-  // What a plan for this group would keep. Planning is too slow to repeat in every cycle.
-  group: List<Survivor> = [],
-  would_keep: List<Want> = [],
 }
 
 pub fn Lookout.new() -> Lookout { Lookout {} }
 
 // Returns a finding once it has lasted for long enough that the others would have answered it.
-pub fn Lookout.update(edit self, craft: Craft, cycle: Int, roster: Roster, own: Status) -> Finding {
-  suspected = @suspect(craft, roster, own)
+pub fn Lookout.update(edit self, cycle: Int, roster: Roster, own: Status) -> Finding {
+  suspected = suspect(roster, own)
   @for_cycles = if suspected == @suspected and roster.is_calm(cycle) { @for_cycles + 1 } else { 0 }
   @suspected = suspected
   if suspected == :nothing_amiss or @for_cycles >= patience {
@@ -44,12 +38,9 @@ pub fn Lookout.update(edit self, craft: Craft, cycle: Int, roster: Roster, own: 
   :must_plan
 }
 
-fn Lookout.suspect(edit self, craft: Craft, roster: Roster, own: Status) -> Finding {
-  if roster.defers_only_to_outsiders(own.plan) and @could_restore_essential(craft, roster, own) {
-    return :must_plan
-  }
-
+fn suspect(roster: Roster, own: Status) -> Finding {
   if is_said_to_be(:deserted, roster, own) { return :left_out }
+  if own.stopgap is some(stopgap) and stopgap.survivors != own.plan?.survivors { return :must_plan }
   if is_said_to_be(:current, roster, own) { :nothing_amiss } else { :must_plan }
 }
 
@@ -57,38 +48,4 @@ fn Lookout.suspect(edit self, craft: Craft, roster: Roster, own: Status) -> Find
 fn is_said_to_be(standing: Standing, roster: Roster, own: Status) -> Bool {
   own.standing == standing
     or roster.hears_any(other => other.standing == standing and other.plan?.id == own.plan?.id)
-}
-
-// Its group would keep an essential function with a task that nobody is heard to run.
-fn Lookout.could_restore_essential(edit self, craft: Craft, roster: Roster, own: Status) -> Bool {
-  lost = positions(craft.tasks.size).filter(task => {
-    craft.functions[craft.tasks[task].function].is_essential
-      and not runs(craft, own, task)
-      and not roster.hears_any(other => runs(craft, other, task) and not is_behind(roster, other))
-  })
-
-  if lost.is_empty() { return false }
-  if @group != roster.group {
-    @group = roster.group
-    @would_keep = planner.arrange(craft, @group).kept
-  }
-
-  lost.any(task => @would_keep.has(:function(craft.tasks[task].function)))
-}
-
-// The sender runs the task, or will once its newest plan begins. Only its own word counts, since
-// another's plan may give the task to a computer that has failed or follows a different one.
-fn runs(craft: Craft, status: Status, task: Size) -> Bool {
-  craft.tasks[task].devices.all(device => status.devices.has(device))
-    and status.plan?.primary_of(task) == status.sender
-}
-
-// Another computer is heard to have a newer plan for the sender.
-fn is_behind(roster: Roster, status: Status) -> Bool {
-  plan = status.plan else return true
-  roster.hears_any(
-    other => other.plan is some(next)
-      and next.id.is_newer_than(plan.id)
-      and next.includes(status.sender)
-  )
 }

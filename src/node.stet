@@ -1,11 +1,13 @@
 // The rules that every computer follows. A computer knows the spacecraft's description, the cycle
 // number, which devices it can reach, and the frames that arrive from the others, and nothing else.
+import ./coverage { Coverage }
 import ./craft { Craft }
 import ./handover { Slot, State }
 import ./hearsay { Hearsay, Word }
-import ./lookout { Lookout }
-import ./planner { Seat }
+import ./lookout { Finding, Lookout }
+import ./planner { Seat, Survivor }
 import ./plans { Agenda, Plan, PlanId }
+import ./rescue { Rescue }
 import ./roster { Roster, Status }
 
 // What a computer broadcasts at the end of every cycle. Each frame repeats all that the others
@@ -40,9 +42,10 @@ pub type Node {
   roster: Roster,
   hearsay: Hearsay,
   lookout: Lookout,
+  rescue: Rescue,
   agenda: Agenda,
   slots: List<Slot>,  // one for each task
-  // of all the plans that have arrived, even those that weren't adopted
+  // of all the regular plans that have arrived, even those that weren't adopted
   newest_seen: Frozen<Plan>?,
 }
 
@@ -62,6 +65,7 @@ pub fn Node.boot(craft: Craft, me: Size, cycle: Int) -> Node {
     roster: Roster(me, craft.timing.silence, cycle),
     hearsay: Hearsay(craft, me),
     lookout: Lookout(),
+    rescue: Rescue(),
     agenda: Agenda.empty(),
     slots: List.filled(craft.tasks.size, Slot.unused),
     newest_seen: none,
@@ -132,12 +136,10 @@ pub fn Node.step(
     }
   }
 
-  var status = @roster.status(cycle, reachable, @agenda.newest()), announced: Frozen<Plan>? = none
-  finding = @lookout.update(craft, cycle, @roster, status)
-  if finding == :must_plan or (@roster.leads(cycle, status.plan) and @needs_new_plan()) {
-    announced = @announce(craft, cycle)
-    status = @roster.status(cycle, reachable, announced)
-  }
+  var status = @status(cycle, reachable)
+  finding = @lookout.update(cycle, @roster, status)
+  announced = @plan_if_needed(craft, cycle, status, finding)
+  if announced is not none { status = @status(cycle, reachable) }
 
   @agenda.forget_replaced(cycle)
   plan = @agenda.in_force(cycle)
@@ -159,10 +161,14 @@ pub fn Node.step(
   Turn { plan, is_left_out: finding == :left_out, jobs, announced, frame }
 }
 
+fn Node.status(self, cycle: Int, reachable: [Size]) -> Status {
+  @roster.status(cycle, reachable, @agenda.regular(), @agenda.stopgap())
+}
+
 fn Node.frame(self, cycle: Int, status: Frozen<Status>, jobs: [Job]) -> Frame {
   working = jobs.filter(job => job.activity is :working(_)).map(job => job.seat.task)
   var words = @hearsay.news(cycle)
-  words.push(Frozen.of(Word { cycle, status, working }))
+  words.push(Frozen.of(Word { cycle, status, working, queued: @rescue.queued }))
   Frame { status, plans: @agenda.plans, states: @slots.map(slot => slot.state()), words }
 }
 
@@ -171,14 +177,34 @@ fn Node.frame(self, cycle: Int, status: Frozen<Status>, jobs: [Job]) -> Frame {
 // commands obeys the newer plan anyway.
 fn Node.consider(edit self, plan: Frozen<Plan>) {
   if plan.includes(@me) { @agenda.learn(plan) }
+  if plan.is_stopgap { return }
   if @newest_seen is some(seen) and not plan.id.is_newer_than(seen.id) { return }
   @newest_seen = plan
+}
+
+fn Node.plan_if_needed(
+  edit self,
+  craft: Craft,
+  cycle: Int,
+  own: Status,
+  finding: Finding,
+) -> Frozen<Plan>? {
+  claim if (old self).is_sound(craft) { @is_sound(craft) }
+
+  rescuers =
+    @rescue.update(craft, cycle, @roster, own, @hearsay.current(cycle), finding == :left_out)
+  if finding == :must_plan or (@roster.leads(cycle, own.plan) and @needs_new_plan()) {
+    return @announce(craft, cycle, own, @roster.group, is_stopgap: false)
+  }
+
+  team = try rescuers
+  @announce(craft, cycle, own, team, is_stopgap: team != @roster.group or own.standing == :current)
 }
 
 // A plan that this computer turned down may have followers, and only a newer one will win them
 // back.
 fn Node.needs_new_plan(self) -> Bool {
-  newest = @agenda.newest() else return true
+  newest = @agenda.regular() else return true
   newest.survivors != @roster.group
     or (@newest_seen is some(seen) and seen.id.is_newer_than(newest.id) and not @lets_stand(seen))
 }
@@ -189,14 +215,28 @@ fn Node.lets_stand(self, rival: Plan) -> Bool {
   @roster.is_out_of_touch(rival.id.author) and rival.survivors.size >= @roster.group.size
 }
 
-fn Node.announce(edit self, craft: Craft, cycle: Int) -> Frozen<Plan> {
+fn Node.announce(
+  edit self,
+  craft: Craft,
+  cycle: Int,
+  own: Status,
+  team: [Survivor],
+  is_stopgap: Bool,
+) -> Frozen<Plan> {
   claim if (old self).is_sound(craft) { @is_sound(craft) }
 
+  start = cycle + craft.timing.notice
+
+  // Only the side that gives way leaves optional work to the other.
+  elsewhere = Coverage(craft, team, start, own, @hearsay.current(cycle))
+    .elsewhere(craft)
+    .filter(function => craft.functions[function].is_essential or @roster.is_outranked(own.plan))
   before = (@agenda.newest() else @newest_seen).map(plan => plan.arrangement.seats) else []
   plan = Frozen.of(Plan {
-    id: PlanId { start: cycle + craft.timing.notice, author: @me },
-    survivors: @roster.group,
-    arrangement: planner.rearrange(craft, @roster.group, before),
+    id: PlanId { start, author: @me },
+    survivors: team,
+    arrangement: planner.rearrange(craft, team, before, elsewhere),
+    is_stopgap,
   })
 
   @agenda.learn(plan)

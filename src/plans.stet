@@ -19,7 +19,15 @@ pub proof fn plans_are_in_one_order(a: PlanId, b: PlanId, c: PlanId) {
   claim if a.is_newer_than(b) and b.is_newer_than(c) { a.is_newer_than(c) }
 }
 
-pub data Plan { id: PlanId, survivors: List<Survivor>, arrangement: Arrangement }
+pub data Plan {
+  id: PlanId,
+  survivors: List<Survivor>,
+  arrangement: Arrangement,
+
+  // A stopgap restores a lost function, and leaves the groups as they are. It's followed like any
+  // other plan, but leaders take no notice of it, or they'd answer it with plans of their own.
+  is_stopgap: Bool = false,
+}
 
 pub spec fn Plan.is_sound(self, craft: Craft) -> Bool { @arrangement.is_sound(craft, @survivors) }
 
@@ -69,8 +77,27 @@ pub fn Agenda.in_force(self, cycle: Int) -> Frozen<Plan>? {
 
 pub fn Agenda.newest(self) -> Frozen<Plan>? { @in_force(Int.max_value()) }
 
-// Drops the plans that can never be in force again.
+// The newest that isn't a stopgap.
+pub fn Agenda.regular(self) -> Frozen<Plan>? {
+  var chosen: Frozen<Plan>? = none
+  for plan in @plans {
+    if plan.is_stopgap or (chosen is some(best) and best.id.is_newer_than(plan.id)) { continue }
+    chosen = plan
+  }
+
+  chosen
+}
+
+// The newest, if it's a stopgap.
+pub fn Agenda.stopgap(self) -> Frozen<Plan>? {
+  plan = try @newest()
+  if plan.is_stopgap { plan } else { none }
+}
+
+// Drops the plans that can never be in force again, except for the one that a stopgap stands in
+// for.
 pub fn Agenda.forget_replaced(edit self, cycle: Int) {
   current = @in_force(cycle) else return
-  @plans.retain(plan => not current.id.is_newer_than(plan.id))
+  regular = @regular()?.id
+  @plans.retain(plan => not current.id.is_newer_than(plan.id) or plan.id == regular)
 }

@@ -25,3 +25,15 @@ test "a plan is kept once, and until it's replaced" {
   agenda.forget_replaced(6)
   expect agenda.plans == [plan(5, 0), plan(7, 0)]
 }
+
+test "the plan that a stopgap stands in for is kept until a regular one replaces both" {
+  stopgap = Frozen.of(Plan { ..plan(5, 0).into_owned(), is_stopgap: true })
+  var agenda = agenda_of([plan(1, 0), plan(2, 0), stopgap])
+  agenda.forget_replaced(6)
+  expect agenda.plans == [plan(2, 0), stopgap] and agenda.in_force(6) == stopgap
+  expect agenda.regular() == plan(2, 0) and agenda.stopgap() == stopgap
+
+  agenda.learn(plan(7, 0))
+  agenda.forget_replaced(7)
+  expect agenda.plans == [plan(7, 0)] and agenda.stopgap() is none
+}

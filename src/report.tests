@@ -377,3 +377,19 @@ test "a computer that's in touch with only a follower makes no plan while nothin
       17  plan 2 takes effect on a, b, c
     """
 }
+
+test "the report explains all that's left out by the plan of a computer that steps in" {
+  on_bus: List<Fault> = each(
+    [fault(:miss(3, none), 10)],
+    [fault(:miss(3, 0), 10), fault(:miss(3, 1), 10), fault(:miss(2, 0), 10)],
+  )
+  text = run(with_understudy(), Scenario { cycles: 100, faults: on_bus + [fault(:cut(1, 1), 50)] })
+  expect text.contains("""
+    without a, b, c
+      d  8/10  uplink
+      sheds attitude (ESSENTIAL): it's left to computers outside this plan, which were heard to run it
+      sheds imaging: it doesn't fit beside higher-ranked command (cost 14, budget 10 on d)
+
+    Totals
+    """)
+}

@@ -16,9 +16,12 @@ pub data Status {
   hears: List<Size>,    // the computers that it has heard lately
   group: List<Size>,    // itself, and those of them that hear it too
   is_listening: Bool,   // it has just started, and won't lead in the cycle when this arrives
-  plan: Frozen<Plan>?,  // the newest that includes it
+  plan: Frozen<Plan>?,  // the newest that includes it, apart from stopgaps
   standing: Standing,
+  stopgap: Frozen<Plan>? = none,  // one that's newer still
 }
+
+pub fn Status.newest_plan(self) -> Frozen<Plan>? { @stopgap else @plan }
 
 data Heard { cycle: Int, status: Frozen<Status> }
 
@@ -80,7 +83,13 @@ pub fn Roster.update(edit self, cycle: Int, devices: [Size], arrived: [Frozen<St
   @group = group
 }
 
-pub fn Roster.status(self, cycle: Int, devices: [Size], plan: Frozen<Plan>?) -> Status {
+pub fn Roster.status(
+  self,
+  cycle: Int,
+  devices: [Size],
+  plan: Frozen<Plan>?,
+  stopgap: Frozen<Plan>? = none,
+) -> Status {
   Status {
     sender: @me,
     devices,
@@ -89,6 +98,7 @@ pub fn Roster.status(self, cycle: Int, devices: [Size], plan: Frozen<Plan>?) -> 
     is_listening: @is_listening(cycle + 1),
     plan,
     standing: @standing(plan),
+    stopgap,
   }
 }
 
@@ -119,8 +129,22 @@ pub fn Roster.leads(self, cycle: Int, plan: Frozen<Plan>?) -> Bool {
 
 // It gives way, but only to computers that can't hear it, and so will never plan for it.
 pub fn Roster.defers_only_to_outsiders(self, plan: Frozen<Plan>?) -> Bool {
-  not @hears_any(other => other.hears.has(@me) and @defers_to(other, plan))
-    and @hears_any(other => @defers_to(other, plan))
+  not @defers_to_a_member(plan) and @hears_any(other => @defers_to(other, plan))
+}
+
+pub fn Roster.defers_to_a_member(self, plan: Frozen<Plan>?) -> Bool {
+  @hears_any(other => other.hears.has(@me) and @defers_to(other, plan))
+}
+
+// The group, less those that another leader may want back. Each of those has a plan without this
+// computer, and is in touch with a computer outside the group.
+pub fn Roster.unclaimed(self) -> List<Survivor> {
+  members = @group.map(member => member.computer)
+  @group.filter(member => not @hears_any(other => {
+    other.sender == member.computer
+      and other.newest_plan()?.includes(@me) == false
+      and not other.group.all(computer => members.has(computer))
+  }))
 }
 
 // It gives way to another, and not just because that one is listed earlier.

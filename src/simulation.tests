@@ -416,10 +416,11 @@ fn upstream_of(snapshot: Snapshot, me: Size) -> List<Size> {
   found[1..]
 }
 
-// The essential tasks that the computer runs, less those of functions that it can know others to
-// be serving.
+// The essential tasks that the computer runs, less those of functions that it can know to be served
+// under other plans.
 fn essential_duties(sample: Craft, snapshot: Snapshot, me: Size) -> List<Size> {
   served_by_others = upstream_of(snapshot, me)
+    .filter(other => snapshot.turns[other]?.plan?.id != snapshot.turns[me]?.plan?.id)
     .flat_map(other => snapshot.turns[other]?.jobs else [])
     .filter(job => job.activity is :working(_))
     .map(job => job.seat.task)
@@ -477,6 +478,28 @@ test "whatever faults last, an essential function is served if any computer has 
   }
 
   expect checked > 1000
+}
+
+test "with one computer unheard, what it restores starts within silence + notice + 6 cycles" {
+  set_time_limit(120s)
+  var checked = 0
+  for seed in 0..3000 {
+    var rng = random.new(seed)
+    sample = random_crowded_spacecraft(edit rng)
+    count = sample.computers.size
+    (unheard, victim) = (Size(rng.below(count)), Size(rng.below(count)))
+    loss = [Trouble.down(victim), :cut(victim, Size(rng.below(sample.devices.size)))][rng.below(2)]
+    faults = [fault(:miss(unheard, none), 1), fault(loss, 30)]
+    snapshots = flight(sample, Scenario { cycles: 60, faults })
+
+    limit = 30 + sample.timing.silence + sample.timing.notice + 6
+    for task in essential_duties(sample, snapshots[59], unheard) {
+      expect (seed, task, is_started(snapshots[limit], task)) == (seed, task, true)
+      checked += 1
+    }
+  }
+
+  expect checked > 300
 }
 
 // Adds a computer that can run no task, and gives every computer a device that no task uses.

@@ -1,0 +1,122 @@
+// How a computer decides to step in for an essential function that nobody is running.
+import ./coverage { Coverage }
+import ./craft { Craft, positions }
+import ./hearsay { Word }
+import ./lookout { patience }
+import ./planner { Shed, Survivor, Want }
+import ./roster { Roster, Status }
+
+// Computers that know of each other step in one at a time. If two did at once, each might leave the
+// same function to the other, and go on doing so for ever.
+pub type Rescue {
+  pub readonly queued: Int? = none,  // the cycle from which it has a place in that queue
+  waited: Int = 0,                   // cycles in a row with nobody ahead of it
+
+  // What a plan for this team would keep. Planning is too slow to repeat in every cycle.
+  team: List<Survivor> = [],
+  elsewhere: List<Size> = [],
+  would_keep: List<Want> = [],
+}
+
+pub fn Rescue.new() -> Rescue { Rescue {} }
+
+// Returns the computers to plan for, if it's time to step in.
+pub fn Rescue.update(
+  edit self,
+  craft: Craft,
+  cycle: Int,
+  roster: Roster,
+  own: Status,
+  words: [Frozen<Word>],
+  is_left_out: Bool,
+) -> List<Survivor>? {
+  at_risk = functions_at_risk(craft, roster, own, is_left_out)
+  team = @able_team(craft, cycle, roster, own, words, at_risk) else {
+    // Time that's spent waiting to hear the others' plan for a change counts too.
+    is_waiting = own.standing == :unsure and roster.defers_only_to_outsiders(own.plan)
+    @waited = if is_waiting { @waited + 1 } else { 0 }
+    @queued = none
+    return none
+  }
+
+  // A follower can only plan for itself, so it lets its leader go first.
+  queued = @queued else if roster.defers_to_a_member(own.plan) { cycle + patience } else { cycle }
+  @queued = queued
+  is_first = not words.any(
+    word => word.queued is some(theirs) and (theirs, word.status.sender) < (queued, own.sender)
+  )
+  @waited = if is_first { @waited + 1 } else { 0 }
+
+  // An older word can't show that its sender isn't ahead in the queue.
+  if @waited <= patience or words.any(word => word.cycle < queued) { return none }
+  if not roster.is_calm(cycle) and @waited <= roster.settling_time() + patience { return none }
+  @queued = none
+  @waited = 0
+  team
+}
+
+// The essential functions that no leader is going to give this computer if they're lost.
+fn functions_at_risk(craft: Craft, roster: Roster, own: Status, is_left_out: Bool) -> List<Size> {
+  if own.standing == :current and own.newest_plan() is some(plan) {
+    return plan.arrangement.shed
+      .filter(shed => shed.want.is_essential_function(craft))
+      .map(shed => shed.want.function_in(craft))
+  }
+
+  if not is_left_out and not roster.defers_only_to_outsiders(own.plan) { return [] }
+  positions(craft.functions.size).filter(function => craft.functions[function].is_essential)
+}
+
+// The computers that this one may plan for, if they could restore one of those functions.
+fn Rescue.able_team(
+  edit self,
+  craft: Craft,
+  cycle: Int,
+  roster: Roster,
+  own: Status,
+  words: [Frozen<Word>],
+  at_risk: [Size],
+) -> List<Survivor>? {
+  if at_risk.is_empty() { return none }
+  is_follower = own.standing != :current and roster.defers_to_a_member(own.plan)
+  team = if is_follower {
+    roster.group.filter(member => member.computer == own.sender)
+  } else {
+    roster.unclaimed()
+  }
+
+  covered = Coverage(craft, team, cycle + patience + craft.timing.notice, own, words)
+  lost = at_risk.filter(function => covered.is_lost(craft, function))
+  if lost.is_empty() { return none }
+  if lost.any(function => has_room(craft, own, function)) { return team }
+
+  elsewhere = covered.elsewhere(craft)
+  if @team != team or @elsewhere != elsewhere {
+    @would_keep = planner.essentials_needed(craft, team, elsewhere)
+    @team = team
+    @elsewhere = elsewhere
+  }
+
+  restored = try lost.first_where(function => @would_keep.has(:function(function)))
+  if is_follower and @would_drop_earlier(craft, own, restored) { none } else { team }
+}
+
+// A follower keeps its part of an earlier function, since its leader would only give it back.
+fn Rescue.would_drop_earlier(self, craft: Craft, own: Status, function: Size) -> Bool {
+  coverage.taken_on(craft, own).map(task => craft.tasks[task].function).any(other => {
+    other < function and not @elsewhere.has(other) and not @would_keep.has(:function(other))
+  })
+}
+
+// The computer could run all of the function beside its essential tasks. If the search gave up on
+// that function, another plan would do no better.
+fn has_room(craft: Craft, own: Status, function: Size) -> Bool {
+  given_up = Shed { want: :function(function), cause: :undecided }
+  if own.newest_plan() is some(plan) and plan.arrangement.shed.has(given_up) { return false }
+
+  var tasks = Set.of(coverage.taken_on(craft, own))
+  tasks.retain(task => craft.functions[craft.tasks[task].function].is_essential)
+  tasks.extend(craft.tasks_of(function))
+  tasks.keys().sum(task => Int(craft.tasks[task].cost)) <= craft.computers[own.sender].budget
+    and tasks.all(task => craft.tasks[task].devices.all(device => own.devices.has(device)))
+}

@@ -1,0 +1,115 @@
+import ./craft { Computer }
+import ./flights { fault, flight }
+import ./samples { parse, with_understudy }
+import ./scenario { Fault, Scenario }
+import ./service
+import ./simulation { Snapshot }
+
+const a: Size = 0
+const b: Size = 1
+const c: Size = 2
+const d: Size = 3
+const wheels: Size = 0
+const radio: Size = 1
+
+// From cycle 10, b leads a and c, and d is in touch with c alone.
+fn behind_a_follower() -> List<Fault> {
+  [fault(:miss(d, a), 10), fault(:miss(d, b), 10), fault(:miss(c, a), 10)]
+}
+
+// The cycle and the author of each plan that's announced.
+fn announcements(snapshots: [Snapshot]) -> List<(Int, Size)> {
+  snapshots.flat_map(snapshot => {
+    snapshot.turns.filter_map(turn => turn?.announced).map(plan => (snapshot.cycle, plan.id.author))
+  })
+}
+
+fn cycles_lost(sample: Craft, snapshots: [Snapshot]) -> List<Int> {
+  positions(sample.functions.size).map(function => {
+    snapshots.count(snapshot => service.obstacle(sample, snapshot, function) is not none)
+  })
+}
+
+test "a computer that hears only a follower steps in for just what's lost" {
+  sample = with_understudy()
+  faults = behind_a_follower()
+    + [fault(:miss(a, d), 10), fault(:miss(b, d), 10), fault(:cut(b, radio), 50)]
+  snapshots = flight(sample, Scenario { cycles: 100, faults })
+  expect announcements(snapshots) == [(14, b), (51, b), (57, d)]
+  expect cycles_lost(sample, snapshots) == [0, 10, 40]
+}
+
+test "a computer with no optional work lets go of its function once another copy has warmed up" {
+  sample = parse(`
+    {"computers": [
+      {"name": "a", "budget": 12, "devices": ["wheels", "radio"]},
+      {"name": "b", "budget": 10, "devices": ["wheels", "radio"]}],
+    "functions": [
+      {"name": "attitude", "essential": true, "tasks": [
+        {"name": "steer", "cost": 8, "devices": ["wheels"], "warmup": 20}]},
+      {"name": "command", "essential": true, "tasks": [{"name": "uplink", "cost": 8, "devices": ["radio"]}]}]}
+    `)
+  snapshots = flight(sample, Scenario { cycles: 100, faults: [fault(:miss(a, none), 10)] })
+  expect announcements(snapshots) == [(13, b), (33, a)]
+  expect cycles_lost(sample, snapshots) == [0, 20]
+}
+
+test "a computer takes back an earlier function that it left to others, if they lose it" {
+  sample = with_understudy()
+  on_bus: List<Fault> = each([fault(:miss(d, none), 10)], behind_a_follower())
+  faults = on_bus + [fault(:cut(b, radio), 30), fault(each(:cut(a, wheels), :down(a)), 50)]
+  late = flight(sample, Scenario { cycles: 100, faults })[62..]
+  expect cycles_lost(sample, late) == [0, 38, 38] and announcements(late) == []
+}
+
+test "computers that know of each other step in one at a time" {
+  var sample = with_understudy()
+  (e, f) = (Size(4), Size(5))
+  for name in ["e", "f"] {
+    sample.computers.push(Computer { ..copy sample.computers[d], name })
+  }
+
+  // Each of the three is heard only by the next.
+  var faults: List<Fault> = [fault(:cut(a, wheels), 50), fault(:cut(b, radio), 50)]
+  for (from, next) in [(d, e), (e, f), (f, d)] {
+    faults += positions(6).filter(to => to != next).map(to => fault(:miss(from, to), 10))
+  }
+
+  snapshots = flight(sample, Scenario { cycles: 100, faults })
+  expect announcements(snapshots[50..]) == [(52, a), (54, d), (58, e)]
+  expect cycles_lost(sample, snapshots)[..2] == [7, 11]
+}
+
+test "a group leaves a function to a deaf computer that runs it, to make room for another" {
+  var sample = with_understudy()
+  sample.computers[a].devices = [wheels, radio]
+  faults = [fault(:miss(none, d), 10), fault(:down(b), 50)]
+  expect cycles_lost(sample, flight(sample, Scenario { cycles: 100, faults }))[..2] == [0, 7]
+}
+
+// If leaders answered a stopgap with new plans, one group's work would look lost to another.
+test "three groups that each hear of the others don't keep trading functions" {
+  sample = parse(`
+    {"timing": {"silence": 1, "notice": 4}, "computers": [
+      {"name": "a", "budget": 9, "devices": ["p", "q", "s"]},
+      {"name": "b", "budget": 13, "devices": ["p", "q", "r", "s", "t"]},
+      {"name": "c", "budget": 6, "devices": ["r", "s", "t"]},
+      {"name": "d", "budget": 11, "devices": ["p", "r"]},
+      {"name": "e", "budget": 10, "devices": ["p", "t"]},
+      {"name": "f", "budget": 12, "devices": ["p", "r", "s"]}],
+    "functions": [
+      {"name": "f0", "essential": true, "tasks": [{"name": "t0", "cost": 7, "devices": ["p"], "warmup": 1}]},
+      {"name": "f1", "essential": true, "tasks": [{"name": "t1", "cost": 7}]},
+      {"name": "f2", "essential": true, "tasks": [{"name": "t2", "cost": 4}, {"name": "t3", "cost": 6, "devices": ["q"]}]},
+      {"name": "f3", "essential": true, "tasks": [{"name": "t4", "cost": 1}, {"name": "t5", "cost": 4, "devices": ["r"], "warmup": 2}]},
+      {"name": "f4", "essential": true, "tasks": [{"name": "t6", "cost": 2}, {"name": "t7", "cost": 7, "devices": ["s"], "warmup": 1}]},
+      {"name": "f5", "essential": true, "tasks": [{"name": "t8", "cost": 6, "devices": ["t"], "warmup": 2}]}]}
+    `)
+  hears: List<List<Size>> = [[1, 4, 5], [2], [0, 4, 5], [1, 4, 5], [0], [1, 2, 3, 4]]
+  faults = positions(6).flat_map(to => {
+    positions(6).filter(from => not hears[to].has(from)).map(from => fault(:miss(from, to), 10))
+  })
+
+  late = flight(sample, Scenario { cycles: 100, faults })[60..]
+  expect announcements(late) == [] and cycles_lost(sample, late).sum() == 0
+}
