@@ -9,10 +9,7 @@
 - **How long may planning take?** Exact packing can take ages, so each question of fit gets `search_steps` steps. Work that's still undecided is shed, and the report says so. If that work is an essential function, no optional work runs.
 - **Must a majority agree on a plan?** No, since the last computer has to carry on alone. So while the bus is split, each side follows its own plan, and each device chooses between them.
 - **Can every computer be sure to switch in the same cycle?** Not on a bus that loses messages. One that misses every announcement switches as soon as it hears, and the report says how late it was.
-- **Should an unheard computer take on only what's lost?** Here it plans as the last computer would. So it also takes over essential tasks that the others still run, and may drop work that only it was running, even an essential function that doesn't fit beside those listed earlier. And if a lost essential function doesn't fit on it beside those, it doesn't step in at all, and keeps its optional work, though the others still run the earlier ones.
-- **What if it's only unheard for a while?** It can't know that, so it steps in just the same for an essential function that's lost meanwhile.
-- **What about a computer that's in touch with a follower, but not with its leader?** Plans aren't made through a go-between. It's planned without and carries on with its last plan, so a function that only it could take over is shed, even an essential one while it runs optional work.
-- **Should other computers relay a task's state?** They don't, and a plan doesn't ask who hears whom. So a standby that never hears its primary takes over with old state, and a task that moves to a computer that can't hear the old one starts from nothing.
+- **What if leaving a function to others would cost a later essential one?** The room could go to a larger function, which then pushes out a later one that the plan would otherwise keep. That would break rule 8, and passing over the larger one would break rule 5. So there the plan keeps what it would with no others, and a lost function may stay unserved for the sake of one that others run.
 - **Which of two states is the better?** Of those that haven't expired, the one that has run for more cycles, even over one that started afresh and was updated later.
 - **Should a computer that keeps resetting be given up?** It isn't, if it's back within `silence` cycles each time. So a task there with no standby may never finish warming up, though another computer could run it. A link that's only ever lost for one cycle at a time prompts no plan either.
 
@@ -26,6 +23,7 @@
 7. Once the faults stop changing, even if some last for good, new plans stop coming, and no function waits for ever on a failed computer. It's moved, or shed and explained.
 8. By then, if a working computer is in touch both ways with no other, every essential function that it would keep as the last computer is served somewhere.
 9. No task ever runs on a state that has expired.
+10. Once the faults stop changing, an essential function is served if any one working computer could run all of it beside the essential tasks that it's running, not counting standbys, unless the search gave up.
 
 ## Other rules
 - Cycle 0 starts with the first plan in force, its tasks warmed up, and all the computers in touch.
@@ -37,7 +35,9 @@
 - A standby takes over only when a plan says so. It saves the state and the warm-up, and not the wait for that plan.
 - A new plan leaves tasks where they are if it easily can, so they don't move back to a computer that returns. Shed work returns when there's room for it.
 - A computer drops a task's state once all the plans that it has shed the task. So the task starts from nothing when it returns, unless a computer that was left out still has its state, or its return was announced before it stopped.
-- A computer that nobody hears is planned without. It carries on with its last plan, so a function may be served while the newest plan sheds it. But it plans for itself if an essential function that it would keep alone has a task that neither it nor any computer that it hears is running. It then stays on its own until it's heard again. A group that the others don't hear does the same.
+- A computer that nobody hears is planned without. It carries on with its last plan, so a function may be served while the newest plan sheds it.
+- A computer that steps in plans for its group, less any that another leader has. A follower lets its leader go first, and then plans for itself alone. It stays on its own until it's planned for again.
+- A plan still takes on work that others run, where no other essential function needs the room. Functions are left to others whole, and only the side that gives way says so of optional ones.
 - Of two leaders that are out of touch, only one with a larger group replaces the other's newer plan. But a leader that has lost touch with its followers has no such say, and its plan is replaced.
 - An interruption is explained by the plan that most computers follow, not counting those that were left out of a newer one. But a function that other computers are starting up is never called shed.
 - A function is served in a cycle only if each of its tasks is warmed up and running somewhere, and obeyed by its devices.

@@ -56,26 +56,37 @@ See [examples/bad-day.json](examples/bad-day.json). It has a number of `cycles`,
 ## How the computers agree
 [src/node.stet](src/node.stet) has the rules that each one follows, and [src/simulation.stet](src/simulation.stet) has the bus and the devices.
 
-1. In every cycle, each computer broadcasts who it hears, which devices it reaches, the plans that it knows and its tasks' state. Any one message makes up for those that were missed.
+1. In every cycle, each computer broadcasts who it hears, which devices it reaches, the plans that it knows and its tasks' state. It passes on what the others say that they're running. Any one message makes up for those that were missed.
 2. When the set of computers that hear each other changes, or their links do, their leader makes a plan and announces it for a cycle that's `notice` ahead.
 3. A computer follows the newest plan that includes it, once that plan's cycle has come. It goes on sending a task's state until the new owner has it, but only a computer with a copy of the task passes that on.
 4. If the bus is split, two computers may run the same task. The device obeys the one with the newer plan.
-5. A computer that the others don't hear carries on with its last plan. It makes its own if an essential function that it could run is lost, or if nobody else plans for a change ([src/lookout.stet](src/lookout.stet)).
+5. A computer that's left out carries on with its last plan. It makes its own if nobody else plans for a change ([src/lookout.stet](src/lookout.stet)), or to step in for a lost essential function.
 6. A leader waits for a cycle in which nothing changes. If a fault keeps coming back, as a loose link does, there may be none. So a computer whose plan stays out of date makes one in the end, whoever leads.
 
-A failed computer's tasks start elsewhere `silence` + `notice` + 1 cycles after it stops, which is 7 by default. A deaf computer that has already been planned without doesn't delay that. Other faults in those cycles may, and a link that changes in every cycle adds `silence` + 4.
+A failed computer's tasks start elsewhere `silence` + `notice` + 1 cycles after it stops, which is 7 by default. A deaf computer that has already been planned without doesn't delay that. Other faults in those cycles may, and a link that changes in every cycle adds `silence` + 4. Warm-up is extra.
 
-If one computer is unheard, and another fails or loses a link, the unheard one starts the lost essential tasks that it would keep as the last computer. It does so within `silence` + `notice` + 6 cycles of the second fault, whichever comes first, which is 12 by default. Warm-up is extra in both cases.
+### Stepping in
+Once the faults stop changing, an essential function is served if any one working computer could run all of it beside the essential tasks that it's running, not counting standbys. The only exception is a search that gave up.
+
+A computer that hears of nobody running such a function makes a plan that does ([src/rescue.stet](src/rescue.stet)). To make room, any plan may leave a function to computers outside it that run it, and the report gives that as the reason. If they then lose an essential one, it's taken back. Computers that know of each other step in one at a time.
+
+If one computer is unheard, and another fails or loses a link, the unheard one starts the lost essential tasks that it has room for. It does so within `silence` + `notice` + 6 cycles of the second fault, whichever comes first, which is 12 by default. Warm-up is extra. If it has to hand over a function that it's running, it also waits until the other copy will be warm.
 
 ### Old state
 A state that its task last updated in cycle T can be used up to and including cycle T + `expiry`. Launch state counts as updated in cycle -1, and holding or passing on a state doesn't refresh it. After that it counts as no state, so a task with nothing better starts from nothing and warms up.
+
+### Limits
+- State isn't relayed, and plans aren't made through a go-between. So a standby that never hears its primary takes over with old state or none, and a computer that's in touch with only a follower is planned without.
+- A computer steps in for a passing fault as for a lasting one, and may drop work that only it ran.
+- On a split bus, an interruption may read "shed" from the other side's plan.
+- The search may give up on something that fits, and says so.
 
 ## What's proved
 Of every plan ([src/guarantees.stet](src/guarantees.stet) has the exact terms):
 - No computer is over its budget, has a task or a standby whose devices it can't reach, or has two copies of one task.
 - Each task of a kept function has exactly one primary copy and the standbys that were kept for it, and no other task has any copy. Every other function, and every other standby of a kept one, is on the list of what's shed.
-- Work is shed for lack of room only if no seating at all fits it beside the kept work that outranks it. The only other causes are that the search gave up on it, or that it's optional and the search gave up on an essential function.
-- There's optional work only if each essential function that's shed couldn't have run anyway: no placement of tasks fits it beside the kept essential functions that are listed before it.
+- Work is shed for lack of room only if no seating at all fits it beside the kept work that outranks it. The only other causes are that the search gave up on it, that it's optional and the search gave up on an essential function, or that it's left to others. The planner only leaves them functions that it's told they run.
+- There's optional work only if each essential function that's shed is left to others, or couldn't have run anyway: no placement of tasks fits it beside the kept essential functions that are listed before it.
 
 Of every cycle of every flight, whatever the faults ([src/flight_rules.stet](src/flight_rules.stet)):
 - Any plan that a computer follows keeps all of those promises, however it arrived, and its cycle has come.
@@ -86,7 +97,7 @@ Of every cycle of every flight, whatever the faults ([src/flight_rules.stet](src
 Where the proofs stop:
 - They begin once the files have been read. Of the reading, it's only proved that no two tasks share a device. Turning `shed_order` into ranks is tested.
 - They end before the report is written, so they cover the cause that a plan records for shedding something, and not the work that the report blames.
-- A plan is proved right for the computers and links that its author counted on. That those are the working ones, and that any plan is ever made or arrives, is tested. So on a split bus, a computer that's left out may run optional work while an essential function that it could run is shed. [NOTES.md](NOTES.md) has the cases.
+- A plan is proved right for the computers and links that its author counted on. That those are the working ones, and that any plan is ever made or arrives, is tested. So is whether others really run what it leaves to them.
 - They allow the search to give up on any question, and so to shed an essential function that would fit.
 - They take a computer's word for whether a copy is warmed up.
 - A computer doesn't check the plans that it's sent. The budget proof relies on a bus that loses messages but never alters them, as the simulated one does.
@@ -100,6 +111,7 @@ The program isn't proved never to stop on a bug, such as an index that's out of 
 - That the search doesn't give up too soon. The tests compare the planner with trying every division, on small spacecraft. They also check that it gets all of its steps, and only gives up on questions of room.
 - That the survivors settle on one plan once the faults stop, and that on a sound bus they switch in the same cycle and lose no state. The tests fly hundreds of random spacecraft through random faults.
 - That when faults last for good, plans stop coming, and each function ends up served or shed. That the essential functions of a computer or a group that's in touch with no other are served, and that a group that's larger than any other ends up on a plan for just itself. The tests fly thousands of random cases of each.
+- That a lost essential function ends up served if any one computer has room for it, whichever computers hear which.
 - That a fault that keeps coming back doesn't stop essential tasks from being taken over, and that faults at launch have the same effect as later ones.
 - The limits above on how soon tasks start, and how long a task waits for its state and warms up.
 - Which messages the simulated bus loses.
