@@ -393,3 +393,25 @@ test "the report explains all that's left out by the plan of a computer that ste
     Totals
     """)
 }
+
+test "two resets prompt no plan" {
+  faults = [fault(:down(0), 10, 1), fault(:down(0), 14, 1)]
+  expect summary(steering_pair(), Scenario { cycles: 60, faults }) == """
+    Functions
+      function  kind       served  interruptions  longest  at the end
+      attitude  essential  58/60   2              1        served
+
+    Interruptions
+      function  cycles  length  why
+      attitude  10-10   1       a down (1)
+      attitude  14-14   1       a down (1)
+
+    Timeline
+      10  a goes down
+      11  a restarts with its memory wiped
+      11  plan 1 takes effect on a, 11 cycles after it began
+      14  a goes down
+      15  a restarts with its memory wiped
+      15  plan 1 takes effect on a, 15 cycles after it began
+    """
+}

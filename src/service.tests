@@ -1,6 +1,6 @@
 import random
 import ./craft { Computer, SomeCycles }
-import ./flights { fault, flight, random_faults, random_lasting_faults, random_spacecraft }
+import ./flights { fault, flight, random_faults, random_lasting_faults, random_spacecraft, resets }
 import ./samples {
   pair_and_bystander, parse, quartet, satellite, satellite_with_spare, trio, with_understudy,
 }
@@ -93,6 +93,14 @@ test "a loose magnetometer doesn't keep the satellite from getting over a failur
 
   last = flight(satellite(), Scenario { cycles: 200, faults })[199]
   expect obstacle(satellite(), last, attitude) is none
+}
+
+test "the satellite's essential functions get over a computer that keeps resetting" {
+  sample = satellite()
+  for snapshot in flight(sample, Scenario { cycles: 200, faults: resets(0, 10, 4, 48) })[40..] {
+    for essential in 0..3 { expect obstacle(sample, snapshot, essential) is none }
+    expect snapshot.turns[1]?.plan?.includes(0) == false
+  }
 }
 
 test "an unheard computer takes over the essential functions that the others lose" {
