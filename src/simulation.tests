@@ -1,6 +1,6 @@
 import ./flights {
   fault, flight, random_crowded_spacecraft, random_faults, random_lasting_faults, random_spacecraft,
-  random_split,
+  random_split, resets,
 }
 import ./handover { State }
 import ./planner
@@ -558,6 +558,41 @@ test "a fault that keeps coming back doesn't stop the computers from getting ove
   }
 
   expect checked > 1000
+}
+
+test "a computer that keeps resetting costs no essential function that the others could all keep" {
+  set_time_limit(120s)
+  var spared = 0, needed = 0
+  for seed in 0..1500 {
+    var rng = random.new(seed)
+    sample = random_spacecraft(edit rng)
+    count = sample.computers.size
+    (looping, victim) = (Size(rng.below(count)), Size(rng.below(count)))
+    period = 2 + rng.below(8)
+    loss = [Trouble.down(victim), :cut(victim, Size(rng.below(sample.devices.size)))][rng.below(2)]
+    cycles = if rng.below(2) == 0 { some(craft.SomeCycles(1 + rng.below(5))) } else { none }
+    faults = resets(looping, rng.below(10), period, 50)
+      + [fault(loss, craft.Cycles(rng.below(50)), cycles)]
+
+    lasting: List<Trouble> = if cycles is none { [loss] } else { [] }
+    working = positions(count).filter(me => not lasting.has(:down(me)))
+    others = working.filter(me => me != looping)
+    if others.is_empty() { continue }
+    kept = essential_tasks_kept(sample, lasting, others)
+    can_spare = essential_tasks_kept(sample, lasting, working).all(task => kept.has(task))
+    if can_spare { spared += 1 } else { needed += 1 }
+
+    for snapshot in flight(sample, Scenario { cycles: 100, faults })[85..] {
+      expect (seed, snapshot.turns[others[0]]?.plan?.includes(looping))
+        == (seed, some(not can_spare))
+      if not can_spare { continue }
+      unserved = kept.filter(task => service.effective_run(sample, snapshot, task) is none)
+      expect (seed, unserved) == (seed, [])
+      expect (seed, snapshot.turns.count(turn => turn?.announced is not none)) == (seed, 0)
+    }
+  }
+
+  expect spared > 500 and needed > 50
 }
 
 fn is_started(snapshot: Snapshot, task: Size) -> Bool {
