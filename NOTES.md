@@ -11,7 +11,7 @@
 - **Can every computer be sure to switch in the same cycle?** Not on a bus that loses messages. One that misses every announcement switches as soon as it hears, and the report says how late it was.
 - **What if leaving a function to others would cost a later essential one?** The room could go to a larger function, which then pushes out a later one that the plan would otherwise keep. That would break rule 8, and passing over the larger one would break rule 5. So there the plan keeps what it would with no others, and a lost function may stay unserved for the sake of one that others run.
 - **Which of two states is the better?** Of those that haven't expired, the one that has run for more cycles, even over one that started afresh and was updated later.
-- **Should a computer that keeps resetting be given up?** It isn't, if it's back within `silence` cycles each time. So a task there with no standby may never finish warming up, though another computer could run it. A link that's only ever lost for one cycle at a time prompts no plan either.
+- **Should a link that keeps dropping be given up, as a computer that keeps resetting is?** It isn't. One that's only ever lost for one cycle at a time prompts no plan.
 
 ## Rules that must always hold
 1. No computer is given more work in a cycle than its budget.
@@ -37,7 +37,7 @@
 - A computer drops a task's state once all the plans that it has shed the task. So the task starts from nothing when it returns, unless a computer that was left out still has its state, or its return was announced before it stopped.
 - A computer that nobody hears is planned without. It carries on with its last plan, so a function may be served while the newest plan sheds it.
 - A computer that steps in plans for its group, less any that another leader has. A follower lets its leader go first, and then plans for itself alone. It stays on its own until it's planned for again.
-- A plan still takes on work that others run, where no other essential function needs the room. Functions are left to others whole, and only the side that gives way says so of optional ones.
+- A plan still takes on work that others run, where no other essential function needs the room. Functions are left to others whole, and only the side that gives way says so of optional ones. Nothing is left to a computer that keeps resetting.
 - Of two leaders that are out of touch, only one with a larger group replaces the other's newer plan. But a leader that has lost touch with its followers has no such say, and its plan is replaced.
 - An interruption is explained by the plan that most computers follow, not counting those that were left out of a newer one. But a function that other computers are starting up is never called shed.
 - A function is served in a cycle only if each of its tasks is warmed up and running somewhere, and obeyed by its devices.

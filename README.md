@@ -72,6 +72,14 @@ A computer that hears of nobody running such a function makes a plan that does (
 
 If one computer is unheard, and another fails or loses a link, the unheard one starts the lost essential tasks that it has room for. It does so within `silence` + `notice` + 6 cycles of the second fault, whichever comes first, which is 12 by default. Warm-up is extra. If it has to hand over a function that it's running, it also waits until the other copy will be warm.
 
+### Repeated resets
+A computer is given up when it has restarted three times, with less than a *probation* from each restart to the next. It's taken back once it has stayed up for a whole probation. That's 5 × (`silence` + `notice`) cycles plus the longest `warmup`, or 38 on the sample. Two resets never set it off. The timeline says "obc-b gives up obc-a because of its repeated resets", and the others then plan as if they didn't hear it ([src/restarts.stet](src/restarts.stet)).
+
+- It's kept, or taken back at once, where doing without it would shed an essential function. It's then planned for like any other, so a task on it may never warm up, even one that another computer could run.
+- It's kept too if its essential work could only go to another that keeps resetting, or if they all do.
+- Restarts that are a probation or more apart never add up, though each still interrupts the computer's tasks.
+- Each computer judges by those that it's in touch with, and by the restarts that it has heard of. If they all reset at once, the count starts again.
+
 ### Old state
 A state that its task last updated in cycle T can be used up to and including cycle T + `expiry`. Launch state counts as updated in cycle -1, and holding or passing on a state doesn't refresh it. After that it counts as no state, so a task with nothing better starts from nothing and warms up.
 
@@ -112,6 +120,7 @@ The program isn't proved never to stop on a bug, such as an index that's out of 
 - That the survivors settle on one plan once the faults stop, and that on a sound bus they switch in the same cycle and lose no state. The tests fly hundreds of random spacecraft through random faults.
 - That when faults last for good, plans stop coming, and each function ends up served or shed. That the essential functions of a computer or a group that's in touch with no other are served, and that a group that's larger than any other ends up on a plan for just itself. The tests fly thousands of random cases of each.
 - That a lost essential function ends up served if any one computer has room for it, whichever computers hear which.
+- The rule for repeated resets.
 - That a fault that keeps coming back doesn't stop essential tasks from being taken over, and that faults at launch have the same effect as later ones.
 - The limits above on how soon tasks start, and how long a task waits for its state and warms up.
 - Which messages the simulated bus loses.

@@ -8,6 +8,7 @@ import ./lookout { Finding, Lookout }
 import ./planner { Seat, Survivor }
 import ./plans { Agenda, Plan, PlanId }
 import ./rescue { Rescue }
+import ./restarts { Restarts, Streak }
 import ./roster { Roster, Status }
 
 // What a computer broadcasts at the end of every cycle. Each frame repeats all that the others
@@ -17,6 +18,7 @@ pub data Frame {
   plans: List<Frozen<Plan>>,
   states: List<State?>,
   words: List<Frozen<Word>> = [],  // its own, and those that it passes on
+  streaks: List<Streak> = [],
 }
 
 pub type Activity =
@@ -40,6 +42,7 @@ pub data Turn {
 pub type Node {
   pub readonly me: Size,
   roster: Roster,
+  restarts: Restarts,
   hearsay: Hearsay,
   lookout: Lookout,
   rescue: Rescue,
@@ -60,9 +63,12 @@ spec fn Node.has_fresh_states(self, craft: Craft, cycle: Int) -> Bool {
 pub fn Node.boot(craft: Craft, me: Size, cycle: Int) -> Node {
   claim result.me == me and result.is_sound(craft)
 
+  var history = Restarts(craft)
+  history.note(Streak { computer: me, latest: cycle })
   Node {
     me,
     roster: Roster(me, craft.timing.silence, cycle),
+    restarts: history,
     hearsay: Hearsay(craft, me),
     lookout: Lookout(),
     rescue: Rescue(),
@@ -88,6 +94,7 @@ pub fn Node.launch(craft: Craft, me: Size, plan: Frozen<Plan>) -> Node {
 
   var node = Node.boot(craft, me, 0)
   node.roster = Roster.launch(me, craft.timing.silence, plan)
+  node.restarts = Restarts(craft)
   node.agenda.learn(plan)
   for seat in plan.seats_on(me) {
     node.slots[seat.task] = :held(State {
@@ -125,10 +132,9 @@ pub fn Node.step(
       and planner.are_apart(result.seats())
   }
 
-  @roster.update(cycle, reachable, inbox.map(frame => frame.status))
+  @listen(craft, cycle, reachable, inbox)
   spec is_trusted = @is_sound(craft) and inbox.all(frame => plans.are_sound(craft, frame.plans))
   for frame in inbox {
-    @hearsay.learn(cycle, frame.words)
     for plan in frame.plans {
       invariant if is_trusted { @is_sound(craft) }
 
@@ -161,6 +167,28 @@ pub fn Node.step(
   Turn { plan, is_left_out: finding == :left_out, jobs, announced, frame }
 }
 
+// Takes in what the frames say of the other computers.
+fn Node.listen(edit self, craft: Craft, cycle: Int, reachable: [Size], inbox: [Frozen<Frame>]) {
+  for frame in inbox {
+    @hearsay.learn(cycle, frame.words)
+    for streak in frame.streaks { @restarts.note(streak) }
+  }
+
+  @restarts.forget_ended(cycle)
+  statuses = inbox.map(frame => frame.status)
+  @roster.update(cycle, reachable, statuses, group => @restarts.to_give_up(craft, group))
+}
+
+// Nothing is left to an outsider that keeps resetting.
+fn Node.trusted_words(self, cycle: Int) -> List<Frozen<Word>> {
+  var words = @hearsay.current(cycle)
+  words.retain(
+    word => @roster.has_member(word.status.sender)
+      or not @restarts.keeps_resetting(word.status.sender)
+  )
+  words
+}
+
 fn Node.status(self, cycle: Int, reachable: [Size]) -> Status {
   @roster.status(cycle, reachable, @agenda.regular(), @agenda.stopgap())
 }
@@ -169,7 +197,13 @@ fn Node.frame(self, cycle: Int, status: Frozen<Status>, jobs: [Job]) -> Frame {
   working = jobs.filter(job => job.activity is :working(_)).map(job => job.seat.task)
   var words = @hearsay.news(cycle)
   words.push(Frozen.of(Word { cycle, status, working, queued: @rescue.queued }))
-  Frame { status, plans: @agenda.plans, states: @slots.map(slot => slot.state()), words }
+  Frame {
+    status,
+    plans: @agenda.plans,
+    states: @slots.map(slot => slot.state()),
+    words,
+    streaks: @restarts.streaks,
+  }
 }
 
 // A plan that leaves this computer out was made by one that took it for dead. It carries on with
@@ -191,8 +225,7 @@ fn Node.plan_if_needed(
 ) -> Frozen<Plan>? {
   claim if (old self).is_sound(craft) { @is_sound(craft) }
 
-  rescuers =
-    @rescue.update(craft, cycle, @roster, own, @hearsay.current(cycle), finding == :left_out)
+  rescuers = @rescue.update(craft, cycle, @roster, own, @trusted_words(cycle), finding == :left_out)
   if finding == :must_plan or (@roster.leads(cycle, own.plan) and @needs_new_plan()) {
     return @announce(craft, cycle, own, @roster.group, is_stopgap: false)
   }
@@ -228,7 +261,7 @@ fn Node.announce(
   start = cycle + craft.timing.notice
 
   // Only the side that gives way leaves optional work to the other.
-  elsewhere = Coverage(craft, team, start, own, @hearsay.current(cycle))
+  elsewhere = Coverage(craft, team, start, own, @trusted_words(cycle))
     .elsewhere(craft)
     .filter(function => craft.functions[function].is_essential or @roster.is_outranked(own.plan))
   before = (@agenda.newest() else @newest_seen).map(plan => plan.arrangement.seats) else []

@@ -126,7 +126,7 @@ pub fn essentials_needed(craft: Craft, survivors: [Survivor], elsewhere: [Size])
 }
 
 // The essential functions that there's room for, taken in order of rank.
-fn essentials_kept(craft: Craft, survivors: [Survivor], skipped: [Size] = []) -> List<Want> {
+pub fn essentials_kept(craft: Craft, survivors: [Survivor], skipped: [Size] = []) -> List<Want> {
   var kept = List<Want>()
   for want in functions(craft, is_essential: true) {
     if skipped.has(want.function_in(craft)) { continue }

@@ -13,12 +13,13 @@ pub type Standing =
 pub data Status {
   sender: Size,
   devices: List<Size>,  // those that it can reach
-  hears: List<Size>,    // the computers that it has heard lately
+  hears: List<Size>,    // the computers that it has heard lately, and not given up
   group: List<Size>,    // itself, and those of them that hear it too
   is_listening: Bool,   // it has just started, and won't lead in the cycle when this arrives
   plan: Frozen<Plan>?,  // the newest that includes it, apart from stopgaps
   standing: Standing,
   stopgap: Frozen<Plan>? = none,  // one that's newer still
+  given_up: List<Size> = [],      // those that would be in its group, but keep resetting
 }
 
 pub fn Status.newest_plan(self) -> Frozen<Plan>? { @stopgap else @plan }
@@ -35,6 +36,7 @@ pub type Roster {
   // left out, since it would never learn what it had been given to do.
   pub readonly group: List<Survivor> = [],
   is_group_steady: Bool = false,
+  given_up: List<Size> = [],  // these are treated as if they weren't heard
 }
 
 // A status takes one cycle to reach the others, and their replies take another to come back.
@@ -65,8 +67,15 @@ pub fn Roster.launch(me: Size, silence: SomeCycles, plan: Frozen<Plan>) -> Roste
   Roster { me, silence, listens_until: 0, latest, group: plan.survivors }
 }
 
-// Takes in the statuses that arrived for this cycle.
-pub fn Roster.update(edit self, cycle: Int, devices: [Size], arrived: [Frozen<Status>]) {
+// Takes in the statuses that arrived for this cycle. Of the computers that are in touch, `give_up`
+// chooses those to do without.
+pub fn Roster.update(
+  edit self,
+  cycle: Int,
+  devices: [Size],
+  arrived: [Frozen<Status>],
+  give_up: fn([Survivor]) -> List<Size>,
+) {
   @latest.retain(heard => {
     cycle - heard.cycle < @silence
       and not arrived.any(status => status.sender == heard.status.sender)
@@ -75,10 +84,15 @@ pub fn Roster.update(edit self, cycle: Int, devices: [Size], arrived: [Frozen<St
   for status in arrived { @latest.push(Heard { cycle, status }) }
 
   var group = @latest
-    .filter(heard => heard.status.hears.has(@me))
+    .filter(heard => heard.status.hears.has(@me) or heard.status.given_up.has(@me))
     .map(heard => Survivor { computer: heard.status.sender, devices: heard.status.devices })
   group.push(Survivor { computer: @me, devices })
   group.sort_by(member => member.computer)
+  @given_up = give_up(group).filter(computer => computer != @me)
+  group.retain(
+    member => member.computer == @me
+      or @hears_any(other => other.sender == member.computer and other.hears.has(@me))
+  )
   @is_group_steady = group == @group
   @group = group
 }
@@ -93,12 +107,13 @@ pub fn Roster.status(
   Status {
     sender: @me,
     devices,
-    hears: @latest.map(heard => heard.status.sender),
+    hears: @latest.map(heard => heard.status.sender).filter(sender => not @given_up.has(sender)),
     group: @group.map(member => member.computer),
     is_listening: @is_listening(cycle + 1),
     plan,
     standing: @standing(plan),
     stopgap,
+    given_up: @given_up,
   }
 }
 
@@ -114,9 +129,13 @@ fn Status.has_left(self, plan: Frozen<Plan>?) -> Bool {
   theirs.id.is_newer_than(mine.id) and mine.includes(@sender)
 }
 
-// Tests the latest status of each computer that has been heard lately.
+// Tests the latest status of each computer that has been heard lately, and not given up.
 pub fn Roster.hears_any(self, passes: fn(Status) -> Bool) -> Bool {
-  @latest.any(heard => passes(heard.status))
+  @latest.any(heard => passes(heard.status) and not @given_up.has(heard.status.sender))
+}
+
+pub fn Roster.has_member(self, computer: Size) -> Bool {
+  @group.any(member => member.computer == computer)
 }
 
 fn Roster.is_listening(self, cycle: Int) -> Bool { cycle < @listens_until }
@@ -175,7 +194,8 @@ pub fn Roster.is_calm(self, cycle: Int) -> Bool {
   @is_group_steady
     and not @is_listening(cycle)
     and not @latest.any(
-      heard => (heard.cycle < cycle or heard.status.is_listening) and heard.status.hears.has(@me)
+      heard => (heard.cycle < cycle or heard.status.is_listening)
+        and @has_member(heard.status.sender)
     )
 }
 
@@ -186,8 +206,7 @@ pub fn Roster.settling_time(self) -> Int { @silence + round_trip }
 // It isn't enough that another hears it. A leader that has gone deaf has lost its followers, and
 // they don't pass on the plan in which it says so.
 pub fn Roster.is_out_of_touch(self, computer: Size) -> Bool {
-  not @group.any(member => member.computer == computer)
-    and @hears_any(other => other.group.has(computer))
+  not @has_member(computer) and @hears_any(other => other.group.has(computer))
 }
 
 pub fn Roster.has_heard_since(self, computer: Size, cycle: Int) -> Bool {

@@ -256,7 +256,18 @@ test "whatever faults last, new plans stop coming" {
     var rng = random.new(seed)
     sample = random_spacecraft(edit rng, max_computers: 7)
     faults = random_lasting_faults(edit rng, sample)
-    late = flight(sample, Scenario { cycles: 100, faults })[80..]
+
+    // A computer that has reset more than twice is taken back only once it has stayed up.
+    restarts = faults.filter(each => each.trouble is :down(_) and each.cycles is not none)
+    has_loop = restarts.any(one => restarts.count(other => other.trouble == one.trouble) > 2)
+    longest_warmup = sample.tasks.map(task => Int(task.warmup)).max() else 0
+    wait = if has_loop {
+      5 * (sample.timing.silence + sample.timing.notice) + longest_warmup
+    } else {
+      0
+    }
+
+    late = flight(sample, Scenario { cycles: craft.SomeCycles(100 + wait), faults })[80 + wait..]
       .flat_map(snapshot => snapshot.turns.filter_map(turn => turn?.announced?.id))
     expect (seed, late) == (seed, [])
   }

@@ -15,6 +15,7 @@ pub type Timeline {
   troubles: Set<Trouble> = Set(),  // in the last cycle
   followed: List<PlanId?>,         // by each computer in the last cycle
   last_runs: List<Run?>,           // of each task
+  given_up: Set<Size> = Set(),     // for resetting, and not planned for since
 }
 
 pub fn Timeline.new(craft: Craft, first_plan: PlanId) -> Timeline {
@@ -27,6 +28,7 @@ pub fn Timeline.new(craft: Craft, first_plan: PlanId) -> Timeline {
 // The archive has to have seen the snapshot already.
 pub fn Timeline.note(edit self, craft: Craft, plans: Archive, snapshot: Snapshot) {
   texts = @faults(craft, snapshot)
+    + @reset_loops(craft, snapshot)
     + announcements(craft, plans, snapshot)
     + @switches(craft, plans, snapshot)
     + @handovers(craft, snapshot)
@@ -59,6 +61,26 @@ fn describe(craft: Craft, trouble: Trouble, is_over: Bool) -> Text {
       "the bus {if is_over { "stops" } else { "starts" }} losing all messages{sender}{receiver}"
     }
   }
+}
+
+fn Timeline.reset_loops(edit self, craft: Craft, snapshot: Snapshot) -> List<Text> {
+  var texts = List<Text>()
+  for me, maybe_turn in snapshot.turns {
+    turn = maybe_turn else continue
+    if turn.announced is some(plan) {
+      @given_up.retain(other => other == me or not plan.includes(other))
+    }
+
+    for other in turn.frame.status.given_up {
+      if @given_up.has(other) { continue }
+      @given_up.add(other)
+      texts.push(
+        "{craft.computers[me].name} gives up {craft.computers[other].name} because of its repeated resets"
+      )
+    }
+  }
+
+  texts
 }
 
 fn announcements(craft: Craft, plans: Archive, snapshot: Snapshot) -> List<Text> {

@@ -1,4 +1,4 @@
-import ./flights { fault, flight }
+import ./flights { fault, flight, resets }
 import ./node
 import ./samples { trio }
 import ./scenario { Fault, Scenario }
@@ -64,4 +64,19 @@ test "a task that was shed from the first plan has no state to lose" {
   }
 
   expect state_damage(none, run) == "having started from nothing in cycle 7"
+}
+
+test "a computer is said to be given up for its resets, just once" {
+  text = story(resets(0, 2, 4, 9))
+  expect text.count("gives up") == 1 and text.contains("""
+    11  a restarts with its memory wiped
+    11  plan 1 takes effect on a, 11 cycles after it began
+    12  b gives up a because of its repeated resets
+    13  b announces plan 2 for cycle 16, without a
+    """)
+}
+
+test "that's said even if the computer had already been planned without for its silence" {
+  text = story([0, 8, 16, 24].map(at => fault(:down(0), craft.Cycles(at), 5)))
+  expect text.count("gives up") == 1 and text.contains("22  b gives up a because")
 }

@@ -1,0 +1,83 @@
+import random
+import ./craft { Cycles, SomeCycles, positions }
+import ./flights { fault, flight, random_lasting_faults, random_spacecraft, resets }
+import ./samples { satellite, trio, with_understudy }
+import ./scenario { Fault, Percent, Scenario }
+import ./service
+
+const obc_a: Size = 0
+const obc_b: Size = 1
+const payload: Size = 2
+
+// The cycle in which each plan is announced, and the computers that it's for.
+fn plans_made(sample: Craft, faults: [Fault]) -> List<Text> {
+  flight(sample, Scenario { cycles: 200, faults }).flat_map(snapshot => {
+    snapshot.turns.filter_map(turn => turn?.announced).map(plan => {
+      "{snapshot.cycle}: {sample.computer_names(plan.survivors.map(each => each.computer))}"
+    })
+  })
+}
+
+test "the third restart gives a computer up, and staying up for 38 cycles brings it back" {
+  expect plans_made(satellite(), resets(obc_a, 10, 4, 3))
+    == ["21: obc-b, payload", "58: obc-a, obc-b, payload"]
+}
+
+test "restarts only add up if they're fewer than 38 cycles apart" {
+  expect plans_made(satellite(), resets(obc_a, 10, 37, 6)) == ["87: obc-b, payload"]
+  expect plans_made(satellite(), resets(obc_a, 10, 38, 6)) == []
+}
+
+test "a computer stays given up through a reset of each of the others" {
+  others = [fault(:down(obc_b), 50, 1), fault(:down(payload), 70, 1)]
+  expect plans_made(satellite(), resets(obc_a, 10, 4, 48) + others) == ["21: obc-b, payload"]
+}
+
+test "a computer is taken back as soon as an essential function needs it" {
+  expect plans_made(satellite(), resets(obc_a, 10, 4, 48) + [fault(:down(obc_b), 100)])
+    == ["21: obc-b, payload", "104: obc-a, payload"]
+}
+
+test "of two that keep resetting, both stay if an essential function needs either" {
+  expect plans_made(satellite(), resets(obc_a, 10, 4, 48) + resets(obc_b, 12, 4, 47))
+    == ["21: obc-b, payload", "23: obc-a, obc-b, payload"]
+  expect plans_made(satellite(), resets(obc_a, 10, 4, 48) + resets(payload, 12, 4, 47))
+    == ["21: obc-b, payload", "23: obc-b"]
+}
+
+test "if every computer keeps resetting, none is given up, even with nothing essential to run" {
+  var sample = trio()
+  sample.functions[0].is_essential = false
+  expect plans_made(sample, positions(3).flat_map(me => resets(me, 10 + me, 9, 20))) == []
+}
+
+test "no function is left to a computer that keeps resetting" {
+  // a could leave attitude to d, which is deaf, and take on command in place of b.
+  var sample = with_understudy()
+  sample.computers[0].devices = [0, 1]
+  faults = resets(3, 0, 20, 8) + [fault(:miss(none, 3), 1), fault(:down(1), 50)]
+  expect flight(sample, Scenario { cycles: 150, faults })
+    .all(snapshot => service.obstacle(sample, snapshot, 0) is none)
+}
+
+test "two resets never give a computer up, whatever the bus does" {
+  set_time_limit(120s)
+  for seed in 0..500 {
+    var rng = random.new(seed)
+    sample = random_spacecraft(edit rng)
+    var faults =
+      random_lasting_faults(edit rng, sample).filter(each => each.trouble is not :down(_))
+    for me in positions(sample.computers.size) {
+      for _ in 0..2 {
+        faults.push(fault(:down(me), Cycles(rng.below(30)), SomeCycles(1 + rng.below(5))))
+      }
+    }
+
+    snapshots =
+      flight(sample, Scenario { cycles: 50, faults, loss_percent: Percent(rng.below(50)), seed })
+    given_up = snapshots
+      .flat_map(snapshot => snapshot.turns)
+      .flat_map(turn => turn?.frame.status.given_up else [])
+    expect (seed, given_up) == (seed, [])
+  }
+}
