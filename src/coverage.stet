@@ -3,8 +3,8 @@
 import ./craft { Craft, positions }
 import ./hearsay { Word }
 import ./planner { Survivor }
-import ./roster { Status }
 import ./plans { Plan }
+import ./roster { Status }
 
 pub type Coverage {
   ours: Set<Size>,    // the tasks that the team has taken on

@@ -86,7 +86,16 @@ fn Rescue.able_team(
   }
 
   covered = Coverage(craft, team, cycle + patience + craft.timing.notice, own, words)
-  lost = at_risk.filter(function => covered.is_lost(craft, function))
+  var lost = at_risk.filter(function => covered.is_lost(craft, function))
+
+  // If the search gave up on one for this team or its leader's, another plan would do no better.
+  if own.newest_plan() is some(plan) and (is_follower or plan.survivors == team) {
+    lost.retain(function => not plan.arrangement.shed.has(Shed {
+      want: :function(function),
+      cause: :undecided,
+    }))
+  }
+
   if lost.is_empty() { return none }
   if lost.any(function => has_room(craft, own, function)) { return team }
 
@@ -108,12 +117,8 @@ fn Rescue.would_drop_earlier(self, craft: Craft, own: Status, function: Size) ->
   })
 }
 
-// The computer could run all of the function beside its essential tasks. If the search gave up on
-// that function, another plan would do no better.
+// The computer could run all of the function beside its essential tasks.
 fn has_room(craft: Craft, own: Status, function: Size) -> Bool {
-  given_up = Shed { want: :function(function), cause: :undecided }
-  if own.newest_plan() is some(plan) and plan.arrangement.shed.has(given_up) { return false }
-
   var tasks = Set.of(coverage.taken_on(craft, own))
   tasks.retain(task => craft.functions[craft.tasks[task].function].is_essential)
   tasks.extend(craft.tasks_of(function))

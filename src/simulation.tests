@@ -491,6 +491,17 @@ test "whatever faults last, an essential function is served if any computer has 
   expect checked > 1000
 }
 
+test "plans stop coming however soon the search gives up" {
+  set_time_limit(120s)
+  for seed in 0..1000 {
+    var rng = random.new(seed)
+    sample = Craft { ..random_crowded_spacecraft(edit rng), search_steps: 0 }
+    late = flight(sample, Scenario { cycles: 120, faults: random_split(edit rng, sample) })[100..]
+      .flat_map(snapshot => snapshot.turns.filter_map(turn => turn?.announced?.id))
+    expect (seed, late) == (seed, [])
+  }
+}
+
 test "with one computer unheard, what it restores starts within silence + notice + 6 cycles" {
   set_time_limit(120s)
   var checked = 0
