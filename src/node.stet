@@ -194,7 +194,8 @@ fn Node.status(self, cycle: Int, reachable: [Size]) -> Status {
 }
 
 fn Node.frame(self, cycle: Int, status: Frozen<Status>, jobs: [Job]) -> Frame {
-  working = jobs.filter(job => job.activity is :working(_)).map(job => job.seat.task)
+  working =
+    jobs.filter_map(job => if job.activity is :working(_) { some(job.seat.task) } else { none })
   var words = @hearsay.news(cycle)
   words.push(Frozen.of(Word { cycle, status, working, queued: @rescue.queued }))
   Frame {

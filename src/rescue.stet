@@ -30,7 +30,7 @@ pub fn Rescue.update(
   words: [Frozen<Word>],
   is_left_out: Bool,
 ) -> List<Survivor>? {
-  at_risk = functions_at_risk(craft, roster, own, is_left_out)
+  at_risk = functions_at_risk(craft, roster, own, words, is_left_out)
   team = @able_team(craft, cycle, roster, own, words, at_risk) else {
     // Time that's spent waiting to hear the others' plan for a change counts too.
     is_waiting = own.standing == :unsure and roster.defers_only_to_outsiders(own.plan)
@@ -56,8 +56,20 @@ pub fn Rescue.update(
 }
 
 // The essential functions that no leader is going to give this computer if they're lost.
-fn functions_at_risk(craft: Craft, roster: Roster, own: Status, is_left_out: Bool) -> List<Size> {
+fn functions_at_risk(
+  craft: Craft,
+  roster: Roster,
+  own: Status,
+  words: [Frozen<Word>],
+  is_left_out: Bool,
+) -> List<Size> {
   if own.standing == :current and own.newest_plan() is some(plan) {
+    // With no outsiders to count on, then or now, a new plan would be just the same.
+    if words.all(word => roster.has_member(word.status.sender))
+        and plan.arrangement.shed.all(shed => shed.cause != :left_to_others) {
+      return []
+    }
+
     return plan.arrangement.shed
       .filter(shed => shed.want.is_essential_function(craft))
       .map(shed => shed.want.function_in(craft))

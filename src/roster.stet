@@ -104,10 +104,12 @@ pub fn Roster.status(
   plan: Frozen<Plan>?,
   stopgap: Frozen<Plan>? = none,
 ) -> Status {
+  var hears = @latest.map(heard => heard.status.sender)
+  hears.retain(sender => not @given_up.has(sender))
   Status {
     sender: @me,
     devices,
-    hears: @latest.map(heard => heard.status.sender).filter(sender => not @given_up.has(sender)),
+    hears,
     group: @group.map(member => member.computer),
     is_listening: @is_listening(cycle + 1),
     plan,
