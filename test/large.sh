@@ -44,6 +44,18 @@ if grep 'ESSENTIAL\|gave up' out; then exit 1; fi
 "$PROGRAM" run large.json day.json > out
 [ "$(grep -c ' essential .*[0-9]  *served$' out)" = 15 ]
 
+# The same spacecraft with one computer unheard, one deaf and one that keeps resetting.
+awk 'BEGIN {
+  printf "{\"cycles\": 5000, \"faults\": [{\"type\": \"miss\", \"from\": \"c3\", \"at\": 100},"
+  printf "{\"type\": \"miss\", \"to\": \"c4\", \"at\": 200}, {\"type\": \"fail\", \"computer\": \"c0\", \"at\": 500}"
+  for (at = 10; at < 5000; at += 7) printf ",{\"type\": \"reset\", \"computer\": \"c2\", \"at\": %d}", at
+  print "]}"
+}' > split.json
+
+"$PROGRAM" run large.json split.json > out
+[ "$(grep -c ' essential .*[0-9]  *served$' out)" = 15 ]
+[ "$(grep -c 'gives up c2' out)" = 1 ]
+
 # A million cycles of the small one.
 echo '{"cycles": 1000000, "loss_percent": 20}' > long.json
 "$PROGRAM" run "$(dirname "$0")/../examples/satellite.json" long.json > out
