@@ -118,7 +118,7 @@ pub fn arrange(craft: Craft, survivors: [Survivor], elsewhere: [Size] = []) -> A
 
 // The essential functions that a plan keeps, besides any in `elsewhere`. Leaving those to others
 // never costs one that it would have kept anyway.
-pub fn essentials_needed(craft: Craft, survivors: [Survivor], elsewhere: [Size]) -> List<Want> {
+fn essentials_needed(craft: Craft, survivors: [Survivor], elsewhere: [Size]) -> List<Want> {
   usual =
     essentials_kept(craft, survivors).filter(want => not elsewhere.has(want.function_in(craft)))
   widened = essentials_kept(craft, survivors, elsewhere)

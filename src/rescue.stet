@@ -98,22 +98,20 @@ fn Rescue.able_team(
   }
 
   covered = Coverage(craft, team, cycle + patience + craft.timing.notice, own, words)
-  var lost = at_risk.filter(function => covered.is_lost(craft, function))
-
-  // If the search gave up on one for this team or its leader's, another plan would do no better.
-  if own.newest_plan() is some(plan) and (is_follower or plan.survivors == team) {
-    lost.retain(function => not plan.arrangement.shed.has(Shed {
-      want: :function(function),
-      cause: :undecided,
-    }))
-  }
-
+  lost = at_risk.filter(function => covered.is_lost(craft, function))
   if lost.is_empty() { return none }
-  if lost.any(function => has_room(craft, own, function)) { return team }
+
+  // Where the search gave up for this team, or for its leader's, room alone is no reason to retry.
+  was_tried = is_follower or own.newest_plan()?.survivors == team
+  if lost.any(
+    function => has_room(craft, own, function) and not (was_tried and is_undecided(own, function))
+  ) {
+    return team
+  }
 
   elsewhere = covered.elsewhere(craft)
   if @team != team or @elsewhere != elsewhere {
-    @would_keep = planner.essentials_needed(craft, team, elsewhere)
+    @would_keep = planner.arrange(craft, team, elsewhere).kept
     @team = team
     @elsewhere = elsewhere
   }
@@ -136,4 +134,9 @@ fn has_room(craft: Craft, own: Status, function: Size) -> Bool {
   tasks.extend(craft.tasks_of(function))
   tasks.keys().sum(task => Int(craft.tasks[task].cost)) <= craft.computers[own.sender].budget
     and tasks.all(task => craft.tasks[task].devices.all(device => own.devices.has(device)))
+}
+
+fn is_undecided(own: Status, function: Size) -> Bool {
+  plan = own.newest_plan() else return false
+  plan.arrangement.shed.has(Shed { want: :function(function), cause: :undecided })
 }
