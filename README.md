@@ -68,7 +68,7 @@ A failed computer's tasks start elsewhere `silence` + `notice` + 1 cycles after 
 ### Stepping in
 Once the faults stop changing, an essential function is served if any one working computer could run all of it beside the essential tasks that it's running, not counting standbys. The only exception is a search that gave up.
 
-A computer that hears of nobody running such a function makes a plan that does ([src/rescue.stet](src/rescue.stet)). To make room, any plan may leave a function to computers outside it that run it, and the report gives that as the reason. If they then lose an essential one, it's taken back. Computers that know of each other step in one at a time.
+A computer that hears of nobody running such a function makes a plan that does ([src/rescue.stet](src/rescue.stet)). To make room, any plan may leave a function to computers outside it that run it, and the report gives that as the reason. If they then lose an essential one, it's taken back, with an interruption. Computers that know of each other step in one at a time.
 
 If one computer is unheard, and another fails or loses a link, the unheard one starts the lost essential tasks that it has room for. It does so within `silence` + `notice` + 6 cycles of the second fault, whichever comes first, which is 12 by default. Warm-up is extra. If it has to hand over a function that it's running, it also waits until the other copy will be warm.
 
@@ -88,6 +88,7 @@ A state that its task last updated in cycle T can be used up to and including cy
 - A computer steps in for a passing fault as for a lasting one, and may drop work that only it ran.
 - On a split bus, an interruption may read "shed" from the other side's plan.
 - The search may give up on something that fits, and says so.
+- A plan leaves no essential function to others where that would end up costing a later one that it keeps otherwise. [NOTES.md](NOTES.md) has the case.
 
 ## What's proved
 Of every plan ([src/guarantees.stet](src/guarantees.stet) has the exact terms):
@@ -100,7 +101,7 @@ Of every cycle of every flight, whatever the faults ([src/flight_rules.stet](src
 - Any plan that a computer follows keeps all of those promises, however it arrived, and its cycle has come.
 - A working computer runs just what that plan gives it, less any task with a device that it can't reach in that cycle. So it's never over its budget. One that's down, or has no plan, runs nothing.
 - A device gets a command from each copy of its task that's running and warmed up, and from nothing else. If it gets any, it obeys exactly one copy, and never prefers one with an older plan.
-- No task runs on a state that has expired, going by the cycle that the state carries ([src/handover.stet](src/handover.stet)). That nothing but a run changes that cycle is tested.
+- No task runs on a state that has expired, going by the cycle that the state carries ([src/handover.stet](src/handover.stet)). That nothing but a run changes that cycle is tested, and so is the default `expiry`.
 
 Where the proofs stop:
 - They begin once the files have been read. Of the reading, it's only proved that no two tasks share a device. Turning `shed_order` into ranks is tested.
@@ -126,4 +127,4 @@ The program isn't proved never to stop on a bug, such as an index that's out of 
 - Which messages the simulated bus loses.
 - Reading the files, and the report's figures and explanations.
 
-A flight of 5,000 cycles with 10 computers and 100 tasks takes under a second. Planning can take several seconds when the costs come within a hair of the budgets.
+A flight of 5,000 cycles with 10 computers and 100 tasks takes under a second, or under two on a split bus. Planning can take several seconds when the costs come within a hair of the budgets.
