@@ -1,7 +1,8 @@
 # Notes
 
 ## Open questions about the spec
-- **Do tasks have different periods?** Here every task runs once in every cycle. A slower task is listed at the cost of a cycle in which it runs.
+- **When is a copy that's between runs warm?** When its next run will count. So a computer may let go of a task right after the last run that the other copy can't cover, before that copy has had one that counts.
+- **Is a task mentioned if it moves before its first run that counts?** Only if it lost its state, as has always been so after a failure in cycle 0. A late phase makes that more common.
 - **Where do standby copies rank?** Below every essential function. An essential task's standbys outrank optional functions, and an optional task's rank last.
 - **Can a group mix essential and optional tasks?** No. A group is a function, which is essential or optional as a whole, and is placed whole or not at all.
 - **What if the essential functions don't all fit?** The one that's listed first wins.
@@ -10,11 +11,11 @@
 - **Must a majority agree on a plan?** No, since the last computer has to carry on alone. So while the bus is split, each side follows its own plan, and each device chooses between them.
 - **Can every computer be sure to switch in the same cycle?** Not on a bus that loses messages. One that misses every announcement switches as soon as it hears, and the report says how late it was.
 - **What if leaving a function to others would cost a later essential one?** The room could go to a larger function, which then pushes out a later one that the plan would otherwise keep. That would break rule 8, and passing over the larger one would break rule 5. So there the plan keeps what it would with no others, and a lost function may stay unserved for the sake of one that others run.
-- **Which of two states is the better?** Of those that haven't expired, the one that has run for more cycles, even over one that started afresh and was updated later.
+- **Which of two states is the better?** Of those that haven't expired, the one that has had more runs, even over one that started afresh and was updated later.
 - **Should a link that keeps dropping be given up, as a computer that keeps resetting is?** It isn't. One that's only ever lost for one cycle at a time prompts no plan.
 
 ## Rules that must always hold
-1. No computer is given more work in a cycle than its budget.
+1. No computer is given more work in any cycle than its budget.
 2. No computer runs a task whose device it can't reach.
 3. Optional work never keeps out an essential function that would otherwise fit.
 4. A device obeys only one copy of its task in a cycle.
@@ -24,6 +25,8 @@
 8. By then, if a working computer is in touch both ways with no other, every essential function that it would keep as the last computer is served somewhere.
 9. No task ever runs on a state that has expired.
 10. Once the faults stop changing, an essential function is served if any one working computer could run all of it beside the essential tasks that it's running, not counting standbys, unless the search gave up.
+11. A task runs and commands its devices only in its due cycles, whatever the faults and plans.
+12. Nothing is shed for lack of room that would fit cycle by cycle.
 
 ## Other rules
 - Cycle 0 starts with the first plan in force, its tasks warmed up, and all the computers in touch.
@@ -40,6 +43,7 @@
 - A plan still takes on work that others run, where no other essential function needs the room. Functions are left to others whole, and only the side that gives way says so of optional ones. Nothing is left to a computer that keeps resetting.
 - Of two leaders that are out of touch, only one with a larger group replaces the other's newer plan. But a leader that has lost touch with its followers has no such say, and its plan is replaced.
 - An interruption is explained by the plan that most computers follow, not counting those that were left out of a newer one. But a function that other computers are starting up is never called shed.
-- A function is served in a cycle only if each of its tasks is warmed up and running somewhere, and obeyed by its devices.
+- A run counts only if the task is warmed up, and obeyed by its devices.
+- The schedule covers the frame of all the tasks, even those that are shed.
 - The report explains each plan that any computer followed. What's shed is blamed on a set of higher-ranked work from which the search could let none off.
 - A survey marks a function "(unsettled)" if it was shed because the search gave up, on it or on an essential function.
