@@ -292,14 +292,9 @@ test "a computer that's both deaf and unheard is ready for the others to fail" {
     """
 }
 
-// The report as far as the end of its timeline.
-fn summary(sample: Craft, scenario: Scenario) -> Text {
-  "{run(sample, scenario).cut_text("\n\nPlan 1,").0}"
-}
-
 test "a state can be used in the last cycle before it expires" {
   faults = [fault(:miss(0, 1), 10), fault(:down(0), 61)]
-  expect summary(steering_pair(), Scenario { cycles: 100, faults }) == """
+  expect run(steering_pair(), Scenario { cycles: 100, faults }) == """
     Functions
       function  kind       served  interruptions  longest  at the end
       attitude  essential  93/100  1              7        served
@@ -314,12 +309,29 @@ test "a state can be used in the last cycle before it expires" {
       65  b announces plan 2 for cycle 68, without a
       68  plan 2 takes effect on b, c
       68  steer runs on b, with 52 cycles of its state lost
+
+    Plan 1, from cycle 0, with everything working
+      a  8/10  steer
+      b  2/10  steer (standby)
+      c  0/5
+      sheds nothing
+
+    Plan 2, from cycle 68, without a
+      b  8/10  steer
+      c  0/5
+      sheds standby 1 of steer: each copy needs its own computer, and only b can run the task
+
+    Totals
+      highest load in a cycle: a 8/10, b 8/10, c 0/5
+      bus messages missed: 52
+      commands that a device refused from a second copy of its task: 0
+
     """
 }
 
 test "a cycle later, the task starts from nothing" {
   faults = [fault(:miss(0, 1), 10), fault(:down(0), 62)]
-  expect summary(steering_pair(), Scenario { cycles: 100, faults }) == """
+  expect run(steering_pair(), Scenario { cycles: 100, faults }) == """
     Functions
       function  kind       served  interruptions  longest  at the end
       attitude  essential  89/100  1              11       served
@@ -334,13 +346,30 @@ test "a cycle later, the task starts from nothing" {
       66  b announces plan 2 for cycle 69, without a
       69  plan 2 takes effect on b, c
       73  steer runs on b, having started from nothing in cycle 69
+
+    Plan 1, from cycle 0, with everything working
+      a  8/10  steer
+      b  2/10  steer (standby)
+      c  0/5
+      sheds nothing
+
+    Plan 2, from cycle 69, without a
+      b  8/10  steer
+      c  0/5
+      sheds standby 1 of steer: each copy needs its own computer, and only b can run the task
+
+    Totals
+      highest load in a cycle: a 8/10, b 8/10, c 0/5
+      bus messages missed: 53
+      commands that a device refused from a second copy of its task: 0
+
     """
 }
 
 test "with a short expiry, a standby's state expires while it waits for the plan" {
   var sample = steering_pair()
   sample.timing.expiry = 7
-  expect summary(sample, Scenario { cycles: 60, faults: [fault(:down(0), 30)] }) == """
+  expect run(sample, Scenario { cycles: 60, faults: [fault(:down(0), 30)] }) == """
     Functions
       function  kind       served  interruptions  longest  at the end
       attitude  essential  49/60   1              11       served
@@ -354,12 +383,29 @@ test "with a short expiry, a standby's state expires while it waits for the plan
       34  b announces plan 2 for cycle 37, without a
       37  plan 2 takes effect on b, c
       41  steer runs on b, having started from nothing in cycle 37
+
+    Plan 1, from cycle 0, with everything working
+      a  8/10  steer
+      b  2/10  steer (standby)
+      c  0/5
+      sheds nothing
+
+    Plan 2, from cycle 37, without a
+      b  8/10  steer
+      c  0/5
+      sheds standby 1 of steer: each copy needs its own computer, and only b can run the task
+
+    Totals
+      highest load in a cycle: a 8/10, b 8/10, c 0/5
+      bus messages missed: 0
+      commands that a device refused from a second copy of its task: 0
+
     """
 }
 
 test "a computer that's in touch with only a follower makes no plan while nothing is lost" {
   faults = [fault(:miss(3, 0), 10), fault(:miss(3, 1), 10), fault(:miss(2, 0), 10)]
-  expect summary(with_understudy(), Scenario { cycles: 100, faults }) == """
+  expect run(with_understudy(), Scenario { cycles: 100, faults }) == """
     Functions
       function  kind       served   interruptions  longest  at the end
       attitude  essential  100/100  0              0        served
@@ -375,6 +421,25 @@ test "a computer that's in touch with only a follower makes no plan while nothin
       10  the bus starts losing all messages from c to a
       14  b announces plan 2 for cycle 17, without d
       17  plan 2 takes effect on a, b, c
+
+    Plan 1, from cycle 0, with everything working
+      a  8/10  steer
+      b  8/10  uplink
+      c  0/10
+      d  6/10  capture
+      sheds nothing
+
+    Plan 2, from cycle 17, without d
+      a  8/10  steer
+      b  8/10  uplink
+      c  0/10
+      sheds imaging: capture needs a computer that reaches camera, and none does
+
+    Totals
+      highest load in a cycle: a 8/10, b 8/10, c 0/10, d 6/10
+      bus messages missed: 270
+      commands that a device refused from a second copy of its task: 0
+
     """
 }
 
@@ -396,7 +461,7 @@ test "the report explains all that's left out by the plan of a computer that ste
 
 test "two resets prompt no plan" {
   faults = [fault(:down(0), 10, 1), fault(:down(0), 14, 1)]
-  expect summary(steering_pair(), Scenario { cycles: 60, faults }) == """
+  expect run(steering_pair(), Scenario { cycles: 60, faults }) == """
     Functions
       function  kind       served  interruptions  longest  at the end
       attitude  essential  58/60   2              1        served
@@ -413,5 +478,17 @@ test "two resets prompt no plan" {
       14  a goes down
       15  a restarts with its memory wiped
       15  plan 1 takes effect on a, 15 cycles after it began
+
+    Plan 1, from cycle 0, with everything working
+      a  8/10  steer
+      b  2/10  steer (standby)
+      c  0/5
+      sheds nothing
+
+    Totals
+      highest load in a cycle: a 8/10, b 2/10, c 0/5
+      bus messages missed: 0
+      commands that a device refused from a second copy of its task: 0
+
     """
 }
