@@ -3,6 +3,7 @@
 part proofs/craft
 
 import json { Json }
+import ./cadence { Cadence, frame_of, longest_frame }
 
 // Processing time in one cycle, in whatever unit the engineers choose.
 pub type Load = Int where 0 <= it <= 4_000_000_000
@@ -25,6 +26,7 @@ pub data Task {
   standbys: Size,
   standby_cost: Load,
   warmup: Cycles,  // how many runs it needs after losing its state, before it's of any use
+  cadence: Cadence = Cadence {},
 }
 
 // A group of tasks that are only useful together.
@@ -101,6 +103,8 @@ data TaskEntry {
   standbys: Size = 0,
   standby_cost: Load?,
   warmup: Cycles = 0,
+  period: SomeCycles = 1,
+  phase: Cycles = 0,
 }
 
 pub fn read(source: [u8]) -> Craft {
@@ -140,6 +144,7 @@ pub fn read(source: [u8]) -> Craft {
         standbys: task.standbys,
         standby_cost: task.standby_cost else task.cost,
         warmup: task.warmup,
+        cadence: Cadence { period: task.period, phase: task.phase },
       })
     }
   }
@@ -179,6 +184,22 @@ fn check_entry(entry: CraftEntry) {
 
   if tasks.first_where(task => task.standbys >= entry.computers.size) is some(task) {
     fail Mistake { message: "{task.name} has more copies than there are computers" }
+  }
+
+  check_periods(tasks)
+}
+
+fn check_periods(tasks: [TaskEntry]) {
+  if tasks.first_where(task => task.phase >= task.period) is some(task) {
+    fail Mistake {
+      message: "the phase of {task.name} has to be less than its period, {task.period}",
+    }
+  }
+
+  if frame_of(tasks.map(task => task.period)) is none {
+    fail Mistake {
+      message: "the frame, the least common multiple of the periods, is over {longest_frame} cycles",
+    }
   }
 }
 

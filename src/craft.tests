@@ -73,3 +73,24 @@ test "expiry is at least 1, and by default ten times silence + notice" {
   expect complaint(`"shed_order"`, `"timing": {"expiry": 0}, "shed_order"`)
     .contains("timing.expiry")
 }
+
+test "a task is due in every cycle unless it has a period" {
+  (fields, cadence) = each(
+    (`"cost": 15`, Cadence { period: 1, phase: 0 }),
+    (`"cost": 15, "period": 4`, Cadence { period: 4, phase: 0 }),
+    (`"cost": 15, "period": 1000, "phase": 999`, Cadence { period: 1000, phase: 999 }),
+  )
+  expect read(satellite_file.replace(`"cost": 15`, fields)).tasks[0].cadence == cadence
+}
+
+test "a bad period, phase or frame is named" {
+  (fields, expected) = each(
+    (`"period": 0`, "tasks[1].period"),
+    (`"period": 1.5`, "tasks[1].period"),
+    (`"period": 4, "phase": -1`, "tasks[1].phase"),
+    (`"period": 4, "phase": 4`, "the phase of compress has to be less than its period, 4"),
+    (`"phase": 1`, "the phase of compress has to be less than its period, 1"),
+    (`"period": 1001`, "the frame, the least common multiple of the periods, is over 1000 cycles"),
+  )
+  expect complaint(`"cost": 40`, "\"cost\": 40, {fields}").contains(expected)
+}

@@ -40,6 +40,28 @@ test "an expiry of 0 is refused" with scenarios {
   })
 }
 
+test "a phase that's too late, or a frame that's too long, is refused" with scenarios {
+  with_tool(() => {
+    (tasks, named) = each(
+      (`{"name": "steer", "cost": 4, "devices": ["wheels"], "period": 4, "phase": 4}`, "phase"),
+      (
+        `
+          {"name": "estimate", "cost": 5, "devices": ["tracker"], "period": 77},
+          {"name": "steer", "cost": 4, "devices": ["wheels"], "period": 13}
+          `,
+        "frame",
+      ),
+    )
+    source = `
+      {"computers": [{"name": "a", "budget": 10, "devices": ["tracker", "wheels"]}],
+      "functions": [{"name": "attitude", "essential": true, "tasks": [TASKS]}]}
+      `
+    write_file("craft", source.replace("TASKS", tasks))
+    outcome = run_command("check craft")
+    expect outcome.exit_code == 2 and outcome.stdout == "" and outcome.stderr.contains(named)
+  })
+}
+
 test "plan shows what's left without a computer" with scenarios {
   with_tool(() => {
     expect run_command("plan craft --failed obc-a --failed payload").stdout == """
