@@ -4,12 +4,29 @@ import ./craft { Craft, Cycles, SomeCycles, Timing, positions }
 import ./node
 import ./samples { random_craft }
 import ./scenario { Fault, Scenario, Trouble }
+import ./service { Obstacle, Verdicts }
 import ./simulation { Snapshot }
 
 pub fn flight(sample: Craft, scenario: Scenario) -> List<Snapshot> {
   var snapshots = List<Snapshot>()
   simulation.fly(sample, scenario, node.first_plan(sample), snapshot => snapshots.push(snapshot))
   snapshots
+}
+
+// What keeps a function from being served, in a cycle when all of its tasks are due.
+pub fn obstacle(sample: Craft, snapshot: Snapshot, function: Size) -> Obstacle? {
+  sample.tasks_of(function)
+    .filter_map(task => service.obstacle_to_run(sample, snapshot, task))
+    .first()
+}
+
+// The same for each cycle of a whole flight, whatever the periods.
+pub fn obstacles(sample: Craft, snapshots: [Snapshot], function: Size) -> List<Obstacle?> {
+  var verdicts = Verdicts(sample, node.first_plan(sample))
+  snapshots.map(snapshot => {
+    verdicts.note(sample, snapshot)
+    verdicts.obstacle(function)
+  })
 }
 
 pub fn fault(trouble: Trouble, at: Cycles, cycles: SomeCycles? = none) -> Fault {

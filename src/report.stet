@@ -4,13 +4,14 @@ import ./craft { Craft, positions }
 import ./node
 import ./overview { aligned, section }
 import ./scenario { Scenario }
-import ./service { Interruption }
+import ./service { Interruption, Verdicts }
 import ./simulation { Snapshot }
 import ./timeline { Timeline }
 
 // What's kept of a flight. The snapshots aren't, so a long flight needs little memory.
 type Log {
   interruptions: List<List<Interruption>>,  // for each function
+  verdicts: Verdicts,
   archive: Archive,
   timeline: Timeline,
   peak_loads: List<Int>,  // for each computer
@@ -24,6 +25,7 @@ pub fn run(craft: Craft, scenario: Scenario) -> Text {
   first_plan = node.first_plan(craft)
   var log = Log {
     interruptions: List.filled(craft.functions.size, List<Interruption>()),
+    verdicts: Verdicts(craft, first_plan),
     archive: Archive(first_plan),
     timeline: Timeline(craft, first_plan.id),
     peak_loads: List.filled(craft.computers.size, 0),
@@ -43,8 +45,9 @@ pub fn run(craft: Craft, scenario: Scenario) -> Text {
 fn Log.note(edit self, craft: Craft, snapshot: Snapshot) {
   @archive.note(snapshot)
   @timeline.note(craft, @archive, snapshot)
+  @verdicts.note(craft, snapshot)
   for function in positions(craft.functions.size) {
-    if service.obstacle(craft, snapshot, function) is some(obstacle) {
+    if @verdicts.obstacle(function) is some(obstacle) {
       service.record(edit @interruptions[function], snapshot.cycle, obstacle)
     }
   }

@@ -1,8 +1,7 @@
 import ./craft { Computer }
-import ./flights { fault, flight }
+import ./flights { fault, flight, obstacle }
 import ./samples { parse, with_understudy }
 import ./scenario { Fault, Scenario }
-import ./service
 import ./simulation { Snapshot }
 
 const a: Size = 0
@@ -26,7 +25,7 @@ fn announcements(snapshots: [Snapshot]) -> List<(Int, Size)> {
 
 fn cycles_lost(sample: Craft, snapshots: [Snapshot]) -> List<Int> {
   positions(sample.functions.size).map(function => {
-    snapshots.count(snapshot => service.obstacle(sample, snapshot, function) is not none)
+    snapshots.count(snapshot => obstacle(sample, snapshot, function) is not none)
   })
 }
 

@@ -1,9 +1,8 @@
 import random
 import ./craft { Cycles, SomeCycles, positions }
-import ./flights { fault, flight, random_lasting_faults, random_spacecraft, resets }
+import ./flights { fault, flight, obstacle, random_lasting_faults, random_spacecraft, resets }
 import ./samples { satellite, trio, with_understudy }
 import ./scenario { Fault, Percent, Scenario }
-import ./service
 
 const obc_a: Size = 0
 const obc_b: Size = 1
@@ -57,7 +56,7 @@ test "no function is left to a computer that keeps resetting" {
   sample.computers[0].devices = [0, 1]
   faults = resets(3, 0, 20, 8) + [fault(:miss(none, 3), 1), fault(:down(1), 50)]
   expect flight(sample, Scenario { cycles: 150, faults })
-    .all(snapshot => service.obstacle(sample, snapshot, 0) is none)
+    .all(snapshot => obstacle(sample, snapshot, 0) is none)
 }
 
 test "two resets never give a computer up, whatever the bus does" {

@@ -1,5 +1,5 @@
 // Judges from outside whether each function was served, and if not, why not.
-import ./craft { Craft }
+import ./craft { Craft, positions }
 import ./handover { State }
 import ./plans { Plan, PlanId }
 import ./simulation { Snapshot }
@@ -47,10 +47,39 @@ pub fn effective_run(craft: Craft, snapshot: Snapshot, task: Size) -> Run? {
   best
 }
 
-// A function is served in a cycle only if every one of its tasks has a run that counts.
-pub fn obstacle(craft: Craft, snapshot: Snapshot, function: Size) -> Obstacle? {
-  task =
-    try craft.tasks_of(function).first_where(each => effective_run(craft, snapshot, each) is none)
+// What happens to a task in a due cycle stands until the next one.
+pub type Verdicts {
+  obstacles: List<Obstacle?>,  // for each task
+  tasks: List<List<Size>>,     // of each function
+}
+
+// Before it's first due, a task is served if the first plan keeps it.
+pub fn Verdicts.new(craft: Craft, first_plan: Plan) -> Verdicts {
+  Verdicts {
+    obstacles: positions(craft.tasks.size).map(task => {
+      if first_plan.primary_of(task) is none { some(Obstacle.shed) } else { none }
+    }),
+    tasks: positions(craft.functions.size).map(function => craft.tasks_of(function)),
+  }
+}
+
+pub fn Verdicts.note(edit self, craft: Craft, snapshot: Snapshot) {
+  for at, task in craft.tasks {
+    if task.cadence.is_due(snapshot.cycle) { @obstacles[at] = obstacle_to_run(craft, snapshot, at) }
+  }
+}
+
+// A function needs all of its tasks, and takes its obstacle from the first that has one.
+pub fn Verdicts.obstacle(self, function: Size) -> Obstacle? {
+  task = try @tasks[function].first_where(each => @obstacles[each] is not none)
+  @obstacles[task]
+}
+
+// What kept a task that was due from having a run that counts.
+pub fn obstacle_to_run(craft: Craft, snapshot: Snapshot, task: Size) -> Obstacle? {
+  require craft.tasks[task].cadence.is_due(snapshot.cycle)
+
+  if effective_run(craft, snapshot, task) is not none { return none }
   if snapshot.turns.all(turn => turn is none) { return :no_computers }
   plan = prevailing_plan(snapshot) else return :no_plan
   computer = plan.primary_of(task) else return shed_or_starting(craft, snapshot, task)

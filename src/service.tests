@@ -1,6 +1,10 @@
 import random
+import ./cadence { Cadence }
 import ./craft { Computer, SomeCycles }
-import ./flights { fault, flight, random_faults, random_lasting_faults, random_spacecraft, resets }
+import ./flights {
+  fault, flight, obstacle, obstacles, random_faults, random_lasting_faults, random_spacecraft,
+  resets,
+}
 import ./samples {
   pair_and_bystander, parse, quartet, satellite, satellite_with_spare, trio, with_understudy,
 }
@@ -14,10 +18,8 @@ fn interruptions_of(
   cycles: SomeCycles = 30,
 ) -> List<Text> {
   var interruptions = List<Interruption>()
-  for snapshot in flight(sample, Scenario { cycles, faults }) {
-    if obstacle(sample, snapshot, function) is some(found) {
-      record(edit interruptions, snapshot.cycle, found)
-    }
+  for cycle, verdict in obstacles(sample, flight(sample, Scenario { cycles, faults }), function) {
+    if verdict is some(found) { record(edit interruptions, cycle, found) }
   }
 
   interruptions.map(each => {
@@ -37,6 +39,22 @@ test "an interruption is split by what stood in the way" {
 test "separate interruptions are kept apart" {
   expect interruptions_of(trio(), 0, [fault(:down(0), 0, 1), fault(:down(0), 9, 1)])
     == ["0: a down 1", "9: a down 1"]
+}
+
+test "what happens in a due cycle stands until the next, and a fault between runs costs nothing" {
+  var sample = trio()
+  sample.tasks[0].cadence = Cadence { period: 5, phase: 2 }
+  expect interruptions_of(sample, 0, [fault(:cut(0, 0), 7, 1)]) == ["7: steer cut off on a 5"]
+  expect interruptions_of(sample, 0, [fault(each(:cut(0, 0), :down(0)), each(8, 11), 1)]) == []
+}
+
+test "before it's first due, a task is served if the first plan keeps it, and shed otherwise" {
+  var sample = trio()
+  for edit task in sample.tasks { task.cadence = Cadence { period: 50, phase: 20 } }
+  sample.tasks[1].cost = 11
+  faults = positions(3).map(computer => fault(:down(computer), 0))
+  expect interruptions_of(sample, 0, faults) == ["20: no computer working 10"]
+  expect interruptions_of(sample, 1, faults) == ["0: shed 20, no computer working 10"]
 }
 
 test "a reset of everything is followed by a time with no plan" {

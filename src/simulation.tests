@@ -1,6 +1,6 @@
 import ./flights {
-  fault, flight, random_crowded_spacecraft, random_faults, random_lasting_faults, random_spacecraft,
-  random_split, resets,
+  fault, flight, obstacle, random_crowded_spacecraft, random_faults, random_lasting_faults,
+  random_spacecraft, random_split, resets,
 }
 import ./handover { State }
 import ./planner
@@ -454,8 +454,7 @@ fn could_run(sample: Craft, snapshot: Snapshot, me: Size, tasks: [Size]) -> Bool
 
 fn unserved_essentials(sample: Craft, snapshot: Snapshot) -> List<Size> {
   positions(sample.functions.size).filter(function => {
-    sample.functions[function].is_essential
-      and service.obstacle(sample, snapshot, function) is not none
+    sample.functions[function].is_essential and obstacle(sample, snapshot, function) is not none
   })
 }
 
