@@ -21,7 +21,7 @@ pub spec fn is_safe_turn(
     and (if turn.plan is some(plan) {
       plan.id.start <= cycle
         and plan.is_sound(craft)
-        and does_its_share(craft, troubles, me, plan, turn)
+        and does_its_share(craft, cycle, troubles, me, plan, turn)
     } else {
       turn.jobs.is_empty()
     })
@@ -31,12 +31,14 @@ pub spec fn is_safe_turn(
       job.seat.computer == me
         and (job.activity == :standing_by) == (job.seat.role == :standby)
         and is_connected(craft, troubles, me, job.seat.task)
+        and planner.is_due(craft, job.seat.task, cycle)
     }
 }
 
-// It runs all that the plan gives it and that it's connected for, and nothing else.
+// It runs all that the plan gives it, that's due and that it's connected for, and nothing else.
 pub spec fn does_its_share(
   craft: Craft,
+  cycle: Int,
   troubles: [Trouble],
   me: Size,
   plan: Plan,
@@ -46,6 +48,7 @@ pub spec fn does_its_share(
     turn.seats().has(seat)
       == (plan.arrangement.seats.has(seat)
         and seat.computer == me
+        and planner.is_due(craft, seat.task, cycle)
         and is_connected(craft, troubles, me, seat.task))
   }
 }

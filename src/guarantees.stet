@@ -19,6 +19,11 @@ pub spec fn reaches(survivors: [Survivor], computer: Size, devices: [Size]) -> B
   }
 }
 
+pub spec fn is_due(craft: Craft, task: Int, cycle: Int) -> Bool {
+  0 <= task < craft.tasks.size
+    and cycle.floor_mod(craft.tasks[task].cadence.period) == craft.tasks[task].cadence.phase
+}
+
 pub spec fn cost_on(computer: Int, craft: Craft, seat: Seat) -> Int {
   task = craft.tasks.get(seat.task) else return 0
   if seat.computer != computer {

@@ -34,6 +34,7 @@ pub data Turn {
   plan: Frozen<Plan>?,
   is_left_out: Bool,  // others have moved on from its plan to one that doesn't include it
   jobs: List<Job>,
+  resting: List<Size>,  // the tasks that it would have run if they were due
   announced: Frozen<Plan>?,
   frame: Frame,
 }
@@ -116,7 +117,10 @@ pub fn Node.step(
 ) -> Turn {
   claim if result.plan is some(plan) { plan.id.start <= cycle } else { result.jobs.is_empty() }
   claim are_in_reach(craft, @me, reachable, result.seats())
-  claim if result.plan is some(plan) { are_share_of(plan, craft, @me, reachable, result.seats()) }
+  claim if result.plan is some(plan) {
+    are_share_of(plan, craft, cycle, @me, reachable, result.seats())
+  }
+
   claim every job in result.jobs {
     (job.activity == :standing_by) == (job.seat.role == :standby)
   }
@@ -152,9 +156,11 @@ pub fn Node.step(
   prove if is_trusted { @is_sound(craft) }
   @take_in_states(craft, cycle, plan, inbox)
 
-  var jobs = List<Job>()
+  var jobs = List<Job>(), resting = List<Size>()
   if plan is some(current) {
-    seats = duties(craft, current, @me, reachable)
+    mine = duties(craft, current, @me, reachable)
+    resting = between_runs(craft, cycle, mine)
+    seats = due_in(craft, cycle, mine)
     for at, seat in seats {
       invariant jobs.map(job => job.seat) == seats[..at]
       invariant @has_fresh_states(craft, cycle)
@@ -164,7 +170,7 @@ pub fn Node.step(
   }
 
   frame = @frame(cycle, Frozen.of(status), jobs)
-  Turn { plan, is_left_out: finding == :left_out, jobs, announced, frame }
+  Turn { plan, is_left_out: finding == :left_out, jobs, resting, announced, frame }
 }
 
 // Takes in what the frames say of the other computers.
@@ -318,17 +324,20 @@ pub spec fn are_in_reach(craft: Craft, me: Size, reachable: [Size], seats: [Seat
   }
 }
 
-// The seats are all those that the plan gives this computer and that are in reach, and no others.
+// The seats are just those that the plan gives this computer, and that are in reach and due.
 pub spec fn are_share_of(
   plan: Plan,
   craft: Craft,
+  cycle: Int,
   me: Size,
   reachable: [Size],
   seats: [Seat],
 ) -> Bool {
   every seat: Seat {
     seats.has(seat)
-      == (plan.arrangement.seats.has(seat) and are_in_reach(craft, me, reachable, [seat]))
+      == (plan.arrangement.seats.has(seat)
+        and are_in_reach(craft, me, reachable, [seat])
+        and planner.is_due(craft, seat.task, cycle))
   }
 }
 
@@ -339,7 +348,11 @@ pub spec fn is_within_budget(craft: Craft, me: Size, seats: [Seat]) -> Bool {
 // The computer's part of the plan, less any task whose devices it can no longer reach.
 fn duties(craft: Craft, plan: Plan, me: Size, reachable: [Size]) -> List<Seat> {
   claim are_in_reach(craft, me, reachable, result)
-  claim are_share_of(plan, craft, me, reachable, result)
+  claim every seat: Seat {
+    result.has(seat)
+      == (plan.arrangement.seats.has(seat) and are_in_reach(craft, me, reachable, [seat]))
+  }
+
   claim if plan.is_sound(craft) {
     is_within_budget(craft, me, result) and planner.are_apart(result)
   }
@@ -348,8 +361,18 @@ fn duties(craft: Craft, plan: Plan, me: Size, reachable: [Size]) -> List<Seat> {
     .filter(seat => craft.tasks[seat.task].devices.all(device => reachable.has(device)))
 }
 
+fn due_in(craft: Craft, cycle: Int, seats: [Seat]) -> List<Seat> {
+  seats.filter(seat => seat.is_due(craft, cycle))
+}
+
+fn between_runs(craft: Craft, cycle: Int, seats: [Seat]) -> List<Size> {
+  seats
+    .filter(seat => seat.role == :primary and not seat.is_due(craft, cycle))
+    .map(seat => seat.task)
+}
+
 fn Node.perform(edit self, craft: Craft, cycle: Int, plan: Plan, seat: Seat) -> Activity {
-  proved require @has_fresh_states(craft, cycle)
+  proved require @has_fresh_states(craft, cycle), planner.is_due(craft, seat.task, cycle)
   claim @has_fresh_states(craft, cycle)
 
   if seat.role == :standby { return :standing_by }

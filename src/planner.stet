@@ -340,6 +340,10 @@ pub fn Seat.cost(self, craft: Craft) -> Load {
   }
 }
 
+pub fn Seat.is_due(self, craft: Craft, cycle: Int) -> Bool {
+  craft.tasks[@task].cadence.is_due(cycle)
+}
+
 pub fn Want.label(self, craft: Craft) -> Text {
   match self {
     :function(function) => craft.functions[function].name

@@ -1,6 +1,7 @@
 // Spacecraft that several modules' tests use.
 import random
-import ./craft { Computer, Craft, Cycles, Function, Load, Task, Timing, positions }
+import ./cadence { Cadence }
+import ./craft { Computer, Craft, Cycles, Function, Load, SomeCycles, Task, Timing, positions }
 
 pub const satellite_file: [u8] = embed "../examples/satellite.json"
 
@@ -41,6 +42,17 @@ pub fn random_craft(edit rng: random.Rng, computer_count: Size, task_count: Size
 
   devices = positions(task_count).map(at => "d{at}")
   Craft { computers, devices, functions, tasks, timing: Timing {}, search_steps: 200_000 }
+}
+
+// The frame is at most 12.
+pub fn random_cadence(edit rng: random.Rng) -> Cadence {
+  period = [1, 2, 2, 3, 4, 6, 12][rng.below(7)]
+  Cadence { period: SomeCycles(period), phase: Cycles(rng.below(period)) }
+}
+
+pub fn with_random_periods(take sample: Craft, edit rng: random.Rng) -> Craft {
+  for edit task in sample.tasks { task.cadence = random_cadence(edit rng) }
+  sample
 }
 
 // Three computers, with one task that has a standby and one that doesn't. At first, a runs `steer`,

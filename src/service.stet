@@ -98,7 +98,12 @@ fn shed_or_starting(craft: Craft, snapshot: Snapshot, unserved: Size) -> Obstacl
   primaries =
     snapshot.turns.flat_map(turn => turn?.jobs else []).filter(job => job.seat.role == :primary)
   tasks = craft.tasks_of(craft.tasks[unserved].function)
-  if not tasks.all(task => primaries.any(job => job.seat.task == task)) { return :shed }
+  is_taken_on = tasks.all(task => {
+    primaries.any(job => job.seat.task == task)
+      or snapshot.turns.any(turn => turn is some(up) and up.resting.has(task))
+  })
+
+  if not is_taken_on { return :shed }
   if primaries.any(job => job.seat.task == unserved and job.activity == :warming_up) {
     :warming_up(unserved)
   } else {

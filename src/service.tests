@@ -232,6 +232,25 @@ test "a function that an unheard computer has taken over is warming up, and not 
     == ["40: a down 7, shed 2, steer warming up 20"]
 }
 
+test "nor is it shed because another of its tasks is between runs" {
+  var sample = pair_and_bystander()
+  sample.computers.push(Computer { name: "d", budget: 5, devices: [] })
+  sample.tasks[0].standbys = 0
+  sample.tasks[0].warmup = 5
+  sample.tasks[0].cadence = Cadence { period: 4 }
+  sample.tasks.push(craft.Task {
+    ..copy sample.tasks[0],
+    name: "log",
+    cost: 1,
+    devices: [],
+    warmup: 0,
+    cadence: Cadence { period: 4, phase: 2 },
+  })
+
+  expect interruptions_of(sample, 0, [fault(:miss(1, none), 10), fault(:down(0), 40)], 100)
+    == ["40: a down 8, shed 4, steer warming up 20"]
+}
+
 test "a function is shed even if more computers were left with the plan that kept it" {
   faults = [fault(:miss(0, none), 2), fault(:miss(3, none), 2), fault(:down(2), 15)]
   expect interruptions_of(quartet(), 1, faults) == ["15: c down 7, shed 8"]

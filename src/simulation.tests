@@ -4,7 +4,7 @@ import ./flights {
 }
 import ./handover { State }
 import ./planner
-import ./samples { quartet, satellite, satellite_with_spare, trio }
+import ./samples { quartet, satellite, satellite_with_spare, trio, with_random_periods }
 import ./scenario { Fault, Percent }
 import ./service
 
@@ -166,6 +166,7 @@ fn expect_safe(sample: Craft, snapshot: Snapshot) {
     var load = 0
     for job in turn.jobs {
       task = sample.tasks[job.seat.task]
+      expect snapshot.cycle % task.cadence.period == task.cadence.phase
       load += if job.activity == :standing_by { task.standby_cost } else { task.cost }
       expect task.devices.all(
         each => computer.devices.has(each) and not snapshot.troubles.has(:cut(me, each))
@@ -178,13 +179,19 @@ fn expect_safe(sample: Craft, snapshot: Snapshot) {
   for traffic in snapshot.devices {
     expect traffic.sent.count(command => command == traffic.obeyed) == min(traffic.sent.size, 1)
   }
+
+  for task in sample.tasks {
+    if snapshot.cycle % task.cadence.period == task.cadence.phase { continue }
+    expect task.devices.all(target => snapshot.devices[target].sent.is_empty())
+  }
 }
 
 test "no budget, connection or device is misused, whatever goes wrong" {
   set_time_limit(120s)
+  has_periods = each(false, true)
   for seed in 0..300 {
-    var rng = random.new(seed)
-    sample = random_spacecraft(edit rng)
+    var rng = random.new(seed), sample = random_spacecraft(edit rng)
+    if has_periods { sample = with_random_periods(sample, edit rng) }
     faults = random_faults(edit rng, sample)
     scenario = Scenario { cycles: 60, faults, loss_percent: Percent(rng.below(70)), seed }
     for snapshot in flight(sample, scenario) { expect_safe(sample, snapshot) }
