@@ -38,7 +38,7 @@ pub data Timing {
   expiry: SomeCycles? = none,
 }
 
-// For how many cycles a state can be used, after the one in which its task last updated it.
+// For how many cycles a state can be used, from the one in which its task is next due.
 pub fn Timing.state_lifetime(self) -> Int {
   if @expiry is some(cycles) { cycles } else { 10 * (@silence + @notice) }
 }

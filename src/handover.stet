@@ -1,5 +1,5 @@
 // How a task's state follows the task from one computer to another.
-import ./craft { Timing }
+import ./craft { SomeCycles, Timing }
 
 // A stand-in for a real task's data, with enough in it to tell whether any was lost.
 pub data State {
@@ -8,32 +8,35 @@ pub data State {
   updated: Int,  // the cycle in which it last ran
 }
 
-// When the state of the tasks in the first plan was born, and last updated.
+// When the state of the tasks in the first plan was born.
 pub const before_launch = -1
 
 fn State.is_ahead_of(self, other: State) -> Bool {
   @runs > other.runs or (@runs == other.runs and @born < other.born)
 }
 
-pub fn State.unless_expired(self, cycle: Int, timing: Timing) -> State? {
-  if cycle - @updated <= timing.state_lifetime() { self } else { none }
+// The wait for the task's next regular run doesn't count against a state.
+pub fn State.unless_expired(self, cycle: Int, period: SomeCycles, timing: Timing) -> State? {
+  if cycle - @updated < period + timing.state_lifetime() { self } else { none }
 }
 
 // What one computer has of one task's state.
 pub type Slot = unused | awaited(since: Int) | held(State)
 
 // It holds no state that has expired by this cycle.
-pub spec fn Slot.is_fresh(self, cycle: Int, timing: Timing) -> Bool {
-  if self is :held(state) { cycle <= state.updated + timing.state_lifetime() }
+pub spec fn Slot.is_fresh(self, cycle: Int, period: SomeCycles, timing: Timing) -> Bool {
+  if self is :held(state) {
+    cycle <= state.updated + period - 1 + timing.state_lifetime()
+  }
 }
 
 // The wait for a newer state has been going on all along, so it doesn't begin again.
-pub fn Slot.expire(edit self, cycle: Int, timing: Timing) {
-  claim @is_fresh(cycle, timing)
-  claim if (old self).is_fresh(cycle, timing) { self == old self }
+pub fn Slot.expire(edit self, cycle: Int, period: SomeCycles, timing: Timing) {
+  claim @is_fresh(cycle, period, timing)
+  claim if (old self).is_fresh(cycle, period, timing) { self == old self }
 
-  if self is :held(state) and state.unless_expired(cycle, timing) is none {
-    self = :awaited(state.updated + 1)
+  if self is :held(state) and state.unless_expired(cycle, period, timing) is none {
+    self = :awaited(state.updated + period)
   }
 }
 
@@ -65,8 +68,8 @@ pub fn Slot.hand_over(edit self, at_primary: State?) {
 }
 
 // Runs the task once, from nothing if there's no state.
-pub fn Slot.run(edit self, cycle: Int, timing: Timing) -> State {
-  proved require @is_fresh(cycle, timing)
+pub fn Slot.run(edit self, cycle: Int, period: SomeCycles, timing: Timing) -> State {
+  proved require @is_fresh(cycle, period, timing)
   claim result.updated == cycle
 
   before = @state() else State { born: cycle, runs: 0, updated: cycle }

@@ -9,7 +9,7 @@ test "a computer only keeps state that it wants" {
   slot.want(4)
   expect slot == :awaited(3)
   slot.offer(early)
-  expect slot.run(9, Timing {}) == late
+  expect slot.run(9, 1, Timing {}) == late
 }
 
 test "a late message doesn't set a task back" {
@@ -20,7 +20,7 @@ test "a late message doesn't set a task back" {
 
 test "a task that started from nothing takes up its old state if that turns up" {
   var slot = Slot.awaited(7)
-  expect slot.run(9, Timing {}) == State { born: 9, runs: 1, updated: 9 }
+  expect slot.run(9, 1, Timing {}) == State { born: 9, runs: 1, updated: 9 }
   slot.offer(early)
   expect slot == :held(early)
 }

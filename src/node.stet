@@ -57,7 +57,9 @@ pub type Node {
 pub spec fn Node.is_sound(self, craft: Craft) -> Bool { plans.are_sound(craft, @agenda.plans) }
 
 spec fn Node.has_fresh_states(self, craft: Craft, cycle: Int) -> Bool {
-  every slot in @slots { slot.is_fresh(cycle, craft.timing) }
+  every task, slot in @slots {
+    task < craft.tasks.size and slot.is_fresh(cycle, craft.tasks[task].cadence.period, craft.timing)
+  }
 }
 
 // A computer that has just been reset.
@@ -98,10 +100,11 @@ pub fn Node.launch(craft: Craft, me: Size, plan: Frozen<Plan>) -> Node {
   node.restarts = Restarts(craft)
   node.agenda.learn(plan)
   for seat in plan.seats_on(me) {
+    task = craft.tasks[seat.task]
     node.slots[seat.task] = :held(State {
       born: handover.before_launch,
-      runs: craft.tasks[seat.task].warmup,
-      updated: handover.before_launch,
+      runs: task.warmup,
+      updated: task.cadence.phase - task.cadence.period,
     })
   }
 
@@ -295,11 +298,12 @@ fn Node.take_in_states(
 
   mine = @agenda.plans.flat_map(plan => plan.seats_on(@me))
   for task, edit slot in @slots {
-    slot.expire(cycle, craft.timing)
+    period = craft.tasks[task].cadence.period
+    slot.expire(cycle, period, craft.timing)
     if mine.any(seat => seat.task == task) {
       slot.want(cycle)
       for frame in inbox {
-        if frame.states[task]?.unless_expired(cycle, craft.timing) is some(state) {
+        if frame.states[task]?.unless_expired(cycle, period, craft.timing) is some(state) {
           slot.offer(state)
         }
       }
@@ -308,7 +312,7 @@ fn Node.take_in_states(
       if @agenda.plans.all(plan => plan.primary_of(task) is none) { slot = :unused }
       primary = in_force?.primary_of(task)
       theirs = inbox.first_where(frame => frame.status.sender == primary)?.states[task]
-      slot.hand_over(theirs?.unless_expired(cycle, craft.timing))
+      slot.hand_over(theirs?.unless_expired(cycle, period, craft.timing))
     }
   }
 }
@@ -384,6 +388,7 @@ fn Node.perform(edit self, craft: Craft, cycle: Int, plan: Plan, seat: Seat) -> 
     return :awaiting_state
   }
 
-  state = @slots[seat.task].run(cycle, craft.timing)
-  if state.runs > craft.tasks[seat.task].warmup { :working(state) } else { :warming_up }
+  task = craft.tasks[seat.task]
+  state = @slots[seat.task].run(cycle, task.cadence.period, craft.timing)
+  if state.runs > task.warmup { :working(state) } else { :warming_up }
 }

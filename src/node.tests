@@ -1,3 +1,4 @@
+import ./cadence { Cadence }
 import ./samples { trio }
 
 const wheel: Size = 0
@@ -125,4 +126,13 @@ test "launch state counts as updated in cycle -1, and holding it doesn't refresh
   inbox = [0, 1].map(sender => frame_from(Size(sender), [first_plan(trio())], [none, none]))
   sent = List.filled_by(70, cycle => standby.step(trio(), cycle, [0, 1], inbox).frame.states[0])
   expect sent.find_where(state => state is none) == 60
+}
+
+test "with a period, launch state counts as updated a period before the first due cycle" {
+  var sample = trio()
+  sample.tasks[0].cadence = Cadence { period: 100, phase: 7 }
+  var standby = Node.launch(sample, 2, first_plan(sample))
+  inbox = [0, 1].map(sender => frame_from(Size(sender), [first_plan(sample)], [none, none]))
+  sent = List.filled_by(70, cycle => standby.step(sample, cycle, [0, 1], inbox).frame.states[0])
+  expect sent[0]?.updated == -93 and sent.find_where(state => state is none) == 67
 }

@@ -663,23 +663,29 @@ test "on a sound bus, all switch in the same cycle, and a task that moves loses 
 // This goes by when each state was seen to be made, and not by the date that it carries.
 test "whatever goes wrong, no task runs on a state that has expired" {
   set_time_limit(120s)
+  has_periods = each(false, true)
   var just_in_time = 0
   for seed in 0..2000 {
     var rng = random.new(seed), sample = random_spacecraft(edit rng)
+    if has_periods { sample = with_random_periods(sample, edit rng) }
     expiry = craft.SomeCycles(1 + rng.below(15))
     sample.timing.expiry = expiry
     faults = random_lasting_faults(edit rng, sample)
     scenario = Scenario { cycles: 70, faults, loss_percent: Percent(rng.below(2) * 30), seed }
 
     var made_in = Map<(Size, Int, Int), Int>()  // by a state's task, birth and runs
-    for at, task in sample.tasks { made_in[(at, -1, task.warmup)] = -1 }
+    for at, task in sample.tasks {
+      made_in[(at, -1, task.warmup)] = task.cadence.phase - task.cadence.period
+    }
+
     for snapshot in flight(sample, scenario) {
       made = states_made(snapshot)
       for (task, state) in made {
         if state.born == snapshot.cycle and state.runs == 1 { continue }
         age = snapshot.cycle - made_in[(task, state.born, state.runs - 1)]
-        expect (seed, age <= expiry) == (seed, true)
-        if age == expiry and expiry > 1 { just_in_time += 1 }
+        oldest = sample.tasks[task].cadence.period - 1 + expiry
+        expect (seed, age <= oldest) == (seed, true)
+        if age == oldest and expiry > 1 { just_in_time += 1 }
       }
 
       for (task, state) in made { made_in[(task, state.born, state.runs)] = snapshot.cycle }
@@ -687,6 +693,22 @@ test "whatever goes wrong, no task runs on a state that has expired" {
   }
 
   expect just_in_time > 50
+}
+
+test "with no faults, each kept task works in every due cycle, however short the expiry" {
+  for seed in 0..100 {
+    var rng = random.new(seed), sample = random_spacecraft(edit rng)
+    sample = with_random_periods(sample, edit rng)
+    sample.timing.expiry = 1
+    plan = node.first_plan(sample)
+    for snapshot in flight(sample, Scenario { cycles: 30 }) {
+      for at, task in sample.tasks {
+        expect (service.effective_run(sample, snapshot, at) is not none)
+          == (plan.primary_of(at) is not none
+            and snapshot.cycle % task.cadence.period == task.cadence.phase)
+      }
+    }
+  }
 }
 
 // The task and the new state of each copy that ran.

@@ -113,7 +113,7 @@ fn Timeline.handovers(edit self, craft: Craft, snapshot: Snapshot) -> List<Text>
   for task in positions(craft.tasks.size) {
     run = service.effective_run(craft, snapshot, task) else continue
     before = replace(edit @last_runs[task], run)
-    damage = state_damage(before, run)
+    damage = state_damage(before, run, craft.tasks[task].cadence.period)
     if damage is none and (before is none or before?.computer == run.computer) { continue }
     place = "{craft.tasks[task].name} runs on {craft.computers[run.computer].name}"
     texts.push("{place}, {damage else "with its state intact"}")
@@ -122,13 +122,13 @@ fn Timeline.handovers(edit self, craft: Craft, snapshot: Snapshot) -> List<Text>
   texts
 }
 
-fn state_damage(before: Run?, now: Run) -> Text? {
+fn state_damage(before: Run?, now: Run, period: Int) -> Text? {
   if now.state.born > (before?.state.born else handover.before_launch) {
     return "having started from nothing in cycle {now.state.born}"
   }
 
   last = try before
   if now.state.born < last.state.born { return "with the state it had before it last started over" }
-  lost = last.state.runs + 1 - now.state.runs
+  lost = (last.state.runs + 1 - now.state.runs) * period
   if lost > 0 { "with {lost.with_noun("cycle", "cycles")} of its state lost" } else { none }
 }

@@ -1,14 +1,17 @@
+import ./cadence { Cadence }
 import ./flights { fault, flight, resets }
 import ./node
 import ./samples { trio }
 import ./scenario { Fault, Scenario }
 
-fn story(faults: [Fault]) -> Text {
-  first_plan = node.first_plan(trio())
-  var plans = Archive(first_plan), timeline = Timeline(trio(), first_plan.id)
-  for snapshot in flight(trio(), Scenario { cycles: 40, faults }) {
+fn story(faults: [Fault], steering: Cadence = Cadence {}) -> Text {
+  var sample = trio()
+  sample.tasks[0].cadence = steering
+  first_plan = node.first_plan(sample)
+  var plans = Archive(first_plan), timeline = Timeline(sample, first_plan.id)
+  for snapshot in flight(sample, Scenario { cycles: 40, faults }) {
     plans.note(snapshot)
-    timeline.note(trio(), plans, snapshot)
+    timeline.note(sample, plans, snapshot)
   }
 
   timeline.lines().join("\n")
@@ -31,6 +34,11 @@ test "a standby takes over with the state, and a task without one starts from no
 test "a standby that missed the last messages has lost some state" {
   expect story([fault(:miss(0, 2), 4, 2), fault(:down(0), 5)])
     .ends_with("12  steer runs on c, with 2 cycles of its state lost")
+}
+
+test "each run that's lost counts for a whole period" {
+  expect story([fault(:miss(0, 2), 4), fault(:down(0), 11)], Cadence { period: 4, phase: 1 })
+    .ends_with("21  steer runs on c, with 8 cycles of its state lost")
 }
 
 test "a computer that misses every announcement switches late" {
@@ -63,7 +71,7 @@ test "a task that was shed from the first plan has no state to lose" {
     state: handover.State { born: 7, runs: 1, updated: 7 },
   }
 
-  expect state_damage(none, run) == "having started from nothing in cycle 7"
+  expect state_damage(none, run, 1) == "having started from nothing in cycle 7"
 }
 
 test "a computer is said to be given up for its resets, just once" {
