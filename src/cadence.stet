@@ -11,6 +11,9 @@ pub fn Cadence.is_due(self, cycle: Int) -> Bool {
   @period == 1 or cycle.floor_mod(@period) == @phase
 }
 
+// The first due cycle, counting from this one.
+pub fn Cadence.next_due(self, cycle: Int) -> Int { cycle + (@phase - cycle).floor_mod(@period) }
+
 // The least common multiple of the periods, after which the due cycles repeat. It's none if that's
 // longer than a frame may be.
 pub fn frame_of(periods: [SomeCycles]) -> Size? {

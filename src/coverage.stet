@@ -72,7 +72,11 @@ fn plans_on_their_way(word: Word, words: [Frozen<Word>]) -> List<Frozen<Plan>> {
   })
 }
 
+// The sender's copy will be warmed up in each due cycle from this cycle on.
 fn is_warm_by(cycle: Int, craft: Craft, word: Word, task: Size) -> Bool {
   plan = word.status.newest_plan() else return false
-  word.working.has(task) or word.cycle < plan.id.start + craft.tasks[task].warmup <= cycle
+  if word.working.has(task) { return true }
+  cadence = craft.tasks[task].cadence
+  first_warm_run = cadence.next_due(plan.id.start) + craft.tasks[task].warmup_cycles()
+  word.cycle < first_warm_run <= cadence.next_due(cycle)
 }

@@ -29,6 +29,8 @@ pub data Task {
   cadence: Cadence = Cadence {},
 }
 
+pub fn Task.warmup_cycles(self) -> Int { @warmup * @cadence.period }
+
 // A group of tasks that are only useful together.
 pub data Function { name: Text, is_essential: Bool }
 

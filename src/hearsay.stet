@@ -7,7 +7,7 @@ import ./roster { Status }
 pub data Word {
   cycle: Int,
   status: Frozen<Status>,
-  working: List<Size>,  // the tasks that it ran, warmed up
+  working: List<Size>,  // the tasks that it ran warmed up, or that are warm and between runs
   queued: Int? = none,  // its place in the queue to step in
 }
 

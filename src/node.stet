@@ -172,7 +172,7 @@ pub fn Node.step(
     }
   }
 
-  frame = @frame(cycle, Frozen.of(status), jobs)
+  frame = @frame(cycle, Frozen.of(status), @warm_tasks(craft, cycle, jobs, resting))
   Turn { plan, is_left_out: finding == :left_out, jobs, resting, announced, frame }
 }
 
@@ -202,9 +202,22 @@ fn Node.status(self, cycle: Int, reachable: [Size]) -> Status {
   @roster.status(cycle, reachable, @agenda.regular(), @agenda.stopgap())
 }
 
-fn Node.frame(self, cycle: Int, status: Frozen<Status>, jobs: [Job]) -> Frame {
-  working =
+// A task that's between runs is warm if its next run will count.
+fn Node.warm_tasks(self, craft: Craft, cycle: Int, jobs: [Job], resting: [Size]) -> List<Size> {
+  var warm =
     jobs.filter_map(job => if job.activity is :working(_) { some(job.seat.task) } else { none })
+  for at in resting {
+    task = craft.tasks[at]
+    next_run = task.cadence.next_due(cycle)
+    state =
+      @slots[at].state()?.unless_expired(next_run, task.cadence.period, craft.timing) else continue
+    if state.runs >= task.warmup { warm.push(at) }
+  }
+
+  warm
+}
+
+fn Node.frame(self, cycle: Int, status: Frozen<Status>, take working: List<Size>) -> Frame {
   var words = @hearsay.news(cycle)
   words.push(Frozen.of(Word { cycle, status, working, queued: @rescue.queued }))
   Frame {

@@ -136,3 +136,15 @@ test "with a period, launch state counts as updated a period before the first du
   sent = List.filled_by(70, cycle => standby.step(sample, cycle, [0, 1], inbox).frame.states[0])
   expect sent[0]?.updated == -93 and sent.find_where(state => state is none) == 67
 }
+
+test "between runs, a computer says that a task is warm only if its next run will count" {
+  var sample = trio()
+  sample.tasks[0].cadence = Cadence { period: 100, phase: 2 }
+  var node = Node.launch(sample, 0, first_plan(sample))
+  inbox = [1, 2].map(sender => frame_from(Size(sender), [first_plan(sample)], [none, none]))
+  expect node.step(sample, 1, [wheel], inbox).frame.words[0].working == [0]
+
+  // Once it has missed a run, its state will expire before the next.
+  _ = node.step(sample, 2, [], inbox)
+  expect node.step(sample, 3, [wheel], inbox).frame.words[0].working == []
+}

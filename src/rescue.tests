@@ -1,5 +1,6 @@
-import ./craft { Computer }
-import ./flights { fault, flight, obstacle }
+import ./cadence { Cadence }
+import ./craft { Computer, Cycles, SomeCycles }
+import ./flights { fault, flight, obstacle, obstacles }
 import ./samples { parse, with_understudy }
 import ./scenario { Fault, Scenario }
 import ./simulation { Snapshot }
@@ -38,8 +39,9 @@ test "a computer that hears only a follower steps in for just what's lost" {
   expect cycles_lost(sample, snapshots) == [0, 10, 40]
 }
 
-test "a computer with no optional work lets go of its function once another copy has warmed up" {
-  sample = parse(`
+// a runs `steer` and b runs `uplink`. Either could run the other's task in place of its own.
+fn busy_pair() -> Craft {
+  parse(`
     {"computers": [
       {"name": "a", "budget": 12, "devices": ["wheels", "radio"]},
       {"name": "b", "budget": 10, "devices": ["wheels", "radio"]}],
@@ -48,9 +50,41 @@ test "a computer with no optional work lets go of its function once another copy
         {"name": "steer", "cost": 8, "devices": ["wheels"], "warmup": 20}]},
       {"name": "command", "essential": true, "tasks": [{"name": "uplink", "cost": 8, "devices": ["radio"]}]}]}
     `)
+}
+
+test "a computer with no optional work lets go of its function once another copy has warmed up" {
+  sample = busy_pair()
   snapshots = flight(sample, Scenario { cycles: 100, faults: [fault(:miss(a, none), 10)] })
   expect announcements(snapshots) == [(13, b), (33, a)]
   expect cycles_lost(sample, snapshots) == [0, 20]
+}
+
+test "it lets go right after the last run that the other copy can't cover, whatever the period" {
+  (period, warmup) = (each(1, 2, 5, 20), each(0, 1, 3))
+  cadence = Cadence { period: SomeCycles(period), phase: Cycles(each(0..period)) }
+  var sample = busy_pair()
+  sample.tasks[0].warmup = Cycles(warmup)
+  sample.tasks[0].cadence = cadence
+  scenario = Scenario { cycles: 130, faults: [fault(:miss(a, none), 10)] }
+  snapshots = flight(sample, scenario)
+  expect obstacles(sample, snapshots, 0).all(found => found is none)
+
+  // b starts from nothing in cycle 16. With no period, this warm-up would end with the same run.
+  last_cold_run = cadence.next_due(16) + (warmup - 1) * period
+  var plain = busy_pair()
+  plain.tasks[0].warmup = Cycles(if warmup == 0 { 0 } else { last_cold_run + 1 - 16 })
+  expect announcements(snapshots) == announcements(flight(plain, scenario))
+}
+
+test "a computer steps in just as soon when the function that it leaves to others is between runs" {
+  var sample = with_understudy()
+  sample.tasks[0].warmup = 2
+  sample.tasks[0].cadence =
+    each(Cadence {}, Cadence { period: 100, phase: Cycles(each(0, 55, 99)) })
+  faults = [fault(:miss(d, none), 10), fault(:cut(b, radio), 50)]
+  snapshots = flight(sample, Scenario { cycles: 400, faults })
+  expect announcements(snapshots[53..]) == [(54, d)]
+  expect obstacles(sample, snapshots, 0).all(found => found is none)
 }
 
 test "a computer takes back an earlier function that it left to others, if they lose it" {

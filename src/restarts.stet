@@ -20,7 +20,7 @@ pub type Restarts {
 
 // Probation outlasts every warm-up, so a computer that resets less often gets its work done.
 pub fn Restarts.new(craft: Craft) -> Restarts {
-  longest_warmup = craft.tasks.map(task => Int(task.warmup)).max() else 0
+  longest_warmup = craft.tasks.map(task => task.warmup_cycles()).max() else 0
   Restarts { probation: 5 * (craft.timing.silence + craft.timing.notice) + longest_warmup }
 }
 

@@ -1,4 +1,5 @@
 import random
+import ./cadence { Cadence }
 import ./craft { Cycles, SomeCycles, positions }
 import ./flights { fault, flight, obstacle, random_lasting_faults, random_spacecraft, resets }
 import ./samples { satellite, trio, with_understudy }
@@ -20,6 +21,13 @@ fn plans_made(sample: Craft, faults: [Fault]) -> List<Text> {
 test "the third restart gives a computer up, and staying up for 38 cycles brings it back" {
   expect plans_made(satellite(), resets(obc_a, 10, 4, 3))
     == ["21: obc-b, payload", "58: obc-a, obc-b, payload"]
+}
+
+test "a probation allows for the warm-up that takes the most cycles" {
+  var sample = satellite()
+  sample.tasks[3].cadence = Cadence { period: 10, phase: 9 }  // 3 runs, to estimate's 8
+  expect plans_made(sample, resets(obc_a, 10, 4, 3))
+    == ["21: obc-b, payload", "80: obc-a, obc-b, payload"]
 }
 
 test "restarts only add up if they're fewer than 38 cycles apart" {
