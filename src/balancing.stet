@@ -1,21 +1,48 @@
 // A quick way to divide work: spread it out, and then move and swap pieces until no computer is
 // overloaded. It may miss a division that exists, and its answers are only proposals.
 import random
+import ./craft { positions }
 import ./packing { Piece }
 
 const tries_per_piece = 100
 const careful_tries_per_piece = 5
+const weighted_tries_per_piece = 10
 
 // Moving a piece to another computer, in exchange for a piece there or for nothing.
 data Trade { piece: Size, to: Size, exchanged: Size? }
 
-type Draft { pieces: [Piece], hosts: List<Size>, room: List<Int> }
+// What a computer has left in one cycle, and how much an overload there counts for.
+data Margin { room: Int, weight: Int = 1 }
 
-// Leaves pieces at their homes where it can. A piece that's past the end of `homes` has none.
-pub fn propose(pieces: [Piece], budgets: [Int], homes: [Size?] = []) -> List<Size>? {
-  var draft = Draft { pieces, hosts: [], room: budgets }
+// Here a cycle is known by its position among those that are being balanced.
+type Draft {
+  pieces: [Piece],
+  due: List<List<Bool>>,     // for each piece, in each cycle
+  copies: List<List<Size>>,  // for each piece, those of the same task
+  hosts: List<Size> = [],
+  margins: List<List<Margin>>,  // for each computer, in each cycle
+  overloads: List<Int>,         // each computer's weighted total
+}
+
+// Looks only at these cycles, and leaves pieces at their homes where it can. A piece that's past
+// the end of `homes` has none.
+pub fn propose(
+  pieces: [Piece],
+  budgets: [Int],
+  cycles: [Size],
+  homes: [Size?] = [],
+) -> List<Size>? {
+  by_task = positions(pieces.size).group_by(at => pieces[at].task)
+  var draft = Draft {
+    pieces,
+    due: pieces.map(piece => cycles.map(cycle => piece.cadence.is_due(cycle))),
+    copies: pieces.map(piece => by_task[piece.task]),
+    margins: budgets.map(room => List.filled(cycles.size, Margin { room })),
+    overloads: List.filled(budgets.size, 0),
+  }
+
   for at, home in homes {
-    if home is some(host) { draft.room[host] -= pieces[at].cost }
+    if home is some(host) { draft.charge(host, at, pieces[at].cost) }
   }
 
   for at, piece in pieces {
@@ -24,14 +51,19 @@ pub fn propose(pieces: [Piece], budgets: [Int], homes: [Size?] = []) -> List<Siz
       continue
     }
 
-    host = try piece.hosts.filter(each => draft.may_hold(at, each)).max_by(each => draft.room[each])
+    host = try piece.hosts
+      .filter(each => draft.may_hold(at, each))
+      .max_by(each => draft.room_for(at, each))
     draft.hosts.push(host)
-    draft.room[host] -= piece.cost
+    draft.charge(host, at, piece.cost)
   }
 
-  if not draft.relieve() { return none }
+  is_balanced = if cycles.size == 1 { draft.relieve() } else { draft.relieve_by_weights() }
+  if not is_balanced { return none }
   for at, home in homes {
-    if home is some(host) and draft.may_hold(at, host) and draft.room[host] >= pieces[at].cost {
+    if home is some(host)
+        and draft.may_hold(at, host)
+        and draft.room_for(at, host) >= pieces[at].cost {
       draft.move(at, host)
     }
   }
@@ -43,18 +75,74 @@ pub fn propose(pieces: [Piece], budgets: [Int], homes: [Size?] = []) -> List<Siz
 fn Draft.relieve(edit self) -> Bool {
   var rng = random.new(0)  // The seed is fixed so that every computer would make the same plan.
   for attempt in 0..tries_per_piece * @pieces.size {
-    if @room.all(left => left >= 0) { return true }
+    if @is_balanced() { return true }
     piece = rng.below(@pieces.size)
 
     // At first only trades that help are made. Later, others are made too, to get out of a rut.
     is_stuck = attempt >= careful_tries_per_piece * @pieces.size
-    if @room[@hosts[piece]] >= 0 and not (is_stuck and rng.below(3) == 0) { continue }
+    if @overloads[@hosts[piece]] == 0 and not (is_stuck and rng.below(3) == 0) { continue }
     trade = @best_trade(piece, edit rng) else continue
     relief = @relief(trade)
     if relief > 0 or (is_stuck and (relief == 0 or rng.below(10) == 0)) { @apply(trade) }
   }
 
-  @room.all(left => left >= 0)
+  @is_balanced()
+}
+
+// The same for several cycles, where a trade that helps in one usually hurts in another. An
+// overload that won't go counts for more and more, until it's worth passing on to another computer
+// or cycle.
+fn Draft.relieve_by_weights(edit self) -> Bool {
+  var rng = random.new(0)
+  for _ in 0..weighted_tries_per_piece * @pieces.size {
+    overloaded = positions(@overloads.size).filter(each => @overloads[each] > 0)
+    host = rng.choice(overloaded) else return true
+    cycles = positions(@margins[host].size).filter(each => @margins[host][each].room < 0)
+    cycle = rng.choice(cycles) else panic("an overload is in some cycle")
+
+    var trades = @trades_that_lighten(host, cycle)
+    trades.retain(trade => @relief(trade) >= 0)
+    rng.shuffle(edit trades)
+    if trades.max_by(each => @relief(each)) is some(trade) {
+      is_gain = @relief(trade) > 0
+      @apply(trade)
+      if is_gain { continue }
+    }
+
+    @margins[host][cycle].weight += 1
+    @overloads[host] -= min(@margins[host][cycle].room, 0)
+  }
+
+  @is_balanced()
+}
+
+fn Draft.trades_that_lighten(self, host: Size, cycle: Size) -> List<Trade> {
+  due = positions(@pieces.size).filter(piece => @due[piece][cycle])
+  incoming = due.filter(piece => @may_hold(piece, host))
+  var trades = List<Trade>()
+  for piece in due.filter(each => @hosts[each] == host) {
+    targets = @pieces[piece].hosts.filter(to => @may_hold(piece, to))
+    for to in targets { trades.push(Trade { piece, to, exchanged: none }) }
+    for other in incoming {
+      if @pieces[other].cost < @pieces[piece].cost and targets.has(@hosts[other]) {
+        trades.push(Trade { piece, to: @hosts[other], exchanged: other })
+      }
+    }
+  }
+
+  trades
+}
+
+fn Draft.is_balanced(self) -> Bool { @overloads.all(overload => overload == 0) }
+
+// The least room that the computer has in any of the piece's due cycles.
+fn Draft.room_for(self, piece: Size, host: Size) -> Int {
+  var least = Int.max_value()
+  for cycle, is_due in @due[piece] {
+    if is_due { least = min(least, @margins[host][cycle].room) }
+  }
+
+  least
 }
 
 fn Draft.best_trade(self, piece: Size, edit rng: random.Rng) -> Trade? {
@@ -76,19 +164,26 @@ fn Draft.best_trade(self, piece: Size, edit rng: random.Rng) -> Trade? {
 
 // Whether the computer suits the piece, and has no copy of its task.
 fn Draft.may_hold(self, piece: Size, host: Size) -> Bool {
-  for other, other_host in @hosts {
-    if other_host == host and @pieces[other].task == @pieces[piece].task { return false }
-  }
-
-  @pieces[piece].hosts.has(host)
+  @pieces[piece].hosts.has(host) and @copies[piece].all(other => @hosts.get(other) != host)
 }
 
-// How much the trade would lower the total overload.
+// How much the trade would lower the total overload. Once that's below 0, it counts no more cycles.
 fn Draft.relief(self, trade: Trade) -> Int {
-  moved =
-    @pieces[trade.piece].cost - (trade.exchanged.map(other => Int(@pieces[other].cost)) else 0)
-  (from, to) = (@room[@hosts[trade.piece]], @room[trade.to])
-  min(from + moved, 0) + min(to - moved, 0) - min(from, 0) - min(to, 0)
+  host = @hosts[trade.piece]
+  var relief = @overloads[host] + @overloads[trade.to]
+  for cycle, from in @margins[host] {
+    to = @margins[trade.to][cycle]
+    moved =
+      @cost_in(cycle, trade.piece) - (trade.exchanged.map(other => @cost_in(cycle, other)) else 0)
+    relief += from.weight * min(from.room + moved, 0) + to.weight * min(to.room - moved, 0)
+    if relief < 0 { break }
+  }
+
+  relief
+}
+
+fn Draft.cost_in(self, cycle: Size, piece: Size) -> Int {
+  Int(@due[piece][cycle]) * @pieces[piece].cost
 }
 
 fn Draft.apply(edit self, trade: Trade) {
@@ -97,7 +192,16 @@ fn Draft.apply(edit self, trade: Trade) {
 }
 
 fn Draft.move(edit self, piece: Size, to: Size) {
-  @room[@hosts[piece]] += @pieces[piece].cost
-  @room[to] -= @pieces[piece].cost
+  @charge(@hosts[piece], piece, -@pieces[piece].cost)
+  @charge(to, piece, @pieces[piece].cost)
   @hosts[piece] = to
+}
+
+// Takes the amount from the computer's room in each of the piece's due cycles.
+fn Draft.charge(edit self, host: Size, piece: Size, amount: Int) {
+  for cycle, is_due in @due[piece] {
+    if is_due { @margins[host][cycle].room -= amount }
+  }
+
+  @overloads[host] = @margins[host].sum(margin => margin.weight * max(-margin.room, 0))
 }

@@ -1,18 +1,56 @@
 // Which cycles a task is due in.
-import ./craft { Cycles, SomeCycles }
+import ./craft { Cycles, Load, SomeCycles, positions }
 
 pub const longest_frame = 1000
 
 pub data Cadence { period: SomeCycles = 1, phase: Cycles = 0 } where phase < period
 
+pub spec fn Cadence.falls_on(self, cycle: Int) -> Bool { cycle.floor_mod(@period) == @phase }
+
 pub fn Cadence.is_due(self, cycle: Int) -> Bool {
-  claim result == (cycle.floor_mod(@period) == @phase)
+  claim result == @falls_on(cycle)
 
   @period == 1 or cycle.floor_mod(@period) == @phase
 }
 
 // The first due cycle, counting from this one.
 pub fn Cadence.next_due(self, cycle: Int) -> Int { cycle + (@phase - cycle).floor_mod(@period) }
+
+// Work that costs this much in each of its due cycles.
+pub data Demand { cost: Load, cadence: Cadence }
+
+// What the demands come to in each cycle of their frame.
+pub fn loads(demands: [Demand]) -> List<Int> {
+  frame = frame_of(demands.map(demand => demand.cadence.period))
+    else panic("a spacecraft's frame is checked when it's read")
+  var totals = List.filled(frame, 0)
+  for demand in demands {
+    for cycle in demand.cadence.phase..frame by demand.cadence.period {
+      totals[cycle] += demand.cost
+    }
+  }
+
+  totals
+}
+
+pub fn peak_load(demands: [Demand]) -> Int {
+  loads(demands).max() else panic("a frame has a cycle")
+}
+
+// The cycles that decide whether the demands fit, with the busiest first. Whatever is due in any
+// other cycle is all due in one of these.
+pub fn critical_cycles(demands: [Demand]) -> List<Size> {
+  totals = loads(demands)
+  rarest_first =
+    Set.of(demands.map(demand => demand.cadence)).keys().sorted_by(each => -each.period)
+  var critical = List<Size>()
+  for cycle in positions(totals.size).sorted_by(each => -totals[each]) {
+    due = rarest_first.filter(each => each.is_due(cycle))
+    if not critical.any(busier => due.all(each => each.is_due(busier))) { critical.push(cycle) }
+  }
+
+  critical
+}
 
 // The least common multiple of the periods, after which the due cycles repeat. It's none if that's
 // longer than a frame may be.

@@ -25,7 +25,7 @@ pub spec fn is_safe_turn(
     } else {
       turn.jobs.is_empty()
     })
-    and node.is_within_budget(craft, me, turn.seats())
+    and node.is_within_budget(craft, cycle, me, turn.seats())
     and planner.are_apart(turn.seats())
     and every job in turn.jobs {
       job.seat.computer == me

@@ -20,13 +20,12 @@ pub spec fn reaches(survivors: [Survivor], computer: Size, devices: [Size]) -> B
 }
 
 pub spec fn is_due(craft: Craft, task: Int, cycle: Int) -> Bool {
-  0 <= task < craft.tasks.size
-    and cycle.floor_mod(craft.tasks[task].cadence.period) == craft.tasks[task].cadence.phase
+  0 <= task < craft.tasks.size and craft.tasks[task].cadence.falls_on(cycle)
 }
 
-pub spec fn cost_on(computer: Int, craft: Craft, seat: Seat) -> Int {
+pub spec fn cost_on(computer: Int, cycle: Int, craft: Craft, seat: Seat) -> Int {
   task = craft.tasks.get(seat.task) else return 0
-  if seat.computer != computer {
+  if seat.computer != computer or not task.cadence.falls_on(cycle) {
     0
   } else if seat.role == :primary {
     task.cost
@@ -35,7 +34,7 @@ pub spec fn cost_on(computer: Int, craft: Craft, seat: Seat) -> Int {
   }
 }
 
-// Every copy can reach its task's devices, and no computer is over its budget.
+// Every copy can reach its task's devices, and no computer is over its budget in any cycle.
 pub spec fn is_safe(craft: Craft, survivors: [Survivor], seats: [Seat]) -> Bool {
   (every seat in seats {
     seat.task < craft.tasks.size
@@ -43,7 +42,9 @@ pub spec fn is_safe(craft: Craft, survivors: [Survivor], seats: [Seat]) -> Bool 
       and reaches(survivors, seat.computer, craft.tasks[seat.task].devices)
   })
     and every at, computer in craft.computers {
-      seats.sum(seat => cost_on(at, craft, seat)) <= computer.budget
+      every cycle: Int {
+        seats.sum(seat => cost_on(at, cycle, craft, seat)) <= computer.budget
+      }
     }
 }
 
@@ -196,7 +197,7 @@ pub spec fn is_optional(craft: Craft, want: Want) -> Bool {
 }
 
 // However the tasks are placed, one that's needed can't reach its devices, or the ones that are
-// needed overload a computer. Task n goes on `placement[n]`.
+// needed overload a computer in some cycle. Task n goes on `placement[n]`.
 pub spec fn cannot_run(craft: Craft, survivors: [Survivor], kept: [Want], function: Size) -> Bool {
   every placement: List<Size> { not would_do(craft, survivors, kept, function, placement) }
 }
@@ -215,21 +216,24 @@ pub spec fn would_do(
       }
     })
     and every at, computer in craft.computers {
-      range_list(0, craft.tasks.size)
-          .sum(task => needed_on(at, craft, kept, function, placement, task))
-        <= computer.budget
+      every cycle: Int {
+        range_list(0, craft.tasks.size)
+            .sum(task => needed_on(at, cycle, craft, kept, function, placement, task))
+          <= computer.budget
+      }
     }
 }
 
 pub spec fn needed_on(
   computer: Int,
+  cycle: Int,
   craft: Craft,
   kept: [Want],
   function: Size,
   placement: [Size],
   task: Int,
 ) -> Int {
-  if 0 <= task < craft.tasks.size
+  if is_due(craft, task, cycle)
       and task < placement.size
       and placement[task] == computer
       and is_needed(craft, kept, function, craft.tasks[task].function) {

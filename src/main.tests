@@ -82,6 +82,32 @@ test "plan shows what's left without a computer" with scenarios {
   })
 }
 
+test "plan fits work cycle by cycle, and gives loads and costs for the busiest" with scenarios {
+  with_tool(() => {
+    write_file(
+      "craft",
+      `
+        {"computers": [{"name": "a", "budget": 10, "devices": ["wheels", "radio", "camera", "x-band", "probe"]}],
+        "functions": [
+          {"name": "attitude", "essential": true, "tasks": [{"name": "steer", "cost": 4, "devices": ["wheels"]}]},
+          {"name": "command", "essential": true, "tasks": [{"name": "uplink", "cost": 6, "devices": ["radio"], "period": 2}]},
+          {"name": "imaging", "tasks": [{"name": "capture", "cost": 5, "devices": ["camera"], "period": 4, "phase": 1}]},
+          {"name": "downlink", "tasks": [{"name": "transmit", "cost": 3, "devices": ["x-band"], "period": 4, "phase": 3}]},
+          {"name": "science", "tasks": [{"name": "sample", "cost": 1, "devices": ["probe"], "period": 3, "phase": 1}]}],
+        "shed_order": ["science", "downlink", "imaging"]}
+        `,
+    )
+    expect run_command("plan craft").stdout == """
+      Computers
+        a  10/10  steer, uplink, capture, transmit
+
+      Shed
+        science: it doesn't fit beside higher-ranked attitude, command (cost 11, budget 10 on a)
+
+      """
+  })
+}
+
 test "survey has a row for each combination of failures" with scenarios {
   with_tool(() => {
     expect run_command("survey craft").stdout == """

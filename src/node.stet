@@ -135,7 +135,7 @@ pub fn Node.step(
     @is_sound(craft)
       and plans.are_sound(craft, result.frame.plans)
       and (result.plan is none or (result.plan is some(plan) and plan.is_sound(craft)))
-      and is_within_budget(craft, @me, result.seats())
+      and is_within_budget(craft, cycle, @me, result.seats())
       and planner.are_apart(result.seats())
   }
 
@@ -358,8 +358,9 @@ pub spec fn are_share_of(
   }
 }
 
-pub spec fn is_within_budget(craft: Craft, me: Size, seats: [Seat]) -> Bool {
-  seats.sum(seat => planner.cost_on(me, craft, seat)) <= (craft.computers.get(me)?.budget else 0)
+pub spec fn is_within_budget(craft: Craft, cycle: Int, me: Size, seats: [Seat]) -> Bool {
+  seats.sum(seat => planner.cost_on(me, cycle, craft, seat))
+    <= (craft.computers.get(me)?.budget else 0)
 }
 
 // The computer's part of the plan, less any task whose devices it can no longer reach.
@@ -371,7 +372,7 @@ fn duties(craft: Craft, plan: Plan, me: Size, reachable: [Size]) -> List<Seat> {
   }
 
   claim if plan.is_sound(craft) {
-    is_within_budget(craft, me, result) and planner.are_apart(result)
+    planner.are_apart(result) and every cycle: Int { is_within_budget(craft, cycle, me, result) }
   }
 
   plan.seats_on(me)

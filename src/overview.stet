@@ -1,5 +1,6 @@
 // Reports on arrangements alone, with no simulation.
 import unicode
+import ./cadence { peak_load }
 import ./craft { Craft, positions }
 import ./planner { Seat, Shed, Survivor }
 import ./shedding
@@ -52,12 +53,12 @@ fn labels(craft: Craft, shed: [Shed]) -> Text {
     .join(", ")
 }
 
-// Returns a line for each survivor, with its load and what it holds.
+// Returns a line for each survivor, with what it holds and its load in its busiest cycle.
 pub fn seating(craft: Craft, survivors: [Survivor], seats: [Seat]) -> List<Text> {
   aligned(survivors.map(survivor => {
     computer = craft.computers[survivor.computer]
     here = seats.filter(seat => seat.computer == survivor.computer).sorted_by(seat => seat.task)
-    load = here.sum(seat => Int(seat.cost(craft)))
+    load = peak_load(here.map(seat => seat.demand(craft)))
     [
       computer.name,
       "{load}/{computer.budget}",

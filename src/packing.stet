@@ -3,37 +3,66 @@
 part proofs/packing
 
 import ./balancing
+import ./cadence { Cadence, Demand, critical_cycles }
 import ./craft { Load }
 
+const few_pieces = 25
+
 // One copy of a task, and the computers that could hold it.
-pub data Piece { task: Size, cost: Load, hosts: List<Size>, is_standby: Bool = false }
+pub data Piece {
+  task: Size,
+  cost: Load,
+  hosts: List<Size>,
+  is_standby: Bool = false,
+  cadence: Cadence = Cadence {},
+}
+
+pub fn Piece.cost_in(self, cycle: Int) -> Load {
+  if @cadence.is_due(cycle) { @cost } else { 0 }
+}
+
+pub fn demands(pieces: [Piece]) -> List<Demand> {
+  pieces.map(piece => Demand { cost: piece.cost, cadence: piece.cadence })
+}
 
 // An exact answer can take ages when the work is within a hair of the budgets, so the search may
 // end undecided.
 pub type Fit = fits(hosts: List<Size>) | impossible | undecided
 
+// What each computer has left in one cycle.
+data Room { cycle: Int, left: List<Int> }
+
 // A point in the search. `taken` has the computers that already hold a copy of the next piece's
 // task.
-data Position { next: Size, room: List<Int>, taken: List<Size> }
+data Position { next: Size, rooms: List<Room>, taken: List<Size> }
 
 type Search { pieces: [Piece], steps_left: Size, dead_ends: Set<Position> = Set() }
   claim every end in @dead_ends {
-    end.next <= @pieces.size and not has_way(@pieces[end.next..], end.room, end.taken)
+    end.next <= @pieces.size and not has_way(@pieces[end.next..], end.rooms, end.taken)
   }
 
-// What a computer is given, when piece n goes to `hosts[n]`.
-pub spec fn load_on(computer: Int, pieces: [Piece], hosts: [Size]) -> Int {
+pub spec fn share_of(cycle: Int, piece: Piece) -> Int {
+  if piece.cadence.falls_on(cycle) { piece.cost } else { 0 }
+}
+
+// What a computer is given in a cycle, when piece n goes to `hosts[n]`.
+pub spec fn load_on(computer: Int, cycle: Int, pieces: [Piece], hosts: [Size]) -> Int {
   claim result >= 0
 
   if pieces.is_empty() or hosts.is_empty() { return 0 }
-  load_on(computer, pieces[1..], hosts[1..]) + if hosts[0] == computer { pieces[0].cost } else { 0 }
+  load_on(computer, cycle, pieces[1..], hosts[1..])
+    + if hosts[0] == computer { share_of(cycle, pieces[0]) } else { 0 }
 }
 
-// Every piece is on a computer that suits it, and no budget is exceeded.
+// Every piece is on a computer that suits it, and no budget is exceeded in any cycle.
 pub spec fn is_within_limits(pieces: [Piece], budgets: [Int], hosts: [Size]) -> Bool {
   hosts.size == pieces.size
     and every at, piece in pieces { piece.hosts.has(hosts[at]) and hosts[at] < budgets.size }
-    and every computer, budget in budgets { load_on(computer, pieces, hosts) <= budget }
+    and every cycle: Int { fits_in(cycle, pieces, budgets, hosts) }
+}
+
+pub spec fn fits_in(cycle: Int, pieces: [Piece], budgets: [Int], hosts: [Size]) -> Bool {
+  every computer, budget in budgets { load_on(computer, cycle, pieces, hosts) <= budget }
 }
 
 pub spec fn keeps_copies_apart(pieces: [Piece], hosts: [Size]) -> Bool {
@@ -65,13 +94,39 @@ pub fn pack(pieces: [Piece], budgets: [Int], steps: Size) -> Fit {
     }
   }
 
-  proof any_division_is_a_way(pieces, budgets)
-  if lacks_hosts(pieces) or is_plainly_impossible(pieces, budgets) { return :impossible }
-  if balancing.propose(pieces, budgets) is some(hosts) and is_packing(pieces, budgets, hosts) {
+  if lacks_hosts(pieces) { return :impossible }
+  cycles = critical_cycles(demands(pieces))
+  for cycle in cycles {
+    if is_plainly_impossible(due_in(cycle, pieces), Room { cycle, left: budgets }) {
+      return :impossible
+    }
+  }
+
+  if balancing.propose(pieces, budgets, cycles) is some(hosts)
+      and is_packing(pieces, budgets, hosts) {
     return :fits(hosts)
   }
 
-  search(pieces, budgets, steps)
+  // One cycle is much quicker to rule out without the pieces that aren't due in it.
+  if cycles.size > 1 {
+    for cycle in cycles {
+      due = due_in(cycle, pieces)
+      alone = search(due, budgets, [cycle], allowance(steps, due.size, cycles.size))
+      if alone is not :fits(_) { return alone }
+    }
+  }
+
+  search(pieces, budgets, cycles, allowance(steps, pieces.size, cycles.size))
+}
+
+// How many points a search may visit for these steps. Each further cycle makes a visit dearer, and
+// leaves many more questions that no search could settle, unless there are few pieces.
+fn allowance(steps: Size, piece_count: Size, cycle_count: Size) -> Size {
+  Size(steps / (1 + (cycle_count - 1) * piece_count.pow(2) / few_pieces.pow(2)))
+}
+
+fn due_in(cycle: Int, pieces: [Piece]) -> List<Piece> {
+  pieces.filter(piece => piece.cadence.is_due(cycle))
 }
 
 pub fn is_packing(pieces: [Piece], budgets: [Int], hosts: [Size]) -> Bool {
@@ -80,65 +135,85 @@ pub fn is_packing(pieces: [Piece], budgets: [Int], hosts: [Size]) -> Bool {
   claim if result { keeps_copies_apart(pieces, hosts) }
 
   if hosts.size != pieces.size { return false }
+  for at, piece in pieces {
+    host = hosts[at]
+    if not piece.hosts.has(host) or host >= budgets.size { return false }
+    for earlier in 0..at {
+      if hosts[earlier] == host and pieces[earlier].task == piece.task { return false }
+    }
+  }
+
+  critical_cycles(demands(pieces)).all(cycle => is_within_budgets(cycle, pieces, budgets, hosts))
+}
+
+fn is_within_budgets(cycle: Int, pieces: [Piece], budgets: [Int], hosts: [Size]) -> Bool {
+  proved require hosts.size == pieces.size, every budget in budgets { budget >= 0 }
+  claim if result { fits_in(cycle, pieces, budgets, hosts) }
+
   var room = copy budgets
   for at, piece in pieces {
     invariant every computer, left in room {
       left >= 0
-        and budgets[computer] - left + load_on(computer, pieces[at..], hosts[at..])
-          == load_on(computer, pieces, hosts)
+        and budgets[computer] - left + load_on(computer, cycle, pieces[at..], hosts[at..])
+          == load_on(computer, cycle, pieces, hosts)
     }
 
-    host = hosts[at]
-    if not piece.hosts.has(host) or room[host] < piece.cost { return false }
-    for earlier in 0..at {
-      if hosts[earlier] == host and pieces[earlier].task == piece.task { return false }
-    }
-
-    room[host] -= piece.cost
+    room[hosts[at]] -= piece.cost_in(cycle)
+    if room[hosts[at]] < 0 { return false }
   }
 
   true
 }
 
-fn search(pieces: [Piece], budgets: [Int], steps: Size) -> Fit {
+fn search(pieces: [Piece], budgets: [Int], cycles: [Size], steps: Size) -> Fit {
   proved require is_grouped(pieces), every budget in budgets { budget >= 0 }
+  claim if result == :impossible { is_ruled_out(pieces, budgets, cycles) }
 
   var state = Search { pieces, steps_left: steps }
-  state.place(0, budgets, [])
+  state.place(0, cycles.map(cycle => Room { cycle, left: budgets }), [])
 }
 
 // Places the pieces from `next` on.
-fn Search.place(edit self, next: Size, room: [Int], taken: [Size]) -> Fit {
-  proved require next <= @pieces.size, every left in room { left >= 0 }
+fn Search.place(edit self, next: Size, rooms: [Room], taken: [Size]) -> Fit {
+  proved require next <= @pieces.size
   proved require is_grouped(@pieces)
   claim @pieces == old @pieces
   claim if result is :fits(hosts) { keeps_copies_apart(@pieces[next..], hosts) }
   claim if result is :fits(hosts) { avoids(taken, @pieces[next..], hosts) }
-  claim if result is :fits(hosts) { is_within_limits(@pieces[next..], room, hosts) }
-  claim if result == :impossible { not has_way(@pieces[next..], room, taken) }
+  claim if result is :fits(hosts) {
+    every room in rooms { fits_in(room.cycle, @pieces[next..], room.left, hosts) }
+  }
+
+  claim if result == :impossible { not has_way(@pieces[next..], rooms, taken) }
 
   pieces = @pieces[next..]
   piece = pieces.first() else return :fits([])
   if @steps_left == 0 { return :undecided }
   @steps_left -= 1
-  if wastes_too_much(pieces, room) { return :impossible }
-  position = Position { next, room, taken }
+  if rooms.any(room => piece.cadence.is_due(room.cycle) and wastes_too_much(pieces, room)) {
+    return :impossible
+  }
+
+  position = Position { next, rooms, taken }
   if @dead_ends.has(position) { return :impossible }
 
   rest = pieces[1..]
   has_sibling = rest.size > 0 and rest[0].task == piece.task
   for at, host in piece.hosts {
-    invariant every tried in piece.hosts[..at] { not has_way_from(pieces, room, taken, tried) }
+    invariant every tried in piece.hosts[..at] { not has_way_from(pieces, rooms, taken, tried) }
 
-    if taken.has(host) or room[host] < piece.cost { continue }
-    if piece.hosts[..at].first_where(tried => are_alike(rest, room, taken, tried, host))
-        is some(twin) {
-      proof twins_fare_alike(pieces, room, taken, twin, host)
+    if taken.has(host) or rooms.any(room => room.left[host] < piece.cost_in(room.cycle)) {
       continue
     }
 
-    var left = copy room
-    left[host] -= piece.cost
+    if piece.hosts[..at].first_where(tried => are_alike(rest, rooms, taken, tried, host))
+        is some(twin) {
+      proof twins_fare_alike(pieces, rooms, taken, twin, host)
+      continue
+    }
+
+    var left = copy rooms
+    for edit room in left { room.left[host] -= piece.cost_in(room.cycle) }
     match @place(next + 1, left, if has_sibling { taken + [host] } else { [] }) {
       :fits(hosts) => return :fits([host] + hosts)
       :undecided => return :undecided
@@ -151,29 +226,32 @@ fn Search.place(edit self, next: Size, room: [Int], taken: [Size]) -> Fit {
 }
 
 // Whether it makes no difference to the pieces which of the two computers is which.
-fn are_alike(pieces: [Piece], room: [Int], taken: [Size], a: Size, b: Size) -> Bool {
-  room[a] == room[b]
+fn are_alike(pieces: [Piece], rooms: [Room], taken: [Size], a: Size, b: Size) -> Bool {
+  rooms.all(room => room.left[a] == room.left[b])
     and taken.has(a) == taken.has(b)
     and pieces.all(piece => piece.hosts.has(a) == piece.hosts.has(b))
 }
 
 // Room that's too small for any of the pieces doesn't count.
-fn wastes_too_much(pieces: [Piece], room: [Int]) -> Bool {
-  proved require every left in room { left >= 0 }
-  claim if result {
-    every taken: List<Size> { not has_way(pieces, room, taken) }
+fn wastes_too_much(pieces: [Piece], room: Room) -> Bool {
+  claim if result { is_hopeless(pieces, room) }
+
+  var smallest = Int.max_value(), total = 0
+  for piece in pieces {
+    if not piece.cadence.is_due(room.cycle) { continue }
+    smallest = min(smallest, piece.cost)
+    total += piece.cost
   }
 
-  smallest = pieces.min_by(piece => piece.cost)?.cost else return false
-  prove every taken: List<Size> {
-    if has_way(pieces, room, taken) {
-      pieces.sum(piece => Int(piece.cost)) <= usable(room, smallest)
+  prove every rooms: List<Room> {
+    every taken: List<Size> {
+      if rooms.has(room) and has_way(pieces, rooms, taken) { total <= usable(room.left, smallest) }
     }
   } by {
-    needs_usable_room(pieces, room, taken, smallest)
+    needs_usable_room(pieces, rooms, taken, room, smallest)
   }
 
-  pieces.sum(piece => Int(piece.cost)) > room.sum(left => if left >= smallest { left } else { 0 })
+  total > room.left.sum(left => if left >= smallest { left } else { 0 })
 }
 
 // Looks for a task with more copies than there are computers that could hold them.
@@ -202,21 +280,25 @@ fn lacks_hosts(pieces: [Piece]) -> Bool {
 
 // Looks for a set of computers that hasn't the room for the pieces that can go nowhere else.
 // Counting in whole units also shows that, say, seven pieces of 30 don't fit in two budgets of 110.
-fn is_plainly_impossible(pieces: [Piece], room: [Int]) -> Bool {
-  proved require every left in room { left >= 0 }
-  claim if result { not has_way(pieces, room, []) }
+fn is_plainly_impossible(pieces: [Piece], room: Room) -> Bool {
+  proved require every left in room.left { left >= 0 }
+  proved require every piece in pieces { piece.cadence.falls_on(room.cycle) }
+  claim if result { not has_way(pieces, [room], []) }
 
   var zones = Set.of(pieces.map(piece => piece.hosts))
   zones.add(Set.of(pieces.flat_map(piece => piece.hosts)).keys())
   units = Set.of([1] + pieces.map(piece => Int(piece.cost)).filter(cost => cost > 0))
   for zone in zones {
-    confined = pieces.filter(piece => piece.hosts.all(host => zone.has(host)))
+    confined =
+      pieces.map(piece => if piece.hosts.all(host => zone.has(host)) { Int(piece.cost) } else { 0 })
+    spare = zone.sum(host => room.left[host]) - confined.sum()
     for unit in units {
-      if confined.sum(piece => piece.cost / unit) > zone.sum(host => room[host] / unit) {
-        prove confined.sum(piece => piece.cost / unit) == units_confined(pieces, zone, unit)
-        prove zone.sum(host => room[host] / unit) == units_free(room, zone, unit)
-        prove units_confined(pieces, zone, unit) > units_free(room, zone, unit)
-        prove not has_way(pieces, room, []) by { needs_units_in_zone(pieces, room, [], zone, unit) }
+      // Rounding takes less than a unit from each computer.
+      if spare >= unit * zone.size { continue }
+      if confined.sum(cost => cost / unit) > zone.sum(host => room.left[host] / unit) {
+        prove confined.sum(cost => cost / unit) == units_confined(pieces, zone, unit)
+        prove zone.sum(host => room.left[host] / unit) == units_free(room.left, zone, unit)
+        proof needs_units_in_zone(pieces, [room], [], room, zone, unit)
         return true
       }
     }

@@ -1,5 +1,6 @@
 import random
-import ./craft { positions }
+import ./craft { Cycles, positions }
+import ./samples { random_cadence }
 
 const ample = 100_000  // steps
 
@@ -9,9 +10,13 @@ fn loose(costs: [Load], computers: Size) -> List<Piece> {
 }
 
 fn obeys_the_rules(pieces: [Piece], budgets: [Int], hosts: [Size]) -> Bool {
+  positions(12).all(cycle => obeys_them_in(cycle, pieces, budgets, hosts))
+}
+
+fn obeys_them_in(cycle: Size, pieces: [Piece], budgets: [Int], hosts: [Size]) -> Bool {
   var room = copy budgets, held = Set<(Size, Size)>()
   for at, piece in pieces {
-    room[hosts[at]] -= piece.cost
+    if cycle % piece.cadence.period == piece.cadence.phase { room[hosts[at]] -= piece.cost }
     if not piece.hosts.has(hosts[at]) or held.has((piece.task, hosts[at])) { return false }
     held.add((piece.task, hosts[at]))
   }
@@ -29,17 +34,18 @@ fn can_be_packed(pieces: [Piece], budgets: [Int]) -> Bool {
   false
 }
 
-// A small problem whose budgets are close to its total cost.
-fn tight_problem(seed: Int) -> (List<Piece>, List<Int>) {
+// A small problem whose budgets are close to its total cost in its busiest cycle.
+fn tight_problem(seed: Int, has_periods: Bool) -> (List<Piece>, List<Int>) {
   var rng = random.new(seed), pieces = List<Piece>(), task: Size = 0
   computers = Size(1 + rng.below(3))
   for _ in 0..rng.below(7) {
     if rng.below(4) > 0 { task += 1 }
     hosts = positions(computers).filter(_ => rng.below(6) > 0)
-    pieces.push(Piece { task, cost: Load(rng.below(8)), hosts })
+    cadence = if has_periods { random_cadence(edit rng) } else { Cadence {} }
+    pieces.push(Piece { task, cost: Load(rng.below(8)), hosts, cadence })
   }
 
-  share = pieces.sum(piece => Int(piece.cost)) / computers
+  share = cadence.peak_load(demands(pieces)) / computers
   (pieces, List.filled_by(computers, _ => share + rng.below(4)))
 }
 
@@ -59,11 +65,11 @@ test "two copies of a task never share a computer" {
 }
 
 test "agrees with trying every division" {
-  is_search_alone = each(false, true)
+  (is_search_alone, has_periods) = (each(false, true), each(false, true))
   for seed in 0..3000 {
-    (pieces, budgets) = tight_problem(seed)
+    (pieces, budgets) = tight_problem(seed, has_periods)
     match if is_search_alone {
-      search(pieces, budgets, ample)
+      search(pieces, budgets, critical_cycles(demands(pieces)), ample)
     } else {
       pack(pieces, budgets, ample)
     } {
@@ -83,8 +89,17 @@ test "computers that are alike aren't tried in every order" {
   expect pack(loose(costs, 8), List.filled(8, 105), 2000) == :impossible
 }
 
+test "one hopeless cycle is found, however much there is to place in the others" {
+  var pieces = loose(List.filled_by(33, at => Load(120 - at)) + [700, 700, 400], 2)
+  for at, edit piece in pieces {
+    piece.cadence = Cadence { period: 4, phase: Cycles(at / 11) }
+  }
+
+  expect pack(pieces, [1000, 1000], ample) == :impossible
+}
+
 test "a search that runs out of steps says so" {
-  expect search(loose([4, 4, 3, 3, 3, 3], 2), [10, 10], 3) == :undecided
+  expect search(loose([4, 4, 3, 3, 3, 3], 2), [10, 10], [0], 3) == :undecided
 }
 
 test "a large problem with no room to spare is solved with no search" {
@@ -93,6 +108,23 @@ test "a large problem with no room to spare is solved with no search" {
   budgets = List.filled_by(6, at => costs[at * 10..at * 10 + 10].sum(cost => Int(cost)))
   pieces = loose(costs.sorted().reversed(), 6)
   expect pack(pieces, budgets, 0) is :fits(hosts) and obeys_the_rules(pieces, budgets, hosts)
+}
+
+test "so is a large one with periods, and little room to spare" {
+  var rng = random.new(3)
+  var pieces = loose(List.filled_by(60, _ => Load(5 + rng.below(36))), 6)
+  for edit piece in pieces { piece.cadence = random_cadence(edit rng) }
+  budgets = List.filled(6, cadence.peak_load(demands(pieces)) / 6 + 3)
+  expect pack(pieces, budgets, 0) is :fits(hosts) and obeys_the_rules(pieces, budgets, hosts)
+}
+
+test "the check refuses a proposal that overloads just one cycle of the frame" {
+  var pieces = loose([6, 6], 1)
+  pieces[0].cadence = Cadence { period: 8, phase: 7 }
+  pieces[1].cadence = Cadence { period: 125, phase: 124 }
+  expect not is_packing(pieces, [11], [0, 0])
+  pieces[1].cadence = Cadence { period: 250, phase: 124 }
+  expect is_packing(pieces, [6], [0, 0])
 }
 
 test "the check refuses a proposal that breaks any rule" {

@@ -2,6 +2,7 @@
 part guarantees, proofs/planner
 
 import ./balancing
+import ./cadence { Demand, critical_cycles }
 import ./craft { Craft, Load, positions }
 import ./packing { Fit, Piece }
 
@@ -154,7 +155,8 @@ pub fn rearrange(
 
   var arrangement = arrange(craft, survivors, elsewhere)
   pieces = pieces_for(craft, survivors, arrangement.kept)
-  if balancing.propose(pieces, budgets(craft), homes(pieces, before)) is some(hosts)
+  cycles = critical_cycles(packing.demands(pieces))
+  if balancing.propose(pieces, budgets(craft), cycles, homes(pieces, before)) is some(hosts)
       and packing.is_packing(pieces, budgets(craft), hosts) {
     arrangement.seats = seats_for(pieces, hosts)
     proof seats_are_safe(craft, survivors, pieces, hosts, arrangement.seats)
@@ -278,7 +280,12 @@ pub fn pieces_for(craft: Craft, survivors: [Survivor], wants: [Want]) -> List<Pi
     }
 
     if wants.has(:function(task.function)) {
-      primaries.push(Piece { task: at, cost: task.cost, hosts: hosts_for(task.devices, survivors) })
+      primaries.push(Piece {
+        task: at,
+        cost: task.cost,
+        hosts: hosts_for(task.devices, survivors),
+        cadence: task.cadence,
+      })
     }
   }
 
@@ -317,6 +324,7 @@ pub fn pieces_for(craft: Craft, survivors: [Survivor], wants: [Want]) -> List<Pi
 spec fn is_true_to_its_task(craft: Craft, survivors: [Survivor], piece: Piece) -> Bool {
   task = craft.tasks.get(piece.task) else return false
   piece.cost == (if piece.is_standby { task.standby_cost } else { task.cost })
+    and piece.cadence == task.cadence
     and every host: Size {
       piece.hosts.has(host) == reaches(survivors, host, task.devices)
     }
@@ -338,6 +346,10 @@ pub fn Seat.cost(self, craft: Craft) -> Load {
     :primary => craft.tasks[@task].cost
     :standby => craft.tasks[@task].standby_cost
   }
+}
+
+pub fn Seat.demand(self, craft: Craft) -> Demand {
+  Demand { cost: @cost(craft), cadence: craft.tasks[@task].cadence }
 }
 
 pub fn Seat.is_due(self, craft: Craft, cycle: Int) -> Bool {

@@ -1,5 +1,5 @@
 import random
-import ./samples { parse, random_craft, satellite }
+import ./samples { parse, random_craft, satellite, with_random_periods }
 
 fn shed_without(craft: Craft, failed: [Size]) -> List<Text> {
   arrange(craft, survivors_without(craft, failed)).shed.map(shed => shed.want.label(craft))
@@ -137,12 +137,27 @@ test "functions are left to others only to gain an essential one, and never at t
   expect changed > 20
 }
 
+// Every period in these tests divides 12.
+fn is_within_budget(craft: Craft, computer: Size, copies: [(Size, Int)]) -> Bool {
+  positions(12).all(cycle => {
+    load = copies.sum(((task, cost)) => {
+      if cycle % craft.tasks[task].cadence.period == craft.tasks[task].cadence.phase {
+        cost
+      } else {
+        0
+      }
+    })
+
+    load <= craft.computers[computer].budget
+  })
+}
+
 // The model: each copy is a task and a cost, and every computer is tried for it.
 fn fits(craft: Craft, alive: [Size], copies: [(Size, Int)], placed: [(Size, Int, Size)]) -> Bool {
   (task, cost) = copies.first() else return true
   alive.any(computer => {
     here = placed.filter(each => each.2 == computer)
-    here.sum(each => each.1) + cost <= craft.computers[computer].budget
+    is_within_budget(craft, computer, here.map(each => (each.0, each.1)) + [(task, cost)])
       and here.all(each => each.0 != task)
       and craft.tasks[task].devices.all(device => craft.computers[computer].devices.has(device))
       and fits(craft, alive, copies[1..], placed + [(task, cost, computer)])
@@ -174,10 +189,12 @@ fn model_copies(craft: Craft, alive: [Size]) -> List<(Size, Int)> {
 }
 
 test "keeps exactly what a slow model keeps, and seats it by the rules" {
-  has_history = each(false, true)
+  set_time_limit(120s)
+  (has_history, has_periods) = (each(false, true), each(false, true))
   var rng = random.new(1)
   for _ in 0..600 {
-    sample = random_craft(edit rng, 3, 6)
+    var sample = random_craft(edit rng, 3, 6)
+    if has_periods { sample = with_random_periods(sample, edit rng) }
     failed = positions(3).filter(_ => rng.below(4) == 0)
     alive = positions(3).filter(computer => not failed.has(computer))
     before = arrange(sample, survivors_without(sample, [])).seats
@@ -195,7 +212,11 @@ test "keeps exactly what a slow model keeps, and seats it by the rules" {
       computer = sample.computers[seat.computer]
       here = seats.filter(other => other.computer == seat.computer)
       expect alive.has(seat.computer)
-      expect here.sum(other => Int(other.cost(sample))) <= computer.budget
+      expect is_within_budget(
+        sample,
+        seat.computer,
+        here.map(other => (other.task, Int(other.cost(sample)))),
+      )
       expect here.count(other => other.task == seat.task) == 1
       expect sample.tasks[seat.task].devices.all(device => computer.devices.has(device))
       expect seats.count(other => other.task == seat.task and other.role == :primary) == 1

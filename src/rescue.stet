@@ -1,4 +1,5 @@
 // How a computer decides to step in for an essential function that nobody is running.
+import ./cadence { Demand, peak_load }
 import ./coverage { Coverage }
 import ./craft { Craft, positions }
 import ./hearsay { Word }
@@ -132,7 +133,8 @@ fn has_room(craft: Craft, own: Status, function: Size) -> Bool {
   var tasks = Set.of(coverage.taken_on(craft, own))
   tasks.retain(task => craft.functions[craft.tasks[task].function].is_essential)
   tasks.extend(craft.tasks_of(function))
-  tasks.keys().sum(task => Int(craft.tasks[task].cost)) <= craft.computers[own.sender].budget
+  demands = tasks.map(at => Demand { cost: craft.tasks[at].cost, cadence: craft.tasks[at].cadence })
+  peak_load(demands) <= craft.computers[own.sender].budget
     and tasks.all(task => craft.tasks[task].devices.all(device => own.devices.has(device)))
 }
 

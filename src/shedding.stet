@@ -1,5 +1,7 @@
 // Explains why work was shed, in terms that an engineer can act on.
+import ./cadence { peak_load }
 import ./craft { Craft }
+import ./packing
 import ./planner { Arrangement, Survivor, Want }
 
 pub type Reason =
@@ -78,11 +80,12 @@ fn describe(craft: Craft, survivors: [Survivor], want: Want, why: Reason) -> Tex
   }
 }
 
-// Compares what the wants cost with the budgets of the computers that could run any of them.
+// Compares what the wants cost, in their busiest cycle, with the budgets of the computers that
+// could run any of them.
 fn shortage(craft: Craft, survivors: [Survivor], wants: [Want]) -> Text {
   pieces = planner.pieces_for(craft, survivors, wants)
   hosts = Set.of(pieces.flat_map(piece => piece.hosts)).keys().sorted()
-  cost = pieces.sum(piece => Int(piece.cost))
+  cost = peak_load(packing.demands(pieces))
   budget = hosts.sum(host => Int(craft.computers[host].budget))
   totals = "cost {cost}, budget {budget} on {craft.computer_names(hosts)}"
   if cost > budget { totals } else { "{totals}, but no division among them works" }

@@ -2,25 +2,43 @@
 part of packing
 
 // Whether a search with no shortcuts would succeed.
-spec fn has_way(pieces: [Piece], room: [Int], taken: [Size]) -> Bool {
+spec fn has_way(pieces: [Piece], rooms: [Room], taken: [Size]) -> Bool {
   decreases (pieces.size, 1)
 
-  pieces.is_empty() or any host in pieces[0].hosts { has_way_from(pieces, room, taken, host) }
+  pieces.is_empty() or any host in pieces[0].hosts { has_way_from(pieces, rooms, taken, host) }
 }
 
 // The same, with the first piece on this host.
-spec fn has_way_from(pieces: [Piece], room: [Int], taken: [Size], host: Size) -> Bool {
+spec fn has_way_from(pieces: [Piece], rooms: [Room], taken: [Size], host: Size) -> Bool {
   decreases (pieces.size, 0)
 
   pieces.size > 0
-    and host < room.size
     and not taken.has(host)
-    and room[host] >= pieces[0].cost
-    and has_way(pieces[1..], less(room, host, pieces[0].cost), taken_after(pieces, taken, host))
+    and (every room in rooms { has_room(room, host, pieces[0]) })
+    and has_way(pieces[1..], after(rooms, host, pieces[0]), taken_after(pieces, taken, host))
 }
 
-spec fn less(room: [Int], host: Size, cost: Int) -> [Int] {
-  if host < room.size { room.with_item_at(host, room[host] - cost) } else { room }
+// No search succeeds that has just this room left in its cycle.
+spec fn is_hopeless(pieces: [Piece], room: Room) -> Bool {
+  every rooms: List<Room> {
+    every taken: List<Size> { not (rooms.has(room) and has_way(pieces, rooms, taken)) }
+  }
+}
+
+spec fn has_room(room: Room, host: Size, piece: Piece) -> Bool {
+  host < room.left.size and room.left[host] >= share_of(room.cycle, piece)
+}
+
+spec fn less(room: Room, host: Size, piece: Piece) -> Room {
+  if not has_room(room, host, piece) { return room }
+  Room {
+    cycle: room.cycle,
+    left: room.left.with_item_at(host, room.left[host] - share_of(room.cycle, piece)),
+  }
+}
+
+spec fn after(rooms: [Room], host: Size, piece: Piece) -> [Room] {
+  rooms.map(room => less(room, host, piece))
 }
 
 spec fn taken_after(pieces: [Piece], taken: [Size], host: Size) -> [Size] {
@@ -33,25 +51,28 @@ spec fn avoids(taken: [Size], pieces: [Piece], hosts: [Size]) -> Bool {
     and every at, piece in pieces { piece.task != pieces[0].task or not taken.has(hosts[at]) }
 }
 
-proof fn any_division_is_a_way(pieces: [Piece], budgets: [Int]) {
-  claim every hosts: List<Size> {
-    if is_within_limits(pieces, budgets, hosts) and keeps_copies_apart(pieces, hosts) {
-      has_way(pieces, budgets, [])
-    }
-  } by {
-    division_is_a_way(pieces, budgets, [], hosts)
+spec fn fits_rooms(pieces: [Piece], rooms: [Room], hosts: [Size]) -> Bool {
+  every room in rooms { fits_in(room.cycle, pieces, room.left, hosts) }
+}
+
+// The pieces can't be divided even if only these cycles count.
+spec fn is_ruled_out(pieces: [Piece], budgets: [Int], cycles: [Size]) -> Bool {
+  every hosts: List<Size> {
+    not (suits(pieces, hosts)
+      and keeps_copies_apart(pieces, hosts)
+      and every cycle in cycles { fits_in(cycle, pieces, budgets, hosts) })
   }
 }
 
-proof fn division_is_a_way(pieces: [Piece], room: [Int], taken: [Size], hosts: [Size]) {
-  require is_within_limits(pieces, room, hosts), keeps_copies_apart(pieces, hosts)
+proof fn division_is_a_way(pieces: [Piece], rooms: [Room], taken: [Size], hosts: [Size]) {
+  require suits(pieces, hosts), fits_rooms(pieces, rooms, hosts), keeps_copies_apart(pieces, hosts)
   require every at, piece in pieces { piece.task != pieces[0].task or not taken.has(hosts[at]) }
-  claim has_way(pieces, room, taken)
+  claim has_way(pieces, rooms, taken)
 
   if pieces.size > 0 {
     division_is_a_way(
       pieces[1..],
-      less(room, hosts[0], pieces[0].cost),
+      after(rooms, hosts[0], pieces[0]),
       taken_after(pieces, taken, hosts[0]),
       hosts[1..],
     )
@@ -85,32 +106,39 @@ spec fn swapped(host: Size, a: Size, b: Size) -> Size {
   if host == a { b } else if host == b { a } else { host }
 }
 
+spec fn is_mirrored(room: Room, other: Room, a: Size, b: Size) -> Bool {
+  a < room.left.size
+    and b < room.left.size
+    and other.cycle == room.cycle
+    and other.left == room.left.with_item_at(a, room.left[b]).with_item_at(b, room.left[a])
+}
+
 // A way is still a way when two computers that suit the same pieces change places.
 proof fn mirror(
   pieces: [Piece],
-  room: [Int],
+  rooms: [Room],
   taken: [Size],
-  other_room: [Int],
+  other_rooms: [Room],
   other_taken: [Size],
   a: Size,
   b: Size,
 ) {
-  require a < room.size, b < room.size
-  require other_room == room.with_item_at(a, room[b]).with_item_at(b, room[a])
+  require other_rooms.size == rooms.size
+  require every at, room in rooms { is_mirrored(room, other_rooms[at], a, b) }
   require every host: Size { other_taken.has(swapped(host, a, b)) == taken.has(host) }
   require every piece in pieces { piece.hosts.has(a) == piece.hosts.has(b) }
-  require has_way(pieces, room, taken)
-  claim has_way(pieces, other_room, other_taken)
+  require has_way(pieces, rooms, taken)
+  claim has_way(pieces, other_rooms, other_taken)
 
   if pieces.size > 0
-      and pieces[0].hosts.first_where(each => has_way_from(pieces, room, taken, each))
+      and pieces[0].hosts.first_where(each => has_way_from(pieces, rooms, taken, each))
         is some(host) {
     other = swapped(host, a, b)
     mirror(
       pieces[1..],
-      less(room, host, pieces[0].cost),
+      after(rooms, host, pieces[0]),
       taken_after(pieces, taken, host),
-      less(other_room, other, pieces[0].cost),
+      after(other_rooms, other, pieces[0]),
       taken_after(pieces, other_taken, other),
       a,
       b,
@@ -118,18 +146,21 @@ proof fn mirror(
   }
 }
 
-proof fn twins_fare_alike(pieces: [Piece], room: [Int], taken: [Size], a: Size, b: Size) {
-  require pieces.size > 0, a < room.size, b < room.size
-  require room[a] == room[b], taken.has(a) == taken.has(b)
-  require every piece in pieces[1..] { piece.hosts.has(a) == piece.hosts.has(b) }
-  claim if has_way_from(pieces, room, taken, b) { has_way_from(pieces, room, taken, a) }
+proof fn twins_fare_alike(pieces: [Piece], rooms: [Room], taken: [Size], a: Size, b: Size) {
+  require pieces.size > 0, taken.has(a) == taken.has(b)
+  require every room in rooms {
+    a < room.left.size and b < room.left.size and room.left[a] == room.left[b]
+  }
 
-  if has_way_from(pieces, room, taken, b) {
+  require every piece in pieces[1..] { piece.hosts.has(a) == piece.hosts.has(b) }
+  claim if has_way_from(pieces, rooms, taken, b) { has_way_from(pieces, rooms, taken, a) }
+
+  if has_way_from(pieces, rooms, taken, b) {
     mirror(
       pieces[1..],
-      less(room, b, pieces[0].cost),
+      after(rooms, b, pieces[0]),
       taken_after(pieces, taken, b),
-      less(room, a, pieces[0].cost),
+      after(rooms, a, pieces[0]),
       taken_after(pieces, taken, a),
       a,
       b,
@@ -141,18 +172,30 @@ spec fn usable(room: [Int], smallest: Int) -> Int {
   room.sum(left => if left >= smallest { left } else { 0 })
 }
 
-proof fn needs_usable_room(pieces: [Piece], room: [Int], taken: [Size], smallest: Int) {
-  require smallest >= 0, every piece in pieces { piece.cost >= smallest }
-  require has_way(pieces, room, taken)
-  claim pieces.sum(piece => Int(piece.cost)) <= usable(room, smallest)
+proof fn needs_usable_room(
+  pieces: [Piece],
+  rooms: [Room],
+  taken: [Size],
+  room: Room,
+  smallest: Int,
+) {
+  require smallest >= 0,
+    every piece in pieces {
+      if piece.cadence.falls_on(room.cycle) { piece.cost >= smallest }
+    }
+
+  require has_way(pieces, rooms, taken)
+  require rooms.has(room)
+  claim pieces.sum(piece => share_of(room.cycle, piece)) <= usable(room.left, smallest)
 
   if pieces.size > 0
-      and pieces[0].hosts.first_where(each => has_way_from(pieces, room, taken, each))
+      and pieces[0].hosts.first_where(each => has_way_from(pieces, rooms, taken, each))
         is some(host) {
     needs_usable_room(
       pieces[1..],
-      less(room, host, pieces[0].cost),
+      after(rooms, host, pieces[0]),
       taken_after(pieces, taken, host),
+      less(room, host, pieces[0]),
       smallest,
     )
   }
@@ -176,28 +219,37 @@ spec fn units_free(room: [Int], zone: [Size], unit: Int) -> Int {
   zone.sum(host => whole(room.get(host) else 0, unit))
 }
 
-proof fn needs_units_in_zone(pieces: [Piece], room: [Int], taken: [Size], zone: [Size], unit: Int) {
-  claim if has_way(pieces, room, taken) {
-    units_confined(pieces, zone, unit) <= units_free(room, zone, unit)
+proof fn needs_units_in_zone(
+  pieces: [Piece],
+  rooms: [Room],
+  taken: [Size],
+  room: Room,
+  zone: [Size],
+  unit: Int,
+) {
+  require rooms.has(room), every piece in pieces { piece.cadence.falls_on(room.cycle) }
+  claim if has_way(pieces, rooms, taken) {
+    units_confined(pieces, zone, unit) <= units_free(room.left, zone, unit)
   }
 
   if pieces.size > 0
-      and pieces[0].hosts.first_where(each => has_way_from(pieces, room, taken, each))
+      and pieces[0].hosts.first_where(each => has_way_from(pieces, rooms, taken, each))
         is some(host) {
     needs_units_in_zone(
       pieces[1..],
-      less(room, host, pieces[0].cost),
+      after(rooms, host, pieces[0]),
       taken_after(pieces, taken, host),
+      less(room, host, pieces[0]),
       zone,
       unit,
     )
-    uses_up_units(room, zone, unit, host, pieces[0].cost)
+    uses_up_units(room.left, zone, unit, host, pieces[0].cost)
   }
 }
 
 proof fn uses_up_units(room: [Int], zone: [Size], unit: Int, host: Size, cost: Int) {
   require host < room.size, 0 <= cost <= room[host]
-  claim units_free(less(room, host, cost), zone, unit)
+  claim units_free(room.with_item_at(host, room[host] - cost), zone, unit)
       + (if zone.has(host) { whole(cost, unit) } else { 0 })
     <= units_free(room, zone, unit)
 

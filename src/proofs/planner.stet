@@ -171,32 +171,39 @@ proof fn placement_is_a_division(
   claim packing.keeps_copies_apart(pieces, hosts_by(placement, pieces))
 
   prove every at in 0..craft.computers.size {
-    packing.load_on(at, pieces, hosts_by(placement, pieces)) <= range_list(0, craft.tasks.size)
-      .sum(task => needed_on(at, craft, kept, function, placement, task))
+    every cycle: Int {
+      packing.load_on(at, cycle, pieces, hosts_by(placement, pieces))
+        <= range_list(0, craft.tasks.size)
+          .sum(task => needed_on(at, cycle, craft, kept, function, placement, task))
+    }
   } by {
-    load_is_a_sum(at, pieces, placement)
+    load_is_a_sum(at, cycle, pieces, placement)
     sum_of_distinct(
       pieces,
       craft.tasks.size,
-      task => needed_on(at, craft, kept, function, placement, task),
+      task => needed_on(at, cycle, craft, kept, function, placement, task),
     )
     sum_same(
       pieces,
-      piece => if (placement.get(piece.task) else 0) == at { piece.cost } else { 0 },
-      piece => needed_on(at, craft, kept, function, placement, piece.task),
+      piece => if (placement.get(piece.task) else 0) == at {
+        packing.share_of(cycle, piece)
+      } else {
+        0
+      },
+      piece => needed_on(at, cycle, craft, kept, function, placement, piece.task),
     )
   }
 }
 
-proof fn load_is_a_sum(computer: Int, pieces: [Piece], placement: [Size]) {
-  claim packing.load_on(computer, pieces, hosts_by(placement, pieces))
+proof fn load_is_a_sum(computer: Int, cycle: Int, pieces: [Piece], placement: [Size]) {
+  claim packing.load_on(computer, cycle, pieces, hosts_by(placement, pieces))
     == pieces.sum(piece => if (placement.get(piece.task) else 0) == computer {
-      piece.cost
+      packing.share_of(cycle, piece)
     } else {
       0
     })
 
-  if pieces.size > 0 { load_is_a_sum(computer, pieces[1..], placement) }
+  if pieces.size > 0 { load_is_a_sum(computer, cycle, pieces[1..], placement) }
 }
 
 // Some of the tasks, each taken once, cost no more than all of them.
@@ -292,8 +299,10 @@ proof fn seating_is_a_division(
 
   claim packing.keeps_copies_apart(pieces, hosts_in(seats, pieces))
   claim every computer in 0..craft.computers.size {
-    packing.load_on(computer, pieces, hosts_in(seats, pieces))
-      <= seats.sum(seat => cost_on(computer, craft, seat))
+    every cycle: Int {
+      packing.load_on(computer, cycle, pieces, hosts_in(seats, pieces))
+        <= seats.sum(seat => cost_on(computer, cycle, craft, seat))
+    }
   }
 
   decreases pieces.size
