@@ -4,14 +4,15 @@ import io
 import system
 import ./craft { Craft, Mistake }
 import ./overview
-import ./planner
+import ./planner { Survivor }
 import ./report
 import ./scenario { Scenario }
 
 // Shows what a spacecraft can still do as its computers fail.
 type Command =
-  | check(craft: cli.File)              // check a spacecraft's description, and rank its functions
+  | check(craft: cli.File)  // check a spacecraft's description, and rank its functions
   | plan(craft: cli.File, PlanOptions)  // show what runs where, and explain what's shed
+  | schedule(craft: cli.File, PlanOptions)  // show what runs where in each cycle of the frame
   // list what's shed for each combination of failed computers
   | survey(craft: cli.File, SurveyOptions)
   // simulate a scenario of faults, and report on each function
@@ -28,6 +29,10 @@ data SurveyOptions {
 Command is cli.Cli
 SurveyOptions is cli.Cli { failures as "--failures N" }
 PlanOptions is cli.Cli { failed as "--failed COMPUTER" }
+
+fn PlanOptions.survivors(self, described: Craft) -> List<Survivor> {
+  planner.survivors_without(described, @failed.map(name => described.computer_named(name)))
+}
 
 fn read_craft(file: cli.File) -> Craft {
   craft.read(io.read(file.path())) catch Mistake(mistake) {
@@ -49,8 +54,11 @@ fn answer(command: Command) -> Text {
     }
     :plan(file, options) => {
       described = read_craft(file)
-      failed = options.failed.map(name => described.computer_named(name))
-      overview.plan(described, planner.survivors_without(described, failed))
+      overview.plan(described, options.survivors(described))
+    }
+    :schedule(file, options) => {
+      described = read_craft(file)
+      overview.schedule(described, options.survivors(described))
     }
     :survey(file, options) => overview.survey(read_craft(file), options.failures)
     :run(craft_file, scenario_file) => {

@@ -108,6 +108,61 @@ test "plan fits work cycle by cycle, and gives loads and costs for the busiest" 
   })
 }
 
+test "schedule shows what's due in each cycle of the frame" with scenarios {
+  with_tool(() => {
+    write_file(
+      "craft",
+      `
+        {"computers": [
+          {"name": "a", "budget": 10, "devices": ["wheels"]},
+          {"name": "b", "budget": 10, "devices": ["wheels", "camera", "radio"]},
+          {"name": "c", "budget": 10, "devices": ["wheels", "camera"]}],
+        "functions": [
+          {"name": "attitude", "essential": true, "tasks": [
+            {"name": "steer", "cost": 8, "devices": ["wheels"], "period": 4, "phase": 1, "standbys": 1, "standby_cost": 2, "warmup": 2}]},
+          {"name": "imaging", "tasks": [{"name": "capture", "cost": 7, "devices": ["camera"], "period": 2, "phase": 1}]},
+          {"name": "downlink", "tasks": [{"name": "transmit", "cost": 6, "devices": ["radio"], "period": 4, "phase": 2}]}],
+        "shed_order": ["downlink", "imaging"]}
+        `,
+    )
+    expect run_command("schedule craft --failed c").stdout == """
+      Cycle 0
+        a  0/10
+        b  0/10
+
+      Cycle 1
+        a  8/10  steer
+        b  9/10  steer (standby), capture
+
+      Cycle 2
+        a  0/10
+        b  6/10  transmit
+
+      Cycle 3
+        a  0/10
+        b  7/10  capture
+
+      """
+    expect run_command("schedule craft --failed d") == refusal("there's no computer named d")
+  })
+}
+
+test "with no periods, the schedule is one cycle of the plan" with scenarios {
+  with_tool(() => {
+    failed = each("", " --failed obc-b", " --failed obc-a --failed obc-b --failed payload")
+    plan = run_command("plan craft{failed}").stdout
+    expect run_command("schedule craft{failed}").stdout
+      == plan.cut_text("\nShed").0.replace("Computers", "Cycle 0")
+  })
+}
+
+test "the schedule covers the periods of tasks that are shed" with scenarios {
+  with_tool(() => {
+    write_file("craft", satellite_file.replace(`"cost": 40`, `"cost": 400, "period": 1000`))
+    expect run_command("schedule craft").stdout.count("Cycle ") == 1000
+  })
+}
+
 test "survey has a row for each combination of failures" with scenarios {
   with_tool(() => {
     expect run_command("survey craft").stdout == """

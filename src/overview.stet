@@ -1,6 +1,6 @@
 // Reports on arrangements alone, with no simulation.
 import unicode
-import ./cadence { peak_load }
+import ./cadence { frame_of, peak_load }
 import ./craft { Craft, positions }
 import ./planner { Seat, Shed, Survivor }
 import ./shedding
@@ -10,6 +10,19 @@ pub fn plan(craft: Craft, survivors: [Survivor]) -> Text {
   section("Computers", seating(craft, survivors, arrangement.seats))
     + "\n"
     + section("Shed", shedding.explain(craft, survivors, arrangement))
+}
+
+// The same arrangement, with a section for each cycle of the frame.
+pub fn schedule(craft: Craft, survivors: [Survivor]) -> Text {
+  seats = planner.arrange(craft, survivors).seats
+  frame = frame_of(craft.tasks.map(task => task.cadence.period))
+    else panic("a spacecraft's frame is checked when it's read")
+  sections = positions(frame).map(cycle => {
+    due = seats.filter(seat => seat.is_due(craft, cycle))
+    section("Cycle {cycle}", seating(craft, survivors, due))
+  })
+
+  sections.join("\n")
 }
 
 // A table of what's shed, for each way that up to `most_failures` computers can fail.

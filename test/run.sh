@@ -26,6 +26,12 @@ expect_text out 'power, attitude, command'
 expect_exit 0 "$PROGRAM" plan satellite.json --failed payload
 expect_text out 'science: sample needs a computer that reaches magnetometer, and none does'
 
+expect_exit 0 "$PROGRAM" plan taking-turns.json --failed obc-b
+expect_text out 'capture, compress'
+
+expect_exit 0 "$PROGRAM" schedule taking-turns.json --failed obc-b
+expect_text out 'Cycle 2'
+
 expect_exit 0 "$PROGRAM" survey satellite.json
 expect_text out 'obc-a, obc-b    attitude, command'
 
