@@ -492,3 +492,169 @@ test "two resets prompt no plan" {
 
     """
 }
+
+// b can't run `steer` beside `capture`, since they're both due in cycle 1.
+fn periodic_pair() -> Craft {
+  parse(`
+    {"computers": [
+      {"name": "a", "budget": 10, "devices": ["wheels"]},
+      {"name": "b", "budget": 10, "devices": ["wheels", "camera", "radio"]}],
+    "functions": [
+      {"name": "attitude", "essential": true, "tasks": [
+        {"name": "steer", "cost": 8, "devices": ["wheels"], "period": 4, "phase": 1, "standbys": 1, "standby_cost": 2, "warmup": 2}]},
+      {"name": "imaging", "tasks": [{"name": "capture", "cost": 7, "devices": ["camera"], "period": 2, "phase": 1}]},
+      {"name": "downlink", "tasks": [{"name": "transmit", "cost": 6, "devices": ["radio"], "period": 4, "phase": 2}]}],
+    "shed_order": ["downlink", "imaging"]}
+    `)
+}
+
+test "a standby takes over in its next due cycle, with a state that's just short of expiring" {
+  var sample = periodic_pair()
+  sample.timing.expiry = 9
+  expect run(sample, Scenario { cycles: 40, faults: [fault(:down(0), 11)] }) == """
+    Functions
+      function  kind       served  interruptions  longest  at the end
+      attitude  essential  32/40   1              8        served
+      imaging   optional   19/40   1              21       not served
+      downlink  optional   40/40   0              0        served
+
+    Interruptions
+      function  cycles  length  why
+      attitude  13-20   8       a down (8)
+      imaging   19-39   21      shed (21)
+
+    Timeline
+      11  a goes down
+      15  b announces plan 2 for cycle 18, without a
+      18  plan 2 takes effect on b
+      21  steer runs on b, with its state intact
+
+    Plan 1, from cycle 0, with everything working
+      a  8/10  steer
+      b  9/10  steer (standby), capture, transmit
+      sheds nothing
+
+    Plan 2, from cycle 18, without a
+      b  8/10  steer, transmit
+      sheds standby 1 of steer: each copy needs its own computer, and only b can run the task
+      sheds imaging: it doesn't fit beside higher-ranked attitude (cost 15, budget 10 on b)
+
+    Totals
+      highest load in a cycle: a 8/10, b 9/10
+      bus messages missed: 0
+      commands that a device refused from a second copy of its task: 0
+
+    """
+}
+
+test "once that has expired, each run of its warm-up takes a period" {
+  var sample = periodic_pair()
+  sample.timing.expiry = 8
+  expect run(sample, Scenario { cycles: 40, faults: [fault(:down(0), 11)] }) == """
+    Functions
+      function  kind       served  interruptions  longest  at the end
+      attitude  essential  24/40   1              16       served
+      imaging   optional   19/40   1              21       not served
+      downlink  optional   40/40   0              0        served
+
+    Interruptions
+      function  cycles  length  why
+      attitude  13-28   16      a down (8), steer warming up (8)
+      imaging   19-39   21      shed (21)
+
+    Timeline
+      11  a goes down
+      15  b announces plan 2 for cycle 18, without a
+      18  plan 2 takes effect on b
+      29  steer runs on b, having started from nothing in cycle 21
+
+    Plan 1, from cycle 0, with everything working
+      a  8/10  steer
+      b  9/10  steer (standby), capture, transmit
+      sheds nothing
+
+    Plan 2, from cycle 18, without a
+      b  8/10  steer, transmit
+      sheds standby 1 of steer: each copy needs its own computer, and only b can run the task
+      sheds imaging: it doesn't fit beside higher-ranked attitude (cost 15, budget 10 on b)
+
+    Totals
+      highest load in a cycle: a 8/10, b 9/10
+      bus messages missed: 0
+      commands that a device refused from a second copy of its task: 0
+
+    """
+}
+
+test "only a fault in a due cycle interrupts a task" {
+  faults = [fault(:down(0), 10, 1), fault(:cut(1, 1), 21, 1), fault(:cut(1, 1), 30, 1)]
+  expect run(periodic_pair(), Scenario { cycles: 40, faults }) == """
+    Functions
+      function  kind       served  interruptions  longest  at the end
+      attitude  essential  40/40   0              0        served
+      imaging   optional   38/40   1              2        served
+      downlink  optional   40/40   0              0        served
+
+    Interruptions
+      function  cycles  length  why
+      imaging   21-22   2       capture cut off on b (2)
+
+    Timeline
+      10  a goes down
+      11  a restarts with its memory wiped
+      11  plan 1 takes effect on a, 11 cycles after it began
+      21  b loses its link to camera
+      22  b regains its link to camera
+      30  b loses its link to camera
+      31  b regains its link to camera
+
+    Plan 1, from cycle 0, with everything working
+      a  8/10  steer
+      b  9/10  steer (standby), capture, transmit
+      sheds nothing
+
+    Totals
+      highest load in a cycle: a 8/10, b 9/10
+      bus messages missed: 0
+      commands that a device refused from a second copy of its task: 0
+
+    """
+}
+
+test "a function takes its reason from the first of its tasks that's unserved" {
+  sample = parse(`
+    {"computers": [{"name": "a", "budget": 10, "devices": ["tracker", "wheels"]}],
+    "functions": [{"name": "attitude", "essential": true, "tasks": [
+      {"name": "estimate", "cost": 5, "devices": ["tracker"], "period": 100, "phase": 5, "warmup": 1},
+      {"name": "steer", "cost": 4, "devices": ["wheels"]}]}]}
+    `)
+  faults = [fault(:cut(0, 1), 204, 1), fault(:cut(0, 0), 205, 1), fault(:cut(0, 1), 250, 1)]
+  expect run(sample, Scenario { cycles: 500, faults }) == """
+    Functions
+      function  kind       served   interruptions  longest  at the end
+      attitude  essential  299/500  1              201      served
+
+    Interruptions
+      function  cycles   length  why
+      attitude  204-404  201     steer cut off on a (1), estimate cut off on a (100), estimate warming up (100)
+
+    Timeline
+      204  a loses its link to wheels
+      205  a regains its link to wheels
+      205  a loses its link to tracker
+      206  a regains its link to tracker
+      250  a loses its link to wheels
+      251  a regains its link to wheels
+      405  estimate runs on a, having started from nothing in cycle 305
+
+    Plan 1, from cycle 0, with everything working
+      a  9/10  estimate, steer
+      sheds nothing
+
+    Totals
+      highest load in a cycle: a 9/10
+      bus messages missed: 0
+      commands that a device refused from a second copy of its task: 0
+
+    """
+}

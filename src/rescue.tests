@@ -87,6 +87,18 @@ test "a computer steps in just as soon when the function that it leaves to other
   expect obstacles(sample, snapshots, 0).all(found => found is none)
 }
 
+test "a computer steps in beside its other work, if they're due in different cycles" {
+  var sample = with_understudy()
+  (phase, imaging_lost) = each((0, true), (1, false))
+  sample.tasks[1].cadence = Cadence { period: 2 }
+  sample.tasks[2].cadence = Cadence { period: 4, phase: Cycles(phase) }
+  faults = behind_a_follower() + [fault(:cut(b, radio), 50)]
+  sample.computers[d].devices.retain(device => device != wheels)
+  snapshots = flight(sample, Scenario { cycles: 100, faults })
+  expect positions(3).map(function => obstacles(sample, snapshots, function)[99] is not none)
+    == [false, false, imaging_lost]
+}
+
 test "a computer takes back an earlier function that it left to others, if they lose it" {
   sample = with_understudy()
   on_bus: List<Fault> = each([fault(:miss(d, none), 10)], behind_a_follower())

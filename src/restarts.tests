@@ -45,6 +45,16 @@ test "a computer is taken back as soon as an essential function needs it" {
     == ["21: obc-b, payload", "104: obc-a, payload"]
 }
 
+test "a computer is given up if the others can fit its essential work cycle by cycle" {
+  var sample = satellite()
+  sample.computers[obc_b].budget = 50  // enough for estimate, and for one of steer and uplink
+  sample.tasks[2].cadence = Cadence { period: 2 }
+  sample.tasks[3].cadence = Cadence { period: 2 }
+  expect plans_made(sample, resets(obc_a, 10, 4, 48)) == []
+  sample.tasks[3].cadence = Cadence { period: 2, phase: 1 }
+  expect plans_made(sample, resets(obc_a, 10, 4, 48)) == ["21: obc-b, payload"]
+}
+
 test "of two that keep resetting, both stay if an essential function needs either" {
   expect plans_made(satellite(), resets(obc_a, 10, 4, 48) + resets(obc_b, 12, 4, 47))
     == ["21: obc-b, payload", "23: obc-a, obc-b, payload"]

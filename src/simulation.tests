@@ -1,6 +1,6 @@
 import ./flights {
-  fault, flight, obstacle, random_crowded_spacecraft, random_faults, random_lasting_faults,
-  random_spacecraft, random_split, resets,
+  fault, flight, obstacle, obstacles, random_crowded_spacecraft, random_faults,
+  random_lasting_faults, random_spacecraft, random_split, resets,
 }
 import ./handover { State }
 import ./planner
@@ -450,10 +450,18 @@ fn essential_duties(sample: Craft, snapshot: Snapshot, me: Size) -> List<Size> {
   })
 }
 
+fn load_in(cycle: Size, sample: Craft, tasks: [Size]) -> Int {
+  tasks.sum(at => {
+    task = sample.tasks[at]
+    if cycle % task.cadence.period == task.cadence.phase { Int(task.cost) } else { 0 }
+  })
+}
+
+// Every period in these tests divides 12.
 fn could_run(sample: Craft, snapshot: Snapshot, me: Size, tasks: [Size]) -> Bool {
   computer = sample.computers[me]
   snapshot.turns[me] is not none
-    and Set.of(tasks).keys().sum(task => Int(sample.tasks[task].cost)) <= computer.budget
+    and positions(12).all(cycle => load_in(cycle, sample, Set.of(tasks).keys()) <= computer.budget)
     and tasks
       .flat_map(task => sample.tasks[task].devices)
       .all(target => computer.devices.has(target) and not snapshot.troubles.has(:cut(me, target)))
@@ -495,6 +503,58 @@ test "whatever faults last, an essential function is served if any computer has 
   }
 
   expect checked > 1000
+}
+
+// The last snapshot, with each computer's jobs from all of them.
+fn merged(snapshots: [Snapshot]) -> Snapshot {
+  var whole = copy snapshots[snapshots.size - 1]
+  for me, edit maybe_turn in whole.turns {
+    if edit maybe_turn is some(turn) {
+      turn.jobs = snapshots.flat_map(snapshot => snapshot.turns[me]?.jobs else [])
+    }
+  }
+
+  whole
+}
+
+test "with periods too, plans stop, and whatever a group or a computer has room for is served" {
+  set_time_limit(120s)
+  is_split = each(false, true)
+  var kept = 0, lost = 0
+  for seed in 0..800 {
+    var rng = random.new(seed), sample = random_crowded_spacecraft(edit rng)
+    sample = with_random_periods(sample, edit rng)
+    faults = if is_split {
+      random_split(edit rng, sample)
+    } else {
+      random_lasting_faults(edit rng, sample)
+    }
+
+    snapshots = flight(sample, Scenario { cycles: 180, faults })
+    has_settled =
+      snapshots[150..].all(snapshot => snapshot.turns.all(turn => turn?.announced is none))
+    expect (seed, has_settled) == (seed, true)
+
+    frame = merged(snapshots[168..])
+    if frame.turns.all(turn => turn is none) { continue }
+    owed = tasks_of_lone_computers(sample, frame.troubles)
+      + separate_groups(sample, frame.troubles)
+        .flat_map(group => essential_tasks_kept(sample, frame.troubles, group))
+    kept += owed.size
+    for at, function in sample.functions {
+      found = obstacles(sample, snapshots, at)[179] else continue
+      expect (seed, found) == (seed, :shed)
+      if not function.is_essential { continue }
+      with_room = positions(sample.computers.size).filter(me => {
+        could_run(sample, frame, me, essential_duties(sample, frame, me) + sample.tasks_of(at))
+      })
+
+      expect (seed, with_room, sample.tasks_of(at).any(task => owed.has(task))) == (seed, [], false)
+      lost += 1
+    }
+  }
+
+  expect kept > 500 and lost > 200
 }
 
 test "plans stop coming however soon the search gives up" {
