@@ -7,6 +7,7 @@ import ./packing { Piece }
 const tries_per_piece = 100
 const careful_tries_per_piece = 5
 const weighted_tries_per_piece = 10
+const pieces_per_weighted_try = 3
 
 // Moving a piece to another computer, in exchange for a piece there or for nothing.
 data Trade { piece: Size, to: Size, exchanged: Size? }
@@ -100,7 +101,7 @@ fn Draft.relieve_by_weights(edit self) -> Bool {
     cycles = positions(@margins[host].size).filter(each => @margins[host][each].room < 0)
     cycle = rng.choice(cycles) else panic("an overload is in some cycle")
 
-    var trades = @trades_that_lighten(host, cycle)
+    var trades = @trades_that_lighten(host, cycle, edit rng)
     trades.retain(trade => @relief(trade) >= 0)
     rng.shuffle(edit trades)
     if trades.max_by(each => @relief(each)) is some(trade) {
@@ -116,11 +117,12 @@ fn Draft.relieve_by_weights(edit self) -> Bool {
   @is_balanced()
 }
 
-fn Draft.trades_that_lighten(self, host: Size, cycle: Size) -> List<Trade> {
+fn Draft.trades_that_lighten(self, host: Size, cycle: Size, edit rng: random.Rng) -> List<Trade> {
   due = positions(@pieces.size).filter(piece => @due[piece][cycle])
   incoming = due.filter(piece => @may_hold(piece, host))
-  var trades = List<Trade>()
-  for piece in due.filter(each => @hosts[each] == host) {
+  var outgoing = due.filter(piece => @hosts[piece] == host), trades = List<Trade>()
+  rng.shuffle(edit outgoing)
+  for piece in outgoing.first_items(pieces_per_weighted_try) {
     targets = @pieces[piece].hosts.filter(to => @may_hold(piece, to))
     for to in targets { trades.push(Trade { piece, to, exchanged: none }) }
     for other in incoming {

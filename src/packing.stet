@@ -36,8 +36,23 @@ data Room { cycle: Int, left: List<Int> }
 // task.
 data Position { next: Size, rooms: List<Room>, taken: List<Size> }
 
-type Search { pieces: [Piece], steps_left: Size, dead_ends: Set<Position> = Set() }
-  claim every end in @dead_ends {
+// A position's key. A Set of whole positions would take most of the search's time.
+fn fingerprint(next: Size, rooms: [Room], taken: [Size]) -> u64 {
+  var hash = u64(next)
+  for room in rooms {
+    for left in room.left { hash = stirred(hash, left) }
+  }
+
+  for host in taken { hash = stirred(hash, host) }
+  hash
+}
+
+fn stirred(hash: u64, number: Int) -> u64 {
+  (hash ^ (hash >> 29)) *% 0x9e37_79b9_7f4a_7c15 +% u64.wrap(number)
+}
+
+type Search { pieces: [Piece], steps_left: Size, dead_ends: Map<u64, Position> = Map() }
+  claim every _, end in @dead_ends {
     end.next <= @pieces.size and not has_way(@pieces[end.next..], end.rooms, end.taken)
   }
 
@@ -111,18 +126,19 @@ pub fn pack(pieces: [Piece], budgets: [Int], steps: Size) -> Fit {
   if cycles.size > 1 {
     for cycle in cycles {
       due = due_in(cycle, pieces)
-      alone = search(due, budgets, [cycle], allowance(steps, due.size, cycles.size))
+      alone = search(due, budgets, [cycle], allowance(steps, cycles.size, due.size, pieces.size))
       if alone is not :fits(_) { return alone }
     }
   }
 
-  search(pieces, budgets, cycles, allowance(steps, pieces.size, cycles.size))
+  search(pieces, budgets, cycles, allowance(steps, cycles.size, pieces.size, pieces.size))
 }
 
-// How many points a search may visit for these steps. Each further cycle makes a visit dearer, and
-// leaves many more questions that no search could settle, unless there are few pieces.
-fn allowance(steps: Size, piece_count: Size, cycle_count: Size) -> Size {
-  Size(steps / (1 + (cycle_count - 1) * piece_count.pow(2) / few_pieces.pow(2)))
+// How many points a search that places some of the pieces may visit, for these steps. With one
+// cycle a visit takes one step. More cycles make it dearer, and leave a large spacecraft with
+// hundreds of questions that no search could settle.
+fn allowance(steps: Size, cycle_count: Size, placed: Size, piece_count: Size) -> Size {
+  Size(steps / (1 + (cycle_count - 1) * placed * piece_count / few_pieces.pow(2)))
 }
 
 fn due_in(cycle: Int, pieces: [Piece]) -> List<Piece> {
@@ -174,7 +190,7 @@ fn search(pieces: [Piece], budgets: [Int], cycles: [Size], steps: Size) -> Fit {
 }
 
 // Places the pieces from `next` on.
-fn Search.place(edit self, next: Size, rooms: [Room], taken: [Size]) -> Fit {
+fn Search.place(edit self, next: Size, take rooms: List<Room>, taken: [Size]) -> Fit {
   proved require next <= @pieces.size
   proved require is_grouped(@pieces)
   claim @pieces == old @pieces
@@ -194,8 +210,13 @@ fn Search.place(edit self, next: Size, rooms: [Room], taken: [Size]) -> Fit {
     return :impossible
   }
 
-  position = Position { next, rooms, taken }
-  if @dead_ends.has(position) { return :impossible }
+  key = fingerprint(next, rooms, taken)
+  if @dead_ends.get(key) is some(end)
+      and end.next == next
+      and end.rooms == rooms
+      and end.taken == taken {
+    return :impossible
+  }
 
   rest = pieces[1..]
   has_sibling = rest.size > 0 and rest[0].task == piece.task
@@ -221,7 +242,7 @@ fn Search.place(edit self, next: Size, rooms: [Room], taken: [Size]) -> Fit {
     }
   }
 
-  @dead_ends.add(position)
+  @dead_ends[key] = Position { next, rooms, taken }
   :impossible
 }
 

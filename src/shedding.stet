@@ -1,4 +1,5 @@
 // Explains why work was shed, in terms that an engineer can act on.
+import parallel
 import ./cadence { peak_load }
 import ./craft { Craft }
 import ./packing
@@ -11,9 +12,9 @@ pub type Reason =
   | too_large                        // it wouldn't fit even with nothing else running
   | crowded_out(rivals: List<Want>)  // it can't fit beside these, and none of them could be let off
 
-// Returns a line for each want that the arrangement sheds.
+// Returns a line for each want that the arrangement sheds. Each may take dozens of searches.
 pub fn explain(craft: Craft, survivors: [Survivor], arrangement: Arrangement) -> List<Text> {
-  arrangement.shed.map(shed => {
+  parallel.map(arrangement.shed, shed => {
     why = match shed.cause {
       :no_room =>
         describe(craft, survivors, shed.want, reason(craft, survivors, arrangement, shed.want))

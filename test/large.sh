@@ -56,6 +56,27 @@ awk 'BEGIN {
 [ "$(grep -c ' essential .*[0-9]  *served$' out)" = 15 ]
 [ "$(grep -c 'gives up c2' out)" = 1 ]
 
+# The same tasks at nine periods, with a frame of 100, on budgets that are a quarter of the size.
+awk '{
+  split("1 2 4 5 10 20 25 50 100", periods)
+  gsub(/"budget": 1000/, "\"budget\": 250")
+  count = split($0, parts, /"cost"/)
+  for (t = 1; t < count; t++) {
+    period = periods[t % 9 + 1]
+    printf "%s\"period\": %d, \"phase\": %d, \"cost\"", parts[t], period, t * 7 % period
+  }
+  print parts[count]
+}' large.json > periodic.json
+
+"$PROGRAM" schedule periodic.json --failed c0 > out
+[ "$(grep -c '^Cycle ' out)" = 100 ]
+awk '/^  c/ { split($2, load, "/"); if (load[1] > 250) exit 1 }' out
+
+for scenario in day.json split.json; do
+  "$PROGRAM" run periodic.json $scenario > out
+  [ "$(grep -c ' essential .*[0-9]  *served$' out)" = 15 ]
+done
+
 # A million cycles of the small one.
 echo '{"cycles": 1000000, "loss_percent": 20}' > long.json
 "$PROGRAM" run "$(dirname "$0")/../examples/satellite.json" long.json > out
