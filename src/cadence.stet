@@ -37,9 +37,23 @@ pub fn peak_load(demands: [Demand]) -> Int {
   loads(demands).max() else panic("a frame has a cycle")
 }
 
-// The cycles that decide whether the demands fit, with the busiest first. Whatever is due in any
-// other cycle is all due in one of these.
+// Whatever is due in any cycle is all due in one of these.
+pub spec fn are_critical(cycles: [Size], demands: [Demand]) -> Bool {
+  every cycle: Int {
+    any busier in cycles { has_all_of(busier, cycle, demands) }
+  }
+}
+
+pub spec fn has_all_of(busier: Int, cycle: Int, demands: [Demand]) -> Bool {
+  every demand in demands {
+    if demand.cadence.falls_on(cycle) { demand.cadence.falls_on(busier) }
+  }
+}
+
+// The cycles that decide whether the demands fit, with the busiest first.
 pub fn critical_cycles(demands: [Demand]) -> List<Size> {
+  claim are_critical(result, demands)
+
   totals = loads(demands)
   rarest_first =
     Set.of(demands.map(demand => demand.cadence)).keys().sorted_by(each => -each.period)

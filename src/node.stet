@@ -185,7 +185,7 @@ fn Node.listen(edit self, craft: Craft, cycle: Int, reachable: [Size], inbox: [F
 
   @restarts.forget_ended(cycle)
   statuses = inbox.map(frame => frame.status)
-  @roster.update(cycle, reachable, statuses, group => @restarts.to_give_up(craft, group))
+  @roster.update(cycle, reachable, statuses, group => @restarts.to_give_up(craft, @me, group))
 }
 
 // Nothing is left to an outsider that keeps resetting.
@@ -379,8 +379,9 @@ fn duties(craft: Craft, plan: Plan, me: Size, reachable: [Size]) -> List<Seat> {
     .filter(seat => craft.tasks[seat.task].devices.all(device => reachable.has(device)))
 }
 
-fn due_in(craft: Craft, cycle: Int, seats: [Seat]) -> List<Seat> {
-  seats.filter(seat => seat.is_due(craft, cycle))
+fn due_in(craft: Craft, cycle: Int, take seats: List<Seat>) -> List<Seat> {
+  seats.retain(seat => seat.is_due(craft, cycle))
+  seats
 }
 
 fn between_runs(craft: Craft, cycle: Int, seats: [Seat]) -> List<Size> {

@@ -111,19 +111,15 @@ pub fn pack(pieces: [Piece], budgets: [Int], steps: Size) -> Fit {
 
   if lacks_hosts(pieces) { return :impossible }
   cycles = critical_cycles(demands(pieces))
-  for cycle in cycles {
-    if is_plainly_impossible(due_in(cycle, pieces), Room { cycle, left: budgets }) {
-      return :impossible
-    }
-  }
-
+  if is_overfull(cycles[0], pieces, budgets) { return :impossible }
   if balancing.propose(pieces, budgets, cycles) is some(hosts)
-      and is_packing(pieces, budgets, hosts) {
+      and is_packing(pieces, budgets, cycles, hosts) {
     return :fits(hosts)
   }
 
   // One cycle is much quicker to rule out without the pieces that aren't due in it.
   if cycles.size > 1 {
+    if cycles[1..].any(cycle => is_overfull(cycle, pieces, budgets)) { return :impossible }
     for cycle in cycles {
       due = due_in(cycle, pieces)
       alone = search(due, budgets, [cycle], allowance(steps, cycles.size, due.size, pieces.size))
@@ -145,8 +141,15 @@ fn due_in(cycle: Int, pieces: [Piece]) -> List<Piece> {
   pieces.filter(piece => piece.cadence.is_due(cycle))
 }
 
-pub fn is_packing(pieces: [Piece], budgets: [Int], hosts: [Size]) -> Bool {
+fn is_overfull(cycle: Size, pieces: [Piece], budgets: [Int]) -> Bool {
   proved require every budget in budgets { budget >= 0 }
+
+  is_plainly_impossible(due_in(cycle, pieces), Room { cycle, left: budgets })
+}
+
+pub fn is_packing(pieces: [Piece], budgets: [Int], cycles: [Size], hosts: [Size]) -> Bool {
+  proved require cadence.are_critical(cycles, demands(pieces)),
+    every budget in budgets { budget >= 0 }
   claim if result { is_within_limits(pieces, budgets, hosts) }
   claim if result { keeps_copies_apart(pieces, hosts) }
 
@@ -159,7 +162,7 @@ pub fn is_packing(pieces: [Piece], budgets: [Int], hosts: [Size]) -> Bool {
     }
   }
 
-  critical_cycles(demands(pieces)).all(cycle => is_within_budgets(cycle, pieces, budgets, hosts))
+  cycles.all(cycle => is_within_budgets(cycle, pieces, budgets, hosts))
 }
 
 fn is_within_budgets(cycle: Int, pieces: [Piece], budgets: [Int], hosts: [Size]) -> Bool {

@@ -118,19 +118,23 @@ test "so is a large one with periods, and little room to spare" {
   expect pack(pieces, budgets, 0) is :fits(hosts) and obeys_the_rules(pieces, budgets, hosts)
 }
 
+fn passes_check(pieces: [Piece], budgets: [Int], hosts: [Size]) -> Bool {
+  is_packing(pieces, budgets, critical_cycles(demands(pieces)), hosts)
+}
+
 test "the check refuses a proposal that overloads just one cycle of the frame" {
   var pieces = loose([6, 6], 1)
   pieces[0].cadence = Cadence { period: 8, phase: 7 }
   pieces[1].cadence = Cadence { period: 125, phase: 124 }
-  expect not is_packing(pieces, [11], [0, 0])
+  expect not passes_check(pieces, [11], [0, 0])
   pieces[1].cadence = Cadence { period: 250, phase: 124 }
-  expect is_packing(pieces, [6], [0, 0])
+  expect passes_check(pieces, [6], [0, 0])
 }
 
 test "the check refuses a proposal that breaks any rule" {
   piece = Piece { task: 0, cost: 2, hosts: [0, 1] }
-  expect is_packing([piece, piece], [9, 2, 9], [0, 1])
-  expect not is_packing([piece, piece], [9, 2, 9], [0])
-  expect not is_packing([piece, piece], [9, 2, 9], [0, each(0, 2)])
-  expect not is_packing([piece, piece], [9, 1, 9], [0, 1])
+  expect passes_check([piece, piece], [9, 2, 9], [0, 1])
+  expect not passes_check([piece, piece], [9, 2, 9], [0])
+  expect not passes_check([piece, piece], [9, 2, 9], [0, each(0, 2)])
+  expect not passes_check([piece, piece], [9, 1, 9], [0, 1])
 }

@@ -157,7 +157,7 @@ pub fn rearrange(
   pieces = pieces_for(craft, survivors, arrangement.kept)
   cycles = critical_cycles(packing.demands(pieces))
   if balancing.propose(pieces, budgets(craft), cycles, homes(pieces, before)) is some(hosts)
-      and packing.is_packing(pieces, budgets(craft), hosts) {
+      and packing.is_packing(pieces, budgets(craft), cycles, hosts) {
     arrangement.seats = seats_for(pieces, hosts)
     proof seats_are_safe(craft, survivors, pieces, hosts, arrangement.seats)
   }

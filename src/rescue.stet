@@ -13,7 +13,8 @@ pub type Rescue {
   pub readonly queued: Int? = none,  // the cycle from which it has a place in that queue
   waited: Int = 0,                   // cycles in a row with nobody ahead of it
 
-  // What a plan for this team would keep. Planning is too slow to repeat in every cycle.
+  // The essentials that a plan for this team would keep. Planning is too slow to repeat in every
+  // cycle.
   team: List<Survivor> = [],
   elsewhere: List<Size> = [],
   would_keep: List<Want> = [],
@@ -112,13 +113,21 @@ fn Rescue.able_team(
 
   elsewhere = covered.elsewhere(craft)
   if @team != team or @elsewhere != elsewhere {
-    @would_keep = planner.arrange(craft, team, elsewhere).kept
+    @would_keep = planner.arrange(essentials_of(craft), team, elsewhere).kept
     @team = team
     @elsewhere = elsewhere
   }
 
   restored = try lost.first_where(function => @would_keep.has(:function(function)))
   if is_follower and @would_drop_earlier(craft, own, restored) { none } else { team }
+}
+
+// Nothing else bears on which of these a plan keeps. They come first, so they keep their positions.
+fn essentials_of(take craft: Craft) -> Craft {
+  craft.functions.retain(function => function.is_essential)
+  craft.tasks.retain(task => task.function < craft.functions.size)
+  for edit task in craft.tasks { task.standbys = 0 }
+  craft
 }
 
 // A follower keeps its part of an earlier function, since its leader would only give it back.

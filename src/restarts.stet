@@ -52,10 +52,12 @@ pub fn Restarts.keeps_resetting(self, computer: Size) -> Bool {
 }
 
 // The members of the group that it should do without.
-pub fn Restarts.to_give_up(edit self, craft: Craft, group: [Survivor]) -> List<Size> {
+pub fn Restarts.to_give_up(edit self, craft: Craft, me: Size, group: [Survivor]) -> List<Size> {
   if @streaks.is_empty() { return [] }
   unsteady = group.map(member => member.computer).filter(computer => @keeps_resetting(computer))
-  if unsteady.is_empty() or unsteady.size == group.size { return [] }
+
+  // A computer never gives itself up, so it needn't plan for that after each of its resets.
+  if unsteady.all(computer => computer == me) or unsteady.size == group.size { return [] }
   if @group != group or @unsteady != unsteady {
     @spared = spare(craft, group, unsteady)
     @group = group
@@ -83,5 +85,6 @@ fn spare(craft: Craft, group: [Survivor], unsteady: [Size]) -> List<Size> {
 
 fn can_do_without(craft: Craft, group: [Survivor], computer: Size) -> Bool {
   without = planner.essentials_kept(craft, group.filter(member => member.computer != computer))
-  planner.essentials_kept(craft, group).all(want => without.has(want))
+  without.size == craft.functions.count(function => function.is_essential)
+    or planner.essentials_kept(craft, group).all(want => without.has(want))
 }
