@@ -1,4 +1,6 @@
 // Which cycles a task is due in.
+part proofs/cadence
+
 import ./craft { Cycles, Load, SomeCycles, positions }
 
 pub const longest_frame = 1000
@@ -20,7 +22,9 @@ pub fn Cadence.next_due(self, cycle: Int) -> Int { cycle + (@phase - cycle).floo
 pub data Demand { cost: Load, cadence: Cadence }
 
 // What the demands come to in each cycle of their frame.
-pub fn loads(demands: [Demand]) -> List<Int> {
+fn loads(demands: [Demand]) -> List<Int> {
+  claim result.size > 0 and every demand in demands { result.size % demand.cadence.period == 0 }
+
   frame = frame_of(demands.map(demand => demand.cadence.period))
     else panic("a spacecraft's frame is checked when it's read")
   var totals = List.filled(frame, 0)
@@ -58,21 +62,44 @@ pub fn critical_cycles(demands: [Demand]) -> List<Size> {
   rarest_first =
     Set.of(demands.map(demand => demand.cadence)).keys().sorted_by(each => -each.period)
   var critical = List<Size>()
-  for cycle in positions(totals.size).sorted_by(each => -totals[each]) {
+  busiest_first = positions(totals.size).sorted_by(each => -totals[each])
+  prove every demand in demands { rarest_first.has(demand.cadence) }
+  for at, cycle in busiest_first {
+    invariant every done in busiest_first[..at] {
+      any busier in critical { has_all_of(busier, done, demands) }
+    }
+
     due = rarest_first.filter(each => each.is_due(cycle))
     if not critical.any(busier => due.all(each => each.is_due(busier))) { critical.push(cycle) }
   }
 
+  prove every cycle in 0..totals.size {
+    positions(totals.size)[cycle] == cycle and busiest_first.has(cycle)
+  }
+
+  proof one_frame_is_enough(critical, demands, totals.size)
   critical
 }
 
 // The least common multiple of the periods, after which the due cycles repeat. It's none if that's
 // longer than a frame may be.
 pub fn frame_of(periods: [SomeCycles]) -> Size? {
+  claim if result is some(found) {
+    found > 0 and every period in periods { found % period == 0 }
+  }
+
   var frame: Size = 1
-  for period in periods {
+  for at, period in periods {
+    invariant frame > 0 and every earlier in periods[..at] { frame % earlier == 0 }
+
     so_far = frame
     while frame % period != 0 {
+      invariant frame > 0 and every earlier in periods[..at] { frame % earlier == 0 }
+
+      prove every earlier in periods[..at] { (frame + so_far) % earlier == 0 } by {
+        multiples_add_up(frame, so_far, earlier)
+      }
+
       frame += so_far
       if frame > longest_frame { return none }
     }

@@ -77,7 +77,8 @@ pub spec fn is_within_limits(pieces: [Piece], budgets: [Int], hosts: [Size]) -> 
 }
 
 pub spec fn fits_in(cycle: Int, pieces: [Piece], budgets: [Int], hosts: [Size]) -> Bool {
-  every computer, budget in budgets { load_on(computer, cycle, pieces, hosts) <= budget }
+  (every host in hosts { host < budgets.size })
+    and every computer, budget in budgets { load_on(computer, cycle, pieces, hosts) <= budget }
 }
 
 pub spec fn keeps_copies_apart(pieces: [Piece], hosts: [Size]) -> Bool {
@@ -123,11 +124,17 @@ pub fn pack(pieces: [Piece], budgets: [Int], steps: Size) -> Fit {
     for cycle in cycles {
       due = due_in(cycle, pieces)
       alone = search(due, budgets, [cycle], allowance(steps, cycles.size, due.size, pieces.size))
+      proof one_cycle_rules_out_all(cycle, pieces, budgets)
       if alone is not :fits(_) { return alone }
     }
   }
 
-  search(pieces, budgets, cycles, allowance(steps, cycles.size, pieces.size, pieces.size))
+  found = search(pieces, budgets, cycles, allowance(steps, cycles.size, pieces.size, pieces.size))
+  if found is :fits(hosts) {
+    proof critical_cycles_suffice(pieces, budgets, cycles, hosts)
+  }
+
+  found
 }
 
 // How many points a search that places some of the pieces may visit, for these steps. With one
@@ -138,13 +145,20 @@ fn allowance(steps: Size, cycle_count: Size, placed: Size, piece_count: Size) ->
 }
 
 fn due_in(cycle: Int, pieces: [Piece]) -> List<Piece> {
+  claim result == falling_on(cycle, pieces)
+
   pieces.filter(piece => piece.cadence.is_due(cycle))
 }
 
 fn is_overfull(cycle: Size, pieces: [Piece], budgets: [Int]) -> Bool {
   proved require every budget in budgets { budget >= 0 }
+  claim if result { is_ruled_out(pieces, budgets, [cycle]) }
 
-  is_plainly_impossible(due_in(cycle, pieces), Room { cycle, left: budgets })
+  due = due_in(cycle, pieces)
+  room = Room { cycle, left: budgets }
+  proof no_way_rules_out(due, budgets, [cycle], [room])
+  proof one_cycle_rules_out_all(cycle, pieces, budgets)
+  is_plainly_impossible(due, room)
 }
 
 pub fn is_packing(pieces: [Piece], budgets: [Int], cycles: [Size], hosts: [Size]) -> Bool {
@@ -162,6 +176,7 @@ pub fn is_packing(pieces: [Piece], budgets: [Int], cycles: [Size], hosts: [Size]
     }
   }
 
+  proof critical_cycles_suffice(pieces, budgets, cycles, hosts)
   cycles.all(cycle => is_within_budgets(cycle, pieces, budgets, hosts))
 }
 
@@ -185,24 +200,35 @@ fn is_within_budgets(cycle: Int, pieces: [Piece], budgets: [Int], hosts: [Size])
 }
 
 fn search(pieces: [Piece], budgets: [Int], cycles: [Size], steps: Size) -> Fit {
-  proved require is_grouped(pieces), every budget in budgets { budget >= 0 }
+  proved require every budget in budgets { budget >= 0 }
+  claim if result is :fits(hosts) and is_grouped(pieces) { keeps_copies_apart(pieces, hosts) }
+  claim if result is :fits(hosts) {
+    suits(pieces, hosts) and every cycle in cycles { fits_in(cycle, pieces, budgets, hosts) }
+  }
+
   claim if result == :impossible { is_ruled_out(pieces, budgets, cycles) }
 
   var state = Search { pieces, steps_left: steps }
-  state.place(0, cycles.map(cycle => Room { cycle, left: budgets }), [])
+  rooms = cycles.map(cycle => Room { cycle, left: budgets })
+  proof no_way_rules_out(pieces, budgets, cycles, rooms)
+  state.place(0, rooms, [])
 }
 
 // Places the pieces from `next` on.
 fn Search.place(edit self, next: Size, take rooms: List<Room>, taken: [Size]) -> Fit {
   proved require next <= @pieces.size
-  proved require is_grouped(@pieces)
-  claim @pieces == old @pieces
-  claim if result is :fits(hosts) { keeps_copies_apart(@pieces[next..], hosts) }
-  claim if result is :fits(hosts) { avoids(taken, @pieces[next..], hosts) }
-  claim if result is :fits(hosts) {
-    every room in rooms { fits_in(room.cycle, @pieces[next..], room.left, hosts) }
+  proved require every room in rooms {
+    every left in room.left { left >= 0 }
   }
 
+  claim @pieces == old @pieces
+  claim if result is :fits(hosts) and is_grouped(@pieces) {
+    keeps_copies_apart(@pieces[next..], hosts)
+  }
+
+  claim if result is :fits(hosts) and is_grouped(@pieces) { avoids(taken, @pieces[next..], hosts) }
+  claim if result is :fits(hosts) { suits(@pieces[next..], hosts) }
+  claim if result is :fits(hosts) { fits_rooms(@pieces[next..], rooms, hosts) }
   claim if result == :impossible { not has_way(@pieces[next..], rooms, taken) }
 
   pieces = @pieces[next..]
@@ -236,10 +262,13 @@ fn Search.place(edit self, next: Size, take rooms: List<Room>, taken: [Size]) ->
       continue
     }
 
-    var left = copy rooms
-    for edit room in left { room.left[host] -= piece.cost_in(room.cycle) }
+    left = rooms.map(room => room.less_piece(host, piece))
+    prove left == after(rooms, host, piece)
     match @place(next + 1, left, if has_sibling { taken + [host] } else { [] }) {
-      :fits(hosts) => return :fits([host] + hosts)
+      :fits(hosts) => {
+        proof one_more_fits(pieces, rooms, host, hosts)
+        return :fits([host] + hosts)
+      }
       :undecided => return :undecided
       :impossible => {}
     }
@@ -247,6 +276,14 @@ fn Search.place(edit self, next: Size, take rooms: List<Room>, taken: [Size]) ->
 
   @dead_ends[key] = Position { next, rooms, taken }
   :impossible
+}
+
+fn Room.less_piece(self, host: Size, piece: Piece) -> Room {
+  claim if has_room(self, host, piece) { result == less(self, host, piece) }
+
+  var room = copy self
+  room.left[host] -= piece.cost_in(@cycle)
+  room
 }
 
 // Whether it makes no difference to the pieces which of the two computers is which.
@@ -261,7 +298,12 @@ fn wastes_too_much(pieces: [Piece], room: Room) -> Bool {
   claim if result { is_hopeless(pieces, room) }
 
   var smallest = Int.max_value(), total = 0
-  for piece in pieces {
+  for at, piece in pieces {
+    invariant total == pieces[..at].sum(each => share_of(room.cycle, each))
+    invariant smallest >= 0 and every each in pieces[..at] {
+      if each.cadence.falls_on(room.cycle) { each.cost >= smallest }
+    }
+
     if not piece.cadence.is_due(room.cycle) { continue }
     smallest = min(smallest, piece.cost)
     total += piece.cost
@@ -319,10 +361,15 @@ fn is_plainly_impossible(pieces: [Piece], room: Room) -> Bool {
     for unit in units {
       // Rounding takes less than a unit from each computer.
       if spare >= unit * zone.size { continue }
-      if confined.sum(cost => cost / unit) > zone.sum(host => room.left[host] / unit) {
-        prove confined.sum(cost => cost / unit) == units_confined(pieces, zone, unit)
-        prove zone.sum(host => room.left[host] / unit) == units_free(room.left, zone, unit)
-        proof needs_units_in_zone(pieces, [room], [], room, zone, unit)
+      needed = confined.sum(cost => cost / unit)
+      free = zone.sum(host => room.left[host] / unit)
+      if needed > free {
+        prove needed == units_confined(pieces, zone, unit)
+        prove free == units_free(room.left, zone, unit)
+        prove not has_way(pieces, [room], []) by {
+          needs_units_in_zone(pieces, [room], [], room, zone, unit)
+        }
+
         return true
       }
     }

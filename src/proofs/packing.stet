@@ -57,11 +57,30 @@ spec fn fits_rooms(pieces: [Piece], rooms: [Room], hosts: [Size]) -> Bool {
 
 // The pieces can't be divided even if only these cycles count.
 spec fn is_ruled_out(pieces: [Piece], budgets: [Int], cycles: [Size]) -> Bool {
-  every hosts: List<Size> {
-    not (suits(pieces, hosts)
-      and keeps_copies_apart(pieces, hosts)
-      and every cycle in cycles { fits_in(cycle, pieces, budgets, hosts) })
+  every hosts: List<Size> { not is_division(pieces, budgets, cycles, hosts) }
+}
+
+spec fn is_division(pieces: [Piece], budgets: [Int], cycles: [Size], hosts: [Size]) -> Bool {
+  suits(pieces, hosts)
+    and keeps_copies_apart(pieces, hosts)
+    and every cycle in cycles { fits_in(cycle, pieces, budgets, hosts) }
+}
+
+proof fn no_way_rules_out(pieces: [Piece], budgets: [Int], cycles: [Size], rooms: [Room]) {
+  require every room in rooms { room.left == budgets and cycles.has(room.cycle) }
+  claim has_way(pieces, rooms, []) or is_ruled_out(pieces, budgets, cycles)
+
+  prove every hosts: List<Size> {
+    if is_division(pieces, budgets, cycles, hosts) { has_way(pieces, rooms, []) }
+  } by {
+    division_is_a_way(pieces, rooms, [], hosts)
   }
+}
+
+proof fn one_more_fits(pieces: [Piece], rooms: [Room], host: Size, hosts: [Size]) {
+  require pieces.size > 0, every room in rooms { has_room(room, host, pieces[0]) }
+  require fits_rooms(pieces[1..], after(rooms, host, pieces[0]), hosts)
+  claim fits_rooms(pieces, rooms, [host] + hosts)
 }
 
 proof fn division_is_a_way(pieces: [Piece], rooms: [Room], taken: [Size], hosts: [Size]) {
@@ -256,4 +275,84 @@ proof fn uses_up_units(room: [Int], zone: [Size], unit: Int, host: Size, cost: I
   prove whole(room[host] - cost, unit) + whole(cost, unit) <= whole(room[host], unit)
 
   if zone.size > 0 { uses_up_units(room, zone[1..], unit, host, cost) }
+}
+
+proof fn busier_costs_more(computer: Int, busier: Int, cycle: Int, pieces: [Piece], hosts: [Size]) {
+  require every piece in pieces { share_of(cycle, piece) <= share_of(busier, piece) }
+  claim load_on(computer, cycle, pieces, hosts) <= load_on(computer, busier, pieces, hosts)
+
+  if pieces.size > 0 and hosts.size > 0 {
+    busier_costs_more(computer, busier, cycle, pieces[1..], hosts[1..])
+  }
+}
+
+spec fn demands_of(pieces: [Piece]) -> [Demand] {
+  pieces.map(piece => Demand { cost: piece.cost, cadence: piece.cadence })
+}
+
+proof fn critical_cycles_suffice(pieces: [Piece], budgets: [Int], cycles: [Size], hosts: [Size]) {
+  require cadence.are_critical(cycles, demands_of(pieces))
+  claim every cycle: Int {
+    if cycles.all(each => fits_in(each, pieces, budgets, hosts)) {
+      fits_in(cycle, pieces, budgets, hosts)
+    }
+  } by {
+    if cycles.first_where(each => cadence.has_all_of(each, cycle, demands_of(pieces)))
+        is some(busier) {
+      prove every computer in 0..budgets.size {
+        load_on(computer, cycle, pieces, hosts) <= load_on(computer, busier, pieces, hosts)
+      } by {
+        busier_costs_more(computer, busier, cycle, pieces, hosts)
+      }
+    }
+  }
+}
+
+spec fn falling_on(cycle: Int, pieces: [Piece]) -> [Piece] {
+  pieces.filter(piece => piece.cadence.falls_on(cycle))
+}
+
+// The hosts of just those pieces.
+spec fn hosts_on(cycle: Int, pieces: [Piece], hosts: [Size]) -> [Size] {
+  if pieces.is_empty() or hosts.is_empty() { return [] }
+  rest = hosts_on(cycle, pieces[1..], hosts[1..])
+  if pieces[0].cadence.falls_on(cycle) { [hosts[0]] + rest } else { rest }
+}
+
+proof fn one_cycle_rules_out_all(cycle: Size, pieces: [Piece], budgets: [Int]) {
+  claim if is_ruled_out(falling_on(cycle, pieces), budgets, [cycle]) {
+    is_ruled_out(pieces, budgets, [cycle])
+  }
+
+  prove every hosts: List<Size> {
+    if is_division(pieces, budgets, [cycle], hosts) {
+      is_division(falling_on(cycle, pieces), budgets, [cycle], hosts_on(cycle, pieces, hosts))
+    }
+  } by {
+    division_narrows(cycle, pieces, hosts)
+  }
+}
+
+// A division of all the pieces gives one of those that are due in a cycle.
+proof fn division_narrows(cycle: Int, pieces: [Piece], hosts: [Size]) {
+  require suits(pieces, hosts), keeps_copies_apart(pieces, hosts)
+  claim suits(falling_on(cycle, pieces), hosts_on(cycle, pieces, hosts))
+  claim every at, due in falling_on(cycle, pieces) {
+    any from, piece in pieces {
+      piece.task == due.task and hosts[from] == hosts_on(cycle, pieces, hosts)[at]
+    }
+  }
+
+  claim keeps_copies_apart(falling_on(cycle, pieces), hosts_on(cycle, pieces, hosts))
+  claim every computer: Int {
+    load_on(computer, cycle, falling_on(cycle, pieces), hosts_on(cycle, pieces, hosts))
+      == load_on(computer, cycle, pieces, hosts)
+  }
+
+  if pieces.size > 0 {
+    division_narrows(cycle, pieces[1..], hosts[1..])
+    rest = falling_on(cycle, pieces[1..])
+    prove falling_on(cycle, pieces)
+      == if pieces[0].cadence.falls_on(cycle) { [pieces[0]] + rest } else { rest }
+  }
 }
