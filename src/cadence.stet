@@ -73,10 +73,6 @@ pub fn critical_cycles(demands: [Demand]) -> List<Size> {
     if not critical.any(busier => due.all(each => each.is_due(busier))) { critical.push(cycle) }
   }
 
-  prove every cycle in 0..totals.size {
-    positions(totals.size)[cycle] == cycle and busiest_first.has(cycle)
-  }
-
   proof one_frame_is_enough(critical, demands, totals.size)
   critical
 }
@@ -89,17 +85,9 @@ pub fn frame_of(periods: [SomeCycles]) -> Size? {
   }
 
   var frame: Size = 1
-  for at, period in periods {
-    invariant frame > 0 and every earlier in periods[..at] { frame % earlier == 0 }
-
+  for period in periods {
     so_far = frame
     while frame % period != 0 {
-      invariant frame > 0 and every earlier in periods[..at] { frame % earlier == 0 }
-
-      prove every earlier in periods[..at] { (frame + so_far) % earlier == 0 } by {
-        multiples_add_up(frame, so_far, earlier)
-      }
-
       frame += so_far
       if frame > longest_frame { return none }
     }

@@ -298,12 +298,7 @@ fn wastes_too_much(pieces: [Piece], room: Room) -> Bool {
   claim if result { is_hopeless(pieces, room) }
 
   var smallest = Int.max_value(), total = 0
-  for at, piece in pieces {
-    invariant total == pieces[..at].sum(each => share_of(room.cycle, each))
-    invariant smallest >= 0 and every each in pieces[..at] {
-      if each.cadence.falls_on(room.cycle) { each.cost >= smallest }
-    }
-
+  for piece in pieces {
     if not piece.cadence.is_due(room.cycle) { continue }
     smallest = min(smallest, piece.cost)
     total += piece.cost

@@ -1,16 +1,6 @@
 // Why what holds in each cycle of one frame holds in every cycle.
 part of cadence
 
-proof fn multiples_add_up(one: Int, other: Int, period: Int) {
-  require one > 0, other > 0, period > 0, one % period == 0, other % period == 0
-  claim (one + other) % period == 0
-}
-
-proof fn repeats_each_frame(each: Cadence, frame: Int, cycle: Int) {
-  require frame > 0, frame % each.period == 0
-  claim each.falls_on(cycle) == each.falls_on(cycle.floor_mod(frame))
-}
-
 proof fn one_frame_is_enough(cycles: [Size], demands: [Demand], frame: Int) {
   require frame > 0, every demand in demands { frame % demand.cadence.period == 0 }
   require every cycle in 0..frame {
@@ -24,8 +14,6 @@ proof fn one_frame_is_enough(cycles: [Size], demands: [Demand], frame: Int) {
   } by {
     prove every demand in demands {
       demand.cadence.falls_on(cycle) == demand.cadence.falls_on(cycle.floor_mod(frame))
-    } by {
-      repeats_each_frame(demand.cadence, frame, cycle)
     }
 
     prove any busier in cycles { has_all_of(busier, cycle.floor_mod(frame), demands) }

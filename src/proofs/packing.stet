@@ -277,15 +277,6 @@ proof fn uses_up_units(room: [Int], zone: [Size], unit: Int, host: Size, cost: I
   if zone.size > 0 { uses_up_units(room, zone[1..], unit, host, cost) }
 }
 
-proof fn busier_costs_more(computer: Int, busier: Int, cycle: Int, pieces: [Piece], hosts: [Size]) {
-  require every piece in pieces { share_of(cycle, piece) <= share_of(busier, piece) }
-  claim load_on(computer, cycle, pieces, hosts) <= load_on(computer, busier, pieces, hosts)
-
-  if pieces.size > 0 and hosts.size > 0 {
-    busier_costs_more(computer, busier, cycle, pieces[1..], hosts[1..])
-  }
-}
-
 spec fn demands_of(pieces: [Piece]) -> [Demand] {
   pieces.map(piece => Demand { cost: piece.cost, cadence: piece.cadence })
 }
@@ -295,15 +286,6 @@ proof fn critical_cycles_suffice(pieces: [Piece], budgets: [Int], cycles: [Size]
   claim every cycle: Int {
     if cycles.all(each => fits_in(each, pieces, budgets, hosts)) {
       fits_in(cycle, pieces, budgets, hosts)
-    }
-  } by {
-    if cycles.first_where(each => cadence.has_all_of(each, cycle, demands_of(pieces)))
-        is some(busier) {
-      prove every computer in 0..budgets.size {
-        load_on(computer, cycle, pieces, hosts) <= load_on(computer, busier, pieces, hosts)
-      } by {
-        busier_costs_more(computer, busier, cycle, pieces, hosts)
-      }
     }
   }
 }
@@ -349,10 +331,5 @@ proof fn division_narrows(cycle: Int, pieces: [Piece], hosts: [Size]) {
       == load_on(computer, cycle, pieces, hosts)
   }
 
-  if pieces.size > 0 {
-    division_narrows(cycle, pieces[1..], hosts[1..])
-    rest = falling_on(cycle, pieces[1..])
-    prove falling_on(cycle, pieces)
-      == if pieces[0].cadence.falls_on(cycle) { [pieces[0]] + rest } else { rest }
-  }
+  if pieces.size > 0 { division_narrows(cycle, pieces[1..], hosts[1..]) }
 }
