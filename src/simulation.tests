@@ -1,3 +1,4 @@
+import ./cadence { Cadence }
 import ./flights {
   fault, flight, obstacle, obstacles, random_crowded_spacecraft, random_faults,
   random_lasting_faults, random_spacecraft, random_split, resets,
@@ -42,6 +43,18 @@ test "a failed computer's task starts elsewhere silence + notice + 1 cycles late
     flight(Craft { ..trio(), timing }, Scenario { cycles: 40, faults: [fault(:down(0), 20)] })
   expect snapshots[20..].find_where(snapshot => snapshot.devices[wheel].obeyed is not none)
     == timing.silence + timing.notice + 1
+}
+
+test "with a period, it starts in its next due cycle after that, and warms up a run at a time" {
+  (period, phase) = (6, each(0..6))
+  var sample = trio()
+  for edit task in sample.tasks {
+    task.cadence = Cadence { period: 6, phase: craft.Cycles(phase) }
+  }
+
+  snapshots = flight(sample, Scenario { cycles: 60, faults: [fault(:down(1), 17)] })
+  expect snapshots[17..].first_where(snapshot => snapshot.devices[camera].obeyed is not none)?.cycle
+    == 24 + phase + 2 * period
 }
 
 test "a failure or a cut link at launch is got over as quickly as a later one" {
@@ -590,6 +603,29 @@ test "with one computer unheard, what it restores starts within silence + notice
   expect checked > 300
 }
 
+test "with periods, that's in the task's first due cycle from then on" {
+  set_time_limit(120s)
+  var checked = 0
+  for seed in 0..1500 {
+    var rng = random.new(seed), sample = random_crowded_spacecraft(edit rng)
+    sample = with_random_periods(sample, edit rng)
+    count = sample.computers.size
+    (unheard, victim) = (Size(rng.below(count)), Size(rng.below(count)))
+    loss = [Trouble.down(victim), :cut(victim, Size(rng.below(sample.devices.size)))][rng.below(2)]
+    faults = [fault(:miss(unheard, none), 1), fault(loss, 60)]
+    snapshots = flight(sample, Scenario { cycles: 100, faults })
+
+    limit = 60 + sample.timing.silence + sample.timing.notice + 6
+    for task in Set.of(essential_duties(sample, merged(snapshots[88..]), unheard)) {
+      due = sample.tasks[task].cadence.next_due(limit)
+      expect (seed, task, is_started(snapshots[due], task)) == (seed, task, true)
+      checked += 1
+    }
+  }
+
+  expect checked > 150
+}
+
 // Adds a computer that can run no task, and gives every computer a device that no task uses.
 fn with_idlers(take sample: Craft, idler: Size) -> Craft {
   sample.computers.insert(idler, craft.Computer { name: "idler", budget: 0, devices: [] })
@@ -693,17 +729,19 @@ fn is_started(snapshot: Snapshot, task: Size) -> Bool {
 // With no faults on the bus, a task that two plans in a row both keep has to be handed over whole.
 test "on a sound bus, all switch in the same cycle, and a task that moves loses no state" {
   set_time_limit(120s)
+  has_periods = each(false, true)
   var moves = 0
-  for seed in 0..400 {
-    var rng = random.new(seed)
-    sample = random_spacecraft(edit rng)
+  for seed in 0..1000 {
+    var rng = random.new(seed), sample = random_spacecraft(edit rng)
+    if has_periods { sample = with_random_periods(sample, edit rng) }
     faults = random_faults(edit rng, sample)
       .filter(each => each.trouble is not :miss(_, _) and each.cycles is none)
     var before = Map<Size, (Size, State)>()
     for snapshot in flight(sample, Scenario { cycles: 60, faults }) {
       turns = snapshot.turns.filter_map(turn => turn)
       expect turns.all(turn => turn.plan == turns[0].plan)
-      var now = Map<Size, (Size, State)>()
+      var now = copy before
+      now.retain((task, _) => turns.any(turn => turn.resting.has(task)))
       for job in turns.flat_map(turn => turn.jobs) {
         if job.activity is :working(state) { now[job.seat.task] = (job.seat.computer, state) }
         (computer, earlier) = before.get(job.seat.task) else continue
