@@ -3,6 +3,7 @@
 ## Open questions about the spec
 - **When is a copy that's between runs warm?** When its next run will count. So a computer may let go of a task right after the last run that the other copy can't cover, before that copy has had one that counts.
 - **Is a task mentioned if it moves before its first run that counts?** Only if it lost its state, as has always been so after a failure in cycle 0. A late phase makes that more common.
+- **What's a step of the search, with periods?** Placing a copy counts for more steps the more cycles and copies there are, or a large flight would take minutes. The search also tries each busy cycle alone first, with steps of its own. With no periods, a step is one placement.
 - **Where do standby copies rank?** Below every essential function. An essential task's standbys outrank optional functions, and an optional task's rank last.
 - **Can a group mix essential and optional tasks?** No. A group is a function, which is essential or optional as a whole, and is placed whole or not at all.
 - **What if the essential functions don't all fit?** The one that's listed first wins.

@@ -8,6 +8,7 @@ Build it with `stet build`, which makes `tmp/main`.
 ```sh
 tmp/main run examples/satellite.json examples/bad-day.json  # simulate, and report
 tmp/main plan examples/satellite.json --failed obc-b        # what runs where without obc-b
+tmp/main schedule examples/taking-turns.json --failed obc-b # the same, cycle by cycle
 tmp/main survey examples/satellite.json --failures 2        # what's shed for any two failures
 tmp/main check examples/satellite.json                      # check the file, and rank its functions
 ```
@@ -38,10 +39,19 @@ See [examples/satellite.json](examples/satellite.json). Numbers are whole, and a
 |-|-|
 | `computers` | Each has a `name`, a `budget` for one cycle, and the `devices` that it's connected to. |
 | `functions` | Each is a group of `tasks` that are only useful together. It has a `name`, and is optional unless `essential` is true. |
-| `tasks` | Each has a `name` and a `cost` in every cycle. It may have `devices`, a number of `standbys`, a `standby_cost` (its `cost` by default), and a `warmup`: the cycles for which it's of no use after losing its state. |
+| `tasks` | Each has a `name` and a `cost` for one run. It may have a `period`, a `phase`, `devices`, a number of `standbys`, a `standby_cost` (its `cost` by default), and a `warmup`: the runs for which it's of no use after losing its state. |
 | `shed_order` | Every optional function, beginning with the first to go. |
 | `timing` | `silence` is how many cycles a computer goes unheard before it's given up, and `notice` is how many cycles ahead a plan is announced. Both are 3 by default. `expiry` is how long a task's state lasts, and is 10 × (`silence` + `notice`) by default. Each is at least 1. |
 | `search_steps` | How long the planner may search to settle whether something fits. The default is 200,000. |
+
+### Periods
+A task is *due* when the cycle's number, divided by its `period` (1 by default), leaves its `phase` (0 by default, and less than `period`). It runs, costs and commands its devices only then, and its standbys cost only then. A missed run isn't made up. The *frame* is the least common multiple of all the periods, and is at most 1,000.
+
+**You choose the phases.** The planner never shifts one, so tasks only take turns if you give them phases that never meet. In [examples/taking-turns.json](examples/taking-turns.json), capture, compress and transmit each have one cycle in three, and so imaging survives the loss of obc-b.
+
+Work fits on a computer if it's within the budget in every cycle of the frame. A plan's loads, and the cost in an explanation, are those of the busiest cycle, and the report's highest loads are those actually flown. `schedule` shows each cycle of the frame.
+
+What happens in a due cycle stands until the next. So a fault between runs interrupts nothing by itself, and one missed run costs a whole period. Before it's first due, a task is served if the first plan keeps it. Lost state is reported as runs × `period` cycles.
 
 ## Describe a scenario
 See [examples/bad-day.json](examples/bad-day.json). It has a number of `cycles`, counted from 0, and may have `faults`, a `loss_percent` for messages that are missed at random, and a `seed`. Each fault has a `type`, and begins `at` a cycle.
@@ -72,8 +82,11 @@ A computer that hears of nobody running such a function makes a plan that does (
 
 If one computer is unheard, and another fails or loses a link, the unheard one starts the lost essential tasks that it has room for. It does so within `silence` + `notice` + 6 cycles of the second fault, whichever comes first, which is 12 by default. Warm-up is extra. If it has to hand over a function that it's running, it also waits until the other copy will be warm.
 
+### What periods add to those times
+Messages go in every cycle, and a plan starts on its announced cycle, wherever that is in the frame. A task then waits up to `period` - 1 more cycles to be due, and its warm-up takes `warmup` × `period` cycles. If it's still waiting for its state when it's due, it misses that run. A computer that's handing over a function keeps it until the other copy will be warm in every due cycle, which can take as long as that wait and warm-up.
+
 ### Repeated resets
-A computer is given up when it has restarted three times, with less than a *probation* from each restart to the next. It's taken back once it has stayed up for a whole probation. That's 5 × (`silence` + `notice`) cycles plus the longest `warmup`, or 38 on the sample. Two resets never set it off. The timeline says "obc-b gives up obc-a because of its repeated resets", and the others then plan as if they didn't hear it ([src/restarts.stet](src/restarts.stet)).
+A computer is given up when it has restarted three times, with less than a *probation* from each restart to the next. It's taken back once it has stayed up for a whole probation. That's 5 × (`silence` + `notice`) cycles plus the longest `warmup` × `period`, or 38 on the sample. Two resets never set it off. The timeline says "obc-b gives up obc-a because of its repeated resets", and the others then plan as if they didn't hear it ([src/restarts.stet](src/restarts.stet)).
 
 - It's kept, or taken back at once, where doing without it would shed an essential function. It's then planned for like any other, so a task on it may never warm up, even one that another computer could run.
 - It's kept too if its essential work could only go to another that keeps resetting, or if they all do.
@@ -81,26 +94,27 @@ A computer is given up when it has restarted three times, with less than a *prob
 - Each computer judges by those that it's in touch with, and by the restarts that it has heard of. If they all reset at once, the count starts again.
 
 ### Old state
-A state that its task last updated in cycle T can be used up to and including cycle T + `expiry`. Launch state counts as updated in cycle -1, and holding or passing on a state doesn't refresh it. After that it counts as no state, so a task with nothing better starts from nothing and warms up.
+A state that its task last updated in cycle T can be used up to and including cycle T + `period` - 1 + `expiry`, so it never expires between two regular runs. Launch state counts as updated in cycle `phase` - `period`, and holding or passing on a state doesn't refresh it. After that it counts as no state, so a task with nothing better starts from nothing and warms up.
 
 ### Limits
 - State isn't relayed, and plans aren't made through a go-between. So a standby that never hears its primary takes over with old state or none, and a computer that's in touch with only a follower is planned without.
 - A computer steps in for a passing fault as for a lasting one, and may drop work that only it ran.
 - On a split bus, an interruption may read "shed" from the other side's plan.
-- The search may give up on something that fits, and says so.
+- The search may give up on something that fits, and says so. That's much more common with dozens of tasks at mixed periods, on computers that are nearly full. There most of what's shed may be unsettled.
+- A link that's only ever lost for one cycle at a time prompts no plan, even if those are all of a task's due cycles.
 - A plan leaves no essential function to others where that would end up costing a later one that it keeps otherwise. [NOTES.md](NOTES.md) has the case.
 
 ## What's proved
 Of every plan ([src/guarantees.stet](src/guarantees.stet) has the exact terms):
-- No computer is over its budget, has a task or a standby whose devices it can't reach, or has two copies of one task.
+- No computer is over its budget in any cycle, has a task or a standby whose devices it can't reach, or has two copies of one task.
 - Each task of a kept function has exactly one primary copy and the standbys that were kept for it, and no other task has any copy. Every other function, and every other standby of a kept one, is on the list of what's shed.
-- Work is shed for lack of room only if no seating at all fits it beside the kept work that outranks it. The only other causes are that the search gave up on it, that it's optional and the search gave up on an essential function, or that it's left to others. The planner only leaves them functions that it's told they run.
+- Work is shed for lack of room only if no seating at all fits it, cycle by cycle, beside the kept work that outranks it. The only other causes are that the search gave up on it, that it's optional and the search gave up on an essential function, or that it's left to others. The planner only leaves them functions that it's told they run.
 - There's optional work only if each essential function that's shed is left to others, or couldn't have run anyway: no placement of tasks fits it beside the kept essential functions that are listed before it.
 
 Of every cycle of every flight, whatever the faults ([src/flight_rules.stet](src/flight_rules.stet)):
 - Any plan that a computer follows keeps all of those promises, however it arrived, and its cycle has come.
-- A working computer runs just what that plan gives it, less any task with a device that it can't reach in that cycle. So it's never over its budget. One that's down, or has no plan, runs nothing.
-- A device gets a command from each copy of its task that's running and warmed up, and from nothing else. If it gets any, it obeys exactly one copy, and never prefers one with an older plan.
+- A working computer runs just what that plan gives it, less any task that isn't due, or has a device that it can't reach in that cycle. So it's never over its budget. One that's down, or has no plan, runs nothing.
+- A device gets a command from each copy of its task that's running and warmed up, and from nothing else, so only in the task's due cycles. If it gets any, it obeys exactly one copy, and never prefers one with an older plan.
 - No task runs on a state that has expired, going by the cycle that the state carries ([src/handover.stet](src/handover.stet)). That nothing but a run changes that cycle is tested, and so is the default `expiry`.
 
 Where the proofs stop:
@@ -122,9 +136,10 @@ The program isn't proved never to stop on a bug, such as an index that's out of 
 - That when faults last for good, plans stop coming, and each function ends up served or shed. That the essential functions of a computer or a group that's in touch with no other are served, and that a group that's larger than any other ends up on a plan for just itself. The tests fly thousands of random cases of each.
 - That a lost essential function ends up served if any one computer has room for it, whichever computers hear which.
 - The rule for repeated resets.
+- That no task is taken for lost or cold between its runs.
 - That a fault that keeps coming back doesn't stop essential tasks from being taken over, and that faults at launch have the same effect as later ones.
 - The limits above on how soon tasks start, and how long a task waits for its state and warms up.
 - Which messages the simulated bus loses.
-- Reading the files, and the report's figures and explanations.
+- Reading the files, and the figures and explanations in the report and the schedule.
 
-A flight of 5,000 cycles with 10 computers and 100 tasks takes under a second, or under two on a split bus. Planning can take several seconds when the costs come within a hair of the budgets.
+A flight of 5,000 cycles with 10 computers and 100 tasks takes under a second, or under two on a split bus. With a frame of 100 it takes one to three seconds on four cores. Planning can take longer when the costs come within a hair of the budgets, and much longer if computers then keep resetting on a split bus, since each reset may prompt more of it.

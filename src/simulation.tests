@@ -530,6 +530,7 @@ fn merged(snapshots: [Snapshot]) -> Snapshot {
   whole
 }
 
+// A very few other seeds meet the clash in NOTES.md, over leaving functions to others.
 test "with periods too, plans stop, and whatever a group or a computer has room for is served" {
   set_time_limit(120s)
   is_split = each(false, true)
@@ -603,7 +604,8 @@ test "with one computer unheard, what it restores starts within silence + notice
   expect checked > 300
 }
 
-test "with periods, that's in the task's first due cycle from then on" {
+// In none of these flights does it have to wait for another copy to warm up.
+test "with periods, what it restores starts in its first due cycle from then on" {
   set_time_limit(120s)
   var checked = 0
   for seed in 0..1500 {
