@@ -1,9 +1,8 @@
 # Notes
 
 ## Open questions about the spec
-- **When is a copy that's between runs warm?** When its next run will count. So a computer may let go of a task right after the last run that the other copy can't cover, before that copy has had one that counts.
-- **Is a task mentioned if it moves before its first run that counts?** Only if it lost its state, as has always been so after a failure in cycle 0. A late phase makes that more common.
-- **What's a step of the search, with periods?** Placing a copy counts for more steps the more cycles and copies there are, or a large flight would take minutes. The search also tries each busy cycle alone first, with steps of its own. With no periods, a step is one placement.
+- **What if a warm-up run would put a computer over its budget?** The ticket doesn't say, and rule 1 outranks it. Keeping room for every warm-up would shed work that fits, against rule 12. So in just that cycle, the computer takes its work in order of rank, and leaves out what doesn't fit. A warm-up can therefore interrupt a lower-ranked function, even an essential one, but never a higher-ranked one.
+- **What if a warm-up could never finish where it is?** It has *stalled*. Plans then keep room for its `warmup_cost` in each due cycle, beside the rest of its function, until some copy is warm. So it's moved, or shed and explained. A function that ran from launch can thus be lost for good after one reset, and `plan` and `survey` don't warn of that.
 - **Where do standby copies rank?** Below every essential function. An essential task's standbys outrank optional functions, and an optional task's rank last.
 - **Can a group mix essential and optional tasks?** No. A group is a function, which is essential or optional as a whole, and is placed whole or not at all.
 - **What if the essential functions don't all fit?** The one that's listed first wins.
@@ -28,6 +27,8 @@
 10. Once the faults stop changing, an essential function is served if any one working computer could run all of it beside the essential tasks that it's running, not counting standbys, unless the search gave up.
 11. A task runs and commands its devices only in its due cycles, whatever the faults and plans.
 12. Nothing is shed for lack of room that would fit cycle by cycle.
+13. Every run is charged once: a warm-up run at `warmup_cost`, and any other at `cost`.
+14. A spacecraft that gives no `warmup_cost` reports exactly as it did before there was one.
 
 ## Other rules
 - Cycle 0 starts with the first plan in force, its tasks warmed up, and all the computers in touch.
@@ -44,6 +45,11 @@
 - A plan still takes on work that others run, where no other essential function needs the room. Functions are left to others whole, and only the side that gives way says so of optional ones. Nothing is left to a computer that keeps resetting.
 - Of two leaders that are out of touch, only one with a larger group replaces the other's newer plan. But a leader that has lost touch with its followers has no such say, and its plan is replaced.
 - An interruption is explained by the plan that most computers follow, not counting those that were left out of a newer one. But a function that other computers are starting up is never called shed.
+- A copy that's between runs is warm when its next run will count. So a computer may let go of a task right after the last run that the other copy can't cover.
+- A task that moves before its first run that counts is mentioned only if it lost its state.
+- With no periods, a step of the search is one placement. With them, a placement counts for more steps the more cycles and copies there are, and each busy cycle is first tried alone, with steps of its own.
+- A computer that's short of room ranks standbys by their functions, and puts a function's warm-up runs before its other tasks. A copy that's left out costs nothing, and its run isn't one of its `warmup`. It still collects state.
+- A `warmup_cost` of `null` is refused.
 - A run counts only if the task is warmed up, and obeyed by its devices.
 - The schedule covers the frame of all the tasks, even those that are shed.
 - The report explains each plan that any computer followed. What's shed is blamed on a set of higher-ranked work from which the search could let none off.
