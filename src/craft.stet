@@ -25,7 +25,8 @@ pub data Task {
   devices: List<Size>,
   standbys: Size,
   standby_cost: Load,
-  warmup: Cycles,  // how many runs it needs after losing its state, before it's of any use
+  warmup: Cycles,     // how many runs it needs after losing its state, before it's of any use
+  warmup_cost: Load,  // of each of those runs
   cadence: Cadence = Cadence {},
 }
 
@@ -105,6 +106,7 @@ data TaskEntry {
   standbys: Size = 0,
   standby_cost: Load?,
   warmup: Cycles = 0,
+  warmup_cost: Load??,  // some(none) is a null
   period: SomeCycles = 1,
   phase: Cycles = 0,
 }
@@ -146,6 +148,7 @@ pub fn read(source: [u8]) -> Craft {
         standbys: task.standbys,
         standby_cost: task.standby_cost else task.cost,
         warmup: task.warmup,
+        warmup_cost: if task.warmup_cost is some(some(given)) { given } else { task.cost },
         cadence: Cadence { period: task.period, phase: task.phase },
       })
     }
@@ -186,6 +189,10 @@ fn check_entry(entry: CraftEntry) {
 
   if tasks.first_where(task => task.standbys >= entry.computers.size) is some(task) {
     fail Mistake { message: "{task.name} has more copies than there are computers" }
+  }
+
+  if tasks.first_where(task => task.warmup_cost is some(none)) is some(task) {
+    fail Mistake { message: "the warmup_cost of {task.name} has to be a number" }
   }
 
   check_periods(tasks)

@@ -94,3 +94,19 @@ test "a bad period, phase or frame is named" {
   )
   expect complaint(`"cost": 40`, "\"cost\": 40, {fields}").contains(expected)
 }
+
+test "a warm-up run costs as much as any other unless the file says otherwise" {
+  (fields, warmup_cost) = each(
+    (`"cost": 40`, 40),
+    (`"cost": 40, "warmup_cost": 0`, 0),
+    (`"cost": 40, "warmup_cost": 4000000000`, 4_000_000_000),
+  )
+  sample = read(satellite_file.replace(`"cost": 40`, fields))
+  task = sample.tasks.first_where(task => task.name == "compress") else panic("it's in the sample")
+  expect task.warmup_cost == warmup_cost and task.standby_cost == 40
+}
+
+test "a bad warmup_cost is named" {
+  value = each("-1", "4000000001", "1.5", `"5"`, "true", "null", "[]")
+  expect complaint(`"cost": 40`, "\"cost\": 40, \"warmup_cost\": {value}").contains("warmup_cost")
+}

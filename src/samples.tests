@@ -29,14 +29,16 @@ pub fn random_craft(edit rng: random.Rng, computer_count: Size, task_count: Size
       functions.push(Function { name: "f{functions.size}", is_essential })
     }
 
+    cost = Load(1 + rng.below(7))
     tasks.push(Task {
       name: "t{at}",
       function: Size(functions.size - 1),
-      cost: Load(1 + rng.below(7)),
+      cost,
       devices: if rng.below(4) > 0 { [at] } else { [] },
       standbys: Size(if rng.below(3) == 0 { rng.below(computer_count) } else { 0 }),
       standby_cost: Load(rng.below(4)),
       warmup: Cycles(rng.below(3)),
+      warmup_cost: cost,
     })
   }
 
