@@ -72,10 +72,15 @@ pub fn Slot.run(edit self, cycle: Int, period: SomeCycles, timing: Timing) -> St
   proved require @is_fresh(cycle, period, timing)
   claim result.updated == cycle
 
-  before = @state() else State { born: cycle, runs: 0, updated: cycle }
-  after = State { ..before, runs: before.runs + 1, updated: cycle }
+  after = @after_run(cycle)
   self = :held(after)
   after
+}
+
+// The state that a run in this cycle would leave.
+pub fn Slot.after_run(self, cycle: Int) -> State {
+  before = @state() else State { born: cycle, runs: 0, updated: cycle }
+  State { ..before, runs: before.runs + 1, updated: cycle }
 }
 
 pub fn Slot.state(self) -> State? {

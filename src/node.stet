@@ -10,6 +10,7 @@ import ./plans { Agenda, Plan, PlanId }
 import ./rescue { Rescue }
 import ./restarts { Restarts, Streak }
 import ./roster { Roster, Status }
+import ./workload { Activity, Job }
 
 // What a computer broadcasts at the end of every cycle. Each frame repeats all that the others
 // need, so there are no acknowledgments, and any one frame makes up for those that were missed.
@@ -20,14 +21,6 @@ pub data Frame {
   words: List<Frozen<Word>> = [],  // its own, and those that it passes on
   streaks: List<Streak> = [],
 }
-
-pub type Activity =
-  | standing_by
-  | awaiting_state
-  | warming_up
-  | working(State)  // the only one that commands the task's devices
-
-pub data Job { seat: Seat, activity: Activity }
 
 // What a computer did in one cycle.
 pub data Turn {
@@ -163,12 +156,13 @@ pub fn Node.step(
   if plan is some(current) {
     mine = duties(craft, current, @me, reachable)
     resting = between_runs(craft, cycle, mine)
-    seats = due_in(craft, cycle, mine)
-    for at, seat in seats {
-      invariant jobs.map(job => job.seat) == seats[..at]
+    wanted = due_in(craft, cycle, mine)
+      .map(seat => Job { seat, activity: @next_activity(craft, cycle, current, seat) })
+    jobs = workload.ration(craft, craft.computers[@me].budget, wanted)
+    for job in jobs {
       invariant @has_fresh_states(craft, cycle)
 
-      jobs.push(Job { seat, activity: @perform(craft, cycle, current, seat) })
+      @perform(craft, cycle, job)
     }
   }
 
@@ -390,10 +384,8 @@ fn between_runs(craft: Craft, cycle: Int, seats: [Seat]) -> List<Size> {
     .map(seat => seat.task)
 }
 
-fn Node.perform(edit self, craft: Craft, cycle: Int, plan: Plan, seat: Seat) -> Activity {
-  proved require @has_fresh_states(craft, cycle), planner.is_due(craft, seat.task, cycle)
-  claim @has_fresh_states(craft, cycle)
-
+// What a copy that's due will do, if there's room for it.
+fn Node.next_activity(self, craft: Craft, cycle: Int, plan: Plan, seat: Seat) -> Activity {
   if seat.role == :standby { return :standing_by }
 
   // Before a task starts from nothing, each of the others gets the chance to send its state.
@@ -403,7 +395,15 @@ fn Node.perform(edit self, craft: Craft, cycle: Int, plan: Plan, seat: Seat) -> 
     return :awaiting_state
   }
 
-  task = craft.tasks[seat.task]
-  state = @slots[seat.task].run(cycle, task.cadence.period, craft.timing)
-  if state.runs > task.warmup { :working(state) } else { :warming_up }
+  state = @slots[seat.task].after_run(cycle)
+  if state.runs > craft.tasks[seat.task].warmup { :working(state) } else { :warming_up }
+}
+
+fn Node.perform(edit self, craft: Craft, cycle: Int, job: Job) {
+  proved require @has_fresh_states(craft, cycle), planner.is_due(craft, job.seat.task, cycle)
+  claim @has_fresh_states(craft, cycle)
+
+  if job.activity is :warming_up | :working(_) {
+    _ = @slots[job.seat.task].run(cycle, craft.tasks[job.seat.task].cadence.period, craft.timing)
+  }
 }

@@ -7,6 +7,7 @@ import ./scenario { Scenario }
 import ./service { Interruption, Verdicts }
 import ./simulation { Snapshot }
 import ./timeline { Timeline }
+import ./workload
 
 // What's kept of a flight. The snapshots aren't, so a long flight needs little memory.
 type Log {
@@ -54,7 +55,7 @@ fn Log.note(edit self, craft: Craft, snapshot: Snapshot) {
 
   for computer, maybe_turn in snapshot.turns {
     turn = maybe_turn else continue
-    load = turn.jobs.sum(job => Int(job.seat.cost(craft)))
+    load = workload.load(craft, turn.jobs)
     @peak_loads[computer] = max(@peak_loads[computer], load)
   }
 

@@ -130,3 +130,19 @@ pub fn satellite_with_spare() -> Craft {
   sample.computers.push(Computer { ..copy sample.computers[0], name: "obc-c" })
   sample
 }
+
+// One computer with 75 of its 100 in use. The parameters are the costs of warm-up runs.
+pub fn lone_computer(estimate: Load = 25, capture: Load = 30) -> Craft {
+  var sample = parse(`
+    {"computers": [{"name": "obc", "budget": 100, "devices": ["tracker", "wheels", "camera"]}],
+    "functions": [
+      {"name": "attitude", "essential": true, "tasks": [
+        {"name": "estimate", "cost": 25, "devices": ["tracker"], "warmup": 3},
+        {"name": "steer", "cost": 20, "devices": ["wheels"]}]},
+      {"name": "imaging", "tasks": [{"name": "capture", "cost": 30, "devices": ["camera"], "warmup": 2}]}],
+    "shed_order": ["imaging"]}
+    `)
+  sample.tasks[0].warmup_cost = estimate
+  sample.tasks[2].warmup_cost = capture
+  sample
+}

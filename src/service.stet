@@ -16,6 +16,7 @@ pub type Obstacle =
   | on_another_plan(computer: Size)
   | awaiting_state(task: Size)
   | warming_up(task: Size)
+  | crowded_out(task: Size, computer: Size)
 
 // Consecutive cycles with the same obstacle.
 pub data Phase { obstacle: Obstacle, cycles: Int }
@@ -89,6 +90,7 @@ pub fn obstacle_to_run(craft: Craft, snapshot: Snapshot, task: Size) -> Obstacle
   match job.activity {
     :awaiting_state => :awaiting_state(task)
     :warming_up => :warming_up(task)
+    :crowded_out => :crowded_out(task, computer)
     :standing_by | :working(_) => panic("a working primary, or a newer one, is obeyed")
   }
 }
@@ -104,8 +106,11 @@ fn shed_or_starting(craft: Craft, snapshot: Snapshot, unserved: Size) -> Obstacl
   })
 
   if not is_taken_on { return :shed }
-  if primaries.any(job => job.seat.task == unserved and job.activity == :warming_up) {
+  copies = primaries.filter(job => job.seat.task == unserved)
+  if copies.any(job => job.activity == :warming_up) {
     :warming_up(unserved)
+  } else if copies.first_where(job => job.activity == :crowded_out) is some(job) {
+    :crowded_out(unserved, job.seat.computer)
   } else {
     :awaiting_state(unserved)
   }
@@ -149,5 +154,7 @@ pub fn Obstacle.label(self, craft: Craft) -> Text {
     :on_another_plan(computer) => "{craft.computers[computer].name} not yet on the plan"
     :awaiting_state(task) => "{craft.tasks[task].name} awaiting its state"
     :warming_up(task) => "{craft.tasks[task].name} warming up"
+    :crowded_out(task, computer) =>
+      "no room for {craft.tasks[task].name} on {craft.computers[computer].name}"
   }
 }

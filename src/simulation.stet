@@ -4,10 +4,11 @@ part flight_rules
 import random
 import ./craft { Craft, positions }
 import ./device { Command }
-import ./node { Frame, Job, Node, Turn }
+import ./node { Frame, Node, Turn }
 import ./planner { Seat }
 import ./plans { Plan }
 import ./scenario { Scenario, Trouble }
+import ./workload { Job }
 
 // What one device was sent in a cycle, and which of it was obeyed.
 pub data Traffic { sent: List<Command>, obeyed: Command? }
