@@ -1,6 +1,6 @@
 // These tests run the real main on a simulated machine.
 import server/scenarios { CommandResult, run_command, write_file }
-import ./samples { satellite_file }
+import ./samples { satellite_file, with_costly_turns }
 
 fn with_tool(scene: fn()) {
   scenarios.run(main, autostart: false, () => {
@@ -221,5 +221,28 @@ test "plan and survey say when the search gave up" with scenarios {
       b       vital                     -                        0
 
       """
+  })
+}
+
+test "the schedule has the loads of warmed-up tasks" {
+  sample = with_costly_turns()
+  expect overview.schedule(sample, planner.survivors_without(sample, [])) == """
+    Cycle 0
+      obc      15/100  charge
+      payload  30/200  heat, capture
+
+    Cycle 1
+      obc      15/100  charge
+      payload  40/200  heat, transmit
+
+    """
+}
+
+test "a negative warmup_cost is refused" with scenarios {
+  with_tool(() => {
+    write_file("craft", satellite_file.replace(`"cost": 40`, `"cost": 40, "warmup_cost": -1`))
+    outcome = run_command("check craft")
+    expect outcome.exit_code == 2 and outcome.stdout == ""
+    expect outcome.stderr.contains("warmup_cost")
   })
 }

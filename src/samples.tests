@@ -146,3 +146,19 @@ pub fn lone_computer(estimate: Load = 25, capture: Load = 30) -> Craft {
   sample.tasks[2].warmup_cost = capture
   sample
 }
+
+// capture and transmit take turns on payload, and both cost more while they warm up.
+pub fn with_costly_turns() -> Craft {
+  parse(`
+    {"computers": [
+      {"name": "obc", "budget": 100, "devices": ["battery"]},
+      {"name": "payload", "budget": 200, "devices": ["heaters", "camera", "x-band"]}],
+    "functions": [
+      {"name": "power", "essential": true, "tasks": [{"name": "charge", "cost": 15, "devices": ["battery"]}]},
+      {"name": "thermal", "essential": true, "tasks": [{"name": "heat", "cost": 10, "devices": ["heaters"]}]},
+      {"name": "imaging", "essential": true, "tasks": [
+        {"name": "capture", "cost": 20, "devices": ["camera"], "period": 2, "phase": 0, "warmup": 2, "warmup_cost": 50}]},
+      {"name": "downlink", "essential": true, "tasks": [
+        {"name": "transmit", "cost": 30, "devices": ["x-band"], "period": 2, "phase": 1, "warmup": 1, "warmup_cost": 45}]}]}
+    `)
+}

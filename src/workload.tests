@@ -1,6 +1,6 @@
 import ./flights { fault, flight }
 import ./report
-import ./samples { lone_computer }
+import ./samples { lone_computer, trio }
 import ./scenario { Scenario }
 
 fn reset() -> Scenario { Scenario { cycles: 20, faults: [fault(:down(0), 2, 1)] } }
@@ -39,4 +39,28 @@ test "an essential task's standby gives way to essential warm-ups, and not to op
   (task, expected) = each((Size(0), 90), (Size(2), 20))
   warmup = Job { seat: Seat { task, role: :primary, computer: 0 }, activity: :warming_up }
   expect load(sample, ration(sample, 100, [standby, warmup])) == expected
+}
+
+test "a task that moves partway through its warm-up pays for just the runs that remain" {
+  var sample = trio()
+  sample.tasks[1].warmup = 5
+  sample.tasks[1].warmup_cost = 8
+
+  // b makes two of the runs. c stands by for `steer` throughout, at a cost of 1.
+  faults = [fault(:down(1), 2, 1), fault(:cut(1, 1), 5)]
+  snapshots = flight(sample, Scenario { cycles: 15, faults })
+  expect [1, 2].map(me => snapshots.map(snapshot => load(sample, snapshot.turns[me]?.jobs else [])))
+    == [
+      [5, 5, 0, 8, 8, 0, 0, 0, 0, 0, 0, 0, 0, 0, 0],
+      [1, 1, 1, 1, 1, 1, 1, 1, 1, 1, 9, 9, 9, 6, 6],
+    ]
+}
+
+test "a copy that's waiting for its state is charged its usual cost" {
+  var sample = trio()
+  sample.tasks[1].warmup_cost = 8
+  faults = [fault(:down(1), 2, 1), fault(:miss(2, 1), 3, 1)]
+  expect flight(sample, Scenario { cycles: 7, faults })[3..]
+      .map(snapshot => load(sample, snapshot.turns[1]?.jobs else []))
+    == [5, 8, 8, 5]
 }
