@@ -49,15 +49,23 @@ pub fn Archive.sections(self, craft: Craft) -> List<Text> {
       explained_in[situation] = entry.number
     }
 
-    title = "Plan {entry.number}, from cycle {id.start}, {losses(craft, plan)}"
+    title = "Plan {entry.number}, from cycle {id.start}, {premises(craft, plan)}"
     sections.push(section(title, lines))
   }
 
   sections
 }
 
-// What the plan does without.
-pub fn losses(craft: Craft, plan: Plan) -> Text {
+// What the plan does without, and which warm-ups it allows for.
+pub fn premises(craft: Craft, plan: Plan) -> Text {
+  stalled = positions(craft.tasks.size)
+    .filter(task => planner.has_stalled(plan.survivors, task))
+    .map(task => craft.tasks[task].name)
+  if stalled.is_empty() { return losses(craft, plan) }
+  "{losses(craft, plan)}, allowing for the warm-up of {stalled.join(" and ")}"
+}
+
+fn losses(craft: Craft, plan: Plan) -> Text {
   var lost = positions(craft.computers.size)
     .filter(computer => not plan.includes(computer))
     .map(computer => copy craft.computers[computer].name)

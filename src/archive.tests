@@ -68,3 +68,20 @@ test "everything that any computer's plan shed is explained" {
     }
   }
 }
+
+test "a plan names the warm-ups that it allows for, and has the loads of warmed-up tasks" {
+  var sample = trio(), survivors = planner.survivors_without(sample, [2])
+  sample.tasks[1].warmup_cost = 9
+  survivors[0].stalled = [1]
+  arrangement = planner.arrange(sample, survivors)
+  plan = Frozen.of(Plan { id: PlanId { start: 7, author: 0 }, survivors, arrangement })
+  var archive = Archive(plan)
+  archive.entries[plan.id].was_followed = true
+  expect archive.sections(sample).join("") == """
+    Plan 1, from cycle 7, without c, allowing for the warm-up of snap
+      a  6/10  steer
+      b  6/10  steer (standby), snap
+      sheds nothing
+
+    """
+}

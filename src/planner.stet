@@ -7,7 +7,11 @@ import ./craft { Craft, Load, positions }
 import ./packing { Fit, Piece }
 
 // A working computer, and the devices that it can reach now.
-pub data Survivor { computer: Size, devices: List<Size> }
+pub data Survivor {
+  computer: Size,
+  devices: List<Size>,
+  stalled: List<Size> = [],  // the tasks that it had no room to warm up, and that still need some
+}
 
 // Something that's kept or shed as a whole. A task's standbys are numbered from 1.
 pub type Want = function(Size) | standby(task: Size, number: Size)
@@ -282,7 +286,7 @@ pub fn pieces_for(craft: Craft, survivors: [Survivor], wants: [Want]) -> List<Pi
     if wants.has(:function(task.function)) {
       primaries.push(Piece {
         task: at,
-        cost: task.cost,
+        cost: room_needed(craft, survivors, at),
         hosts: hosts_for(task.devices, survivors),
         cadence: task.cadence,
       })
@@ -319,6 +323,20 @@ pub fn pieces_for(craft: Craft, survivors: [Survivor], wants: [Want]) -> List<Pi
   }
 
   pieces
+}
+
+// What a plan sets aside for a task's primary. It only allows for a warm-up that has stalled.
+pub fn room_needed(craft: Craft, survivors: [Survivor], at: Size) -> Load {
+  task = craft.tasks[at]
+  if task.warmup_cost > task.cost and has_stalled(survivors, at) {
+    task.warmup_cost
+  } else {
+    task.cost
+  }
+}
+
+pub fn has_stalled(survivors: [Survivor], task: Size) -> Bool {
+  survivors.any(survivor => survivor.stalled.has(task))
 }
 
 spec fn is_true_to_its_task(craft: Craft, survivors: [Survivor], piece: Piece) -> Bool {

@@ -88,6 +88,10 @@ fn shortage(craft: Craft, survivors: [Survivor], wants: [Want]) -> Text {
   hosts = Set.of(pieces.flat_map(piece => piece.hosts)).keys().sorted()
   cost = peak_load(packing.demands(pieces))
   budget = hosts.sum(host => Int(craft.computers[host].budget))
-  totals = "cost {cost}, budget {budget} on {craft.computer_names(hosts)}"
+  stalled = pieces
+    .filter(piece => not piece.is_standby and planner.has_stalled(survivors, piece.task))
+    .map(piece => craft.tasks[piece.task].name)
+  warming = if stalled.is_empty() { "" } else { " with {stalled.join(" and ")} warming up" }
+  totals = "cost {cost}{warming}, budget {budget} on {craft.computer_names(hosts)}"
   if cost > budget { totals } else { "{totals}, but no division among them works" }
 }

@@ -1,5 +1,5 @@
 import random
-import ./samples { parse, random_craft, satellite, with_understudy }
+import ./samples { lone_computer, parse, random_craft, satellite, with_understudy }
 
 fn explained(craft: Craft, failed: [Size]) -> List<Text> {
   survivors = planner.survivors_without(craft, failed)
@@ -102,4 +102,19 @@ test "only higher-ranked work is blamed, and never on the word of a search that 
   }
 
   expect checked > 1000
+}
+
+test "only a warm-up that has stalled takes up room, and then it's named" {
+  var sample = lone_computer(estimate: 80), survivors = planner.survivors_without(sample, [])
+  expect explained(sample, []) == []
+
+  survivors[0].stalled = [0]
+  expect explain(sample, survivors, planner.arrange(sample, survivors)) == [
+    "imaging: it doesn't fit beside higher-ranked attitude (cost 130 with estimate warming up, budget 100 on obc)",
+  ]
+
+  sample.tasks[0].warmup_cost = 101
+  expect explain(sample, survivors, planner.arrange(sample, survivors)) == [
+    "attitude (ESSENTIAL): it doesn't fit even alone (cost 121 with estimate warming up, budget 100 on obc)",
+  ]
 }

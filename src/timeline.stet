@@ -87,7 +87,7 @@ fn announcements(craft: Craft, plans: Archive, snapshot: Snapshot) -> List<Text>
   snapshot.turns.filter_map(turn => turn?.announced).map(plan => {
     author = craft.computers[plan.id.author].name
     number = plans.number_of(plan.id)
-    "{author} announces plan {number} for cycle {plan.id.start}, {archive.losses(craft, plan)}"
+    "{author} announces plan {number} for cycle {plan.id.start}, {archive.premises(craft, plan)}"
   })
 }
 
