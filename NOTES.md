@@ -3,6 +3,7 @@
 ## Open questions about the spec
 - **What if a warm-up run would put a computer over its budget?** The ticket doesn't say, and rule 1 outranks it. Keeping room for every warm-up would shed work that fits, against rule 12. So in just that cycle, the computer takes its work in order of rank, and leaves out what doesn't fit. A warm-up can therefore interrupt a lower-ranked function, even an essential one, but never a higher-ranked one.
 - **What if a warm-up could never finish where it is?** It has *stalled*. Plans then keep room for its `warmup_cost` in each due cycle, beside the rest of its function, until some copy is warm. So it's moved, or shed and explained. A function that ran from launch can thus be lost for good after one reset, and `plan` and `survey` don't warn of that.
+- **What if a task keeps stalling?** The plan that takes back the room may move it where its state can't follow, so that it stalls again, and so on for ever. That would break rule 7. So after its third stall on one computer, the room is kept until that computer's group changes, even once the task is warm. There rules 10 and 12 count it at `warmup_cost`.
 - **Where do standby copies rank?** Below every essential function. An essential task's standbys outrank optional functions, and an optional task's rank last.
 - **Can a group mix essential and optional tasks?** No. A group is a function, which is essential or optional as a whole, and is placed whole or not at all.
 - **What if the essential functions don't all fit?** The one that's listed first wins.
@@ -44,7 +45,7 @@
 - A computer that steps in plans for its group, less any that another leader has. A follower lets its leader go first, and then plans for itself alone. It stays on its own until it's planned for again.
 - A plan still takes on work that others run, where no other essential function needs the room. Functions are left to others whole, and only the side that gives way says so of optional ones. Nothing is left to a computer that keeps resetting.
 - Of two leaders that are out of touch, only one with a larger group replaces the other's newer plan. But a leader that has lost touch with its followers has no such say, and its plan is replaced.
-- An interruption is explained by the plan that most computers follow, not counting those that were left out of a newer one. But a function that other computers are starting up is never called shed.
+- An interruption is explained by the plan that most computers follow, not counting those that were left out of a newer one. But a function that other computers are starting up is never called shed, unless it has stalled there.
 - A copy that's between runs is warm when its next run will count. So a computer may let go of a task right after the last run that the other copy can't cover.
 - A task that moves before its first run that counts is mentioned only if it lost its state.
 - With no periods, a step of the search is one placement. With them, a placement counts for more steps the more cycles and copies there are, and each busy cycle is first tried alone, with steps of its own.

@@ -41,6 +41,13 @@ pub fn peak_load(demands: [Demand]) -> Int {
   loads(demands).max() else panic("a frame has a cycle")
 }
 
+// The least that they all come to in any cycle when `added` is due.
+pub fn least_load_with(added: Demand, demands: [Demand]) -> Int {
+  totals = loads(demands + [added])
+  due = positions(totals.size).filter(cycle => added.cadence.is_due(cycle))
+  due.map(cycle => totals[cycle]).min() else panic("a frame has a due cycle")
+}
+
 // Whatever is due in any cycle is all due in one of these.
 pub spec fn are_critical(cycles: [Size], demands: [Demand]) -> Bool {
   every cycle: Int {

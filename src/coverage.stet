@@ -54,12 +54,14 @@ pub fn Coverage.elsewhere(self, craft: Craft) -> List<Size> {
 
 // The tasks that the sender runs, or will once its newest plan begins. Only its own word counts,
 // since another's plan may give a task to a computer that has failed or follows a different one.
+// A task that has stalled only counts if the plan allows for that.
 pub fn taken_on(craft: Craft, status: Status) -> List<Size> {
   plan = status.newest_plan() else return []
   plan.seats_on(status.sender)
     .filter(seat => seat.role == :primary)
     .map(seat => seat.task)
     .filter(task => craft.tasks[task].devices.all(device => status.devices.has(device)))
+    .filter(task => not status.has_stalled(task) or planner.has_stalled(plan.survivors, task))
 }
 
 // The newer plans that others have for the sender, and that may still reach it in time.

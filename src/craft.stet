@@ -32,6 +32,8 @@ pub data Task {
 
 pub fn Task.warmup_cycles(self) -> Int { @warmup * @cadence.period }
 
+pub fn Task.has_costly_warmup(self) -> Bool { @warmup > 0 and @warmup_cost > @cost }
+
 // A group of tasks that are only useful together.
 pub data Function { name: Text, is_essential: Bool }
 

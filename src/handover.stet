@@ -1,5 +1,5 @@
 // How a task's state follows the task from one computer to another.
-import ./craft { SomeCycles, Timing }
+import ./craft { SomeCycles, Task, Timing }
 
 // A stand-in for a real task's data, with enough in it to tell whether any was lost.
 pub data State {
@@ -85,4 +85,14 @@ pub fn Slot.after_run(self, cycle: Int) -> State {
 
 pub fn Slot.state(self) -> State? {
   if self is :held(state) { state } else { none }
+}
+
+// The state that the task's next run would use, counting from this cycle.
+pub fn Slot.state_when_due(self, cycle: Int, task: Task, timing: Timing) -> State? {
+  @state()?.unless_expired(task.cadence.next_due(cycle), task.cadence.period, timing)
+}
+
+// That run would count.
+pub fn Slot.is_warm(self, cycle: Int, task: Task, timing: Timing) -> Bool {
+  @state_when_due(cycle, task, timing) is some(state) and state.runs >= task.warmup
 }

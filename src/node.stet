@@ -10,6 +10,7 @@ import ./plans { Agenda, Plan, PlanId }
 import ./rescue { Rescue }
 import ./restarts { Restarts, Streak }
 import ./roster { Roster, Status }
+import ./stalls { Stalls }
 import ./workload { Activity, Job }
 
 // What a computer broadcasts at the end of every cycle. Each frame repeats all that the others
@@ -40,6 +41,7 @@ pub type Node {
   hearsay: Hearsay,
   lookout: Lookout,
   rescue: Rescue,
+  stalls: Stalls,
   agenda: Agenda,
   slots: List<Slot>,  // one for each task
   // of all the regular plans that have arrived, even those that weren't adopted
@@ -68,6 +70,7 @@ pub fn Node.boot(craft: Craft, me: Size, cycle: Int) -> Node {
     hearsay: Hearsay(craft, me),
     lookout: Lookout(),
     rescue: Rescue(),
+    stalls: Stalls(),
     agenda: Agenda.empty(),
     slots: List.filled(craft.tasks.size, Slot.unused),
     newest_seen: none,
@@ -164,6 +167,8 @@ pub fn Node.step(
 
       @perform(craft, cycle, job)
     }
+
+    @note_stalls(craft, cycle, status.group, mine, jobs)
   }
 
   frame = @frame(cycle, Frozen.of(status), @warm_tasks(craft, cycle, jobs, resting))
@@ -179,7 +184,22 @@ fn Node.listen(edit self, craft: Craft, cycle: Int, reachable: [Size], inbox: [F
 
   @restarts.forget_ended(cycle)
   statuses = inbox.map(frame => frame.status)
-  @roster.update(cycle, reachable, statuses, group => @restarts.to_give_up(craft, @me, group))
+  @roster.update(
+    cycle,
+    reachable,
+    statuses,
+    group => @restarts.to_give_up(craft, @me, group),
+    member => {
+      known = if member == @me { @stalls.known[..] } else { @hearsay.stalls_of(member) }
+      stalls.needing_room(known, task => has_warm_copy(craft, cycle, @slots, @hearsay, task))
+    },
+  )
+}
+
+// As far as this computer knows, the task has no need of a warm-up.
+fn has_warm_copy(craft: Craft, cycle: Int, slots: [Slot], heard: Hearsay, task: Size) -> Bool {
+  slots[task].is_warm(cycle, craft.tasks[task], craft.timing)
+    or heard.current(cycle).any(word => word.working.has(task))
 }
 
 // Nothing is left to an outsider that keeps resetting.
@@ -193,7 +213,7 @@ fn Node.trusted_words(self, cycle: Int) -> List<Frozen<Word>> {
 }
 
 fn Node.status(self, cycle: Int, reachable: [Size]) -> Status {
-  @roster.status(cycle, reachable, @agenda.regular(), @agenda.stopgap())
+  @roster.status(cycle, reachable, @agenda.regular(), @agenda.stopgap(), @stalls.known)
 }
 
 // A task that's between runs is warm if its next run will count.
@@ -201,11 +221,7 @@ fn Node.warm_tasks(self, craft: Craft, cycle: Int, jobs: [Job], resting: [Size])
   var warm =
     jobs.filter_map(job => if job.activity is :working(_) { some(job.seat.task) } else { none })
   for at in resting {
-    task = craft.tasks[at]
-    next_run = task.cadence.next_due(cycle)
-    state =
-      @slots[at].state()?.unless_expired(next_run, task.cadence.period, craft.timing) else continue
-    if state.runs >= task.warmup { warm.push(at) }
+    if @slots[at].is_warm(cycle, craft.tasks[at], craft.timing) { warm.push(at) }
   }
 
   warm
@@ -406,4 +422,22 @@ fn Node.perform(edit self, craft: Craft, cycle: Int, job: Job) {
   if job.activity is :warming_up | :working(_) {
     _ = @slots[job.seat.task].run(cycle, craft.tasks[job.seat.task].cadence.period, craft.timing)
   }
+}
+
+fn Node.note_stalls(edit self, craft: Craft, cycle: Int, group: [Size], mine: [Seat], jobs: [Job]) {
+  found = jobs
+    .filter(job => job.activity == :crowded_out and @has_stalled(craft, cycle, mine, job.seat))
+    .map(job => job.seat.task)
+  @stalls.update(group, found, task => has_warm_copy(craft, cycle, @slots, @hearsay, task))
+}
+
+// Whether waiting may never get a copy that was crowded out through its warm-up. Either the wait
+// costs it its state, or there will be no more room later.
+fn Node.has_stalled(self, craft: Craft, cycle: Int, mine: [Seat], seat: Seat) -> Bool {
+  task = craft.tasks[seat.task]
+  if seat.role == :standby or not task.has_costly_warmup() { return false }
+  slot = @slots[seat.task]
+  if slot is :held(_) and slot.state_when_due(cycle + 1, task, craft.timing) is none { return true }
+  not has_warm_copy(craft, cycle, @slots, @hearsay, seat.task)
+    and workload.never_has_room(craft, mine, seat)
 }

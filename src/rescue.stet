@@ -106,7 +106,8 @@ fn Rescue.able_team(
   // Where the search gave up for this team, or for its leader's, room alone is no reason to retry.
   was_tried = is_follower or own.newest_plan()?.survivors == team
   if lost.any(
-    function => has_room(craft, own, function) and not (was_tried and is_undecided(own, function))
+    function => has_room(craft, own, roster.group, function)
+      and not (was_tried and is_undecided(own, function))
   ) {
     return team
   }
@@ -137,12 +138,18 @@ fn Rescue.would_drop_earlier(self, craft: Craft, own: Status, function: Size) ->
   })
 }
 
-// The computer could run all of the function beside its essential tasks.
-fn has_room(craft: Craft, own: Status, function: Size) -> Bool {
+// The computer could run all of the function beside its essential tasks, allowing for the warm-ups
+// that have stalled in its group or its plan.
+fn has_room(craft: Craft, own: Status, group: [Survivor], function: Size) -> Bool {
   var tasks = Set.of(coverage.taken_on(craft, own))
   tasks.retain(task => craft.functions[craft.tasks[task].function].is_essential)
   tasks.extend(craft.tasks_of(function))
-  demands = tasks.map(at => Demand { cost: craft.tasks[at].cost, cadence: craft.tasks[at].cadence })
+  known = group + (own.newest_plan()?.survivors else [])
+  demands = tasks.map(at => Demand {
+    cost: planner.room_needed(craft, known, at),
+    cadence: craft.tasks[at].cadence,
+  })
+
   peak_load(demands) <= craft.computers[own.sender].budget
     and tasks.all(task => craft.tasks[task].devices.all(device => own.devices.has(device)))
 }

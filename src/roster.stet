@@ -2,6 +2,7 @@
 import ./craft { SomeCycles }
 import ./planner { Survivor }
 import ./plans { Plan }
+import ./stalls { Stall }
 
 // What a computer can see for itself of its plan.
 pub type Standing =
@@ -20,9 +21,14 @@ pub data Status {
   standing: Standing,
   stopgap: Frozen<Plan>? = none,  // one that's newer still
   given_up: List<Size> = [],      // those that would be in its group, but keep resetting
+  stalls: List<Stall> = [],
 }
 
 pub fn Status.newest_plan(self) -> Frozen<Plan>? { @stopgap else @plan }
+
+pub fn Status.has_stalled(self, task: Size) -> Bool {
+  @stalls.any(stall => stall.task == task and not stall.is_over)
+}
 
 data Heard { cycle: Int, status: Frozen<Status> }
 
@@ -68,13 +74,14 @@ pub fn Roster.launch(me: Size, silence: SomeCycles, plan: Frozen<Plan>) -> Roste
 }
 
 // Takes in the statuses that arrived for this cycle. Of the computers that are in touch, `give_up`
-// chooses those to do without.
+// chooses those to do without, and `stalled_on` says which warm-ups each needs room for.
 pub fn Roster.update(
   edit self,
   cycle: Int,
   devices: [Size],
   arrived: [Frozen<Status>],
   give_up: fn([Survivor]) -> List<Size>,
+  stalled_on: fn(Size) -> List<Size>,
 ) {
   @latest.retain(heard => {
     cycle - heard.cycle < @silence
@@ -88,6 +95,7 @@ pub fn Roster.update(
     .map(heard => Survivor { computer: heard.status.sender, devices: heard.status.devices })
   group.push(Survivor { computer: @me, devices })
   group.sort_by(member => member.computer)
+  for edit member in group { member.stalled = stalled_on(member.computer) }
   @given_up = give_up(group).filter(computer => computer != @me)
   group.retain(
     member => member.computer == @me
@@ -103,6 +111,7 @@ pub fn Roster.status(
   devices: [Size],
   plan: Frozen<Plan>?,
   stopgap: Frozen<Plan>? = none,
+  stalls: [Stall] = [],
 ) -> Status {
   var hears = @latest.map(heard => heard.status.sender)
   hears.retain(sender => not @given_up.has(sender))
@@ -116,6 +125,7 @@ pub fn Roster.status(
     standing: @standing(plan),
     stopgap,
     given_up: @given_up,
+    stalls,
   }
 }
 

@@ -11,7 +11,7 @@ fn rosters_at(last: Int, count: Size, arrives: fn(Size, Size) -> Bool) -> List<R
     for me, edit roster in rosters {
       arrived =
         on_bus.filter(status => status.sender != me and (cycle < 10 or arrives(status.sender, me)))
-      roster.update(cycle, [], arrived, _ => [])
+      roster.update(cycle, [], arrived, _ => [], _ => [])
       sent.push(Frozen.of(roster.status(cycle, [], none)))
     }
   }
@@ -68,7 +68,7 @@ fn partner(sender: Size) -> Status {
 fn having_heard(statuses: [Status]) -> Roster {
   var roster = Roster(1, 3, 0)
   for cycle in 0..=9 {
-    roster.update(cycle, [], statuses.map(status => Frozen.of(status)), _ => [])
+    roster.update(cycle, [], statuses.map(status => Frozen.of(status)), _ => [], _ => [])
   }
 
   roster
@@ -106,7 +106,13 @@ test "a group isn't calm while it changes, or while a member is silent or has ju
   expect not having_heard([Status { ..partner(0), is_listening: true }]).is_calm(9)
 
   var roster = having_heard([partner(0)])
-  roster.update(10, [], each([], [Frozen.of(Status { ..partner(0), devices: [0] })]), _ => [])
+  roster.update(
+    10,
+    [],
+    each([], [Frozen.of(Status { ..partner(0), devices: [0] })]),
+    _ => [],
+    _ => [],
+  )
   expect not roster.is_calm(10)
 }
 

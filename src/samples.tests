@@ -57,6 +57,12 @@ pub fn with_random_periods(take sample: Craft, edit rng: random.Rng) -> Craft {
   sample
 }
 
+// Many of these cost more than there's room for.
+pub fn with_random_warmup_costs(take sample: Craft, edit rng: random.Rng) -> Craft {
+  for edit task in sample.tasks { task.warmup_cost = Load(rng.below(12)) }
+  sample
+}
+
 // Three computers, with one task that has a standby and one that doesn't. At first, a runs `steer`,
 // c stands by for it, and b runs `snap`.
 pub fn trio() -> Craft {

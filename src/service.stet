@@ -110,7 +110,8 @@ fn shed_or_starting(craft: Craft, snapshot: Snapshot, unserved: Size) -> Obstacl
   if copies.any(job => job.activity == :warming_up) {
     :warming_up(unserved)
   } else if copies.first_where(job => job.activity == :crowded_out) is some(job) {
-    :crowded_out(unserved, job.seat.computer)
+    has_stalled = snapshot.turns[job.seat.computer]?.frame.status.has_stalled(unserved) == true
+    if has_stalled { :shed } else { :crowded_out(unserved, job.seat.computer) }
   } else {
     :awaiting_state(unserved)
   }

@@ -5,7 +5,9 @@ import ./flights {
 }
 import ./handover { State }
 import ./planner
-import ./samples { quartet, satellite, satellite_with_spare, trio, with_random_periods }
+import ./samples {
+  quartet, satellite, satellite_with_spare, trio, with_random_periods, with_random_warmup_costs,
+}
 import ./scenario { Fault, Percent }
 import ./service
 
@@ -819,4 +821,73 @@ fn states_made(snapshot: Snapshot) -> List<(Size, State)> {
       .map(job => job.seat.task)
     ran.map(task => (task, turn.frame.states[task] else panic("a task that ran has a state")))
   })
+}
+
+// Some have periods, and some have state that expires quickly.
+fn random_costly_spacecraft(edit rng: random.Rng) -> Craft {
+  var sample = if rng.below(2) == 0 {
+    random_spacecraft(edit rng)
+  } else {
+    random_crowded_spacecraft(edit rng)
+  }
+
+  if rng.below(2) == 0 { sample = with_random_periods(sample, edit rng) }
+  if rng.below(3) == 0 { sample.timing.expiry = craft.SomeCycles(1 + rng.below(5)) }
+  with_random_warmup_costs(sample, edit rng)
+}
+
+// Each of the function's tasks costs the most that any of its runs does.
+fn at_its_costliest(take sample: Craft, function: Size) -> Craft {
+  for edit task in sample.tasks {
+    if task.function == function and task.warmup > 0 {
+      task.cost = max(task.cost, task.warmup_cost)
+    }
+  }
+
+  sample
+}
+
+// In these flights, plans would never stop if the room for a warm-up were always taken back.
+const restalling_seeds: List<Size> = [6515, 6932, 30310]
+
+// In these, a task stalls on a computer that was left out, and no plan answers that.
+const stranded_seeds: List<Size> = [3526, 7271]
+
+// A very few other seeds meet the clash in NOTES.md, over a task that keeps stalling.
+test "with costly warm-ups too, plans stop, and whatever a computer has room for is served" {
+  set_time_limit(120s)
+  var stalled = 0, lost = 0
+  for seed in positions(1000) + restalling_seeds + stranded_seeds {
+    var rng = random.new(seed)
+    sample = random_costly_spacecraft(edit rng)
+    faults = match seed % 3 {
+      0 => random_faults(edit rng, sample)
+      1 => random_split(edit rng, sample)
+      else => random_lasting_faults(edit rng, sample)
+    }
+
+    snapshots = flight(sample, Scenario { cycles: 300, faults })
+    announced = snapshots.flat_map(snapshot => snapshot.turns.filter_map(turn => turn?.announced))
+    expect (seed, announced.all(plan => plan.id.start < 240)) == (seed, true)
+    if announced.any(plan => plan.survivors.any(each => not each.stalled.is_empty())) {
+      stalled += 1
+    }
+
+    frame = merged(snapshots[288..])
+    if frame.turns.all(turn => turn is none) { continue }
+    for at, function in sample.functions {
+      found = obstacles(sample, snapshots[288..], at)[11] else continue
+      expect (seed, found) == (seed, :shed)
+      if not function.is_essential { continue }
+      with_room = positions(sample.computers.size).filter(me => {
+        tasks = essential_duties(sample, frame, me) + sample.tasks_of(at)
+        could_run(at_its_costliest(sample, at), frame, me, tasks)
+      })
+
+      expect (seed, with_room) == (seed, [])
+      lost += 1
+    }
+  }
+
+  expect stalled > 100 and lost > 200
 }

@@ -1,4 +1,5 @@
 // What a computer's work costs in one cycle, and what gives way if warm-ups make that too much.
+import ./cadence { Demand, least_load_with }
 import ./craft { Craft, Load, positions }
 import ./handover { State }
 import ./planner { Seat }
@@ -37,8 +38,17 @@ pub fn ration(craft: Craft, budget: Load, take wanted: List<Job>) -> List<Job> {
   jobs
 }
 
+// In none of its due cycles does a warm-up run fit beside the computer's higher-ranked work.
+pub fn never_has_room(craft: Craft, duties: [Seat], seat: Seat) -> Bool {
+  task = craft.tasks[seat.task]
+  above = duties.filter(other => rank(craft, other) < rank(craft, seat))
+  warmup = Demand { cost: task.warmup_cost, cadence: task.cadence }
+  least_load_with(warmup, above.map(other => other.demand(craft)))
+    > craft.computers[seat.computer].budget
+}
+
 // The most important copy sorts first. The tiers are the planner's.
-pub fn rank(craft: Craft, seat: Seat) -> (Bool, Bool, Size) {
+fn rank(craft: Craft, seat: Seat) -> (Bool, Bool, Size) {
   function = craft.tasks[seat.task].function
   (not craft.functions[function].is_essential, seat.role == :standby, function)
 }

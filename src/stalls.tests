@@ -1,0 +1,114 @@
+import ./cadence { Cadence }
+import ./craft { Craft, Load }
+import ./flights { fault, flight, obstacles }
+import ./report
+import ./samples { lone_computer, parse }
+import ./scenario { Scenario }
+
+// At first a runs `charge` and `estimate`, and has 60 for the warm-up of `estimate`.
+fn cramped_pair(warmup_cost: Load) -> Craft {
+  var sample = parse(`
+    {"computers": [
+      {"name": "a", "budget": 100, "devices": ["battery", "tracker"]},
+      {"name": "b", "budget": 100, "devices": ["tracker", "camera"]}],
+    "functions": [
+      {"name": "power", "essential": true, "tasks": [{"name": "charge", "cost": 40, "devices": ["battery"]}]},
+      {"name": "attitude", "essential": true, "tasks": [
+        {"name": "estimate", "cost": 25, "devices": ["tracker"], "warmup": 3}]},
+      {"name": "imaging", "tasks": [{"name": "capture", "cost": 80, "devices": ["camera"]}]}],
+    "shed_order": ["imaging"]}
+    `)
+  sample.tasks[1].warmup_cost = warmup_cost
+  sample
+}
+
+fn reset() -> Scenario { Scenario { cycles: 100, faults: [fault(:down(0), 10, 1)] } }
+
+// The cycles in which plans are announced.
+fn announcements(sample: Craft) -> List<Int> {
+  flight(sample, reset())
+    .filter(snapshot => snapshot.turns.any(turn => turn?.announced is not none))
+    .map(snapshot => snapshot.cycle)
+}
+
+fn ends_up_served(sample: Craft, scenario: Scenario, function: Size) -> Bool {
+  obstacles(sample, flight(sample, scenario), function).last_items(20).all(found => found is none)
+}
+
+test "a task warms up where there's room, and then the work that it displaced returns" {
+  expect report.run(cramped_pair(70), reset()).contains("""
+    Interruptions
+      function  cycles  length  why
+      power     10-10   1       a down (1)
+      attitude  10-19   10      a down (1), no room for estimate on a (6), estimate warming up (3)
+      imaging   17-24   8       shed (8)
+
+    Timeline
+      10  a goes down
+      11  a restarts with its memory wiped
+      11  plan 1 takes effect on a, 11 cycles after it began
+      11  charge runs on a, having started from nothing in cycle 11
+      14  b announces plan 2 for cycle 17, with everything working, allowing for the warm-up of estimate
+      17  plan 2 takes effect on a, b
+      20  estimate runs on b, having started from nothing in cycle 17
+      22  a announces plan 3 for cycle 25, with everything working
+      25  plan 3 takes effect on a, b
+      25  estimate runs on a, with its state intact
+      25  capture runs on b, having started from nothing in cycle 25
+
+    Plan 1
+    """)
+}
+
+test "a task that can't warm up anywhere is shed, and nobody keeps trying it" {
+  sample = cramped_pair(101)
+  expect announcements(sample) == [14]
+  expect obstacles(sample, flight(sample, reset()), 1)[17..].all(found => found == :shed)
+}
+
+test "a warm-up that only has to wait for another prompts no plan" {
+  var sample = cramped_pair(60)
+  sample.tasks[0].warmup = 20
+  sample.tasks[0].warmup_cost = 90
+  expect announcements(sample) == [] and ends_up_served(sample, reset(), 1)
+}
+
+test "nor does one with room in some of its cycles, unless its state expires in between" {
+  var sample = cramped_pair(70)
+  sample.tasks[0].cadence = Cadence { period: 2 }
+  (expiry, plans) = each((2, 0), (1, 2))
+  sample.timing.expiry = craft.SomeCycles(expiry)
+  expect announcements(sample).size == plans and ends_up_served(sample, reset(), 1)
+}
+
+test "a function is shed if its tasks' warm-ups would keep costing each other their state" {
+  var sample = lone_computer(estimate: 90)
+  sample.tasks[1].warmup = 3
+  sample.tasks[1].warmup_cost = 90
+  expect ends_up_served(sample, reset(), 0)
+
+  sample.timing.expiry = 2
+  expect obstacles(sample, flight(sample, reset()), 0)[50..].all(found => found == :shed)
+  expect ends_up_served(sample, reset(), 1)
+}
+
+test "a stall on one side of a split bus doesn't cost the other side's warm copy when it heals" {
+  sample = cramped_pair(101)
+  trouble = each(scenario.Trouble.miss(none, none), :miss(0, 1), :miss(1, 0))
+  faults = [fault(trouble, 10, craft.SomeCycles(each(1..30)))]
+  expect ends_up_served(sample, Scenario { cycles: 80, faults }, 1)
+}
+
+test "the room is kept after a third stall, until the group changes" {
+  var history = Stalls()
+  for count in 1..=3 {
+    history.update([0, 1], [5], _ => false)
+    history.update([0, 1], [5], _ => false)
+    expect needing_room(history.known, _ => false) == [5]
+    history.update([0, 1], [], _ => true)
+    expect needing_room(history.known, _ => false).has(5) == (count == 3)
+  }
+
+  history.update([0], [], _ => true)
+  expect history.known == []
+}
