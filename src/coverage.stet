@@ -2,9 +2,10 @@
 // team is the computers that it would make a plan for.
 import ./craft { Craft, positions }
 import ./hearsay { Word }
-import ./planner { Survivor }
+import ./planner { Seat, Survivor }
 import ./plans { Plan }
 import ./roster { Status }
+import ./workload
 
 pub type Coverage {
   ours: Set<Size>,    // the tasks that the team has taken on
@@ -78,7 +79,9 @@ fn plans_on_their_way(word: Word, words: [Frozen<Word>]) -> List<Frozen<Plan>> {
 fn is_warm_by(cycle: Int, craft: Craft, word: Word, task: Size) -> Bool {
   plan = word.status.newest_plan() else return false
   if word.working.has(task) { return true }
+  seat = Seat { task, role: :primary, computer: word.status.sender }
   cadence = craft.tasks[task].cadence
   first_warm_run = cadence.next_due(plan.id.start) + craft.tasks[task].warmup_cycles()
   word.cycle < first_warm_run <= cadence.next_due(cycle)
+    and workload.always_has_room(craft, plan.seats_on(seat.computer), seat, word.working)
 }

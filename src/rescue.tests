@@ -158,3 +158,21 @@ test "three groups that each hear of the others don't keep trading functions" {
   late = flight(sample, Scenario { cycles: 100, faults })[60..]
   expect announcements(late) == [] and cycles_lost(sample, late).sum() == 0
 }
+
+test "a computer doesn't let go of a function for a copy whose warm-up is held up" {
+  // From cycle 16, b only has room to warm up `steer` in every other cycle.
+  sample = parse(`
+    {"computers": [
+      {"name": "a", "budget": 12, "devices": ["wheels", "radio"]},
+      {"name": "b", "budget": 10, "devices": ["wheels", "radio", "battery"]}],
+    "functions": [
+      {"name": "power", "essential": true, "tasks": [
+        {"name": "charge", "cost": 2, "devices": ["battery"], "period": 2}]},
+      {"name": "attitude", "essential": true, "tasks": [
+        {"name": "steer", "cost": 8, "devices": ["wheels"], "warmup": 20, "warmup_cost": 9}]},
+      {"name": "command", "essential": true, "tasks": [{"name": "uplink", "cost": 8, "devices": ["radio"]}]}]}
+    `)
+  snapshots = flight(sample, Scenario { cycles: 100, faults: [fault(:miss(a, none), 10)] })
+  expect obstacles(sample, snapshots, 1).count(found => found is not none) == 0
+  expect announcements(snapshots) == [(13, b), (60, a)]
+}

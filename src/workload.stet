@@ -1,5 +1,5 @@
 // What a computer's work costs in one cycle, and what gives way if warm-ups make that too much.
-import ./cadence { Demand, least_load_with }
+import ./cadence { Demand, least_load_with, peak_load }
 import ./craft { Craft, Load, positions }
 import ./handover { State }
 import ./planner { Seat }
@@ -45,6 +45,20 @@ pub fn never_has_room(craft: Craft, duties: [Seat], seat: Seat) -> Bool {
   warmup = Demand { cost: task.warmup_cost, cadence: task.cadence }
   least_load_with(warmup, above.map(other => other.demand(craft)))
     > craft.computers[seat.computer].budget
+}
+
+// The copy won't be crowded out, even if every task that isn't `warm` warms up at once.
+pub fn always_has_room(craft: Craft, duties: [Seat], seat: Seat, warm: [Size]) -> Bool {
+  demands = duties.filter(other => rank(craft, other) <= rank(craft, seat)).map(other => {
+    task = craft.tasks[other.task]
+    is_costly = other.role == :primary and task.has_costly_warmup() and not warm.has(other.task)
+    Demand {
+      cost: if is_costly { task.warmup_cost } else { other.cost(craft) },
+      cadence: task.cadence,
+    }
+  })
+
+  peak_load(demands) <= craft.computers[seat.computer].budget
 }
 
 // The most important copy sorts first. The tiers are the planner's.
