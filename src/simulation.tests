@@ -174,6 +174,17 @@ test "a loose link doesn't make a computer that was left out plan for itself" {
     .all(snapshot => snapshot.turns[1]?.announced is none)
 }
 
+// A run is told from a warm-up run by the state that it left, and not by what the job calls it.
+fn model_cost(sample: Craft, cycle: Int, turn: Turn, job: Job) -> Int {
+  task = sample.tasks[job.seat.task]
+  if turn.frame.states[job.seat.task] is some(state) and state.updated == cycle {
+    return if state.runs <= task.warmup { task.warmup_cost } else { task.cost }
+  }
+
+  if job.activity == :crowded_out { return 0 }
+  if job.seat.role == :standby { task.standby_cost } else { task.cost }
+}
+
 fn expect_safe(sample: Craft, snapshot: Snapshot) {
   for me, computer in sample.computers {
     turn = snapshot.turns[me] else continue
@@ -182,13 +193,13 @@ fn expect_safe(sample: Craft, snapshot: Snapshot) {
     for job in turn.jobs {
       task = sample.tasks[job.seat.task]
       expect snapshot.cycle % task.cadence.period == task.cadence.phase
-      load += if job.activity == :standing_by { task.standby_cost } else { task.cost }
+      load += model_cost(sample, snapshot.cycle, turn, job)
       expect task.devices.all(
         each => computer.devices.has(each) and not snapshot.troubles.has(:cut(me, each))
       )
     }
 
-    expect load <= computer.budget
+    expect load <= computer.budget and load == workload.load(sample, turn.jobs)
   }
 
   for traffic in snapshot.devices {
@@ -890,4 +901,54 @@ test "with costly warm-ups too, plans stop, and whatever a computer has room for
   }
 
   expect stalled > 100 and lost > 200
+}
+
+test "whatever warm-ups cost, each run is charged once, and no budget is exceeded" {
+  set_time_limit(120s)
+  for seed in 0..600 {
+    var rng = random.new(seed)
+    sample = random_costly_spacecraft(edit rng)
+    faults = random_faults(edit rng, sample)
+    scenario = Scenario { cycles: 60, faults, loss_percent: Percent(rng.below(70)), seed }
+    for snapshot in flight(sample, scenario) { expect_safe(sample, snapshot) }
+  }
+}
+
+test "the cost of warm-ups changes nothing in a flight, until it would break a budget" {
+  set_time_limit(120s)
+  var clashes = 0
+  for seed in 0..600 {
+    var rng = random.new(seed)
+    sample = random_costly_spacecraft(edit rng)
+    var plain = copy sample
+    for edit task in plain.tasks { task.warmup_cost = task.cost }
+    scenario = Scenario { cycles: 60, faults: random_faults(edit rng, sample) }
+    usual = flight(plain, scenario)
+    clash = usual.find_where(snapshot => positions(sample.computers.size).any(me => {
+      workload.load(sample, snapshot.turns[me]?.jobs else []) > sample.computers[me].budget
+    }))
+
+    end = clash else usual.size
+    expect (seed, work_done(flight(sample, scenario)[..end]) == work_done(usual[..end]))
+      == (seed, true)
+    if clash is not none { clashes += 1 }
+  }
+
+  expect 50 < clashes < 500
+}
+
+test "once the faults stop, no room is kept for a task that's warm, and nothing is crowded out" {
+  set_time_limit(120s)
+  for seed in 0..600 {
+    var rng = random.new(seed), sample = random_spacecraft(edit rng)
+    sample = with_random_warmup_costs(sample, edit rng)
+    last = flight(sample, Scenario { cycles: 140, faults: random_faults(edit rng, sample) })[139]
+    turns = last.turns.filter_map(turn => turn)
+    for turn in turns {
+      plan = turn.plan else panic("seed {seed}: no plan")
+      expect turn.plan == turns[0].plan
+      expect turn.jobs.all(job => job.activity is :working(_) | :standing_by)
+      expect turn.jobs.all(job => not planner.has_stalled(plan.survivors, job.seat.task))
+    }
+  }
 }

@@ -77,6 +77,13 @@ for scenario in day.json split.json; do
   [ "$(grep -c ' essential .*[0-9]  *served$' out)" = 15 ]
 done
 
+# Warm-up runs that take most of a computer, so that they often have to wait or move.
+sed 's/"warmup": 2/&, "warmup_cost": 600/g' large.json > costly.json
+"$PROGRAM" run costly.json day.json > out
+grep -q 'no room for' out
+[ "$(grep -c ' essential .*[0-9]  *served$' out)" = 15 ]
+grep 'highest load' out | grep -o '[0-9]*/1000' | awk -F/ '$1 > 1000 { exit 1 } END { if (NR != 10) exit 1 }'
+
 # A million cycles of the small one.
 echo '{"cycles": 1000000, "loss_percent": 20}' > long.json
 "$PROGRAM" run "$(dirname "$0")/../examples/satellite.json" long.json > out
