@@ -26,16 +26,31 @@ pub spec fn is_safe_turn(
       turn.jobs.is_empty()
     })
     and node.is_within_budget(craft, cycle, me, turn.seats())
+    and workload.are_rationed(craft, craft.computers.get(me)?.budget else 0, turn.jobs)
     and planner.are_apart(turn.seats())
     and every job in turn.jobs {
       job.seat.computer == me
-        and (job.activity == :standing_by) == (job.seat.role == :standby)
+        and job.suits_its_role()
         and is_connected(craft, troubles, me, job.seat.task)
         and planner.is_due(craft, job.seat.task, cycle)
     }
 }
 
-// It runs all that the plan gives it, that's due and that it's connected for, and nothing else.
+// Only a warm-up that costs more than usual can keep a computer from doing all of its share.
+pub proof fn only_costly_warmups_crowd_out(
+  craft: Craft,
+  cycle: Int,
+  troubles: [Trouble],
+  me: Size,
+  turn: Turn,
+) {
+  require is_safe_turn(craft, cycle, troubles, me, turn)
+  require every task in craft.tasks { task.warmup == 0 or task.warmup_cost <= task.cost }
+  claim every job in turn.jobs { job.activity != :crowded_out }
+}
+
+// It has a job for all that the plan gives it, that's due and that it's connected for, and no
+// other.
 pub spec fn does_its_share(
   craft: Craft,
   cycle: Int,

@@ -23,12 +23,28 @@ pub spec fn is_due(craft: Craft, task: Int, cycle: Int) -> Bool {
   0 <= task < craft.tasks.size and craft.tasks[task].cadence.falls_on(cycle)
 }
 
-pub spec fn cost_on(computer: Int, cycle: Int, craft: Craft, seat: Seat) -> Int {
+// A primary counts for its cost, or for that of a costlier warm-up that has stalled.
+pub spec fn planned_cost(craft: Craft, survivors: [Survivor], at: Int) -> Int {
+  task = craft.tasks.get(at) else return 0
+  if survivors.any(survivor => survivor.stalled.any(each => each == at)) {
+    max(task.cost, task.warmup_cost)
+  } else {
+    task.cost
+  }
+}
+
+pub spec fn cost_on(
+  computer: Int,
+  cycle: Int,
+  craft: Craft,
+  survivors: [Survivor],
+  seat: Seat,
+) -> Int {
   task = craft.tasks.get(seat.task) else return 0
   if seat.computer != computer or not task.cadence.falls_on(cycle) {
     0
   } else if seat.role == :primary {
-    task.cost
+    planned_cost(craft, survivors, seat.task)
   } else {
     task.standby_cost
   }
@@ -43,7 +59,7 @@ pub spec fn is_safe(craft: Craft, survivors: [Survivor], seats: [Seat]) -> Bool 
   })
     and every at, computer in craft.computers {
       every cycle: Int {
-        seats.sum(seat => cost_on(at, cycle, craft, seat)) <= computer.budget
+        seats.sum(seat => cost_on(at, cycle, craft, survivors, seat)) <= computer.budget
       }
     }
 }
@@ -218,7 +234,7 @@ pub spec fn would_do(
     and every at, computer in craft.computers {
       every cycle: Int {
         range_list(0, craft.tasks.size)
-            .sum(task => needed_on(at, cycle, craft, kept, function, placement, task))
+            .sum(task => needed_on(at, cycle, craft, survivors, kept, function, placement, task))
           <= computer.budget
       }
     }
@@ -228,6 +244,7 @@ pub spec fn needed_on(
   computer: Int,
   cycle: Int,
   craft: Craft,
+  survivors: [Survivor],
   kept: [Want],
   function: Size,
   placement: [Size],
@@ -237,7 +254,7 @@ pub spec fn needed_on(
       and task < placement.size
       and placement[task] == computer
       and is_needed(craft, kept, function, craft.tasks[task].function) {
-    craft.tasks[task].cost
+    planned_cost(craft, survivors, task)
   } else {
     0
   }

@@ -4,7 +4,7 @@ import ./craft { SomeCycles, Task, Timing }
 // A stand-in for a real task's data, with enough in it to tell whether any was lost.
 pub data State {
   born: Int,     // the cycle in which the task last started from nothing
-  runs: Int,     // how many times it has run since
+  runs: Size,    // how many times it has run since
   updated: Int,  // the cycle in which it last ran
 }
 

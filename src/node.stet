@@ -120,9 +120,8 @@ pub fn Node.step(
     are_share_of(plan, craft, cycle, @me, reachable, result.seats())
   }
 
-  claim every job in result.jobs {
-    (job.activity == :standing_by) == (job.seat.role == :standby)
-  }
+  claim every job in result.jobs { job.suits_its_role() }
+  claim workload.are_rationed(craft, craft.computers.get(@me)?.budget else 0, result.jobs)
 
   claim @me == old @me
 
@@ -159,15 +158,7 @@ pub fn Node.step(
   if plan is some(current) {
     mine = duties(craft, current, @me, reachable)
     resting = between_runs(craft, cycle, mine)
-    wanted = due_in(craft, cycle, mine)
-      .map(seat => Job { seat, activity: @next_activity(craft, cycle, current, seat) })
-    jobs = workload.ration(craft, craft.computers[@me].budget, wanted)
-    for job in jobs {
-      invariant @has_fresh_states(craft, cycle)
-
-      @perform(craft, cycle, job)
-    }
-
+    jobs = @work(craft, cycle, current, due_in(craft, cycle, mine))
     @note_stalls(craft, cycle, status.group, mine, jobs)
   }
 
@@ -368,8 +359,9 @@ pub spec fn are_share_of(
   }
 }
 
+// The seats fit once their tasks have warmed up.
 pub spec fn is_within_budget(craft: Craft, cycle: Int, me: Size, seats: [Seat]) -> Bool {
-  seats.sum(seat => planner.cost_on(me, cycle, craft, seat))
+  seats.sum(seat => planner.cost_on(me, cycle, craft, [], seat))
     <= (craft.computers.get(me)?.budget else 0)
 }
 
@@ -385,6 +377,11 @@ fn duties(craft: Craft, plan: Plan, me: Size, reachable: [Size]) -> List<Seat> {
     planner.are_apart(result) and every cycle: Int { is_within_budget(craft, cycle, me, result) }
   }
 
+  prove every cycle: Int {
+    plan.arrangement.seats.sum(seat => planner.cost_on(me, cycle, craft, [], seat))
+      <= plan.arrangement.seats.sum(seat => planner.cost_on(me, cycle, craft, plan.survivors, seat))
+  }
+
   plan.seats_on(me)
     .filter(seat => craft.tasks[seat.task].devices.all(device => reachable.has(device)))
 }
@@ -398,6 +395,25 @@ fn between_runs(craft: Craft, cycle: Int, seats: [Seat]) -> List<Size> {
   seats
     .filter(seat => seat.role == :primary and not seat.is_due(craft, cycle))
     .map(seat => seat.task)
+}
+
+// Does as much of the work that's due as the budget allows.
+fn Node.work(edit self, craft: Craft, cycle: Int, plan: Plan, seats: [Seat]) -> List<Job> {
+  proved require @has_fresh_states(craft, cycle)
+  proved require every seat in seats { planner.is_due(craft, seat.task, cycle) }
+  claim result.map(job => job.seat) == seats
+  claim every job in result { job.suits_its_role() }
+  claim workload.are_rationed(craft, craft.computers.get(@me)?.budget else 0, result)
+
+  wanted = seats.map(seat => Job { seat, activity: @next_activity(craft, cycle, plan, seat) })
+  jobs = workload.ration(craft, craft.computers[@me].budget, wanted)
+  for job in jobs {
+    invariant @has_fresh_states(craft, cycle)
+
+    @perform(craft, cycle, job)
+  }
+
+  jobs
 }
 
 // What a copy that's due will do, if there's room for it.

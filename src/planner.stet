@@ -327,6 +327,8 @@ pub fn pieces_for(craft: Craft, survivors: [Survivor], wants: [Want]) -> List<Pi
 
 // What a plan sets aside for a task's primary. It only allows for a warm-up that has stalled.
 pub fn room_needed(craft: Craft, survivors: [Survivor], at: Size) -> Load {
+  claim result == planned_cost(craft, survivors, at)
+
   task = craft.tasks[at]
   if task.warmup_cost > task.cost and has_stalled(survivors, at) {
     task.warmup_cost
@@ -341,7 +343,12 @@ pub fn has_stalled(survivors: [Survivor], task: Size) -> Bool {
 
 spec fn is_true_to_its_task(craft: Craft, survivors: [Survivor], piece: Piece) -> Bool {
   task = craft.tasks.get(piece.task) else return false
-  piece.cost == (if piece.is_standby { task.standby_cost } else { task.cost })
+  piece.cost
+      == (if piece.is_standby {
+        task.standby_cost
+      } else {
+        planned_cost(craft, survivors, piece.task)
+      })
     and piece.cadence == task.cadence
     and every host: Size {
       piece.hosts.has(host) == reaches(survivors, host, task.devices)

@@ -174,14 +174,14 @@ proof fn placement_is_a_division(
     every cycle: Int {
       packing.load_on(at, cycle, pieces, hosts_by(placement, pieces))
         <= range_list(0, craft.tasks.size)
-          .sum(task => needed_on(at, cycle, craft, kept, function, placement, task))
+          .sum(task => needed_on(at, cycle, craft, survivors, kept, function, placement, task))
     }
   } by {
     load_is_a_sum(at, cycle, pieces, placement)
     sum_of_distinct(
       pieces,
       craft.tasks.size,
-      task => needed_on(at, cycle, craft, kept, function, placement, task),
+      task => needed_on(at, cycle, craft, survivors, kept, function, placement, task),
     )
     sum_same(
       pieces,
@@ -190,7 +190,7 @@ proof fn placement_is_a_division(
       } else {
         0
       },
-      piece => needed_on(at, cycle, craft, kept, function, placement, piece.task),
+      piece => needed_on(at, cycle, craft, survivors, kept, function, placement, piece.task),
     )
   }
 }
@@ -301,7 +301,7 @@ proof fn seating_is_a_division(
   claim every computer in 0..craft.computers.size {
     every cycle: Int {
       packing.load_on(computer, cycle, pieces, hosts_in(seats, pieces))
-        <= seats.sum(seat => cost_on(computer, cycle, craft, seat))
+        <= seats.sum(seat => cost_on(computer, cycle, craft, survivors, seat))
     }
   }
 
