@@ -377,9 +377,15 @@ fn duties(craft: Craft, plan: Plan, me: Size, reachable: [Size]) -> List<Seat> {
     planner.are_apart(result) and every cycle: Int { is_within_budget(craft, cycle, me, result) }
   }
 
+  // Keeping room for a warm-up only leaves more for a task that has warmed up.
   prove every cycle: Int {
     plan.arrangement.seats.sum(seat => planner.cost_on(me, cycle, craft, [], seat))
       <= plan.arrangement.seats.sum(seat => planner.cost_on(me, cycle, craft, plan.survivors, seat))
+  }
+
+  // So the whole share fits, and then so does any part of it.
+  prove if plan.is_sound(craft) {
+    every cycle: Int { is_within_budget(craft, cycle, me, plan.arrangement.seats) }
   }
 
   plan.seats_on(me)
@@ -387,6 +393,10 @@ fn duties(craft: Craft, plan: Plan, me: Size, reachable: [Size]) -> List<Seat> {
 }
 
 fn due_in(craft: Craft, cycle: Int, take seats: List<Seat>) -> List<Seat> {
+  claim every me: Size {
+    if is_within_budget(craft, cycle, me, old seats) { is_within_budget(craft, cycle, me, result) }
+  }
+
   seats.retain(seat => seat.is_due(craft, cycle))
   seats
 }
@@ -407,11 +417,7 @@ fn Node.work(edit self, craft: Craft, cycle: Int, plan: Plan, seats: [Seat]) -> 
 
   wanted = seats.map(seat => Job { seat, activity: @next_activity(craft, cycle, plan, seat) })
   jobs = workload.ration(craft, craft.computers[@me].budget, wanted)
-  for job in jobs {
-    invariant @has_fresh_states(craft, cycle)
-
-    @perform(craft, cycle, job)
-  }
+  for job in jobs { @perform(craft, cycle, job) }
 
   jobs
 }

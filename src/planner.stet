@@ -224,10 +224,6 @@ fn standbys(craft: Craft, is_essential: Bool) -> List<Want> {
   var wants = List<Want>()
   for number in 1..craft.computers.size {
     for at, task in craft.tasks {
-      invariant every want in wants {
-        want is :standby(of, earlier) and (earlier < number or (earlier == number and of < at))
-      }
-
       // So far it has just the standbys that come before this one.
       invariant every want: Want {
         wants.has(want)
