@@ -39,7 +39,7 @@ See [examples/satellite.json](examples/satellite.json). Numbers are whole, and a
 |-|-|
 | `computers` | Each has a `name`, a `budget` for one cycle, and the `devices` that it's connected to. |
 | `functions` | Each is a group of `tasks` that are only useful together. It has a `name`, and is optional unless `essential` is true. |
-| `tasks` | Each has a `name` and a `cost` for one run. It may have a `period`, a `phase`, `devices`, a number of `standbys`, a `standby_cost` (its `cost` by default), and a `warmup`: the runs for which it's of no use after losing its state. |
+| `tasks` | Each has a `name` and a `cost` for one run. It may have a `period`, a `phase`, `devices`, a number of `standbys`, a `standby_cost` (its `cost` by default), a `warmup` (the runs for which it's of no use after losing its state), and a `warmup_cost` for each of those runs (its `cost` by default). |
 | `shed_order` | Every optional function, beginning with the first to go. |
 | `timing` | `silence` is how many cycles a computer goes unheard before it's given up, and `notice` is how many cycles ahead a plan is announced. Both are 3 by default. `expiry` is how long a task's state lasts, and is 10 × (`silence` + `notice`) by default. Each is at least 1. |
 | `search_steps` | How long the planner may search to settle whether something fits. The default is 200,000. |
@@ -52,6 +52,16 @@ A task is *due* when the cycle's number, divided by its `period` (1 by default),
 Work fits on a computer if it's within the budget in every cycle of the frame. A plan's loads, and the cost in an explanation, are those of the busiest cycle, and the report's highest loads are those actually flown. `schedule` shows each cycle of the frame.
 
 What happens in a due cycle stands until the next. So a fault between runs interrupts nothing by itself, and one missed run costs a whole period. Before it's first due, a task is served if the first plan keeps it. Lost state is reported as runs × `period` cycles.
+
+### The cost of warming up
+Each of a task's `warmup` runs costs `warmup_cost` in place of `cost`, on the computer that makes it. That may be higher or lower. A task that's warm from launch, takes over a warm state or is waiting for its state pays `cost`, and a standby pays `standby_cost`. The report's highest loads count warm-up runs. The loads in `plan`, `schedule` and the report's plans are those of warmed-up tasks.
+
+**A warm-up never takes a computer over its budget,** though plans don't normally keep room for one.
+
+- In a cycle whose work doesn't all fit, the computer takes it in order of rank, and leaves out what there's no room for ([src/workload.stet](src/workload.stet)). So a warm-up waits for higher-ranked work, and interrupts lower-ranked work. The report says "no room for capture on obc".
+- A costly warm-up has *stalled* if it has room in none of its due cycles, or if being left out costs the task its state ([src/stalls.stet](src/stalls.stet)). That prompts a plan "allowing for the warm-up of capture". It needs room for `warmup_cost` in every due cycle, beside the rest of the function and any other stalled warm-ups, and moves or sheds work as usual. Once the task is warm, another plan takes the room back, unless it has stalled three times on one computer with no change in that computer's group.
+
+So a function that can't warm up anywhere runs until it loses its state, and is then shed. `plan` and `survey` don't show that.
 
 ## Describe a scenario
 See [examples/bad-day.json](examples/bad-day.json). It has a number of `cycles`, counted from 0, and may have `faults`, a `loss_percent` for messages that are missed at random, and a `seed`. Each fault has a `type`, and begins `at` a cycle.
@@ -76,14 +86,14 @@ See [examples/bad-day.json](examples/bad-day.json). It has a number of `cycles`,
 A failed computer's tasks start elsewhere `silence` + `notice` + 1 cycles after it stops, which is 7 by default. A deaf computer that has already been planned without doesn't delay that. Other faults in those cycles may, and a link that changes in every cycle adds `silence` + 4. Warm-up is extra.
 
 ### Stepping in
-Once the faults stop changing, an essential function is served if any one working computer could run all of it beside the essential tasks that it's running, not counting standbys. The only exception is a search that gave up.
+Once the faults stop changing, an essential function is served if any one working computer could run all of it beside the essential tasks that it's running, not counting standbys. A warm-up that has stalled has to fit too. The only exception is a search that gave up.
 
 A computer that hears of nobody running such a function makes a plan that does ([src/rescue.stet](src/rescue.stet)). To make room, any plan may leave a function to computers outside it that run it, and the report gives that as the reason. If they then lose an essential one, it's taken back, with an interruption. Computers that know of each other step in one at a time.
 
 If one computer is unheard, and another fails or loses a link, the unheard one starts the lost essential tasks that it has room for. It does so within `silence` + `notice` + 6 cycles of the second fault, whichever comes first, which is 12 by default. Warm-up is extra. If it has to hand over a function that it's running, it also waits until the other copy will be warm.
 
 ### What periods add to those times
-Messages go in every cycle, and a plan starts on its announced cycle, wherever that is in the frame. A task then waits up to `period` - 1 more cycles to be due, and its warm-up takes `warmup` × `period` cycles. If it's still waiting for its state when it's due, it misses that run. A computer that's handing over a function keeps it until the other copy will be warm in every due cycle, which can take as long as that wait and warm-up.
+Messages go in every cycle, and a plan starts on its announced cycle, wherever that is in the frame. A task then waits up to `period` - 1 more cycles to be due, and its warm-up takes `warmup` × `period` cycles, or more if it has to wait for room. If it's still waiting for its state when it's due, it misses that run. A computer that's handing over a function keeps it until the other copy will be warm in every due cycle, which can take as long as that wait and warm-up.
 
 ### Repeated resets
 A computer is given up when it has restarted three times, with less than a *probation* from each restart to the next. It's taken back once it has stayed up for a whole probation. That's 5 × (`silence` + `notice`) cycles plus the longest `warmup` × `period`, or 38 on the sample. Two resets never set it off. The timeline says "obc-b gives up obc-a because of its repeated resets", and the others then plan as if they didn't hear it ([src/restarts.stet](src/restarts.stet)).
@@ -105,7 +115,7 @@ A state that its task last updated in cycle T can be used up to and including cy
 - A plan leaves no essential function to others where that would end up costing a later one that it keeps otherwise. [NOTES.md](NOTES.md) has the case.
 
 ## What's proved
-Of every plan ([src/guarantees.stet](src/guarantees.stet) has the exact terms):
+Of every plan ([src/guarantees.stet](src/guarantees.stet) has the exact terms), counting a task whose warm-up has stalled at its `warmup_cost`:
 - No computer is over its budget in any cycle, has a task or a standby whose devices it can't reach, or has two copies of one task.
 - Each task of a kept function has exactly one primary copy and the standbys that were kept for it, and no other task has any copy. Every other function, and every other standby of a kept one, is on the list of what's shed.
 - Work is shed for lack of room only if no seating at all fits it, cycle by cycle, beside the kept work that outranks it. The only other causes are that the search gave up on it, that it's optional and the search gave up on an essential function, or that it's left to others. The planner only leaves them functions that it's told they run.
@@ -113,7 +123,9 @@ Of every plan ([src/guarantees.stet](src/guarantees.stet) has the exact terms):
 
 Of every cycle of every flight, whatever the faults ([src/flight_rules.stet](src/flight_rules.stet)):
 - Any plan that a computer follows keeps all of those promises, however it arrived, and its cycle has come.
-- A working computer runs just what that plan gives it, less any task that isn't due, or has a device that it can't reach in that cycle. So it's never over its budget. One that's down, or has no plan, runs nothing.
+- A working computer runs just what that plan gives it, less any task that isn't due, or has a device that it can't reach in that cycle, or has no room. One that's down, or has no plan, runs nothing.
+- No computer is over its budget, with warm-up runs at `warmup_cost` and other runs at `cost`.
+- A copy is only left out for lack of room if its costliest run wouldn't fit beside the work of its rank or higher that's done there. So optional work never crowds out an essential task. If no warm-up costs more than its task's `cost`, nothing is left out.
 - A device gets a command from each copy of its task that's running and warmed up, and from nothing else, so only in the task's due cycles. If it gets any, it obeys exactly one copy, and never prefers one with an older plan.
 - No task runs on a state that has expired, going by the cycle that the state carries ([src/handover.stet](src/handover.stet)). That nothing but a run changes that cycle is tested, and so is the default `expiry`.
 
@@ -122,7 +134,7 @@ Where the proofs stop:
 - They end before the report is written, so they cover the cause that a plan records for shedding something, and not the work that the report blames.
 - A plan is proved right for the computers and links that its author counted on. That those are the working ones, and that any plan is ever made or arrives, is tested. So is whether others really run what it leaves to them.
 - They allow the search to give up on any question, and so to shed an essential function that would fit.
-- They take a computer's word for whether a copy is warmed up.
+- They take a computer's word for whether a copy is warmed up, or has stalled.
 - A computer doesn't check the plans that it's sent. The budget proof relies on a bus that loses messages but never alters them, as the simulated one does.
 
 ## What's checked as it runs
@@ -136,6 +148,8 @@ The program isn't proved never to stop on a bug, such as an index that's out of 
 - That when faults last for good, plans stop coming, and each function ends up served or shed. That the essential functions of a computer or a group that's in touch with no other are served, and that a group that's larger than any other ends up on a plan for just itself. The tests fly thousands of random cases of each.
 - That a lost essential function ends up served if any one computer has room for it, whichever computers hear which.
 - The rule for repeated resets.
+- That just a task's first `warmup` runs are charged as warm-ups, and that their cost changes nothing else in a flight until it would break a budget.
+- That a stalled warm-up ends up moved or shed, and that its room is taken back.
 - That no task is taken for lost or cold between its runs.
 - That a fault that keeps coming back doesn't stop essential tasks from being taken over, and that faults at launch have the same effect as later ones.
 - The limits above on how soon tasks start, and how long a task waits for its state and warms up.
