@@ -393,6 +393,7 @@ fn duties(craft: Craft, plan: Plan, me: Size, reachable: [Size]) -> List<Seat> {
 }
 
 fn due_in(craft: Craft, cycle: Int, take seats: List<Seat>) -> List<Seat> {
+  claim if planner.are_apart(old seats) { planner.are_apart(result) }
   claim every me: Size {
     if is_within_budget(craft, cycle, me, old seats) { is_within_budget(craft, cycle, me, result) }
   }
