@@ -115,26 +115,31 @@ A state that its task last updated in cycle T can be used up to and including cy
 - A plan leaves no essential function to others where that would end up costing a later one that it keeps otherwise. [NOTES.md](NOTES.md) has the case.
 
 ## What's proved
-Of every plan ([src/guarantees.stet](src/guarantees.stet) has the exact terms), counting a task whose warm-up has stalled at its `warmup_cost`:
+Work ranks in this order: essential functions, their standbys, optional functions, and then their standbys.
+
+Of every plan ([src/guarantees.stet](src/guarantees.stet) has the exact terms):
 - No computer is over its budget in any cycle, has a task or a standby whose devices it can't reach, or has two copies of one task.
 - Each task of a kept function has exactly one primary copy and the standbys that were kept for it, and no other task has any copy. Every other function, and every other standby of a kept one, is on the list of what's shed.
-- Work is shed for lack of room only if no seating at all fits it, cycle by cycle, beside the kept work that outranks it. The only other causes are that the search gave up on it, that it's optional and the search gave up on an essential function, or that it's left to others. The planner only leaves them functions that it's told they run.
+- Work is shed for lack of room only if no seating at all fits it, cycle by cycle, beside the kept work that outranks it. The only other causes are that the search gave up on it, that it's optional and the search gave up on an essential function, or that it's *left to others*, meaning computers outside the plan. The planner only leaves them functions that it's told they run.
 - There's optional work only if each essential function that's shed is left to others, or couldn't have run anyway: no placement of tasks fits it beside the kept essential functions that are listed before it.
 
 Of every cycle of every flight, whatever the faults ([src/flight_rules.stet](src/flight_rules.stet)):
 - Any plan that a computer follows keeps all of those promises, however it arrived, and its cycle has come.
-- A working computer runs just what that plan gives it, less any task that isn't due, or has a device that it can't reach in that cycle, or has no room. One that's down, or has no plan, runs nothing.
+- A working computer runs just what that plan gives it. It only skips a task that isn't due, can't reach a device, has no room or is waiting for its state. A computer that's down, or has no plan, runs nothing.
 - No computer is over its budget, with warm-up runs at `warmup_cost` and other runs at `cost`.
-- A copy is only left out for lack of room if its costliest run wouldn't fit beside the work of its rank or higher that's done there. So optional work never crowds out an essential task. If no warm-up costs more than its task's `cost`, nothing is left out.
+- If no warm-up costs more than its task's `cost`, a computer has room for all that its plan gives it.
+- On a computer that's short of room, lower-ranked work never crowds out a copy, so its optional work never crowds out an essential task. That's only proved where the copy's costliest run, warm-up or not, would fit beside the work of equal or higher rank there.
 - A device gets a command from each copy of its task that's running and warmed up, and from nothing else, so only in the task's due cycles. If it gets any, it obeys exactly one copy, and never prefers one with an older plan.
-- No task runs on a state that has expired, going by the cycle that the state carries ([src/handover.stet](src/handover.stet)). That nothing but a run changes that cycle is tested, and so is the default `expiry`.
+- No task runs on a state that has expired, going by the cycle that the state carries ([src/handover.stet](src/handover.stet)). It's only tested that nothing but a run changes that cycle, and that the limit is your `expiry` or its default.
 
 Where the proofs stop:
 - They begin once the files have been read. Of the reading, it's only proved that no two tasks share a device. Turning `shed_order` into ranks is tested.
 - They end before the report is written, so they cover the cause that a plan records for shedding something, and not the work that the report blames.
 - A plan is proved right for the computers and links that its author counted on. That those are the working ones, and that any plan is ever made or arrives, is tested. So is whether others really run what it leaves to them.
 - They allow the search to give up on any question, and so to shed an essential function that would fit.
-- They take a computer's word for whether a copy is warmed up, or has stalled.
+- In judging what fits a plan, they count all the stalled tasks at their `warmup_cost` at once, in every due cycle. So even an essential function may be shed when its tasks could have warmed up in turn.
+- They count a plan's other tasks at their `cost`. So a costly warm-up may crowd out an essential task for as long as it lasts, while optional work fills another computer that could have run that task.
+- They take a computer's word for whether a copy is warmed up, has stalled or is waiting for its state. That a wait or a warm-up ever ends isn't proved, and [REVIEWS.md](REVIEWS.md) has a flight in which warm-ups go on for ever.
 - A computer doesn't check the plans that it's sent. The budget proof relies on a bus that loses messages but never alters them, as the simulated one does.
 
 ## What's checked as it runs
