@@ -94,3 +94,72 @@ README.md or NOTES.md allows each of these. Each was seen, and could hurt a user
 - **Room that's kept after a third stall can shed an essential function for good,** though it fits beside the warmed-up task. One random flight did that, after three resets on a bus with one lasting fault.
 - **State isn't relayed.** A standby that had long been unable to hear its primary took over from nothing, though a third computer heard both.
 - **The search gives up often with mixed periods.** With 100 tasks at periods of 1 to 8 on overfull computers, it gave up on an essential function, and so all 35 optional ones were shed. The report says so.
+
+## 2027-01-08, a second review, of 8402e2e
+The code is as it was for the first review, so bugs 1 to 5 stand. This one looked elsewhere, with the built program and about 250,000 random flights. Apart from what's listed below, all of these held.
+
+- What becomes of a task's state, with standbys, periods and short expiries.
+- README.md's limits on how soon tasks start, and its rules for repeated resets and for handing over a function. The limits were tried with `silence` from 1 to 9 and `notice` from 1 to 15.
+- Rules 7 and 10 on 5 to 9 computers, with up to 22 faults, mostly on the bus. With `search_steps` from 0 to 10, plans still stopped. Nothing panicked with a `loss_percent` of up to 100.
+- Rule 14: 10,000 reports were the same as those of f0230ef, byte for byte.
+- On 5,000 spacecraft, the work and the figures that `plan` blames, against trying every placement, and that `schedule` and `survey` agree with it.
+- Odd scenarios and arguments. Plans for 300 tasks took under a second, a flight of 30 computers 3 s, and a million cycles of the sample 8 s.
+
+### Bugs
+The worst is first, and they're numbered on from the first review. Where there's only a scenario, the spacecraft is examples/satellite.json.
+
+#### 6. A running task loses its state between two regular runs, when the bus recovers
+```json
+{"computers": [{"name": "a", "budget": 100}, {"name": "b", "budget": 100}, {"name": "c", "budget": 100}],
+ "functions": [{"name": "attitude", "essential": true, "tasks": [
+   {"name": "estimate", "cost": 20, "standbys": 1, "period": 10, "warmup": 3}]}]}
+```
+```json
+{"cycles": 300, "faults": [{"type": "miss", "from": "b", "at": 100, "cycles": 65}, {"type": "reset", "computer": "a", "at": 101}]}
+```
+**Right:** attitude is out for 110-139, after the reset, and served from then on. Estimate runs warm on a in cycle 160, stays on a, and is next due in 170. README.md says that a state "never expires between two regular runs", and that only "a task with nothing better starts from nothing". If the `miss` lasts for 60 cycles, for 70 or for good, there's just that one interruption.
+
+**Seen:** attitude is out again for 170-199, with "estimate warming up (30)" and "having started from nothing in cycle 170". No fault is active then. Any `miss` of 61 to 69 cycles does it.
+
+#### 7. A computer that was given up is taken back without having stayed up
+```json
+{"cycles": 100, "faults": [
+  {"type": "reset", "computer": "obc-a", "at": 10}, {"type": "reset", "computer": "obc-a", "at": 14},
+  {"type": "reset", "computer": "obc-a", "at": 18}, {"type": "reset", "computer": "obc-a", "at": 22, "cycles": 35}]}
+```
+**Right:** obc-a is given up in cycle 20, and no essential function needs it. It restarts in 57, so it's planned without until 95 at least. README.md says "It's taken back once it has stayed up for a whole probation", which is 38 cycles. With a last reset of 34 cycles, it does wait that long.
+
+**Seen:** in cycle 59, "obc-b announces plan 3 for cycle 62, with everything working". By then obc-a has been up for two cycles, and for no more than three in a row since cycle 10.
+
+#### 8. The timeline doesn't say why a computer is given up for the second time
+```json
+{"cycles": 130, "faults": [
+  {"type": "reset", "computer": "obc-a", "at": 10}, {"type": "reset", "computer": "obc-a", "at": 14},
+  {"type": "reset", "computer": "obc-a", "at": 18}, {"type": "fail", "computer": "payload", "at": 55},
+  {"type": "reset", "computer": "obc-a", "at": 100}, {"type": "reset", "computer": "obc-a", "at": 104},
+  {"type": "reset", "computer": "obc-a", "at": 108}]}
+```
+**Right:** obc-a is taken back in cycle 62, so cycle 110 has "obc-b gives up obc-a because of its repeated resets", as README.md says. It does have that line if payload doesn't fail.
+
+**Seen:** the only such line is in cycle 20. Plan 4 is "without obc-a, payload" and sheds downlink, though obc-a is up and heard, and nothing says why it's left out.
+
+#### 9. A loose link delays a takeover by one cycle more than README.md says
+```json
+{"cycles": 40, "faults": [{"type": "fail", "computer": "obc-a", "at": 10},
+  {"type": "cut", "computer": "payload", "device": "magnetometer", "at": 13, "cycles": 1},
+  {"type": "cut", "computer": "payload", "device": "magnetometer", "at": 15, "cycles": 1},
+  {"type": "cut", "computer": "payload", "device": "magnetometer", "at": 17, "cycles": 1},
+  {"type": "cut", "computer": "payload", "device": "magnetometer", "at": 19, "cycles": 1},
+  {"type": "cut", "computer": "payload", "device": "magnetometer", "at": 21, "cycles": 1}]}
+```
+**Right:** attitude is out for at most 14 cycles: the usual 7, and `silence` + 4 for "a link that changes in every cycle". It's 14 if the link starts changing a cycle sooner.
+
+**Seen:** "attitude 10-24 15 obc-a down (15)". Of 8,000 random flights with a loose link, 269 were late. The 200 that I measured were each late by one cycle, and in most of them the link had been changing since well before the failure.
+
+### For the owner to decide
+README.md or NOTES.md allows each of these. Each was seen, and could hurt a user.
+
+- **A short fault between two runs can cost a whole warm-up.** A task on the only computer had a `period` of 100 and a `warmup` of 5, and its link was cut for cycles 10-13. It was shed for four cycles in which it wasn't due, which dropped its state, so it was out for 100-599. README.md's "a fault between runs interrupts nothing by itself" doesn't prepare a reader for that.
+- **A standby can't save the state of a slow task that misses one run.** The default `expiry` of 60 takes no account of periods. With that task and a healthy standby, a reset of one cycle in cycle 100 cost 600 cycles. Should `check` warn of it?
+- **A standby prefers an old state to the warm one that it's being sent,** until the old one expires. Take bug 6's spacecraft with no period and a `warmup` of 20, and let its `miss` last for good. If a and c fail in cycle 158, b starts from nothing, though it has just heard a warm state. If they fail in 161, it needs no warm-up.
+- **One deaf computer can lose an essential function for good.** Two essential tasks, of 60 and 50, ran on two budgets of 100. The computer that alone reached the second's device went deaf, and shed it to run a second copy of the first, which had never stopped.
