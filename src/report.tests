@@ -1,6 +1,7 @@
 import ./flights { fault }
 import ./samples {
-  pair_and_bystander, parse, steering_pair, trio, with_costly_turns, with_understudy,
+  pair_and_bystander, parse, steering_pair, trio, with_costly_turns, with_long_warmup,
+  with_two_warmups, with_understudy,
 }
 import ./scenario { Fault }
 
@@ -847,6 +848,146 @@ test "warm-up runs that take turns are charged in their own cycles" {
 
     Totals
       highest load in a cycle: obc 15/100, payload 60/200
+      bus messages missed: 0
+      commands that a device refused from a second copy of its task: 0
+
+    """
+}
+
+fn reset_of(computer: Size, cycles: craft.SomeCycles) -> Scenario {
+  Scenario { cycles, faults: [fault(:down(computer), 10, 1)] }
+}
+
+test "a task that no other computer could run waits for the warm-up that crowds it out" {
+  var sample = with_long_warmup()
+  sample.tasks[1].devices = [1]
+  expect run(sample, reset_of(0, 1000)) == """
+    Functions
+      function  kind       served     interruptions  longest  at the end
+      attitude  essential  499/1000   1              501      served
+      command   essential  499/1000   1              501      served
+      science   optional   1000/1000  0              0        served
+
+    Interruptions
+      function  cycles  length  why
+      attitude  10-510  501     a down (1), estimate warming up (500)
+      command   10-510  501     a down (1), no room for uplink on a (500)
+
+    Timeline
+      10   a goes down
+      11   a restarts with its memory wiped
+      11   plan 1 takes effect on a, 11 cycles after it began
+      511  estimate runs on a, having started from nothing in cycle 11
+      511  uplink runs on a, having started from nothing in cycle 511
+
+    Plan 1, from cycle 0, with everything working
+      a  40/100  estimate, uplink
+      b  90/100  sample
+      sheds nothing
+
+    Totals
+      highest load in a cycle: a 90/100, b 90/100
+      bus messages missed: 0
+      commands that a device refused from a second copy of its task: 0
+
+    """
+}
+
+test "so does any task, if the warm-up is over within `notice` cycles" {
+  var sample = with_long_warmup()
+  sample.tasks[0].warmup = 2
+  expect run(sample, reset_of(0, 1000)) == """
+    Functions
+      function  kind       served     interruptions  longest  at the end
+      attitude  essential  997/1000   1              3        served
+      command   essential  997/1000   1              3        served
+      science   optional   1000/1000  0              0        served
+
+    Interruptions
+      function  cycles  length  why
+      attitude  10-12   3       a down (1), estimate warming up (2)
+      command   10-12   3       a down (1), no room for uplink on a (2)
+
+    Timeline
+      10  a goes down
+      11  a restarts with its memory wiped
+      11  plan 1 takes effect on a, 11 cycles after it began
+      13  estimate runs on a, having started from nothing in cycle 11
+      13  uplink runs on a, having started from nothing in cycle 13
+
+    Plan 1, from cycle 0, with everything working
+      a  40/100  estimate, uplink
+      b  90/100  sample
+      sheds nothing
+
+    Totals
+      highest load in a cycle: a 90/100, b 90/100
+      bus messages missed: 0
+      commands that a device refused from a second copy of its task: 0
+
+    """
+}
+
+test "a long warm-up that just fills the budget prompts no plan" {
+  var sample = with_long_warmup()
+  sample.tasks[0].warmup_cost = 80
+  expect run(sample, reset_of(0, 1000)) == """
+    Functions
+      function  kind       served     interruptions  longest  at the end
+      attitude  essential  499/1000   1              501      served
+      command   essential  999/1000   1              1        served
+      science   optional   1000/1000  0              0        served
+
+    Interruptions
+      function  cycles  length  why
+      attitude  10-510  501     a down (1), estimate warming up (500)
+      command   10-10   1       a down (1)
+
+    Timeline
+      10   a goes down
+      11   a restarts with its memory wiped
+      11   plan 1 takes effect on a, 11 cycles after it began
+      11   uplink runs on a, having started from nothing in cycle 11
+      511  estimate runs on a, having started from nothing in cycle 11
+
+    Plan 1, from cycle 0, with everything working
+      a  40/100  estimate, uplink
+      b  90/100  sample
+      sheds nothing
+
+    Totals
+      highest load in a cycle: a 100/100, b 90/100
+      bus messages missed: 0
+      commands that a device refused from a second copy of its task: 0
+
+    """
+}
+
+test "after a short reset, a function's tasks warm up in turn with no plan" {
+  expect run(with_two_warmups(), reset_of(1, 500)) == """
+    Functions
+      function  kind       served   interruptions  longest  at the end
+      power     essential  500/500  0              0        served
+      attitude  essential  495/500  1              5        served
+
+    Interruptions
+      function  cycles  length  why
+      attitude  10-14   5       b down (1), estimate warming up (2), steer warming up (2)
+
+    Timeline
+      10  b goes down
+      11  b restarts with its memory wiped
+      11  plan 1 takes effect on b, 11 cycles after it began
+      13  estimate runs on b, having started from nothing in cycle 11
+      15  steer runs on b, having started from nothing in cycle 13
+
+    Plan 1, from cycle 0, with everything working
+      a  50/100  charge
+      b  40/100  estimate, steer
+      sheds nothing
+
+    Totals
+      highest load in a cycle: a 50/100, b 80/100
       bus messages missed: 0
       commands that a device refused from a second copy of its task: 0
 

@@ -168,3 +168,28 @@ pub fn with_costly_turns() -> Craft {
         {"name": "transmit", "cost": 30, "devices": ["x-band"], "period": 2, "phase": 1, "warmup": 1, "warmup_cost": 45}]}]}
     `)
 }
+
+// a runs `estimate` and `uplink`, but has no room for `uplink` during a warm-up. b runs `sample`.
+pub fn with_long_warmup() -> Craft {
+  parse(`
+    {"computers": [{"name": "a", "budget": 100, "devices": ["tracker", "radio"]}, {"name": "b", "budget": 100}],
+    "functions": [
+      {"name": "attitude", "essential": true, "tasks": [
+        {"name": "estimate", "cost": 20, "devices": ["tracker"], "warmup": 500, "warmup_cost": 90}]},
+      {"name": "command", "essential": true, "tasks": [{"name": "uplink", "cost": 20}]},
+      {"name": "science", "tasks": [{"name": "sample", "cost": 90}]}],
+    "shed_order": ["science"]}
+    `)
+}
+
+// b runs `estimate` and `steer`, and can warm them up in turn. a has no room to warm up either.
+pub fn with_two_warmups() -> Craft {
+  parse(`
+    {"computers": [{"name": "a", "budget": 100, "devices": ["battery"]}, {"name": "b", "budget": 100}],
+    "functions": [
+      {"name": "power", "essential": true, "tasks": [{"name": "charge", "cost": 50, "devices": ["battery"]}]},
+      {"name": "attitude", "essential": true, "tasks": [
+        {"name": "estimate", "cost": 20, "warmup": 2, "warmup_cost": 60},
+        {"name": "steer", "cost": 20, "warmup": 2, "warmup_cost": 60}]}]}
+    `)
+}
