@@ -993,3 +993,57 @@ test "after a short reset, a function's tasks warm up in turn with no plan" {
 
     """
 }
+
+test "a running task keeps its state when a standby with an old one is heard again" {
+  sample = parse(`
+    {"computers": [{"name": "a", "budget": 100}, {"name": "b", "budget": 100}, {"name": "c", "budget": 100}],
+    "functions": [{"name": "attitude", "essential": true, "tasks": [
+      {"name": "estimate", "cost": 20, "standbys": 1, "period": 10, "warmup": 3}]}]}
+    `)
+  length = craft.SomeCycles(each(61..=69))
+  faults = [fault(:miss(1, none), 100, length), fault(:down(0), 101, 1)]
+  expect run(sample, Scenario { cycles: 300, faults }) == """
+    Functions
+      function  kind       served   interruptions  longest  at the end
+      attitude  essential  270/300  1              30       served
+
+    Interruptions
+      function  cycles   length  why
+      attitude  110-139  30      estimate warming up (30)
+
+    Timeline
+      100  the bus starts losing all messages from b
+      101  a goes down
+      102  a restarts with its memory wiped
+      102  plan 1 takes effect on a, 102 cycles after it began
+      103  c announces plan 2 for cycle 106, without b
+      106  plan 2 takes effect on a, c
+      140  estimate runs on a, having started from nothing in cycle 110
+      {100 + length}  the bus stops losing all messages from b
+      {101 + length}  a announces plan 3 for cycle {104 + length}, with everything working
+      {104 + length}  plan 3 takes effect on a, b, c
+
+    Plan 1, from cycle 0, with everything working
+      a  20/100  estimate
+      b  20/100  estimate (standby)
+      c  0/100
+      sheds nothing
+
+    Plan 2, from cycle 106, without b
+      a  20/100  estimate
+      c  20/100  estimate (standby)
+      sheds nothing
+
+    Plan 3, from cycle {104 + length}, with everything working
+      a  20/100  estimate
+      b  0/100
+      c  20/100  estimate (standby)
+      sheds nothing
+
+    Totals
+      highest load in a cycle: a 20/100, b 20/100, c 20/100
+      bus messages missed: {2 * length - 1}
+      commands that a device refused from a second copy of its task: 0
+
+    """
+}
