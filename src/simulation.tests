@@ -824,6 +824,39 @@ test "with no faults, each kept task works in every due cycle, however short the
   }
 }
 
+test "whatever goes wrong, a task that stays where it is and misses no run is never set back" {
+  set_time_limit(120s)
+  var checked = 0
+  for seed in 0..2000 {
+    var rng = random.new(seed), sample = random_spacecraft(edit rng)
+    sample = with_random_periods(sample, edit rng)
+    sample.timing.expiry = craft.SomeCycles(1 + rng.below(15))
+    if rng.below(2) == 0 { sample = with_random_warmup_costs(sample, edit rng) }
+    faults = random_faults(edit rng, sample)
+    scenario = Scenario { cycles: 70, faults, loss_percent: Percent(rng.below(2) * 50), seed }
+
+    var last_runs = Map<(Size, Size), State>()  // by computer and task
+    for snapshot in flight(sample, scenario) {
+      last_runs.retain(((me, task), _) => snapshot.turns[me]?.plan?.primary_of(task) == me)
+      for turn in snapshot.turns.filter_map(each => each) {
+        for job in turn.jobs.filter(each => each.activity is :warming_up | :working(_)) {
+          (me, task) = (job.seat.computer, job.seat.task)
+          state = turn.frame.states[task] else panic("a task that ran has a state")
+          if last_runs.get((me, task)) is some(last)
+              and last.updated + sample.tasks[task].cadence.period == snapshot.cycle {
+            expect (seed, state.runs > last.runs) == (seed, true)
+            checked += 1
+          }
+
+          last_runs[(me, task)] = state
+        }
+      }
+    }
+  }
+
+  expect checked > 10_000
+}
+
 // The task and the new state of each copy that ran.
 fn states_made(snapshot: Snapshot) -> List<(Size, State)> {
   snapshot.turns.filter_map(turn => turn).flat_map(turn => {
