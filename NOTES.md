@@ -12,7 +12,7 @@
 - **Must a majority agree on a plan?** No, since the last computer has to carry on alone. So while the bus is split, each side follows its own plan, and each device chooses between them.
 - **Can every computer be sure to switch in the same cycle?** Not on a bus that loses messages. One that misses every announcement switches as soon as it hears, and the report says how late it was.
 - **What if leaving a function to others would cost a later essential one?** The room could go to a larger function, which then pushes out a later one that the plan would otherwise keep. That would break rule 8, and passing over the larger one would break rule 5. So there the plan keeps what it would with no others, and a lost function may stay unserved for the sake of one that others run.
-- **Which of two states is the better?** Of those that haven't expired, the one that has had more runs, even over one that started afresh and was updated later.
+- **Which of two states is the better?** Of those that haven't expired, the one that has had more runs, even over one that started afresh and was updated later. But one that will expire before the task is next due never replaces one that won't.
 - **Should a link that keeps dropping be given up, as a computer that keeps resetting is?** It isn't. One that's only ever lost for one cycle at a time prompts no plan.
 
 ## Rules that must always hold
@@ -29,7 +29,8 @@
 11. A task runs and commands its devices only in its due cycles, whatever the faults and plans.
 12. Nothing is shed for lack of room that would fit cycle by cycle.
 13. Every run is charged once: a warm-up run at `warmup_cost`, and any other at `cost`.
-14. A spacecraft that gives no `warmup_cost` reports exactly as it did before there was one.
+14. A spacecraft that gives no `warmup_cost` reports exactly as it did before there was one, except where that would break rule 15.
+15. A warm task that stays on its computer, with no reset and no missed run, stays warm unless it's shed.
 
 ## Other rules
 - Cycle 0 starts with the first plan in force, its tasks warmed up, and all the computers in touch.

@@ -45,9 +45,31 @@ pub fn Slot.want(edit self, cycle: Int) {
   if self == :unused { self = :awaited(cycle) }
 }
 
-// Another computer has sent its state. The one that's further on is kept, so a late or repeated
-// message never sets a task back.
-pub fn Slot.offer(edit self, offered: State) {
+// A state that another computer has sent, unless it has expired. Nor can it stand in for this one
+// if only this one will last until the task is next due.
+pub fn Slot.if_usable(self, sent: State?, cycle: Int, task: Task, timing: Timing) -> State? {
+  state = try sent
+  needed_in = if @state_when_due(cycle, task, timing) is none {
+    cycle
+  } else {
+    task.cadence.next_due(cycle)
+  }
+
+  state.unless_expired(needed_in, task.cadence.period, timing)
+}
+
+// Takes in what one frame has of the task's state.
+pub fn Slot.receive(edit self, sent: State?, cycle: Int, task: Task, timing: Timing) {
+  claim if (old self).is_warm(cycle, task, timing) { @is_warm(cycle, task, timing) }
+  claim if (old self).is_fresh(cycle, task.cadence.period, timing) {
+    @is_fresh(cycle, task.cadence.period, timing)
+  }
+
+  if @if_usable(sent, cycle, task, timing) is some(state) { @offer(state) }
+}
+
+// The state that's further on is kept, so a late or repeated message never sets a task back.
+fn Slot.offer(edit self, offered: State) {
   claim self == old self or self == :held(offered)
 
   match self {

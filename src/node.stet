@@ -311,22 +311,18 @@ fn Node.take_in_states(
   claim @has_fresh_states(craft, cycle)
 
   mine = @agenda.plans.flat_map(plan => plan.seats_on(@me))
-  for task, edit slot in @slots {
-    period = craft.tasks[task].cadence.period
-    slot.expire(cycle, period, craft.timing)
-    if mine.any(seat => seat.task == task) {
+  for at, edit slot in @slots {
+    task = craft.tasks[at]
+    slot.expire(cycle, task.cadence.period, craft.timing)
+    if mine.any(seat => seat.task == at) {
       slot.want(cycle)
-      for frame in inbox {
-        if frame.states[task]?.unless_expired(cycle, period, craft.timing) is some(state) {
-          slot.offer(state)
-        }
-      }
+      for frame in inbox { slot.receive(frame.states[at], cycle, task, craft.timing) }
     } else if slot != :unused {
       // A task that's shed starts from nothing if it returns.
-      if @agenda.plans.all(plan => plan.primary_of(task) is none) { slot = :unused }
-      primary = in_force?.primary_of(task)
-      theirs = inbox.first_where(frame => frame.status.sender == primary)?.states[task]
-      slot.hand_over(theirs?.unless_expired(cycle, period, craft.timing))
+      if @agenda.plans.all(plan => plan.primary_of(at) is none) { slot = :unused }
+      primary = in_force?.primary_of(at)
+      theirs = inbox.first_where(frame => frame.status.sender == primary)?.states[at]
+      slot.hand_over(slot.if_usable(theirs, cycle, task, craft.timing))
     }
   }
 }

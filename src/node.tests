@@ -101,6 +101,22 @@ test "a task's state is sent until its new primary has it, whoever else does" {
     is none
 }
 
+test "a new primary hasn't caught up if its state will expire before the task is due" {
+  snap: Size = 1
+  var sample = trio()
+  sample.tasks[snap].cadence = Cadence { period: 10 }
+  var node = Node.launch(sample, 1, first_plan(sample))
+  state = node.step(sample, 0, [0, 1], []).frame.states[snap]
+  moved = Frozen.of(Plan {
+    ..plan_without([1], 1).into_owned(),
+    survivors: planner.survivors_without(sample, []),
+  })
+
+  (updated, expected) = each((-60, state), (-59, none))
+  inbox = [frame_from(2, [moved], [none, State { born: -1, runs: 500, updated }])]
+  expect state is not none and node.step(sample, 1, [0, 1], inbox).frame.states[snap] == expected
+}
+
 test "a restarted computer that has to plan leaves the tasks where the others' plan has them" {
   var node = Node.boot(trio(), 0, 20)
   theirs = plan_without([0], 9)
