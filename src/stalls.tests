@@ -92,6 +92,32 @@ test "a function is shed if its tasks' warm-ups would keep costing each other th
   expect ends_up_served(sample, reset(), 1)
 }
 
+// Only obc has room for any task, and each of the warm-ups outlasts the other task's state.
+fn rival_warmups() -> Craft {
+  parse(`
+    {"computers": [{"name": "obc", "budget": 100, "devices": ["tracker", "radio"]}, {"name": "spare", "budget": 10}],
+    "functions": [
+      {"name": "attitude", "essential": true, "tasks": [
+        {"name": "estimate", "cost": 20, "devices": ["tracker"], "warmup": 70, "warmup_cost": 90},
+        {"name": "calibrate", "cost": 20, "warmup": 70, "warmup_cost": 90}]},
+      {"name": "command", "essential": true, "tasks": [{"name": "uplink", "cost": 20, "devices": ["radio"]}]}]}
+    `)
+}
+
+fn unheard_reset() -> Scenario {
+  Scenario { cycles: 500, faults: [fault(:miss(0, none), 10), fault(:down(0), 10, 1)] }
+}
+
+test "a computer that nobody hears sheds such a function too, and says why" {
+  sample = rival_warmups()
+  snapshots = flight(sample, unheard_reset())
+  expect obstacles(sample, snapshots, 1)[200..].all(found => found is none)
+  expect obstacles(sample, snapshots, 0)[200..].all(found => found == :shed)
+  expect report.run(sample, unheard_reset()).contains(
+    "sheds attitude (ESSENTIAL): it doesn't fit even alone (cost 110 with estimate warming up, budget 100 on obc)"
+  )
+}
+
 test "a stall on one side of a split bus doesn't cost the other side's warm copy when it heals" {
   sample = cramped_pair(101)
   trouble = each(scenario.Trouble.miss(none, none), :miss(0, 1), :miss(1, 0))
