@@ -1,6 +1,7 @@
 // Simulated flights that several modules' tests use.
 import random
-import ./craft { Craft, Cycles, SomeCycles, Timing, positions }
+import ./cadence { Cadence }
+import ./craft { Craft, Cycles, Function, Load, SomeCycles, Timing, positions }
 import ./node
 import ./samples { random_craft }
 import ./scenario { Fault, Scenario, Trouble }
@@ -115,4 +116,44 @@ pub fn random_crowded_spacecraft(edit rng: random.Rng) -> Craft {
   for at, edit function in sample.functions { function.is_essential = at < 4 }
   for edit computer in sample.computers { computer.devices.retain(_ => rng.below(4) > 0) }
   sample
+}
+
+// One with larger functions, whose tasks are cheap to run but slow and costly to warm up.
+pub fn random_slow_starter(edit rng: random.Rng) -> Craft {
+  var sample = random_spacecraft(edit rng, max_computers: 4)
+  (first_size, second_size) = (1 + rng.below(3), 1 + rng.below(2))
+  for at, edit task in sample.tasks {
+    task.function = if at < first_size { 0 } else if at < first_size + second_size { 1 } else { 2 }
+    task.cost = Load(1 + rng.below(if task.function == 2 { 9 } else { 4 }))
+    task.warmup = Cycles([0, 2, 5, 20][rng.below(4)])
+    task.warmup_cost = Load(task.cost + rng.below(8))
+    if rng.below(2) == 0 { task.devices = [] }
+  }
+
+  essential_count = 1 + rng.below(3)
+  sample.functions = positions(Size(sample.tasks[4].function + 1))
+    .map(at => Function { name: "f{at}", is_essential: at < essential_count })
+  if rng.below(3) == 0 {
+    for edit task in sample.tasks {
+      period = 1 + rng.below(3)
+      task.cadence = Cadence { period: SomeCycles(period), phase: Cycles(rng.below(period)) }
+    }
+  }
+
+  if rng.below(2) == 0 { sample.timing.expiry = SomeCycles(1 + rng.below(10)) }
+  sample
+}
+
+// A reset leaves a computer's tasks cold. Either nobody hears that computer from then on, or there
+// are faults of one of the three kinds above.
+pub fn random_faults_and_reset(edit rng: random.Rng, sample: Craft) -> List<Fault> {
+  (computer, at) = (Size(rng.below(sample.computers.size)), Cycles(rng.below(40)))
+  faults: List<Fault> = match rng.below(4) {
+    0 => [fault(:miss(computer, none), at)]
+    1 => random_faults(edit rng, sample)
+    2 => random_split(edit rng, sample)
+    else => random_lasting_faults(edit rng, sample)
+  }
+
+  faults + [fault(:down(computer), at, SomeCycles([1, 15][rng.below(2)]))]
 }

@@ -1,7 +1,8 @@
 import ./cadence { Cadence }
 import ./flights {
   fault, flight, obstacle, obstacles, random_crowded_spacecraft, random_faults,
-  random_lasting_faults, random_spacecraft, random_split, resets,
+  random_faults_and_reset, random_lasting_faults, random_slow_starter, random_spacecraft,
+  random_split, resets,
 }
 import ./handover { State }
 import ./planner
@@ -982,6 +983,33 @@ test "once the faults stop, no room is kept for a task that's warm, and nothing 
       expect turn.plan == turns[0].plan
       expect turn.jobs.all(job => job.activity is :working(_) | :standing_by)
       expect turn.jobs.all(job => not planner.has_stalled(plan.survivors, job.seat.task))
+    }
+  }
+}
+
+// The last 60 cycles of a flight, long after its faults have stopped changing.
+fn slow_starter_at_rest(seed: Size) -> (Craft, List<Snapshot>) {
+  var rng = random.new(seed)
+  sample = random_slow_starter(edit rng)
+  scenario = Scenario { cycles: 600, faults: random_faults_and_reset(edit rng, sample) }
+  (sample, copy flight(sample, scenario).last_items(60))
+}
+
+// In these flights, a task loses its state for lack of room, on a computer that was left out.
+const futile_seeds: List<Size> = [1081, 4007, 13010, 18131, 19065]
+
+test "whatever faults last, plans stop, and every warm-up finishes or is shed" {
+  set_time_limit(120s)
+  for seed in positions(1000) + futile_seeds {
+    (sample, late) = slow_starter_at_rest(seed)
+    turns = late.flat_map(snapshot => snapshot.turns.filter_map(turn => turn))
+    if turns.is_empty() { continue }
+    expect (seed, turns.count(turn => turn.announced is not none)) == (seed, 0)
+    expect (seed, turns.count(turn => turn.jobs.any(job => job.activity == :warming_up)))
+      == (seed, 0)
+    for at in positions(sample.functions.size) {
+      found = obstacles(sample, late, at)[59] else continue
+      expect (seed, found) == (seed, :shed)
     }
   }
 }
