@@ -22,7 +22,7 @@
 4. A device obeys only one copy of its task in a cycle.
 5. Functions are shed whole and in the declared order, and the report explains each one.
 6. No computer switches to a plan before its numbered cycle, and once the faults stop, all the survivors follow one plan.
-7. Once the faults stop changing, even if some last for good, new plans stop coming, and no function waits for ever on a failed computer. It's moved, or shed and explained.
+7. Once the faults stop changing, even if some last for good, new plans stop coming, every warm-up finishes or is shed, and no function waits for ever on a failed computer. It's moved, or shed and explained.
 8. By then, if a working computer is in touch both ways with no other, every essential function that it would keep as the last computer is served somewhere.
 9. No task ever runs on a state that has expired.
 10. Once the faults stop changing, an essential function is served if any one working computer could run all of it beside the essential tasks that it's running, not counting standbys, unless the search gave up.
@@ -43,6 +43,7 @@
 - A new plan leaves tasks where they are if it easily can, so they don't move back to a computer that returns. Shed work returns when there's room for it.
 - A computer drops a task's state once all the plans that it has shed the task. So the task starts from nothing when it returns, unless a computer that was left out still has its state, or its return was announced before it stopped.
 - A computer that nobody hears is planned without. It carries on with its last plan, so a function may be served while the newest plan sheds it.
+- A computer that no leader plans for steps in when lack of room costs one of its tasks with a costly warm-up its state. A warm-up that never has room there costs nothing, so it just waits, and is reported as shed unless another computer runs it.
 - A computer that steps in plans for its group, less any that another leader has. A follower lets its leader go first, and then plans for itself alone. It stays on its own until it's planned for again.
 - A plan still takes on work that others run, where no other essential function needs the room. Functions are left to others whole, and only the side that gives way says so of optional ones. Nothing is left to a computer that keeps resetting.
 - Of two leaders that are out of touch, only one with a larger group replaces the other's newer plan. But a leader that has lost touch with its followers has no such say, and its plan is replaced.

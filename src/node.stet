@@ -10,7 +10,7 @@ import ./plans { Agenda, Plan, PlanId }
 import ./rescue { Rescue }
 import ./restarts { Restarts, Streak }
 import ./roster { Roster, Status }
-import ./stalls { Stalls }
+import ./stalls { Stall, Stalls }
 import ./workload { Activity, Job }
 
 // What a computer broadcasts at the end of every cycle. Each frame repeats all that the others
@@ -445,18 +445,24 @@ fn Node.perform(edit self, craft: Craft, cycle: Int, job: Job) {
 
 fn Node.note_stalls(edit self, craft: Craft, cycle: Int, group: [Size], mine: [Seat], jobs: [Job]) {
   found = jobs
-    .filter(job => job.activity == :crowded_out and @has_stalled(craft, cycle, mine, job.seat))
-    .map(job => job.seat.task)
+    .filter(job => job.activity == :crowded_out)
+    .filter_map(job => @stall_of(craft, cycle, mine, job.seat))
   @stalls.update(group, found, task => has_warm_copy(craft, cycle, @slots, @hearsay, task))
 }
 
-// Whether waiting may never get a copy that was crowded out through its warm-up. Either the wait
-// costs it its state, or there will be no more room later.
-fn Node.has_stalled(self, craft: Craft, cycle: Int, mine: [Seat], seat: Seat) -> Bool {
+// A copy that was crowded out has stalled if waiting may never get it through its warm-up.
+fn Node.stall_of(self, craft: Craft, cycle: Int, mine: [Seat], seat: Seat) -> Stall? {
   task = craft.tasks[seat.task]
-  if seat.role == :standby or not task.has_costly_warmup() { return false }
+  if seat.role == :standby or not task.has_costly_warmup() { return none }
   slot = @slots[seat.task]
-  if slot is :held(_) and slot.state_when_due(cycle + 1, task, craft.timing) is none { return true }
-  not has_warm_copy(craft, cycle, @slots, @hearsay, seat.task)
-    and workload.never_has_room(craft, mine, seat)
+  if slot is :held(_) and slot.state_when_due(cycle + 1, task, craft.timing) is none {
+    return Stall { task: seat.task, symptom: :lost_state }
+  }
+
+  if has_warm_copy(craft, cycle, @slots, @hearsay, seat.task)
+      or not workload.never_has_room(craft, mine, seat) {
+    return none
+  }
+
+  Stall { task: seat.task, symptom: :no_room }
 }

@@ -1,4 +1,5 @@
-// How a computer decides to step in for an essential function that nobody is running.
+// How a computer decides to step in for an essential function that nobody is running, or for a
+// warm-up of its own that no leader will see to.
 import ./cadence { Demand, peak_load }
 import ./coverage { Coverage }
 import ./craft { Craft, positions }
@@ -32,8 +33,14 @@ pub fn Rescue.update(
   words: [Frozen<Word>],
   is_left_out: Bool,
 ) -> List<Survivor>? {
-  at_risk = functions_at_risk(craft, roster, own, words, is_left_out)
-  team = @able_team(craft, cycle, roster, own, words, at_risk) else {
+  needed: List<Survivor>? = if is_stuck(own) and is_leaderless(roster, own, is_left_out) {
+    team_of(roster, own)
+  } else {
+    at_risk = functions_at_risk(craft, roster, own, words, is_left_out)
+    @able_team(craft, cycle, roster, own, words, at_risk)
+  }
+
+  team = needed else {
     // Time that's spent waiting to hear the others' plan for a change counts too.
     is_waiting = own.standing == :unsure and roster.defers_only_to_outsiders(own.plan)
     @waited = if is_waiting { @waited + 1 } else { 0 }
@@ -57,6 +64,35 @@ pub fn Rescue.update(
   team
 }
 
+// No leader is going to make this computer another plan.
+fn is_leaderless(roster: Roster, own: Status, is_left_out: Bool) -> Bool {
+  is_left_out or roster.defers_only_to_outsiders(own.plan)
+}
+
+// The computers that this one may plan for.
+fn team_of(roster: Roster, own: Status) -> List<Survivor> {
+  if is_follower(roster, own) {
+    roster.group.filter(member => member.computer == own.sender)
+  } else {
+    roster.unclaimed()
+  }
+}
+
+fn is_follower(roster: Roster, own: Status) -> Bool {
+  own.standing != :current and roster.defers_to_a_member(own.plan)
+}
+
+// Without a new plan, one of its tasks may go on warming up for ever.
+fn is_stuck(own: Status) -> Bool {
+  own.stalls.any(stall => {
+    plan = own.newest_plan() else return false
+    stall.symptom == :lost_state
+      and plan.primary_of(stall.task) == own.sender
+      and not stall.is_over
+      and not planner.has_stalled(plan.survivors, stall.task)
+  })
+}
+
 // The essential functions that no leader is going to give this computer if they're lost.
 fn functions_at_risk(
   craft: Craft,
@@ -77,11 +113,11 @@ fn functions_at_risk(
       .map(shed => shed.want.function_in(craft))
   }
 
-  if not is_left_out and not roster.defers_only_to_outsiders(own.plan) { return [] }
+  if not is_leaderless(roster, own, is_left_out) { return [] }
   positions(craft.functions.size).filter(function => craft.functions[function].is_essential)
 }
 
-// The computers that this one may plan for, if they could restore one of those functions.
+// Its team, if that could restore one of those functions.
 fn Rescue.able_team(
   edit self,
   craft: Craft,
@@ -92,19 +128,13 @@ fn Rescue.able_team(
   at_risk: [Size],
 ) -> List<Survivor>? {
   if at_risk.is_empty() { return none }
-  is_follower = own.standing != :current and roster.defers_to_a_member(own.plan)
-  team = if is_follower {
-    roster.group.filter(member => member.computer == own.sender)
-  } else {
-    roster.unclaimed()
-  }
-
+  team = team_of(roster, own)
   covered = Coverage(craft, team, cycle + patience + craft.timing.notice, own, words)
   lost = at_risk.filter(function => covered.is_lost(craft, function))
   if lost.is_empty() { return none }
 
   // Where the search gave up for this team, or for its leader's, room alone is no reason to retry.
-  was_tried = is_follower or own.newest_plan()?.survivors == team
+  was_tried = is_follower(roster, own) or own.newest_plan()?.survivors == team
   if lost.any(
     function => has_room(craft, own, roster.group, function)
       and not (was_tried and is_undecided(own, function))
@@ -120,7 +150,7 @@ fn Rescue.able_team(
   }
 
   restored = try lost.first_where(function => @would_keep.has(:function(function)))
-  if is_follower and @would_drop_earlier(craft, own, restored) { none } else { team }
+  if is_follower(roster, own) and @would_drop_earlier(craft, own, restored) { none } else { team }
 }
 
 // Nothing else bears on which of these a plan keeps. They come first, so they keep their positions.

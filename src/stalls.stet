@@ -2,8 +2,12 @@
 // of its place in the group, so one that begins or ends prompts a plan, as a link that changes
 // does.
 
+pub type Symptom =
+  | no_room     // in any of the task's due cycles, so it costs nothing while it waits
+  | lost_state  // it will start again, and may take others' room in vain for ever
+
 // A stall is over once some copy of the task is warm.
-pub data Stall { task: Size, count: Int = 1, is_over: Bool = false }
+pub data Stall { task: Size, symptom: Symptom, count: Int = 1, is_over: Bool = false }
 
 // The plan that takes back the room may leave the task cold again, and so on for ever. So after
 // this many stalls in one group, the room is kept.
@@ -16,24 +20,25 @@ pub type Stalls {
 
 pub fn Stalls.new() -> Stalls { Stalls {} }
 
-// `found` has the tasks that stalled in this cycle.
-pub fn Stalls.update(edit self, group: [Size], found: [Size], is_warm: fn(Size) -> Bool) {
+// `found` has this cycle's stalls.
+pub fn Stalls.update(edit self, group: [Size], found: [Stall], is_warm: fn(Size) -> Bool) {
   if @group != group {
     @group = group
-    @known = @known.filter(stall => not stall.is_over).map(stall => Stall { task: stall.task })
+    @known = @known.filter(stall => not stall.is_over).map(stall => Stall { ..stall, count: 1 })
   }
 
   for edit stall in @known {
     if is_warm(stall.task) { stall.is_over = true }
   }
 
-  for task in found {
-    edit stall = @known.first_where(each => each.task == task) else {
-      @known.push(Stall { task })
+  for latest in found {
+    edit stall = @known.first_where(each => each.task == latest.task) else {
+      @known.push(latest)
       continue
     }
 
-    if stall.is_over { stall = Stall { task, count: stall.count + 1 } }
+    if stall.is_over { stall = Stall { ..latest, count: stall.count + 1 } }
+    if latest.symptom == :lost_state { stall.symptom = :lost_state }
   }
 }
 

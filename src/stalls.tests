@@ -127,9 +127,10 @@ test "a stall on one side of a split bus doesn't cost the other side's warm copy
 
 test "the room is kept after a third stall, until the group changes" {
   var history = Stalls()
+  stall = Stall { task: 5, symptom: :no_room }
   for count in 1..=3 {
-    history.update([0, 1], [5], _ => false)
-    history.update([0, 1], [5], _ => false)
+    history.update([0, 1], [stall], _ => false)
+    history.update([0, 1], [stall], _ => false)
     expect needing_room(history.known, _ => false) == [5]
     history.update([0, 1], [], _ => true)
     expect needing_room(history.known, _ => false).has(5) == (count == 3)
