@@ -2,7 +2,7 @@ import ./cadence { Cadence }
 import ./craft { Craft, Load }
 import ./flights { fault, flight, obstacles }
 import ./report
-import ./samples { lone_computer, parse }
+import ./samples { lone_computer, parse, with_two_warmups }
 import ./scenario { Scenario }
 
 // At first a runs `charge` and `estimate`, and has 60 for the warm-up of `estimate`.
@@ -90,6 +90,27 @@ test "a function is shed if its tasks' warm-ups would keep costing each other th
   sample.timing.expiry = 2
   expect obstacles(sample, flight(sample, reset()), 0)[50..].all(found => found == :shed)
   expect ends_up_served(sample, reset(), 1)
+}
+
+test "a function returns to a computer that can warm up its tasks in turn" {
+  sample = with_two_warmups()
+  snapshots = flight(sample, Scenario { cycles: 500, faults: [fault(:down(1), 10, 20)] })
+  expect obstacles(sample, snapshots, 0).all(found => found is none)
+  expect obstacles(sample, snapshots, 1)[50..].all(found => found is none)
+}
+
+test "optional work gives way to warm-ups that take turns, and then returns" {
+  sample = parse(`
+    {"computers": [
+      {"name": "a", "budget": 8}, {"name": "b", "budget": 12, "devices": ["camera"]}, {"name": "c", "budget": 30}],
+    "functions": [
+      {"name": "attitude", "essential": true, "tasks": [
+        {"name": "estimate", "cost": 2, "warmup": 2, "warmup_cost": 9},
+        {"name": "steer", "cost": 2, "warmup": 2, "warmup_cost": 9}]},
+      {"name": "imaging", "tasks": [{"name": "capture", "cost": 9, "devices": ["camera"]}]}],
+    "shed_order": ["imaging"]}
+    `)
+  expect ends_up_served(sample, Scenario { cycles: 80, faults: [fault(:down(2), 5)] }, each(0, 1))
 }
 
 // Only obc has room for any task, and each of the warm-ups outlasts the other task's state.
