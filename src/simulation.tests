@@ -881,14 +881,20 @@ fn random_costly_spacecraft(edit rng: random.Rng) -> Craft {
   with_random_warmup_costs(sample, edit rng)
 }
 
-// Each of the function's tasks costs the most that any of its runs does.
-fn at_its_costliest(take sample: Craft, function: Size) -> Craft {
-  for edit task in sample.tasks {
-    if task.function == function and task.warmup > 0 {
-      task.cost = max(task.cost, task.warmup_cost)
-    }
-  }
+// The computers that could run all of the function beside their essential tasks, and warm up each
+// of its tasks in turn.
+fn able_to_start(sample: Craft, frame: Snapshot, function: Size) -> List<Size> {
+  positions(sample.computers.size).filter(me => {
+    tasks = essential_duties(sample, frame, me) + sample.tasks_of(function)
+    sample.tasks_of(function)
+      .all(task => could_run(at_its_costliest(sample, task), frame, me, tasks))
+  })
+}
 
+// The task costs the most that any of its runs does.
+fn at_its_costliest(take sample: Craft, at: Size) -> Craft {
+  edit task = sample.tasks[at]
+  if task.warmup > 0 { task.cost = max(task.cost, task.warmup_cost) }
   sample
 }
 
@@ -924,12 +930,7 @@ test "with costly warm-ups too, plans stop, and whatever a computer has room for
       found = obstacles(sample, snapshots[288..], at)[11] else continue
       expect (seed, found) == (seed, :shed)
       if not function.is_essential { continue }
-      with_room = positions(sample.computers.size).filter(me => {
-        tasks = essential_duties(sample, frame, me) + sample.tasks_of(at)
-        could_run(at_its_costliest(sample, at), frame, me, tasks)
-      })
-
-      expect (seed, with_room) == (seed, [])
+      expect (seed, able_to_start(sample, frame, at)) == (seed, [])
       lost += 1
     }
   }
@@ -998,8 +999,9 @@ fn slow_starter_at_rest(seed: Size) -> (Craft, List<Snapshot>) {
 // In these flights, a task loses its state for lack of room, on a computer that was left out.
 const futile_seeds: List<Size> = [1081, 4007, 13010, 18131, 19065]
 
-test "whatever faults last, plans stop, and every warm-up finishes or is shed" {
+test "whatever faults last, plans stop, and every warm-up finishes or is shed for lack of room" {
   set_time_limit(120s)
+  var lost = 0
   for seed in positions(1000) + futile_seeds {
     (sample, late) = slow_starter_at_rest(seed)
     turns = late.flat_map(snapshot => snapshot.turns.filter_map(turn => turn))
@@ -1010,6 +1012,11 @@ test "whatever faults last, plans stop, and every warm-up finishes or is shed" {
     for at in positions(sample.functions.size) {
       found = obstacles(sample, late, at)[59] else continue
       expect (seed, found) == (seed, :shed)
+      if not sample.functions[at].is_essential { continue }
+      expect (seed, able_to_start(sample, merged(late), at)) == (seed, [])
+      lost += 1
     }
   }
+
+  expect lost > 200
 }
