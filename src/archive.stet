@@ -1,7 +1,7 @@
 // The plans that were made in a flight, and what each of them shed.
 import ./craft { Craft, positions }
 import ./overview { section }
-import ./planner { Shed, Survivor }
+import ./planner { Shed, Terms }
 import ./plans { Plan, PlanId }
 import ./shedding
 import ./simulation { Snapshot }
@@ -31,21 +31,21 @@ pub fn Archive.note(edit self, snapshot: Snapshot) {
 // Plans are numbered from 1, in the order that they were announced.
 pub fn Archive.number_of(self, id: PlanId) -> Int { @entries[id].number }
 
-// A section for each plan that any computer followed. Where the same survivors shed the same work,
-// it's only explained once.
+// A section for each plan that any computer followed. Where the same work is shed on the same
+// terms, it's only explained once.
 pub fn Archive.sections(self, craft: Craft) -> List<Text> {
-  var sections = List<Text>(), explained_in = Map<(List<Survivor>, List<Shed>), Int>()
+  var sections = List<Text>(), explained_in = Map<(Terms, List<Shed>), Int>()
   for id, entry in @entries {
     if not entry.was_followed { continue }
     plan = entry.plan
-    situation = (copy plan.survivors, copy plan.arrangement.shed)
+    situation = (copy plan.arrangement.terms, copy plan.arrangement.shed)
     var lines = overview.seating(craft, plan.survivors, plan.arrangement.seats)
     if plan.arrangement.shed.is_empty() {
       lines.push("sheds nothing")
     } else if explained_in.get(situation) is some(earlier) {
       lines.push("sheds what plan {earlier} does, for the same reasons")
     } else {
-      lines += shedding.explain(craft, plan.survivors, plan.arrangement).map(why => "sheds {why}")
+      lines += shedding.explain(craft, plan.arrangement).map(why => "sheds {why}")
       explained_in[situation] = entry.number
     }
 
@@ -58,11 +58,9 @@ pub fn Archive.sections(self, craft: Craft) -> List<Text> {
 
 // What the plan does without, and which warm-ups it allows for.
 pub fn premises(craft: Craft, plan: Plan) -> Text {
-  stalled = positions(craft.tasks.size)
-    .filter(task => planner.has_stalled(plan.survivors, task))
-    .map(task => craft.tasks[task].name)
-  if stalled.is_empty() { return losses(craft, plan) }
-  "{losses(craft, plan)}, allowing for the warm-up of {stalled.join(" and ")}"
+  warming = plan.arrangement.terms.warming.sorted().map(task => craft.tasks[task].name)
+  if warming.is_empty() { return losses(craft, plan) }
+  "{losses(craft, plan)}, allowing for the warm-up of {warming.join(" and ")}"
 }
 
 fn losses(craft: Craft, plan: Plan) -> Text {

@@ -5,9 +5,10 @@ part of planner
 pub spec fn Arrangement.is_sound(self, craft: Craft, survivors: [Survivor]) -> Bool {
   opaque
 
-  carries_out(craft, survivors, @kept, @seats)
-    and sheds_in_order(craft, survivors, @kept, @shed)
-    and puts_essentials_first(craft, survivors, @kept, @shed)
+  @terms.survivors == survivors
+    and carries_out(craft, @terms, @kept, @seats)
+    and sheds_in_order(craft, @terms, @kept, @shed)
+    and puts_essentials_first(craft, @terms, @kept, @shed)
     and accounts_for_all(craft, @kept, @shed)
     and every want in @kept { is_asked_for(craft, want) }
 }
@@ -23,43 +24,33 @@ pub spec fn is_due(craft: Craft, task: Int, cycle: Int) -> Bool {
   0 <= task < craft.tasks.size and craft.tasks[task].cadence.falls_on(cycle)
 }
 
-// A primary counts for its cost, or for that of a costlier warm-up that has stalled.
-pub spec fn planned_cost(craft: Craft, survivors: [Survivor], at: Int) -> Int {
+// A primary counts for its cost, or for that of a costlier warm-up that the plan allows for.
+pub spec fn planned_cost(craft: Craft, warming: [Size], at: Int) -> Int {
   task = craft.tasks.get(at) else return 0
-  if survivors.any(survivor => survivor.stalled.any(each => each == at)) {
-    max(task.cost, task.warmup_cost)
-  } else {
-    task.cost
-  }
+  if warming.any(each => each == at) { max(task.cost, task.warmup_cost) } else { task.cost }
 }
 
-pub spec fn cost_on(
-  computer: Int,
-  cycle: Int,
-  craft: Craft,
-  survivors: [Survivor],
-  seat: Seat,
-) -> Int {
+pub spec fn cost_on(computer: Int, cycle: Int, craft: Craft, warming: [Size], seat: Seat) -> Int {
   task = craft.tasks.get(seat.task) else return 0
   if seat.computer != computer or not task.cadence.falls_on(cycle) {
     0
   } else if seat.role == :primary {
-    planned_cost(craft, survivors, seat.task)
+    planned_cost(craft, warming, seat.task)
   } else {
     task.standby_cost
   }
 }
 
 // Every copy can reach its task's devices, and no computer is over its budget in any cycle.
-pub spec fn is_safe(craft: Craft, survivors: [Survivor], seats: [Seat]) -> Bool {
+pub spec fn is_safe(craft: Craft, terms: Terms, seats: [Seat]) -> Bool {
   (every seat in seats {
     seat.task < craft.tasks.size
       and seat.computer < craft.computers.size
-      and reaches(survivors, seat.computer, craft.tasks[seat.task].devices)
+      and reaches(terms.survivors, seat.computer, craft.tasks[seat.task].devices)
   })
     and every at, computer in craft.computers {
       every cycle: Int {
-        seats.sum(seat => cost_on(at, cycle, craft, survivors, seat)) <= computer.budget
+        seats.sum(seat => cost_on(at, cycle, craft, terms.warming, seat)) <= computer.budget
       }
     }
 }
@@ -101,8 +92,8 @@ pub spec fn standbys_in(wants: [Want], task: Int) -> Int {
 }
 
 // The seats run just what's wanted, and keep to every rule.
-pub spec fn carries_out(craft: Craft, survivors: [Survivor], wants: [Want], seats: [Seat]) -> Bool {
-  is_safe(craft, survivors, seats)
+pub spec fn carries_out(craft: Craft, terms: Terms, wants: [Want], seats: [Seat]) -> Bool {
+  is_safe(craft, terms, seats)
     and are_apart(seats)
     and runs_just(craft, wants, seats)
     and has_standbys(craft, wants, seats)
@@ -146,15 +137,10 @@ pub spec fn tier(craft: Craft, want: Want) -> Int {
 }
 
 // Nothing that's shed is also kept, and its cause is true. Work that ranks lower is never a cause.
-pub spec fn sheds_in_order(
-  craft: Craft,
-  survivors: [Survivor],
-  kept: [Want],
-  shed: [Shed],
-) -> Bool {
+pub spec fn sheds_in_order(craft: Craft, terms: Terms, kept: [Want], shed: [Shed]) -> Bool {
   every each in shed {
     not kept.has(each.want) and match each.cause {
-      :no_room => cannot_fit(craft, survivors, above(craft, kept, each.want) + [each.want])
+      :no_room => cannot_fit(craft, terms, above(craft, kept, each.want) + [each.want])
       :undecided | :left_to_others => true
       :held_back => is_optional(craft, each.want) and doubts_an_essential(craft, shed)
     }
@@ -165,8 +151,8 @@ pub spec fn above(craft: Craft, kept: [Want], want: Want) -> [Want] {
   kept.filter(each => outranks(craft, each, want))
 }
 
-pub spec fn cannot_fit(craft: Craft, survivors: [Survivor], wants: [Want]) -> Bool {
-  every seats: List<Seat> { not carries_out(craft, survivors, wants, seats) }
+pub spec fn cannot_fit(craft: Craft, terms: Terms, wants: [Want]) -> Bool {
+  every seats: List<Seat> { not carries_out(craft, terms, wants, seats) }
 }
 
 pub spec fn doubts_an_essential(craft: Craft, shed: [Shed]) -> Bool {
@@ -188,16 +174,11 @@ pub spec fn is_left_to_others(shed: [Shed], want: Want) -> Bool {
 
 // Optional work runs only if each essential function that's shed is left to others, or couldn't
 // have run anyway.
-pub spec fn puts_essentials_first(
-  craft: Craft,
-  survivors: [Survivor],
-  kept: [Want],
-  shed: [Shed],
-) -> Bool {
+pub spec fn puts_essentials_first(craft: Craft, terms: Terms, kept: [Want], shed: [Shed]) -> Bool {
   if kept.any(want => is_optional(craft, want)) {
     every at, function in craft.functions {
       if function.is_essential and not kept.has(:function(at)) {
-        is_left_to_others(shed, :function(at)) or cannot_run(craft, survivors, kept, at)
+        is_left_to_others(shed, :function(at)) or cannot_run(craft, terms, kept, at)
       }
     }
   }
@@ -214,13 +195,13 @@ pub spec fn is_optional(craft: Craft, want: Want) -> Bool {
 
 // However the tasks are placed, one that's needed can't reach its devices, or the ones that are
 // needed overload a computer in some cycle. Task n goes on `placement[n]`.
-pub spec fn cannot_run(craft: Craft, survivors: [Survivor], kept: [Want], function: Size) -> Bool {
-  every placement: List<Size> { not would_do(craft, survivors, kept, function, placement) }
+pub spec fn cannot_run(craft: Craft, terms: Terms, kept: [Want], function: Size) -> Bool {
+  every placement: List<Size> { not would_do(craft, terms, kept, function, placement) }
 }
 
 pub spec fn would_do(
   craft: Craft,
-  survivors: [Survivor],
+  terms: Terms,
   kept: [Want],
   function: Size,
   placement: [Size],
@@ -228,13 +209,14 @@ pub spec fn would_do(
   placement.size == craft.tasks.size
     and (every at, task in craft.tasks {
       if is_needed(craft, kept, function, task.function) {
-        placement[at] < craft.computers.size and reaches(survivors, placement[at], task.devices)
+        placement[at] < craft.computers.size
+          and reaches(terms.survivors, placement[at], task.devices)
       }
     })
     and every at, computer in craft.computers {
       every cycle: Int {
         range_list(0, craft.tasks.size)
-            .sum(task => needed_on(at, cycle, craft, survivors, kept, function, placement, task))
+            .sum(task => needed_on(at, cycle, craft, terms, kept, function, placement, task))
           <= computer.budget
       }
     }
@@ -244,7 +226,7 @@ pub spec fn needed_on(
   computer: Int,
   cycle: Int,
   craft: Craft,
-  survivors: [Survivor],
+  terms: Terms,
   kept: [Want],
   function: Size,
   placement: [Size],
@@ -254,7 +236,7 @@ pub spec fn needed_on(
       and task < placement.size
       and placement[task] == computer
       and is_needed(craft, kept, function, craft.tasks[task].function) {
-    planned_cost(craft, survivors, task)
+    planned_cost(craft, terms.warming, task)
   } else {
     0
   }

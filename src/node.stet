@@ -376,7 +376,9 @@ fn duties(craft: Craft, plan: Plan, me: Size, reachable: [Size]) -> List<Seat> {
   // Keeping room for a warm-up only leaves more for a task that has warmed up.
   prove every cycle: Int {
     plan.arrangement.seats.sum(seat => planner.cost_on(me, cycle, craft, [], seat))
-      <= plan.arrangement.seats.sum(seat => planner.cost_on(me, cycle, craft, plan.survivors, seat))
+      <= plan.arrangement.seats.sum(
+        seat => planner.cost_on(me, cycle, craft, plan.arrangement.terms.warming, seat)
+      )
   }
 
   // So the whole share fits, and then so does any part of it.

@@ -9,7 +9,7 @@ pub fn plan(craft: Craft, survivors: [Survivor]) -> Text {
   arrangement = planner.arrange(craft, survivors)
   section("Computers", seating(craft, survivors, arrangement.seats))
     + "\n"
-    + section("Shed", shedding.explain(craft, survivors, arrangement))
+    + section("Shed", shedding.explain(craft, arrangement))
 }
 
 // The same arrangement, with a section for each cycle of the frame.

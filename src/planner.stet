@@ -13,6 +13,12 @@ pub data Survivor {
   stalled: List<Size> = [],  // the tasks that it had no room to warm up, and that still need some
 }
 
+// What an arrangement is made for.
+pub data Terms {
+  survivors: List<Survivor>,
+  warming: List<Size> = [],  // the tasks that it keeps room to warm up
+}
+
 // Something that's kept or shed as a whole. A task's standbys are numbered from 1.
 pub type Want = function(Size) | standby(task: Size, number: Size)
 
@@ -29,7 +35,7 @@ pub type Cause =
 
 pub data Shed { want: Want, cause: Cause }
 
-pub data Arrangement { kept: List<Want>, shed: List<Shed>, seats: List<Seat> }
+pub data Arrangement { terms: Terms, kept: List<Want>, shed: List<Shed>, seats: List<Seat> }
 
 // Every computer but the failed ones, each with all of its connections.
 pub fn survivors_without(craft: Craft, failed: [Size]) -> List<Survivor> {
@@ -38,17 +44,25 @@ pub fn survivors_without(craft: Craft, failed: [Size]) -> List<Survivor> {
     .map(computer => Survivor { computer, devices: craft.computers[computer].devices })
 }
 
-// Takes the wants in order of rank, and keeps each one that fits beside those already kept. They
-// may all be moved to make room for it. The functions in `elsewhere` are run by other computers, so
-// they only get room that no other essential function needs.
+// The functions in `elsewhere` are run by other computers, so they only get room that no other
+// essential function needs.
 pub fn arrange(craft: Craft, survivors: [Survivor], elsewhere: [Size] = []) -> Arrangement {
   claim result.is_sound(craft, survivors)
+  claim leaves_only(elsewhere, result.shed)
+
+  arrange_on(craft, Terms { survivors, warming: stalled_tasks(survivors) }, elsewhere)
+}
+
+// Takes the wants in order of rank, and keeps each one that fits beside those already kept. They
+// may all be moved to make room for it.
+fn arrange_on(craft: Craft, terms: Terms, elsewhere: [Size]) -> Arrangement {
+  claim result.terms == terms and result.is_sound(craft, terms.survivors)
   claim leaves_only(elsewhere, result.shed)
 
   reserved = if elsewhere.is_empty() {
     List<Want>()
   } else {
-    essentials_needed(craft, survivors, elsewhere)
+    essentials_needed(craft, terms, elsewhere)
   }
 
   var kept = List<Want>(), shed = List<Shed>(), seats = List<Seat>(), is_in_doubt = false
@@ -60,12 +74,12 @@ pub fn arrange(craft: Craft, survivors: [Survivor], elsewhere: [Size] = []) -> A
       every each in kept { not is_optional(craft, each) }
     }
 
-    invariant is_in_doubt or are_settled(craft, survivors, kept, shed, ranked[..at])
+    invariant is_in_doubt or are_settled(craft, terms, kept, shed, ranked[..at])
     invariant leaves_only(elsewhere, shed)
     invariant every each in shed { ranked[..at].has(each.want) }
     invariant if is_in_doubt { doubts_an_essential(craft, shed) }
-    invariant sheds_in_order(craft, survivors, kept, shed)
-    invariant carries_out(craft, survivors, kept, seats)
+    invariant sheds_in_order(craft, terms, kept, shed)
+    invariant carries_out(craft, terms, kept, seats)
 
     prove every each in kept { outranks(craft, each, want) }
     prove every each in shed { outranks(craft, each.want, want) }
@@ -82,8 +96,8 @@ pub fn arrange(craft: Craft, survivors: [Survivor], elsewhere: [Size] = []) -> A
 
     if want is :function(function)
         and elsewhere.has(function)
-        and is_in_reach(craft, survivors, function)
-        and fit(craft, survivors, copy kept + copy reserved + [want]) is not :fits(_) {
+        and is_in_reach(craft, terms, function)
+        and fit(craft, terms, copy kept + copy reserved + [want]) is not :fits(_) {
       shed.push(Shed { want, cause: :left_to_others })
       continue
     }
@@ -94,18 +108,18 @@ pub fn arrange(craft: Craft, survivors: [Survivor], elsewhere: [Size] = []) -> A
       continue
     }
 
-    pieces = pieces_for(craft, survivors, copy kept + [want])
+    pieces = pieces_for(craft, terms, copy kept + [want])
     match packing.pack(pieces, budgets(craft), craft.search_steps) {
       :fits(hosts) => {
-        proof stay_settled(craft, survivors, kept, shed, ranked[..at], want)
-        proof causes_stay_true(craft, survivors, kept, shed, want)
+        proof stay_settled(craft, terms, kept, shed, ranked[..at], want)
+        proof causes_stay_true(craft, terms, kept, shed, want)
         kept.push(want)
         seats = seats_for(pieces, hosts)
-        proof seats_are_safe(craft, survivors, pieces, hosts, seats)
+        proof seats_are_safe(craft, terms, pieces, hosts, seats)
       }
       :impossible => {
-        proof no_room_is_final(craft, survivors, kept, want, pieces)
-        proof no_seating_fits(craft, survivors, kept + [want], pieces)
+        proof no_room_is_final(craft, terms, kept, want, pieces)
+        proof no_seating_fits(craft, terms, kept + [want], pieces)
         prove above(craft, kept, want) == kept
         shed.push(Shed { want, cause: :no_room })
       }
@@ -117,33 +131,46 @@ pub fn arrange(craft: Craft, survivors: [Survivor], elsewhere: [Size] = []) -> A
   }
 
   prove accounts_for_all(craft, kept, shed)
-  prove puts_essentials_first(craft, survivors, kept, shed)
-  Arrangement { kept, shed, seats }
+  prove puts_essentials_first(craft, terms, kept, shed)
+  Arrangement { terms, kept, shed, seats }
 }
 
 // The essential functions that a plan keeps, besides any in `elsewhere`. Leaving those to others
 // never costs one that it would have kept anyway.
-fn essentials_needed(craft: Craft, survivors: [Survivor], elsewhere: [Size]) -> List<Want> {
+fn essentials_needed(craft: Craft, terms: Terms, elsewhere: [Size]) -> List<Want> {
   usual =
-    essentials_kept(craft, survivors).filter(want => not elsewhere.has(want.function_in(craft)))
-  widened = essentials_kept(craft, survivors, elsewhere)
+    essentials_fitting(craft, terms).filter(want => not elsewhere.has(want.function_in(craft)))
+  widened = essentials_fitting(craft, terms, elsewhere)
   if usual.all(want => widened.has(want)) { widened } else { usual }
 }
 
 // The essential functions that there's room for, taken in order of rank.
-pub fn essentials_kept(craft: Craft, survivors: [Survivor], skipped: [Size] = []) -> List<Want> {
+fn essentials_fitting(craft: Craft, terms: Terms, skipped: [Size] = []) -> List<Want> {
   var kept = List<Want>()
   for want in functions(craft, is_essential: true) {
     if skipped.has(want.function_in(craft)) { continue }
-    if fit(craft, survivors, copy kept + [want]) is :fits(_) { kept.push(want) }
+    if fit(craft, terms, copy kept + [want]) is :fits(_) { kept.push(want) }
   }
 
   kept
 }
 
-fn is_in_reach(craft: Craft, survivors: [Survivor], function: Size) -> Bool {
+// The essential functions that `arrange` keeps.
+pub fn essentials_kept(craft: Craft, survivors: [Survivor], elsewhere: [Size] = []) -> List<Want> {
+  arrange(essentials_of(craft), survivors, elsewhere).kept
+}
+
+// Nothing else bears on which of these a plan keeps. They come first, so they keep their positions.
+fn essentials_of(take craft: Craft) -> Craft {
+  craft.functions.retain(function => function.is_essential)
+  craft.tasks.retain(task => task.function < craft.functions.size)
+  for edit task in craft.tasks { task.standbys = 0 }
+  craft
+}
+
+fn is_in_reach(craft: Craft, terms: Terms, function: Size) -> Bool {
   craft.tasks_of(function)
-    .all(task => not hosts_for(craft.tasks[task].devices, survivors).is_empty())
+    .all(task => not hosts_for(craft.tasks[task].devices, terms.survivors).is_empty())
 }
 
 // Keeps and sheds what `arrange` does, but tries to leave tasks where they were, and to replace a
@@ -158,12 +185,12 @@ pub fn rearrange(
   claim leaves_only(elsewhere, result.shed)
 
   var arrangement = arrange(craft, survivors, elsewhere)
-  pieces = pieces_for(craft, survivors, arrangement.kept)
+  pieces = pieces_for(craft, arrangement.terms, arrangement.kept)
   cycles = critical_cycles(packing.demands(pieces))
   if balancing.propose(pieces, budgets(craft), cycles, homes(pieces, before)) is some(hosts)
       and packing.is_packing(pieces, budgets(craft), cycles, hosts) {
     arrangement.seats = seats_for(pieces, hosts)
-    proof seats_are_safe(craft, survivors, pieces, hosts, arrangement.seats)
+    proof seats_are_safe(craft, arrangement.terms, pieces, hosts, arrangement.seats)
   }
 
   arrangement
@@ -243,8 +270,8 @@ fn standbys(craft: Craft, is_essential: Bool) -> List<Want> {
 }
 
 // Whether the wants all fit together.
-pub fn fit(craft: Craft, survivors: [Survivor], wants: [Want]) -> Fit {
-  packing.pack(pieces_for(craft, survivors, wants), budgets(craft), craft.search_steps)
+pub fn fit(craft: Craft, terms: Terms, wants: [Want]) -> Fit {
+  packing.pack(pieces_for(craft, terms, wants), budgets(craft), craft.search_steps)
 }
 
 fn budgets(craft: Craft) -> List<Int> { craft.computers.map(computer => Int(computer.budget)) }
@@ -259,8 +286,8 @@ fn seats_for(pieces: [Piece], hosts: [Size]) -> List<Seat> {
 
 // Each task's primary, followed by its standbys. A standby whose function isn't wanted needs
 // nothing. The tasks that are hardest to place come first, so that a hopeless search fails early.
-pub fn pieces_for(craft: Craft, survivors: [Survivor], wants: [Want]) -> List<Piece> {
-  claim every piece in result { is_true_to_its_task(craft, survivors, piece) }
+pub fn pieces_for(craft: Craft, terms: Terms, wants: [Want]) -> List<Piece> {
+  claim every piece in result { is_true_to_its_task(craft, terms, piece) }
   claim covers(craft, wants, result)
   claim has_spares(craft, wants, result)
   claim packing.is_grouped(result)
@@ -270,7 +297,7 @@ pub fn pieces_for(craft: Craft, survivors: [Survivor], wants: [Want]) -> List<Pi
 
   var primaries = List<Piece>()
   for at, task in craft.tasks {
-    invariant every piece in primaries { is_true_to_its_task(craft, survivors, piece) }
+    invariant every piece in primaries { is_true_to_its_task(craft, terms, piece) }
     invariant every piece in primaries {
       piece.task < at and is_wanted(craft, wants, piece.task) and not piece.is_standby
     }
@@ -282,8 +309,8 @@ pub fn pieces_for(craft: Craft, survivors: [Survivor], wants: [Want]) -> List<Pi
     if wants.has(:function(task.function)) {
       primaries.push(Piece {
         task: at,
-        cost: room_needed(craft, survivors, at),
-        hosts: hosts_for(task.devices, survivors),
+        cost: room_needed(craft, terms.warming, at),
+        hosts: hosts_for(task.devices, terms.survivors),
         cadence: task.cadence,
       })
     }
@@ -321,33 +348,33 @@ pub fn pieces_for(craft: Craft, survivors: [Survivor], wants: [Want]) -> List<Pi
   pieces
 }
 
-// What a plan sets aside for a task's primary. It only allows for a warm-up that has stalled.
-pub fn room_needed(craft: Craft, survivors: [Survivor], at: Size) -> Load {
-  claim result == planned_cost(craft, survivors, at)
+// What a plan sets aside for a task's primary.
+pub fn room_needed(craft: Craft, warming: [Size], at: Size) -> Load {
+  claim result == planned_cost(craft, warming, at)
 
   task = craft.tasks[at]
-  if task.warmup_cost > task.cost and has_stalled(survivors, at) {
-    task.warmup_cost
-  } else {
-    task.cost
-  }
+  if task.warmup_cost > task.cost and warming.has(at) { task.warmup_cost } else { task.cost }
+}
+
+pub fn stalled_tasks(survivors: [Survivor]) -> List<Size> {
+  Set.of(survivors.flat_map(survivor => survivor.stalled)).keys().sorted()
 }
 
 pub fn has_stalled(survivors: [Survivor], task: Size) -> Bool {
   survivors.any(survivor => survivor.stalled.has(task))
 }
 
-spec fn is_true_to_its_task(craft: Craft, survivors: [Survivor], piece: Piece) -> Bool {
+spec fn is_true_to_its_task(craft: Craft, terms: Terms, piece: Piece) -> Bool {
   task = craft.tasks.get(piece.task) else return false
   piece.cost
       == (if piece.is_standby {
         task.standby_cost
       } else {
-        planned_cost(craft, survivors, piece.task)
+        planned_cost(craft, terms.warming, piece.task)
       })
     and piece.cadence == task.cadence
     and every host: Size {
-      piece.hosts.has(host) == reaches(survivors, host, task.devices)
+      piece.hosts.has(host) == reaches(terms.survivors, host, task.devices)
     }
 }
 

@@ -87,7 +87,7 @@ test "however soon the search gives up, only work that larger budgets would hold
       ranked = ranking(sample)
       rank = ranked.find(shed.want) else panic("every want has a rank")
       wants = ranked[..rank].filter(each => arrangement.kept.has(each)) + [shed.want]
-      expect fit(roomy, survivors, wants) is :fits(_)
+      expect fit(roomy, arrangement.terms, wants) is :fits(_)
       checked += 1
     }
   }
@@ -120,7 +120,7 @@ test "functions are left to others only to gain an essential one, and never at t
     sample = random_craft(edit rng, 2, 6)
     survivors = survivors_without(sample, [])
     elsewhere = positions(sample.functions.size).filter(_ => rng.below(2) == 0)
-    needed = essentials_needed(sample, survivors, elsewhere)
+    needed = essentials_needed(sample, Terms { survivors }, elsewhere)
     (usual, arranged) = (arrange(sample, survivors), arrange(sample, survivors, elsewhere))
     expect needed.all(want => arranged.kept.has(want))
     for want in usual.kept.filter(each => each.is_essential_function(sample)) {

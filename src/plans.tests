@@ -1,5 +1,11 @@
 fn plan(start: Int, author: Size) -> Frozen<Plan> {
-  arrangement = Arrangement { kept: [], shed: [], seats: [] }
+  arrangement = Arrangement {
+    terms: planner.Terms { survivors: [] },
+    kept: [],
+    shed: [],
+    seats: [],
+  }
+
   Frozen.of(Plan { id: PlanId { start, author }, survivors: [], arrangement })
 }
 

@@ -144,21 +144,13 @@ fn Rescue.able_team(
 
   elsewhere = covered.elsewhere(craft)
   if @team != team or @elsewhere != elsewhere {
-    @would_keep = planner.arrange(essentials_of(craft), team, elsewhere).kept
+    @would_keep = planner.essentials_kept(craft, team, elsewhere)
     @team = team
     @elsewhere = elsewhere
   }
 
   restored = try lost.first_where(function => @would_keep.has(:function(function)))
   if is_follower(roster, own) and @would_drop_earlier(craft, own, restored) { none } else { team }
-}
-
-// Nothing else bears on which of these a plan keeps. They come first, so they keep their positions.
-fn essentials_of(take craft: Craft) -> Craft {
-  craft.functions.retain(function => function.is_essential)
-  craft.tasks.retain(task => task.function < craft.functions.size)
-  for edit task in craft.tasks { task.standbys = 0 }
-  craft
 }
 
 // A follower keeps its part of an earlier function, since its leader would only give it back.
@@ -174,9 +166,9 @@ fn has_room(craft: Craft, own: Status, group: [Survivor], function: Size) -> Boo
   var tasks = Set.of(coverage.taken_on(craft, own))
   tasks.retain(task => craft.functions[craft.tasks[task].function].is_essential)
   tasks.extend(craft.tasks_of(function))
-  known = group + (own.newest_plan()?.survivors else [])
+  stalled = planner.stalled_tasks(group + (own.newest_plan()?.survivors else []))
   demands = tasks.map(at => Demand {
-    cost: planner.room_needed(craft, known, at),
+    cost: planner.room_needed(craft, stalled, at),
     cadence: craft.tasks[at].cadence,
   })
 

@@ -78,7 +78,12 @@ fn plan_for(computers: [Size], start: Int) -> Frozen<Plan> {
   Frozen.of(Plan {
     id: PlanId { start, author: computers[0] },
     survivors: computers.map(computer => Survivor { computer, devices: [] }),
-    arrangement: Arrangement { kept: [], shed: [], seats: [] },
+    arrangement: Arrangement {
+      terms: planner.Terms { survivors: [] },
+      kept: [],
+      shed: [],
+      seats: [],
+    },
   })
 }
 

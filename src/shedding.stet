@@ -3,7 +3,7 @@ import parallel
 import ./cadence { peak_load }
 import ./craft { Craft }
 import ./packing
-import ./planner { Arrangement, Survivor, Want }
+import ./planner { Arrangement, Terms, Want }
 
 pub type Reason =
   | no_computers
@@ -13,11 +13,11 @@ pub type Reason =
   | crowded_out(rivals: List<Want>)  // it can't fit beside these, and none of them could be let off
 
 // Returns a line for each want that the arrangement sheds. Each may take dozens of searches.
-pub fn explain(craft: Craft, survivors: [Survivor], arrangement: Arrangement) -> List<Text> {
+pub fn explain(craft: Craft, arrangement: Arrangement) -> List<Text> {
   parallel.map(arrangement.shed, shed => {
     why = match shed.cause {
       :no_room =>
-        describe(craft, survivors, shed.want, reason(craft, survivors, arrangement, shed.want))
+        describe(craft, arrangement.terms, shed.want, reason(craft, arrangement, shed.want))
       :undecided => "it may fit, but the search gave up (search_steps is {craft.search_steps})"
       :held_back => "no optional work runs while an essential function that may fit is shed"
       :left_to_others => "it's left to computers outside this plan, which were heard to run it"
@@ -28,10 +28,11 @@ pub fn explain(craft: Craft, survivors: [Survivor], arrangement: Arrangement) ->
   })
 }
 
-fn reason(craft: Craft, survivors: [Survivor], arrangement: Arrangement, want: Want) -> Reason {
-  if survivors.is_empty() { return :no_computers }
+fn reason(craft: Craft, arrangement: Arrangement, want: Want) -> Reason {
+  terms = arrangement.terms
+  if terms.survivors.is_empty() { return :no_computers }
   needed = with_prerequisites(craft, want)
-  pieces = planner.pieces_for(craft, survivors, needed)
+  pieces = planner.pieces_for(craft, terms, needed)
   for piece in pieces {
     if piece.hosts.is_empty() { return :out_of_reach(piece.task) }
     if pieces.count(other => other.task == piece.task) > piece.hosts.size {
@@ -39,7 +40,7 @@ fn reason(craft: Craft, survivors: [Survivor], arrangement: Arrangement, want: W
     }
   }
 
-  if planner.fit(craft, survivors, needed) == :impossible { return :too_large }
+  if planner.fit(craft, terms, needed) == :impossible { return :too_large }
 
   // Start from all the kept work that outranks it, and let off whatever isn't to blame.
   ranking = planner.ranking(craft)
@@ -47,7 +48,7 @@ fn reason(craft: Craft, survivors: [Survivor], arrangement: Arrangement, want: W
   var rivals = ranking[..rank].filter(each => arrangement.kept.has(each) and not needed.has(each))
   for suspect in rivals.reversed() {
     others = rivals.filter(each => each != suspect)
-    if planner.fit(craft, survivors, copy needed + others) == :impossible { rivals = others }
+    if planner.fit(craft, terms, copy needed + others) == :impossible { rivals = others }
   }
 
   :crowded_out(rivals)
@@ -60,7 +61,7 @@ fn with_prerequisites(craft: Craft, want: Want) -> List<Want> {
     + List.filled_by(number, earlier => Want.standby(task, Size(earlier + 1)))
 }
 
-fn describe(craft: Craft, survivors: [Survivor], want: Want, why: Reason) -> Text {
+fn describe(craft: Craft, terms: Terms, want: Want, why: Reason) -> Text {
   needed = with_prerequisites(craft, want)
   subject = if want is :standby(_, _) { "with its function, it" } else { "it" }
   match why {
@@ -70,26 +71,26 @@ fn describe(craft: Craft, survivors: [Survivor], want: Want, why: Reason) -> Tex
       "{craft.tasks[task].name} needs a computer that reaches {devices.join(" and ")}, and none does"
     }
     :too_few_hosts(task) => {
-      hosts = planner.hosts_for(craft.tasks[task].devices, survivors)
+      hosts = planner.hosts_for(craft.tasks[task].devices, terms.survivors)
       "each copy needs its own computer, and only {craft.computer_names(hosts)} can run the task"
     }
-    :too_large => "{subject} doesn't fit even alone ({shortage(craft, survivors, needed)})"
+    :too_large => "{subject} doesn't fit even alone ({shortage(craft, terms, needed)})"
     :crowded_out(rivals) => {
       names = rivals.map(rival => rival.label(craft)).join(", ")
-      "{subject} doesn't fit beside higher-ranked {names} ({shortage(craft, survivors, needed + rivals)})"
+      "{subject} doesn't fit beside higher-ranked {names} ({shortage(craft, terms, needed + rivals)})"
     }
   }
 }
 
 // Compares what the wants cost, in their busiest cycle, with the budgets of the computers that
 // could run any of them.
-fn shortage(craft: Craft, survivors: [Survivor], wants: [Want]) -> Text {
-  pieces = planner.pieces_for(craft, survivors, wants)
+fn shortage(craft: Craft, terms: Terms, wants: [Want]) -> Text {
+  pieces = planner.pieces_for(craft, terms, wants)
   hosts = Set.of(pieces.flat_map(piece => piece.hosts)).keys().sorted()
   cost = peak_load(packing.demands(pieces))
   budget = hosts.sum(host => Int(craft.computers[host].budget))
   stalled = pieces
-    .filter(piece => not piece.is_standby and planner.has_stalled(survivors, piece.task))
+    .filter(piece => not piece.is_standby and terms.warming.has(piece.task))
     .map(piece => craft.tasks[piece.task].name)
   warming = if stalled.is_empty() { "" } else { " with {stalled.join(" and ")} warming up" }
   totals = "cost {cost}{warming}, budget {budget} on {craft.computer_names(hosts)}"

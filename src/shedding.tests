@@ -3,7 +3,7 @@ import ./samples { lone_computer, parse, random_craft, satellite, with_understud
 
 fn explained(craft: Craft, failed: [Size]) -> List<Text> {
   survivors = planner.survivors_without(craft, failed)
-  explain(craft, survivors, planner.arrange(craft, survivors))
+  explain(craft, planner.arrange(craft, survivors))
 }
 
 test "the lone payload computer lacks devices, and a partner for a standby" {
@@ -18,7 +18,7 @@ test "the lone payload computer lacks devices, and a partner for a standby" {
 test "lack of room isn't blamed for what's left to others" {
   sample = with_understudy()
   survivors = planner.survivors_without(sample, [0, 1, 2])
-  expect explain(sample, survivors, planner.arrange(sample, survivors, elsewhere: [0])) == [
+  expect explain(sample, planner.arrange(sample, survivors, elsewhere: [0])) == [
     "attitude (ESSENTIAL): it's left to computers outside this plan, which were heard to run it",
     "imaging: it doesn't fit beside higher-ranked command (cost 14, budget 10 on d)",
   ]
@@ -60,16 +60,16 @@ test "the rivals that are named are kept, are enough to keep it out, and are all
     survivors = planner.survivors_without(sample, [])
     arrangement = planner.arrange(sample, survivors)
     for want in arrangement.shed.map(shed => shed.want) {
-      :crowded_out(rivals) = reason(sample, survivors, arrangement, want) else continue
+      :crowded_out(rivals) = reason(sample, arrangement, want) else continue
       crowded_count += 1
       needed = with_prerequisites(sample, want)
       expect not rivals.is_empty()
-        and planner.fit(sample, survivors, needed + rivals) == :impossible
+        and planner.fit(sample, arrangement.terms, needed + rivals) == :impossible
       for rival in rivals {
         expect arrangement.kept.has(rival)
         expect rival.is_essential_function(sample) or not want.is_essential_function(sample)
         others = rivals.filter(each => each != rival)
-        expect planner.fit(sample, survivors, needed + others) is :fits(_)
+        expect planner.fit(sample, arrangement.terms, needed + others) is :fits(_)
       }
     }
   }
@@ -88,14 +88,14 @@ test "only higher-ranked work is blamed, and never on the word of a search that 
     arrangement = planner.arrange(sample, survivors)
     ranking = planner.ranking(sample)
     for shed in arrangement.shed.filter(each => each.cause == :no_room) {
-      rivals = match reason(sample, survivors, arrangement, shed.want) {
+      rivals = match reason(sample, arrangement, shed.want) {
         :crowded_out(some_rivals) => some_rivals
         else => List<Want>()
       }
 
       rank = ranking.find(shed.want) else panic("every want has a rank")
       expect rivals.all(rival => ranking[..rank].has(rival))
-      expect planner.fit(patient, survivors, with_prerequisites(sample, shed.want) + rivals)
+      expect planner.fit(patient, arrangement.terms, with_prerequisites(sample, shed.want) + rivals)
         == :impossible
       checked += 1
     }
@@ -109,12 +109,12 @@ test "only a warm-up that has stalled takes up room, and then it's named" {
   expect explained(sample, []) == []
 
   survivors[0].stalled = [0]
-  expect explain(sample, survivors, planner.arrange(sample, survivors)) == [
+  expect explain(sample, planner.arrange(sample, survivors)) == [
     "imaging: it doesn't fit beside higher-ranked attitude (cost 130 with estimate warming up, budget 100 on obc)",
   ]
 
   sample.tasks[0].warmup_cost = 101
-  expect explain(sample, survivors, planner.arrange(sample, survivors)) == [
+  expect explain(sample, planner.arrange(sample, survivors)) == [
     "attitude (ESSENTIAL): it doesn't fit even alone (cost 121 with estimate warming up, budget 100 on obc)",
   ]
 }

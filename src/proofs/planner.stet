@@ -9,21 +9,15 @@ spec fn is_seating(pieces: [Piece], hosts: [Size], seats: [Seat]) -> Bool {
   }
 }
 
-proof fn seats_are_safe(
-  craft: Craft,
-  survivors: [Survivor],
-  pieces: [Piece],
-  hosts: [Size],
-  seats: [Seat],
-) {
-  require every piece in pieces { is_true_to_its_task(craft, survivors, piece) }
+proof fn seats_are_safe(craft: Craft, terms: Terms, pieces: [Piece], hosts: [Size], seats: [Seat]) {
+  require every piece in pieces { is_true_to_its_task(craft, terms, piece) }
   require is_seating(pieces, hosts, seats)
   require packing.is_within_limits(
     pieces,
     craft.computers.map(computer => Int(computer.budget)),
     hosts,
   )
-  claim is_safe(craft, survivors, seats)
+  claim is_safe(craft, terms, seats)
 }
 
 spec fn primaries_of(task: Int, pieces: [Piece]) -> Int {
@@ -63,35 +57,33 @@ spec fn may_precede(craft: Craft, earlier: Want, later: Want) -> Bool {
 // Each essential function that has been considered is kept, is left to others, or can't run.
 spec fn are_settled(
   craft: Craft,
-  survivors: [Survivor],
+  terms: Terms,
   kept: [Want],
   shed: [Shed],
   considered: [Want],
 ) -> Bool {
   every want in considered {
     if want is :function(function) and not is_optional(craft, want) {
-      kept.has(want)
-        or is_left_to_others(shed, want)
-        or cannot_run(craft, survivors, kept, function)
+      kept.has(want) or is_left_to_others(shed, want) or cannot_run(craft, terms, kept, function)
     }
   }
 }
 
 proof fn stay_settled(
   craft: Craft,
-  survivors: [Survivor],
+  terms: Terms,
   kept: [Want],
   shed: [Shed],
   considered: [Want],
   next: Want,
 ) {
-  claim if are_settled(craft, survivors, kept, shed, considered) {
-    are_settled(craft, survivors, kept + [next], shed, considered)
+  claim if are_settled(craft, terms, kept, shed, considered) {
+    are_settled(craft, terms, kept + [next], shed, considered)
   }
 
   prove every function: Size {
-    if cannot_run(craft, survivors, kept, function) {
-      cannot_run(craft, survivors, kept + [next], function)
+    if cannot_run(craft, terms, kept, function) {
+      cannot_run(craft, terms, kept + [next], function)
     }
   }
 }
@@ -99,28 +91,22 @@ proof fn stay_settled(
 // The pieces are the primaries of just the tasks that the function needs.
 spec fn are_needed(
   craft: Craft,
-  survivors: [Survivor],
+  terms: Terms,
   kept: [Want],
   function: Size,
   pieces: [Piece],
 ) -> Bool {
   every piece in pieces {
-    is_true_to_its_task(craft, survivors, piece)
+    is_true_to_its_task(craft, terms, piece)
       and not piece.is_standby
       and is_needed(craft, kept, function, craft.tasks[piece.task].function)
       and primaries_of(piece.task, pieces) == 1
   }
 }
 
-proof fn no_room_is_final(
-  craft: Craft,
-  survivors: [Survivor],
-  kept: [Want],
-  want: Want,
-  pieces: [Piece],
-) {
+proof fn no_room_is_final(craft: Craft, terms: Terms, kept: [Want], want: Want, pieces: [Piece]) {
   require every earlier in kept { may_precede(craft, earlier, want) }
-  require every piece in pieces { is_true_to_its_task(craft, survivors, piece) }
+  require every piece in pieces { is_true_to_its_task(craft, terms, piece) }
   require covers(craft, kept + [want], pieces)
   require if (kept + [want]).all(each => each is :function(_)) {
     every piece in pieces { not piece.is_standby }
@@ -135,15 +121,13 @@ proof fn no_room_is_final(
   }
 
   claim if want is :function(function) and not is_optional(craft, want) {
-    cannot_run(craft, survivors, kept, function)
+    cannot_run(craft, terms, kept, function)
   }
 
   if want is :function(function) and not is_optional(craft, want) {
-    prove every placement: List<Size> {
-      not would_do(craft, survivors, kept, function, placement)
-    } by {
-      if would_do(craft, survivors, kept, function, placement) {
-        placement_is_a_division(craft, survivors, kept, function, pieces, placement)
+    prove every placement: List<Size> { not would_do(craft, terms, kept, function, placement) } by {
+      if would_do(craft, terms, kept, function, placement) {
+        placement_is_a_division(craft, terms, kept, function, pieces, placement)
       }
     }
   }
@@ -155,14 +139,14 @@ spec fn hosts_by(placement: [Size], pieces: [Piece]) -> [Size] {
 
 proof fn placement_is_a_division(
   craft: Craft,
-  survivors: [Survivor],
+  terms: Terms,
   kept: [Want],
   function: Size,
   pieces: [Piece],
   placement: [Size],
 ) {
-  require are_needed(craft, survivors, kept, function, pieces)
-  require would_do(craft, survivors, kept, function, placement)
+  require are_needed(craft, terms, kept, function, pieces)
+  require would_do(craft, terms, kept, function, placement)
   claim packing.is_within_limits(
     pieces,
     craft.computers.map(computer => Int(computer.budget)),
@@ -174,14 +158,14 @@ proof fn placement_is_a_division(
     every cycle: Int {
       packing.load_on(at, cycle, pieces, hosts_by(placement, pieces))
         <= range_list(0, craft.tasks.size)
-          .sum(task => needed_on(at, cycle, craft, survivors, kept, function, placement, task))
+          .sum(task => needed_on(at, cycle, craft, terms, kept, function, placement, task))
     }
   } by {
     load_is_a_sum(at, cycle, pieces, placement)
     sum_of_distinct(
       pieces,
       craft.tasks.size,
-      task => needed_on(at, cycle, craft, survivors, kept, function, placement, task),
+      task => needed_on(at, cycle, craft, terms, kept, function, placement, task),
     )
     sum_same(
       pieces,
@@ -190,7 +174,7 @@ proof fn placement_is_a_division(
       } else {
         0
       },
-      piece => needed_on(at, cycle, craft, survivors, kept, function, placement, piece.task),
+      piece => needed_on(at, cycle, craft, terms, kept, function, placement, piece.task),
     )
   }
 }
@@ -227,21 +211,15 @@ proof fn sum_of_distinct(pieces: [Piece], task_count: Int, cost: fn(Int) -> Int)
 }
 
 // Keeping work that ranks below all that's shed doesn't change why any of that was shed.
-proof fn causes_stay_true(
-  craft: Craft,
-  survivors: [Survivor],
-  kept: [Want],
-  shed: [Shed],
-  next: Want,
-) {
-  require sheds_in_order(craft, survivors, kept, shed)
+proof fn causes_stay_true(craft: Craft, terms: Terms, kept: [Want], shed: [Shed], next: Want) {
+  require sheds_in_order(craft, terms, kept, shed)
   require every each in shed { outranks(craft, each.want, next) }
-  claim sheds_in_order(craft, survivors, kept + [next], shed)
+  claim sheds_in_order(craft, terms, kept + [next], shed)
 }
 
 // Any seating of the wants would give a division of their pieces.
-proof fn no_seating_fits(craft: Craft, survivors: [Survivor], wants: [Want], pieces: [Piece]) {
-  require every piece in pieces { is_true_to_its_task(craft, survivors, piece) }
+proof fn no_seating_fits(craft: Craft, terms: Terms, wants: [Want], pieces: [Piece]) {
+  require every piece in pieces { is_true_to_its_task(craft, terms, piece) }
   require covers(craft, wants, pieces), has_spares(craft, wants, pieces)
   require every hosts: List<Size> {
     not (packing.is_within_limits(
@@ -251,11 +229,11 @@ proof fn no_seating_fits(craft: Craft, survivors: [Survivor], wants: [Want], pie
     ) and packing.keeps_copies_apart(pieces, hosts))
   }
 
-  claim cannot_fit(craft, survivors, wants)
+  claim cannot_fit(craft, terms, wants)
 
-  prove every seats: List<Seat> { not carries_out(craft, survivors, wants, seats) } by {
-    if carries_out(craft, survivors, wants, seats) {
-      seating_is_a_division(craft, survivors, pieces, seats)
+  prove every seats: List<Seat> { not carries_out(craft, terms, wants, seats) } by {
+    if carries_out(craft, terms, wants, seats) {
+      seating_is_a_division(craft, terms, pieces, seats)
     }
   }
 }
@@ -282,13 +260,8 @@ spec fn hosts_in(seats: [Seat], pieces: [Piece]) -> [Size] {
   [seats[at].computer] + hosts_in(seats.without(at), pieces[1..])
 }
 
-proof fn seating_is_a_division(
-  craft: Craft,
-  survivors: [Survivor],
-  pieces: [Piece],
-  seats: [Seat],
-) {
-  require every piece in pieces { is_true_to_its_task(craft, survivors, piece) }
+proof fn seating_is_a_division(craft: Craft, terms: Terms, pieces: [Piece], seats: [Seat]) {
+  require every piece in pieces { is_true_to_its_task(craft, terms, piece) }
   require has_seats_for(pieces, seats), are_apart(seats)
   claim hosts_in(seats, pieces).size == pieces.size
   claim every at, piece in pieces {
@@ -301,7 +274,7 @@ proof fn seating_is_a_division(
   claim every computer in 0..craft.computers.size {
     every cycle: Int {
       packing.load_on(computer, cycle, pieces, hosts_in(seats, pieces))
-        <= seats.sum(seat => cost_on(computer, cycle, craft, survivors, seat))
+        <= seats.sum(seat => cost_on(computer, cycle, craft, terms.warming, seat))
     }
   }
 
@@ -313,7 +286,7 @@ proof fn seating_is_a_division(
         seats.has(seat) and (seat.task != seats[at].task or seat.computer != seats[at].computer)
       }
 
-      seating_is_a_division(craft, survivors, pieces[1..], seats.without(at))
+      seating_is_a_division(craft, terms, pieces[1..], seats.without(at))
     }
   }
 }
