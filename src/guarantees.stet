@@ -13,6 +13,15 @@ pub spec fn Arrangement.is_sound(self, craft: Craft, survivors: [Survivor]) -> B
     and every want in @kept { is_asked_for(craft, want) }
 }
 
+// A function that's shed for lack of room was asked to fit no more than one of its warm-ups.
+pub spec fn Arrangement.takes_warmups_in_turn(self, craft: Craft) -> Bool {
+  every each in @shed {
+    if each.cause == :no_room and each.want is :function(function) {
+      @terms.warming.count(task => craft.tasks.get(task)?.function == function) <= 1
+    }
+  }
+}
+
 // The computer is working, and is connected to all of the devices.
 pub spec fn reaches(survivors: [Survivor], computer: Size, devices: [Size]) -> Bool {
   any survivor in survivors {

@@ -47,7 +47,7 @@ pub fn survivors_without(craft: Craft, failed: [Size]) -> List<Survivor> {
 // The functions in `elsewhere` are run by other computers, so they only get room that no other
 // essential function needs.
 pub fn arrange(craft: Craft, survivors: [Survivor], elsewhere: [Size] = []) -> Arrangement {
-  claim result.is_sound(craft, survivors)
+  claim result.is_sound(craft, survivors) and result.takes_warmups_in_turn(craft)
   claim leaves_only(elsewhere, result.shed)
 
   arrange_on(craft, Terms { survivors, warming: stalled_tasks(survivors) }, elsewhere)
@@ -181,7 +181,7 @@ pub fn rearrange(
   before: [Seat],
   elsewhere: [Size] = [],
 ) -> Arrangement {
-  claim result.is_sound(craft, survivors)
+  claim result.is_sound(craft, survivors) and result.takes_warmups_in_turn(craft)
   claim leaves_only(elsewhere, result.shed)
 
   var arrangement = arrange(craft, survivors, elsewhere)
