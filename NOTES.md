@@ -2,7 +2,7 @@
 
 ## Open questions about the spec
 - **What if a warm-up run would put a computer over its budget?** The ticket doesn't say, and rule 1 outranks it. Keeping room for every warm-up would shed work that fits, against rule 12. So in just that cycle, the computer takes its work in order of rank, and leaves out what doesn't fit. A warm-up can therefore interrupt a lower-ranked function, even an essential one, but never a higher-ranked one.
-- **What if a warm-up could never finish where it is?** It has *stalled*. Plans then keep room for its `warmup_cost` in each due cycle, beside the rest of its function, until some copy is warm. So it's moved, or shed and explained. A function that ran from launch can thus be lost for good after one reset, and `plan` and `survey` don't warn of that.
+- **What if a warm-up could never finish where it is?** It has *stalled*. Plans then keep room for its `warmup_cost` in each due cycle, beside the rest of its function, until some copy is warm. A function's warm-ups take turns if they don't fit at once. So it's moved, or shed and explained. A function that ran from launch can thus be lost for good after one reset, and `plan` and `survey` don't warn of that.
 - **What if a task keeps stalling?** The plan that takes back the room may move it where its state can't follow, so that it stalls again, and so on for ever. That would break rule 7. So after its third stall on one computer, the room is kept until that computer's group changes, even once the task is warm. There rules 10 and 12 count it at `warmup_cost`.
 - **Where do standby copies rank?** Below every essential function. An essential task's standbys outrank optional functions, and an optional task's rank last.
 - **Can a group mix essential and optional tasks?** No. A group is a function, which is essential or optional as a whole, and is placed whole or not at all.
@@ -25,7 +25,7 @@
 7. Once the faults stop changing, even if some last for good, new plans stop coming, every warm-up finishes or is shed, and no function waits for ever on a failed computer. It's moved, or shed and explained.
 8. By then, if a working computer is in touch both ways with no other, every essential function that it would keep as the last computer is served somewhere.
 9. No task ever runs on a state that has expired.
-10. Once the faults stop changing, an essential function is served if any one working computer could run all of it beside the essential tasks that it's running, not counting standbys, unless the search gave up.
+10. Once the faults stop changing, an essential function is served if any one working computer could warm it up, a task at a time, and run all of it beside the essential tasks that it's running, not counting standbys, unless the search gave up.
 11. A task runs and commands its devices only in its due cycles, whatever the faults and plans.
 12. Nothing is shed for lack of room that would fit cycle by cycle.
 13. Every run is charged once: a warm-up run at `warmup_cost`, and any other at `cost`.

@@ -415,7 +415,7 @@ fn Node.work(edit self, craft: Craft, cycle: Int, plan: Plan, seats: [Seat]) -> 
   claim workload.are_rationed(craft, craft.computers.get(@me)?.budget else 0, result)
 
   wanted = seats.map(seat => Job { seat, activity: @next_activity(craft, cycle, plan, seat) })
-  jobs = workload.ration(craft, craft.computers[@me].budget, wanted)
+  jobs = workload.ration(craft, craft.computers[@me].budget, wanted, plan.deferred())
   for job in jobs { @perform(craft, cycle, job) }
 
   jobs

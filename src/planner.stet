@@ -5,6 +5,7 @@ import ./balancing
 import ./cadence { Demand, critical_cycles }
 import ./craft { Craft, Load, positions }
 import ./packing { Fit, Piece }
+import ./warmups
 
 // A working computer, and the devices that it can reach now.
 pub data Survivor {
@@ -50,7 +51,30 @@ pub fn arrange(craft: Craft, survivors: [Survivor], elsewhere: [Size] = []) -> A
   claim result.is_sound(craft, survivors) and result.takes_warmups_in_turn(craft)
   claim leaves_only(elsewhere, result.shed)
 
-  arrange_on(craft, Terms { survivors, warming: stalled_tasks(survivors) }, elsewhere)
+  arrange_in_turn(craft, Terms { survivors, warming: stalled_tasks(survivors) }, elsewhere)
+}
+
+// A function with no room for all of its warm-ups at once gets room for just the next of them.
+fn arrange_in_turn(craft: Craft, take terms: Terms, elsewhere: [Size]) -> Arrangement {
+  claim result.is_sound(craft, (old terms).survivors) and result.takes_warmups_in_turn(craft)
+  claim leaves_only(elsewhere, result.shed)
+
+  loop {
+    arrangement = arrange_on(craft, terms, elsewhere)
+    shed = arrangement.shed.first_where(each => {
+      each.cause is :no_room | :undecided
+        and each.want is :function(function)
+        and terms.warming.count(task => craft.tasks[task].function == function) > 1
+    }) else return arrangement
+
+    terms = warmups.next_turn(craft, terms, arrangement.kept_above(craft, shed.want), shed.want)
+  }
+}
+
+pub fn Arrangement.kept_above(self, craft: Craft, want: Want) -> List<Want> {
+  ranked = ranking(craft)
+  rank = ranked.find(want) else panic("every want has a rank")
+  ranked[..rank].filter(each => @kept.has(each))
 }
 
 // Takes the wants in order of rank, and keeps each one that fits beside those already kept. They
@@ -157,7 +181,9 @@ fn essentials_fitting(craft: Craft, terms: Terms, skipped: [Size] = []) -> List<
 
 // The essential functions that `arrange` keeps.
 pub fn essentials_kept(craft: Craft, survivors: [Survivor], elsewhere: [Size] = []) -> List<Want> {
-  arrange(essentials_of(craft), survivors, elsewhere).kept
+  essentials = essentials_of(craft)
+  warming = stalled_tasks(survivors).filter(task => task < essentials.tasks.size)
+  arrange_in_turn(essentials, Terms { survivors, warming }, elsewhere).kept
 }
 
 // Nothing else bears on which of these a plan keeps. They come first, so they keep their positions.

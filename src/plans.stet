@@ -47,6 +47,11 @@ pub fn Plan.seats_on(self, computer: Size) -> List<Seat> {
   @arrangement.seats.filter(seat => seat.computer == computer)
 }
 
+// The stalled tasks whose turn to warm up hasn't come.
+pub fn Plan.deferred(self) -> List<Size> {
+  planner.stalled_tasks(@survivors).filter(task => not @arrangement.terms.warming.has(task))
+}
+
 // The plans that a computer knows of, and that are in force or still to come.
 pub type Agenda { pub readonly plans: List<Frozen<Plan>> = [] }
 

@@ -33,7 +33,7 @@ pub fn Rescue.update(
   words: [Frozen<Word>],
   is_left_out: Bool,
 ) -> List<Survivor>? {
-  needed: List<Survivor>? = if is_stuck(own) and is_leaderless(roster, own, is_left_out) {
+  needed: List<Survivor>? = if is_stuck(roster, own) and is_leaderless(roster, own, is_left_out) {
     team_of(roster, own)
   } else {
     at_risk = functions_at_risk(craft, roster, own, words, is_left_out)
@@ -82,14 +82,15 @@ fn is_follower(roster: Roster, own: Status) -> Bool {
   own.standing != :current and roster.defers_to_a_member(own.plan)
 }
 
-// Without a new plan, one of its tasks may go on warming up for ever.
-fn is_stuck(own: Status) -> Bool {
+// Without a new plan, one of its tasks may warm up in vain, or wait for its turn, for ever.
+fn is_stuck(roster: Roster, own: Status) -> Bool {
   own.stalls.any(stall => {
     plan = own.newest_plan() else return false
-    stall.symptom == :lost_state
+    not stall.is_over
       and plan.primary_of(stall.task) == own.sender
-      and not stall.is_over
-      and not planner.has_stalled(plan.survivors, stall.task)
+      and not plan.arrangement.terms.warming.has(stall.task)
+      and (stall.symptom == :lost_state or plan.deferred().has(stall.task))
+      and not plan.survivors.all(survivor => roster.group.has(survivor))
   })
 }
 
@@ -161,19 +162,22 @@ fn Rescue.would_drop_earlier(self, craft: Craft, own: Status, function: Size) ->
 }
 
 // The computer could run all of the function beside its essential tasks, allowing for the warm-ups
-// that have stalled in its group or its plan.
+// that have stalled in its group or its plan. The function's own may take turns.
 fn has_room(craft: Craft, own: Status, group: [Survivor], function: Size) -> Bool {
   var tasks = Set.of(coverage.taken_on(craft, own))
   tasks.retain(task => craft.functions[craft.tasks[task].function].is_essential)
   tasks.extend(craft.tasks_of(function))
   stalled = planner.stalled_tasks(group + (own.newest_plan()?.survivors else []))
-  demands = tasks.map(at => Demand {
-    cost: planner.room_needed(craft, stalled, at),
-    cadence: craft.tasks[at].cadence,
-  })
+  tasks.all(task => craft.tasks[task].devices.all(device => own.devices.has(device)))
+    and craft.tasks_of(function).all(next => {
+      warming = stalled.filter(task => task == next or craft.tasks[task].function != function)
+      demands = tasks.map(at => Demand {
+        cost: planner.room_needed(craft, warming, at),
+        cadence: craft.tasks[at].cadence,
+      })
 
-  peak_load(demands) <= craft.computers[own.sender].budget
-    and tasks.all(task => craft.tasks[task].devices.all(device => own.devices.has(device)))
+      peak_load(demands) <= craft.computers[own.sender].budget
+    })
 }
 
 fn is_undecided(own: Status, function: Size) -> Bool {

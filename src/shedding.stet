@@ -43,9 +43,7 @@ fn reason(craft: Craft, arrangement: Arrangement, want: Want) -> Reason {
   if planner.fit(craft, terms, needed) == :impossible { return :too_large }
 
   // Start from all the kept work that outranks it, and let off whatever isn't to blame.
-  ranking = planner.ranking(craft)
-  rank = ranking.find(want) else panic("every want has a rank")
-  var rivals = ranking[..rank].filter(each => arrangement.kept.has(each) and not needed.has(each))
+  var rivals = arrangement.kept_above(craft, want).filter(each => not needed.has(each))
   for suspect in rivals.reversed() {
     others = rivals.filter(each => each != suspect)
     if planner.fit(craft, terms, copy needed + others) == :impossible { rivals = others }

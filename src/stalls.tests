@@ -99,6 +99,22 @@ test "a function returns to a computer that can warm up its tasks in turn" {
   expect obstacles(sample, snapshots, 1)[50..].all(found => found is none)
 }
 
+test "a warm-up that's waiting for its turn doesn't cost the one before it its state" {
+  var sample = with_two_warmups()
+  sample.tasks.push(craft.Task { ..copy sample.tasks[2], name: "trim" })
+  sample.tasks[each(1..=3)].warmup = 20
+  sample.timing.expiry = 1
+  expect ends_up_served(sample, Scenario { cycles: 100, faults: [fault(:down(1), 10, 20)] }, 1)
+}
+
+test "no turn is taken if a later one could never come" {
+  var sample = with_two_warmups()
+  sample.tasks[2].warmup_cost = 101
+  text = report.run(sample, Scenario { cycles: 100, faults: [fault(:down(1), 10, 20)] })
+  expect text.contains("highest load in a cycle: a 50/100, b 40/100")
+  expect text.contains("it doesn't fit even alone (cost 121 with steer warming up, budget 200")
+}
+
 test "optional work gives way to warm-ups that take turns, and then returns" {
   sample = parse(`
     {"computers": [

@@ -78,8 +78,14 @@ pub fn load(craft: Craft, jobs: [Job]) -> Int {
 }
 
 // Takes the jobs in order of rank, and crowds out each that doesn't fit beside those already taken.
-// A function is of no use until its warm-up runs are over, so they go before its other tasks.
-pub fn ration(craft: Craft, budget: Load, take wanted: List<Job>) -> List<Job> {
+// A function is of no use until its warm-up runs are over, so they go before its other tasks. But
+// those of `deferred` tasks have to wait their turn, and go last.
+pub fn ration(
+  craft: Craft,
+  budget: Load,
+  take wanted: List<Job>,
+  deferred: [Size] = [],
+) -> List<Job> {
   proved require every job in wanted {
     job.activity != :crowded_out and charge(craft, job) <= highest_charge(craft, job.seat)
   }
@@ -92,8 +98,13 @@ pub fn ration(craft: Craft, budget: Load, take wanted: List<Job>) -> List<Job> {
   if load(craft, wanted) <= budget { return wanted }
 
   var jobs = wanted.map(job => Job { seat: job.seat, activity: :crowded_out })
-  order = positions(wanted.size)
-    .sorted_by(at => (rank(craft, wanted[at].seat), wanted[at].activity != :warming_up))
+  order = positions(wanted.size).sorted_by(
+    at => (
+      rank(craft, wanted[at].seat),
+      deferred.has(wanted[at].seat.task),
+      wanted[at].activity != :warming_up,
+    )
+  )
   prove every later in 0..order.size {
     every earlier in 0..later {
       not outranks(craft, wanted[order[later]].seat, wanted[order[earlier]].seat)
