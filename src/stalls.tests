@@ -162,6 +162,31 @@ test "a stall on one side of a split bus doesn't cost the other side's warm copy
   expect ends_up_served(sample, Scenario { cycles: 80, faults }, 1)
 }
 
+// `estimate` can only warm up on c. It then fits on b, but its state can't follow it there.
+fn restalling_trio() -> Craft {
+  parse(`
+    {"computers": [
+      {"name": "a", "budget": 1}, {"name": "b", "budget": 30},
+      {"name": "c", "budget": 100, "devices": ["radio", "heater"]}],
+    "functions": [
+      {"name": "attitude", "essential": true, "tasks": [
+        {"name": "estimate", "cost": 20, "warmup": 2, "warmup_cost": 95}]},
+      {"name": "command", "essential": true, "tasks": [{"name": "uplink", "cost": 85, "devices": ["radio"]}]},
+      {"name": "thermal", "essential": true, "tasks": [{"name": "heat", "cost": 10, "devices": ["heater"]}]}]}
+    `)
+}
+
+fn one_way_reset() -> Scenario {
+  Scenario { cycles: 300, faults: [fault(:miss(2, 1), 5), fault(:down(1), 10, 1)] }
+}
+
+test "a task that keeps stalling takes no more room than its cost once it's warm" {
+  sample = restalling_trio()
+  snapshots = flight(sample, one_way_reset())
+  expect obstacles(sample, snapshots, each(0, 2))[100..].all(found => found is none)
+  expect snapshots[100..].all(snapshot => snapshot.turns.all(turn => turn?.announced is none))
+}
+
 test "the room is kept after a third stall, until the group changes" {
   var history = Stalls()
   stall = Stall { task: 5, symptom: :no_room }
