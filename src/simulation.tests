@@ -904,7 +904,15 @@ const restalling_seeds: List<Size> = [6515, 6932, 30310]
 // In these, a task stalls on a computer that was left out, and no plan answers that.
 const stranded_seeds: List<Size> = [3526, 7271]
 
-// A very few other seeds meet the clash in NOTES.md, over a task that keeps stalling.
+// The tasks that are working under a plan that still keeps room to warm them up. A computer that
+// was left out just carries on with its last plan.
+fn needless_room(snapshot: Snapshot) -> List<Size> {
+  snapshot.turns.filter_map(turn => turn).filter(turn => not turn.is_left_out).flat_map(turn => {
+    working = turn.jobs.filter(job => job.activity is :working(_)).map(job => job.seat.task)
+    working.filter(task => turn.plan is some(plan) and plan.arrangement.terms.warming.has(task))
+  })
+}
+
 test "with costly warm-ups too, plans stop, and whatever a computer has room for is served" {
   set_time_limit(120s)
   var stalled = 0, lost = 0
@@ -925,6 +933,7 @@ test "with costly warm-ups too, plans stop, and whatever a computer has room for
     }
 
     frame = merged(snapshots[288..])
+    expect (seed, needless_room(frame)) == (seed, [])
     if frame.turns.all(turn => turn is none) { continue }
     for at, function in sample.functions {
       found = obstacles(sample, snapshots[288..], at)[11] else continue
@@ -999,16 +1008,20 @@ fn slow_starter_at_rest(seed: Size) -> (Craft, List<Snapshot>) {
 // In these flights, a task loses its state for lack of room, on a computer that was left out.
 const futile_seeds: List<Size> = [1081, 4007, 13010, 18131, 19065]
 
+// In these, a task stalls three times, and other work needs the room that it took.
+const thrice_stalled_seeds: List<Size> = [5826, 10233, 25764, 30181]
+
 test "whatever faults last, plans stop, and every warm-up finishes or is shed for lack of room" {
   set_time_limit(120s)
   var lost = 0
-  for seed in positions(1000) + futile_seeds {
+  for seed in positions(1000) + futile_seeds + thrice_stalled_seeds {
     (sample, late) = slow_starter_at_rest(seed)
     turns = late.flat_map(snapshot => snapshot.turns.filter_map(turn => turn))
     if turns.is_empty() { continue }
     expect (seed, turns.count(turn => turn.announced is not none)) == (seed, 0)
     expect (seed, turns.count(turn => turn.jobs.any(job => job.activity == :warming_up)))
       == (seed, 0)
+    expect (seed, needless_room(merged(late))) == (seed, [])
     for at in positions(sample.functions.size) {
       found = obstacles(sample, late, at)[59] else continue
       expect (seed, found) == (seed, :shed)
