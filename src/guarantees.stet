@@ -29,6 +29,19 @@ pub spec fn reaches(survivors: [Survivor], computer: Size, devices: [Size]) -> B
   }
 }
 
+// The copy reaches its task's devices, and a primary is where any tie says.
+pub spec fn may_sit(
+  craft: Craft,
+  terms: Terms,
+  task: Int,
+  is_standby: Bool,
+  computer: Size,
+) -> Bool {
+  0 <= task < craft.tasks.size
+    and reaches(terms.survivors, computer, craft.tasks[task].devices)
+    and (is_standby or terms.ties.all(tie => tie.task != task or tie.computer == computer))
+}
+
 pub spec fn is_due(craft: Craft, task: Int, cycle: Int) -> Bool {
   0 <= task < craft.tasks.size and craft.tasks[task].cadence.falls_on(cycle)
 }
@@ -50,12 +63,12 @@ pub spec fn cost_on(computer: Int, cycle: Int, craft: Craft, warming: [Size], se
   }
 }
 
-// Every copy can reach its task's devices, and no computer is over its budget in any cycle.
+// Every copy is where it may be, and no computer is over its budget in any cycle.
 pub spec fn is_safe(craft: Craft, terms: Terms, seats: [Seat]) -> Bool {
   (every seat in seats {
     seat.task < craft.tasks.size
       and seat.computer < craft.computers.size
-      and reaches(terms.survivors, seat.computer, craft.tasks[seat.task].devices)
+      and may_sit(craft, terms, seat.task, seat.role == :standby, seat.computer)
   })
     and every at, computer in craft.computers {
       every cycle: Int {
@@ -202,7 +215,7 @@ pub spec fn is_optional(craft: Craft, want: Want) -> Bool {
   not (function is some(at) and at < craft.functions.size and craft.functions[at].is_essential)
 }
 
-// However the tasks are placed, one that's needed can't reach its devices, or the ones that are
+// However the tasks are placed, one that's needed is where it may not be, or the ones that are
 // needed overload a computer in some cycle. Task n goes on `placement[n]`.
 pub spec fn cannot_run(craft: Craft, terms: Terms, kept: [Want], function: Size) -> Bool {
   every placement: List<Size> { not would_do(craft, terms, kept, function, placement) }
@@ -218,8 +231,7 @@ pub spec fn would_do(
   placement.size == craft.tasks.size
     and (every at, task in craft.tasks {
       if is_needed(craft, kept, function, task.function) {
-        placement[at] < craft.computers.size
-          and reaches(terms.survivors, placement[at], task.devices)
+        placement[at] < craft.computers.size and may_sit(craft, terms, at, false, placement[at])
       }
     })
     and every at, computer in craft.computers {

@@ -18,7 +18,11 @@ pub data Survivor {
 pub data Terms {
   survivors: List<Survivor>,
   warming: List<Size> = [],  // the tasks that it keeps room to warm up
+  ties: List<Tie> = [],
 }
+
+// The task's primary may go on no other computer.
+pub data Tie { task: Size, computer: Size }
 
 // Something that's kept or shed as a whole. A task's standbys are numbered from 1.
 pub type Want = function(Size) | standby(task: Size, number: Size)
@@ -224,11 +228,13 @@ pub fn rearrange(
 
 // A task's copies take over its old seats in order, leaving out those that can't be used now.
 fn homes(pieces: [Piece], before: [Seat]) -> List<Size?> {
-  positions(pieces.size).map(at => {
-    piece = pieces[at]
-    usable = before.filter(seat => seat.task == piece.task and piece.hosts.has(seat.computer))
-    usable.get(pieces[..at].count(earlier => earlier.task == piece.task))?.computer
-  })
+  var found = List<Size?>(), vacant = copy before
+  for piece in pieces {
+    first = vacant.find_where(seat => seat.task == piece.task and piece.hosts.has(seat.computer))
+    found.push(first.map(at => vacant.remove(at).computer))
+  }
+
+  found
 }
 
 // All that could be run, with the most important first.
@@ -336,7 +342,7 @@ pub fn pieces_for(craft: Craft, terms: Terms, wants: [Want]) -> List<Piece> {
       primaries.push(Piece {
         task: at,
         cost: room_needed(craft, terms.warming, at),
-        hosts: hosts_for(task.devices, terms.survivors),
+        hosts: primary_hosts(craft, terms, at),
         cadence: task.cadence,
       })
     }
@@ -361,6 +367,7 @@ pub fn pieces_for(craft: Craft, terms: Terms, wants: [Want]) -> List<Piece> {
     standby = Piece {
       ..copy primary,
       cost: craft.tasks[primary.task].standby_cost,
+      hosts: hosts_for(craft.tasks[primary.task].devices, terms.survivors),
       is_standby: true,
     }
 
@@ -400,8 +407,18 @@ spec fn is_true_to_its_task(craft: Craft, terms: Terms, piece: Piece) -> Bool {
       })
     and piece.cadence == task.cadence
     and every host: Size {
-      piece.hosts.has(host) == reaches(terms.survivors, host, task.devices)
+      piece.hosts.has(host) == may_sit(craft, terms, piece.task, piece.is_standby, host)
     }
+}
+
+fn primary_hosts(craft: Craft, terms: Terms, task: Size) -> List<Size> {
+  claim every computer: Size {
+    result.has(computer) == may_sit(craft, terms, task, false, computer)
+  }
+
+  var hosts = hosts_for(craft.tasks[task].devices, terms.survivors)
+  hosts.retain(host => terms.ties.all(tie => tie.task != task or tie.computer == host))
+  hosts
 }
 
 // The survivors that reach all of the devices.

@@ -114,6 +114,15 @@ test "a lost primary's standby takes over, and other tasks stay where they are" 
   ]
 }
 
+test "a tie binds a task's primary, and not its standby" {
+  sample = samples.trio()
+  computer = Size(each(0..3))
+  terms = Terms { survivors: survivors_without(sample, []), ties: [Tie { task: 0, computer }] }
+  arrangement = arrange_on(sample, terms, [])
+  expect arrangement.shed == []
+    and arrangement.seats.has(Seat { task: 0, role: :primary, computer })
+}
+
 test "functions are left to others only to gain an essential one, and never at the cost of one" {
   var rng = random.new(6), changed = 0
   for _ in 0..2000 {

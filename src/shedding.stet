@@ -34,8 +34,9 @@ fn reason(craft: Craft, arrangement: Arrangement, want: Want) -> Reason {
   needed = with_prerequisites(craft, want)
   pieces = planner.pieces_for(craft, terms, needed)
   for piece in pieces {
-    if piece.hosts.is_empty() { return :out_of_reach(piece.task) }
-    if pieces.count(other => other.task == piece.task) > piece.hosts.size {
+    hosts = planner.hosts_for(craft.tasks[piece.task].devices, terms.survivors)
+    if hosts.is_empty() { return :out_of_reach(piece.task) }
+    if pieces.count(other => other.task == piece.task) > hosts.size {
       return :too_few_hosts(piece.task)
     }
   }
@@ -72,10 +73,11 @@ fn describe(craft: Craft, terms: Terms, want: Want, why: Reason) -> Text {
       hosts = planner.hosts_for(craft.tasks[task].devices, terms.survivors)
       "each copy needs its own computer, and only {craft.computer_names(hosts)} can run the task"
     }
-    :too_large => "{subject} doesn't fit even alone ({shortage(craft, terms, needed)})"
+    :too_large => "{subject} doesn't fit even alone ({shortage(craft, terms, needed)}){ties(craft, terms, needed)}"
     :crowded_out(rivals) => {
       names = rivals.map(rival => rival.label(craft)).join(", ")
-      "{subject} doesn't fit beside higher-ranked {names} ({shortage(craft, terms, needed + rivals)})"
+      wants = needed + rivals
+      "{subject} doesn't fit beside higher-ranked {names} ({shortage(craft, terms, wants)}){ties(craft, terms, wants)}"
     }
   }
 }
@@ -93,4 +95,20 @@ fn shortage(craft: Craft, terms: Terms, wants: [Want]) -> Text {
   warming = if stalled.is_empty() { "" } else { " with {stalled.join(" and ")} warming up" }
   totals = "cost {cost}{warming}, budget {budget} on {craft.computer_names(hosts)}"
   if cost > budget { totals } else { "{totals}, but no division among them works" }
+}
+
+// Says which of the wants' tasks weren't free to move, unless that made no difference.
+fn ties(craft: Craft, terms: Terms, wants: [Want]) -> Text {
+  involved = terms.ties.filter(tie => wants.has(:function(craft.tasks[tie.task].function)))
+  if involved.is_empty()
+      or planner.fit(craft, Terms { ..copy terms, ties: [] }, wants) == :impossible {
+    return ""
+  }
+
+  clauses = involved.map(tie => {
+    (task, computer) = (craft.tasks[tie.task].name, craft.computers[tie.computer].name)
+    "{task} keeps stalling and has to stay on {computer} after its warm-up"
+  })
+
+  ", since {clauses.join(", and ")}"
 }

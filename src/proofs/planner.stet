@@ -266,7 +266,7 @@ proof fn seating_is_a_division(craft: Craft, terms: Terms, pieces: [Piece], seat
   claim hosts_in(seats, pieces).size == pieces.size
   claim every at, piece in pieces {
     any seat in seats {
-      seat.task == piece.task and seat.computer == hosts_in(seats, pieces)[at]
+      is_seat_for(piece, seat) and seat.computer == hosts_in(seats, pieces)[at]
     }
   }
 
