@@ -3,7 +3,7 @@
 ## Open questions about the spec
 - **What if a warm-up run would put a computer over its budget?** The ticket doesn't say, and rule 1 outranks it. Keeping room for every warm-up would shed work that fits, against rule 12. So in just that cycle, the computer takes its work in order of rank, and leaves out what doesn't fit. A warm-up can therefore interrupt a lower-ranked function, even an essential one, but never a higher-ranked one.
 - **What if a warm-up could never finish where it is?** It has *stalled*. Plans then keep room for its `warmup_cost` in each due cycle, beside the rest of its function, until some copy is warm. A function's warm-ups take turns if they don't fit at once. So it's moved, or shed and explained. A function that ran from launch can thus be lost for good after one reset, and `plan` and `survey` don't warn of that.
-- **What if a task keeps stalling?** The plan that takes back the room may move it where its state can't follow, so that it stalls again, and so on for ever. That would break rule 7. So after its third stall on one computer, the room is kept until that computer's group changes, even once the task is warm. There rules 10 and 12 count it at `warmup_cost`.
+- **What if a task keeps stalling?** The plan that takes back the room may move it where its state can't follow, so that it stalls again, and so on for ever. That would break rule 7. So after its third stall on one computer, it stays wherever it next warms up, until that group of computers changes or it loses its state or its devices there. It counts at `cost`, but rule 12 doesn't move it, and the report says when that sheds something.
 - **Where do standby copies rank?** Below every essential function. An essential task's standbys outrank optional functions, and an optional task's rank last.
 - **Can a group mix essential and optional tasks?** No. A group is a function, which is essential or optional as a whole, and is placed whole or not at all.
 - **What if the essential functions don't all fit?** The one that's listed first wins.

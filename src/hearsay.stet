@@ -2,7 +2,6 @@
 // task isn't taken for lost just because the computer that runs it can't be heard directly.
 import ./craft { Craft, SomeCycles }
 import ./roster { Status }
-import ./stalls { Stall }
 
 // What a computer says of its own work in one cycle.
 pub data Word {
@@ -45,9 +44,7 @@ pub fn Hearsay.news(self, cycle: Int) -> List<Frozen<Word>> { @heard_after(cycle
 // The latest word of each other computer that there has been news of lately.
 pub fn Hearsay.current(self, cycle: Int) -> List<Frozen<Word>> { @heard_after(cycle - @silence) }
 
-pub fn Hearsay.stalls_of(self, computer: Size) -> [Stall] {
-  if @latest[computer] is some(heard) { heard.word.status.stalls } else { [] }
-}
+pub fn Hearsay.status_of(self, computer: Size) -> Frozen<Status>? { @latest[computer]?.word.status }
 
 fn Hearsay.heard_after(self, cycle: Int) -> List<Frozen<Word>> {
   @latest.filter_map(latest => if latest is some(heard) and heard.cycle > cycle {

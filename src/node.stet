@@ -144,10 +144,10 @@ pub fn Node.step(
     }
   }
 
-  var status = @status(cycle, reachable)
+  var status = @status(craft, cycle, reachable)
   finding = @lookout.update(cycle, @roster, status)
   announced = @plan_if_needed(craft, cycle, status, finding)
-  if announced is not none { status = @status(cycle, reachable) }
+  if announced is not none { status = @status(craft, cycle, reachable) }
 
   @agenda.forget_replaced(cycle)
   plan = @agenda.in_force(cycle)
@@ -159,7 +159,7 @@ pub fn Node.step(
     mine = duties(craft, current, @me, reachable)
     resting = between_runs(craft, cycle, mine)
     jobs = @work(craft, cycle, current, due_in(craft, cycle, mine))
-    @note_stalls(craft, cycle, status.group, mine, jobs)
+    @note_stalls(craft, cycle, status, mine, jobs)
   }
 
   frame = @frame(cycle, Frozen.of(status), @warm_tasks(craft, cycle, jobs, resting))
@@ -175,16 +175,59 @@ fn Node.listen(edit self, craft: Craft, cycle: Int, reachable: [Size], inbox: [F
 
   @restarts.forget_ended(cycle)
   statuses = inbox.map(frame => frame.status)
+  settled = @settled(craft, cycle, reachable)
   @roster.update(
     cycle,
     reachable,
     statuses,
     group => @restarts.to_give_up(craft, @me, group),
-    member => {
-      known = if member == @me { @stalls.known[..] } else { @hearsay.stalls_of(member) }
-      stalls.needing_room(known, task => has_warm_copy(craft, cycle, @slots, @hearsay, task))
+    (edit member) => {
+      theirs = @hearsay.status_of(member.computer)
+      known = if member.computer == @me { @stalls.known[..] } else { theirs?.stalls[..] else [] }
+
+      // The computer that stalled may not have heard yet that the task is warm, and a plan that
+      // shed it for that would lose its state.
+      open = known.filter(
+        stall => not (stall.is_over
+          or has_ended(craft, cycle, @me, @slots, @hearsay, settled, stall))
+      )
+      member.stalled = open.map(stall => stall.task)
+      member.restalled = open.filter(stall => stall.is_repeated()).map(stall => stall.task)
+      member.settled = if member.computer == @me { settled } else { theirs?.settled else [] }
     },
   )
+}
+
+// The tasks that kept stalling on any of its newest plan's computers, and are now warm on this one.
+fn Node.settled(self, craft: Craft, cycle: Int, reachable: [Size]) -> List<Size> {
+  plan = @agenda.newest() else return []
+  var known = copy @stalls.known
+  for survivor in plan.survivors {
+    if @hearsay.status_of(survivor.computer) is some(theirs) { known.extend(theirs.stalls) }
+  }
+
+  known.retain(stall => stall.is_repeated())
+  Set.of(known.map(stall => stall.task)).keys().sorted().filter(at => {
+    plan.primary_of(at) == @me
+      and craft.tasks[at].devices.all(device => reachable.has(device))
+      and @slots[at].is_warm(cycle, craft.tasks[at], craft.timing)
+  })
+}
+
+// A stall ends once some copy of the task is warm, and a repeated one once the task has settled.
+fn has_ended(
+  craft: Craft,
+  cycle: Int,
+  me: Size,
+  slots: [Slot],
+  heard: Hearsay,
+  settled: [Size],
+  stall: Stall,
+) -> Bool {
+  if not stall.is_repeated() { return has_warm_copy(craft, cycle, slots, heard, stall.task) }
+  settled.has(stall.task) or heard.current(cycle).any(word => {
+    word.status.settled.has(stall.task) and word.status.newest_plan()?.includes(me) == true
+  })
 }
 
 // As far as this computer knows, the task has no need of a warm-up.
@@ -203,8 +246,12 @@ fn Node.trusted_words(self, cycle: Int) -> List<Frozen<Word>> {
   words
 }
 
-fn Node.status(self, cycle: Int, reachable: [Size]) -> Status {
-  @roster.status(cycle, reachable, @agenda.regular(), @agenda.stopgap(), @stalls.known)
+fn Node.status(self, craft: Craft, cycle: Int, reachable: [Size]) -> Status {
+  Status {
+    ..@roster.status(cycle, reachable, @agenda.regular(), @agenda.stopgap()),
+    stalls: @stalls.known,
+    settled: @settled(craft, cycle, reachable),
+  }
 }
 
 // A task that's between runs is warm if its next run will count.
@@ -445,11 +492,16 @@ fn Node.perform(edit self, craft: Craft, cycle: Int, job: Job) {
   }
 }
 
-fn Node.note_stalls(edit self, craft: Craft, cycle: Int, group: [Size], mine: [Seat], jobs: [Job]) {
+fn Node.note_stalls(edit self, craft: Craft, cycle: Int, own: Status, mine: [Seat], jobs: [Job]) {
   found = jobs
     .filter(job => job.activity == :crowded_out)
     .filter_map(job => @stall_of(craft, cycle, mine, job.seat))
-  @stalls.update(group, found, task => has_warm_copy(craft, cycle, @slots, @hearsay, task))
+  @stalls.update(
+    own.group,
+    found,
+    stall => has_ended(craft, cycle, @me, @slots, @hearsay, own.settled, stall),
+  )
+  if own.newest_plan() is some(plan) { @stalls.note_shedding(plan) }
 }
 
 // A copy that was crowded out has stalled if waiting may never get it through its warm-up.

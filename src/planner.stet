@@ -11,7 +11,9 @@ import ./warmups
 pub data Survivor {
   computer: Size,
   devices: List<Size>,
-  stalled: List<Size> = [],  // the tasks that it had no room to warm up, and that still need some
+  stalled: List<Size> = [],    // the tasks that it had no room to warm up, and that still need some
+  restalled: List<Size> = [],  // those of them that keep stalling
+  settled: List<Size> = [],    // the tasks that kept stalling, and are now warm here
 }
 
 // What an arrangement is made for.
@@ -55,7 +57,7 @@ pub fn arrange(craft: Craft, survivors: [Survivor], elsewhere: [Size] = []) -> A
   claim result.is_sound(craft, survivors) and result.takes_warmups_in_turn(craft)
   claim leaves_only(elsewhere, result.shed)
 
-  arrange_in_turn(craft, Terms { survivors, warming: stalled_tasks(survivors) }, elsewhere)
+  arrange_in_turn(craft, warmups.terms_for(survivors), elsewhere)
 }
 
 // A function with no room for all of its warm-ups at once gets room for just the next of them.
@@ -186,8 +188,9 @@ fn essentials_fitting(craft: Craft, terms: Terms, skipped: [Size] = []) -> List<
 // The essential functions that `arrange` keeps.
 pub fn essentials_kept(craft: Craft, survivors: [Survivor], elsewhere: [Size] = []) -> List<Want> {
   essentials = essentials_of(craft)
-  warming = stalled_tasks(survivors).filter(task => task < essentials.tasks.size)
-  arrange_in_turn(essentials, Terms { survivors, warming }, elsewhere).kept
+  var terms = warmups.terms_for(survivors)
+  terms.warming.retain(task => task < essentials.tasks.size)
+  arrange_in_turn(essentials, terms, elsewhere).kept
 }
 
 // Nothing else bears on which of these a plan keeps. They come first, so they keep their positions.

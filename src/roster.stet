@@ -22,6 +22,7 @@ pub data Status {
   stopgap: Frozen<Plan>? = none,  // one that's newer still
   given_up: List<Size> = [],      // those that would be in its group, but keep resetting
   stalls: List<Stall> = [],
+  settled: List<Size> = [],  // the tasks that kept stalling, and are now warm here
 }
 
 pub fn Status.newest_plan(self) -> Frozen<Plan>? { @stopgap else @plan }
@@ -74,14 +75,14 @@ pub fn Roster.launch(me: Size, silence: SomeCycles, plan: Frozen<Plan>) -> Roste
 }
 
 // Takes in the statuses that arrived for this cycle. Of the computers that are in touch, `give_up`
-// chooses those to do without, and `stalled_on` says which warm-ups each needs room for.
+// chooses those to do without, and `add_needs` fills in what each needs for its warm-ups.
 pub fn Roster.update(
   edit self,
   cycle: Int,
   devices: [Size],
   arrived: [Frozen<Status>],
   give_up: fn([Survivor]) -> List<Size>,
-  stalled_on: fn(Size) -> List<Size>,
+  add_needs: fn(edit Survivor),
 ) {
   @latest.retain(heard => {
     cycle - heard.cycle < @silence
@@ -95,7 +96,7 @@ pub fn Roster.update(
     .map(heard => Survivor { computer: heard.status.sender, devices: heard.status.devices })
   group.push(Survivor { computer: @me, devices })
   group.sort_by(member => member.computer)
-  for edit member in group { member.stalled = stalled_on(member.computer) }
+  for edit member in group { add_needs(edit member) }
   @given_up = give_up(group).filter(computer => computer != @me)
   group.retain(
     member => member.computer == @me
@@ -111,7 +112,6 @@ pub fn Roster.status(
   devices: [Size],
   plan: Frozen<Plan>?,
   stopgap: Frozen<Plan>? = none,
-  stalls: [Stall] = [],
 ) -> Status {
   var hears = @latest.map(heard => heard.status.sender)
   hears.retain(sender => not @given_up.has(sender))
@@ -125,7 +125,6 @@ pub fn Roster.status(
     standing: @standing(plan),
     stopgap,
     given_up: @given_up,
-    stalls,
   }
 }
 

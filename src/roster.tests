@@ -11,7 +11,7 @@ fn rosters_at(last: Int, count: Size, arrives: fn(Size, Size) -> Bool) -> List<R
     for me, edit roster in rosters {
       arrived =
         on_bus.filter(status => status.sender != me and (cycle < 10 or arrives(status.sender, me)))
-      roster.update(cycle, [], arrived, _ => [], _ => [])
+      roster.update(cycle, [], arrived, _ => [], (edit _) => {})
       sent.push(Frozen.of(roster.status(cycle, [], none)))
     }
   }
@@ -68,7 +68,7 @@ fn partner(sender: Size) -> Status {
 fn having_heard(statuses: [Status]) -> Roster {
   var roster = Roster(1, 3, 0)
   for cycle in 0..=9 {
-    roster.update(cycle, [], statuses.map(status => Frozen.of(status)), _ => [], _ => [])
+    roster.update(cycle, [], statuses.map(status => Frozen.of(status)), _ => [], (edit _) => {})
   }
 
   roster
@@ -116,7 +116,7 @@ test "a group isn't calm while it changes, or while a member is silent or has ju
     [],
     each([], [Frozen.of(Status { ..partner(0), devices: [0] })]),
     _ => [],
-    _ => [],
+    (edit _) => {},
   )
   expect not roster.is_calm(10)
 }

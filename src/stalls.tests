@@ -187,15 +187,36 @@ test "a task that keeps stalling takes no more room than its cost once it's warm
   expect snapshots[100..].all(snapshot => snapshot.turns.all(turn => turn?.announced is none))
 }
 
-test "the room is kept after a third stall, until the group changes" {
+test "what's shed because such a task stays where it warmed up is explained by that" {
+  expect report.run(restalling_trio(), one_way_reset()).contains("""
+      c  30/100  estimate, heat
+      sheds command (ESSENTIAL): it doesn't fit beside higher-ranked attitude (cost 105, budget 100 on c), since estimate keeps stalling and has to stay on c after its warm-up
+
+    Totals
+    """)
+}
+
+test "tasks that keep stalling take turns too, unless staying put leaves no room for one" {
+  var sample = restalling_trio()
+  sample.computers[1].budget = 40
+  (warmup_cost, is_served) = each((Load(80), true), (Load(81), false))
+  sample.tasks[0].warmup_cost = warmup_cost
+  sample.tasks.insert(1, craft.Task { ..copy sample.tasks[0], name: "steer" })
+  expect flight(sample, one_way_reset())[200..]
+    .all(snapshot => snapshot.turns.all(turn => turn?.announced is none))
+  expect ends_up_served(sample, one_way_reset(), 0) == is_served
+  expect ends_up_served(sample, one_way_reset(), 2)
+}
+
+test "a third stall is a repeated one, until the group changes" {
   var history = Stalls()
   stall = Stall { task: 5, symptom: :no_room }
   for count in 1..=3 {
     history.update([0, 1], [stall], _ => false)
     history.update([0, 1], [stall], _ => false)
-    expect needing_room(history.known, _ => false) == [5]
+    expect history.known == [Stall { ..stall, count }]
     history.update([0, 1], [], _ => true)
-    expect needing_room(history.known, _ => false).has(5) == (count == 3)
+    expect history.known[0].is_over and history.known[0].is_repeated() == (count == 3)
   }
 
   history.update([0], [], _ => true)

@@ -1,6 +1,23 @@
-// How a function's stalled warm-ups take turns. Each that finishes prompts a plan for the next.
+// What a plan does about warm-ups that have stalled. If a function's have to take turns, each that
+// finishes prompts a plan for the next.
 import ./craft { Craft }
-import ./planner { Terms, Want }
+import ./planner { Survivor, Terms, Tie, Want }
+
+// These have room for every stalled warm-up, and keep a task that has settled where it is.
+pub fn terms_for(survivors: [Survivor]) -> Terms {
+  claim result.survivors == survivors
+
+  var homes = Map<Size, Size>()  // Two computers that follow different plans may both name a task.
+  for survivor in survivors {
+    for task in survivor.settled { homes[task] = survivor.computer }
+  }
+
+  Terms {
+    survivors,
+    warming: planner.stalled_tasks(survivors).filter(task => not homes.has(task)),
+    ties: homes.map((task, computer) => Tie { task, computer }),
+  }
+}
 
 // The terms with room for fewer of the function's warm-ups, given that they don't all fit at once
 // beside the work `above`.
@@ -11,6 +28,10 @@ pub fn next_turn(craft: Craft, take terms: Terms, above: [Want], function: Want)
   waiting = terms.warming.filter(task => craft.tasks[task].function == function.function_in(craft))
   terms.warming.retain(task => not waiting.has(task))
 
+  if waiting.all(task => has_room(craft, terms, wants, task)) {
+    terms = with_homes(craft, terms, wants, waiting)
+  }
+
   // If one can never have its turn, the others needn't start. It's the reason for shedding them.
   if waiting.first_where(task => not has_room(craft, terms, wants, task)) is some(task) {
     return allowing_for(task, terms)
@@ -18,6 +39,22 @@ pub fn next_turn(craft: Craft, take terms: Terms, above: [Want], function: Want)
 
   for task in waiting {
     if has_room(craft, terms, wants, task) { terms.warming.push(task) }
+  }
+
+  terms
+}
+
+// A task that keeps stalling will stay where it warms up. If that left no room for a later turn,
+// the function would be shed and start again for ever. So its computer is chosen beforehand.
+fn with_homes(craft: Craft, take terms: Terms, wants: [Want], waiting: [Size]) -> Terms {
+  claim result.survivors == (old terms).survivors
+
+  for task in waiting {
+    if not terms.survivors.any(survivor => survivor.restalled.has(task)) { continue }
+    choices = planner.hosts_for(craft.tasks[task].devices, terms.survivors)
+      .map(computer => Terms { ..copy terms, ties: copy terms.ties + [Tie { task, computer }] })
+    terms = choices.max_by(choice => waiting.count(each => has_room(craft, choice, wants, each)))
+      else panic("a task that fits has a host")
   }
 
   terms
