@@ -1,6 +1,6 @@
-import ./flights { fault, flight }
+import ./flights { fault, flight, obstacles }
 import ./report
-import ./samples { lone_computer, trio }
+import ./samples { lone_computer, trio, with_long_warmup }
 import ./scenario { Scenario }
 
 fn reset() -> Scenario { Scenario { cycles: 20, faults: [fault(:down(0), 2, 1)] } }
@@ -63,4 +63,17 @@ test "a copy that's waiting for its state is charged its usual cost" {
   expect flight(sample, Scenario { cycles: 7, faults })[3..]
       .map(snapshot => load(sample, snapshot.turns[1]?.jobs else []))
     == [5, 8, 8, 5]
+}
+
+test "optional work gives way to an essential task that a warm-up crowds out, and then returns" {
+  sample = with_long_warmup()
+  scenario = Scenario { cycles: 1000, faults: [fault(:down(0), 10, 1)] }
+  snapshots = flight(sample, scenario)
+  expect obstacles(sample, snapshots, 0)[511..].all(found => found is none)
+  expect obstacles(sample, snapshots, 1)[23..].all(found => found is none)
+  expect obstacles(sample, snapshots, 2)[23..511].all(found => found == :shed)
+  expect obstacles(sample, snapshots, 2)[523..].all(found => found is none)
+  expect report.run(sample, scenario).contains(
+    "sheds science: it doesn't fit beside higher-ranked attitude, command (cost 200 with estimate warming up,"
+  )
 }
