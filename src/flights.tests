@@ -157,3 +157,11 @@ pub fn random_faults_and_reset(edit rng: random.Rng, sample: Craft) -> List<Faul
 
   faults + [fault(:down(computer), at, SomeCycles([1, 15][rng.below(2)]))]
 }
+
+// On a sound bus, one or two computers reset or fail in cycle 10.
+pub fn random_cold_start(edit rng: random.Rng, sample: Craft) -> List<Fault> {
+  List.filled_by(1 + rng.below(2), _ => {
+    trouble = Trouble.down(Size(rng.below(sample.computers.size)))
+    if rng.below(3) == 0 { fault(trouble, 10) } else { fault(trouble, 10, 1) }
+  })
+}
