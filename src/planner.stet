@@ -446,6 +446,11 @@ pub fn Seat.demand(self, craft: Craft) -> Demand {
   Demand { cost: @cost(craft), cadence: craft.tasks[@task].cadence }
 }
 
+// A standby isn't.
+pub fn Seat.is_essential(self, craft: Craft) -> Bool {
+  @role == :primary and craft.functions[craft.tasks[@task].function].is_essential
+}
+
 pub fn Seat.is_due(self, craft: Craft, cycle: Int) -> Bool {
   craft.tasks[@task].cadence.is_due(cycle)
 }

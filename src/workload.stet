@@ -135,6 +135,20 @@ pub fn ration(
   jobs
 }
 
+// The essential tasks that were crowded out by another's warm-up. That leaves out a cold one whose
+// own warm-up run wouldn't have fitted anyway.
+pub fn displaced(craft: Craft, jobs: [Job], is_cold: fn(Size) -> Bool) -> List<Size> {
+  missed = jobs.filter(job => job.activity == :crowded_out and job.seat.is_essential(craft))
+  missed
+    .map(job => job.seat)
+    .filter(seat => {
+      above = jobs.filter(other => rank(craft, other.seat) < rank(craft, seat))
+      room = craft.computers[seat.computer].budget - above.sum(other => Int(other.seat.cost(craft)))
+      not is_cold(seat.task) or craft.tasks[seat.task].warmup_cost <= room
+    })
+    .map(seat => seat.task)
+}
+
 // In none of its due cycles does a warm-up run fit beside the computer's higher-ranked work.
 pub fn never_has_room(craft: Craft, duties: [Seat], seat: Seat) -> Bool {
   task = craft.tasks[seat.task]
