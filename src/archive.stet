@@ -58,7 +58,13 @@ pub fn Archive.sections(self, craft: Craft) -> List<Text> {
 
 // What the plan does without, and which warm-ups it allows for.
 pub fn premises(craft: Craft, plan: Plan) -> Text {
-  warming = plan.arrangement.terms.warming.sorted().map(task => craft.tasks[task].name)
+  terms = plan.arrangement.terms
+  var tasks = Set.of(terms.warming)
+  if terms.ties.any(tie => tie.is_for_crowding) {
+    tasks.extend(planner.crowding_tasks(plan.survivors))
+  }
+
+  warming = tasks.keys().sorted().map(task => craft.tasks[task].name)
   if warming.is_empty() { return losses(craft, plan) }
   "{losses(craft, plan)}, allowing for the warm-up of {warming.join(" and ")}"
 }

@@ -41,11 +41,18 @@ pub fn peak_load(demands: [Demand]) -> Int {
   loads(demands).max() else panic("a frame has a cycle")
 }
 
-// The least that they all come to in any cycle when `added` is due.
-pub fn least_load_with(added: Demand, demands: [Demand]) -> Int {
+// What they all come to in each cycle of their frame when `added` is due.
+fn loads_with(added: Demand, demands: [Demand]) -> List<Int> {
   totals = loads(demands + [added])
-  due = positions(totals.size).filter(cycle => added.cadence.is_due(cycle))
-  due.map(cycle => totals[cycle]).min() else panic("a frame has a due cycle")
+  positions(totals.size).filter(cycle => added.cadence.is_due(cycle)).map(cycle => totals[cycle])
+}
+
+pub fn least_load_with(added: Demand, demands: [Demand]) -> Int {
+  loads_with(added, demands).min() else panic("a frame has a due cycle")
+}
+
+pub fn highest_load_with(added: Demand, demands: [Demand]) -> Int {
+  loads_with(added, demands).max() else panic("a frame has a due cycle")
 }
 
 // Whatever is due in any cycle is all due in one of these.

@@ -5,6 +5,7 @@ import ./balancing
 import ./cadence { Demand, critical_cycles }
 import ./craft { Craft, Load, positions }
 import ./packing { Fit, Piece }
+import ./relief
 import ./warmups
 
 // A working computer, and the devices that it can reach now.
@@ -14,6 +15,7 @@ pub data Survivor {
   stalled: List<Size> = [],    // the tasks that it had no room to warm up, and that still need some
   restalled: List<Size> = [],  // those of them that keep stalling
   settled: List<Size> = [],    // the tasks that kept stalling, and are now warm here
+  crowding: List<Size> = [],   // the cold tasks to allow for, so that one of its own can move
 }
 
 // What an arrangement is made for.
@@ -23,8 +25,9 @@ pub data Terms {
   ties: List<Tie> = [],
 }
 
-// The task's primary may go on no other computer.
-pub data Tie { task: Size, computer: Size }
+// The task's primary may go on no other computer. That's to keep essential tasks from being crowded
+// out, or else because the task keeps stalling.
+pub data Tie { task: Size, computer: Size, is_for_crowding: Bool = false }
 
 // Something that's kept or shed as a whole. A task's standbys are numbered from 1.
 pub type Want = function(Size) | standby(task: Size, number: Size)
@@ -207,7 +210,8 @@ fn is_in_reach(craft: Craft, terms: Terms, function: Size) -> Bool {
 }
 
 // Keeps and sheds what `arrange` does, but tries to leave tasks where they were, and to replace a
-// lost primary with its standby.
+// lost primary with its standby. And it sheds more standbys and optional work, where that lets an
+// essential task move out of a warm-up's way.
 pub fn rearrange(
   craft: Craft,
   survivors: [Survivor],
@@ -217,16 +221,50 @@ pub fn rearrange(
   claim result.is_sound(craft, survivors) and result.takes_warmups_in_turn(craft)
   claim leaves_only(elsewhere, result.shed)
 
-  var arrangement = arrange(craft, survivors, elsewhere)
-  pieces = pieces_for(craft, arrangement.terms, arrangement.kept)
-  cycles = critical_cycles(packing.demands(pieces))
-  if balancing.propose(pieces, budgets(craft), cycles, homes(pieces, before)) is some(hosts)
-      and packing.is_packing(pieces, budgets(craft), cycles, hosts) {
-    arrangement.seats = seats_for(pieces, hosts)
-    proof seats_are_safe(craft, arrangement.terms, pieces, hosts, arrangement.seats)
+  usual = reseated(craft, arrange(craft, survivors, elsewhere), before)
+  if crowding_tasks(survivors).is_empty() { return usual }
+
+  essentials = usual.kept.filter(want => want.is_essential_function(craft))
+  near = seats_near(craft, usual.terms, essentials, before)
+    else usual.seats.filter(seat => seat.is_essential(craft))
+  for terms in relief.choices(craft, usual, near) {
+    other = arrange_in_turn(craft, terms, elsewhere)
+    is_as_asked =
+      near.all(seat => other.terms.warming.has(seat.task) == terms.warming.has(seat.task))
+    if is_as_asked and essentials.all(want => other.provides(want)) {
+      return reseated(craft, other, before)
+    }
+  }
+
+  usual
+}
+
+fn Arrangement.provides(self, want: Want) -> Bool {
+  @kept.has(want) or @shed.has(Shed { want, cause: :left_to_others })
+}
+
+fn reseated(craft: Craft, take arrangement: Arrangement, before: [Seat]) -> Arrangement {
+  proved require arrangement.is_sound(craft, arrangement.terms.survivors)
+  claim result.is_sound(craft, result.terms.survivors)
+  claim identical(result, Arrangement { ..old arrangement, seats: result.seats })
+
+  if seats_near(craft, arrangement.terms, arrangement.kept, before) is some(seats) {
+    arrangement.seats = seats
   }
 
   arrangement
+}
+
+fn seats_near(craft: Craft, terms: Terms, wants: [Want], before: [Seat]) -> List<Seat>? {
+  claim if result is some(seats) { carries_out(craft, terms, wants, seats) }
+
+  pieces = pieces_for(craft, terms, wants)
+  cycles = critical_cycles(packing.demands(pieces))
+  hosts = try balancing.propose(pieces, budgets(craft), cycles, homes(pieces, before))
+  if not packing.is_packing(pieces, budgets(craft), cycles, hosts) { return none }
+  seats = seats_for(pieces, hosts)
+  proof seats_are_safe(craft, terms, pieces, hosts, seats)
+  seats
 }
 
 // A task's copies take over its old seats in order, leaving out those that can't be used now.
@@ -394,6 +432,10 @@ pub fn room_needed(craft: Craft, warming: [Size], at: Size) -> Load {
 
 pub fn stalled_tasks(survivors: [Survivor]) -> List<Size> {
   Set.of(survivors.flat_map(survivor => survivor.stalled)).keys().sorted()
+}
+
+pub fn crowding_tasks(survivors: [Survivor]) -> List<Size> {
+  Set.of(survivors.flat_map(survivor => survivor.crowding)).keys().sorted()
 }
 
 pub fn has_stalled(survivors: [Survivor], task: Size) -> Bool {

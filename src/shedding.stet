@@ -105,10 +105,17 @@ fn ties(craft: Craft, terms: Terms, wants: [Want]) -> Text {
     return ""
   }
 
-  clauses = involved.map(tie => {
+  var clauses = involved.filter(tie => not tie.is_for_crowding).map(tie => {
     (task, computer) = (craft.tasks[tie.task].name, craft.computers[tie.computer].name)
     "{task} keeps stalling and has to stay on {computer} after its warm-up"
   })
+
+  if involved.any(tie => tie.is_for_crowding) {
+    cold = planner.crowding_tasks(terms.survivors).map(task => craft.tasks[task].name)
+    clauses.push(
+      "essential tasks have to stay put until the warm-up of {cold.join(" and ")} is over"
+    )
+  }
 
   ", since {clauses.join(", and ")}"
 }
