@@ -1,7 +1,7 @@
 # Notes
 
 ## Open questions about the spec
-- **What if a warm-up run would put a computer over its budget?** The ticket doesn't say, and rule 1 outranks it. Keeping room for every warm-up would shed work that fits, against rule 12. So in just that cycle, the computer takes its work in order of rank, and leaves out what doesn't fit. A warm-up can therefore interrupt a lower-ranked function, even an essential one, but never a higher-ranked one.
+- **What if a warm-up run would put a computer over its budget?** The ticket doesn't say, and rule 1 outranks it. Keeping room for every warm-up would shed work that fits, against rule 12. So in just that cycle, the computer takes its work in order of rank, and leaves out what doesn't fit. A warm-up can therefore interrupt a lower-ranked function, even an essential one, but never a higher-ranked one. An essential task that it crowds out moves, if another computer has room beside its own essential tasks and the crowding will last for more than `notice` cycles.
 - **What if a warm-up could never finish where it is?** It has *stalled*. Plans then keep room for its `warmup_cost` in each due cycle, beside the rest of its function, until some copy is warm. A function's warm-ups take turns if they don't fit at once. So it's moved, or shed and explained. A function that ran from launch can thus be lost for good after one reset, and `plan` and `survey` don't warn of that.
 - **What if a task keeps stalling?** The plan that takes back the room may move it where its state can't follow, so that it stalls again, and so on for ever. That would break rule 7. So after its third stall on one computer, it stays wherever it next warms up, until that group of computers changes or it loses its state or its devices there. It counts at `cost`, but rule 12 doesn't move it, and the report says when that sheds something.
 - **Where do standby copies rank?** Below every essential function. An essential task's standbys outrank optional functions, and an optional task's rank last.
@@ -18,7 +18,7 @@
 ## Rules that must always hold
 1. No computer is given more work in any cycle than its budget.
 2. No computer runs a task whose device it can't reach.
-3. Optional work never keeps out an essential function that would otherwise fit.
+3. Optional work never keeps out an essential task that would otherwise fit, for longer than it takes to change plans.
 4. A device obeys only one copy of its task in a cycle.
 5. Functions are shed whole and in the declared order, and the report explains each one.
 6. No computer switches to a plan before its numbered cycle, and once the faults stop, all the survivors follow one plan.

@@ -7,8 +7,9 @@ import ./roster { Status }
 pub data Word {
   cycle: Int,
   status: Frozen<Status>,
-  working: List<Size>,  // the tasks that it ran warmed up, or that are warm and between runs
-  queued: Int? = none,  // its place in the queue to step in
+  working: List<Size>,       // the tasks that it ran warmed up, or that are warm and between runs
+  queued: Int? = none,       // its place in the queue to step in
+  held_up: List<Size> = [],  // the tasks that are warm, but that it had no room for
 }
 
 data Heard { cycle: Int, word: Frozen<Word> }

@@ -2,6 +2,7 @@
 // number, which devices it can reach, and the frames that arrive from the others, and nothing else.
 import ./coverage { Coverage }
 import ./craft { Craft }
+import ./crowding { Crowding }
 import ./handover { Slot, State }
 import ./hearsay { Hearsay, Word }
 import ./lookout { Finding, Lookout }
@@ -42,6 +43,7 @@ pub type Node {
   lookout: Lookout,
   rescue: Rescue,
   stalls: Stalls,
+  crowding: Crowding,
   agenda: Agenda,
   slots: List<Slot>,  // one for each task
   // of all the regular plans that have arrived, even those that weren't adopted
@@ -71,6 +73,7 @@ pub fn Node.boot(craft: Craft, me: Size, cycle: Int) -> Node {
     lookout: Lookout(),
     rescue: Rescue(),
     stalls: Stalls(),
+    crowding: Crowding(),
     agenda: Agenda.empty(),
     slots: List.filled(craft.tasks.size, Slot.unused),
     newest_seen: none,
@@ -159,10 +162,11 @@ pub fn Node.step(
     mine = duties(craft, current, @me, reachable)
     resting = between_runs(craft, cycle, mine)
     jobs = @work(craft, cycle, current, due_in(craft, cycle, mine))
-    @note_stalls(craft, cycle, status, mine, jobs)
+    @crowding.update(craft, cycle, mine, jobs, @slots, current.deferred())
+    @note_stalls(craft, cycle, status, current, mine, jobs)
   }
 
-  frame = @frame(cycle, Frozen.of(status), @warm_tasks(craft, cycle, jobs, resting))
+  frame = @frame(@word(craft, cycle, Frozen.of(status), jobs, resting))
   Turn { plan, is_left_out: finding == :left_out, jobs, resting, announced, frame }
 }
 
@@ -184,11 +188,13 @@ fn Node.listen(edit self, craft: Craft, cycle: Int, reachable: [Size], inbox: [F
     (edit member) => {
       theirs = @hearsay.status_of(member.computer)
       known = if member.computer == @me { @stalls.known[..] } else { theirs?.stalls[..] else [] }
+      var open = known.filter(stall => not stall.is_over)
+      member.crowding = open.filter(stall => stall.is_for_crowding()).map(stall => stall.task)
 
       // The computer that stalled may not have heard yet that the task is warm, and a plan that
       // shed it for that would lose its state.
-      open = known.filter(
-        stall => not (stall.is_over
+      open.retain(
+        stall => not (stall.is_for_crowding()
           or has_ended(craft, cycle, @me, @slots, @hearsay, settled, stall))
       )
       member.stalled = open.map(stall => stall.task)
@@ -265,9 +271,31 @@ fn Node.warm_tasks(self, craft: Craft, cycle: Int, jobs: [Job], resting: [Size])
   warm
 }
 
-fn Node.frame(self, cycle: Int, status: Frozen<Status>, take working: List<Size>) -> Frame {
-  var words = @hearsay.news(cycle)
-  words.push(Frozen.of(Word { cycle, status, working, queued: @rescue.queued }))
+fn Node.word(
+  self,
+  craft: Craft,
+  cycle: Int,
+  status: Frozen<Status>,
+  jobs: [Job],
+  resting: [Size],
+) -> Word {
+  held_up = jobs
+    .filter(job => job.activity == :crowded_out and job.seat.role == :primary)
+    .map(job => job.seat.task)
+    .filter(at => @slots[at].is_warm(cycle, craft.tasks[at], craft.timing))
+  Word {
+    cycle,
+    status,
+    working: @warm_tasks(craft, cycle, jobs, resting),
+    queued: @rescue.queued,
+    held_up,
+  }
+}
+
+fn Node.frame(self, take own: Word) -> Frame {
+  status = own.status
+  var words = @hearsay.news(own.cycle)
+  words.push(Frozen.of(own))
   Frame {
     status,
     plans: @agenda.plans,
@@ -492,16 +520,37 @@ fn Node.perform(edit self, craft: Craft, cycle: Int, job: Job) {
   }
 }
 
-fn Node.note_stalls(edit self, craft: Craft, cycle: Int, own: Status, mine: [Seat], jobs: [Job]) {
-  found = jobs
+fn Node.note_stalls(
+  edit self,
+  craft: Craft,
+  cycle: Int,
+  own: Status,
+  plan: Plan,
+  mine: [Seat],
+  jobs: [Job],
+) {
+  var found = jobs
     .filter(job => job.activity == :crowded_out)
     .filter_map(job => @stall_of(craft, cycle, mine, job.seat))
-  @stalls.update(
-    own.group,
-    found,
-    stall => has_ended(craft, cycle, @me, @slots, @hearsay, own.settled, stall),
-  )
-  if own.newest_plan() is some(plan) { @stalls.note_shedding(plan) }
+  if found.is_empty() and @stalls.known.is_empty() and @crowding.kept_out.is_empty() { return }
+
+  partners =
+    @hearsay.current(cycle).filter(word => word.status.newest_plan()?.includes(@me) == true)
+  cold = crowding.cold_essentials(craft, cycle, plan, @me, @slots, partners)
+  asked = @crowding.request(craft, plan, partners, cold)
+  for task in asked { found.push(Stall { task, symptom: :crowding }) }
+
+  // A request stands until it's answered, since a leader waits for a cycle with no change.
+  is_waiting = not asked.is_empty() and own.has_unanswered_request()
+  @stalls.update(own.group, found, stall => {
+    if stall.is_for_crowding() {
+      return not (is_waiting or asked.has(stall.task) or cold.has(stall.task))
+    }
+
+    has_ended(craft, cycle, @me, @slots, @hearsay, own.settled, stall)
+  })
+
+  if own.newest_plan() is some(newest) { @stalls.note_shedding(newest) }
 }
 
 // A copy that was crowded out has stalled if waiting may never get it through its warm-up.

@@ -28,7 +28,15 @@ pub data Status {
 pub fn Status.newest_plan(self) -> Frozen<Plan>? { @stopgap else @plan }
 
 pub fn Status.has_stalled(self, task: Size) -> Bool {
-  @stalls.any(stall => stall.task == task and not stall.is_over)
+  @stalls.any(stall => stall.task == task and not stall.is_over and not stall.is_for_crowding())
+}
+
+// It has asked for a task that's crowded out to be moved, and its plan doesn't know of that.
+pub fn Status.has_unanswered_request(self) -> Bool {
+  answered = planner.crowding_tasks(@newest_plan()?.survivors else [])
+  @stalls.any(
+    stall => stall.is_for_crowding() and not stall.is_over and not answered.has(stall.task)
+  )
 }
 
 data Heard { cycle: Int, status: Frozen<Status> }

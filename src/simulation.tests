@@ -1076,10 +1076,13 @@ fn able_to_take(take sample: Craft, frame: Snapshot, task: Size) -> List<Size> {
   })
 }
 
+// In these flights, a task that's crowded out loses its state before it can move.
+const expiring_seeds: List<Size> = [13707, 49675, 130067, 263749, 393109]
+
 test "an essential task that a warm-up crowds out moves within silence + notice + 6 cycles" {
   set_time_limit(120s)
   var checked = 0
-  for seed in 0..2000 {
+  for seed in positions(2000) + expiring_seeds {
     var rng = random.new(seed)
     sample = random_slow_starter(edit rng)
     snapshots = flight(sample, Scenario { cycles: 80, faults: random_cold_start(edit rng, sample) })

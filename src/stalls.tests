@@ -66,8 +66,9 @@ test "a task that can't warm up anywhere is shed, and nobody keeps trying it" {
   expect obstacles(sample, flight(sample, reset()), 1)[17..].all(found => found == :shed)
 }
 
-test "a warm-up that only has to wait for another prompts no plan" {
+test "a warm-up that only has to wait for another prompts no plan, if it can't move" {
   var sample = cramped_pair(60)
+  sample.computers[1].devices = [2]
   sample.tasks[0].warmup = 20
   sample.tasks[0].warmup_cost = 90
   expect announcements(sample) == [] and ends_up_served(sample, reset(), 1)

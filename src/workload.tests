@@ -77,3 +77,41 @@ test "optional work gives way to an essential task that a warm-up crowds out, an
     "sheds science: it doesn't fit beside higher-ranked attitude, command (cost 200 with estimate warming up,"
   )
 }
+
+// How long `uplink` is kept out by a reset of a, and how many plans that prompts.
+fn outage(sample: Craft) -> (Int, Int) {
+  snapshots = flight(sample, Scenario { cycles: 100, faults: [fault(:down(0), 10, 1)] })
+  (
+    obstacles(sample, snapshots, 1).count(found => found is some(:crowded_out(_, _))),
+    snapshots.count(snapshot => snapshot.turns.any(turn => turn?.announced is not none)),
+  )
+}
+
+test "a warm-up only prompts a plan if it lasts for more than `notice` cycles" {
+  var sample = with_long_warmup()
+  (warmup, plans) = each((3, 0), (4, 2))
+  sample.tasks[0].warmup = craft.Cycles(warmup)
+  expect outage(sample) == (warmup, plans)
+}
+
+test "short warm-ups that follow each other are seen coming from the first missed run" {
+  var sample = with_long_warmup()
+  sample.timing.notice = 15
+  sample.tasks[0].warmup = 15
+  sample.tasks[0].cost = 1
+  for name in ["steer", "trim"] {
+    sample.tasks.insert(1, craft.Task { ..copy sample.tasks[0], name, devices: [] })
+  }
+
+  sample.computers[0].devices = [0]
+  sample.computers[1] = craft.Computer { name: "b", budget: 89, devices: [1] }
+  sample.tasks[4] = craft.Task { ..copy sample.tasks[4], cost: 89, devices: [1] }
+  expect outage(sample).0 == 18
+}
+
+test "a task that's waiting to warm up moves to where there's room for that" {
+  var sample = with_long_warmup()
+  sample.computers.push(craft.Computer { name: "c", budget: 19, devices: [] })
+  sample.tasks[1] = craft.Task { ..copy sample.tasks[1], cost: 15, warmup: 5, warmup_cost: 60 }
+  expect outage(sample).0 == 6
+}
