@@ -26,6 +26,7 @@ pub fn Coverage.new(
     is_ours = team.any(member => member.computer == sender)
     coming = plans_on_their_way(word, words)
     for task in taken_on(craft, word.status) {
+      if not is_ours and word.status.kept_out.has(task) { continue }
       if coming.any(plan => plan.primary_of(task) != sender) { continue }
       edit tasks = if is_ours {
         ours
@@ -55,7 +56,7 @@ pub fn Coverage.elsewhere(self, craft: Craft) -> List<Size> {
 
 // The tasks that the sender runs, or will once its newest plan begins. Only its own word counts,
 // since another's plan may give a task to a computer that has failed or follows a different one.
-// A task that has stalled only counts if the plan allows for that.
+// A task that has stalled, or that it has asked to have moved, only counts if the plan knows that.
 pub fn taken_on(craft: Craft, status: Status) -> List<Size> {
   plan = status.newest_plan() else return []
   plan.seats_on(status.sender)
@@ -63,6 +64,7 @@ pub fn taken_on(craft: Craft, status: Status) -> List<Size> {
     .map(seat => seat.task)
     .filter(task => craft.tasks[task].devices.all(device => status.devices.has(device)))
     .filter(task => not status.has_stalled(task) or planner.has_stalled(plan.survivors, task))
+    .filter(task => not (status.kept_out.has(task) and status.has_unanswered_request()))
 }
 
 // The newer plans that others have for the sender, and that may still reach it in time.

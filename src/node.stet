@@ -256,6 +256,7 @@ fn Node.status(self, craft: Craft, cycle: Int, reachable: [Size]) -> Status {
   Status {
     ..@roster.status(cycle, reachable, @agenda.regular(), @agenda.stopgap()),
     stalls: @stalls.known,
+    kept_out: @crowding.kept_out,
     settled: @settled(craft, cycle, reachable),
   }
 }

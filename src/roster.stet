@@ -22,7 +22,8 @@ pub data Status {
   stopgap: Frozen<Plan>? = none,  // one that's newer still
   given_up: List<Size> = [],      // those that would be in its group, but keep resetting
   stalls: List<Stall> = [],
-  settled: List<Size> = [],  // the tasks that kept stalling, and are now warm here
+  settled: List<Size> = [],   // the tasks that kept stalling, and are now warm here
+  kept_out: List<Size> = [],  // the essential tasks that its warm-ups will go on crowding out
 }
 
 pub fn Status.newest_plan(self) -> Frozen<Plan>? { @stopgap else @plan }

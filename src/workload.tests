@@ -115,3 +115,14 @@ test "a task that's waiting to warm up moves to where there's room for that" {
   sample.tasks[1] = craft.Task { ..copy sample.tasks[1], cost: 15, warmup: 5, warmup_cost: 60 }
   expect outage(sample).0 == 6
 }
+
+test "whichever messages are lost, a computer with room takes over a task that's crowded out" {
+  var sample = with_long_warmup()
+  sample.computers.push(craft.Computer { name: "c", budget: 0, devices: [] })
+  links: List<(Size, Size)> = [(0, 1), (1, 0), (0, 2), (2, 0), (1, 2), (2, 1)]
+  lost = links.filter(_ => each(false, true))
+  faults = lost.map(((from, to)) => fault(:miss(from, to), 1)) + [fault(:down(0), 30, 1)]
+  snapshots = flight(sample, Scenario { cycles: 120, faults })
+  expect obstacles(sample, snapshots, 1)[70..].all(found => found is none)
+  expect snapshots[70..].all(snapshot => snapshot.turns.all(turn => turn?.announced is none))
+}
