@@ -231,16 +231,12 @@ pub fn rearrange(
     other = arrange_in_turn(craft, terms, elsewhere)
     is_as_asked =
       near.all(seat => other.terms.warming.has(seat.task) == terms.warming.has(seat.task))
-    if is_as_asked and essentials.all(want => other.provides(want)) {
+    if is_as_asked and essentials.all(want => other.kept.has(want)) {
       return reseated(craft, other, before)
     }
   }
 
   usual
-}
-
-fn Arrangement.provides(self, want: Want) -> Bool {
-  @kept.has(want) or @shed.has(Shed { want, cause: :left_to_others })
 }
 
 fn reseated(craft: Craft, take arrangement: Arrangement, before: [Seat]) -> Arrangement {

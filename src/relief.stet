@@ -21,7 +21,9 @@ pub fn choices(craft: Craft, usual: Arrangement, near: [Seat]) -> List<Terms> {
   // If there isn't room for all of the warm-ups, some tasks can still move out of their way.
   moved = with_moves(craft, survivors, near, cold)
   left_out = crowded_out(craft, moved, cold)
-  if crowded_out(craft, usual.seats, cold).all(task => left_out.has(task)) { return [roomy] }
+  is_no_better = crowded_out(craft, usual.seats, cold)
+    .all(task => left_out.has(task) and refuge(craft, survivors, usual.seats, cold, task) is none)
+  if is_no_better { return [roomy] }
   ties = moved.map(seat => {
     tie = Tie { task: seat.task, computer: seat.computer }
     if usual.terms.ties.has(tie) { tie } else { Tie { ..tie, is_for_crowding: true } }

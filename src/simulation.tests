@@ -1077,7 +1077,7 @@ fn able_to_take(take sample: Craft, frame: Snapshot, task: Size) -> List<Size> {
 }
 
 // In these flights, a task that's crowded out loses its state before it can move.
-const expiring_seeds: List<Size> = [13707, 49675, 130067, 263749, 393109]
+const expiring_seeds: List<Size> = [13707, 49675, 130067, 173192, 263749, 393109]
 
 test "an essential task that a warm-up crowds out moves within silence + notice + 6 cycles" {
   set_time_limit(120s)
