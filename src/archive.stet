@@ -60,7 +60,7 @@ pub fn Archive.sections(self, craft: Craft) -> List<Text> {
 pub fn premises(craft: Craft, plan: Plan) -> Text {
   terms = plan.arrangement.terms
   var tasks = Set.of(terms.warming)
-  if terms.ties.any(tie => tie.is_for_crowding) {
+  if terms.ties.any(tie => tie.reason == :crowding) {
     tasks.extend(planner.crowding_tasks(plan.survivors))
   }
 

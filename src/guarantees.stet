@@ -2,6 +2,16 @@
 part of planner
 
 // All that the planner promises of an arrangement.
+pub spec fn Arrangement.keeps_promises(
+  self,
+  craft: Craft,
+  survivors: [Survivor],
+  elsewhere: [Size],
+) -> Bool {
+  @is_sound(craft, survivors) and @takes_warmups_in_turn(craft) and leaves_only(elsewhere, @shed)
+}
+
+// It's right for its terms.
 pub spec fn Arrangement.is_sound(self, craft: Craft, survivors: [Survivor]) -> Bool {
   opaque
 

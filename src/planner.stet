@@ -23,11 +23,16 @@ pub data Terms {
   survivors: List<Survivor>,
   warming: List<Size> = [],  // the tasks that it keeps room to warm up
   ties: List<Tie> = [],
+  declined: List<Size> = [],  // the functions that it doesn't take on if others run them
 }
 
-// The task's primary may go on no other computer. That's to keep essential tasks from being crowded
-// out, or else because the task keeps stalling.
-pub data Tie { task: Size, computer: Size, is_for_crowding: Bool = false }
+// The task's primary may go on no other computer.
+pub data Tie { task: Size, computer: Size, reason: TieReason }
+
+pub type TieReason =
+  | keeps_stalling
+  | shelter   // if it moved, its warm-up might crowd out a task that keeps stalling
+  | crowding  // it's part of a placement that gets essential tasks out of the way of warm-ups
 
 // Something that's kept or shed as a whole. A task's standbys are numbered from 1.
 pub type Want = function(Size) | standby(task: Size, number: Size)
@@ -57,16 +62,14 @@ pub fn survivors_without(craft: Craft, failed: [Size]) -> List<Survivor> {
 // The functions in `elsewhere` are run by other computers, so they only get room that no other
 // essential function needs.
 pub fn arrange(craft: Craft, survivors: [Survivor], elsewhere: [Size] = []) -> Arrangement {
-  claim result.is_sound(craft, survivors) and result.takes_warmups_in_turn(craft)
-  claim leaves_only(elsewhere, result.shed)
+  claim result.keeps_promises(craft, survivors, elsewhere)
 
   arrange_in_turn(craft, warmups.terms_for(survivors), elsewhere)
 }
 
 // A function with no room for all of its warm-ups at once gets room for just the next of them.
 fn arrange_in_turn(craft: Craft, take terms: Terms, elsewhere: [Size]) -> Arrangement {
-  claim result.is_sound(craft, (old terms).survivors) and result.takes_warmups_in_turn(craft)
-  claim leaves_only(elsewhere, result.shed)
+  claim result.keeps_promises(craft, (old terms).survivors, elsewhere)
 
   loop {
     arrangement = arrange_on(craft, terms, elsewhere)
@@ -130,7 +133,8 @@ fn arrange_on(craft: Craft, terms: Terms, elsewhere: [Size]) -> Arrangement {
     if want is :function(function)
         and elsewhere.has(function)
         and is_in_reach(craft, terms, function)
-        and fit(craft, terms, copy kept + copy reserved + [want]) is not :fits(_) {
+        and (terms.declined.has(function)
+          or fit(craft, terms, copy kept + copy reserved + [want]) is not :fits(_)) {
       shed.push(Shed { want, cause: :left_to_others })
       continue
     }
@@ -209,20 +213,57 @@ fn is_in_reach(craft: Craft, terms: Terms, function: Size) -> Bool {
     .all(task => not hosts_for(craft.tasks[task].devices, terms.survivors).is_empty())
 }
 
-// Keeps and sheds what `arrange` does, but tries to leave tasks where they were, and to replace a
-// lost primary with its standby. And it sheds more standbys and optional work, where that lets an
-// essential task move out of a warm-up's way.
+// Like `arrange`, but tries to leave tasks where they were, and to replace a lost primary with its
+// standby. It also keeps warm-ups from crowding out other tasks where it can, which may shed more.
 pub fn rearrange(
   craft: Craft,
   survivors: [Survivor],
   before: [Seat],
   elsewhere: [Size] = [],
 ) -> Arrangement {
-  claim result.is_sound(craft, survivors) and result.takes_warmups_in_turn(craft)
-  claim leaves_only(elsewhere, result.shed)
+  claim result.keeps_promises(craft, survivors, elsewhere)
 
   usual = reseated(craft, arrange(craft, survivors, elsewhere), before)
-  if crowding_tasks(survivors).is_empty() { return usual }
+  relieved(craft, sheltered(craft, usual, before, elsewhere), before, elsewhere)
+}
+
+// Brings no new warm-up near a task that has settled, unless higher-ranked work needs that.
+fn sheltered(
+  craft: Craft,
+  take usual: Arrangement,
+  before: [Seat],
+  elsewhere: [Size],
+) -> Arrangement {
+  proved require usual.keeps_promises(craft, usual.terms.survivors, elsewhere)
+  claim result.keeps_promises(craft, (old usual).terms.survivors, elsewhere)
+
+  function = warmups.threatened_function(craft, usual, before) else return usual
+  other =
+    arrange_in_turn(craft, warmups.sheltering(function, craft, usual.terms, before), elsewhere)
+  is_as_good = usual.kept.all(want => {
+    :function(each) = want else return true
+    each > function or other.kept.has(want) or other.shed.has(Shed { want, cause: :left_to_others })
+  })
+
+  if is_as_good { reseated(craft, other, before) } else { usual }
+}
+
+// Moves essential tasks out of the way of warm-ups, if a computer has asked for that.
+fn relieved(
+  craft: Craft,
+  take usual: Arrangement,
+  before: [Seat],
+  elsewhere: [Size],
+) -> Arrangement {
+  proved require usual.keeps_promises(craft, usual.terms.survivors, elsewhere)
+  claim result.keeps_promises(craft, (old usual).terms.survivors, elsewhere)
+
+  // That never costs an essential function.
+  claim every want in (old usual).kept {
+    if tier(craft, want) == 0 { result.kept.has(want) }
+  }
+
+  if crowding_tasks(usual.terms.survivors).is_empty() { return usual }
 
   essentials = usual.kept.filter(want => want.is_essential_function(craft))
   near = seats_near(craft, usual.terms, essentials, before)

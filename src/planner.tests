@@ -117,7 +117,11 @@ test "a lost primary's standby takes over, and other tasks stay where they are" 
 test "a tie binds a task's primary, and not its standby" {
   sample = samples.trio()
   computer = Size(each(0..3))
-  terms = Terms { survivors: survivors_without(sample, []), ties: [Tie { task: 0, computer }] }
+  terms = Terms {
+    survivors: survivors_without(sample, []),
+    ties: [Tie { task: 0, computer, reason: :keeps_stalling }],
+  }
+
   arrangement = arrange_on(sample, terms, [])
   expect arrangement.shed == []
     and arrangement.seats.has(Seat { task: 0, role: :primary, computer })

@@ -25,8 +25,9 @@ pub fn choices(craft: Craft, usual: Arrangement, near: [Seat]) -> List<Terms> {
     .all(task => left_out.has(task) and refuge(craft, survivors, usual.seats, cold, task) is none)
   if is_no_better { return [roomy] }
   ties = moved.map(seat => {
-    tie = Tie { task: seat.task, computer: seat.computer }
-    if usual.terms.ties.has(tie) { tie } else { Tie { ..tie, is_for_crowding: true } }
+    earlier =
+      usual.terms.ties.first_where(tie => tie.task == seat.task and tie.computer == seat.computer)
+    Tie { task: seat.task, computer: seat.computer, reason: earlier?.reason else :crowding }
   })
 
   [roomy, Terms { ..copy usual.terms, ties }]

@@ -3,7 +3,7 @@ import parallel
 import ./cadence { peak_load }
 import ./craft { Craft }
 import ./packing
-import ./planner { Arrangement, Terms, Want }
+import ./planner { Arrangement, Terms, Tie, Want }
 
 pub type Reason =
   | no_computers
@@ -105,17 +105,17 @@ fn ties(craft: Craft, terms: Terms, wants: [Want]) -> Text {
     return ""
   }
 
-  var clauses = involved.filter(tie => not tie.is_for_crowding).map(tie => {
-    (task, computer) = (craft.tasks[tie.task].name, craft.computers[tie.computer].name)
-    "{task} keeps stalling and has to stay on {computer} after its warm-up"
-  })
+  ", since {Set.of(involved.map(tie => describe_tie(craft, terms, tie))).keys().join(", and ")}"
+}
 
-  if involved.any(tie => tie.is_for_crowding) {
-    cold = planner.crowding_tasks(terms.survivors).map(task => craft.tasks[task].name)
-    clauses.push(
+fn describe_tie(craft: Craft, terms: Terms, tie: Tie) -> Text {
+  (task, computer) = (craft.tasks[tie.task].name, craft.computers[tie.computer].name)
+  match tie.reason {
+    :keeps_stalling => "{task} keeps stalling and has to stay on {computer} after its warm-up"
+    :shelter => "{task} has to stay on {computer}, so that its warm-up can't crowd out a task that keeps stalling"
+    :crowding => {
+      cold = planner.crowding_tasks(terms.survivors).map(each => craft.tasks[each].name)
       "essential tasks have to stay put until the warm-up of {cold.join(" and ")} is over"
-    )
+    }
   }
-
-  ", since {clauses.join(", and ")}"
 }

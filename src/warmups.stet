@@ -1,7 +1,7 @@
 // What a plan does about warm-ups that have stalled. If a function's have to take turns, each that
 // finishes prompts a plan for the next.
 import ./craft { Craft }
-import ./planner { Survivor, Terms, Tie, Want }
+import ./planner { Arrangement, Seat, Survivor, Terms, Tie, Want }
 
 // These have room for every stalled warm-up, and keep a task that has settled where it is.
 pub fn terms_for(survivors: [Survivor]) -> Terms {
@@ -15,7 +15,7 @@ pub fn terms_for(survivors: [Survivor]) -> Terms {
   Terms {
     survivors,
     warming: planner.stalled_tasks(survivors).filter(task => not homes.has(task)),
-    ties: homes.map((task, computer) => Tie { task, computer }),
+    ties: homes.map((task, computer) => Tie { task, computer, reason: :keeps_stalling }),
   }
 }
 
@@ -51,8 +51,11 @@ fn with_homes(craft: Craft, take terms: Terms, wants: [Want], waiting: [Size]) -
 
   for task in waiting {
     if not terms.survivors.any(survivor => survivor.restalled.has(task)) { continue }
-    choices = planner.hosts_for(craft.tasks[task].devices, terms.survivors)
-      .map(computer => Terms { ..copy terms, ties: copy terms.ties + [Tie { task, computer }] })
+    choices = planner.hosts_for(craft.tasks[task].devices, terms.survivors).map(computer => Terms {
+      ..copy terms,
+      ties: copy terms.ties + [Tie { task, computer, reason: :keeps_stalling }],
+    })
+
     terms = choices.max_by(choice => waiting.count(each => has_room(craft, choice, wants, each)))
       else panic("a task that fits has a host")
   }
@@ -67,4 +70,45 @@ fn has_room(craft: Craft, terms: Terms, wants: [Want], task: Size) -> Bool {
 fn allowing_for(task: Size, take terms: Terms) -> Terms {
   terms.warming.push(task)
   terms
+}
+
+// The last function with a settled task that the arrangement brings a warm-up to crowd out. The
+// task would stall again, the next plan would send that warm-up away, and so on for ever.
+pub fn threatened_function(craft: Craft, next: Arrangement, before: [Seat]) -> Size? {
+  settled = next.terms.ties.filter(tie => next.seats.any(seat => {
+    seat.computer == tie.computer
+      and seat.role == :primary
+      and not before.has(seat)
+      and is_threat_to(craft.tasks[tie.task].function, craft, next.terms, seat.task)
+  }))
+
+  settled.map(tie => craft.tasks[tie.task].function).max()
+}
+
+// The terms that leave each threat to the function where it is, or to the others that run it.
+pub fn sheltering(function: Size, craft: Craft, terms: Terms, before: [Seat]) -> Terms {
+  claim result.survivors == terms.survivors
+
+  var stricter = copy terms
+  for at, task in craft.tasks {
+    if not is_threat_to(function, craft, terms, at) { continue }
+    seat = before.first_where(each => each.task == at and each.role == :primary) else {
+      stricter.declined.push_unique(task.function)
+      continue
+    }
+
+    if planner.hosts_for(task.devices, terms.survivors).has(seat.computer) {
+      stricter.ties.push(Tie { task: at, computer: seat.computer, reason: :shelter })
+    }
+  }
+
+  stricter
+}
+
+// One that has stalled itself has to go wherever there's room.
+fn is_threat_to(function: Size, craft: Craft, terms: Terms, task: Size) -> Bool {
+  craft.tasks[task].has_costly_warmup()
+    and craft.tasks[task].function <= function
+    and not planner.has_stalled(terms.survivors, task)
+    and terms.ties.all(tie => tie.task != task)
 }
