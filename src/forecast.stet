@@ -41,7 +41,7 @@ pub fn last_misses(
 
 // Returns the tasks that were crowded out by a warm-up.
 fn run_cycle(craft: Craft, edit duties: List<Duty>, cycle: Int, deferred: [Size]) -> List<Size> {
-  wanted = duties.filter(duty => duty.seat.is_due(craft, cycle)).map(duty => duty.job(cycle))
+  wanted = duties.filter(duty => duty.seat.is_due(craft, cycle)).map(duty => duty.job(craft, cycle))
   first = wanted.first() else return []
   jobs = workload.ration(craft, craft.computers[first.seat.computer].budget, wanted, deferred)
   for edit duty in duties {
@@ -55,7 +55,9 @@ fn run_cycle(craft: Craft, edit duties: List<Duty>, cycle: Int, deferred: [Size]
   )
 }
 
-fn Duty.job(self, cycle: Int) -> Job {
+fn Duty.job(self, craft: Craft, cycle: Int) -> Job {
+  require @seat.role == :primary, @runs_left == 0 or craft.tasks[@seat.task].warmup > 0
+
   any_state = State { born: cycle, runs: 0, updated: cycle }
   Job { seat: @seat, activity: if @runs_left > 0 { :warming_up } else { :working(any_state) } }
 }
