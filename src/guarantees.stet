@@ -23,11 +23,15 @@ pub spec fn Arrangement.is_sound(self, craft: Craft, survivors: [Survivor]) -> B
     and every want in @kept { is_asked_for(craft, want) }
 }
 
-// A function that's shed for lack of room was asked to fit no more than one of its warm-ups.
+// A function that's shed for lack of room was asked to fit no more than one of its warm-ups,
+// besides any whose stall is chronic.
 pub spec fn Arrangement.takes_warmups_in_turn(self, craft: Craft) -> Bool {
   every each in @shed {
     if each.cause == :no_room and each.want is :function(function) {
-      @terms.warming.count(task => craft.tasks.get(task)?.function == function) <= 1
+      @terms.warming.count(
+        task => craft.tasks.get(task)?.function == function
+          and not @terms.survivors.any(survivor => survivor.chronic.has(task))
+      ) <= 1
     }
   }
 }

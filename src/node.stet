@@ -179,7 +179,7 @@ fn Node.listen(edit self, craft: Craft, cycle: Int, reachable: [Size], inbox: [F
 
   @restarts.forget_ended(cycle)
   statuses = inbox.map(frame => frame.status)
-  settled = @settled(craft, cycle, reachable)
+  settled = @settled(craft, cycle)
   @roster.update(
     cycle,
     reachable,
@@ -198,14 +198,14 @@ fn Node.listen(edit self, craft: Craft, cycle: Int, reachable: [Size], inbox: [F
           or has_ended(craft, cycle, @me, @slots, @hearsay, settled, stall))
       )
       member.stalled = open.map(stall => stall.task)
-      member.restalled = open.filter(stall => stall.is_repeated()).map(stall => stall.task)
+      member.chronic = open.filter(stall => stall.is_chronic()).map(stall => stall.task)
       member.settled = if member.computer == @me { settled } else { theirs?.settled else [] }
     },
   )
 }
 
 // The tasks that kept stalling on any of its newest plan's computers, and are now warm on this one.
-fn Node.settled(self, craft: Craft, cycle: Int, reachable: [Size]) -> List<Size> {
+fn Node.settled(self, craft: Craft, cycle: Int) -> List<Size> {
   plan = @agenda.newest() else return []
   var known = copy @stalls.known
   for survivor in plan.survivors {
@@ -213,11 +213,28 @@ fn Node.settled(self, craft: Craft, cycle: Int, reachable: [Size]) -> List<Size>
   }
 
   known.retain(stall => stall.is_repeated())
-  Set.of(known.map(stall => stall.task)).keys().sorted().filter(at => {
-    plan.primary_of(at) == @me
-      and craft.tasks[at].devices.all(device => reachable.has(device))
-      and @slots[at].is_warm(cycle, craft.tasks[at], craft.timing)
+  Set.of(known.map(stall => stall.task)).keys().sorted().filter(task => {
+    not known.any(stall => stall.task == task and stall.is_chronic())
+      and @will_stay_warm(craft, cycle, plan, task)
   })
+}
+
+// The task will be warm here under this plan, and no warm-up is about to crowd it out.
+fn Node.will_stay_warm(self, craft: Craft, cycle: Int, plan: Plan, task: Size) -> Bool {
+  if plan.primary_of(task) != @me { return false }
+  is_staying = @agenda.plans.all(each => each.primary_of(task) == @me)
+  from = if is_staying { cycle } else { max(cycle, plan.id.start) }
+  seats = plan.seats_on(@me)
+  harmless = plan.deferred() + seats
+    .map(seat => seat.task)
+    .filter(each => has_warm_copy(craft, cycle, @slots, @hearsay, each))
+  @slots[task].is_warm(from, craft.tasks[task], craft.timing)
+    and workload.always_has_room(
+      craft,
+      seats,
+      Seat { task, role: :primary, computer: @me },
+      harmless,
+    )
 }
 
 // A stall ends once some copy of the task is warm, and a repeated one once the task has settled.
@@ -257,7 +274,7 @@ fn Node.status(self, craft: Craft, cycle: Int, reachable: [Size]) -> Status {
     ..@roster.status(cycle, reachable, @agenda.regular(), @agenda.stopgap()),
     stalls: @stalls.known,
     kept_out: @crowding.kept_out,
-    settled: @settled(craft, cycle, reachable),
+    settled: @settled(craft, cycle),
   }
 }
 
@@ -550,8 +567,6 @@ fn Node.note_stalls(
 
     has_ended(craft, cycle, @me, @slots, @hearsay, own.settled, stall)
   })
-
-  if own.newest_plan() is some(newest) { @stalls.note_shedding(newest) }
 }
 
 // A copy that was crowded out has stalled if waiting may never get it through its warm-up.

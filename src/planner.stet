@@ -12,10 +12,10 @@ import ./warmups
 pub data Survivor {
   computer: Size,
   devices: List<Size>,
-  stalled: List<Size> = [],    // the tasks that it had no room to warm up, and that still need some
-  restalled: List<Size> = [],  // those of them that keep stalling
-  settled: List<Size> = [],    // the tasks that kept stalling, and are now warm here
-  crowding: List<Size> = [],   // the cold tasks to allow for, so that one of its own can move
+  stalled: List<Size> = [],   // the tasks that it had no room to warm up, and that still need some
+  chronic: List<Size> = [],   // those of them that keep their room even once they're warm
+  settled: List<Size> = [],   // the tasks that kept stalling, and are now warm here
+  crowding: List<Size> = [],  // the cold tasks to allow for, so that one of its own can move
 }
 
 // What an arrangement is made for.
@@ -64,7 +64,7 @@ pub fn survivors_without(craft: Craft, failed: [Size]) -> List<Survivor> {
 pub fn arrange(craft: Craft, survivors: [Survivor], elsewhere: [Size] = []) -> Arrangement {
   claim result.keeps_promises(craft, survivors, elsewhere)
 
-  arrange_in_turn(craft, warmups.terms_for(survivors), elsewhere)
+  arrange_in_turn(craft, warmups.terms_for(craft, survivors), elsewhere)
 }
 
 // A function with no room for all of its warm-ups at once gets room for just the next of them.
@@ -76,7 +76,7 @@ fn arrange_in_turn(craft: Craft, take terms: Terms, elsewhere: [Size]) -> Arrang
     shed = arrangement.shed.first_where(each => {
       each.cause is :no_room | :undecided
         and each.want is :function(function)
-        and terms.warming.count(task => craft.tasks[task].function == function) > 1
+        and terms.warming.count(task => warmups.takes_a_turn(craft, terms, function, task)) > 1
     }) else return arrangement
 
     terms = warmups.next_turn(craft, terms, arrangement.kept_above(craft, shed.want), shed.want)
@@ -195,7 +195,7 @@ fn essentials_fitting(craft: Craft, terms: Terms, skipped: [Size] = []) -> List<
 // The essential functions that `arrange` keeps.
 pub fn essentials_kept(craft: Craft, survivors: [Survivor], elsewhere: [Size] = []) -> List<Want> {
   essentials = essentials_of(craft)
-  var terms = warmups.terms_for(survivors)
+  var terms = warmups.terms_for(craft, survivors)
   terms.warming.retain(task => task < essentials.tasks.size)
   arrange_in_turn(essentials, terms, elsewhere).kept
 }

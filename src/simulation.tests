@@ -1008,8 +1008,8 @@ fn slow_starter_at_rest(seed: Size) -> (Craft, List<Snapshot>) {
 // In these flights, a task loses its state for lack of room, on a computer that was left out.
 const futile_seeds: List<Size> = [1081, 4007, 13010, 18131, 19065]
 
-// In these, a task stalls three times, and other work needs the room that it took.
-const thrice_stalled_seeds: List<Size> = [5826, 10233, 25764, 30181]
+// In these, a task stalls three times or more.
+const thrice_stalled_seeds: List<Size> = [4534, 5826, 10233, 16781, 25764, 30181]
 
 test "whatever faults last, plans stop, and every warm-up finishes or is shed for lack of room" {
   set_time_limit(120s)

@@ -1,7 +1,6 @@
 // How a computer asks for a plan with room for a warm-up that it can't finish, or that's keeping
 // out an essential task. Its stalls are part of its place in the group, so one that begins or ends
 // prompts a plan, as a link that changes does.
-import ./plans { Plan }
 
 pub type Symptom =
   | no_room  // in any of the task's due cycles, so it costs nothing while it waits
@@ -16,8 +15,16 @@ const too_many = 3
 
 pub fn Stall.is_repeated(self) -> Bool { @count >= too_many }
 
-// Otherwise the warm-up itself can't finish. A task may have one stall of each sort.
+// Settling hasn't helped either. Plans have to stop, so such a stall lasts until the group changes.
+pub fn Stall.is_chronic(self) -> Bool { @count >= 2 * too_many }
+
+// Otherwise the warm-up itself can't finish.
 pub fn Stall.is_for_crowding(self) -> Bool { @symptom == :crowding }
+
+// A task may have one stall of each sort.
+fn Stall.is_like(self, other: Stall) -> Bool {
+  @task == other.task and @is_for_crowding() == other.is_for_crowding()
+}
 
 pub type Stalls {
   pub readonly known: List<Stall> = [],
@@ -34,27 +41,21 @@ pub fn Stalls.update(edit self, group: [Size], found: [Stall], has_ended: fn(Sta
   }
 
   for edit stall in @known {
-    if has_ended(stall) { stall.is_over = true }
+    latest = found.first_where(each => each.is_like(stall))
+    is_over = has_ended(stall) and not stall.is_chronic()
+    if stall.is_repeated() and not stall.is_for_crowding() {
+      // It begins again as soon as the task isn't settled, and not before.
+      if stall.is_over and not is_over { stall.count += 1 }
+      stall.is_over = is_over
+    } else if stall.is_over or is_over {
+      stall.is_over = true
+      if latest is some(again) { stall = Stall { ..again, count: stall.count + 1 } }
+    }
+
+    if latest?.symptom == :lost_state { stall.symptom = :lost_state }
   }
 
   for latest in found {
-    edit stall = @known.first_where(
-      each => each.task == latest.task and each.is_for_crowding() == latest.is_for_crowding()
-    ) else {
-      @known.push(latest)
-      continue
-    }
-
-    if stall.is_over { stall = Stall { ..latest, count: stall.count + 1 } }
-    if latest.symptom == :lost_state { stall.symptom = :lost_state }
-  }
-}
-
-// A task that keeps stalling loses its place when it's shed, and needs room for a warm-up again.
-pub fn Stalls.note_shedding(edit self, plan: Plan) {
-  for edit stall in @known {
-    if stall.is_repeated() and not stall.is_for_crowding() and plan.primary_of(stall.task) is none {
-      stall.is_over = false
-    }
+    if not @known.any(stall => stall.is_like(latest)) { @known.push(latest) }
   }
 }

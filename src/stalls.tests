@@ -234,6 +234,35 @@ test "plans stop bringing back the warm-up that costs a task its state each time
   ) == (troubles.size == 1)
 }
 
+test "a task settles however many plans are on their way, and whenever its old state expires" {
+  var sample = restalling_trio()
+  sample.timing = craft.Timing { silence: 1, notice: 8, expiry: craft.SomeCycles(each(1..20)) }
+  late = flight(sample, one_way_reset())[200..]
+  expect late.all(snapshot => snapshot.turns.all(turn => turn?.announced is none))
+  expect [Size(0), 2].all(at => obstacles(sample, late, at).all(found => found is none))
+}
+
+test "plans stop even if each turn undoes the one before" {
+  // Each of command's warm-ups sends `steer` to the other's computer, without its state.
+  sample = parse(`
+    {"computers": [
+      {"name": "a", "budget": 1}, {"name": "b", "budget": 100, "devices": ["antenna"]},
+      {"name": "c", "budget": 100, "devices": ["radio"]}],
+    "functions": [
+      {"name": "attitude", "essential": true, "tasks": [
+        {"name": "steer", "cost": 70, "warmup": 2, "warmup_cost": 90}]},
+      {"name": "command", "essential": true, "tasks": [
+        {"name": "uplink", "cost": 20, "devices": ["radio"], "warmup": 2, "warmup_cost": 90},
+        {"name": "aim", "cost": 20, "devices": ["antenna"], "warmup": 2, "warmup_cost": 90}]}],
+    "timing": {"expiry": 2}}
+    `)
+  faults = one_way_reset().faults + [fault(:miss(1, 2), 5), fault(:down(2), 10, 1)]
+  late = flight(sample, Scenario { cycles: 300, faults })[200..]
+  expect late.all(snapshot => snapshot.turns.all(turn => turn?.announced is none))
+  expect obstacles(sample, late, 0).all(found => found is none)
+  expect obstacles(sample, late, 1).all(found => found == :shed)
+}
+
 test "a third stall is a repeated one, until the group changes" {
   var history = Stalls()
   stall = Stall { task: 5, symptom: :no_room }

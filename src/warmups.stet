@@ -4,7 +4,7 @@ import ./craft { Craft }
 import ./planner { Arrangement, Seat, Survivor, Terms, Tie, Want }
 
 // These have room for every stalled warm-up, and keep a task that has settled where it is.
-pub fn terms_for(survivors: [Survivor]) -> Terms {
+pub fn terms_for(craft: Craft, survivors: [Survivor]) -> Terms {
   claim result.survivors == survivors
 
   var homes = Map<Size, Size>()  // Two computers that follow different plans may both name a task.
@@ -15,8 +15,19 @@ pub fn terms_for(survivors: [Survivor]) -> Terms {
   Terms {
     survivors,
     warming: planner.stalled_tasks(survivors).filter(task => not homes.has(task)),
-    ties: homes.map((task, computer) => Tie { task, computer, reason: :keeps_stalling }),
+    ties: homes
+      .map((task, computer) => Tie { task, computer, reason: :keeps_stalling })
+      .filter(tie => is_in_reach(craft, survivors, tie)),
   }
+}
+
+fn is_in_reach(craft: Craft, survivors: [Survivor], tie: Tie) -> Bool {
+  planner.hosts_for(craft.tasks[tie.task].devices, survivors).has(tie.computer)
+}
+
+pub fn takes_a_turn(craft: Craft, terms: Terms, function: Size, task: Size) -> Bool {
+  craft.tasks[task].function == function
+    and not terms.survivors.any(survivor => survivor.chronic.has(task))
 }
 
 // The terms with room for fewer of the function's warm-ups, given that they don't all fit at once
@@ -25,12 +36,9 @@ pub fn next_turn(craft: Craft, take terms: Terms, above: [Want], function: Want)
   claim result.survivors == (old terms).survivors
 
   wants = above + [function]
-  waiting = terms.warming.filter(task => craft.tasks[task].function == function.function_in(craft))
+  waiting =
+    terms.warming.filter(task => takes_a_turn(craft, terms, function.function_in(craft), task))
   terms.warming.retain(task => not waiting.has(task))
-
-  if waiting.all(task => has_room(craft, terms, wants, task)) {
-    terms = with_homes(craft, terms, wants, waiting)
-  }
 
   // If one can never have its turn, the others needn't start. It's the reason for shedding them.
   if waiting.first_where(task => not has_room(craft, terms, wants, task)) is some(task) {
@@ -39,25 +47,6 @@ pub fn next_turn(craft: Craft, take terms: Terms, above: [Want], function: Want)
 
   for task in waiting {
     if has_room(craft, terms, wants, task) { terms.warming.push(task) }
-  }
-
-  terms
-}
-
-// A task that keeps stalling will stay where it warms up. If that left no room for a later turn,
-// the function would be shed and start again for ever. So its computer is chosen beforehand.
-fn with_homes(craft: Craft, take terms: Terms, wants: [Want], waiting: [Size]) -> Terms {
-  claim result.survivors == (old terms).survivors
-
-  for task in waiting {
-    if not terms.survivors.any(survivor => survivor.restalled.has(task)) { continue }
-    choices = planner.hosts_for(craft.tasks[task].devices, terms.survivors).map(computer => Terms {
-      ..copy terms,
-      ties: copy terms.ties + [Tie { task, computer, reason: :keeps_stalling }],
-    })
-
-    terms = choices.max_by(choice => waiting.count(each => has_room(craft, choice, wants, each)))
-      else panic("a task that fits has a host")
   }
 
   terms
@@ -97,9 +86,8 @@ pub fn sheltering(function: Size, craft: Craft, terms: Terms, before: [Seat]) ->
       continue
     }
 
-    if planner.hosts_for(task.devices, terms.survivors).has(seat.computer) {
-      stricter.ties.push(Tie { task: at, computer: seat.computer, reason: :shelter })
-    }
+    tie = Tie { task: at, computer: seat.computer, reason: :shelter }
+    if is_in_reach(craft, terms.survivors, tie) { stricter.ties.push(tie) }
   }
 
   stricter
