@@ -269,12 +269,9 @@ fn relieved(
   near = seats_near(craft, usual.terms, essentials, before)
     else usual.seats.filter(seat => seat.is_essential(craft))
   for terms in relief.choices(craft, usual, near) {
+    if fit(craft, terms, essentials) is not :fits(_) { continue }
     other = arrange_in_turn(craft, terms, elsewhere)
-    is_as_asked =
-      near.all(seat => other.terms.warming.has(seat.task) == terms.warming.has(seat.task))
-    if is_as_asked and essentials.all(want => other.kept.has(want)) {
-      return reseated(craft, other, before)
-    }
+    if essentials.all(want => other.kept.has(want)) { return reseated(craft, other, before) }
   }
 
   usual

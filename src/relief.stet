@@ -41,8 +41,8 @@ fn with_moves(
   cold: [Size],
 ) -> List<Seat> {
   for task in crowded_out(craft, seats, cold).sorted() {
-    if not crowded_out(craft, seats, cold).has(task) { continue }
     computer = refuge(craft, survivors, seats, cold, task) else continue
+    if not crowded_out(craft, seats, cold).has(task) { continue }
     for edit seat in seats {
       if seat.task == task { seat.computer = computer }
     }
