@@ -1,9 +1,9 @@
 # Notes
 
 ## Open questions about the spec
-- **What if a warm-up run would put a computer over its budget?** The ticket doesn't say, and rule 1 outranks it. Keeping room for every warm-up would shed work that fits, against rule 12. So in just that cycle, the computer takes its work in order of rank, and leaves out what doesn't fit. A warm-up can therefore interrupt a lower-ranked function, even an essential one, but never a higher-ranked one. An essential task that it crowds out moves, if another computer has room beside its own essential tasks and the crowding will last for more than `notice` cycles.
-- **What if a warm-up could never finish where it is?** It has *stalled*. Plans then keep room for its `warmup_cost` in each due cycle, beside the rest of its function, until some copy is warm. A function's warm-ups take turns if they don't fit at once. So it's moved, or shed and explained. A function that ran from launch can thus be lost for good after one reset, and `plan` and `survey` don't warn of that.
-- **What if a task keeps stalling?** The plan that takes back the room may move it where its state can't follow, so that it stalls again, and so on for ever. That would break rule 7. So after its third stall on one computer, it stays wherever it next warms up, until that group of computers changes or it loses its state or its devices there. It counts at `cost`, but rule 12 doesn't move it, and the report says when that sheds something.
+- **What if a task goes on stalling though it stays put?** Each of a function's turns may undo the one before, where state can't follow a task that moves. Rule 7 says that plans stop. So from its sixth stall on one computer, the task keeps its room until that computer's group changes, and rules 10 and 12 count it at `warmup_cost` even when it's warm.
+- **What if only some of the essential tasks that a warm-up crowds out can move?** Room for the warm-up would shed the others, or its own function. So those that can move do, in order of rank, and the rest wait. Until the warm-ups are over, rule 12 moves no essential task to make room for standbys or optional work.
+- **Does a task move if the warm-up that crowds it out is in its own function?** Yes, as the ticket makes no exception, though the function may be served no sooner.
 - **Where do standby copies rank?** Below every essential function. An essential task's standbys outrank optional functions, and an optional task's rank last.
 - **Can a group mix essential and optional tasks?** No. A group is a function, which is essential or optional as a whole, and is placed whole or not at all.
 - **What if the essential functions don't all fit?** The one that's listed first wins.
@@ -27,7 +27,7 @@
 9. No task ever runs on a state that has expired.
 10. Once the faults stop changing, an essential function is served if any one working computer could warm it up, a task at a time, and run all of it beside the essential tasks that it's running, not counting standbys, unless the search gave up.
 11. A task runs and commands its devices only in its due cycles, whatever the faults and plans.
-12. Nothing is shed for lack of room that would fit cycle by cycle.
+12. Nothing is shed for lack of room that would fit cycle by cycle, with its warm-ups in turn and warm tasks at `cost`.
 13. Every run is charged once: a warm-up run at `warmup_cost`, and any other at `cost`.
 14. A spacecraft that gives no `warmup_cost` reports exactly as it did before there was one, except where that would break rule 15.
 15. A warm task that stays on its computer, with no reset and no missed run, stays warm unless it's shed.
@@ -51,7 +51,11 @@
 - A copy that's between runs is warm when its next run will count. So a computer may let go of a task right after the last run that the other copy can't cover.
 - A task that moves before its first run that counts is mentioned only if it lost its state.
 - With no periods, a step of the search is one placement. With them, a placement counts for more steps the more cycles and copies there are, and each busy cycle is first tried alone, with steps of its own.
-- A computer that's short of room ranks standbys by their functions, and puts a function's warm-up runs before its other tasks. A copy that's left out costs nothing, and its run isn't one of its `warmup`. It still collects state.
+- In a cycle when a warm-up would put a computer over its budget, it takes its work in order of rank, and leaves out what doesn't fit. So a warm-up can interrupt a lower-ranked function, even an essential one, but never a higher-ranked one.
+- A warm-up that could never finish where it is has *stalled*. Plans keep room for it in each due cycle until some copy is warm, so it's moved, or shed and explained. None of a function's stalled warm-ups starts if one of them could never have its turn.
+- After its third stall on one computer, a task stays where it next warms up, until that computer's group changes or its link to a device is cut. Rule 12 doesn't move it, or bring a costly task of equal or higher rank to its computer for the sake of lower-ranked work.
+- Another computer has room for a crowded-out task if that fits in all of its due cycles, with it and that computer's cold essential tasks at `warmup_cost`.
+- A computer that's short of room ranks standbys by their functions, and puts a function's warm-up runs before its other tasks, unless they're waiting for their turn. A copy that's left out costs nothing, and its run isn't one of its `warmup`. It still collects state.
 - A `warmup_cost` of `null` is refused.
 - A run counts only if the task is warmed up, and obeyed by its devices.
 - The schedule covers the frame of all the tasks, even those that are shed.

@@ -51,7 +51,7 @@ A task is *due* when the cycle's number, divided by its `period` (1 by default),
 
 Work fits on a computer if it's within the budget in every cycle of the frame. A plan's loads, and the cost in an explanation, are those of the busiest cycle, and the report's highest loads are those actually flown. `schedule` shows each cycle of the frame.
 
-What happens in a due cycle stands until the next. So a fault between runs interrupts nothing by itself, and one missed run costs a whole period. Before it's first due, a task is served if the first plan keeps it. Lost state is reported as runs × `period` cycles.
+What happens in a due cycle stands until the next. So one missed run costs a whole period, and a fault between runs interrupts nothing unless it costs the task its state. Before it's first due, a task is served if the first plan keeps it. Lost state is reported as runs × `period` cycles.
 
 ### The cost of warming up
 Each of a task's `warmup` runs costs `warmup_cost` in place of `cost`, on the computer that makes it. That may be higher or lower. A task that's warm from launch, takes over a warm state or is waiting for its state pays `cost`, and a standby pays `standby_cost`. The report's highest loads count warm-up runs. The loads in `plan`, `schedule` and the report's plans are those of warmed-up tasks.
@@ -59,7 +59,9 @@ Each of a task's `warmup` runs costs `warmup_cost` in place of `cost`, on the co
 **A warm-up never takes a computer over its budget,** though plans don't normally keep room for one.
 
 - In a cycle whose work doesn't all fit, the computer takes it in order of rank, and leaves out what there's no room for ([src/workload.stet](src/workload.stet)). So a warm-up waits for higher-ranked work, and interrupts lower-ranked work. The report says "no room for capture on obc".
-- A costly warm-up has *stalled* if it has room in none of its due cycles, or if being left out costs the task its state ([src/stalls.stet](src/stalls.stet)). That prompts a plan "allowing for the warm-up of capture". It needs room for `warmup_cost` in every due cycle, beside the rest of the function and any other stalled warm-ups, and moves or sheds work as usual. Once the task is warm, another plan takes the room back, unless it has stalled three times on one computer with no change in that computer's group.
+- An essential task that a warm-up crowds out moves, if another computer has room beside its own essential tasks ([src/crowding.stet](src/crowding.stet), [src/relief.stet](src/relief.stet)). On a sound bus, that's within `silence` + `notice` + 6 cycles of its first missed run, plus its wait to be due and its own warm-up. The plan, "allowing for the warm-up of estimate", may shed standbys and optional work until that's over, but no essential function. There's no plan if no other computer has room, or if the crowding is over within `notice` cycles.
+- A costly warm-up has *stalled* if it has room in none of its due cycles, or if being left out costs the task its state ([src/stalls.stet](src/stalls.stet)). That prompts such a plan too. It needs room for `warmup_cost` in every due cycle, beside the rest of the function and higher-ranked work, and moves or sheds work as usual. If a function's warm-ups don't fit at once, they take turns, with a plan for each ([src/warmups.stet](src/warmups.stet)). Once a task is warm, another plan takes the room back.
+- That plan may move the task where its state can't follow, so that it stalls again. After three stalls on one computer, with no change in that computer's group, it stays where it warms up, and counts at `cost`. If that sheds something, the report says "since estimate keeps stalling and has to stay on c".
 
 So a function that can't warm up anywhere runs until it loses its state, and is then shed. `plan` and `survey` don't show that.
 
@@ -80,13 +82,13 @@ See [examples/bad-day.json](examples/bad-day.json). It has a number of `cycles`,
 2. When the set of computers that hear each other changes, or their links do, their leader makes a plan and announces it for a cycle that's `notice` ahead.
 3. A computer follows the newest plan that includes it, once that plan's cycle has come. It goes on sending a task's state until the new owner has it, but only a computer with a copy of the task passes that on.
 4. If the bus is split, two computers may run the same task. The device obeys the one with the newer plan.
-5. A computer that's left out carries on with its last plan. It makes its own if nobody else plans for a change ([src/lookout.stet](src/lookout.stet)), or to step in for a lost essential function.
+5. A computer that's left out carries on with its last plan. It makes its own if nobody else plans for a change ([src/lookout.stet](src/lookout.stet)), or to step in for a lost essential function or a warm-up that it can't finish.
 6. A leader waits for a cycle in which nothing changes. If a fault keeps coming back, as a loose link does, there may be none. So a computer whose plan stays out of date makes one in the end, whoever leads.
 
-A failed computer's tasks start elsewhere `silence` + `notice` + 1 cycles after it stops, which is 7 by default. A deaf computer that has already been planned without doesn't delay that. Other faults in those cycles may, and a link that changes in every cycle adds `silence` + 4. Warm-up is extra.
+A failed computer's tasks start elsewhere `silence` + `notice` + 1 cycles after it stops, which is 7 by default. A deaf computer that has already been planned without doesn't delay that. Other faults in those cycles may, and a link that changes in every cycle adds up to `silence` + 5. Warm-up is extra.
 
 ### Stepping in
-Once the faults stop changing, an essential function is served if any one working computer could run all of it beside the essential tasks that it's running, not counting standbys. A warm-up that has stalled has to fit too. The only exception is a search that gave up.
+Once the faults stop changing, an essential function is served if any one working computer could warm it up, a task at a time, and run all of it beside the essential tasks that it's running, not counting standbys. The exceptions are a search that gave up, and those under [Limits](#limits).
 
 A computer that hears of nobody running such a function makes a plan that does ([src/rescue.stet](src/rescue.stet)). To make room, any plan may leave a function to computers outside it that run it, and the report gives that as the reason. If they then lose an essential one, it's taken back, with an interruption. Computers that know of each other step in one at a time.
 
@@ -96,7 +98,7 @@ If one computer is unheard, and another fails or loses a link, the unheard one s
 Messages go in every cycle, and a plan starts on its announced cycle, wherever that is in the frame. A task then waits up to `period` - 1 more cycles to be due, and its warm-up takes `warmup` × `period` cycles, or more if it has to wait for room. If it's still waiting for its state when it's due, it misses that run. A computer that's handing over a function keeps it until the other copy will be warm in every due cycle, which can take as long as that wait and warm-up.
 
 ### Repeated resets
-A computer is given up when it has restarted three times, with less than a *probation* from each restart to the next. It's taken back once it has stayed up for a whole probation. That's 5 × (`silence` + `notice`) cycles plus the longest `warmup` × `period`, or 38 on the sample. Two resets never set it off. The timeline says "obc-b gives up obc-a because of its repeated resets", and the others then plan as if they didn't hear it ([src/restarts.stet](src/restarts.stet)).
+A computer is given up when it has restarted three times, with less than a *probation* from each restart to the next. It's taken back a probation after its last restart. That's 5 × (`silence` + `notice`) cycles plus the longest `warmup` × `period`, or 38 on the sample. Two resets never set it off. The timeline says "obc-b gives up obc-a because of its repeated resets", and the others then plan as if they didn't hear it ([src/restarts.stet](src/restarts.stet)).
 
 - It's kept, or taken back at once, where doing without it would shed an essential function. It's then planned for like any other, so a task on it may never warm up, even one that another computer could run.
 - It's kept too if its essential work could only go to another that keeps resetting, or if they all do.
@@ -104,7 +106,7 @@ A computer is given up when it has restarted three times, with less than a *prob
 - Each computer judges by those that it's in touch with, and by the restarts that it has heard of. If they all reset at once, the count starts again.
 
 ### Old state
-A state that its task last updated in cycle T can be used up to and including cycle T + `period` - 1 + `expiry`, so it never expires between two regular runs. Launch state counts as updated in cycle `phase` - `period`, and holding or passing on a state doesn't refresh it. After that it counts as no state, so a task with nothing better starts from nothing and warms up.
+A state that its task last updated in cycle T can be used up to and including cycle T + `period` - 1 + `expiry`, so it never expires between two regular runs. A warm task that stays on its computer, with no reset and no missed run, stays warm unless it's shed. Launch state counts as updated in cycle `phase` - `period`, and holding or passing on a state doesn't refresh it. After that it counts as no state, so a task with nothing better starts from nothing and warms up.
 
 ### Limits
 - State isn't relayed, and plans aren't made through a go-between. So a standby that never hears its primary takes over with old state or none, and a computer that's in touch with only a follower is planned without.
@@ -113,6 +115,23 @@ A state that its task last updated in cycle T can be used up to and including cy
 - The search may give up on something that fits, and says so. That's much more common with dozens of tasks at mixed periods, on computers that are nearly full. There most of what's shed may be unsettled.
 - A link that's only ever lost for one cycle at a time prompts no plan, even if those are all of a task's due cycles.
 - A plan leaves no essential function to others where that would end up costing a later one that it keeps otherwise. [NOTES.md](NOTES.md) has the case.
+- A task that stalls six times on one computer keeps the room for its warm-up even when it's warm, until that computer's group changes. Otherwise plans might never stop.
+- A crowded-out task can take one more plan to move if other tasks stall in the same cycles. If only some such tasks can move, all the essential ones then stay put until the warm-ups are over, even where moving one would save optional work.
+- `check`, `plan` and `survey` don't warn of a function that can't warm up anywhere.
+- A plan may say that a function is left to others when those have just failed, and that reason stands.
+- An interruption may blame a computer for being "not yet on the plan" when it was the first to switch.
+- A probation runs on while a computer is down. So after a long reset, one that was given up may be taken back at once.
+- A loose link can delay a takeover by `silence` + 5 cycles.
+- The timeline may not say that a computer is given up, if it has been once before.
+- A computer that keeps resetting, but is needed for one function, keeps its other tasks too, and they may never warm up.
+- A computer that keeps going deaf is never given up, and can cost more service than one that's deaf for good.
+- A deaf computer may shed an essential function that only it can run, for good, to run a second copy of an earlier one.
+- A task's state is dropped however briefly it's shed. So a short fault between two runs, or a short split of the bus, can cost a whole warm-up.
+- A task counts as served until it's next due, even if every computer has failed.
+- The default `expiry` takes no account of periods, so a standby can't save the state of a slow task that misses one run.
+- A standby keeps an old state that has had more runs until it expires, even if it's being sent a warm one. It may then take over from nothing.
+
+[REVIEWS.md](REVIEWS.md) has examples of most of these.
 
 ## What's proved
 Work ranks in this order: essential functions, their standbys, optional functions, and then their standbys.
@@ -120,26 +139,28 @@ Work ranks in this order: essential functions, their standbys, optional function
 Of every plan ([src/guarantees.stet](src/guarantees.stet) has the exact terms):
 - No computer is over its budget in any cycle, has a task or a standby whose devices it can't reach, or has two copies of one task.
 - Each task of a kept function has exactly one primary copy and the standbys that were kept for it, and no other task has any copy. Every other function, and every other standby of a kept one, is on the list of what's shed.
-- Work is shed for lack of room only if no seating at all fits it, cycle by cycle, beside the kept work that outranks it. The only other causes are that the search gave up on it, that it's optional and the search gave up on an essential function, or that it's *left to others*, meaning computers outside the plan. The planner only leaves them functions that it's told they run.
+- Work is shed for lack of room only if no seating at all fits it, cycle by cycle, beside the kept work that outranks it. A function that's shed so was asked to fit at most one of its warm-ups, besides any that has stalled six times. The only other causes are that the search gave up on it, that it's optional and the search gave up on an essential function, or that it's *left to others*, meaning computers outside the plan. The planner only leaves them functions that it's told they run.
 - There's optional work only if each essential function that's shed is left to others, or couldn't have run anyway: no placement of tasks fits it beside the kept essential functions that are listed before it.
+- Moving tasks out of a warm-up's way sheds no essential function that the plan would otherwise keep.
 
 Of every cycle of every flight, whatever the faults ([src/flight_rules.stet](src/flight_rules.stet)):
-- Any plan that a computer follows keeps all of those promises, however it arrived, and its cycle has come.
+- Any plan that a computer follows keeps those promises, however it arrived, and its cycle has come. The two about warm-ups are only proved of plans as the planner returns them.
 - A working computer runs just what that plan gives it. It only skips a task that isn't due, can't reach a device, has no room or is waiting for its state. A computer that's down, or has no plan, runs nothing.
 - No computer is over its budget, with warm-up runs at `warmup_cost` and other runs at `cost`.
 - If no warm-up costs more than its task's `cost`, a computer has room for all that its plan gives it.
 - On a computer that's short of room, lower-ranked work never crowds out a copy, so its optional work never crowds out an essential task. That's only proved where the copy's costliest run, warm-up or not, would fit beside the work of equal or higher rank there.
 - A device gets a command from each copy of its task that's running and warmed up, and from nothing else, so only in the task's due cycles. If it gets any, it obeys exactly one copy, and never prefers one with an older plan.
 - No task runs on a state that has expired, going by the cycle that the state carries ([src/handover.stet](src/handover.stet)). It's only tested that nothing but a run changes that cycle, and that the limit is your `expiry` or its default.
+- Taking in a state from another computer never makes a warm copy cold.
 
 Where the proofs stop:
 - They begin once the files have been read. Of the reading, it's only proved that no two tasks share a device. Turning `shed_order` into ranks is tested.
 - They end before the report is written, so they cover the cause that a plan records for shedding something, and not the work that the report blames.
 - A plan is proved right for the computers and links that its author counted on. That those are the working ones, and that any plan is ever made or arrives, is tested. So is whether others really run what it leaves to them.
 - They allow the search to give up on any question, and so to shed an essential function that would fit.
-- In judging what fits a plan, they count all the stalled tasks at their `warmup_cost` at once, in every due cycle. So even an essential function may be shed when its tasks could have warmed up in turn.
-- They count a plan's other tasks at their `cost`. So a costly warm-up may crowd out an essential task for as long as it lasts, while optional work fills another computer that could have run that task.
-- They take a computer's word for whether a copy is warmed up, has stalled or is waiting for its state. That a wait or a warm-up ever ends isn't proved, and [REVIEWS.md](REVIEWS.md) has a flight in which warm-ups go on for ever.
+- In judging what fits, they take a plan's word for which tasks count at `warmup_cost`, and which have to stay on one computer. Choosing those is only tested.
+- They count a plan's other tasks at their `cost`. That an essential task moves when a warm-up crowds it out is only tested.
+- They take a computer's word for whether a copy is warmed up, has stalled or is waiting for its state. That a wait or a warm-up ever ends is only tested.
 - A computer doesn't check the plans that it's sent. The budget proof relies on a bus that loses messages but never alters them, as the simulated one does.
 
 ## What's checked as it runs
@@ -151,14 +172,14 @@ The program isn't proved never to stop on a bug, such as an index that's out of 
 - That the search doesn't give up too soon. The tests compare the planner with trying every division, on small spacecraft. They also check that it gets all of its steps, and only gives up on questions of room.
 - That the survivors settle on one plan once the faults stop, and that on a sound bus they switch in the same cycle and lose no state. The tests fly hundreds of random spacecraft through random faults.
 - That when faults last for good, plans stop coming, and each function ends up served or shed. That the essential functions of a computer or a group that's in touch with no other are served, and that a group that's larger than any other ends up on a plan for just itself. The tests fly thousands of random cases of each.
-- That a lost essential function ends up served if any one computer has room for it, whichever computers hear which.
+- That a lost essential function ends up served if any one computer has room to warm it up and run it, whichever computers hear which.
 - The rule for repeated resets.
 - That just a task's first `warmup` runs are charged as warm-ups, and that their cost changes nothing else in a flight until it would break a budget.
-- That a stalled warm-up ends up moved or shed, and that its room is taken back.
-- That no task is taken for lost or cold between its runs.
+- That every warm-up finishes or is shed, and that its room is taken back.
+- That no task is taken for lost or cold between its runs, and that one that stays where it is and misses no run keeps its state.
 - That a fault that keeps coming back doesn't stop essential tasks from being taken over, and that faults at launch have the same effect as later ones.
 - The limits above on how soon tasks start, and how long a task waits for its state and warms up.
 - Which messages the simulated bus loses.
 - Reading the files, and the figures and explanations in the report and the schedule.
 
-A flight of 5,000 cycles with 10 computers and 100 tasks takes under a second, or under two on a split bus. With a frame of 100 it takes one to three seconds on four cores. Planning can take longer when the costs come within a hair of the budgets, and much longer if computers then keep resetting on a split bus, since each reset may prompt more of it.
+A flight of 5,000 cycles with 10 computers and 100 tasks takes under a second, or under two on a split bus. With a frame of 100 it takes one to three seconds on four cores. Planning can take longer when the costs come within a hair of the budgets, and much longer if computers then keep resetting on a split bus, since each reset may prompt more of it. So can dozens of long, costly warm-ups that crowd out essential tasks: with all 100 tasks cold at once, such a flight took about 20 seconds.

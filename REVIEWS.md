@@ -1,4 +1,5 @@
 # Reviews
+Bugs 1, 2, 3 and 6 have since been fixed, and so has the gap over room that's kept after a third stall. README.md gives the rest as limits.
 
 ## 2027-01-08, of e82b38a
 All of this went through the built program.
