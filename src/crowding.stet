@@ -8,6 +8,7 @@ import ./lookout { patience }
 import ./planner { Seat }
 import ./plans { Plan }
 import ./relief
+import ./roster { Status }
 import ./workload { Job }
 
 // A forecast holds until one of these changes.
@@ -68,10 +69,12 @@ fn runs_left(craft: Craft, slots: [Slot], task: Size) -> Int {
 pub fn Crowding.request(
   self,
   craft: Craft,
+  own: Status,
   plan: Plan,
   partners: [Frozen<Word>],
   cold: [Size],
 ) -> List<Size> {
+  if own.stalls.any(stall => must_stay_away(craft, own, plan, cold, stall.task)) { return cold }
   hosts = plan.survivors.filter(each => partners.any(word => word.status.sender == each.computer))
 
   // With a short expiry, a task may need a warm-up of its own by the time that it moves.
@@ -89,6 +92,20 @@ pub fn Crowding.request(
   }
 
   []
+}
+
+// The task stalled here and has moved. If the plan that takes back its room sent it back, another
+// warm-up would crowd it out.
+fn must_stay_away(craft: Craft, own: Status, plan: Plan, cold: [Size], task: Size) -> Bool {
+  host = plan.primary_of(task) else return false
+  seat = Seat { task, role: :primary, computer: own.sender }
+  if host == own.sender or not own.has_stalled(task) or not seat.is_essential(craft) {
+    return false
+  }
+
+  seats = plan.seats_on(own.sender).filter(each => each.is_essential(craft)) + [seat]
+  warm = seats.map(each => each.task).filter(each => each == task or not cold.has(each))
+  seats.size > warm.size and not workload.always_has_room(craft, seats, seat, warm)
 }
 
 // The plan's essential tasks that have a costly warm-up to get through.

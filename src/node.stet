@@ -555,7 +555,7 @@ fn Node.note_stalls(
   partners =
     @hearsay.current(cycle).filter(word => word.status.newest_plan()?.includes(@me) == true)
   cold = crowding.cold_essentials(craft, cycle, plan, @me, @slots, partners)
-  asked = @crowding.request(craft, plan, partners, cold)
+  asked = @crowding.request(craft, own, plan, partners, cold)
   for task in asked { found.push(Stall { task, symptom: :crowding }) }
 
   // A request stands until it's answered, since a leader waits for a cycle with no change.

@@ -109,10 +109,16 @@ test "short warm-ups that follow each other are seen coming from the first misse
   expect outage(sample).0 == 18
 }
 
-test "a task that's waiting to warm up moves to where there's room for that" {
+test "a task that's waiting to warm up moves to where there's room for that, and isn't sent back early" {
   var sample = with_long_warmup()
   sample.computers.push(craft.Computer { name: "c", budget: 19, devices: [] })
-  sample.tasks[1] = craft.Task { ..copy sample.tasks[1], cost: 15, warmup: 5, warmup_cost: 60 }
+  sample.tasks[1] = craft.Task {
+    ..copy sample.tasks[1],
+    cost: 15,
+    warmup: 5,
+    warmup_cost: each(60, 95),
+  }
+
   expect outage(sample).0 == 6
 }
 
