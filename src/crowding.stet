@@ -75,7 +75,9 @@ pub fn Crowding.request(
   cold: [Size],
 ) -> List<Size> {
   if own.stalls.any(stall => must_stay_away(craft, own, plan, cold, stall.task)) { return cold }
-  hosts = plan.survivors.filter(each => partners.any(word => word.status.sender == each.computer))
+  hosts = (own.newest_plan()?.survivors else []).filter(
+    each => partners.any(word => word.status.sender == each.computer)
+  )
 
   // With a short expiry, a task may need a warm-up of its own by the time that it moves.
   expiring = @kept_out.filter(task => {

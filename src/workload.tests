@@ -132,3 +132,11 @@ test "whichever messages are lost, a computer with room takes over a task that's
   expect obstacles(sample, snapshots, 1)[70..].all(found => found is none)
   expect snapshots[70..].all(snapshot => snapshot.turns.all(turn => turn?.announced is none))
 }
+
+test "a computer that returns is asked to take the task as soon as it's planned for" {
+  var sample = with_long_warmup()
+  sample.timing.notice = 15
+  faults = [fault(:down(0), 10, 1), fault(:down(1), 10, 90)]
+  snapshots = flight(sample, Scenario { cycles: 200, faults })
+  expect obstacles(sample, snapshots, 1)[100 + 3 + 15 + 6..].all(found => found is none)
+}
