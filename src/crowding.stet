@@ -74,7 +74,7 @@ pub fn Crowding.request(
   partners: [Frozen<Word>],
   cold: [Size],
 ) -> List<Size> {
-  if own.stalls.any(stall => must_stay_away(craft, own, plan, cold, stall.task)) { return cold }
+  if own.stalls.any(stall => must_stay_away(craft, own, cold, stall.task)) { return cold }
   hosts = (own.newest_plan()?.survivors else []).filter(
     each => partners.any(word => word.status.sender == each.computer)
   )
@@ -98,7 +98,8 @@ pub fn Crowding.request(
 
 // The task stalled here and has moved. If the plan that takes back its room sent it back, another
 // warm-up would crowd it out.
-fn must_stay_away(craft: Craft, own: Status, plan: Plan, cold: [Size], task: Size) -> Bool {
+fn must_stay_away(craft: Craft, own: Status, cold: [Size], task: Size) -> Bool {
+  plan = own.newest_plan() else return false
   host = plan.primary_of(task) else return false
   seat = Seat { task, role: :primary, computer: own.sender }
   if host == own.sender or not own.has_stalled(task) or not seat.is_essential(craft) {

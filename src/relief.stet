@@ -4,6 +4,7 @@ import ./cadence { Demand, highest_load_with, longest_frame }
 import ./craft { Craft, positions }
 import ./forecast { Duty }
 import ./planner { Arrangement, Seat, Survivor, Terms, Tie }
+import ./workload
 
 // The terms to try in place of the usual ones, with the best first. `near` seats the same essential
 // tasks, as close as can be to where they are now.
@@ -51,10 +52,14 @@ fn with_moves(
   seats
 }
 
-// Each warm-up is drawn out by a frame, so that it doesn't matter in which cycle it begins.
+// The essential tasks that would lack room, for another's warm-up or their own. Each warm-up is
+// drawn out by a frame, so that it doesn't matter in which cycle it begins.
 fn crowded_out(craft: Craft, seats: [Seat], cold: [Size]) -> List<Size> {
   positions(craft.computers.size).flat_map(computer => {
-    duties = essentials_on(craft, seats, computer).map(seat => Duty {
+    here = essentials_on(craft, seats, computer)
+    stalling =
+      here.filter(seat => cold.has(seat.task) and workload.never_has_room(craft, here, seat))
+    duties = here.map(seat => Duty {
       seat,
       runs_left: if cold.has(seat.task) {
         craft.tasks[seat.task].warmup + longest_frame
@@ -63,7 +68,7 @@ fn crowded_out(craft: Craft, seats: [Seat], cold: [Size]) -> List<Size> {
       },
     })
 
-    forecast.last_misses(craft, duties, 0).keys()
+    forecast.last_misses(craft, duties, 0).keys() + stalling.map(seat => seat.task)
   })
 }
 

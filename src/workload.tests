@@ -140,3 +140,23 @@ test "a computer that returns is asked to take the task as soon as it's planned 
   snapshots = flight(sample, Scenario { cycles: 200, faults })
   expect obstacles(sample, snapshots, 1)[100 + 3 + 15 + 6..].all(found => found is none)
 }
+
+test "a task that stalled stays out of the warm-up's way, at any timing and beside one that can't" {
+  var sample = with_long_warmup()
+  sample.tasks.insert(1, craft.Task {
+    ..copy sample.tasks[1],
+    name: "listen",
+    function: 0,
+    devices: [1],
+  })
+
+  sample.tasks[2].warmup = 3
+  sample.tasks[2].warmup_cost = 95
+  sample.timing = craft.Timing { silence: each(1, 7), notice: each(2, 15), expiry: each(1, 60) }
+  restart = each(11, 12)
+  faults = [fault(:down(0), 10, craft.SomeCycles(restart - 10))]
+  snapshots = flight(sample, Scenario { cycles: 560, faults })
+  limit = restart + sample.timing.silence + sample.timing.notice + 6 + 3
+  expect obstacles(sample, snapshots, 1)[limit..].all(found => found is none)
+  expect obstacles(sample, snapshots, 2)[540..].all(found => found is none)
+}
