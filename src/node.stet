@@ -214,8 +214,9 @@ fn Node.settled(self, craft: Craft, cycle: Int) -> List<Size> {
 
   known.retain(stall => stall.is_repeated())
   Set.of(known.map(stall => stall.task)).keys().sorted().filter(task => {
-    not known.any(stall => stall.task == task and stall.is_chronic())
-      and @will_stay_warm(craft, cycle, plan, task)
+    not known.any(
+      stall => stall.task == task and stall.is_chronic() and not stall.is_for_crowding()
+    ) and @will_stay_warm(craft, cycle, plan, task)
   })
 }
 

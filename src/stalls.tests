@@ -263,6 +263,29 @@ test "plans stop even if each turn undoes the one before" {
   expect obstacles(sample, late, 1).all(found => found == :shed)
 }
 
+test "a warm task gives up its turn, however often it has been crowded out" {
+  sample = parse(`
+    {"computers": [
+      {"name": "a", "budget": 1}, {"name": "b", "budget": 50, "devices": ["wheels"]},
+      {"name": "c", "budget": 100, "devices": ["wheels", "radio", "antenna"]}],
+    "functions": [
+      {"name": "attitude", "essential": true, "tasks": [
+        {"name": "estimate", "cost": 5, "warmup": 1, "warmup_cost": 70},
+        {"name": "steer", "cost": 20, "devices": ["wheels"], "warmup": 5, "warmup_cost": 70},
+        {"name": "trim", "cost": 30, "warmup": 2, "warmup_cost": 90, "standbys": 1, "standby_cost": 5}]},
+      {"name": "command", "essential": true, "tasks": [
+        {"name": "uplink", "cost": 20, "devices": ["radio"], "warmup": 1, "warmup_cost": 60},
+        {"name": "aim", "cost": 20, "devices": ["antenna"]}, {"name": "decode", "cost": 20}]},
+      {"name": "power", "essential": true, "tasks": [{"name": "charge", "cost": 85}]},
+      {"name": "thermal", "essential": true, "tasks": [
+        {"name": "sense", "cost": 20}, {"name": "heat", "cost": 20, "warmup": 5, "warmup_cost": 80}]}]}
+    `)
+  faults = one_way_reset().faults + [fault(:miss(1, 2), 5)]
+  late = flight(sample, Scenario { cycles: 400, faults })[300..]
+  expect late.all(snapshot => snapshot.turns.all(turn => turn?.announced is none))
+  expect obstacles(sample, late, 0).all(found => found == :shed)
+}
+
 test "a third stall is a repeated one, until the group changes" {
   var history = Stalls()
   stall = Stall { task: 5, symptom: :no_room }
