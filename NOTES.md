@@ -53,7 +53,7 @@
 - With no periods, a step of the search is one placement. With them, a placement counts for more steps the more cycles and copies there are, and each busy cycle is first tried alone, with steps of its own.
 - In a cycle when a warm-up would put a computer over its budget, it takes its work in order of rank, and leaves out what doesn't fit. So a warm-up can interrupt a lower-ranked function, even an essential one, but never a higher-ranked one.
 - A warm-up that could never finish where it is has *stalled*. Plans keep room for it in each due cycle until some copy is warm, so it's moved, or shed and explained. None of a function's stalled warm-ups starts if one of them could never have its turn.
-- After its third stall on one computer, a task stays where it next warms up, until that computer's group changes or its link to a device is cut. Rule 12 doesn't move it, or bring a costly task of equal or higher rank to its computer for the sake of lower-ranked work.
+- After its third stall on one computer, a task stays where it next warms up, until that computer's group changes or its link to a device is cut. Rule 12 doesn't move it, or bring a costly task of equal or higher rank to its computer for the sake of lower-ranked work. It keeps its room while another warm-up there may still crowd it out. A task also stays put once it has been cold for three of a computer's requests to move a crowded-out task.
 - Another computer has room for a crowded-out task if that fits in all of its due cycles, with it and that computer's cold essential tasks at `warmup_cost`.
 - A computer that's short of room ranks standbys by their functions, and puts a function's warm-up runs before its other tasks, unless they're waiting for their turn. A copy that's left out costs nothing, and its run isn't one of its `warmup`. It still collects state.
 - A `warmup_cost` of `null` is refused.

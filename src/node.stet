@@ -225,17 +225,17 @@ fn Node.will_stay_warm(self, craft: Craft, cycle: Int, plan: Plan, task: Size) -
   if plan.primary_of(task) != @me { return false }
   is_staying = @agenda.plans.all(each => each.primary_of(task) == @me)
   from = if is_staying { cycle } else { max(cycle, plan.id.start) }
+  if not @slots[task].is_warm(from, craft.tasks[task], craft.timing) { return false }
+
+  // The plan sees to the warm-ups that have stalled, but not to those and others together.
   seats = plan.seats_on(@me)
-  harmless = plan.deferred() + seats
+  rivals = seats
+    .filter(seat => seat.role == :primary and craft.tasks[seat.task].has_costly_warmup())
     .map(seat => seat.task)
-    .filter(each => has_warm_copy(craft, cycle, @slots, @hearsay, each))
-  @slots[task].is_warm(from, craft.tasks[task], craft.timing)
-    and workload.always_has_room(
-      craft,
-      seats,
-      Seat { task, role: :primary, computer: @me },
-      harmless,
-    )
+    .filter(each => craft.tasks[each].function <= craft.tasks[task].function)
+  warm = rivals.filter(each => has_warm_copy(craft, cycle, @slots, @hearsay, each))
+  rivals.all(each => warm.has(each) or planner.has_stalled(plan.survivors, each))
+    or workload.always_has_room(craft, seats, Seat { task, role: :primary, computer: @me }, warm)
 }
 
 // A stall ends once some copy of the task is warm, and a repeated one once the task has settled.

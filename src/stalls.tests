@@ -286,6 +286,21 @@ test "a warm task gives up its turn, however often it has been crowded out" {
   expect obstacles(sample, late, 0).all(found => found == :shed)
 }
 
+test "turns that a higher-ranked warm-up keeps spoiling are still taken once that's over" {
+  sample = parse(`
+    {"computers": [{"name": "obc", "budget": 120}],
+    "functions": [
+      {"name": "attitude", "essential": true, "tasks": [
+        {"name": "estimate", "cost": 25, "warmup": 40, "warmup_cost": 60, "period": 6, "phase": 3}]},
+      {"name": "command", "essential": true, "tasks": [
+        {"name": "uplink", "cost": 10},
+        {"name": "aim", "cost": 30, "warmup": 2, "warmup_cost": 60, "period": 6, "phase": 3},
+        {"name": "decode", "cost": 10, "warmup": 30, "warmup_cost": 40, "period": 4, "phase": 3}]}],
+    "timing": {"silence": 4, "notice": 5, "expiry": 2}}
+    `)
+  expect ends_up_served(sample, Scenario { ..reset(), cycles: 500 }, 1)
+}
+
 test "a third stall is a repeated one, until the group changes" {
   var history = Stalls()
   stall = Stall { task: 5, symptom: :no_room }
