@@ -38,11 +38,11 @@ See [examples/satellite.json](examples/satellite.json). Numbers are whole, and a
 | Field | Meaning |
 |-|-|
 | `computers` | Each has a `name`, a `budget` for one cycle, and the `devices` that it's connected to. |
-| `functions` | Each is a group of `tasks` that are only useful together. It has a `name`, and is optional unless `essential` is true. |
+| `functions` | Each is a group of `tasks` that are only useful together. It has a `name`, and is optional unless `essential` is true. If the essential ones don't all fit, the one that's listed first wins. |
 | `tasks` | Each has a `name` and a `cost` for one run. It may have a `period`, a `phase`, `devices`, a number of `standbys`, a `standby_cost` (its `cost` by default), a `warmup` (the runs for which it's of no use after losing its state), and a `warmup_cost` for each of those runs (its `cost` by default). |
 | `shed_order` | Every optional function, beginning with the first to go. |
 | `timing` | `silence` is how many cycles a computer goes unheard before it's given up, and `notice` is how many cycles ahead a plan is announced. Both are 3 by default. `expiry` is how long a task's state lasts, and is 10 × (`silence` + `notice`) by default. Each is at least 1. |
-| `search_steps` | How long the planner may search to settle whether something fits. The default is 200,000. |
+| `search_steps` | How long the planner may search to settle whether something fits. The default is 200,000. Work that's still undecided is shed, and if that's an essential function, no optional work runs. |
 
 ### Periods
 A task is *due* when the cycle's number, divided by its `period` (1 by default), leaves its `phase` (0 by default, and less than `period`). It runs, costs and commands its devices only then, and its standbys cost only then. A missed run isn't made up. The *frame* is the least common multiple of all the periods, and is at most 1,000.
@@ -81,7 +81,7 @@ See [examples/bad-day.json](examples/bad-day.json). It has a number of `cycles`,
 1. In every cycle, each computer broadcasts who it hears, which devices it reaches, the plans that it knows and its tasks' state. It passes on what the others say that they're running. Any one message makes up for those that were missed.
 2. When the set of computers that hear each other changes, or their links do, their leader makes a plan and announces it for a cycle that's `notice` ahead.
 3. A computer follows the newest plan that includes it, once that plan's cycle has come. It goes on sending a task's state until the new owner has it, but only a computer with a copy of the task passes that on.
-4. If the bus is split, two computers may run the same task. The device obeys the one with the newer plan.
+4. A plan needs no majority, since the last computer has to carry on alone. So if the bus is split, each side follows its own plan, and two computers may run the same task. The device obeys the one with the newer plan.
 5. A computer that's left out carries on with its last plan. It makes its own if nobody else plans for a change ([src/lookout.stet](src/lookout.stet)), or to step in for a lost essential function or a warm-up that it can't finish.
 6. A leader waits for a cycle in which nothing changes. If a fault keeps coming back, as a loose link does, there may be none. So a computer whose plan stays out of date makes one in the end, whoever leads.
 
@@ -113,10 +113,11 @@ A state that its task last updated in cycle T can be used up to and including cy
 - A computer steps in for a passing fault as for a lasting one, and may drop work that only it ran.
 - On a split bus, an interruption may read "shed" from the other side's plan.
 - The search may give up on something that fits, and says so. That's much more common with dozens of tasks at mixed periods, on computers that are nearly full. There most of what's shed may be unsettled.
-- A link that's only ever lost for one cycle at a time prompts no plan, even if those are all of a task's due cycles.
-- A plan leaves no essential function to others where that would end up costing a later one that it keeps otherwise. [NOTES.md](NOTES.md) has the case.
+- A link that keeps dropping is never given up. One that's only ever lost for one cycle at a time prompts no plan, even if those are all of a task's due cycles.
+- A plan leaves no essential function to others where that would end up costing a later one that it keeps otherwise. The room could go to a larger function, which would then push the later one out. So a lost function may stay unserved for the sake of one that others run.
 - A task that stalls six times on one computer keeps the room for its warm-up even when it's warm, until that computer's group changes. Otherwise plans might never stop.
-- A crowded-out task can take one more plan to move if other tasks stall in the same cycles. If only some such tasks can move, all the essential ones then stay put until the warm-ups are over, even where moving one would save optional work.
+- A crowded-out task can take one more plan to move if other tasks stall in the same cycles. If only some such tasks can move, those do, in order of rank, and the rest wait. All the essential ones then stay put until the warm-ups are over, even where moving one would save optional work.
+- A crowded-out task of the function that's warming up may take the only spare room, for no gain in service. A later essential function then waits out the whole warm-up.
 - `check`, `plan` and `survey` don't warn of a function that can't warm up anywhere.
 - A plan may say that a function is left to others when those have just failed, and that reason stands.
 - An interruption may blame a computer for being "not yet on the plan" when it was the first to switch.
@@ -130,8 +131,6 @@ A state that its task last updated in cycle T can be used up to and including cy
 - A task counts as served until it's next due, even if every computer has failed.
 - The default `expiry` takes no account of periods, so a standby can't save the state of a slow task that misses one run.
 - A standby keeps an old state that has had more runs until it expires, even if it's being sent a warm one. It may then take over from nothing.
-
-[REVIEWS.md](REVIEWS.md) has examples of most of these.
 
 ## What's proved
 Work ranks in this order: essential functions, their standbys, optional functions, and then their standbys.

@@ -177,7 +177,7 @@ fn fits(craft: Craft, alive: [Size], copies: [(Size, Int)], placed: [(Size, Int,
   })
 }
 
-// The copies that should run, by the order of ranks that NOTES.md gives.
+// The copies that should run, by the order of ranks that README.md and NOTES.md give.
 fn model_copies(craft: Craft, alive: [Size]) -> List<(Size, Int)> {
   var copies = List<(Size, Int)>()
   for is_essential in [true, false] {

@@ -544,7 +544,7 @@ fn merged(snapshots: [Snapshot]) -> Snapshot {
   whole
 }
 
-// A very few other seeds meet the clash in NOTES.md, over leaving functions to others.
+// A very few other seeds meet the limit in README.md on leaving functions to others.
 test "with periods too, plans stop, and whatever a group or a computer has room for is served" {
   set_time_limit(120s)
   is_split = each(false, true)
