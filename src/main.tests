@@ -246,3 +246,59 @@ test "a negative warmup_cost is refused" with scenarios {
     expect outcome.stderr.contains("warmup_cost")
   })
 }
+
+// The functions are listed out of order, and only c reaches the probe.
+const uneven_trio = `
+  {"computers": [
+    {"name": "a", "budget": 10, "devices": ["wheels", "radio"]},
+    {"name": "b", "budget": 10, "devices": ["wheels", "camera"]},
+    {"name": "c", "budget": 6, "devices": ["radio", "probe"]}],
+  "functions": [
+    {"name": "science", "tasks": [{"name": "sample", "cost": 4, "devices": ["probe"]}]},
+    {"name": "attitude", "essential": true, "tasks": [
+      {"name": "steer", "cost": 6, "devices": ["wheels"], "standbys": 1, "standby_cost": 2}]},
+    {"name": "imaging", "tasks": [
+      {"name": "capture", "cost": 4, "devices": ["camera"], "period": 2},
+      {"name": "compress", "cost": 4, "period": 2, "phase": 1}]},
+    {"name": "command", "essential": true, "tasks": [{"name": "uplink", "cost": 5, "devices": ["radio"]}]}],
+  "shed_order": ["science", "imaging"]}
+  `
+
+test "check ranks essential functions as they're listed, and the rest by shed_order"
+    with scenarios {
+  with_tool(() => {
+    write_file("craft", uneven_trio)
+    expect run_command("check craft").stdout
+      == "Most important first: attitude, command, imaging, science\n"
+  })
+}
+
+test "survey goes as far as the failure of every computer" with scenarios {
+  with_tool(() => {
+    write_file("craft", uneven_trio)
+    expect run_command("survey craft --failures 3").stdout == """
+      failed   essential functions shed  optional functions shed  standbys shed
+      -        -                         -                        0
+      a        -                         science                  1
+      b        -                         imaging, science         1
+      c        -                         science                  0
+      a, b     attitude                  imaging, science         0
+      a, c     command                   science                  1
+      b, c     command                   imaging, science         1
+      a, b, c  attitude, command         imaging, science         0
+
+      """
+  })
+}
+
+test "a scenario that cuts a link that isn't there is refused" with scenarios {
+  with_tool(() => {
+    write_file("craft", uneven_trio)
+    write_file(
+      "day",
+      `{"cycles": 50, "faults": [{"type": "cut", "computer": "c", "at": 5, "device": "wheels"}]}`,
+    )
+    outcome = run_command("run craft day")
+    expect outcome.exit_code == 2 and outcome.stdout == "" and outcome.stderr.contains("connection")
+  })
+}

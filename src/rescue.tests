@@ -1,6 +1,7 @@
 import ./cadence { Cadence }
 import ./craft { Computer, Cycles, SomeCycles }
 import ./flights { fault, flight, obstacle, obstacles }
+import ./report
 import ./samples { parse, with_understudy }
 import ./scenario { Fault, Scenario }
 import ./simulation { Snapshot }
@@ -175,4 +176,62 @@ test "a computer doesn't let go of a function for a copy whose warm-up is held u
   snapshots = flight(sample, Scenario { cycles: 100, faults: [fault(:miss(a, none), 10)] })
   expect obstacles(sample, snapshots, 1).count(found => found is not none) == 0
   expect announcements(snapshots) == [(13, b), (60, a)]
+}
+
+test "the report has the plans of both sides when an unheard computer steps in" {
+  faults = [fault(:miss(d, none), 10), fault(:cut(b, radio), 50)]
+  expect report.run(with_understudy(), Scenario { cycles: 100, faults }) == """
+    Functions
+      function  kind       served   interruptions  longest  at the end
+      attitude  essential  100/100  0              0        served
+      command   essential  93/100   1              7        served
+      imaging   optional   57/100   1              43       not served
+
+    Interruptions
+      function  cycles  length  why
+      command   50-56   7       uplink cut off on b (5), shed (2)
+      imaging   57-99   43      shed (43)
+
+    Timeline
+      10  the bus starts losing all messages from d
+      13  a announces plan 2 for cycle 16, without d
+      16  plan 2 takes effect on a, b, c
+      50  b loses its link to radio
+      52  a announces plan 3 for cycle 55, without d, b's link to radio
+      54  d announces plan 4 for cycle 57, without a, b, c
+      55  plan 3 takes effect on a, b, c
+      57  plan 4 takes effect on d
+      57  uplink runs on d, with its state intact
+
+    Plan 1, from cycle 0, with everything working
+      a  8/10  steer
+      b  8/10  uplink
+      c  0/10
+      d  6/10  capture
+      sheds nothing
+
+    Plan 2, from cycle 16, without d
+      a  8/10  steer
+      b  8/10  uplink
+      c  0/10
+      sheds imaging: capture needs a computer that reaches camera, and none does
+
+    Plan 3, from cycle 55, without d, b's link to radio
+      a  8/10  steer
+      b  0/10
+      c  0/10
+      sheds command (ESSENTIAL): uplink needs a computer that reaches radio, and none does
+      sheds imaging: capture needs a computer that reaches camera, and none does
+
+    Plan 4, from cycle 57, without a, b, c
+      d  8/10  uplink
+      sheds attitude (ESSENTIAL): it's left to computers outside this plan, which were heard to run it
+      sheds imaging: it doesn't fit beside higher-ranked command (cost 14, budget 10 on d)
+
+    Totals
+      highest load in a cycle: a 8/10, b 8/10, c 0/10, d 8/10
+      bus messages missed: 270
+      commands that a device refused from a second copy of its task: 0
+
+    """
 }

@@ -2,7 +2,8 @@ import random
 import ./cadence { Cadence }
 import ./craft { Cycles, SomeCycles, positions }
 import ./flights { fault, flight, obstacle, random_lasting_faults, random_spacecraft, resets }
-import ./samples { satellite, trio, with_understudy }
+import ./report
+import ./samples { satellite, steering_pair, trio, with_understudy }
 import ./scenario { Fault, Percent, Scenario }
 
 const obc_a: Size = 0
@@ -97,4 +98,59 @@ test "two resets never give a computer up, whatever the bus does" {
       .flat_map(turn => turn?.frame.status.given_up else [])
     expect (seed, given_up) == (seed, [])
   }
+}
+
+test "the report says when a computer is given up, and when it's planned for again" {
+  var sample = steering_pair()
+  sample.tasks[0].standbys = 0
+  expect report.run(sample, Scenario { cycles: 100, faults: resets(0, 10, 4, 3) }) == """
+    Functions
+      function  kind       served  interruptions  longest  at the end
+      attitude  essential  87/100  1              13       served
+
+    Interruptions
+      function  cycles  length  why
+      attitude  10-22   13      a down (1), steer warming up (3), a down (1), steer warming up (3), a down (1), steer warming up (4)
+
+    Timeline
+      10  a goes down
+      11  a restarts with its memory wiped
+      11  plan 1 takes effect on a, 11 cycles after it began
+      14  a goes down
+      15  a restarts with its memory wiped
+      15  plan 1 takes effect on a, 15 cycles after it began
+      18  a goes down
+      19  a restarts with its memory wiped
+      19  plan 1 takes effect on a, 19 cycles after it began
+      20  b gives up a because of its repeated resets
+      21  b announces plan 2 for cycle 24, without a
+      23  steer runs on a, having started from nothing in cycle 19
+      24  plan 2 takes effect on b, c
+      24  steer runs on b, with its state intact
+      54  b announces plan 3 for cycle 57, with everything working
+      57  plan 3 takes effect on a, b, c
+
+    Plan 1, from cycle 0, with everything working
+      a  8/10  steer
+      b  0/10
+      c  0/5
+      sheds nothing
+
+    Plan 2, from cycle 24, without a
+      b  8/10  steer
+      c  0/5
+      sheds nothing
+
+    Plan 3, from cycle 57, with everything working
+      a  0/10
+      b  8/10  steer
+      c  0/5
+      sheds nothing
+
+    Totals
+      highest load in a cycle: a 8/10, b 8/10, c 0/5
+      bus messages missed: 0
+      commands that a device refused from a second copy of its task: 33
+
+    """
 }

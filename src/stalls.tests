@@ -315,3 +315,176 @@ test "a third stall is a repeated one, until the group changes" {
   history.update([0], [], _ => true)
   expect history.known == []
 }
+
+test "the report has a plan for each warm-up's turn" {
+  sample = parse(`
+    {"computers": [
+      {"name": "a", "budget": 8}, {"name": "b", "budget": 12, "devices": ["d"]}, {"name": "c", "budget": 30}],
+    "functions": [
+      {"name": "f", "essential": true, "tasks": [
+        {"name": "x", "cost": 2, "warmup": 2, "warmup_cost": 9},
+        {"name": "y", "cost": 2, "warmup": 2, "warmup_cost": 9}]},
+      {"name": "o", "tasks": [{"name": "z", "cost": 9, "devices": ["d"]}]}],
+    "shed_order": ["o"]}
+    `)
+  expect report.run(sample, Scenario { cycles: 200, faults: [fault(:down(2), 5)] }) == """
+    Functions
+      function  kind       served   interruptions  longest  at the end
+      f         essential  178/200  1              22       served
+      o         optional   184/200  1              16       served
+
+    Interruptions
+      function  cycles  length  why
+      f         5-26    22      c down (7), no room for x on a (5), x warming up (2), no room for y on a (6), y warming up (2)
+      o         17-32   16      shed (16)
+
+    Timeline
+      5   c goes down
+      9   a announces plan 2 for cycle 12, without c
+      12  plan 2 takes effect on a, b
+      14  a announces plan 3 for cycle 17, without c, allowing for the warm-up of x
+      16  a announces plan 4 for cycle 19, without c, allowing for the warm-up of x
+      17  plan 3 takes effect on a, b
+      19  plan 4 takes effect on a, b
+      19  x runs on b, having started from nothing in cycle 17
+      22  a announces plan 5 for cycle 25, without c, allowing for the warm-up of y
+      25  plan 5 takes effect on a, b
+      27  y runs on b, having started from nothing in cycle 25
+      30  a announces plan 6 for cycle 33, without c
+      33  plan 6 takes effect on a, b
+      33  x runs on a, with its state intact
+      33  z runs on b, having started from nothing in cycle 33
+
+    Plan 1, from cycle 0, with everything working
+      a  0/8
+      b  9/12  z
+      c  4/30  x, y
+      sheds nothing
+
+    Plan 2, from cycle 12, without c
+      a  4/8   x, y
+      b  9/12  z
+      sheds nothing
+
+    Plan 3, from cycle 17, without c, allowing for the warm-up of x
+      a  2/8   y
+      b  2/12  x
+      sheds o: it doesn't fit beside higher-ranked f (cost 20 with x warming up, budget 20 on a, b, but no division among them works)
+
+    Plan 4, from cycle 19, without c, allowing for the warm-up of x
+      a  2/8   y
+      b  2/12  x
+      sheds o: it doesn't fit beside higher-ranked f (cost 20 with x warming up, budget 20 on a, b, but no division among them works)
+
+    Plan 5, from cycle 25, without c, allowing for the warm-up of y
+      a  0/8
+      b  4/12  x, y
+      sheds o: it doesn't fit beside higher-ranked f (cost 20 with y warming up, budget 20 on a, b, but no division among them works)
+
+    Plan 6, from cycle 33, without c
+      a  2/8    x
+      b  11/12  y, z
+      sheds nothing
+
+    Totals
+      highest load in a cycle: a 2/8, b 11/12, c 4/30
+      bus messages missed: 0
+      commands that a device refused from a second copy of its task: 0
+
+    """
+}
+
+test "the report follows a task through three stalls, to where it settles" {
+  expect report.run(restalling_trio(), Scenario { ..one_way_reset(), cycles: 500 }) == """
+    Functions
+      function  kind       served   interruptions  longest  at the end
+      attitude  essential  472/500  3              12       served
+      command   essential  36/500   3              452      not served
+      thermal   essential  485/500  3              7        served
+
+    Interruptions
+      function  cycles  length  why
+      attitude  10-21   12      b down (1), estimate awaiting its state (3), no room for estimate on b (6), estimate warming up (2)
+      attitude  27-34   8       estimate awaiting its state (1), no room for estimate on b (7)
+      attitude  40-47   8       estimate awaiting its state (1), no room for estimate on b (7)
+      command   20-26   7       shed (7)
+      command   35-39   5       shed (5)
+      command   48-499  452     shed (452)
+      thermal   20-26   7       shed (7)
+      thermal   35-39   5       shed (5)
+      thermal   48-50   3       shed (3)
+
+    Timeline
+      5   the bus starts losing all messages from c to b
+      10  b goes down
+      11  b restarts with its memory wiped
+      11  plan 1 takes effect on b, 11 cycles after it began
+      17  a announces plan 2 for cycle 20, with everything working, allowing for the warm-up of estimate
+      20  plan 2 takes effect on a, b, c
+      22  estimate runs on c, having started from nothing in cycle 20
+      24  a announces plan 3 for cycle 27, with everything working
+      27  plan 3 takes effect on a, b, c
+      27  uplink runs on c, having started from nothing in cycle 27
+      27  heat runs on c, having started from nothing in cycle 27
+      32  a announces plan 4 for cycle 35, with everything working, allowing for the warm-up of estimate
+      35  plan 4 takes effect on a, b, c
+      37  a announces plan 5 for cycle 40, with everything working
+      40  plan 5 takes effect on a, b, c
+      40  uplink runs on c, having started from nothing in cycle 40
+      40  heat runs on c, having started from nothing in cycle 40
+      45  a announces plan 6 for cycle 48, with everything working, allowing for the warm-up of estimate
+      48  a announces plan 7 for cycle 51, with everything working
+      48  plan 6 takes effect on a, b, c
+      51  plan 7 takes effect on a, b, c
+      51  heat runs on c, having started from nothing in cycle 51
+
+    Plan 1, from cycle 0, with everything working
+      a  0/1
+      b  20/30   estimate
+      c  95/100  uplink, heat
+      sheds nothing
+
+    Plan 2, from cycle 20, with everything working, allowing for the warm-up of estimate
+      a  0/1
+      b  0/30
+      c  20/100  estimate
+      sheds command (ESSENTIAL): it doesn't fit beside higher-ranked attitude (cost 180 with estimate warming up, budget 131 on a, b, c)
+      sheds thermal (ESSENTIAL): it doesn't fit beside higher-ranked attitude (cost 105 with estimate warming up, budget 131 on a, b, c, but no division among them works)
+
+    Plan 3, from cycle 27, with everything working
+      a  0/1
+      b  20/30   estimate
+      c  95/100  uplink, heat
+      sheds nothing
+
+    Plan 4, from cycle 35, with everything working, allowing for the warm-up of estimate
+      a  0/1
+      b  0/30
+      c  20/100  estimate
+      sheds what plan 2 does, for the same reasons
+
+    Plan 5, from cycle 40, with everything working
+      a  0/1
+      b  20/30   estimate
+      c  95/100  uplink, heat
+      sheds nothing
+
+    Plan 6, from cycle 48, with everything working, allowing for the warm-up of estimate
+      a  0/1
+      b  0/30
+      c  20/100  estimate
+      sheds what plan 2 does, for the same reasons
+
+    Plan 7, from cycle 51, with everything working
+      a  0/1
+      b  0/30
+      c  30/100  estimate, heat
+      sheds command (ESSENTIAL): it doesn't fit beside higher-ranked attitude (cost 105, budget 100 on c), since estimate keeps stalling and has to stay on c after its warm-up
+
+    Totals
+      highest load in a cycle: a 0/1, b 20/30, c 95/100
+      bus messages missed: 494
+      commands that a device refused from a second copy of its task: 0
+
+    """
+}

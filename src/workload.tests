@@ -160,3 +160,54 @@ test "a task that stalled stays out of the warm-up's way, at any timing and besi
   expect obstacles(sample, snapshots, 1)[limit..].all(found => found is none)
   expect obstacles(sample, snapshots, 2)[540..].all(found => found is none)
 }
+
+test "the report follows a crowded-out task to another computer, and back" {
+  scenario = Scenario { cycles: 1000, faults: [fault(:down(0), 10, 1)] }
+  expect report.run(with_long_warmup(), scenario) == """
+    Functions
+      function  kind       served    interruptions  longest  at the end
+      attitude  essential  499/1000  1              501      served
+      command   essential  993/1000  1              7        served
+      science   optional   502/1000  1              498      served
+
+    Interruptions
+      function  cycles  length  why
+      attitude  10-510  501     a down (1), estimate warming up (500)
+      command   10-16   7       a down (1), no room for uplink on a (6)
+      science   17-514  498     shed (498)
+
+    Timeline
+      10   a goes down
+      11   a restarts with its memory wiped
+      11   plan 1 takes effect on a, 11 cycles after it began
+      14   b announces plan 2 for cycle 17, with everything working, allowing for the warm-up of estimate
+      17   plan 2 takes effect on a, b
+      17   uplink runs on b, having started from nothing in cycle 17
+      511  estimate runs on a, having started from nothing in cycle 11
+      512  a announces plan 3 for cycle 515, with everything working
+      515  plan 3 takes effect on a, b
+      515  uplink runs on a, with its state intact
+      515  sample runs on b, having started from nothing in cycle 515
+
+    Plan 1, from cycle 0, with everything working
+      a  40/100  estimate, uplink
+      b  90/100  sample
+      sheds nothing
+
+    Plan 2, from cycle 17, with everything working, allowing for the warm-up of estimate
+      a  20/100  estimate
+      b  20/100  uplink
+      sheds science: it doesn't fit beside higher-ranked attitude, command (cost 200 with estimate warming up, budget 200 on a, b, but no division among them works)
+
+    Plan 3, from cycle 515, with everything working
+      a  40/100  estimate, uplink
+      b  90/100  sample
+      sheds nothing
+
+    Totals
+      highest load in a cycle: a 90/100, b 90/100
+      bus messages missed: 0
+      commands that a device refused from a second copy of its task: 0
+
+    """
+}
