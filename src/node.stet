@@ -8,6 +8,7 @@ import ./hearsay { Hearsay, Word }
 import ./lookout { Finding, Lookout }
 import ./planner { Seat, Survivor }
 import ./plans { Agenda, Plan, PlanId }
+import ./requests { Requests }
 import ./rescue { Rescue }
 import ./restarts { Restarts, Streak }
 import ./roster { Roster, Status }
@@ -44,6 +45,7 @@ pub type Node {
   rescue: Rescue,
   stalls: Stalls,
   crowding: Crowding,
+  requests: Requests,
   agenda: Agenda,
   slots: List<Slot>,  // one for each task
   // of all the regular plans that have arrived, even those that weren't adopted
@@ -74,6 +76,7 @@ pub fn Node.boot(craft: Craft, me: Size, cycle: Int) -> Node {
     rescue: Rescue(),
     stalls: Stalls(),
     crowding: Crowding(),
+    requests: Requests(),
     agenda: Agenda.empty(),
     slots: List.filled(craft.tasks.size, Slot.unused),
     newest_seen: none,
@@ -187,19 +190,20 @@ fn Node.listen(edit self, craft: Craft, cycle: Int, reachable: [Size], inbox: [F
     group => @restarts.to_give_up(craft, @me, group),
     (edit member) => {
       theirs = @hearsay.status_of(member.computer)
-      known = if member.computer == @me { @stalls.known[..] } else { theirs?.stalls[..] else [] }
-      var open = known.filter(stall => not stall.is_over)
-      member.crowding = open.filter(stall => stall.is_for_crowding()).map(stall => stall.task)
+      is_me = member.computer == @me
+      asked = if is_me { @requests.known[..] } else { theirs?.requests[..] else [] }
+      member.crowding = asked.filter(request => request.is_open).map(request => request.task)
 
       // The computer that stalled may not have heard yet that the task is warm, and a plan that
       // shed it for that would lose its state.
-      open.retain(
-        stall => not (stall.is_for_crowding()
-          or has_ended(craft, cycle, @me, @slots, @hearsay, settled, stall))
+      known = if is_me { @stalls.known[..] } else { theirs?.stalls[..] else [] }
+      open = known.filter(
+        stall => stall.stage.is_open
+          and not is_cured(craft, cycle, @me, @slots, @hearsay, settled, stall)
       )
       member.stalled = open.map(stall => stall.task)
-      member.chronic = open.filter(stall => stall.is_chronic()).map(stall => stall.task)
-      member.settled = if member.computer == @me { settled } else { theirs?.settled else [] }
+      member.chronic = open.filter(stall => stall.stage == :chronic).map(stall => stall.task)
+      member.settled = if is_me { settled } else { theirs?.settled else [] }
     },
   )
 }
@@ -207,16 +211,18 @@ fn Node.listen(edit self, craft: Craft, cycle: Int, reachable: [Size], inbox: [F
 // The tasks that kept stalling on any of its newest plan's computers, and are now warm on this one.
 fn Node.settled(self, craft: Craft, cycle: Int) -> List<Size> {
   plan = @agenda.newest() else return []
-  var known = copy @stalls.known
+  var known = copy @stalls.known, asked = copy @requests.known
   for survivor in plan.survivors {
-    if @hearsay.status_of(survivor.computer) is some(theirs) { known.extend(theirs.stalls) }
+    theirs = @hearsay.status_of(survivor.computer) else continue
+    known.extend(theirs.stalls)
+    asked.extend(theirs.requests)
   }
 
-  known.retain(stall => stall.is_repeated())
-  Set.of(known.map(stall => stall.task)).keys().sorted().filter(task => {
-    not known.any(
-      stall => stall.task == task and stall.is_chronic() and not stall.is_for_crowding()
-    ) and @will_stay_warm(craft, cycle, plan, task)
+  repeated = known.filter(stall => stall.stage.is_repeated).map(stall => stall.task)
+    + asked.filter(request => request.is_repeated()).map(request => request.task)
+  Set.of(repeated).keys().sorted().filter(task => {
+    not known.any(stall => stall.task == task and stall.stage == :chronic)
+      and @will_stay_warm(craft, cycle, plan, task)
   })
 }
 
@@ -238,8 +244,9 @@ fn Node.will_stay_warm(self, craft: Craft, cycle: Int, plan: Plan, task: Size) -
     or workload.always_has_room(craft, seats, Seat { task, role: :primary, computer: @me }, warm)
 }
 
-// A stall ends once some copy of the task is warm, and a repeated one once the task has settled.
-fn has_ended(
+// A stall is cured once some copy of the task is warm, and a repeated one once the task has
+// settled.
+fn is_cured(
   craft: Craft,
   cycle: Int,
   me: Size,
@@ -248,7 +255,7 @@ fn has_ended(
   settled: [Size],
   stall: Stall,
 ) -> Bool {
-  if not stall.is_repeated() { return has_warm_copy(craft, cycle, slots, heard, stall.task) }
+  if not stall.stage.is_repeated { return has_warm_copy(craft, cycle, slots, heard, stall.task) }
   settled.has(stall.task) or heard.current(cycle).any(word => {
     word.status.settled.has(stall.task) and word.status.newest_plan()?.includes(me) == true
   })
@@ -274,6 +281,7 @@ fn Node.status(self, craft: Craft, cycle: Int, reachable: [Size]) -> Status {
   Status {
     ..@roster.status(cycle, reachable, @agenda.regular(), @agenda.stopgap()),
     stalls: @stalls.known,
+    requests: @requests.known,
     kept_out: @crowding.kept_out,
     settled: @settled(craft, cycle),
   }
@@ -548,26 +556,24 @@ fn Node.note_stalls(
   mine: [Seat],
   jobs: [Job],
 ) {
-  var found = jobs
+  found = jobs
     .filter(job => job.activity == :crowded_out)
     .filter_map(job => @stall_of(craft, cycle, mine, job.seat))
-  if found.is_empty() and @stalls.known.is_empty() and @crowding.kept_out.is_empty() { return }
+  if not (found.is_empty() and @stalls.known.is_empty()) {
+    @stalls.update(
+      own.group,
+      found,
+      stall => is_cured(craft, cycle, @me, @slots, @hearsay, own.settled, stall),
+    )
+  }
+
+  if own.stalls.is_empty() and @requests.known.is_empty() and @crowding.kept_out.is_empty() {
+    return
+  }
 
   partners =
     @hearsay.current(cycle).filter(word => word.status.newest_plan()?.includes(@me) == true)
-  cold = crowding.cold_essentials(craft, cycle, plan, @me, @slots, partners)
-  asked = @crowding.request(craft, own, plan, partners, cold)
-  for task in asked { found.push(Stall { task, symptom: :crowding }) }
-
-  // A request stands until it's answered, since a leader waits for a cycle with no change.
-  is_waiting = not asked.is_empty() and own.has_unanswered_request()
-  @stalls.update(own.group, found, stall => {
-    if stall.is_for_crowding() {
-      return not (is_waiting or asked.has(stall.task) or cold.has(stall.task))
-    }
-
-    has_ended(craft, cycle, @me, @slots, @hearsay, own.settled, stall)
-  })
+  @requests.note(craft, cycle, own, plan, @slots, partners, @crowding.kept_out)
 }
 
 // A copy that was crowded out has stalled if waiting may never get it through its warm-up.

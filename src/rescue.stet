@@ -86,7 +86,7 @@ fn is_follower(roster: Roster, own: Status) -> Bool {
 fn is_stuck(roster: Roster, own: Status) -> Bool {
   own.stalls.any(stall => {
     plan = own.newest_plan() else return false
-    not (stall.is_over or stall.is_for_crowding())
+    stall.stage.is_open
       and plan.primary_of(stall.task) == own.sender
       and not plan.arrangement.terms.warming.has(stall.task)
       and (stall.symptom == :lost_state or plan.deferred().has(stall.task))

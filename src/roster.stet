@@ -2,6 +2,7 @@
 import ./craft { SomeCycles }
 import ./planner { Survivor }
 import ./plans { Plan }
+import ./requests { Request }
 import ./stalls { Stall }
 
 // What a computer can see for itself of its plan.
@@ -22,6 +23,7 @@ pub data Status {
   stopgap: Frozen<Plan>? = none,  // one that's newer still
   given_up: List<Size> = [],      // those that would be in its group, but keep resetting
   stalls: List<Stall> = [],
+  requests: List<Request> = [],
   settled: List<Size> = [],   // the tasks that kept stalling, and are now warm here
   kept_out: List<Size> = [],  // the essential tasks that its warm-ups will go on crowding out
 }
@@ -29,15 +31,13 @@ pub data Status {
 pub fn Status.newest_plan(self) -> Frozen<Plan>? { @stopgap else @plan }
 
 pub fn Status.has_stalled(self, task: Size) -> Bool {
-  @stalls.any(stall => stall.task == task and not stall.is_over and not stall.is_for_crowding())
+  @stalls.any(stall => stall.task == task and stall.stage.is_open)
 }
 
 // It has asked for a task that's crowded out to be moved, and its plan doesn't know of that.
 pub fn Status.has_unanswered_request(self) -> Bool {
   answered = planner.crowding_tasks(@newest_plan()?.survivors else [])
-  @stalls.any(
-    stall => stall.is_for_crowding() and not stall.is_over and not answered.has(stall.task)
-  )
+  @requests.any(request => request.is_open and not answered.has(request.task))
 }
 
 data Heard { cycle: Int, status: Frozen<Status> }

@@ -1,29 +1,56 @@
-// How a computer asks for a plan with room for a warm-up that it can't finish, or that's keeping
-// out an essential task. Its stalls are part of its place in the group, so one that begins or ends
-// prompts a plan, as a link that changes does.
+// How a computer asks for a plan with room for a warm-up that it can't finish. Its stalls are part
+// of its place in the group, so one that begins or ends prompts a plan, as a link that changes
+// does.
 
 pub type Symptom =
-  | no_room  // in any of the task's due cycles, so it costs nothing while it waits
+  | no_room     // in any of the task's due cycles, so it costs nothing while it waits
   | lost_state  // it will start again, and may take others' room in vain for ever
-  | crowding  // it's cold while an essential task is crowded out, and that task has somewhere to go
 
-pub data Stall { task: Size, symptom: Symptom, count: Int = 1, is_over: Bool = false }
+// Plans keep room for the warm-up while a stall is open. A repeated stall is cured once its task
+// has settled, and any other once some copy of the task is warm.
+pub table Stage | is_open: Bool | is_repeated: Bool {
+  cold          | true          | false
+  over          | false         | false
+  settling      | true          | true
+  settled       | false         | true
+  chronic       | true          | true
+}
+
+// The count is of the task's stalls on this computer, since its group last changed.
+pub data Stall { task: Size, symptom: Symptom, count: Int = 1, stage: Stage = :cold }
 
 // The plan that takes back the room may move the task where its state can't follow, and so on for
-// ever. So after this many stalls in one group, the task settles: it stays where it next warms up.
-const too_many = 3
-
-pub fn Stall.is_repeated(self) -> Bool { @count >= too_many }
+// ever. So from this stall on, the task settles: it stays where it next warms up.
+pub const repeated_from = 3
 
 // Settling hasn't helped either. Plans have to stop, so such a stall lasts until the group changes.
-pub fn Stall.is_chronic(self) -> Bool { @count >= 2 * too_many }
+pub const chronic_from = 6
 
-// Otherwise the warm-up itself can't finish.
-pub fn Stall.is_for_crowding(self) -> Bool { @symptom == :crowding }
+// The same task's next stall, as it begins.
+fn Stall.recurrence(self, symptom: Symptom) -> Stall {
+  count = @count + 1
+  stage: Stage = if count >= chronic_from {
+    :chronic
+  } else if count >= repeated_from {
+    :settling
+  } else {
+    :cold
+  }
 
-// A task may have one stall of each sort.
-fn Stall.is_like(self, other: Stall) -> Bool {
-  @task == other.task and @is_for_crowding() == other.is_for_crowding()
+  Stall { task: @task, symptom, count, stage }
+}
+
+// What becomes of the stall in one cycle. `seen` is any symptom that the task had in that cycle.
+fn Stall.after_cycle(self, is_cured: Bool, seen: Symptom?) -> Stall {
+  match @stage {
+    :cold if not is_cured => self
+    :cold | :over => seen.map(symptom => @recurrence(symptom)) else Stall { ..self, stage: :over }
+    :settling => if is_cured { Stall { ..self, stage: :settled } } else { self }
+
+    // It begins again as soon as the task isn't settled, and not before.
+    :settled => if is_cured { self } else { @recurrence(@symptom) }
+    :chronic => self
+  }
 }
 
 pub type Stalls {
@@ -34,28 +61,21 @@ pub type Stalls {
 pub fn Stalls.new() -> Stalls { Stalls {} }
 
 // `found` has this cycle's stalls.
-pub fn Stalls.update(edit self, group: [Size], found: [Stall], has_ended: fn(Stall) -> Bool) {
+pub fn Stalls.update(edit self, group: [Size], found: [Stall], is_cured: fn(Stall) -> Bool) {
   if @group != group {
     @group = group
-    @known = @known.filter(stall => not stall.is_over).map(stall => Stall { ..stall, count: 1 })
+    @known = @known
+      .filter(stall => stall.stage.is_open)
+      .map(stall => Stall { task: stall.task, symptom: stall.symptom })
   }
 
   for edit stall in @known {
-    latest = found.first_where(each => each.is_like(stall))
-    is_over = has_ended(stall) and not stall.is_chronic()
-    if stall.is_repeated() and not stall.is_for_crowding() {
-      // It begins again as soon as the task isn't settled, and not before.
-      if stall.is_over and not is_over { stall.count += 1 }
-      stall.is_over = is_over
-    } else if stall.is_over or is_over {
-      stall.is_over = true
-      if latest is some(again) { stall = Stall { ..again, count: stall.count + 1 } }
-    }
-
-    if latest?.symptom == :lost_state { stall.symptom = :lost_state }
+    seen = found.first_where(each => each.task == stall.task)?.symptom
+    stall = stall.after_cycle(is_cured(stall), seen)
+    if seen == :lost_state { stall.symptom = :lost_state }
   }
 
   for latest in found {
-    if not @known.any(stall => stall.is_like(latest)) { @known.push(latest) }
+    if not @known.any(stall => stall.task == latest.task) { @known.push(latest) }
   }
 }

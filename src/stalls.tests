@@ -304,16 +304,33 @@ test "turns that a higher-ranked warm-up keeps spoiling are still taken once tha
 test "a third stall is a repeated one, until the group changes" {
   var history = Stalls()
   stall = Stall { task: 5, symptom: :no_room }
-  for count in 1..=3 {
+  for (count, begun, ended) in [
+    (1, Stage.cold, Stage.over),
+    (2, :cold, :over),
+    (3, :settling, :settled),
+  ] {
     history.update([0, 1], [stall], _ => false)
     history.update([0, 1], [stall], _ => false)
-    expect history.known == [Stall { ..stall, count }]
+    expect history.known == [Stall { ..stall, count, stage: begun }]
     history.update([0, 1], [], _ => true)
-    expect history.known[0].is_over and history.known[0].is_repeated() == (count == 3)
+    expect history.known == [Stall { ..stall, count, stage: ended }]
   }
 
   history.update([0], [], _ => true)
   expect history.known == []
+}
+
+test "a settled task stalls again whenever it's unsettled, and its sixth stall lasts" {
+  stall = Stall { task: 5, symptom: :lost_state }
+  var history = Stalls { known: [Stall { ..stall, count: 3, stage: :settled }], group: [0, 1] }
+  stages = [false, true, false, true, false, true].map(is_cured => {
+    history.update([0, 1], [], _ => is_cured)
+    history.known[0].stage
+  })
+
+  expect stages == [:settling, :settled, :settling, :settled, :chronic, :chronic]
+  history.update([0], [], _ => false)
+  expect history.known == [stall]
 }
 
 test "the report has a plan for each warm-up's turn" {
