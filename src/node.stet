@@ -12,7 +12,8 @@ import ./requests { Requests }
 import ./rescue { Rescue }
 import ./restarts { Restarts, Streak }
 import ./roster { Roster, Status }
-import ./stalls { Stall, Stalls }
+import ./stalls { Stalls }
+import ./warmth { Warmth }
 import ./workload { Activity, Job }
 
 // What a computer broadcasts at the end of every cycle. Each frame repeats all that the others
@@ -166,7 +167,9 @@ pub fn Node.step(
     resting = between_runs(craft, cycle, mine)
     jobs = @work(craft, cycle, current, due_in(craft, cycle, mine))
     @crowding.update(craft, cycle, mine, jobs, @slots, current.deferred())
-    @note_stalls(craft, cycle, status, current, mine, jobs)
+    warmth = Warmth { craft, cycle, me: @me, slots: @slots, hearsay: @hearsay }
+    @stalls.note(warmth, status, mine, jobs)
+    @requests.note(warmth, status, current, @crowding.kept_out)
   }
 
   frame = @frame(@word(craft, cycle, Frozen.of(status), jobs, resting))
@@ -183,6 +186,7 @@ fn Node.listen(edit self, craft: Craft, cycle: Int, reachable: [Size], inbox: [F
   @restarts.forget_ended(cycle)
   statuses = inbox.map(frame => frame.status)
   settled = @settled(craft, cycle)
+  warmth = Warmth { craft, cycle, me: @me, slots: @slots, hearsay: @hearsay }
   @roster.update(
     cycle,
     reachable,
@@ -197,10 +201,7 @@ fn Node.listen(edit self, craft: Craft, cycle: Int, reachable: [Size], inbox: [F
       // The computer that stalled may not have heard yet that the task is warm, and a plan that
       // shed it for that would lose its state.
       known = if is_me { @stalls.known[..] } else { theirs?.stalls[..] else [] }
-      open = known.filter(
-        stall => stall.stage.is_open
-          and not is_cured(craft, cycle, @me, @slots, @hearsay, settled, stall)
-      )
+      open = known.filter(stall => stall.stage.is_open and not stall.is_cured(warmth, settled))
       member.stalled = open.map(stall => stall.task)
       member.chronic = open.filter(stall => stall.stage == :chronic).map(stall => stall.task)
       member.settled = if is_me { settled } else { theirs?.settled else [] }
@@ -239,32 +240,10 @@ fn Node.will_stay_warm(self, craft: Craft, cycle: Int, plan: Plan, task: Size) -
     .filter(seat => seat.role == :primary and craft.tasks[seat.task].has_costly_warmup())
     .map(seat => seat.task)
     .filter(each => craft.tasks[each].function <= craft.tasks[task].function)
-  warm = rivals.filter(each => has_warm_copy(craft, cycle, @slots, @hearsay, each))
+  warmth = Warmth { craft, cycle, me: @me, slots: @slots, hearsay: @hearsay }
+  warm = rivals.filter(each => warmth.has_ready_copy(each))
   rivals.all(each => warm.has(each) or planner.has_stalled(plan.survivors, each))
     or workload.always_has_room(craft, seats, Seat { task, role: :primary, computer: @me }, warm)
-}
-
-// A stall is cured once some copy of the task is warm, and a repeated one once the task has
-// settled.
-fn is_cured(
-  craft: Craft,
-  cycle: Int,
-  me: Size,
-  slots: [Slot],
-  heard: Hearsay,
-  settled: [Size],
-  stall: Stall,
-) -> Bool {
-  if not stall.stage.is_repeated { return has_warm_copy(craft, cycle, slots, heard, stall.task) }
-  settled.has(stall.task) or heard.current(cycle).any(word => {
-    word.status.settled.has(stall.task) and word.status.newest_plan()?.includes(me) == true
-  })
-}
-
-// As far as this computer knows, the task has no need of a warm-up.
-fn has_warm_copy(craft: Craft, cycle: Int, slots: [Slot], heard: Hearsay, task: Size) -> Bool {
-  slots[task].is_warm(cycle, craft.tasks[task], craft.timing)
-    or heard.current(cycle).any(word => word.working.has(task))
 }
 
 // Nothing is left to an outsider that keeps resetting.
@@ -545,50 +524,4 @@ fn Node.perform(edit self, craft: Craft, cycle: Int, job: Job) {
   if job.activity is :warming_up | :working(_) {
     _ = @slots[job.seat.task].run(cycle, craft.tasks[job.seat.task].cadence.period, craft.timing)
   }
-}
-
-fn Node.note_stalls(
-  edit self,
-  craft: Craft,
-  cycle: Int,
-  own: Status,
-  plan: Plan,
-  mine: [Seat],
-  jobs: [Job],
-) {
-  found = jobs
-    .filter(job => job.activity == :crowded_out)
-    .filter_map(job => @stall_of(craft, cycle, mine, job.seat))
-  if not (found.is_empty() and @stalls.known.is_empty()) {
-    @stalls.update(
-      own.group,
-      found,
-      stall => is_cured(craft, cycle, @me, @slots, @hearsay, own.settled, stall),
-    )
-  }
-
-  if own.stalls.is_empty() and @requests.known.is_empty() and @crowding.kept_out.is_empty() {
-    return
-  }
-
-  partners =
-    @hearsay.current(cycle).filter(word => word.status.newest_plan()?.includes(@me) == true)
-  @requests.note(craft, cycle, own, plan, @slots, partners, @crowding.kept_out)
-}
-
-// A copy that was crowded out has stalled if waiting may never get it through its warm-up.
-fn Node.stall_of(self, craft: Craft, cycle: Int, mine: [Seat], seat: Seat) -> Stall? {
-  task = craft.tasks[seat.task]
-  if seat.role == :standby or not task.has_costly_warmup() { return none }
-  slot = @slots[seat.task]
-  if slot is :held(_) and slot.state_when_due(cycle + 1, task, craft.timing) is none {
-    return Stall { task: seat.task, symptom: :lost_state }
-  }
-
-  if has_warm_copy(craft, cycle, @slots, @hearsay, seat.task)
-      or not workload.never_has_room(craft, mine, seat) {
-    return none
-  }
-
-  Stall { task: seat.task, symptom: :no_room }
 }

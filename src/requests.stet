@@ -1,14 +1,13 @@
 // How a computer asks for a plan that moves an essential task out of the way of warm-ups. Unlike
 // stalled ones, those warm-ups will finish anyway. relief.stet has what a plan does about it.
 import ./craft { Craft }
-import ./handover { Slot }
-import ./hearsay { Word }
 import ./lookout { patience }
 import ./planner { Seat }
 import ./plans { Plan }
 import ./relief
 import ./roster { Status }
 import ./stalls { chronic_from, repeated_from }
+import ./warmth { Warmth }
 import ./workload
 
 // Asks plans to allow for the warm-up of a task. That's a cold one, and needn't be the one to move.
@@ -28,18 +27,10 @@ pub type Requests {
 pub fn Requests.new() -> Requests { Requests {} }
 
 // Takes in the tasks that are `kept_out` after a cycle's work.
-pub fn Requests.note(
-  edit self,
-  craft: Craft,
-  cycle: Int,
-  own: Status,
-  plan: Plan,
-  slots: [Slot],
-  partners: [Frozen<Word>],
-  kept_out: [Size],
-) {
-  cold = cold_essentials(craft, cycle, plan, own.sender, slots, partners)
-  asked = warmups_to_allow_for(craft, own, plan, partners, cold, kept_out)
+pub fn Requests.note(edit self, warmth: Warmth, own: Status, plan: Plan, kept_out: [Size]) {
+  if @known.is_empty() and kept_out.is_empty() and own.stalls.is_empty() { return }
+  cold = warmth.cold_essentials(plan)
+  asked = warmups_to_allow_for(warmth, own, plan, cold, kept_out)
 
   // A request stands until it's answered, since a leader waits for a cycle with no change.
   is_waiting = not asked.is_empty() and own.has_unanswered_request()
@@ -67,17 +58,17 @@ fn Requests.update(edit self, group: [Size], asked: [Size], is_needed: fn(Size) 
 }
 
 // The warm-ups for a plan to allow for, which are none unless a task has somewhere to go. They
-// include other computers', or the plan might move it into their way. The `partners` are the
-// computers whose plans include this one.
+// include other computers', or the plan might move it into their way.
 fn warmups_to_allow_for(
-  craft: Craft,
+  warmth: Warmth,
   own: Status,
   plan: Plan,
-  partners: [Frozen<Word>],
   cold: [Size],
   kept_out: [Size],
 ) -> List<Size> {
+  craft = warmth.craft
   if own.stalls.any(stall => must_stay_away(craft, own, cold, stall.task)) { return cold }
+  partners = warmth.partners()
   hosts = (own.newest_plan()?.survivors else []).filter(
     each => partners.any(word => word.status.sender == each.computer)
   )
@@ -112,26 +103,4 @@ fn must_stay_away(craft: Craft, own: Status, cold: [Size], task: Size) -> Bool {
   seats = plan.seats_on(own.sender).filter(each => each.is_essential(craft)) + [seat]
   warm = seats.map(each => each.task).filter(each => each == task or not cold.has(each))
   seats.size > warm.size and not workload.always_has_room(craft, seats, seat, warm)
-}
-
-// The plan's essential tasks that have a costly warm-up to get through.
-fn cold_essentials(
-  craft: Craft,
-  cycle: Int,
-  plan: Plan,
-  me: Size,
-  slots: [Slot],
-  partners: [Frozen<Word>],
-) -> List<Size> {
-  var cold = List<Size>()
-  for seat in plan.arrangement.seats {
-    task = craft.tasks[seat.task]
-    if not (seat.is_essential(craft) and task.has_costly_warmup()) { continue }
-    is_warm = slots[seat.task].is_warm(cycle, task, craft.timing)
-      or (seat.computer != me
-        and partners.any(word => word.working.has(seat.task) or word.held_up.has(seat.task)))
-    if not is_warm { cold.push(seat.task) }
-  }
-
-  cold
 }

@@ -1,13 +1,16 @@
 // How a computer asks for a plan with room for a warm-up that it can't finish. Its stalls are part
 // of its place in the group, so one that begins or ends prompts a plan, as a link that changes
 // does.
+import ./planner { Seat }
+import ./roster { Status }
+import ./warmth { Warmth }
+import ./workload { Job }
 
 pub type Symptom =
   | no_room     // in any of the task's due cycles, so it costs nothing while it waits
   | lost_state  // it will start again, and may take others' room in vain for ever
 
-// Plans keep room for the warm-up while a stall is open. A repeated stall is cured once its task
-// has settled, and any other once some copy of the task is warm.
+// Plans keep room for the warm-up while a stall is open.
 pub table Stage | is_open: Bool | is_repeated: Bool {
   cold          | true          | false
   over          | false         | false
@@ -25,6 +28,13 @@ pub const repeated_from = 3
 
 // Settling hasn't helped either. Plans have to stop, so such a stall lasts until the group changes.
 pub const chronic_from = 6
+
+// A repeated stall is cured once its task has settled, here or on a partner. For any other, it's
+// enough that some copy is ready.
+pub fn Stall.is_cured(self, warmth: Warmth, settled_here: [Size]) -> Bool {
+  if not @stage.is_repeated { return warmth.has_ready_copy(@task) }
+  settled_here.has(@task) or warmth.partners().any(word => word.status.settled.has(@task))
+}
 
 // The same task's next stall, as it begins.
 fn Stall.recurrence(self, symptom: Symptom) -> Stall {
@@ -60,8 +70,17 @@ pub type Stalls {
 
 pub fn Stalls.new() -> Stalls { Stalls {} }
 
+// Takes in a cycle's work, once it's done. `mine` has all of the computer's seats, due or not.
+pub fn Stalls.note(edit self, warmth: Warmth, own: Status, mine: [Seat], jobs: [Job]) {
+  found = jobs
+    .filter(job => job.activity == :crowded_out)
+    .filter_map(job => stall_of(warmth, mine, job.seat))
+  if found.is_empty() and @known.is_empty() { return }
+  @update(own.group, found, stall => stall.is_cured(warmth, own.settled))
+}
+
 // `found` has this cycle's stalls.
-pub fn Stalls.update(edit self, group: [Size], found: [Stall], is_cured: fn(Stall) -> Bool) {
+fn Stalls.update(edit self, group: [Size], found: [Stall], is_cured: fn(Stall) -> Bool) {
   if @group != group {
     @group = group
     @known = @known
@@ -78,4 +97,21 @@ pub fn Stalls.update(edit self, group: [Size], found: [Stall], is_cured: fn(Stal
   for latest in found {
     if not @known.any(stall => stall.task == latest.task) { @known.push(latest) }
   }
+}
+
+// A copy that was crowded out has stalled if waiting may never get it through its warm-up.
+fn stall_of(warmth: Warmth, mine: [Seat], seat: Seat) -> Stall? {
+  craft = warmth.craft
+  task = craft.tasks[seat.task]
+  if seat.role == :standby or not task.has_costly_warmup() { return none }
+  slot = warmth.slots[seat.task]
+  if slot is :held(_) and slot.state_when_due(warmth.cycle + 1, task, craft.timing) is none {
+    return Stall { task: seat.task, symptom: :lost_state }
+  }
+
+  if warmth.has_ready_copy(seat.task) or not workload.never_has_room(craft, mine, seat) {
+    return none
+  }
+
+  Stall { task: seat.task, symptom: :no_room }
 }
