@@ -6,12 +6,14 @@ import ./crowding { Crowding }
 import ./handover { Slot, State }
 import ./hearsay { Hearsay, Word }
 import ./lookout { Finding, Lookout }
+import ./needs { Needs }
 import ./planner { Seat, Survivor }
 import ./plans { Agenda, Plan, PlanId }
 import ./requests { Requests }
 import ./rescue { Rescue }
 import ./restarts { Restarts, Streak }
 import ./roster { Roster, Status }
+import ./settling
 import ./stalls { Stalls }
 import ./warmth { Warmth }
 import ./workload { Activity, Job }
@@ -185,65 +187,24 @@ fn Node.listen(edit self, craft: Craft, cycle: Int, reachable: [Size], inbox: [F
 
   @restarts.forget_ended(cycle)
   statuses = inbox.map(frame => frame.status)
-  settled = @settled(craft, cycle)
+  own = @needs(craft, cycle)
   warmth = Warmth { craft, cycle, me: @me, slots: @slots, hearsay: @hearsay }
   @roster.update(
     cycle,
     reachable,
     statuses,
     group => @restarts.to_give_up(craft, @me, group),
-    (edit member) => {
-      theirs = @hearsay.status_of(member.computer)
-      is_me = member.computer == @me
-      asked = if is_me { @requests.known[..] } else { theirs?.requests[..] else [] }
-      member.crowding = asked.filter(request => request.is_open).map(request => request.task)
-
-      // The computer that stalled may not have heard yet that the task is warm, and a plan that
-      // shed it for that would lose its state.
-      known = if is_me { @stalls.known[..] } else { theirs?.stalls[..] else [] }
-      open = known.filter(stall => stall.stage.is_open and not stall.is_cured(warmth, settled))
-      member.stalled = open.map(stall => stall.task)
-      member.chronic = open.filter(stall => stall.stage == :chronic).map(stall => stall.task)
-      member.settled = if is_me { settled } else { theirs?.settled else [] }
-    },
+    (edit member) => needs.fill_in(edit member, own, warmth),
   )
 }
 
-// The tasks that kept stalling on any of its newest plan's computers, and are now warm on this one.
-fn Node.settled(self, craft: Craft, cycle: Int) -> List<Size> {
-  plan = @agenda.newest() else return []
-  var known = copy @stalls.known, asked = copy @requests.known
-  for survivor in plan.survivors {
-    theirs = @hearsay.status_of(survivor.computer) else continue
-    known.extend(theirs.stalls)
-    asked.extend(theirs.requests)
-  }
-
-  repeated = known.filter(stall => stall.stage.is_repeated).map(stall => stall.task)
-    + asked.filter(request => request.is_repeated()).map(request => request.task)
-  Set.of(repeated).keys().sorted().filter(task => {
-    not known.any(stall => stall.task == task and stall.stage == :chronic)
-      and @will_stay_warm(craft, cycle, plan, task)
-  })
-}
-
-// The task will be warm here under this plan, and no warm-up is about to crowd it out.
-fn Node.will_stay_warm(self, craft: Craft, cycle: Int, plan: Plan, task: Size) -> Bool {
-  if plan.primary_of(task) != @me { return false }
-  is_staying = @agenda.plans.all(each => each.primary_of(task) == @me)
-  from = if is_staying { cycle } else { max(cycle, plan.id.start) }
-  if not @slots[task].is_warm(from, craft.tasks[task], craft.timing) { return false }
-
-  // The plan sees to the warm-ups that have stalled, but not to those and others together.
-  seats = plan.seats_on(@me)
-  rivals = seats
-    .filter(seat => seat.role == :primary and craft.tasks[seat.task].has_costly_warmup())
-    .map(seat => seat.task)
-    .filter(each => craft.tasks[each].function <= craft.tasks[task].function)
+fn Node.needs(self, craft: Craft, cycle: Int) -> Needs {
   warmth = Warmth { craft, cycle, me: @me, slots: @slots, hearsay: @hearsay }
-  warm = rivals.filter(each => warmth.has_ready_copy(each))
-  rivals.all(each => warm.has(each) or planner.has_stalled(plan.survivors, each))
-    or workload.always_has_room(craft, seats, Seat { task, role: :primary, computer: @me }, warm)
+  Needs {
+    stalls: @stalls.known,
+    requests: @requests.known,
+    settled: settling.settled_here(warmth, @agenda, @stalls.known, @requests.known),
+  }
 }
 
 // Nothing is left to an outsider that keeps resetting.
@@ -259,10 +220,8 @@ fn Node.trusted_words(self, cycle: Int) -> List<Frozen<Word>> {
 fn Node.status(self, craft: Craft, cycle: Int, reachable: [Size]) -> Status {
   Status {
     ..@roster.status(cycle, reachable, @agenda.regular(), @agenda.stopgap()),
-    stalls: @stalls.known,
-    requests: @requests.known,
+    needs: @needs(craft, cycle),
     kept_out: @crowding.kept_out,
-    settled: @settled(craft, cycle),
   }
 }
 

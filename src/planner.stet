@@ -8,7 +8,8 @@ import ./packing { Fit, Piece }
 import ./relief
 import ./warmups
 
-// A working computer, and the devices that it can reach now.
+// A working computer, the devices that it can reach now, and what it needs for its warm-ups, which
+// needs.stet fills in.
 pub data Survivor {
   computer: Size,
   devices: List<Size>,

@@ -28,7 +28,7 @@ pub fn Requests.new() -> Requests { Requests {} }
 
 // Takes in the tasks that are `kept_out` after a cycle's work.
 pub fn Requests.note(edit self, warmth: Warmth, own: Status, plan: Plan, kept_out: [Size]) {
-  if @known.is_empty() and kept_out.is_empty() and own.stalls.is_empty() { return }
+  if @known.is_empty() and kept_out.is_empty() and own.needs.stalls.is_empty() { return }
   cold = warmth.cold_essentials(plan)
   asked = warmups_to_allow_for(warmth, own, plan, cold, kept_out)
 
@@ -67,7 +67,7 @@ fn warmups_to_allow_for(
   kept_out: [Size],
 ) -> List<Size> {
   craft = warmth.craft
-  if own.stalls.any(stall => must_stay_away(craft, own, cold, stall.task)) { return cold }
+  if own.needs.stalls.any(stall => must_stay_away(craft, own, cold, stall.task)) { return cold }
   partners = warmth.partners()
   hosts = (own.newest_plan()?.survivors else []).filter(
     each => partners.any(word => word.status.sender == each.computer)

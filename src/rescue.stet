@@ -84,7 +84,7 @@ fn is_follower(roster: Roster, own: Status) -> Bool {
 
 // Without a new plan, one of its tasks may warm up in vain, or wait for its turn, for ever.
 fn is_stuck(roster: Roster, own: Status) -> Bool {
-  own.stalls.any(stall => {
+  own.needs.stalls.any(stall => {
     plan = own.newest_plan() else return false
     stall.stage.is_open
       and plan.primary_of(stall.task) == own.sender

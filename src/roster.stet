@@ -1,9 +1,8 @@
 // How a computer decides which others are working, and whether it's the one to make a plan.
 import ./craft { SomeCycles }
+import ./needs { Needs }
 import ./planner { Survivor }
 import ./plans { Plan }
-import ./requests { Request }
-import ./stalls { Stall }
 
 // What a computer can see for itself of its plan.
 pub type Standing =
@@ -22,22 +21,20 @@ pub data Status {
   standing: Standing,
   stopgap: Frozen<Plan>? = none,  // one that's newer still
   given_up: List<Size> = [],      // those that would be in its group, but keep resetting
-  stalls: List<Stall> = [],
-  requests: List<Request> = [],
-  settled: List<Size> = [],   // the tasks that kept stalling, and are now warm here
+  needs: Needs = Needs {},
   kept_out: List<Size> = [],  // the essential tasks that its warm-ups will go on crowding out
 }
 
 pub fn Status.newest_plan(self) -> Frozen<Plan>? { @stopgap else @plan }
 
 pub fn Status.has_stalled(self, task: Size) -> Bool {
-  @stalls.any(stall => stall.task == task and stall.stage.is_open)
+  @needs.stalls.any(stall => stall.task == task and stall.stage.is_open)
 }
 
 // It has asked for a task that's crowded out to be moved, and its plan doesn't know of that.
 pub fn Status.has_unanswered_request(self) -> Bool {
   answered = planner.crowding_tasks(@newest_plan()?.survivors else [])
-  @requests.any(request => request.is_open and not answered.has(request.task))
+  @needs.requests.any(request => request.is_open and not answered.has(request.task))
 }
 
 data Heard { cycle: Int, status: Frozen<Status> }

@@ -1,6 +1,5 @@
-// How a computer asks for a plan with room for a warm-up that it can't finish. Its stalls are part
-// of its place in the group, so one that begins or ends prompts a plan, as a link that changes
-// does.
+// Finds the warm-ups that a computer can't finish, and follows each such stall until it's cured.
+// needs.stet has how they reach the planner, and warmups.stet what a plan does about them.
 import ./planner { Seat }
 import ./roster { Status }
 import ./warmth { Warmth }
@@ -33,7 +32,7 @@ pub const chronic_from = 6
 // enough that some copy is ready.
 pub fn Stall.is_cured(self, warmth: Warmth, settled_here: [Size]) -> Bool {
   if not @stage.is_repeated { return warmth.has_ready_copy(@task) }
-  settled_here.has(@task) or warmth.partners().any(word => word.status.settled.has(@task))
+  settled_here.has(@task) or warmth.partners().any(word => word.status.needs.settled.has(@task))
 }
 
 // The same task's next stall, as it begins.
@@ -76,7 +75,7 @@ pub fn Stalls.note(edit self, warmth: Warmth, own: Status, mine: [Seat], jobs: [
     .filter(job => job.activity == :crowded_out)
     .filter_map(job => stall_of(warmth, mine, job.seat))
   if found.is_empty() and @known.is_empty() { return }
-  @update(own.group, found, stall => stall.is_cured(warmth, own.settled))
+  @update(own.group, found, stall => stall.is_cured(warmth, own.needs.settled))
 }
 
 // `found` has this cycle's stalls.
