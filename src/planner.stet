@@ -1,4 +1,8 @@
-// Chooses what the surviving computers will run, and where.
+// Chooses what the surviving computers will run, and where. `arrange_on` does that for given terms,
+// and three other modules choose the terms that allow for warm-ups:
+// - warmups.stet keeps room for those that have stalled, in turn if need be.
+// - shelter.stet keeps new ones away from a task that has settled.
+// - relief.stet moves essential tasks out of their way.
 part guarantees, proofs/planner
 
 import ./balancing
@@ -6,6 +10,7 @@ import ./cadence { Demand, critical_cycles }
 import ./craft { Craft, Load, positions }
 import ./packing { Fit, Piece }
 import ./relief
+import ./shelter
 import ./warmups
 
 // A working computer, the devices that it can reach now, and what it needs for its warm-ups, which
@@ -29,6 +34,11 @@ pub data Terms {
 
 // The task's primary may go on no other computer.
 pub data Tie { task: Size, computer: Size, reason: TieReason }
+
+// Its computer is among the survivors, and reaches the task's devices.
+pub fn Tie.has_its_host(self, craft: Craft, survivors: [Survivor]) -> Bool {
+  hosts_for(craft.tasks[@task].devices, survivors).has(@computer)
+}
 
 pub type TieReason =
   | keeps_stalling
@@ -65,23 +75,7 @@ pub fn survivors_without(craft: Craft, failed: [Size]) -> List<Survivor> {
 pub fn arrange(craft: Craft, survivors: [Survivor], elsewhere: [Size] = []) -> Arrangement {
   claim result.keeps_promises(craft, survivors, elsewhere)
 
-  arrange_in_turn(craft, warmups.terms_for(craft, survivors), elsewhere)
-}
-
-// A function with no room for all of its warm-ups at once gets room for just the next of them.
-fn arrange_in_turn(craft: Craft, take terms: Terms, elsewhere: [Size]) -> Arrangement {
-  claim result.keeps_promises(craft, (old terms).survivors, elsewhere)
-
-  loop {
-    arrangement = arrange_on(craft, terms, elsewhere)
-    shed = arrangement.shed.first_where(each => {
-      each.cause is :no_room | :undecided
-        and each.want is :function(function)
-        and terms.warming.count(task => warmups.takes_a_turn(craft, terms, function, task)) > 1
-    }) else return arrangement
-
-    terms = warmups.next_turn(craft, terms, arrangement.kept_above(craft, shed.want), shed.want)
-  }
+  warmups.arrange_in_turn(craft, warmups.terms_for(craft, survivors), elsewhere)
 }
 
 pub fn Arrangement.kept_above(self, craft: Craft, want: Want) -> List<Want> {
@@ -92,7 +86,7 @@ pub fn Arrangement.kept_above(self, craft: Craft, want: Want) -> List<Want> {
 
 // Takes the wants in order of rank, and keeps each one that fits beside those already kept. They
 // may all be moved to make room for it.
-fn arrange_on(craft: Craft, terms: Terms, elsewhere: [Size]) -> Arrangement {
+pub fn arrange_on(craft: Craft, terms: Terms, elsewhere: [Size]) -> Arrangement {
   claim result.terms == terms and result.is_sound(craft, terms.survivors)
   claim leaves_only(elsewhere, result.shed)
 
@@ -133,7 +127,7 @@ fn arrange_on(craft: Craft, terms: Terms, elsewhere: [Size]) -> Arrangement {
 
     if want is :function(function)
         and elsewhere.has(function)
-        and is_in_reach(craft, terms, function)
+        and has_hosts_for(craft, terms, function)
         and (terms.declined.has(function)
           or fit(craft, terms, copy kept + copy reserved + [want]) is not :fits(_)) {
       shed.push(Shed { want, cause: :left_to_others })
@@ -198,7 +192,7 @@ pub fn essentials_kept(craft: Craft, survivors: [Survivor], elsewhere: [Size] = 
   essentials = essentials_of(craft)
   var terms = warmups.terms_for(craft, survivors)
   terms.warming.retain(task => task < essentials.tasks.size)
-  arrange_in_turn(essentials, terms, elsewhere).kept
+  warmups.arrange_in_turn(essentials, terms, elsewhere).kept
 }
 
 // Nothing else bears on which of these a plan keeps. They come first, so they keep their positions.
@@ -209,13 +203,14 @@ fn essentials_of(take craft: Craft) -> Craft {
   craft
 }
 
-fn is_in_reach(craft: Craft, terms: Terms, function: Size) -> Bool {
+// For each of the function's tasks, some survivor reaches all of its devices.
+fn has_hosts_for(craft: Craft, terms: Terms, function: Size) -> Bool {
   craft.tasks_of(function)
     .all(task => not hosts_for(craft.tasks[task].devices, terms.survivors).is_empty())
 }
 
 // Like `arrange`, but tries to leave tasks where they were, and to replace a lost primary with its
-// standby. It also keeps warm-ups from crowding out other tasks where it can, which may shed more.
+// standby. It then keeps warm-ups from crowding out other tasks where it can, which may shed more.
 pub fn rearrange(
   craft: Craft,
   survivors: [Survivor],
@@ -225,60 +220,12 @@ pub fn rearrange(
   claim result.keeps_promises(craft, survivors, elsewhere)
 
   usual = reseated(craft, arrange(craft, survivors, elsewhere), before)
-  relieved(craft, sheltered(craft, usual, before, elsewhere), before, elsewhere)
+  sheltered = shelter.protect_settled(craft, usual, before, elsewhere)
+  relief.move_crowded_out(craft, sheltered, before, elsewhere)
 }
 
-// Brings no new warm-up near a task that has settled, unless higher-ranked work needs that.
-fn sheltered(
-  craft: Craft,
-  take usual: Arrangement,
-  before: [Seat],
-  elsewhere: [Size],
-) -> Arrangement {
-  proved require usual.keeps_promises(craft, usual.terms.survivors, elsewhere)
-  claim result.keeps_promises(craft, (old usual).terms.survivors, elsewhere)
-
-  function = warmups.threatened_function(craft, usual, before) else return usual
-  other =
-    arrange_in_turn(craft, warmups.sheltering(function, craft, usual.terms, before), elsewhere)
-  is_as_good = usual.kept.all(want => {
-    :function(each) = want else return true
-    each > function or other.kept.has(want) or other.shed.has(Shed { want, cause: :left_to_others })
-  })
-
-  if is_as_good { reseated(craft, other, before) } else { usual }
-}
-
-// Moves essential tasks out of the way of warm-ups, if a computer has asked for that.
-fn relieved(
-  craft: Craft,
-  take usual: Arrangement,
-  before: [Seat],
-  elsewhere: [Size],
-) -> Arrangement {
-  proved require usual.keeps_promises(craft, usual.terms.survivors, elsewhere)
-  claim result.keeps_promises(craft, (old usual).terms.survivors, elsewhere)
-
-  // That never costs an essential function.
-  claim every want in (old usual).kept {
-    if tier(craft, want) == 0 { result.kept.has(want) }
-  }
-
-  if crowding_tasks(usual.terms.survivors).is_empty() { return usual }
-
-  essentials = usual.kept.filter(want => want.is_essential_function(craft))
-  near = seats_near(craft, usual.terms, essentials, before)
-    else usual.seats.filter(seat => seat.is_essential(craft))
-  for terms in relief.choices(craft, usual, near) {
-    if fit(craft, terms, essentials) is not :fits(_) { continue }
-    other = arrange_in_turn(craft, terms, elsewhere)
-    if essentials.all(want => other.kept.has(want)) { return reseated(craft, other, before) }
-  }
-
-  usual
-}
-
-fn reseated(craft: Craft, take arrangement: Arrangement, before: [Seat]) -> Arrangement {
+// The same work, seated as close as can be to where it was.
+pub fn reseated(craft: Craft, take arrangement: Arrangement, before: [Seat]) -> Arrangement {
   proved require arrangement.is_sound(craft, arrangement.terms.survivors)
   claim result.is_sound(craft, result.terms.survivors)
   claim identical(result, Arrangement { ..old arrangement, seats: result.seats })
@@ -290,7 +237,7 @@ fn reseated(craft: Craft, take arrangement: Arrangement, before: [Seat]) -> Arra
   arrangement
 }
 
-fn seats_near(craft: Craft, terms: Terms, wants: [Want], before: [Seat]) -> List<Seat>? {
+pub fn seats_near(craft: Craft, terms: Terms, wants: [Want], before: [Seat]) -> List<Seat>? {
   claim if result is some(seats) { carries_out(craft, terms, wants, seats) }
 
   pieces = pieces_for(craft, terms, wants)

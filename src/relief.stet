@@ -4,11 +4,43 @@ import ./cadence { Demand, highest_load_with, longest_frame }
 import ./craft { Craft, positions }
 import ./forecast { Duty }
 import ./planner { Arrangement, Seat, Survivor, Terms, Tie }
+import ./warmups
 import ./workload
+
+// Moves essential tasks out of the way of warm-ups, if a computer has asked for that.
+pub fn move_crowded_out(
+  craft: Craft,
+  take usual: Arrangement,
+  before: [Seat],
+  elsewhere: [Size],
+) -> Arrangement {
+  proved require usual.keeps_promises(craft, usual.terms.survivors, elsewhere)
+  claim result.keeps_promises(craft, (old usual).terms.survivors, elsewhere)
+
+  // That never costs an essential function.
+  claim every want in (old usual).kept {
+    if planner.tier(craft, want) == 0 { result.kept.has(want) }
+  }
+
+  if planner.crowding_tasks(usual.terms.survivors).is_empty() { return usual }
+
+  essentials = usual.kept.filter(want => want.is_essential_function(craft))
+  near = planner.seats_near(craft, usual.terms, essentials, before)
+    else usual.seats.filter(seat => seat.is_essential(craft))
+  for terms in choices(craft, usual, near) {
+    if planner.fit(craft, terms, essentials) is not :fits(_) { continue }
+    other = warmups.arrange_in_turn(craft, terms, elsewhere)
+    if essentials.all(want => other.kept.has(want)) {
+      return planner.reseated(craft, other, before)
+    }
+  }
+
+  usual
+}
 
 // The terms to try in place of the usual ones, with the best first. `near` seats the same essential
 // tasks, as close as can be to where they are now.
-pub fn choices(craft: Craft, usual: Arrangement, near: [Seat]) -> List<Terms> {
+fn choices(craft: Craft, usual: Arrangement, near: [Seat]) -> List<Terms> {
   claim every terms in result { terms.survivors == usual.terms.survivors }
 
   survivors = usual.terms.survivors
@@ -16,15 +48,13 @@ pub fn choices(craft: Craft, usual: Arrangement, near: [Seat]) -> List<Terms> {
     survivors.any(survivor => survivor.crowding.has(task) or survivor.stalled.has(task))
   })
 
+  // The best terms have room for all of those warm-ups, so that nothing is crowded out.
   var roomy = copy usual.terms
   for task in cold { roomy.warming.push_unique(task) }
 
   // If there isn't room for all of the warm-ups, some tasks can still move out of their way.
   moved = with_moves(craft, survivors, near, cold)
-  left_out = crowded_out(craft, moved, cold)
-  is_no_better = crowded_out(craft, usual.seats, cold)
-    .all(task => left_out.has(task) and refuge(craft, survivors, usual.seats, cold, task) is none)
-  if is_no_better { return [roomy] }
+  if not is_better(craft, moved, usual, cold) { return [roomy] }
   ties = moved.map(seat => {
     earlier =
       usual.terms.ties.first_where(tie => tie.task == seat.task and tie.computer == seat.computer)
@@ -32,6 +62,17 @@ pub fn choices(craft: Craft, usual: Arrangement, near: [Seat]) -> List<Terms> {
   })
 
   [roomy, Terms { ..copy usual.terms, ties }]
+}
+
+// Tying the essential tasks to the `moved` seats may shed optional work, so it has to gain
+// something over the usual seats. It does if those crowd out a task that these don't, or one that
+// has somewhere to go.
+fn is_better(craft: Craft, moved: [Seat], usual: Arrangement, cold: [Size]) -> Bool {
+  still_out = crowded_out(craft, moved, cold)
+  crowded_out(craft, usual.seats, cold).any(task => {
+    not still_out.has(task)
+      or refuge(craft, usual.terms.survivors, usual.seats, cold, task) is not none
+  })
 }
 
 // Moves each task that's crowded out and has somewhere to go, in order of rank.
