@@ -3,7 +3,7 @@
 part proofs/craft
 
 import json { Json }
-import ./cadence { Cadence, frame_of, longest_frame }
+import ./cadence { Cadence, Demand, frame_of, longest_frame }
 
 // Processing time in one cycle, in whatever unit the engineers choose.
 pub type Load = Int where 0 <= it <= 4_000_000_000
@@ -33,6 +33,14 @@ pub data Task {
 pub fn Task.warmup_cycles(self) -> Int { @warmup * @cadence.period }
 
 pub fn Task.has_costly_warmup(self) -> Bool { @warmup > 0 and @warmup_cost > @cost }
+
+// The room that its primary needs in each due cycle, which is more if a warm-up is allowed for.
+pub fn Task.demand(self, allows_for_warmup: Bool) -> Demand {
+  Demand {
+    cost: if allows_for_warmup { max(@cost, @warmup_cost) } else { @cost },
+    cadence: @cadence,
+  }
+}
 
 // A group of tasks that are only useful together.
 pub data Function { name: Text, is_essential: Bool }

@@ -405,11 +405,10 @@ pub fn pieces_for(craft: Craft, terms: Terms, wants: [Want]) -> List<Piece> {
 }
 
 // What a plan sets aside for a task's primary.
-pub fn room_needed(craft: Craft, warming: [Size], at: Size) -> Load {
+fn room_needed(craft: Craft, warming: [Size], at: Size) -> Load {
   claim result == planned_cost(craft, warming, at)
 
-  task = craft.tasks[at]
-  if task.warmup_cost > task.cost and warming.has(at) { task.warmup_cost } else { task.cost }
+  craft.tasks[at].demand(allows_for_warmup: warming.has(at)).cost
 }
 
 pub fn stalled_tasks(survivors: [Survivor]) -> List<Size> {

@@ -1,6 +1,6 @@
 // What a plan does for essential tasks that warm-ups crowd out. Unlike a stall, that's never a
 // reason to shed an essential function, since those warm-ups will finish anyway.
-import ./cadence { Demand, highest_load_with, longest_frame }
+import ./cadence { highest_load_with, longest_frame }
 import ./craft { Craft, positions }
 import ./forecast { Duty }
 import ./planner { Arrangement, Seat, Survivor, Terms, Tie }
@@ -124,8 +124,8 @@ pub fn refuge(
 ) -> Size? {
   margins = planner.hosts_for(craft.tasks[task].devices, survivors).filter_map(host => {
     tasks = essentials_on(craft, seats, host).map(seat => seat.task)
-    load =
-      highest_load_with(demand(craft, cold, task), tasks.map(each => demand(craft, cold, each)))
+    others = tasks.map(each => craft.tasks[each].demand(cold.has(each)))
+    load = highest_load_with(craft.tasks[task].demand(cold.has(task)), others)
     margin = craft.computers[host].budget - load
     if tasks.has(task) or margin < 0 { none } else { some((host, margin)) }
   })
@@ -135,8 +135,4 @@ pub fn refuge(
 
 fn essentials_on(craft: Craft, seats: [Seat], computer: Size) -> List<Seat> {
   seats.filter(seat => seat.computer == computer and seat.is_essential(craft))
-}
-
-fn demand(craft: Craft, cold: [Size], task: Size) -> Demand {
-  Demand { cost: planner.room_needed(craft, cold, task), cadence: craft.tasks[task].cadence }
 }

@@ -1,6 +1,6 @@
 // How a computer decides to step in for an essential function that nobody is running, or for a
 // warm-up of its own that no leader will see to.
-import ./cadence { Demand, peak_load }
+import ./cadence { peak_load }
 import ./coverage { Coverage }
 import ./craft { Craft, positions }
 import ./hearsay { Word }
@@ -171,11 +171,7 @@ fn has_room(craft: Craft, own: Status, group: [Survivor], function: Size) -> Boo
   tasks.all(task => craft.tasks[task].devices.all(device => own.devices.has(device)))
     and craft.tasks_of(function).all(next => {
       warming = stalled.filter(task => task == next or craft.tasks[task].function != function)
-      demands = tasks.map(at => Demand {
-        cost: planner.room_needed(craft, warming, at),
-        cadence: craft.tasks[at].cadence,
-      })
-
+      demands = tasks.map(at => craft.tasks[at].demand(warming.has(at)))
       peak_load(demands) <= craft.computers[own.sender].budget
     })
 }

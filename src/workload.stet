@@ -1,5 +1,5 @@
 // What a computer's work costs in one cycle, and what gives way if warm-ups make that too much.
-import ./cadence { Demand, least_load_with, peak_load }
+import ./cadence { least_load_with, peak_load }
 import ./craft { Craft, Load, positions }
 import ./handover { State }
 import ./planner { Seat }
@@ -149,11 +149,10 @@ pub fn displaced(craft: Craft, jobs: [Job], is_cold: fn(Size) -> Bool) -> List<S
     .map(seat => seat.task)
 }
 
-// In none of its due cycles does a warm-up run fit beside the computer's higher-ranked work.
+// In none of its due cycles does a costly warm-up run fit beside the computer's higher-ranked work.
 pub fn never_has_room(craft: Craft, duties: [Seat], seat: Seat) -> Bool {
-  task = craft.tasks[seat.task]
   above = duties.filter(other => rank(craft, other) < rank(craft, seat))
-  warmup = Demand { cost: task.warmup_cost, cadence: task.cadence }
+  warmup = craft.tasks[seat.task].demand(allows_for_warmup: true)
   least_load_with(warmup, above.map(other => other.demand(craft)))
     > craft.computers[seat.computer].budget
 }
@@ -163,10 +162,7 @@ pub fn always_has_room(craft: Craft, duties: [Seat], seat: Seat, warm: [Size]) -
   demands = duties.filter(other => rank(craft, other) <= rank(craft, seat)).map(other => {
     task = craft.tasks[other.task]
     is_costly = other.role == :primary and task.has_costly_warmup() and not warm.has(other.task)
-    Demand {
-      cost: if is_costly { task.warmup_cost } else { other.cost(craft) },
-      cadence: task.cadence,
-    }
+    if is_costly { task.demand(allows_for_warmup: true) } else { other.demand(craft) }
   })
 
   peak_load(demands) <= craft.computers[seat.computer].budget
