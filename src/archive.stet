@@ -39,7 +39,7 @@ pub fn Archive.sections(self, craft: Craft) -> List<Text> {
     if not entry.was_followed { continue }
     plan = entry.plan
     situation = (copy plan.arrangement.terms, copy plan.arrangement.shed)
-    var lines = overview.seating(craft, plan.survivors, plan.arrangement.seats)
+    var lines = overview.seating(craft, plan.survivors(), plan.arrangement.seats)
     if plan.arrangement.shed.is_empty() {
       lines.push("sheds nothing")
     } else if explained_in.get(situation) is some(earlier) {
@@ -61,7 +61,7 @@ pub fn premises(craft: Craft, plan: Plan) -> Text {
   terms = plan.arrangement.terms
   var tasks = Set.of(terms.warming)
   if terms.ties.any(tie => tie.reason == :crowding) {
-    tasks.extend(planner.crowding_tasks(plan.survivors))
+    tasks.extend(planner.crowding_tasks(plan.survivors()))
   }
 
   warming = tasks.keys().sorted().map(task => craft.tasks[task].name)
@@ -73,7 +73,7 @@ fn losses(craft: Craft, plan: Plan) -> Text {
   var lost = positions(craft.computers.size)
     .filter(computer => not plan.includes(computer))
     .map(computer => copy craft.computers[computer].name)
-  for survivor in plan.survivors {
+  for survivor in plan.survivors() {
     computer = craft.computers[survivor.computer]
     for device in computer.devices {
       if not survivor.devices.has(device) {

@@ -74,7 +74,7 @@ test "a plan names the warm-ups that it allows for, and has the loads of warmed-
   sample.tasks[1].warmup_cost = 9
   survivors[0].stalled = [1]
   arrangement = planner.arrange(sample, survivors)
-  plan = Frozen.of(Plan { id: PlanId { start: 7, author: 0 }, survivors, arrangement })
+  plan = Frozen.of(Plan { id: PlanId { start: 7, author: 0 }, arrangement })
   var archive = Archive(plan)
   archive.entries[plan.id].was_followed = true
   expect archive.sections(sample).join("") == """

@@ -63,7 +63,7 @@ pub fn taken_on(craft: Craft, status: Status) -> List<Size> {
     .filter(seat => seat.role == :primary)
     .map(seat => seat.task)
     .filter(task => craft.tasks[task].devices.all(device => status.devices.has(device)))
-    .filter(task => not status.has_stalled(task) or planner.has_stalled(plan.survivors, task))
+    .filter(task => not status.has_stalled(task) or planner.has_stalled(plan.survivors(), task))
     .filter(task => not (status.kept_out.has(task) and status.has_unanswered_request()))
 }
 

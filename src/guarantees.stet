@@ -8,15 +8,17 @@ pub spec fn Arrangement.keeps_promises(
   survivors: [Survivor],
   elsewhere: [Size],
 ) -> Bool {
-  @is_sound(craft, survivors) and @takes_warmups_in_turn(craft) and leaves_only(elsewhere, @shed)
+  @terms.survivors == survivors
+    and @is_sound(craft)
+    and @takes_warmups_in_turn(craft)
+    and leaves_only(elsewhere, @shed)
 }
 
 // It's right for its terms.
-pub spec fn Arrangement.is_sound(self, craft: Craft, survivors: [Survivor]) -> Bool {
+pub spec fn Arrangement.is_sound(self, craft: Craft) -> Bool {
   opaque
 
-  @terms.survivors == survivors
-    and carries_out(craft, @terms, @kept, @seats)
+  carries_out(craft, @terms, @kept, @seats)
     and sheds_in_order(craft, @terms, @kept, @shed)
     and puts_essentials_first(craft, @terms, @kept, @shed)
     and accounts_for_all(craft, @kept, @shed)

@@ -40,7 +40,10 @@ pub fn Lookout.update(edit self, cycle: Int, roster: Roster, own: Status) -> Fin
 
 fn suspect(roster: Roster, own: Status) -> Finding {
   if is_said_to_be(:deserted, roster, own) { return :left_out }
-  if own.stopgap is some(stopgap) and stopgap.survivors != own.plan?.survivors { return :must_plan }
+  if own.stopgap is some(stopgap) and stopgap.survivors() != own.plan?.survivors() {
+    return :must_plan
+  }
+
   if is_said_to_be(:current, roster, own) { :nothing_amiss } else { :must_plan }
 }
 

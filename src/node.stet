@@ -90,9 +90,8 @@ pub fn Node.boot(craft: Craft, me: Size, cycle: Int) -> Node {
 pub fn first_plan(craft: Craft) -> Frozen<Plan> {
   claim result.is_sound(craft)
 
-  survivors = planner.survivors_without(craft, [])
-  arrangement = planner.arrange(craft, survivors)
-  Frozen.of(Plan { id: PlanId { start: 0, author: 0 }, survivors, arrangement })
+  arrangement = planner.arrange(craft, planner.survivors_without(craft, []))
+  Frozen.of(Plan { id: PlanId { start: 0, author: 0 }, arrangement })
 }
 
 // A computer at cycle 0, with its tasks already warmed up.
@@ -302,14 +301,14 @@ fn Node.plan_if_needed(
 // back.
 fn Node.needs_new_plan(self) -> Bool {
   newest = @agenda.regular() else return true
-  newest.survivors != @roster.group
+  newest.survivors() != @roster.group
     or (@newest_seen is some(seen) and seen.id.is_newer_than(newest.id) and not @lets_stand(seen))
 }
 
 // A leader that's out of touch would answer a newer plan with one of its own, and so on for ever.
 // So only the one with the larger group insists.
 fn Node.lets_stand(self, rival: Plan) -> Bool {
-  @roster.is_out_of_touch(rival.id.author) and rival.survivors.size >= @roster.group.size
+  @roster.is_out_of_touch(rival.id.author) and rival.survivors().size >= @roster.group.size
 }
 
 fn Node.announce(
@@ -331,7 +330,6 @@ fn Node.announce(
   before = (@agenda.newest() else @newest_seen).map(plan => plan.arrangement.seats) else []
   plan = Frozen.of(Plan {
     id: PlanId { start, author: @me },
-    survivors: team,
     arrangement: planner.rearrange(craft, team, before, elsewhere),
     is_stopgap,
   })
@@ -468,7 +466,7 @@ fn Node.next_activity(self, craft: Craft, cycle: Int, plan: Plan, seat: Seat) ->
   // Before a task starts from nothing, each of the others gets the chance to send its state.
   if @slots[seat.task] is :awaited(since)
       and cycle - since < craft.timing.silence
-      and not plan.survivors.all(survivor => @roster.has_heard_since(survivor.computer, since)) {
+      and not plan.survivors().all(survivor => @roster.has_heard_since(survivor.computer, since)) {
     return :awaiting_state
   }
 

@@ -20,7 +20,14 @@ fn frame_from(sender: Size, plans: [Frozen<Plan>], states: [State?]) -> Frozen<F
 fn plan_without(failed: [Size], start: Int) -> Frozen<Plan> {
   survivors = planner.survivors_without(trio(), failed)
   arrangement = planner.arrange(trio(), survivors)
-  Frozen.of(Plan { id: PlanId { start, author: survivors[0].computer }, survivors, arrangement })
+  Frozen.of(Plan { id: PlanId { start, author: survivors[0].computer }, arrangement })
+}
+
+// From cycle 1, all of the trio are planned for, but this one has no work.
+fn plan_with_nothing_for(idle: Size) -> Frozen<Plan> {
+  var plan = plan_without([idle], 1).into_owned()
+  plan.arrangement.terms.survivors = planner.survivors_without(trio(), [])
+  Frozen.of(plan)
 }
 
 fn launched(me: Size) -> Node { Node.launch(trio(), me, first_plan(trio())) }
@@ -87,11 +94,7 @@ test "a task's state is sent until its new primary has it, whoever else does" {
   snap: Size = 1
   var node = launched(1)
   state = node.step(trio(), 0, [0, 1], []).frame.states[snap]
-  moved = Frozen.of(Plan {
-    ..plan_without([1], 1).into_owned(),
-    survivors: planner.survivors_without(trio(), []),
-  })
-
+  moved = plan_with_nothing_for(1)
   expect state is not none and moved.primary_of(snap) == 2
   expect node.step(trio(), 1, [0, 1], [frame_from(0, [moved], [none, state])]).frame.states[snap]
     == state
@@ -107,11 +110,7 @@ test "a new primary hasn't caught up if its state will expire before the task is
   sample.tasks[snap].cadence = Cadence { period: 10 }
   var node = Node.launch(sample, 1, first_plan(sample))
   state = node.step(sample, 0, [0, 1], []).frame.states[snap]
-  moved = Frozen.of(Plan {
-    ..plan_without([1], 1).into_owned(),
-    survivors: planner.survivors_without(sample, []),
-  })
-
+  moved = plan_with_nothing_for(1)
   (updated, expected) = each((-60, state), (-59, none))
   inbox = [frame_from(2, [moved], [none, State { born: -1, runs: 500, updated }])]
   expect state is not none and node.step(sample, 1, [0, 1], inbox).frame.states[snap] == expected

@@ -87,7 +87,7 @@ pub fn Arrangement.kept_above(self, craft: Craft, want: Want) -> List<Want> {
 // Takes the wants in order of rank, and keeps each one that fits beside those already kept. They
 // may all be moved to make room for it.
 pub fn arrange_on(craft: Craft, terms: Terms, elsewhere: [Size]) -> Arrangement {
-  claim result.terms == terms and result.is_sound(craft, terms.survivors)
+  claim result.terms == terms and result.is_sound(craft)
   claim leaves_only(elsewhere, result.shed)
 
   reserved = if elsewhere.is_empty() {
@@ -226,8 +226,8 @@ pub fn rearrange(
 
 // The same work, seated as close as can be to where it was.
 pub fn reseated(craft: Craft, take arrangement: Arrangement, before: [Seat]) -> Arrangement {
-  proved require arrangement.is_sound(craft, arrangement.terms.survivors)
-  claim result.is_sound(craft, result.terms.survivors)
+  proved require arrangement.is_sound(craft)
+  claim result.is_sound(craft)
   claim identical(result, Arrangement { ..old arrangement, seats: result.seats })
 
   if seats_near(craft, arrangement.terms, arrangement.kept, before) is some(seats) {

@@ -21,7 +21,6 @@ pub proof fn plans_are_in_one_order(a: PlanId, b: PlanId, c: PlanId) {
 
 pub data Plan {
   id: PlanId,
-  survivors: List<Survivor>,
   arrangement: Arrangement,
 
   // A stopgap restores a lost function, and leaves the groups as they are. It's followed like any
@@ -29,14 +28,17 @@ pub data Plan {
   is_stopgap: Bool = false,
 }
 
-pub spec fn Plan.is_sound(self, craft: Craft) -> Bool { @arrangement.is_sound(craft, @survivors) }
+pub spec fn Plan.is_sound(self, craft: Craft) -> Bool { @arrangement.is_sound(craft) }
 
 pub spec fn are_sound(craft: Craft, plans: [Frozen<Plan>]) -> Bool {
   every plan in plans { plan.is_sound(craft) }
 }
 
+// The computers that it was made for.
+pub fn Plan.survivors(self) -> [Survivor] { @arrangement.terms.survivors }
+
 pub fn Plan.includes(self, computer: Size) -> Bool {
-  @survivors.any(survivor => survivor.computer == computer)
+  @survivors().any(survivor => survivor.computer == computer)
 }
 
 pub fn Plan.primary_of(self, task: Size) -> Size? {
@@ -49,7 +51,7 @@ pub fn Plan.seats_on(self, computer: Size) -> List<Seat> {
 
 // The stalled tasks whose turn to warm up hasn't come.
 pub fn Plan.deferred(self) -> List<Size> {
-  planner.stalled_tasks(@survivors).filter(task => not @arrangement.terms.warming.has(task))
+  planner.stalled_tasks(@survivors()).filter(task => not @arrangement.terms.warming.has(task))
 }
 
 // The plans that a computer knows of, and that are in force or still to come.

@@ -6,7 +6,7 @@ fn plan(start: Int, author: Size) -> Frozen<Plan> {
     seats: [],
   }
 
-  Frozen.of(Plan { id: PlanId { start, author }, survivors: [], arrangement })
+  Frozen.of(Plan { id: PlanId { start, author }, arrangement })
 }
 
 fn agenda_of(known: [Frozen<Plan>]) -> Agenda {

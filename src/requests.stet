@@ -69,7 +69,7 @@ fn warmups_to_allow_for(
   craft = warmth.craft
   if own.needs.stalls.any(stall => must_stay_away(craft, own, cold, stall.task)) { return cold }
   partners = warmth.partners()
-  hosts = (own.newest_plan()?.survivors else []).filter(
+  hosts = (own.newest_plan()?.survivors() else []).filter(
     each => partners.any(word => word.status.sender == each.computer)
   )
 

@@ -90,7 +90,7 @@ fn is_stuck(roster: Roster, own: Status) -> Bool {
       and plan.primary_of(stall.task) == own.sender
       and not plan.arrangement.terms.warming.has(stall.task)
       and (stall.symptom == :lost_state or plan.deferred().has(stall.task))
-      and not plan.survivors.all(survivor => roster.group.has(survivor))
+      and not plan.survivors().all(survivor => roster.group.has(survivor))
   })
 }
 
@@ -135,7 +135,7 @@ fn Rescue.able_team(
   if lost.is_empty() { return none }
 
   // Where the search gave up for this team, or for its leader's, room alone is no reason to retry.
-  was_tried = is_follower(roster, own) or own.newest_plan()?.survivors == team
+  was_tried = is_follower(roster, own) or own.newest_plan()?.survivors() == team
   if lost.any(
     function => has_room(craft, own, roster.group, function)
       and not (was_tried and is_undecided(own, function))
@@ -167,7 +167,7 @@ fn has_room(craft: Craft, own: Status, group: [Survivor], function: Size) -> Boo
   var tasks = Set.of(coverage.taken_on(craft, own))
   tasks.retain(task => craft.functions[craft.tasks[task].function].is_essential)
   tasks.extend(craft.tasks_of(function))
-  stalled = planner.stalled_tasks(group + (own.newest_plan()?.survivors else []))
+  stalled = planner.stalled_tasks(group + (own.newest_plan()?.survivors() else []))
   tasks.all(task => craft.tasks[task].devices.all(device => own.devices.has(device)))
     and craft.tasks_of(function).all(next => {
       warming = stalled.filter(task => task == next or craft.tasks[task].function != function)

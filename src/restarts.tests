@@ -14,7 +14,7 @@ const payload: Size = 2
 fn plans_made(sample: Craft, faults: [Fault]) -> List<Text> {
   flight(sample, Scenario { cycles: 200, faults }).flat_map(snapshot => {
     snapshot.turns.filter_map(turn => turn?.announced).map(plan => {
-      "{snapshot.cycle}: {sample.computer_names(plan.survivors.map(each => each.computer))}"
+      "{snapshot.cycle}: {sample.computer_names(plan.survivors().map(each => each.computer))}"
     })
   })
 }

@@ -33,7 +33,7 @@ pub fn Status.has_stalled(self, task: Size) -> Bool {
 
 // It has asked for a task that's crowded out to be moved, and its plan doesn't know of that.
 pub fn Status.has_unanswered_request(self) -> Bool {
-  answered = planner.crowding_tasks(@newest_plan()?.survivors else [])
+  answered = planner.crowding_tasks(@newest_plan()?.survivors() else [])
   @needs.requests.any(request => request.is_open and not answered.has(request.task))
 }
 
@@ -62,8 +62,8 @@ pub fn Roster.new(me: Size, silence: SomeCycles, started: Int) -> Roster {
 
 // In cycle 0, the first plan's computers have all just heard each other.
 pub fn Roster.launch(me: Size, silence: SomeCycles, plan: Frozen<Plan>) -> Roster {
-  everyone = plan.survivors.map(member => member.computer)
-  latest = plan.survivors.filter(member => member.computer != me).map(other => {
+  everyone = plan.survivors().map(member => member.computer)
+  latest = plan.survivors().filter(member => member.computer != me).map(other => {
     status = Status {
       sender: other.computer,
       devices: other.devices,
@@ -77,7 +77,7 @@ pub fn Roster.launch(me: Size, silence: SomeCycles, plan: Frozen<Plan>) -> Roste
     Heard { cycle: 0, status: Frozen.of(status) }
   })
 
-  Roster { me, silence, listens_until: 0, latest, group: plan.survivors }
+  Roster { me, silence, listens_until: 0, latest, group: plan.survivors() }
 }
 
 // Takes in the statuses that arrived for this cycle. Of the computers that are in touch, `give_up`
@@ -136,7 +136,7 @@ pub fn Roster.status(
 
 fn Roster.standing(self, plan: Frozen<Plan>?) -> Standing {
   if @hears_any(other => other.has_left(plan)) { return :deserted }
-  if plan is some(mine) and mine.survivors == @group { :current } else { :unsure }
+  if plan is some(mine) and mine.survivors() == @group { :current } else { :unsure }
 }
 
 // To a computer with no plan, any that has one has gone on without it.

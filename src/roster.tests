@@ -77,9 +77,10 @@ fn having_heard(statuses: [Status]) -> Roster {
 fn plan_for(computers: [Size], start: Int) -> Frozen<Plan> {
   Frozen.of(Plan {
     id: PlanId { start, author: computers[0] },
-    survivors: computers.map(computer => Survivor { computer, devices: [] }),
     arrangement: Arrangement {
-      terms: planner.Terms { survivors: [] },
+      terms: planner.Terms {
+        survivors: computers.map(computer => Survivor { computer, devices: [] }),
+      },
       kept: [],
       shed: [],
       seats: [],

@@ -16,7 +16,7 @@ pub fn settled_here(
   take requests: List<Request>,
 ) -> List<Size> {
   plan = agenda.newest() else return []
-  for survivor in plan.survivors {
+  for survivor in plan.survivors() {
     theirs = warmth.hearsay.status_of(survivor.computer) else continue
     stalls.extend(theirs.needs.stalls)
     requests.extend(theirs.needs.requests)
@@ -47,6 +47,6 @@ fn will_stay_warm(warmth: Warmth, agenda: Agenda, plan: Plan, task: Size) -> Boo
     .map(seat => seat.task)
     .filter(each => craft.tasks[each].function <= craft.tasks[task].function)
   warm = rivals.filter(each => warmth.has_ready_copy(each))
-  rivals.all(each => warm.has(each) or planner.has_stalled(plan.survivors, each))
+  rivals.all(each => warm.has(each) or planner.has_stalled(plan.survivors(), each))
     or workload.always_has_room(craft, seats, Seat { task, role: :primary, computer: me }, warm)
 }

@@ -411,7 +411,7 @@ test "whatever faults last, a group that's larger than any other follows a plan 
     largest = all.max_by(group => group.size) else continue
     if all.any(group => group.size == largest.size and group != largest) { continue }
     for me in largest {
-      planned_for = last.turns[me]?.plan.map(plan => plan.survivors.map(each => each.computer))
+      planned_for = last.turns[me]?.plan.map(plan => plan.survivors().map(each => each.computer))
       expect (seed, planned_for) == (seed, some(largest))
     }
 
@@ -928,7 +928,7 @@ test "with costly warm-ups too, plans stop, and whatever a computer has room for
     snapshots = flight(sample, Scenario { cycles: 300, faults })
     announced = snapshots.flat_map(snapshot => snapshot.turns.filter_map(turn => turn?.announced))
     expect (seed, announced.all(plan => plan.id.start < 240)) == (seed, true)
-    if announced.any(plan => plan.survivors.any(each => not each.stalled.is_empty())) {
+    if announced.any(plan => plan.survivors().any(each => not each.stalled.is_empty())) {
       stalled += 1
     }
 
@@ -992,7 +992,7 @@ test "once the faults stop, no room is kept for a task that's warm, and nothing 
       plan = turn.plan else panic("seed {seed}: no plan")
       expect turn.plan == turns[0].plan
       expect turn.jobs.all(job => job.activity is :working(_) | :standing_by)
-      expect turn.jobs.all(job => not planner.has_stalled(plan.survivors, job.seat.task))
+      expect turn.jobs.all(job => not planner.has_stalled(plan.survivors(), job.seat.task))
     }
   }
 }
