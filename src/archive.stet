@@ -21,10 +21,10 @@ fn Archive.add(edit self, plan: Frozen<Plan>) {
 }
 
 pub fn Archive.note(edit self, snapshot: Snapshot) {
-  for maybe_turn in snapshot.turns {
-    turn = maybe_turn else continue
-    if turn.announced is some(plan) { @add(plan) }
-    if turn.plan is some(plan) { @entries[plan.id].was_followed = true }
+  for maybe_outcome in snapshot.outcomes {
+    outcome = maybe_outcome else continue
+    if outcome.announced is some(plan) { @add(plan) }
+    if outcome.plan is some(plan) { @entries[plan.id].was_followed = true }
   }
 }
 

@@ -46,7 +46,7 @@ test "a plan that nobody came to follow has no section" {
   // a is the last computer. It announces a plan in cycle 9, and fails before that begins.
   faults = [fault(:down(1), 5), fault(:down(2), 5), fault(:down(0), 10)]
   snapshots = flight(trio(), Scenario { cycles: 20, faults })
-  expect snapshots.any(snapshot => snapshot.turns[0]?.announced is not none)
+  expect snapshots.any(snapshot => snapshot.outcomes[0]?.announced is not none)
   expect sections_of(trio(), snapshots).count("Plan ") == 1
 }
 
@@ -59,7 +59,9 @@ test "everything that any computer's plan shed is explained" {
     loss_percent = Percent(rng.below(60))
     snapshots = flight(sample, Scenario { cycles: 60, faults, loss_percent, seed })
     text = sections_of(sample, snapshots)
-    for plan in snapshots.flat_map(snapshot => snapshot.turns).filter_map(turn => turn?.plan) {
+    for plan in snapshots
+        .flat_map(snapshot => snapshot.outcomes)
+        .filter_map(outcome => outcome?.plan) {
       for at, function in sample.functions {
         if sample.tasks_of(at).all(task => plan.primary_of(task) is not none) { continue }
         mark = if function.is_essential { " (ESSENTIAL)" } else { "" }

@@ -2,33 +2,33 @@
 // code.
 part of simulation
 
-pub spec fn Snapshot.has_safe_turns(self, craft: Craft) -> Bool {
-  @turns.size == craft.computers.size
-    and every me, turn in @turns { is_safe_turn(craft, @cycle, @troubles, me, turn) }
+pub spec fn Snapshot.has_safe_outcomes(self, craft: Craft) -> Bool {
+  @outcomes.size == craft.computers.size
+    and every me, outcome in @outcomes { is_safe_outcome(craft, @cycle, @troubles, me, outcome) }
 }
 
 // A computer that's down does nothing. Any other follows no plan, or a sound one whose cycle has
 // come. It keeps within its budget, has no two copies of a task, and really reaches their devices.
-pub spec fn is_safe_turn(
+pub spec fn is_safe_outcome(
   craft: Craft,
   cycle: Int,
   troubles: [Trouble],
   me: Size,
-  maybe_turn: Turn?,
+  maybe_outcome: Outcome?,
 ) -> Bool {
-  turn = maybe_turn else return troubles.has(:down(me))
+  outcome = maybe_outcome else return troubles.has(:down(me))
   not troubles.has(:down(me))
-    and (if turn.plan is some(plan) {
+    and (if outcome.plan is some(plan) {
       plan.id.start <= cycle
         and plan.is_sound(craft)
-        and does_its_share(craft, cycle, troubles, me, plan, turn)
+        and does_its_share(craft, cycle, troubles, me, plan, outcome)
     } else {
-      turn.jobs.is_empty()
+      outcome.jobs.is_empty()
     })
-    and node.is_within_budget(craft, cycle, me, turn.seats())
-    and workload.are_rationed(craft, craft.computers.get(me)?.budget else 0, turn.jobs)
-    and planner.are_apart(turn.seats())
-    and every job in turn.jobs {
+    and node.is_within_budget(craft, cycle, me, outcome.seats())
+    and workload.are_rationed(craft, craft.computers.get(me)?.budget else 0, outcome.jobs)
+    and planner.are_apart(outcome.seats())
+    and every job in outcome.jobs {
       job.seat.computer == me
         and job.suits_its_role()
         and is_connected(craft, troubles, me, job.seat.task)
@@ -42,11 +42,11 @@ pub proof fn only_costly_warmups_crowd_out(
   cycle: Int,
   troubles: [Trouble],
   me: Size,
-  turn: Turn,
+  outcome: Outcome,
 ) {
-  require is_safe_turn(craft, cycle, troubles, me, turn)
+  require is_safe_outcome(craft, cycle, troubles, me, outcome)
   require every task in craft.tasks { task.warmup == 0 or task.warmup_cost <= task.cost }
-  claim every job in turn.jobs { job.activity != :crowded_out }
+  claim every job in outcome.jobs { job.activity != :crowded_out }
 }
 
 // It has a job for all that the plan gives it, that's due and that it's connected for, and no
@@ -57,10 +57,10 @@ pub spec fn does_its_share(
   troubles: [Trouble],
   me: Size,
   plan: Plan,
-  turn: Turn,
+  outcome: Outcome,
 ) -> Bool {
   every seat: Seat {
-    turn.seats().has(seat)
+    outcome.seats().has(seat)
       == (plan.arrangement.seats.has(seat)
         and seat.computer == me
         and planner.is_due(craft, seat.task, cycle)
@@ -79,35 +79,40 @@ pub spec fn is_connected(craft: Craft, troubles: [Trouble], me: Size, task: Size
 
 pub spec fn Snapshot.has_safe_devices(self, craft: Craft) -> Bool {
   @devices.size == craft.devices.size
-    and every target, traffic in @devices { obeys_one_copy(craft, @turns, target, traffic) }
+    and every target, traffic in @devices { obeys_one_copy(craft, @outcomes, target, traffic) }
 }
 
 // The device gets a command from each computer that's working on its task, and from no other. If
 // there are any, it obeys one with the newest plan, and just one job there is driving it.
-pub spec fn obeys_one_copy(craft: Craft, turns: [Turn?], target: Size, traffic: Traffic) -> Bool {
+pub spec fn obeys_one_copy(
+  craft: Craft,
+  outcomes: [Outcome?],
+  target: Size,
+  traffic: Traffic,
+) -> Bool {
   (every command: Command {
-    traffic.sent.has(command) == is_sent(craft, turns, target, command)
+    traffic.sent.has(command) == is_sent(craft, outcomes, target, command)
   })
     and if traffic.obeyed is some(chosen) {
       traffic.sent.has(chosen)
-        and drivers(craft, turns, chosen.computer, target) == 1
+        and drivers(craft, outcomes, chosen.computer, target) == 1
         and every other in traffic.sent { not other.plan.is_newer_than(chosen.plan) }
     } else {
       traffic.sent.is_empty()
     }
 }
 
-pub spec fn is_sent(craft: Craft, turns: [Turn?], target: Size, command: Command) -> Bool {
-  command.computer < turns.size
-    and turns[command.computer] is some(turn)
-    and turn.plan is some(plan)
+pub spec fn is_sent(craft: Craft, outcomes: [Outcome?], target: Size, command: Command) -> Bool {
+  command.computer < outcomes.size
+    and outcomes[command.computer] is some(outcome)
+    and outcome.plan is some(plan)
     and plan.id == command.plan
-    and any job in turn.jobs { drives(craft, job, target) }
+    and any job in outcome.jobs { drives(craft, job, target) }
 }
 
-pub spec fn drivers(craft: Craft, turns: [Turn?], computer: Size, target: Size) -> Int {
-  if computer < turns.size and turns[computer] is some(turn) {
-    turn.jobs.count(job => drives(craft, job, target))
+pub spec fn drivers(craft: Craft, outcomes: [Outcome?], computer: Size, target: Size) -> Int {
+  if computer < outcomes.size and outcomes[computer] is some(outcome) {
+    outcome.jobs.count(job => drives(craft, job, target))
   } else {
     0
   }

@@ -36,7 +36,7 @@ pub fn fault(trouble: Trouble, at: Cycles, cycles: SomeCycles? = none) -> Fault 
 
 // Resets that each last for one cycle.
 pub fn resets(computer: Size, first: Int, period: Int, count: Size) -> List<Fault> {
-  List.filled_by(count, turn => fault(:down(computer), Cycles(first + turn * period), 1))
+  List.filled_by(count, number => fault(:down(computer), Cycles(first + number * period), 1))
 }
 
 // Faults that begin in the first 40 cycles. Missed messages and resets are over by cycle 55.

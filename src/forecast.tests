@@ -28,16 +28,16 @@ test "a forecast says what a lone computer then does, if nothing stalls" {
     sample.timing.expiry = 1000
     for edit function in sample.functions { function.is_essential = true }
 
-    turns = flight(sample, Scenario { cycles: 400, faults: [fault(:down(0), 0, 1)] })
-      .filter_map(snapshot => snapshot.turns[0])
-    if turns.count(turn => turn.announced is not none) > 1 { continue }
-    plan = turns[398].plan else panic("the computer has made a plan")
+    outcomes = flight(sample, Scenario { cycles: 400, faults: [fault(:down(0), 0, 1)] })
+      .filter_map(snapshot => snapshot.outcomes[0])
+    if outcomes.count(outcome => outcome.announced is not none) > 1 { continue }
+    plan = outcomes[398].plan else panic("the computer has made a plan")
     var flown = Map<Size, Int>()
-    for at, turn in turns {
+    for at, outcome in outcomes {
       displaced = workload.displaced(
         sample,
-        turn.jobs,
-        each => (turn.frame.states[each]?.runs else 0) < sample.tasks[each].warmup,
+        outcome.jobs,
+        each => (outcome.frame.states[each]?.runs else 0) < sample.tasks[each].warmup,
       )
       for task in displaced { flown[task] = at + 1 }
     }

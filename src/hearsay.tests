@@ -34,6 +34,6 @@ test "a computer ignores its own word" {
 
 test "word of a computer that isn't heard arrives through another, a cycle later" {
   last = flight(trio(), Scenario { cycles: 20, faults: [fault(:miss(0, 2), 5)] })[19]
-  words = last.turns[2]?.frame.words else []
+  words = last.outcomes[2]?.frame.words else []
   expect words.map(each => (each.status.sender, each.cycle)) == [(0, 17), (1, 18), (2, 19)]
 }

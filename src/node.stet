@@ -29,7 +29,7 @@ pub data Frame {
 }
 
 // What a computer did in one cycle.
-pub data Turn {
+pub data Outcome {
   plan: Frozen<Plan>?,
   is_left_out: Bool,  // others have moved on from its plan to one that doesn't include it
   jobs: List<Job>,
@@ -121,7 +121,7 @@ pub fn Node.step(
   cycle: Int,
   reachable: [Size],
   inbox: [Frozen<Frame>],
-) -> Turn {
+) -> Outcome {
   claim if result.plan is some(plan) { plan.id.start <= cycle } else { result.jobs.is_empty() }
   claim are_in_reach(craft, @me, reachable, result.seats())
   claim if result.plan is some(plan) {
@@ -174,7 +174,7 @@ pub fn Node.step(
   }
 
   frame = @frame(@word(craft, cycle, Frozen.of(status), jobs, resting))
-  Turn { plan, is_left_out: finding == :left_out, jobs, resting, announced, frame }
+  Outcome { plan, is_left_out: finding == :left_out, jobs, resting, announced, frame }
 }
 
 // Takes in what the frames say of the other computers.
@@ -365,7 +365,7 @@ fn Node.take_in_states(
   }
 }
 
-pub spec fn Turn.seats(self) -> [Seat] { @jobs.map(job => job.seat) }
+pub spec fn Outcome.seats(self) -> [Seat] { @jobs.map(job => job.seat) }
 
 // The seats are this computer's, and it can reach their tasks' devices.
 pub spec fn are_in_reach(craft: Craft, me: Size, reachable: [Size], seats: [Seat]) -> Bool {

@@ -32,7 +32,7 @@ fn plan_with_nothing_for(idle: Size) -> Frozen<Plan> {
 
 fn launched(me: Size) -> Node { Node.launch(trio(), me, first_plan(trio())) }
 
-fn activities(turn: Turn) -> List<Activity> { turn.jobs.map(job => job.activity) }
+fn activities(outcome: Outcome) -> List<Activity> { outcome.jobs.map(job => job.activity) }
 
 test "the trio starts as its description says" {
   expect first_plan(trio()).arrangement.seats
@@ -77,10 +77,10 @@ test "after a reset, a task waits for the computer that may have its state" {
 
 test "a computer that hears nobody plans for itself, and gives notice" {
   var node = Node.boot(trio(), 1, 20)
-  turns = List.filled_by(13, at => node.step(trio(), 20 + at, [0, 1], []))
-  expect turns.filter_map(turn => turn.announced?.id) == [PlanId { start: 28, author: 1 }]
-  expect turns.find_where(turn => activities(turn) == [:warming_up]) == 8
-  expect activities(turns[12]) == [:working(State { born: 28, runs: 5, updated: 32 })]
+  outcomes = List.filled_by(13, at => node.step(trio(), 20 + at, [0, 1], []))
+  expect outcomes.filter_map(outcome => outcome.announced?.id) == [PlanId { start: 28, author: 1 }]
+  expect outcomes.find_where(outcome => activities(outcome) == [:warming_up]) == 8
+  expect activities(outcomes[12]) == [:working(State { born: 28, runs: 5, updated: 32 })]
 }
 
 test "a task waits for its state for just `silence` cycles" {
@@ -122,7 +122,7 @@ test "a restarted computer that has to plan leaves the tasks where the others' p
   inbox = [frame_from(1, [theirs], [none, none]), frame_from(2, [theirs], [none, none])]
   [mine] = List
       .filled_by(6, at => node.step(trio(), 20 + at, [wheel], inbox))
-      .filter_map(turn => turn.announced)
+      .filter_map(outcome => outcome.announced)
     else panic("one plan")
   expect mine.includes(0) and Set.of(mine.arrangement.seats) == Set.of(theirs.arrangement.seats)
 }

@@ -53,9 +53,9 @@ fn Log.note(edit self, craft: Craft, snapshot: Snapshot) {
     }
   }
 
-  for computer, maybe_turn in snapshot.turns {
-    turn = maybe_turn else continue
-    load = workload.load(craft, turn.jobs)
+  for computer, maybe_outcome in snapshot.outcomes {
+    outcome = maybe_outcome else continue
+    load = workload.load(craft, outcome.jobs)
     @peak_loads[computer] = max(@peak_loads[computer], load)
   }
 

@@ -21,7 +21,9 @@ fn behind_a_follower() -> List<Fault> {
 // The cycle and the author of each plan that's announced.
 fn announcements(snapshots: [Snapshot]) -> List<(Int, Size)> {
   snapshots.flat_map(snapshot => {
-    snapshot.turns.filter_map(turn => turn?.announced).map(plan => (snapshot.cycle, plan.id.author))
+    snapshot.outcomes
+      .filter_map(outcome => outcome?.announced)
+      .map(plan => (snapshot.cycle, plan.id.author))
   })
 }
 

@@ -13,7 +13,7 @@ const payload: Size = 2
 // The cycle in which each plan is announced, and the computers that it's for.
 fn plans_made(sample: Craft, faults: [Fault]) -> List<Text> {
   flight(sample, Scenario { cycles: 200, faults }).flat_map(snapshot => {
-    snapshot.turns.filter_map(turn => turn?.announced).map(plan => {
+    snapshot.outcomes.filter_map(outcome => outcome?.announced).map(plan => {
       "{snapshot.cycle}: {sample.computer_names(plan.survivors().map(each => each.computer))}"
     })
   })
@@ -94,8 +94,8 @@ test "two resets never give a computer up, whatever the bus does" {
     snapshots =
       flight(sample, Scenario { cycles: 50, faults, loss_percent: Percent(rng.below(50)), seed })
     given_up = snapshots
-      .flat_map(snapshot => snapshot.turns)
-      .flat_map(turn => turn?.frame.status.given_up else [])
+      .flat_map(snapshot => snapshot.outcomes)
+      .flat_map(outcome => outcome?.frame.status.given_up else [])
     expect (seed, given_up) == (seed, [])
   }
 }

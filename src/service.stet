@@ -30,10 +30,10 @@ pub fn Interruption.cycles(self) -> Int { @last - @first + 1 }
 // the one with the newest plan counts.
 pub fn effective_run(craft: Craft, snapshot: Snapshot, task: Size) -> Run? {
   var best: Run? = none
-  for computer, maybe_turn in snapshot.turns {
-    turn = maybe_turn else continue
-    plan = turn.plan else continue
-    job = turn.jobs.first_where(each => each.seat.task == task) else continue
+  for computer, maybe_outcome in snapshot.outcomes {
+    outcome = maybe_outcome else continue
+    plan = outcome.plan else continue
+    job = outcome.jobs.first_where(each => each.seat.task == task) else continue
     :working(state) = job.activity else continue
     if craft.tasks[task].devices.any(
       target => snapshot.devices[target].obeyed?.computer != computer
@@ -81,12 +81,13 @@ pub fn obstacle_to_run(craft: Craft, snapshot: Snapshot, task: Size) -> Obstacle
   require craft.tasks[task].cadence.is_due(snapshot.cycle)
 
   if effective_run(craft, snapshot, task) is not none { return none }
-  if snapshot.turns.all(turn => turn is none) { return :no_computers }
+  if snapshot.outcomes.all(outcome => outcome is none) { return :no_computers }
   plan = prevailing_plan(snapshot) else return :no_plan
   computer = plan.primary_of(task) else return shed_or_starting(craft, snapshot, task)
-  turn = snapshot.turns[computer] else return :down(computer)
-  if turn.plan?.id != plan.id { return :on_another_plan(computer) }
-  job = turn.jobs.first_where(each => each.seat.task == task) else return :cut_off(task, computer)
+  outcome = snapshot.outcomes[computer] else return :down(computer)
+  if outcome.plan?.id != plan.id { return :on_another_plan(computer) }
+  job = outcome.jobs.first_where(each => each.seat.task == task)
+    else return :cut_off(task, computer)
   match job.activity {
     :awaiting_state => :awaiting_state(task)
     :warming_up => :warming_up(task)
@@ -97,12 +98,13 @@ pub fn obstacle_to_run(craft: Craft, snapshot: Snapshot, task: Size) -> Obstacle
 
 // A function that the prevailing plan sheds may be starting up on computers that follow another.
 fn shed_or_starting(craft: Craft, snapshot: Snapshot, unserved: Size) -> Obstacle {
-  primaries =
-    snapshot.turns.flat_map(turn => turn?.jobs else []).filter(job => job.seat.role == :primary)
+  primaries = snapshot.outcomes
+    .flat_map(outcome => outcome?.jobs else [])
+    .filter(job => job.seat.role == :primary)
   tasks = craft.tasks_of(craft.tasks[unserved].function)
   is_taken_on = tasks.all(task => {
     primaries.any(job => job.seat.task == task)
-      or snapshot.turns.any(turn => turn is some(up) and up.resting.has(task))
+      or snapshot.outcomes.any(outcome => outcome is some(up) and up.resting.has(task))
   })
 
   if not is_taken_on { return :shed }
@@ -110,7 +112,7 @@ fn shed_or_starting(craft: Craft, snapshot: Snapshot, unserved: Size) -> Obstacl
   if copies.any(job => job.activity == :warming_up) {
     :warming_up(unserved)
   } else if copies.first_where(job => job.activity == :crowded_out) is some(job) {
-    has_stalled = snapshot.turns[job.seat.computer]?.frame.status.has_stalled(unserved) == true
+    has_stalled = snapshot.outcomes[job.seat.computer]?.frame.status.has_stalled(unserved) == true
     if has_stalled { :shed } else { :crowded_out(unserved, job.seat.computer) }
   } else {
     :awaiting_state(unserved)
@@ -120,9 +122,9 @@ fn shed_or_starting(craft: Craft, snapshot: Snapshot, unserved: Size) -> Obstacl
 // The plan that the most computers follow, or the newest of those. Computers that were left out
 // don't count, since their plan takes no account of what has failed since.
 fn prevailing_plan(snapshot: Snapshot) -> Frozen<Plan>? {
-  snapshot.turns.filter_map(turn => turn?.plan).max_by(plan => {
-    followers = snapshot.turns.count(
-      turn => turn is some(up) and up.plan?.id == plan.id and not up.is_left_out
+  snapshot.outcomes.filter_map(outcome => outcome?.plan).max_by(plan => {
+    followers = snapshot.outcomes.count(
+      outcome => outcome is some(up) and up.plan?.id == plan.id and not up.is_left_out
     )
     (followers, plan.id.start, -plan.id.author)
   })

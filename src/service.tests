@@ -74,7 +74,7 @@ test "of the copies of a task with no devices, the one with the newest plan coun
   var sample = trio()
   sample.tasks[0].devices = []
   last = flight(sample, Scenario { cycles: 30, faults: [fault(:miss(0, none), 5)] })[29]
-  expect last.turns[0]?.jobs.first()?.activity is some(:working(_))
+  expect last.outcomes[0]?.jobs.first()?.activity is some(:working(_))
   expect effective_run(sample, last, 0)?.computer == 2
 }
 
@@ -117,7 +117,7 @@ test "the satellite's essential functions get over a computer that keeps resetti
   sample = satellite()
   for snapshot in flight(sample, Scenario { cycles: 200, faults: resets(0, 10, 4, 48) })[40..] {
     for essential in 0..3 { expect obstacle(sample, snapshot, essential) is none }
-    expect snapshot.turns[1]?.plan?.includes(0) == false
+    expect snapshot.outcomes[1]?.plan?.includes(0) == false
   }
 }
 
@@ -149,7 +149,7 @@ test "a computer that's left out gives up its optional work for a lost essential
   for snapshot in snapshots[62..] {
     expect obstacle(sample, snapshot, command) is none
     expect obstacle(sample, snapshot, imaging) == :shed
-    expect snapshot.turns.all(turn => turn?.announced is none)
+    expect snapshot.outcomes.all(outcome => outcome?.announced is none)
   }
 }
 
@@ -275,9 +275,9 @@ test "a function is served just when each of its tasks is working somewhere" {
       loss_percent: Percent(rng.below(60)),
       seed,
     }) {
-      working = snapshot.turns
-        .filter_map(turn => turn)
-        .flat_map(turn => turn.jobs)
+      working = snapshot.outcomes
+        .filter_map(outcome => outcome)
+        .flat_map(outcome => outcome.jobs)
         .filter(job => job.activity is :working(_))
       for function in 0..sample.functions.size {
         expect (obstacle(sample, snapshot, function) is none)
@@ -295,8 +295,9 @@ test "no function is said to be shed while each of its tasks has a primary at wo
     sample = random_spacecraft(edit rng)
     faults = random_lasting_faults(edit rng, sample)
     for snapshot in flight(sample, Scenario { cycles: 70, faults }) {
-      seats =
-        snapshot.turns.filter_map(turn => turn).flat_map(turn => turn.jobs.map(job => job.seat))
+      seats = snapshot.outcomes
+        .filter_map(outcome => outcome)
+        .flat_map(outcome => outcome.jobs.map(job => job.seat))
       taken_on = Set.of(seats.filter(seat => seat.role == :primary).map(seat => seat.task))
       for function in 0..sample.functions.size {
         if obstacle(sample, snapshot, function) != :shed { continue }
@@ -317,7 +318,7 @@ test "whatever faults last, each function ends up served or shed while any compu
     sample = random_spacecraft(edit rng, max_computers: 7)
     faults = random_lasting_faults(edit rng, sample)
     for snapshot in flight(sample, Scenario { cycles: 100, faults })[90..] {
-      if snapshot.turns.all(turn => turn is none) { continue }
+      if snapshot.outcomes.all(outcome => outcome is none) { continue }
       for function in 0..sample.functions.size {
         found = obstacle(sample, snapshot, function) else continue
         expect (seed, found) == (seed, :shed)

@@ -4,7 +4,7 @@ part flight_rules
 import random
 import ./craft { Craft, positions }
 import ./device { Command }
-import ./node { Frame, Node, Turn }
+import ./node { Frame, Node, Outcome }
 import ./planner { Seat }
 import ./plans { Plan }
 import ./scenario { Scenario, Trouble }
@@ -17,7 +17,7 @@ pub data Traffic { sent: List<Command>, obeyed: Command? }
 pub data Snapshot {
   cycle: Int,
   troubles: List<Trouble>,
-  turns: List<Turn?>,  // none for a computer that's down
+  outcomes: List<Outcome?>,  // none for a computer that's down
   devices: List<Traffic>,
   frames_missed: Int,
 }
@@ -58,7 +58,7 @@ pub fn fly(craft: Craft, scenario: Scenario, first_plan: Frozen<Plan>, watch: fn
 
 // Every cycle of every flight passes through here.
 fn show(craft: Craft, snapshot: Snapshot, watch: fn(Snapshot)) {
-  proved require snapshot.has_safe_turns(craft), snapshot.has_safe_devices(craft)
+  proved require snapshot.has_safe_outcomes(craft), snapshot.has_safe_devices(craft)
 
   watch(snapshot)
 }
@@ -67,19 +67,21 @@ fn World.step(edit self, craft: Craft, scenario: Scenario, cycle: Int) -> Snapsh
   proved require craft.has_one_task_per_device(), @is_sound(craft)
   claim @is_sound(craft)
   claim result.cycle == cycle and result.troubles == scenario.troubles_in(cycle)
-  claim result.has_safe_turns(craft)
+  claim result.has_safe_outcomes(craft)
   claim result.has_safe_devices(craft)
 
   troubles = scenario.troubles_in(cycle)
   arriving = @on_bus.take()
-  var turns = List<Turn?>(), frames_missed = 0
+  var outcomes = List<Outcome?>(), frames_missed = 0
   for me, computer in craft.computers {
-    invariant @is_sound(craft) and turns.size == me
-    invariant every earlier, turn in turns { is_safe_turn(craft, cycle, troubles, earlier, turn) }
+    invariant @is_sound(craft) and outcomes.size == me
+    invariant every earlier, outcome in outcomes {
+      is_safe_outcome(craft, cycle, troubles, earlier, outcome)
+    }
 
     if troubles.has(:down(me)) {
       @nodes[me] = none
-      turns.push(none)
+      outcomes.push(none)
       continue
     }
 
@@ -97,46 +99,46 @@ fn World.step(edit self, craft: Craft, scenario: Scenario, cycle: Int) -> Snapsh
 
     reachable = computer.devices.filter(device => not troubles.has(:cut(me, device)))
     var running = @nodes[me].take() else Node.boot(craft, me, cycle)
-    turn = running.step(craft, cycle, reachable, inbox)
+    outcome = running.step(craft, cycle, reachable, inbox)
     @nodes[me] = running
-    @on_bus.push(Frozen.of(turn.frame))
-    turns.push(turn)
+    @on_bus.push(Frozen.of(outcome.frame))
+    outcomes.push(outcome)
   }
 
-  Snapshot { cycle, troubles, devices: command_devices(craft, turns), turns, frames_missed }
+  Snapshot { cycle, troubles, devices: command_devices(craft, outcomes), outcomes, frames_missed }
 }
 
 spec fn holds_copies_once(me: Size, jobs: [Job]) -> Bool {
   planner.are_apart(jobs.map(job => job.seat)) and every job in jobs { job.seat.computer == me }
 }
 
-fn command_devices(craft: Craft, turns: [Turn?]) -> List<Traffic> {
+fn command_devices(craft: Craft, outcomes: [Outcome?]) -> List<Traffic> {
   proved require craft.has_one_task_per_device()
-  proved require every me, turn in turns {
-    if turn is some(up) { holds_copies_once(me, up.jobs) }
+  proved require every me, outcome in outcomes {
+    if outcome is some(up) { holds_copies_once(me, up.jobs) }
   }
 
   claim result.size == craft.devices.size
-  claim every target, traffic in result { obeys_one_copy(craft, turns, target, traffic) }
+  claim every target, traffic in result { obeys_one_copy(craft, outcomes, target, traffic) }
 
-  commands_sent(craft, turns)
+  commands_sent(craft, outcomes)
     .map(commands => Traffic { sent: commands, obeyed: device.obeyed(commands) })
 }
 
 // The commands that each device gets.
-fn commands_sent(craft: Craft, turns: [Turn?]) -> List<List<Command>> {
+fn commands_sent(craft: Craft, outcomes: [Outcome?]) -> List<List<Command>> {
   claim result.size == craft.devices.size
   claim every target, commands in result {
     every command: Command {
-      commands.has(command) == is_sent(craft, turns, target, command)
+      commands.has(command) == is_sent(craft, outcomes, target, command)
     }
   }
 
   var sent = List.filled(craft.devices.size, List<Command>())
-  for computer, maybe_turn in turns {
-    turn = maybe_turn else continue
-    plan = turn.plan else continue
-    send(edit sent, craft, turn.jobs, Command { computer, plan: plan.id })
+  for computer, maybe_outcome in outcomes {
+    outcome = maybe_outcome else continue
+    plan = outcome.plan else continue
+    send(edit sent, craft, outcome.jobs, Command { computer, plan: plan.id })
   }
 
   sent

@@ -28,7 +28,7 @@ const camera: Size = 1
 
 test "with no faults, the first plan stays" {
   expect flight(trio(), Scenario { cycles: 30 })
-    .all(snapshot => snapshot.turns.all(turn => turn is some(up) and up.announced is none))
+    .all(snapshot => snapshot.outcomes.all(outcome => outcome is some(up) and up.announced is none))
 }
 
 test "a standby takes over with no warm-up, and a task with no standby needs one" {
@@ -95,8 +95,8 @@ test "a computer that comes back leaves the tasks where they went" {
 test "a computer that comes back leaves every copy where it went" {
   sample = satellite_with_spare()
   snapshots = flight(sample, Scenario { cycles: 60, faults: [fault(:down(0), 5, 25)] })
-  before = snapshots[29].turns[1]?.plan else panic("obc-b has a plan")
-  after = snapshots[59].turns[1]?.plan else panic("obc-b has a plan")
+  before = snapshots[29].outcomes[1]?.plan else panic("obc-b has a plan")
+  after = snapshots[59].outcomes[1]?.plan else panic("obc-b has a plan")
   expect after.includes(0) and not before.includes(0)
   expect after.arrangement.seats.all(seat => before.arrangement.seats.has(seat))
 }
@@ -141,14 +141,14 @@ test "an unheard computer makes no plan for an essential function that it couldn
   // Nobody hears payload, and then the only two computers that reach the wheels lose them.
   faults = [fault(:miss(2, none), 10), fault(:cut(0, wheel), 30), fault(:cut(1, wheel), 30)]
   expect flight(satellite(), Scenario { cycles: 60, faults })
-    .all(snapshot => snapshot.turns[2]?.announced is none)
+    .all(snapshot => snapshot.outcomes[2]?.announced is none)
 }
 
 test "two leaders that share their followers don't keep replacing each other's plans" {
   // a and b miss each other, and so do c and d.
   faults = positions(4).map(from => fault(:miss(from, Size([1, 0, 3, 2][from])), 5))
   expect flight(quartet(), Scenario { cycles: 40, faults })
-      .flat_map(snapshot => snapshot.turns.filter_map(turn => turn?.announced?.id.author))
+      .flat_map(snapshot => snapshot.outcomes.filter_map(outcome => outcome?.announced?.id.author))
     == [0, 1]
 }
 
@@ -161,7 +161,7 @@ test "computers that all give way to each other still get over a failure" {
 
 // The link is cut in every other cycle.
 fn loose_link(computer: Size, target: Size) -> List<Fault> {
-  List.filled_by(50, turn => fault(:cut(computer, target), craft.Cycles(2 * turn), 1))
+  List.filled_by(50, number => fault(:cut(computer, target), craft.Cycles(2 * number), 1))
 }
 
 test "a group that's never steady gets over a failure silence + 4 cycles late" {
@@ -172,13 +172,13 @@ test "a group that's never steady gets over a failure silence + 4 cycles late" {
 test "a loose link doesn't make a computer that was left out plan for itself" {
   faults = loose_link(1, wheel) + [fault(:miss(1, none), 5)]
   expect flight(trio(), Scenario { cycles: 100, faults })
-    .all(snapshot => snapshot.turns[1]?.announced is none)
+    .all(snapshot => snapshot.outcomes[1]?.announced is none)
 }
 
 // A run is told from a warm-up run by the state that it left, and not by what the job calls it.
-fn model_cost(sample: Craft, cycle: Int, turn: Turn, job: Job) -> Int {
+fn model_cost(sample: Craft, cycle: Int, outcome: Outcome, job: Job) -> Int {
   task = sample.tasks[job.seat.task]
-  if turn.frame.states[job.seat.task] is some(state) and state.updated == cycle {
+  if outcome.frame.states[job.seat.task] is some(state) and state.updated == cycle {
     return if state.runs <= task.warmup { task.warmup_cost } else { task.cost }
   }
 
@@ -188,19 +188,19 @@ fn model_cost(sample: Craft, cycle: Int, turn: Turn, job: Job) -> Int {
 
 fn expect_safe(sample: Craft, snapshot: Snapshot) {
   for me, computer in sample.computers {
-    turn = snapshot.turns[me] else continue
-    expect turn.plan is none or (turn.plan is some(plan) and plan.id.start <= snapshot.cycle)
+    outcome = snapshot.outcomes[me] else continue
+    expect outcome.plan is none or (outcome.plan is some(plan) and plan.id.start <= snapshot.cycle)
     var load = 0
-    for job in turn.jobs {
+    for job in outcome.jobs {
       task = sample.tasks[job.seat.task]
       expect snapshot.cycle % task.cadence.period == task.cadence.phase
-      load += model_cost(sample, snapshot.cycle, turn, job)
+      load += model_cost(sample, snapshot.cycle, outcome, job)
       expect task.devices.all(
         each => computer.devices.has(each) and not snapshot.troubles.has(:cut(me, each))
       )
     }
 
-    expect load <= computer.budget and load == workload.load(sample, turn.jobs)
+    expect load <= computer.budget and load == workload.load(sample, outcome.jobs)
   }
 
   for traffic in snapshot.devices {
@@ -232,15 +232,17 @@ test "once the faults stop, the survivors settle on one plan and run all that fi
     sample = random_spacecraft(edit rng)
     snapshots = flight(sample, Scenario { cycles: 85, faults: random_faults(edit rng, sample) })
     last = snapshots[84]
-    turns = last.turns.filter_map(turn => turn)
-    if turns.is_empty() { continue }
-    plan = turns[0].plan else panic("seed {seed}: no plan")
-    expect turns.all(turn => turn.plan == plan)
-    expect snapshots[70..].all(snapshot => snapshot.turns.all(turn => turn?.announced is none))
+    outcomes = last.outcomes.filter_map(outcome => outcome)
+    if outcomes.is_empty() { continue }
+    plan = outcomes[0].plan else panic("seed {seed}: no plan")
+    expect outcomes.all(outcome => outcome.plan == plan)
+    expect snapshots[70..].all(
+      snapshot => snapshot.outcomes.all(outcome => outcome?.announced is none)
+    )
 
     survivors = planner.survivors_without(
       sample,
-      positions(sample.computers.size).filter(me => last.turns[me] is none),
+      positions(sample.computers.size).filter(me => last.outcomes[me] is none),
     )
       .map(each => planner.Survivor {
         ..each,
@@ -248,7 +250,7 @@ test "once the faults stop, the survivors settle on one plan and run all that fi
       })
 
     kept = planner.arrange(sample, survivors).kept
-    jobs = turns.flat_map(turn => turn.jobs)
+    jobs = outcomes.flat_map(outcome => outcome.jobs)
     for at, task in sample.tasks {
       working = jobs.count(job => job.seat.task == at and job.activity is :working(_))
       expect working == if kept.has(:function(task.function)) { 1 } else { 0 }
@@ -259,7 +261,7 @@ test "once the faults stop, the survivors settle on one plan and run all that fi
 // For each cycle, the copies that the computers hold, and whether each is working.
 fn work_done(snapshots: [Snapshot]) -> List<List<(Seat, Bool)>> {
   snapshots.map(snapshot => {
-    jobs = snapshot.turns.filter_map(turn => turn).flat_map(turn => turn.jobs)
+    jobs = snapshot.outcomes.filter_map(outcome => outcome).flat_map(outcome => outcome.jobs)
     jobs.map(job => (job.seat, job.activity is :working(_)))
   })
 }
@@ -302,7 +304,7 @@ test "whatever faults last, new plans stop coming" {
     }
 
     late = flight(sample, Scenario { cycles: craft.SomeCycles(100 + wait), faults })[80 + wait..]
-      .flat_map(snapshot => snapshot.turns.filter_map(turn => turn?.announced?.id))
+      .flat_map(snapshot => snapshot.outcomes.filter_map(outcome => outcome?.announced?.id))
     expect (seed, late) == (seed, [])
   }
 }
@@ -411,7 +413,7 @@ test "whatever faults last, a group that's larger than any other follows a plan 
     largest = all.max_by(group => group.size) else continue
     if all.any(group => group.size == largest.size and group != largest) { continue }
     for me in largest {
-      planned_for = last.turns[me]?.plan.map(plan => plan.survivors().map(each => each.computer))
+      planned_for = last.outcomes[me]?.plan.map(plan => plan.survivors().map(each => each.computer))
       expect (seed, planned_for) == (seed, some(largest))
     }
 
@@ -449,8 +451,9 @@ test "after a bus fault and another, those functions start within silence + noti
 fn upstream_of(snapshot: Snapshot, me: Size) -> List<Size> {
   var found: List<Size> = [me], next = 0
   while next < found.size {
-    for other, turn in snapshot.turns {
-      if turn is not none and not snapshot.troubles.any(each => each.blocks(other, found[next])) {
+    for other, outcome in snapshot.outcomes {
+      if outcome is not none
+          and not snapshot.troubles.any(each => each.blocks(other, found[next])) {
         found.push_unique(other)
       }
     }
@@ -465,11 +468,11 @@ fn upstream_of(snapshot: Snapshot, me: Size) -> List<Size> {
 // under other plans.
 fn essential_duties(sample: Craft, snapshot: Snapshot, me: Size) -> List<Size> {
   served_by_others = upstream_of(snapshot, me)
-    .filter(other => snapshot.turns[other]?.plan?.id != snapshot.turns[me]?.plan?.id)
-    .flat_map(other => snapshot.turns[other]?.jobs else [])
+    .filter(other => snapshot.outcomes[other]?.plan?.id != snapshot.outcomes[me]?.plan?.id)
+    .flat_map(other => snapshot.outcomes[other]?.jobs else [])
     .filter(job => job.activity is :working(_))
     .map(job => job.seat.task)
-  primaries = (snapshot.turns[me]?.jobs else []).filter(job => job.seat.role == :primary)
+  primaries = (snapshot.outcomes[me]?.jobs else []).filter(job => job.seat.role == :primary)
   primaries.map(job => job.seat.task).filter(task => {
     function = sample.tasks[task].function
     sample.functions[function].is_essential
@@ -487,7 +490,7 @@ fn load_in(cycle: Size, sample: Craft, tasks: [Size]) -> Int {
 // Every period in these tests divides 12.
 fn could_run(sample: Craft, snapshot: Snapshot, me: Size, tasks: [Size]) -> Bool {
   computer = sample.computers[me]
-  snapshot.turns[me] is not none
+  snapshot.outcomes[me] is not none
     and positions(12).all(cycle => load_in(cycle, sample, Set.of(tasks).keys()) <= computer.budget)
     and tasks
       .flat_map(task => sample.tasks[task].devices)
@@ -514,7 +517,7 @@ test "whatever faults last, an essential function is served if any computer has 
     }
 
     late = flight(sample, Scenario { cycles: 120, faults })[100..]
-    has_settled = late.all(snapshot => snapshot.turns.all(turn => turn?.announced is none))
+    has_settled = late.all(snapshot => snapshot.outcomes.all(outcome => outcome?.announced is none))
     expect (seed, has_settled) == (seed, true)
 
     last = late[19]
@@ -535,9 +538,9 @@ test "whatever faults last, an essential function is served if any computer has 
 // The last snapshot, with each computer's jobs from all of them.
 fn merged(snapshots: [Snapshot]) -> Snapshot {
   var whole = copy snapshots[snapshots.size - 1]
-  for me, edit maybe_turn in whole.turns {
-    if edit maybe_turn is some(turn) {
-      turn.jobs = snapshots.flat_map(snapshot => snapshot.turns[me]?.jobs else [])
+  for me, edit maybe_outcome in whole.outcomes {
+    if edit maybe_outcome is some(outcome) {
+      outcome.jobs = snapshots.flat_map(snapshot => snapshot.outcomes[me]?.jobs else [])
     }
   }
 
@@ -560,11 +563,11 @@ test "with periods too, plans stop, and whatever a group or a computer has room 
 
     snapshots = flight(sample, Scenario { cycles: 180, faults })
     has_settled =
-      snapshots[150..].all(snapshot => snapshot.turns.all(turn => turn?.announced is none))
+      snapshots[150..].all(snapshot => snapshot.outcomes.all(outcome => outcome?.announced is none))
     expect (seed, has_settled) == (seed, true)
 
     frame = merged(snapshots[168..])
-    if frame.turns.all(turn => turn is none) { continue }
+    if frame.outcomes.all(outcome => outcome is none) { continue }
     owed = tasks_of_lone_computers(sample, frame.troubles)
       + separate_groups(sample, frame.troubles)
         .flat_map(group => essential_tasks_kept(sample, frame.troubles, group))
@@ -591,7 +594,7 @@ test "plans stop coming however soon the search gives up" {
     var rng = random.new(seed)
     sample = Craft { ..random_crowded_spacecraft(edit rng), search_steps: 0 }
     late = flight(sample, Scenario { cycles: 120, faults: random_split(edit rng, sample) })[100..]
-      .flat_map(snapshot => snapshot.turns.filter_map(turn => turn?.announced?.id))
+      .flat_map(snapshot => snapshot.outcomes.filter_map(outcome => outcome?.announced?.id))
     expect (seed, late) == (seed, [])
   }
 }
@@ -663,7 +666,10 @@ fn random_nuisance(edit rng: random.Rng, sample: Craft, idler: Size) -> List<Fau
   }
 
   period = cycles + 1 + rng.below(3)
-  List.filled_by(50, turn => fault(trouble, craft.Cycles(turn * period), craft.SomeCycles(cycles)))
+  List.filled_by(
+    50,
+    number => fault(trouble, craft.Cycles(number * period), craft.SomeCycles(cycles)),
+  )
 }
 
 // In these flights, whether a computer gives way to another changes in every cycle.
@@ -723,12 +729,12 @@ test "a computer that keeps resetting costs no essential function that the other
     if can_spare { spared += 1 } else { needed += 1 }
 
     for snapshot in flight(sample, Scenario { cycles: 100, faults })[85..] {
-      expect (seed, snapshot.turns[others[0]]?.plan?.includes(looping))
+      expect (seed, snapshot.outcomes[others[0]]?.plan?.includes(looping))
         == (seed, some(not can_spare))
       if not can_spare { continue }
       unserved = kept.filter(task => service.effective_run(sample, snapshot, task) is none)
       expect (seed, unserved) == (seed, [])
-      expect (seed, snapshot.turns.count(turn => turn?.announced is not none)) == (seed, 0)
+      expect (seed, snapshot.outcomes.count(outcome => outcome?.announced is not none)) == (seed, 0)
     }
   }
 
@@ -736,8 +742,8 @@ test "a computer that keeps resetting costs no essential function that the other
 }
 
 fn is_started(snapshot: Snapshot, task: Size) -> Bool {
-  snapshot.turns.any(
-    turn => turn is some(up)
+  snapshot.outcomes.any(
+    outcome => outcome is some(up)
       and up.jobs.any(job => job.seat.task == task and job.activity is :warming_up | :working(_))
   )
 }
@@ -754,11 +760,11 @@ test "on a sound bus, all switch in the same cycle, and a task that moves loses 
       .filter(each => each.trouble is not :miss(_, _) and each.cycles is none)
     var before = Map<Size, (Size, State)>()
     for snapshot in flight(sample, Scenario { cycles: 60, faults }) {
-      turns = snapshot.turns.filter_map(turn => turn)
-      expect turns.all(turn => turn.plan == turns[0].plan)
+      outcomes = snapshot.outcomes.filter_map(outcome => outcome)
+      expect outcomes.all(outcome => outcome.plan == outcomes[0].plan)
       var now = copy before
-      now.retain((task, _) => turns.any(turn => turn.resting.has(task)))
-      for job in turns.flat_map(turn => turn.jobs) {
+      now.retain((task, _) => outcomes.any(outcome => outcome.resting.has(task)))
+      for job in outcomes.flat_map(outcome => outcome.jobs) {
         if job.activity is :working(state) { now[job.seat.task] = (job.seat.computer, state) }
         (computer, earlier) = before.get(job.seat.task) else continue
         if job.seat.role == :standby { continue }
@@ -838,11 +844,11 @@ test "whatever goes wrong, a task that stays where it is and misses no run is ne
 
     var last_runs = Map<(Size, Size), State>()  // by computer and task
     for snapshot in flight(sample, scenario) {
-      last_runs.retain(((me, task), _) => snapshot.turns[me]?.plan?.primary_of(task) == me)
-      for turn in snapshot.turns.filter_map(each => each) {
-        for job in turn.jobs.filter(each => each.activity is :warming_up | :working(_)) {
+      last_runs.retain(((me, task), _) => snapshot.outcomes[me]?.plan?.primary_of(task) == me)
+      for outcome in snapshot.outcomes.filter_map(each => each) {
+        for job in outcome.jobs.filter(each => each.activity is :warming_up | :working(_)) {
           (me, task) = (job.seat.computer, job.seat.task)
-          state = turn.frame.states[task] else panic("a task that ran has a state")
+          state = outcome.frame.states[task] else panic("a task that ran has a state")
           if last_runs.get((me, task)) is some(last)
               and last.updated + sample.tasks[task].cadence.period == snapshot.cycle {
             expect (seed, state.runs > last.runs) == (seed, true)
@@ -860,11 +866,11 @@ test "whatever goes wrong, a task that stays where it is and misses no run is ne
 
 // The task and the new state of each copy that ran.
 fn states_made(snapshot: Snapshot) -> List<(Size, State)> {
-  snapshot.turns.filter_map(turn => turn).flat_map(turn => {
-    ran = turn.jobs
+  snapshot.outcomes.filter_map(outcome => outcome).flat_map(outcome => {
+    ran = outcome.jobs
       .filter(job => job.activity is :warming_up | :working(_))
       .map(job => job.seat.task)
-    ran.map(task => (task, turn.frame.states[task] else panic("a task that ran has a state")))
+    ran.map(task => (task, outcome.frame.states[task] else panic("a task that ran has a state")))
   })
 }
 
@@ -907,10 +913,15 @@ const stranded_seeds: List<Size> = [3526, 7271]
 // The tasks that are working under a plan that still keeps room to warm them up. A computer that
 // was left out just carries on with its last plan.
 fn needless_room(snapshot: Snapshot) -> List<Size> {
-  snapshot.turns.filter_map(turn => turn).filter(turn => not turn.is_left_out).flat_map(turn => {
-    working = turn.jobs.filter(job => job.activity is :working(_)).map(job => job.seat.task)
-    working.filter(task => turn.plan is some(plan) and plan.arrangement.terms.warming.has(task))
-  })
+  snapshot.outcomes
+    .filter_map(outcome => outcome)
+    .filter(outcome => not outcome.is_left_out)
+    .flat_map(outcome => {
+      working = outcome.jobs.filter(job => job.activity is :working(_)).map(job => job.seat.task)
+      working.filter(
+        task => outcome.plan is some(plan) and plan.arrangement.terms.warming.has(task)
+      )
+    })
 }
 
 test "with costly warm-ups too, plans stop, and whatever a computer has room for is served" {
@@ -926,7 +937,8 @@ test "with costly warm-ups too, plans stop, and whatever a computer has room for
     }
 
     snapshots = flight(sample, Scenario { cycles: 300, faults })
-    announced = snapshots.flat_map(snapshot => snapshot.turns.filter_map(turn => turn?.announced))
+    announced =
+      snapshots.flat_map(snapshot => snapshot.outcomes.filter_map(outcome => outcome?.announced))
     expect (seed, announced.all(plan => plan.id.start < 240)) == (seed, true)
     if announced.any(plan => plan.survivors().any(each => not each.stalled.is_empty())) {
       stalled += 1
@@ -934,7 +946,7 @@ test "with costly warm-ups too, plans stop, and whatever a computer has room for
 
     frame = merged(snapshots[288..])
     expect (seed, needless_room(frame)) == (seed, [])
-    if frame.turns.all(turn => turn is none) { continue }
+    if frame.outcomes.all(outcome => outcome is none) { continue }
     for at, function in sample.functions {
       found = obstacles(sample, snapshots[288..], at)[11] else continue
       expect (seed, found) == (seed, :shed)
@@ -969,7 +981,7 @@ test "the cost of warm-ups changes nothing in a flight, until it would break a b
     scenario = Scenario { cycles: 60, faults: random_faults(edit rng, sample) }
     usual = flight(plain, scenario)
     clash = usual.find_where(snapshot => positions(sample.computers.size).any(me => {
-      workload.load(sample, snapshot.turns[me]?.jobs else []) > sample.computers[me].budget
+      workload.load(sample, snapshot.outcomes[me]?.jobs else []) > sample.computers[me].budget
     }))
 
     end = clash else usual.size
@@ -987,12 +999,12 @@ test "once the faults stop, no room is kept for a task that's warm, and nothing 
     var rng = random.new(seed), sample = random_spacecraft(edit rng)
     sample = with_random_warmup_costs(sample, edit rng)
     last = flight(sample, Scenario { cycles: 140, faults: random_faults(edit rng, sample) })[139]
-    turns = last.turns.filter_map(turn => turn)
-    for turn in turns {
-      plan = turn.plan else panic("seed {seed}: no plan")
-      expect turn.plan == turns[0].plan
-      expect turn.jobs.all(job => job.activity is :working(_) | :standing_by)
-      expect turn.jobs.all(job => not planner.has_stalled(plan.survivors(), job.seat.task))
+    outcomes = last.outcomes.filter_map(outcome => outcome)
+    for outcome in outcomes {
+      plan = outcome.plan else panic("seed {seed}: no plan")
+      expect outcome.plan == outcomes[0].plan
+      expect outcome.jobs.all(job => job.activity is :working(_) | :standing_by)
+      expect outcome.jobs.all(job => not planner.has_stalled(plan.survivors(), job.seat.task))
     }
   }
 }
@@ -1016,10 +1028,10 @@ test "whatever faults last, plans stop, and every warm-up finishes or is shed fo
   var lost = 0
   for seed in positions(1000) + futile_seeds + thrice_stalled_seeds {
     (sample, late) = slow_starter_at_rest(seed)
-    turns = late.flat_map(snapshot => snapshot.turns.filter_map(turn => turn))
-    if turns.is_empty() { continue }
-    expect (seed, turns.count(turn => turn.announced is not none)) == (seed, 0)
-    expect (seed, turns.count(turn => turn.jobs.any(job => job.activity == :warming_up)))
+    outcomes = late.flat_map(snapshot => snapshot.outcomes.filter_map(outcome => outcome))
+    if outcomes.is_empty() { continue }
+    expect (seed, outcomes.count(outcome => outcome.announced is not none)) == (seed, 0)
+    expect (seed, outcomes.count(outcome => outcome.jobs.any(job => job.activity == :warming_up)))
       == (seed, 0)
     expect (seed, needless_room(merged(late))) == (seed, [])
     for at in positions(sample.functions.size) {
@@ -1041,7 +1053,7 @@ fn kept_out_throughout(sample: Craft, snapshots: [Snapshot]) -> List<Size> {
     due = snapshots.filter(snapshot => sample.tasks[task].cadence.is_due(snapshot.cycle))
     sample.functions[sample.tasks[task].function].is_essential
       and positions(sample.computers.size).any(me => [0, due.size - 1].all(at => {
-        jobs = due[at].turns[me]?.jobs else []
+        jobs = due[at].outcomes[me]?.jobs else []
         jobs.has(Job {
           seat: planner.Seat { task, role: :primary, computer: me },
           activity: :crowded_out,
@@ -1064,7 +1076,7 @@ fn load_above(sample: Craft, jobs: [Job], task: Size) -> Int {
 // The other computers that had room all along for any of the task's runs, beside their essential
 // tasks.
 fn able_to_take(take sample: Craft, frame: Snapshot, task: Size) -> List<Size> {
-  for job in frame.turns.flat_map(turn => turn?.jobs else []) {
+  for job in frame.outcomes.flat_map(outcome => outcome?.jobs else []) {
     if job.seat.role == :primary and job.activity is not :working(_) {
       sample = at_its_costliest(sample, job.seat.task)
     }
@@ -1088,7 +1100,7 @@ test "an essential task that a warm-up crowds out moves within silence + notice 
     snapshots = flight(sample, Scenario { cycles: 80, faults: random_cold_start(edit rng, sample) })
     limit = sample.timing.silence + sample.timing.notice + 6
     for first in 10..80 - limit {
-      jobs = snapshots[first].turns.flat_map(turn => turn?.jobs else [])
+      jobs = snapshots[first].outcomes.flat_map(outcome => outcome?.jobs else [])
       if jobs.all(job => job.activity != :crowded_out) { continue }
       spell = snapshots[first..=first + limit]
       for task in kept_out_throughout(sample, spell) {

@@ -27,7 +27,7 @@ fn reset() -> Scenario { Scenario { cycles: 100, faults: [fault(:down(0), 10, 1)
 // The cycles in which plans are announced.
 fn announcements(sample: Craft) -> List<Int> {
   flight(sample, reset())
-    .filter(snapshot => snapshot.turns.any(turn => turn?.announced is not none))
+    .filter(snapshot => snapshot.outcomes.any(outcome => outcome?.announced is not none))
     .map(snapshot => snapshot.cycle)
 }
 
@@ -185,7 +185,9 @@ test "a task that keeps stalling takes no more room than its cost once it's warm
   sample = restalling_trio()
   snapshots = flight(sample, one_way_reset())
   expect obstacles(sample, snapshots, each(0, 2))[100..].all(found => found is none)
-  expect snapshots[100..].all(snapshot => snapshot.turns.all(turn => turn?.announced is none))
+  expect snapshots[100..].all(
+    snapshot => snapshot.outcomes.all(outcome => outcome?.announced is none)
+  )
 }
 
 test "what's shed because such a task stays where it warmed up is explained by that" {
@@ -204,7 +206,7 @@ test "tasks that keep stalling take turns too, unless staying put leaves no room
   sample.tasks[0].warmup_cost = warmup_cost
   sample.tasks.insert(1, craft.Task { ..copy sample.tasks[0], name: "steer" })
   expect flight(sample, one_way_reset())[200..]
-    .all(snapshot => snapshot.turns.all(turn => turn?.announced is none))
+    .all(snapshot => snapshot.outcomes.all(outcome => outcome?.announced is none))
   expect ends_up_served(sample, one_way_reset(), 0) == is_served
   expect ends_up_served(sample, one_way_reset(), 2)
 }
@@ -227,7 +229,9 @@ test "plans stop bringing back the warm-up that costs a task its state each time
   troubles: List<scenario.Trouble> = each([:miss(1, 2)], [:miss(1, 2), :miss(none, 1)])
   faults = troubles.map(trouble => fault(trouble, 5)) + [fault(:down(2), 10, 1)]
   snapshots = flight(sample, Scenario { cycles: 400, faults })
-  expect snapshots[300..].all(snapshot => snapshot.turns.all(turn => turn?.announced is none))
+  expect snapshots[300..].all(
+    snapshot => snapshot.outcomes.all(outcome => outcome?.announced is none)
+  )
   expect obstacles(sample, snapshots, each(0, 1))[300..].all(found => found is none)
   expect report.run(sample, Scenario { cycles: 400, faults }).contains(
     "estimate has to stay on b, so that its warm-up can't crowd out a task that keeps stalling"
@@ -238,7 +242,7 @@ test "a task settles however many plans are on their way, and whenever its old s
   var sample = restalling_trio()
   sample.timing = craft.Timing { silence: 1, notice: 8, expiry: craft.SomeCycles(each(1..20)) }
   late = flight(sample, one_way_reset())[200..]
-  expect late.all(snapshot => snapshot.turns.all(turn => turn?.announced is none))
+  expect late.all(snapshot => snapshot.outcomes.all(outcome => outcome?.announced is none))
   expect [Size(0), 2].all(at => obstacles(sample, late, at).all(found => found is none))
 }
 
@@ -258,7 +262,7 @@ test "plans stop even if each turn undoes the one before" {
     `)
   faults = one_way_reset().faults + [fault(:miss(1, 2), 5), fault(:down(2), 10, 1)]
   late = flight(sample, Scenario { cycles: 300, faults })[200..]
-  expect late.all(snapshot => snapshot.turns.all(turn => turn?.announced is none))
+  expect late.all(snapshot => snapshot.outcomes.all(outcome => outcome?.announced is none))
   expect obstacles(sample, late, 0).all(found => found is none)
   expect obstacles(sample, late, 1).all(found => found == :shed)
 }
@@ -282,7 +286,7 @@ test "a warm task gives up its turn, however often it has been crowded out" {
     `)
   faults = one_way_reset().faults + [fault(:miss(1, 2), 5)]
   late = flight(sample, Scenario { cycles: 400, faults })[300..]
-  expect late.all(snapshot => snapshot.turns.all(turn => turn?.announced is none))
+  expect late.all(snapshot => snapshot.outcomes.all(outcome => outcome?.announced is none))
   expect obstacles(sample, late, 0).all(found => found == :shed)
 }
 

@@ -65,13 +65,13 @@ fn describe(craft: Craft, trouble: Trouble, is_over: Bool) -> Text {
 
 fn Timeline.reset_loops(edit self, craft: Craft, snapshot: Snapshot) -> List<Text> {
   var texts = List<Text>()
-  for me, maybe_turn in snapshot.turns {
-    turn = maybe_turn else continue
-    if turn.announced is some(plan) {
+  for me, maybe_outcome in snapshot.outcomes {
+    outcome = maybe_outcome else continue
+    if outcome.announced is some(plan) {
       @given_up.retain(other => other == me or not plan.includes(other))
     }
 
-    for other in turn.frame.status.given_up {
+    for other in outcome.frame.status.given_up {
       if @given_up.has(other) { continue }
       @given_up.add(other)
       texts.push(
@@ -84,7 +84,7 @@ fn Timeline.reset_loops(edit self, craft: Craft, snapshot: Snapshot) -> List<Tex
 }
 
 fn announcements(craft: Craft, plans: Archive, snapshot: Snapshot) -> List<Text> {
-  snapshot.turns.filter_map(turn => turn?.announced).map(plan => {
+  snapshot.outcomes.filter_map(outcome => outcome?.announced).map(plan => {
     author = craft.computers[plan.id.author].name
     number = plans.number_of(plan.id)
     "{author} announces plan {number} for cycle {plan.id.start}, {archive.premises(craft, plan)}"
@@ -92,7 +92,7 @@ fn announcements(craft: Craft, plans: Archive, snapshot: Snapshot) -> List<Text>
 }
 
 fn Timeline.switches(edit self, craft: Craft, plans: Archive, snapshot: Snapshot) -> List<Text> {
-  before = replace(edit @followed, snapshot.turns.map(turn => turn?.plan?.id))
+  before = replace(edit @followed, snapshot.outcomes.map(outcome => outcome?.plan?.id))
   var switched = Map<PlanId, List<Size>>()
   for computer, followed in @followed {
     if followed is some(id) and before[computer] != id {

@@ -111,14 +111,14 @@ pub fn ration(
     }
   }
 
-  for turn, at in order {
+  for step, at in order {
     invariant jobs.size == wanted.size and jobs.sum(job => charge(craft, job)) <= budget
     invariant every other, job in jobs {
       job.seat == wanted[other].seat
-        and (job.activity == :crowded_out or (job == wanted[other] and order[..turn].has(other)))
+        and (job.activity == :crowded_out or (job == wanted[other] and order[..step].has(other)))
     }
 
-    invariant every done in order[..turn] {
+    invariant every done in order[..step] {
       if jobs[done].activity == :crowded_out {
         load_down_to(wanted[done].seat, craft, jobs) + charge(craft, wanted[done]) > budget
       }

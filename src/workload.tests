@@ -7,7 +7,7 @@ fn reset() -> Scenario { Scenario { cycles: 20, faults: [fault(:down(0), 2, 1)] 
 
 // The loads from cycle 11, when the lone computer has a plan again.
 fn loads(sample: Craft) -> List<Int> {
-  flight(sample, reset())[11..].map(snapshot => load(sample, snapshot.turns[0]?.jobs else []))
+  flight(sample, reset())[11..].map(snapshot => load(sample, snapshot.outcomes[0]?.jobs else []))
 }
 
 test "warm-up runs may cost less than others, or just fill the budget" {
@@ -49,7 +49,9 @@ test "a task that moves partway through its warm-up pays for just the runs that 
   // b makes two of the runs. c stands by for `steer` throughout, at a cost of 1.
   faults = [fault(:down(1), 2, 1), fault(:cut(1, 1), 5)]
   snapshots = flight(sample, Scenario { cycles: 15, faults })
-  expect [1, 2].map(me => snapshots.map(snapshot => load(sample, snapshot.turns[me]?.jobs else [])))
+  expect [1, 2].map(
+    me => snapshots.map(snapshot => load(sample, snapshot.outcomes[me]?.jobs else []))
+  )
     == [
       [5, 5, 0, 8, 8, 0, 0, 0, 0, 0, 0, 0, 0, 0, 0],
       [1, 1, 1, 1, 1, 1, 1, 1, 1, 1, 9, 9, 9, 6, 6],
@@ -61,7 +63,7 @@ test "a copy that's waiting for its state is charged its usual cost" {
   sample.tasks[1].warmup_cost = 8
   faults = [fault(:down(1), 2, 1), fault(:miss(2, 1), 3, 1)]
   expect flight(sample, Scenario { cycles: 7, faults })[3..]
-      .map(snapshot => load(sample, snapshot.turns[1]?.jobs else []))
+      .map(snapshot => load(sample, snapshot.outcomes[1]?.jobs else []))
     == [5, 8, 8, 5]
 }
 
@@ -83,7 +85,7 @@ fn outage(sample: Craft) -> (Int, Int) {
   snapshots = flight(sample, Scenario { cycles: 100, faults: [fault(:down(0), 10, 1)] })
   (
     obstacles(sample, snapshots, 1).count(found => found is some(:crowded_out(_, _))),
-    snapshots.count(snapshot => snapshot.turns.any(turn => turn?.announced is not none)),
+    snapshots.count(snapshot => snapshot.outcomes.any(outcome => outcome?.announced is not none)),
   )
 }
 
@@ -130,7 +132,9 @@ test "whichever messages are lost, a computer with room takes over a task that's
   faults = lost.map(((from, to)) => fault(:miss(from, to), 1)) + [fault(:down(0), 30, 1)]
   snapshots = flight(sample, Scenario { cycles: 120, faults })
   expect obstacles(sample, snapshots, 1)[70..].all(found => found is none)
-  expect snapshots[70..].all(snapshot => snapshot.turns.all(turn => turn?.announced is none))
+  expect snapshots[70..].all(
+    snapshot => snapshot.outcomes.all(outcome => outcome?.announced is none)
+  )
 }
 
 test "a computer that returns is asked to take the task as soon as it's planned for" {
