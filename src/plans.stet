@@ -23,8 +23,9 @@ pub data Plan {
   id: PlanId,
   arrangement: Arrangement,
 
-  // A stopgap restores a lost function, and leaves the groups as they are. It's followed like any
-  // other plan, but leaders take no notice of it, or they'd answer it with plans of their own.
+  // A stopgap is made by a computer that steps in, for a lost function or for a warm-up that's
+  // stuck, and leaves the groups as they are. It's followed like any other plan, but leaders take
+  // no notice of it, or they'd answer it with plans of their own.
   is_stopgap: Bool = false,
 }
 

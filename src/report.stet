@@ -88,8 +88,14 @@ fn Log.interruption_table(self, craft: Craft) -> List<Text> {
   var rows = List<List<Text>>()
   for at, function in craft.functions {
     for each in @interruptions[at] {
-      phases = each.phases.map(phase => "{phase.obstacle.label(craft)} ({phase.cycles})")
-      rows.push([function.name, "{each.first}-{each.last}", "{each.cycles()}", phases.join(", ")])
+      stretches =
+        each.stretches.map(stretch => "{stretch.obstacle.label(craft)} ({stretch.cycles})")
+      rows.push([
+        function.name,
+        "{each.first}-{each.last}",
+        "{each.cycles()}",
+        stretches.join(", "),
+      ])
     }
   }
 

@@ -137,7 +137,7 @@ fn Rescue.able_team(
   // Where the search gave up for this team, or for its leader's, room alone is no reason to retry.
   was_tried = is_follower(roster, own) or own.newest_plan()?.survivors() == team
   if lost.any(
-    function => has_room(craft, own, roster.group, function)
+    function => could_take_on(craft, own, roster.group, function)
       and not (was_tried and is_undecided(own, function))
   ) {
     return team
@@ -163,7 +163,7 @@ fn Rescue.would_drop_earlier(self, craft: Craft, own: Status, function: Size) ->
 
 // The computer could run all of the function beside its essential tasks, allowing for the warm-ups
 // that have stalled in its group or its plan. The function's own may take turns.
-fn has_room(craft: Craft, own: Status, group: [Survivor], function: Size) -> Bool {
+fn could_take_on(craft: Craft, own: Status, group: [Survivor], function: Size) -> Bool {
   var tasks = Set.of(coverage.taken_on(craft, own))
   tasks.retain(task => craft.functions[craft.tasks[task].function].is_essential)
   tasks.extend(craft.tasks_of(function))

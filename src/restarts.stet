@@ -3,13 +3,14 @@
 import ./craft { Craft }
 import ./planner { Survivor }
 
-// Restarts of one computer, each of which came before it had stayed up after the last.
+// Restarts of one computer, each less than a probation after the one before.
 pub data Streak { computer: Size, latest: Int, count: Int = 1 }
 
 const too_many = 3
 
 pub type Restarts {
-  probation: Int,  // how many cycles a computer has to stay up for its streak to end
+  // A streak ends this many cycles after its latest restart, even if the computer is down by then.
+  probation: Int,
   pub readonly streaks: List<Streak> = [],
 
   // Who can be spared from this group. Planning is too slow to repeat in every cycle.

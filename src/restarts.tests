@@ -19,7 +19,7 @@ fn plans_made(sample: Craft, faults: [Fault]) -> List<Text> {
   })
 }
 
-test "the third restart gives a computer up, and staying up for 38 cycles brings it back" {
+test "the third restart gives a computer up, and 38 cycles without another bring it back" {
   expect plans_made(satellite(), resets(obc_a, 10, 4, 3))
     == ["21: obc-b, payload", "58: obc-a, obc-b, payload"]
 }

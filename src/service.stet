@@ -19,10 +19,10 @@ pub type Obstacle =
   | crowded_out(task: Size, computer: Size)
 
 // Consecutive cycles with the same obstacle.
-pub data Phase { obstacle: Obstacle, cycles: Int }
+pub data Stretch { obstacle: Obstacle, cycles: Int }
 
 // Consecutive cycles in which a function wasn't served.
-pub data Interruption { first: Int, last: Int, phases: List<Phase> }
+pub data Interruption { first: Int, last: Int, stretches: List<Stretch> }
 
 pub fn Interruption.cycles(self) -> Int { @last - @first + 1 }
 
@@ -133,16 +133,16 @@ fn prevailing_plan(snapshot: Snapshot) -> Frozen<Plan>? {
 // Adds a cycle in which the function wasn't served.
 pub fn record(edit interruptions: List<Interruption>, cycle: Int, obstacle: Obstacle) {
   if interruptions.last()?.last != cycle - 1 {
-    interruptions.push(Interruption { first: cycle, last: cycle, phases: [] })
+    interruptions.push(Interruption { first: cycle, last: cycle, stretches: [] })
   }
 
   edit latest = interruptions[interruptions.size - 1]
   latest.last = cycle
-  edit phases = latest.phases
-  if phases.last()?.obstacle == obstacle {
-    phases[phases.size - 1].cycles += 1
+  edit stretches = latest.stretches
+  if stretches.last()?.obstacle == obstacle {
+    stretches[stretches.size - 1].cycles += 1
   } else {
-    phases.push(Phase { obstacle, cycles: 1 })
+    stretches.push(Stretch { obstacle, cycles: 1 })
   }
 }
 

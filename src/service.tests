@@ -10,7 +10,7 @@ import ./samples {
 }
 import ./scenario { Fault, Percent, Scenario }
 
-// Each interruption's first cycle and its phases, in a flight.
+// Each interruption's first cycle and its stretches, in a flight.
 fn interruptions_of(
   sample: Craft,
   function: Size,
@@ -23,8 +23,8 @@ fn interruptions_of(
   }
 
   interruptions.map(each => {
-    phases = each.phases.map(phase => "{phase.obstacle.label(sample)} {phase.cycles}")
-    "{each.first}: {phases.join(", ")}"
+    stretches = each.stretches.map(stretch => "{stretch.obstacle.label(sample)} {stretch.cycles}")
+    "{each.first}: {stretches.join(", ")}"
   })
 }
 

@@ -7,10 +7,10 @@ import ./planner { Arrangement, Terms, Tie, Want }
 
 pub type Reason =
   | no_computers
-  | out_of_reach(task: Size)         // no survivor reaches all of the task's devices
-  | too_few_hosts(task: Size)        // each copy needs a computer of its own
-  | too_large                        // it wouldn't fit even with nothing else running
-  | crowded_out(rivals: List<Want>)  // it can't fit beside these, and none of them could be let off
+  | out_of_reach(task: Size)       // no survivor reaches all of the task's devices
+  | too_few_hosts(task: Size)      // each copy needs a computer of its own
+  | too_large                      // it wouldn't fit even with nothing else running
+  | outranked(rivals: List<Want>)  // it can't fit beside these, and none of them could be let off
 
 // Returns a line for each want that the arrangement sheds. Each may take dozens of searches.
 pub fn explain(craft: Craft, arrangement: Arrangement) -> List<Text> {
@@ -50,7 +50,7 @@ fn reason(craft: Craft, arrangement: Arrangement, want: Want) -> Reason {
     if planner.fit(craft, terms, copy needed + others) == :impossible { rivals = others }
   }
 
-  :crowded_out(rivals)
+  :outranked(rivals)
 }
 
 // A standby is only run with its function and its task's earlier standbys.
@@ -74,7 +74,7 @@ fn describe(craft: Craft, terms: Terms, want: Want, why: Reason) -> Text {
       "each copy needs its own computer, and only {craft.computer_names(hosts)} can run the task"
     }
     :too_large => "{subject} doesn't fit even alone ({shortage(craft, terms, needed)}){ties(craft, terms, needed)}"
-    :crowded_out(rivals) => {
+    :outranked(rivals) => {
       names = rivals.map(rival => rival.label(craft)).join(", ")
       wants = needed + rivals
       "{subject} doesn't fit beside higher-ranked {names} ({shortage(craft, terms, wants)}){ties(craft, terms, wants)}"
@@ -89,11 +89,11 @@ fn shortage(craft: Craft, terms: Terms, wants: [Want]) -> Text {
   hosts = Set.of(pieces.flat_map(piece => piece.hosts)).keys().sorted()
   cost = peak_load(packing.demands(pieces))
   budget = hosts.sum(host => Int(craft.computers[host].budget))
-  stalled = pieces
+  warming = pieces
     .filter(piece => not piece.is_standby and terms.warming.has(piece.task))
     .map(piece => craft.tasks[piece.task].name)
-  warming = if stalled.is_empty() { "" } else { " with {stalled.join(" and ")} warming up" }
-  totals = "cost {cost}{warming}, budget {budget} on {craft.computer_names(hosts)}"
+  proviso = if warming.is_empty() { "" } else { " with {warming.join(" and ")} warming up" }
+  totals = "cost {cost}{proviso}, budget {budget} on {craft.computer_names(hosts)}"
   if cost > budget { totals } else { "{totals}, but no division among them works" }
 }
 

@@ -54,14 +54,14 @@ test "a standby with no computer of its own is explained, however much else ther
 }
 
 test "the rivals that are named are kept, are enough to keep it out, and are all to blame" {
-  var rng = random.new(2), crowded_count = 0
+  var rng = random.new(2), outranked_count = 0
   for _ in 0..500 {
     sample = random_craft(edit rng, 3, 7)
     survivors = planner.survivors_without(sample, [])
     arrangement = planner.arrange(sample, survivors)
     for want in arrangement.shed.map(shed => shed.want) {
-      :crowded_out(rivals) = reason(sample, arrangement, want) else continue
-      crowded_count += 1
+      :outranked(rivals) = reason(sample, arrangement, want) else continue
+      outranked_count += 1
       needed = with_prerequisites(sample, want)
       expect not rivals.is_empty()
         and planner.fit(sample, arrangement.terms, needed + rivals) == :impossible
@@ -74,7 +74,7 @@ test "the rivals that are named are kept, are enough to keep it out, and are all
     }
   }
 
-  expect crowded_count > 200
+  expect outranked_count > 200
 }
 
 test "only higher-ranked work is blamed, and never on the word of a search that gave up" {
@@ -89,7 +89,7 @@ test "only higher-ranked work is blamed, and never on the word of a search that 
     ranking = planner.ranking(sample)
     for shed in arrangement.shed.filter(each => each.cause == :no_room) {
       rivals = match reason(sample, arrangement, shed.want) {
-        :crowded_out(some_rivals) => some_rivals
+        :outranked(some_rivals) => some_rivals
         else => List<Want>()
       }
 

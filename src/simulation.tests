@@ -293,7 +293,7 @@ test "whatever faults last, new plans stop coming" {
     sample = random_spacecraft(edit rng, max_computers: 7)
     faults = random_lasting_faults(edit rng, sample)
 
-    // A computer that has reset more than twice is taken back only once it has stayed up.
+    // A computer that has reset more than twice is taken back only after a probation.
     restarts = faults.filter(each => each.trouble is :down(_) and each.cycles is not none)
     has_loop = restarts.any(one => restarts.count(other => other.trouble == one.trouble) > 2)
     longest_warmup = sample.tasks.map(task => Int(task.warmup)).max() else 0
