@@ -3,6 +3,7 @@ import random
 import ./cadence { Cadence }
 import ./craft { Craft, Cycles, Function, Load, SomeCycles, Timing, positions }
 import ./node
+import ./plans { Plan }
 import ./samples { random_craft }
 import ./scenario { Fault, Scenario, Trouble }
 import ./service { Obstacle, Verdicts }
@@ -30,13 +31,41 @@ pub fn obstacles(sample: Craft, snapshots: [Snapshot], function: Size) -> List<O
   })
 }
 
+// Each plan that's announced, with the cycle in which it is.
+pub fn plans_announced(snapshots: [Snapshot]) -> List<(Int, Frozen<Plan>)> {
+  snapshots.flat_map(snapshot => {
+    snapshot.outcomes.filter_map(outcome => outcome?.announced).map(plan => (snapshot.cycle, plan))
+  })
+}
+
+// The cycle and the author of each of those.
+pub fn announcements(snapshots: [Snapshot]) -> List<(Int, Size)> {
+  plans_announced(snapshots).map(((cycle, plan)) => (cycle, plan.id.author))
+}
+
+// Just the author of each.
+pub fn authors(snapshots: [Snapshot]) -> List<Size> {
+  announcements(snapshots).map(((_, author)) => author)
+}
+
 pub fn fault(trouble: Trouble, at: Cycles, cycles: SomeCycles? = none) -> Fault {
   Fault { trouble, at, cycles }
+}
+
+// A flight whose only fault is a reset that lasts for one cycle.
+pub fn one_reset(computer: Size, cycles: SomeCycles, at: Cycles = 10) -> Scenario {
+  Scenario { cycles, faults: [fault(:down(computer), at, 1)] }
 }
 
 // Resets that each last for one cycle.
 pub fn resets(computer: Size, first: Int, period: Int, count: Size) -> List<Fault> {
   List.filled_by(count, number => fault(:down(computer), Cycles(first + number * period), 1))
+}
+
+// The computer stops, or loses its link to one device. The listed seeds in other tests rely on
+// these draws, and on their order.
+pub fn random_loss(edit rng: random.Rng, sample: Craft, victim: Size) -> Trouble {
+  [Trouble.down(victim), :cut(victim, Size(rng.below(sample.devices.size)))][rng.below(2)]
 }
 
 // Faults that begin in the first 40 cycles. Missed messages and resets are over by cycle 55.

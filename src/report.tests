@@ -1,4 +1,4 @@
-import ./flights { fault }
+import ./flights { fault, one_reset }
 import ./samples {
   pair_and_bystander, parse, steering_pair, trio, with_costly_turns, with_long_warmup,
   with_two_warmups, with_understudy,
@@ -675,7 +675,7 @@ test "the highest load counts warm-up runs, and only those that are made" {
         {"name": "capture", "cost": 30, "devices": ["camera"], "warmup": 2, "warmup_cost": 55}]}],
     "shed_order": ["imaging"]}
     `)
-  expect run(sample, Scenario { cycles: 30, faults: [fault(:down(0), 10, 1)] }) == """
+  expect run(sample, one_reset(0, 30)) == """
     Functions
       function  kind       served  interruptions  longest  at the end
       attitude  essential  26/30   1              4        served
@@ -854,14 +854,10 @@ test "warm-up runs that take turns are charged in their own cycles" {
     """
 }
 
-fn reset_of(computer: Size, cycles: craft.SomeCycles) -> Scenario {
-  Scenario { cycles, faults: [fault(:down(computer), 10, 1)] }
-}
-
 test "a task that no other computer could run waits for the warm-up that crowds it out" {
   var sample = with_long_warmup()
   sample.tasks[1].devices = [1]
-  expect run(sample, reset_of(0, 1000)) == """
+  expect run(sample, one_reset(0, 1000)) == """
     Functions
       function  kind       served     interruptions  longest  at the end
       attitude  essential  499/1000   1              501      served
@@ -896,7 +892,7 @@ test "a task that no other computer could run waits for the warm-up that crowds 
 test "so does any task, if the warm-up is over within `notice` cycles" {
   var sample = with_long_warmup()
   sample.tasks[0].warmup = 2
-  expect run(sample, reset_of(0, 1000)) == """
+  expect run(sample, one_reset(0, 1000)) == """
     Functions
       function  kind       served     interruptions  longest  at the end
       attitude  essential  997/1000   1              3        served
@@ -931,7 +927,7 @@ test "so does any task, if the warm-up is over within `notice` cycles" {
 test "a long warm-up that just fills the budget prompts no plan" {
   var sample = with_long_warmup()
   sample.tasks[0].warmup_cost = 80
-  expect run(sample, reset_of(0, 1000)) == """
+  expect run(sample, one_reset(0, 1000)) == """
     Functions
       function  kind       served     interruptions  longest  at the end
       attitude  essential  499/1000   1              501      served
@@ -964,7 +960,7 @@ test "a long warm-up that just fills the budget prompts no plan" {
 }
 
 test "after a short reset, a function's tasks warm up in turn with no plan" {
-  expect run(with_two_warmups(), reset_of(1, 500)) == """
+  expect run(with_two_warmups(), one_reset(1, 500)) == """
     Functions
       function  kind       served   interruptions  longest  at the end
       power     essential  500/500  0              0        served

@@ -1,6 +1,6 @@
 import ./cadence { Cadence }
 import ./craft { Computer, Cycles, SomeCycles }
-import ./flights { fault, flight, obstacle, obstacles }
+import ./flights { announcements, fault, flight, obstacle, obstacles }
 import ./report
 import ./samples { parse, with_understudy }
 import ./scenario { Fault, Scenario }
@@ -16,15 +16,6 @@ const radio: Size = 1
 // From cycle 10, b leads a and c, and d is in touch with c alone.
 fn behind_a_follower() -> List<Fault> {
   [fault(:miss(d, a), 10), fault(:miss(d, b), 10), fault(:miss(c, a), 10)]
-}
-
-// The cycle and the author of each plan that's announced.
-fn announcements(snapshots: [Snapshot]) -> List<(Int, Size)> {
-  snapshots.flat_map(snapshot => {
-    snapshot.outcomes
-      .filter_map(outcome => outcome?.announced)
-      .map(plan => (snapshot.cycle, plan.id.author))
-  })
 }
 
 fn cycles_lost(sample: Craft, snapshots: [Snapshot]) -> List<Int> {

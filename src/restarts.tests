@@ -1,7 +1,9 @@
 import random
 import ./cadence { Cadence }
 import ./craft { Cycles, SomeCycles, positions }
-import ./flights { fault, flight, obstacle, random_lasting_faults, random_spacecraft, resets }
+import ./flights {
+  fault, flight, obstacle, plans_announced, random_lasting_faults, random_spacecraft, resets,
+}
 import ./report
 import ./samples { satellite, steering_pair, trio, with_understudy }
 import ./scenario { Fault, Percent, Scenario }
@@ -11,38 +13,37 @@ const obc_b: Size = 1
 const payload: Size = 2
 
 // The cycle in which each plan is announced, and the computers that it's for.
-fn plans_made(sample: Craft, faults: [Fault]) -> List<Text> {
-  flight(sample, Scenario { cycles: 200, faults }).flat_map(snapshot => {
-    snapshot.outcomes.filter_map(outcome => outcome?.announced).map(plan => {
-      "{snapshot.cycle}: {sample.computer_names(plan.survivors().map(each => each.computer))}"
-    })
+fn groups_planned_for(sample: Craft, faults: [Fault]) -> List<Text> {
+  plans_announced(flight(sample, Scenario { cycles: 200, faults })).map(((cycle, plan)) => {
+    "{cycle}: {sample.computer_names(plan.survivors().map(each => each.computer))}"
   })
 }
 
 test "the third restart gives a computer up, and 38 cycles without another bring it back" {
-  expect plans_made(satellite(), resets(obc_a, 10, 4, 3))
+  expect groups_planned_for(satellite(), resets(obc_a, 10, 4, 3))
     == ["21: obc-b, payload", "58: obc-a, obc-b, payload"]
 }
 
 test "a probation allows for the warm-up that takes the most cycles" {
   var sample = satellite()
   sample.tasks[3].cadence = Cadence { period: 10, phase: 9 }  // 3 runs, to estimate's 8
-  expect plans_made(sample, resets(obc_a, 10, 4, 3))
+  expect groups_planned_for(sample, resets(obc_a, 10, 4, 3))
     == ["21: obc-b, payload", "80: obc-a, obc-b, payload"]
 }
 
 test "restarts only add up if they're fewer than 38 cycles apart" {
-  expect plans_made(satellite(), resets(obc_a, 10, 37, 6)) == ["87: obc-b, payload"]
-  expect plans_made(satellite(), resets(obc_a, 10, 38, 6)) == []
+  expect groups_planned_for(satellite(), resets(obc_a, 10, 37, 6)) == ["87: obc-b, payload"]
+  expect groups_planned_for(satellite(), resets(obc_a, 10, 38, 6)) == []
 }
 
 test "a computer stays given up through a reset of each of the others" {
   others = [fault(:down(obc_b), 50, 1), fault(:down(payload), 70, 1)]
-  expect plans_made(satellite(), resets(obc_a, 10, 4, 48) + others) == ["21: obc-b, payload"]
+  expect groups_planned_for(satellite(), resets(obc_a, 10, 4, 48) + others)
+    == ["21: obc-b, payload"]
 }
 
 test "a computer is taken back as soon as an essential function needs it" {
-  expect plans_made(satellite(), resets(obc_a, 10, 4, 48) + [fault(:down(obc_b), 100)])
+  expect groups_planned_for(satellite(), resets(obc_a, 10, 4, 48) + [fault(:down(obc_b), 100)])
     == ["21: obc-b, payload", "104: obc-a, payload"]
 }
 
@@ -51,22 +52,22 @@ test "a computer is given up if the others can fit its essential work cycle by c
   sample.computers[obc_b].budget = 50  // enough for estimate, and for one of steer and uplink
   sample.tasks[2].cadence = Cadence { period: 2 }
   sample.tasks[3].cadence = Cadence { period: 2 }
-  expect plans_made(sample, resets(obc_a, 10, 4, 48)) == []
+  expect groups_planned_for(sample, resets(obc_a, 10, 4, 48)) == []
   sample.tasks[3].cadence = Cadence { period: 2, phase: 1 }
-  expect plans_made(sample, resets(obc_a, 10, 4, 48)) == ["21: obc-b, payload"]
+  expect groups_planned_for(sample, resets(obc_a, 10, 4, 48)) == ["21: obc-b, payload"]
 }
 
 test "of two that keep resetting, both stay if an essential function needs either" {
-  expect plans_made(satellite(), resets(obc_a, 10, 4, 48) + resets(obc_b, 12, 4, 47))
+  expect groups_planned_for(satellite(), resets(obc_a, 10, 4, 48) + resets(obc_b, 12, 4, 47))
     == ["21: obc-b, payload", "23: obc-a, obc-b, payload"]
-  expect plans_made(satellite(), resets(obc_a, 10, 4, 48) + resets(payload, 12, 4, 47))
+  expect groups_planned_for(satellite(), resets(obc_a, 10, 4, 48) + resets(payload, 12, 4, 47))
     == ["21: obc-b, payload", "23: obc-b"]
 }
 
 test "if every computer keeps resetting, none is given up, even with nothing essential to run" {
   var sample = trio()
   sample.functions[0].is_essential = false
-  expect plans_made(sample, positions(3).flat_map(me => resets(me, 10 + me, 9, 20))) == []
+  expect groups_planned_for(sample, positions(3).flat_map(me => resets(me, 10 + me, 9, 20))) == []
 }
 
 test "no function is left to a computer that keeps resetting" {

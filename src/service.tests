@@ -2,8 +2,8 @@ import random
 import ./cadence { Cadence }
 import ./craft { Computer, SomeCycles }
 import ./flights {
-  fault, flight, obstacle, obstacles, random_faults, random_lasting_faults, random_spacecraft,
-  resets,
+  announcements, fault, flight, obstacle, obstacles, random_faults, random_lasting_faults,
+  random_spacecraft, resets,
 }
 import ./samples {
   pair_and_bystander, parse, quartet, satellite, satellite_with_spare, trio, with_understudy,
@@ -149,8 +149,9 @@ test "a computer that's left out gives up its optional work for a lost essential
   for snapshot in snapshots[62..] {
     expect obstacle(sample, snapshot, command) is none
     expect obstacle(sample, snapshot, imaging) == :shed
-    expect snapshot.outcomes.all(outcome => outcome?.announced is none)
   }
+
+  expect announcements(snapshots[62..]) == []
 }
 
 test "a group that the others don't hear takes over as a lone computer does" {

@@ -1,11 +1,10 @@
 import ./cadence { Cadence }
 import ./flights {
-  fault, flight, obstacle, obstacles, random_cold_start, random_crowded_spacecraft, random_faults,
-  random_faults_and_reset, random_lasting_faults, random_slow_starter, random_spacecraft,
-  random_split, resets,
+  announcements, authors, fault, flight, obstacle, obstacles, plans_announced, random_cold_start,
+  random_crowded_spacecraft, random_faults, random_faults_and_reset, random_lasting_faults,
+  random_loss, random_slow_starter, random_spacecraft, random_split, resets,
 }
 import ./handover { State }
-import ./planner
 import ./samples {
   quartet, satellite, satellite_with_spare, trio, with_random_periods, with_random_warmup_costs,
 }
@@ -27,8 +26,9 @@ const wheel: Size = 0
 const camera: Size = 1
 
 test "with no faults, the first plan stays" {
-  expect flight(trio(), Scenario { cycles: 30 })
-    .all(snapshot => snapshot.outcomes.all(outcome => outcome is some(up) and up.announced is none))
+  snapshots = flight(trio(), Scenario { cycles: 30 })
+  expect snapshots.all(snapshot => snapshot.outcomes.all(outcome => outcome is not none))
+  expect announcements(snapshots) == []
 }
 
 test "a standby takes over with no warm-up, and a task with no standby needs one" {
@@ -140,16 +140,13 @@ test "on a dead bus every computer runs the essential task, and the device obeys
 test "an unheard computer makes no plan for an essential function that it couldn't run" {
   // Nobody hears payload, and then the only two computers that reach the wheels lose them.
   faults = [fault(:miss(2, none), 10), fault(:cut(0, wheel), 30), fault(:cut(1, wheel), 30)]
-  expect flight(satellite(), Scenario { cycles: 60, faults })
-    .all(snapshot => snapshot.outcomes[2]?.announced is none)
+  expect not authors(flight(satellite(), Scenario { cycles: 60, faults })).has(2)
 }
 
 test "two leaders that share their followers don't keep replacing each other's plans" {
   // a and b miss each other, and so do c and d.
   faults = positions(4).map(from => fault(:miss(from, Size([1, 0, 3, 2][from])), 5))
-  expect flight(quartet(), Scenario { cycles: 40, faults })
-      .flat_map(snapshot => snapshot.outcomes.filter_map(outcome => outcome?.announced?.id.author))
-    == [0, 1]
+  expect authors(flight(quartet(), Scenario { cycles: 40, faults })) == [0, 1]
 }
 
 test "computers that all give way to each other still get over a failure" {
@@ -171,8 +168,7 @@ test "a group that's never steady gets over a failure silence + 4 cycles late" {
 
 test "a loose link doesn't make a computer that was left out plan for itself" {
   faults = loose_link(1, wheel) + [fault(:miss(1, none), 5)]
-  expect flight(trio(), Scenario { cycles: 100, faults })
-    .all(snapshot => snapshot.outcomes[1]?.announced is none)
+  expect not authors(flight(trio(), Scenario { cycles: 100, faults })).has(1)
 }
 
 // A run is told from a warm-up run by the state that it left, and not by what the job calls it.
@@ -236,9 +232,7 @@ test "once the faults stop, the survivors settle on one plan and run all that fi
     if outcomes.is_empty() { continue }
     plan = outcomes[0].plan else panic("seed {seed}: no plan")
     expect outcomes.all(outcome => outcome.plan == plan)
-    expect snapshots[70..].all(
-      snapshot => snapshot.outcomes.all(outcome => outcome?.announced is none)
-    )
+    expect announcements(snapshots[70..]) == []
 
     survivors = planner.survivors_without(
       sample,
@@ -304,8 +298,7 @@ test "whatever faults last, new plans stop coming" {
     }
 
     late = flight(sample, Scenario { cycles: craft.SomeCycles(100 + wait), faults })[80 + wait..]
-      .flat_map(snapshot => snapshot.outcomes.filter_map(outcome => outcome?.announced?.id))
-    expect (seed, late) == (seed, [])
+    expect (seed, announcements(late)) == (seed, [])
   }
 }
 
@@ -432,7 +425,7 @@ test "after a bus fault and another, those functions start within silence + noti
     count = sample.computers.size
     (one, other, victim) = (Size(rng.below(count)), Size(rng.below(count)), Size(rng.below(count)))
     on_bus = [Trouble.miss(one, none), :miss(none, one), :miss(one, other)][rng.below(3)]
-    loss = [Trouble.down(victim), :cut(victim, Size(rng.below(sample.devices.size)))][rng.below(2)]
+    loss = random_loss(edit rng, sample, victim)
     faults = [on_bus, loss].map(trouble => fault(trouble, craft.Cycles(rng.below(20))))
 
     limit = max(faults[0].at, faults[1].at) + sample.timing.silence + sample.timing.notice + 6
@@ -517,8 +510,7 @@ test "whatever faults last, an essential function is served if any computer has 
     }
 
     late = flight(sample, Scenario { cycles: 120, faults })[100..]
-    has_settled = late.all(snapshot => snapshot.outcomes.all(outcome => outcome?.announced is none))
-    expect (seed, has_settled) == (seed, true)
+    expect (seed, announcements(late)) == (seed, [])
 
     last = late[19]
     for function in unserved_essentials(sample, last) {
@@ -562,9 +554,7 @@ test "with periods too, plans stop, and whatever a group or a computer has room 
     }
 
     snapshots = flight(sample, Scenario { cycles: 180, faults })
-    has_settled =
-      snapshots[150..].all(snapshot => snapshot.outcomes.all(outcome => outcome?.announced is none))
-    expect (seed, has_settled) == (seed, true)
+    expect (seed, announcements(snapshots[150..])) == (seed, [])
 
     frame = merged(snapshots[168..])
     if frame.outcomes.all(outcome => outcome is none) { continue }
@@ -594,8 +584,7 @@ test "plans stop coming however soon the search gives up" {
     var rng = random.new(seed)
     sample = Craft { ..random_crowded_spacecraft(edit rng), search_steps: 0 }
     late = flight(sample, Scenario { cycles: 120, faults: random_split(edit rng, sample) })[100..]
-      .flat_map(snapshot => snapshot.outcomes.filter_map(outcome => outcome?.announced?.id))
-    expect (seed, late) == (seed, [])
+    expect (seed, announcements(late)) == (seed, [])
   }
 }
 
@@ -607,7 +596,7 @@ test "with one computer unheard, what it restores starts within silence + notice
     sample = random_crowded_spacecraft(edit rng)
     count = sample.computers.size
     (unheard, victim) = (Size(rng.below(count)), Size(rng.below(count)))
-    loss = [Trouble.down(victim), :cut(victim, Size(rng.below(sample.devices.size)))][rng.below(2)]
+    loss = random_loss(edit rng, sample, victim)
     faults = [fault(:miss(unheard, none), 1), fault(loss, 30)]
     snapshots = flight(sample, Scenario { cycles: 60, faults })
 
@@ -630,7 +619,7 @@ test "with periods, what it restores starts in its first due cycle from then on"
     sample = with_random_periods(sample, edit rng)
     count = sample.computers.size
     (unheard, victim) = (Size(rng.below(count)), Size(rng.below(count)))
-    loss = [Trouble.down(victim), :cut(victim, Size(rng.below(sample.devices.size)))][rng.below(2)]
+    loss = random_loss(edit rng, sample, victim)
     faults = [fault(:miss(unheard, none), 1), fault(loss, 60)]
     snapshots = flight(sample, Scenario { cycles: 100, faults })
 
@@ -684,7 +673,7 @@ test "a fault that keeps coming back doesn't stop the computers from getting ove
     count = plain.computers.size + 1
     (idler, one, victim) = (Size(rng.below(count)), Size(rng.below(count)), Size(rng.below(count)))
     sample = with_idlers(plain, idler)
-    loss = [Trouble.down(victim), :cut(victim, Size(rng.below(plain.devices.size)))][rng.below(2)]
+    loss = random_loss(edit rng, plain, victim)
     var lasting: List<Trouble> = [loss]
     if rng.below(2) == 0 {
       lasting.push([Trouble.miss(one, none), :miss(none, one)][rng.below(2)])
@@ -715,7 +704,7 @@ test "a computer that keeps resetting costs no essential function that the other
     count = sample.computers.size
     (looping, victim) = (Size(rng.below(count)), Size(rng.below(count)))
     period = 2 + rng.below(8)
-    loss = [Trouble.down(victim), :cut(victim, Size(rng.below(sample.devices.size)))][rng.below(2)]
+    loss = random_loss(edit rng, sample, victim)
     cycles = if rng.below(2) == 0 { some(craft.SomeCycles(1 + rng.below(5))) } else { none }
     faults = resets(looping, rng.below(10), period, 50)
       + [fault(loss, craft.Cycles(rng.below(50)), cycles)]
@@ -734,7 +723,7 @@ test "a computer that keeps resetting costs no essential function that the other
       if not can_spare { continue }
       unserved = kept.filter(task => service.effective_run(sample, snapshot, task) is none)
       expect (seed, unserved) == (seed, [])
-      expect (seed, snapshot.outcomes.count(outcome => outcome?.announced is not none)) == (seed, 0)
+      expect (seed, announcements([snapshot])) == (seed, [])
     }
   }
 
@@ -937,8 +926,7 @@ test "with costly warm-ups too, plans stop, and whatever a computer has room for
     }
 
     snapshots = flight(sample, Scenario { cycles: 300, faults })
-    announced =
-      snapshots.flat_map(snapshot => snapshot.outcomes.filter_map(outcome => outcome?.announced))
+    announced = plans_announced(snapshots).map(((_, plan)) => plan)
     expect (seed, announced.all(plan => plan.id.start < 240)) == (seed, true)
     if announced.any(plan => plan.survivors().any(each => not each.stalled.is_empty())) {
       stalled += 1
@@ -1030,7 +1018,7 @@ test "whatever faults last, plans stop, and every warm-up finishes or is shed fo
     (sample, late) = slow_starter_at_rest(seed)
     outcomes = late.flat_map(snapshot => snapshot.outcomes.filter_map(outcome => outcome))
     if outcomes.is_empty() { continue }
-    expect (seed, outcomes.count(outcome => outcome.announced is not none)) == (seed, 0)
+    expect (seed, announcements(late)) == (seed, [])
     expect (seed, outcomes.count(outcome => outcome.jobs.any(job => job.activity == :warming_up)))
       == (seed, 0)
     expect (seed, needless_room(merged(late))) == (seed, [])

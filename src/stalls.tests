@@ -1,6 +1,6 @@
 import ./cadence { Cadence }
 import ./craft { Craft, Load }
-import ./flights { fault, flight, obstacles }
+import ./flights { announcements, fault, flight, obstacles, one_reset }
 import ./report
 import ./samples { lone_computer, parse, with_two_warmups }
 import ./scenario { Scenario }
@@ -22,21 +22,12 @@ fn cramped_pair(warmup_cost: Load) -> Craft {
   sample
 }
 
-fn reset() -> Scenario { Scenario { cycles: 100, faults: [fault(:down(0), 10, 1)] } }
-
-// The cycles in which plans are announced.
-fn announcements(sample: Craft) -> List<Int> {
-  flight(sample, reset())
-    .filter(snapshot => snapshot.outcomes.any(outcome => outcome?.announced is not none))
-    .map(snapshot => snapshot.cycle)
-}
-
 fn ends_up_served(sample: Craft, scenario: Scenario, function: Size) -> Bool {
   obstacles(sample, flight(sample, scenario), function).last_items(20).all(found => found is none)
 }
 
 test "a task warms up where there's room, and then the work that it displaced returns" {
-  expect report.run(cramped_pair(70), reset()).contains("""
+  expect report.run(cramped_pair(70), one_reset(0, 100)).contains("""
     Interruptions
       function  cycles  length  why
       power     10-10   1       a down (1)
@@ -62,8 +53,8 @@ test "a task warms up where there's room, and then the work that it displaced re
 
 test "a task that can't warm up anywhere is shed, and nobody keeps trying it" {
   sample = cramped_pair(101)
-  expect announcements(sample) == [14]
-  expect obstacles(sample, flight(sample, reset()), 1)[17..].all(found => found == :shed)
+  expect announcements(flight(sample, one_reset(0, 100))) == [(14, 1)]
+  expect obstacles(sample, flight(sample, one_reset(0, 100)), 1)[17..].all(found => found == :shed)
 }
 
 test "a warm-up that only has to wait for another prompts no plan, if it can't move" {
@@ -71,7 +62,8 @@ test "a warm-up that only has to wait for another prompts no plan, if it can't m
   sample.computers[1].devices = [2]
   sample.tasks[0].warmup = 20
   sample.tasks[0].warmup_cost = 90
-  expect announcements(sample) == [] and ends_up_served(sample, reset(), 1)
+  expect announcements(flight(sample, one_reset(0, 100))) == []
+    and ends_up_served(sample, one_reset(0, 100), 1)
 }
 
 test "nor does one with room in some of its cycles, unless its state expires in between" {
@@ -79,18 +71,19 @@ test "nor does one with room in some of its cycles, unless its state expires in 
   sample.tasks[0].cadence = Cadence { period: 2 }
   (expiry, plans) = each((2, 0), (1, 2))
   sample.timing.expiry = craft.SomeCycles(expiry)
-  expect announcements(sample).size == plans and ends_up_served(sample, reset(), 1)
+  expect announcements(flight(sample, one_reset(0, 100))).size == plans
+    and ends_up_served(sample, one_reset(0, 100), 1)
 }
 
 test "a function is shed if its tasks' warm-ups would keep costing each other their state" {
   var sample = lone_computer(estimate: 90)
   sample.tasks[1].warmup = 3
   sample.tasks[1].warmup_cost = 90
-  expect ends_up_served(sample, reset(), 0)
+  expect ends_up_served(sample, one_reset(0, 100), 0)
 
   sample.timing.expiry = 2
-  expect obstacles(sample, flight(sample, reset()), 0)[50..].all(found => found == :shed)
-  expect ends_up_served(sample, reset(), 1)
+  expect obstacles(sample, flight(sample, one_reset(0, 100)), 0)[50..].all(found => found == :shed)
+  expect ends_up_served(sample, one_reset(0, 100), 1)
 }
 
 test "a function returns to a computer that can warm up its tasks in turn" {
@@ -185,9 +178,7 @@ test "a task that keeps stalling takes no more room than its cost once it's warm
   sample = restalling_trio()
   snapshots = flight(sample, one_way_reset())
   expect obstacles(sample, snapshots, each(0, 2))[100..].all(found => found is none)
-  expect snapshots[100..].all(
-    snapshot => snapshot.outcomes.all(outcome => outcome?.announced is none)
-  )
+  expect announcements(snapshots[100..]) == []
 }
 
 test "what's shed because such a task stays where it warmed up is explained by that" {
@@ -205,8 +196,7 @@ test "tasks that keep stalling take turns too, unless staying put leaves no room
   (warmup_cost, is_served) = each((Load(80), true), (Load(81), false))
   sample.tasks[0].warmup_cost = warmup_cost
   sample.tasks.insert(1, craft.Task { ..copy sample.tasks[0], name: "steer" })
-  expect flight(sample, one_way_reset())[200..]
-    .all(snapshot => snapshot.outcomes.all(outcome => outcome?.announced is none))
+  expect announcements(flight(sample, one_way_reset())[200..]) == []
   expect ends_up_served(sample, one_way_reset(), 0) == is_served
   expect ends_up_served(sample, one_way_reset(), 2)
 }
@@ -229,9 +219,7 @@ test "plans stop bringing back the warm-up that costs a task its state each time
   troubles: List<scenario.Trouble> = each([:miss(1, 2)], [:miss(1, 2), :miss(none, 1)])
   faults = troubles.map(trouble => fault(trouble, 5)) + [fault(:down(2), 10, 1)]
   snapshots = flight(sample, Scenario { cycles: 400, faults })
-  expect snapshots[300..].all(
-    snapshot => snapshot.outcomes.all(outcome => outcome?.announced is none)
-  )
+  expect announcements(snapshots[300..]) == []
   expect obstacles(sample, snapshots, each(0, 1))[300..].all(found => found is none)
   expect report.run(sample, Scenario { cycles: 400, faults }).contains(
     "estimate has to stay on b, so that its warm-up can't crowd out a task that keeps stalling"
@@ -242,7 +230,7 @@ test "a task settles however many plans are on their way, and whenever its old s
   var sample = restalling_trio()
   sample.timing = craft.Timing { silence: 1, notice: 8, expiry: craft.SomeCycles(each(1..20)) }
   late = flight(sample, one_way_reset())[200..]
-  expect late.all(snapshot => snapshot.outcomes.all(outcome => outcome?.announced is none))
+  expect announcements(late) == []
   expect [Size(0), 2].all(at => obstacles(sample, late, at).all(found => found is none))
 }
 
@@ -262,7 +250,7 @@ test "plans stop even if each turn undoes the one before" {
     `)
   faults = one_way_reset().faults + [fault(:miss(1, 2), 5), fault(:down(2), 10, 1)]
   late = flight(sample, Scenario { cycles: 300, faults })[200..]
-  expect late.all(snapshot => snapshot.outcomes.all(outcome => outcome?.announced is none))
+  expect announcements(late) == []
   expect obstacles(sample, late, 0).all(found => found is none)
   expect obstacles(sample, late, 1).all(found => found == :shed)
 }
@@ -286,7 +274,7 @@ test "a warm task gives up its turn, however often it has been crowded out" {
     `)
   faults = one_way_reset().faults + [fault(:miss(1, 2), 5)]
   late = flight(sample, Scenario { cycles: 400, faults })[300..]
-  expect late.all(snapshot => snapshot.outcomes.all(outcome => outcome?.announced is none))
+  expect announcements(late) == []
   expect obstacles(sample, late, 0).all(found => found == :shed)
 }
 
@@ -302,7 +290,7 @@ test "turns that a higher-ranked warm-up keeps spoiling are still taken once tha
         {"name": "decode", "cost": 10, "warmup": 30, "warmup_cost": 40, "period": 4, "phase": 3}]}],
     "timing": {"silence": 4, "notice": 5, "expiry": 2}}
     `)
-  expect ends_up_served(sample, Scenario { ..reset(), cycles: 500 }, 1)
+  expect ends_up_served(sample, one_reset(0, 500), 1)
 }
 
 test "a third stall is a repeated one, until the group changes" {

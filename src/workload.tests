@@ -1,13 +1,12 @@
-import ./flights { fault, flight, obstacles }
+import ./flights { announcements, fault, flight, obstacles, one_reset }
 import ./report
 import ./samples { lone_computer, trio, with_long_warmup }
 import ./scenario { Scenario }
 
-fn reset() -> Scenario { Scenario { cycles: 20, faults: [fault(:down(0), 2, 1)] } }
-
 // The loads from cycle 11, when the lone computer has a plan again.
 fn loads(sample: Craft) -> List<Int> {
-  flight(sample, reset())[11..].map(snapshot => load(sample, snapshot.outcomes[0]?.jobs else []))
+  flight(sample, one_reset(0, 20, at: 2))[11..]
+    .map(snapshot => load(sample, snapshot.outcomes[0]?.jobs else []))
 }
 
 test "warm-up runs may cost less than others, or just fill the budget" {
@@ -19,7 +18,7 @@ test "optional work waits for an essential warm-up, and then has all of its own"
   sample = lone_computer(estimate: 51, capture: 40)
   expect loads(sample) == [71, 71, 71, 85, 85, 75, 75, 75, 75]
 
-  text = report.run(sample, reset())
+  text = report.run(sample, one_reset(0, 20, at: 2))
   expect text.contains("no plan in force (8), estimate warming up (3)\n")
   expect text.contains(
     "no plan in force (8), no room for capture on obc (3), capture warming up (2)\n"
@@ -69,7 +68,7 @@ test "a copy that's waiting for its state is charged its usual cost" {
 
 test "optional work gives way to an essential task that a warm-up crowds out, and then returns" {
   sample = with_long_warmup()
-  scenario = Scenario { cycles: 1000, faults: [fault(:down(0), 10, 1)] }
+  scenario = one_reset(0, 1000)
   snapshots = flight(sample, scenario)
   expect obstacles(sample, snapshots, 0)[511..].all(found => found is none)
   expect obstacles(sample, snapshots, 1)[23..].all(found => found is none)
@@ -82,10 +81,10 @@ test "optional work gives way to an essential task that a warm-up crowds out, an
 
 // How long `uplink` is kept out by a reset of a, and how many plans that prompts.
 fn outage(sample: Craft) -> (Int, Int) {
-  snapshots = flight(sample, Scenario { cycles: 100, faults: [fault(:down(0), 10, 1)] })
+  snapshots = flight(sample, one_reset(0, 100))
   (
     obstacles(sample, snapshots, 1).count(found => found is some(:crowded_out(_, _))),
-    snapshots.count(snapshot => snapshot.outcomes.any(outcome => outcome?.announced is not none)),
+    announcements(snapshots).size,
   )
 }
 
@@ -132,9 +131,7 @@ test "whichever messages are lost, a computer with room takes over a task that's
   faults = lost.map(((from, to)) => fault(:miss(from, to), 1)) + [fault(:down(0), 30, 1)]
   snapshots = flight(sample, Scenario { cycles: 120, faults })
   expect obstacles(sample, snapshots, 1)[70..].all(found => found is none)
-  expect snapshots[70..].all(
-    snapshot => snapshot.outcomes.all(outcome => outcome?.announced is none)
-  )
+  expect announcements(snapshots[70..]) == []
 }
 
 test "a computer that returns is asked to take the task as soon as it's planned for" {
@@ -166,7 +163,7 @@ test "a task that stalled stays out of the warm-up's way, at any timing and besi
 }
 
 test "the report follows a crowded-out task to another computer, and back" {
-  scenario = Scenario { cycles: 1000, faults: [fault(:down(0), 10, 1)] }
+  scenario = one_reset(0, 1000)
   expect report.run(with_long_warmup(), scenario) == """
     Functions
       function  kind       served    interruptions  longest  at the end
