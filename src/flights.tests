@@ -4,9 +4,9 @@ import ./cadence { Cadence }
 import ./craft { Craft, Cycles, Function, Load, SomeCycles, Timing, positions }
 import ./node
 import ./plans { Plan }
-import ./samples { random_craft }
+import ./samples { random_craft, trio, with_random_periods, with_random_warmup_costs }
 import ./scenario { Fault, Scenario, Trouble }
-import ./service { Obstacle, Verdicts }
+import ./service { Interruption, Obstacle, Verdicts }
 import ./simulation { Snapshot }
 
 pub fn flight(sample: Craft, scenario: Scenario) -> List<Snapshot> {
@@ -29,6 +29,39 @@ pub fn obstacles(sample: Craft, snapshots: [Snapshot], function: Size) -> List<O
     verdicts.note(sample, snapshot)
     verdicts.obstacle(function)
   })
+}
+
+pub fn ends_up_served(sample: Craft, scenario: Scenario, function: Size) -> Bool {
+  obstacles(sample, flight(sample, scenario), function).last_items(20).all(found => found is none)
+}
+
+// Each interruption's first cycle and its stretches, in a flight.
+pub fn interruptions_of(
+  sample: Craft,
+  function: Size,
+  faults: [Fault],
+  cycles: SomeCycles = 30,
+) -> List<Text> {
+  var interruptions = List<Interruption>()
+  for cycle, verdict in obstacles(sample, flight(sample, Scenario { cycles, faults }), function) {
+    if verdict is some(found) { service.record(edit interruptions, cycle, found) }
+  }
+
+  interruptions.map(each => {
+    stretches = each.stretches.map(stretch => "{stretch.obstacle.label(sample)} {stretch.cycles}")
+    "{each.first}: {stretches.join(", ")}"
+  })
+}
+
+// A letter for each of 30 cycles, which names the computer that a device of the trio obeys.
+pub fn driver(target: Size, faults: [Fault]) -> Text {
+  flight(trio(), Scenario { cycles: 30, faults })
+    .map(
+      snapshot => snapshot.devices[target].obeyed.map(
+        command => trio().computers[command.computer].name
+      ) else "."
+    )
+    .join("")
 }
 
 // Each plan that's announced, with the cycle in which it is.
@@ -145,6 +178,19 @@ pub fn random_crowded_spacecraft(edit rng: random.Rng) -> Craft {
   for at, edit function in sample.functions { function.is_essential = at < 4 }
   for edit computer in sample.computers { computer.devices.retain(_ => rng.below(4) > 0) }
   sample
+}
+
+// Some have periods, and some have state that expires quickly.
+pub fn random_costly_spacecraft(edit rng: random.Rng) -> Craft {
+  var sample = if rng.below(2) == 0 {
+    random_spacecraft(edit rng)
+  } else {
+    random_crowded_spacecraft(edit rng)
+  }
+
+  if rng.below(2) == 0 { sample = with_random_periods(sample, edit rng) }
+  if rng.below(3) == 0 { sample.timing.expiry = craft.SomeCycles(1 + rng.below(5)) }
+  with_random_warmup_costs(sample, edit rng)
 }
 
 // One with larger functions, whose tasks are cheap to run but slow and costly to warm up.

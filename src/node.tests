@@ -1,7 +1,5 @@
 import ./cadence { Cadence }
-import ./samples { trio }
-
-const wheel: Size = 0
+import ./samples { trio, wheel }
 
 fn frame_from(sender: Size, plans: [Frozen<Plan>], states: [State?]) -> Frozen<Frame> {
   status = Status {

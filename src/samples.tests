@@ -79,6 +79,10 @@ pub fn trio() -> Craft {
     `)
 }
 
+// The trio's devices.
+pub const wheel: Size = 0
+pub const camera: Size = 1
+
 // The trio and d, which only reaches the camera. Here it's c that runs `snap` at first.
 pub fn quartet() -> Craft {
   var sample = trio()

@@ -1,32 +1,14 @@
 import random
 import ./cadence { Cadence }
-import ./craft { Computer, SomeCycles }
+import ./craft { Computer }
 import ./flights {
-  announcements, fault, flight, obstacle, obstacles, random_faults, random_lasting_faults,
+  announcements, fault, flight, interruptions_of, obstacle, random_faults, random_lasting_faults,
   random_spacecraft, resets,
 }
 import ./samples {
   pair_and_bystander, parse, quartet, satellite, satellite_with_spare, trio, with_understudy,
 }
 import ./scenario { Fault, Percent, Scenario }
-
-// Each interruption's first cycle and its stretches, in a flight.
-fn interruptions_of(
-  sample: Craft,
-  function: Size,
-  faults: [Fault],
-  cycles: SomeCycles = 30,
-) -> List<Text> {
-  var interruptions = List<Interruption>()
-  for cycle, verdict in obstacles(sample, flight(sample, Scenario { cycles, faults }), function) {
-    if verdict is some(found) { record(edit interruptions, cycle, found) }
-  }
-
-  interruptions.map(each => {
-    stretches = each.stretches.map(stretch => "{stretch.obstacle.label(sample)} {stretch.cycles}")
-    "{each.first}: {stretches.join(", ")}"
-  })
-}
 
 test "an interruption is split by what stood in the way" {
   expect interruptions_of(trio(), 0, [fault(:down(1), 5)]) == []

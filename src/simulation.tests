@@ -1,29 +1,21 @@
 import ./cadence { Cadence }
 import ./flights {
-  announcements, authors, fault, flight, obstacle, obstacles, plans_announced, random_cold_start,
-  random_crowded_spacecraft, random_faults, random_faults_and_reset, random_lasting_faults,
-  random_loss, random_slow_starter, random_spacecraft, random_split, resets,
+  announcements, authors, driver, fault, flight, obstacle, obstacles, plans_announced,
+  random_cold_start, random_costly_spacecraft, random_crowded_spacecraft, random_faults,
+  random_faults_and_reset, random_lasting_faults, random_loss, random_slow_starter,
+  random_spacecraft, random_split, resets,
 }
 import ./handover { State }
+import ./judges {
+  at_its_costliest, could_run, essential_duties, essential_tasks_kept, groups, is_started, merged,
+  separate_groups, tasks_of_lone_computers, work_done,
+}
 import ./samples {
-  quartet, satellite, satellite_with_spare, trio, with_random_periods, with_random_warmup_costs,
+  camera, quartet, satellite, satellite_with_spare, trio, wheel, with_random_periods,
+  with_random_warmup_costs,
 }
 import ./scenario { Fault, Percent }
 import ./service
-
-// A letter for each of 30 cycles, which names the computer that a device of the trio obeys.
-fn driver(target: Size, faults: [Fault]) -> Text {
-  flight(trio(), Scenario { cycles: 30, faults })
-    .map(
-      snapshot => snapshot.devices[target].obeyed.map(
-        command => trio().computers[command.computer].name
-      ) else "."
-    )
-    .join("")
-}
-
-const wheel: Size = 0
-const camera: Size = 1
 
 test "with no faults, the first plan stays" {
   snapshots = flight(trio(), Scenario { cycles: 30 })
@@ -252,14 +244,6 @@ test "once the faults stop, the survivors settle on one plan and run all that fi
   }
 }
 
-// For each cycle, the copies that the computers hold, and whether each is working.
-fn work_done(snapshots: [Snapshot]) -> List<List<(Seat, Bool)>> {
-  snapshots.map(snapshot => {
-    jobs = snapshot.outcomes.filter_map(outcome => outcome).flat_map(outcome => outcome.jobs)
-    jobs.map(job => (job.seat, job.activity is :working(_)))
-  })
-}
-
 test "faults have the same effect however long after launch they begin" {
   set_time_limit(120s)
   delay = 20
@@ -302,31 +286,6 @@ test "whatever faults last, new plans stop coming" {
   }
 }
 
-// The tasks of each essential function that would be kept, if it were the last, by a working
-// computer that's in touch both ways with no other.
-fn tasks_of_lone_computers(sample: Craft, troubles: [Trouble]) -> List<Size> {
-  working = positions(sample.computers.size).filter(me => not troubles.has(:down(me)))
-  lone = working.filter(
-    me => working.all(
-      other => other == me or troubles.any(each => each.blocks(me, other) or each.blocks(other, me))
-    )
-  )
-  lone.flat_map(me => essential_tasks_kept(sample, troubles, [me]))
-}
-
-// The tasks of each essential function that the group would keep if it were all that was left.
-fn essential_tasks_kept(sample: Craft, troubles: [Trouble], group: [Size]) -> List<Size> {
-  survivors = group.map(me => planner.Survivor {
-    computer: me,
-    devices: sample.computers[me].devices.filter(target => not troubles.has(:cut(me, target))),
-  })
-
-  kept = planner.arrange(sample, survivors).kept
-  positions(sample.functions.size)
-    .filter(function => sample.functions[function].is_essential and kept.has(:function(function)))
-    .flat_map(function => sample.tasks_of(function))
-}
-
 test "whatever faults last, the essential functions that a lone computer would keep are served" {
   set_time_limit(120s)
   var checked = 0
@@ -343,26 +302,6 @@ test "whatever faults last, the essential functions that a lone computer would k
   }
 
   expect checked > 1000
-}
-
-// For each working computer, itself and those that it's in touch with both ways.
-fn groups(sample: Craft, troubles: [Trouble]) -> List<List<Size>> {
-  working = positions(sample.computers.size).filter(me => not troubles.has(:down(me)))
-  working.map(
-    me => working.filter(
-      other => other == me
-        or not troubles.any(each => each.blocks(me, other) or each.blocks(other, me))
-    )
-  )
-}
-
-// The groups of two or more in which nobody is in touch both ways with a computer outside it.
-fn separate_groups(sample: Craft, troubles: [Trouble]) -> List<List<Size>> {
-  all = groups(sample, troubles)
-  Set.of(all).keys().filter(group => {
-    overlapping = all.filter(other => other.any(me => group.has(me)))
-    group.size > 1 and overlapping.all(other => other.all(me => group.has(me)))
-  })
 }
 
 // In these flights, a leader once left its followers to a rival that had lost touch with them.
@@ -440,56 +379,6 @@ test "after a bus fault and another, those functions start within silence + noti
   expect checked > 1000
 }
 
-// The other working computers from which some chain of messages reaches this one.
-fn upstream_of(snapshot: Snapshot, me: Size) -> List<Size> {
-  var found: List<Size> = [me], next = 0
-  while next < found.size {
-    for other, outcome in snapshot.outcomes {
-      if outcome is not none
-          and not snapshot.troubles.any(each => each.blocks(other, found[next])) {
-        found.push_unique(other)
-      }
-    }
-
-    next += 1
-  }
-
-  found[1..]
-}
-
-// The essential tasks that the computer runs, less those of functions that it can know to be served
-// under other plans.
-fn essential_duties(sample: Craft, snapshot: Snapshot, me: Size) -> List<Size> {
-  served_by_others = upstream_of(snapshot, me)
-    .filter(other => snapshot.outcomes[other]?.plan?.id != snapshot.outcomes[me]?.plan?.id)
-    .flat_map(other => snapshot.outcomes[other]?.jobs else [])
-    .filter(job => job.activity is :working(_))
-    .map(job => job.seat.task)
-  primaries = (snapshot.outcomes[me]?.jobs else []).filter(job => job.seat.role == :primary)
-  primaries.map(job => job.seat.task).filter(task => {
-    function = sample.tasks[task].function
-    sample.functions[function].is_essential
-      and not sample.tasks_of(function).all(each => served_by_others.has(each))
-  })
-}
-
-fn load_in(cycle: Size, sample: Craft, tasks: [Size]) -> Int {
-  tasks.sum(at => {
-    task = sample.tasks[at]
-    if cycle % task.cadence.period == task.cadence.phase { Int(task.cost) } else { 0 }
-  })
-}
-
-// Every period in these tests divides 12.
-fn could_run(sample: Craft, snapshot: Snapshot, me: Size, tasks: [Size]) -> Bool {
-  computer = sample.computers[me]
-  snapshot.outcomes[me] is not none
-    and positions(12).all(cycle => load_in(cycle, sample, Set.of(tasks).keys()) <= computer.budget)
-    and tasks
-      .flat_map(task => sample.tasks[task].devices)
-      .all(target => computer.devices.has(target) and not snapshot.troubles.has(:cut(me, target)))
-}
-
 fn unserved_essentials(sample: Craft, snapshot: Snapshot) -> List<Size> {
   positions(sample.functions.size).filter(function => {
     sample.functions[function].is_essential and obstacle(sample, snapshot, function) is not none
@@ -525,18 +414,6 @@ test "whatever faults last, an essential function is served if any computer has 
   }
 
   expect checked > 1000
-}
-
-// The last snapshot, with each computer's jobs from all of them.
-fn merged(snapshots: [Snapshot]) -> Snapshot {
-  var whole = copy snapshots[snapshots.size - 1]
-  for me, edit maybe_outcome in whole.outcomes {
-    if edit maybe_outcome is some(outcome) {
-      outcome.jobs = snapshots.flat_map(snapshot => snapshot.outcomes[me]?.jobs else [])
-    }
-  }
-
-  whole
 }
 
 // A very few other seeds meet the limit in README.md on leaving functions to others.
@@ -730,13 +607,6 @@ test "a computer that keeps resetting costs no essential function that the other
   expect spared > 500 and needed > 50
 }
 
-fn is_started(snapshot: Snapshot, task: Size) -> Bool {
-  snapshot.outcomes.any(
-    outcome => outcome is some(up)
-      and up.jobs.any(job => job.seat.task == task and job.activity is :warming_up | :working(_))
-  )
-}
-
 // With no faults on the bus, a task that two plans in a row both keep has to be handed over whole.
 test "on a sound bus, all switch in the same cycle, and a task that moves loses no state" {
   set_time_limit(120s)
@@ -863,19 +733,6 @@ fn states_made(snapshot: Snapshot) -> List<(Size, State)> {
   })
 }
 
-// Some have periods, and some have state that expires quickly.
-fn random_costly_spacecraft(edit rng: random.Rng) -> Craft {
-  var sample = if rng.below(2) == 0 {
-    random_spacecraft(edit rng)
-  } else {
-    random_crowded_spacecraft(edit rng)
-  }
-
-  if rng.below(2) == 0 { sample = with_random_periods(sample, edit rng) }
-  if rng.below(3) == 0 { sample.timing.expiry = craft.SomeCycles(1 + rng.below(5)) }
-  with_random_warmup_costs(sample, edit rng)
-}
-
 // The computers that could run all of the function beside their essential tasks, and warm up each
 // of its tasks in turn.
 fn able_to_start(sample: Craft, frame: Snapshot, function: Size) -> List<Size> {
@@ -884,13 +741,6 @@ fn able_to_start(sample: Craft, frame: Snapshot, function: Size) -> List<Size> {
     sample.tasks_of(function)
       .all(task => could_run(at_its_costliest(sample, task), frame, me, tasks))
   })
-}
-
-// The task costs the most that any of its runs does.
-fn at_its_costliest(take sample: Craft, at: Size) -> Craft {
-  edit task = sample.tasks[at]
-  if task.warmup > 0 { task.cost = max(task.cost, task.warmup_cost) }
-  sample
 }
 
 // In these flights, plans would never stop if the room for a warm-up were always taken back.

@@ -1,6 +1,6 @@
 import ./cadence { Cadence }
 import ./craft { Craft, Load }
-import ./flights { announcements, fault, flight, obstacles, one_reset }
+import ./flights { announcements, ends_up_served, fault, flight, obstacles, one_reset }
 import ./report
 import ./samples { lone_computer, parse, with_two_warmups }
 import ./scenario { Scenario }
@@ -20,10 +20,6 @@ fn cramped_pair(warmup_cost: Load) -> Craft {
     `)
   sample.tasks[1].warmup_cost = warmup_cost
   sample
-}
-
-fn ends_up_served(sample: Craft, scenario: Scenario, function: Size) -> Bool {
-  obstacles(sample, flight(sample, scenario), function).last_items(20).all(found => found is none)
 }
 
 test "a task warms up where there's room, and then the work that it displaced returns" {
