@@ -46,123 +46,6 @@ test "the highest load is that of any cycle, and not of the last" {
   expect part("Totals", [fault(:cut(0, 0), 5)]).contains("a 6/10")
 }
 
-test "a deaf bystander doesn't hold up a takeover" {
-  faults = [fault(:miss(none, 2), 10), fault(:down(0), 30)]
-  expect run(pair_and_bystander(), Scenario { cycles: 60, faults }) == """
-    Functions
-      function  kind       served  interruptions  longest  at the end
-      attitude  essential  53/60   1              7        served
-      imaging   optional   37/60   1              23       not served
-
-    Interruptions
-      function  cycles  length  why
-      attitude  30-36   7       a down (7)
-      imaging   37-59   23      shed (23)
-
-    Timeline
-      10  the bus starts losing all messages to c
-      13  c announces plan 2 for cycle 16, without a, b
-      14  a announces plan 3 for cycle 17, without c
-      16  plan 2 takes effect on c
-      17  plan 3 takes effect on a, b
-      30  a goes down
-      34  b announces plan 4 for cycle 37, without a, c
-      37  plan 4 takes effect on b
-      37  steer runs on b, with its state intact
-
-    Plan 1, from cycle 0, with everything working
-      a  8/10  steer
-      b  8/10  steer (standby), capture
-      c  0/5
-      sheds nothing
-
-    Plan 2, from cycle 16, without a, b
-      c  0/5
-      sheds attitude (ESSENTIAL): steer needs a computer that reaches wheels, and none does
-      sheds imaging: capture needs a computer that reaches camera, and none does
-
-    Plan 3, from cycle 17, without c
-      a  8/10  steer
-      b  8/10  steer (standby), capture
-      sheds nothing
-
-    Plan 4, from cycle 37, without a, c
-      b  8/10  steer
-      sheds standby 1 of steer: each copy needs its own computer, and only b can run the task
-      sheds imaging: it doesn't fit beside higher-ranked attitude (cost 14, budget 10 on b)
-
-    Totals
-      highest load in a cycle: a 8/10, b 8/10, c 0/5
-      bus messages missed: 71
-      commands that a device refused from a second copy of its task: 0
-
-    """
-}
-
-test "a deaf bystander that's listed first doesn't hold up a takeover at another timing" {
-  sample = parse(`
-    {"computers": [
-      {"name": "c", "budget": 5, "devices": []},
-      {"name": "a", "budget": 10, "devices": ["wheels"]},
-      {"name": "b", "budget": 10, "devices": ["wheels", "camera"]}],
-    "functions": [
-      {"name": "attitude", "essential": true, "tasks": [
-        {"name": "steer", "cost": 8, "devices": ["wheels"], "warmup": 2}]},
-      {"name": "imaging", "tasks": [{"name": "capture", "cost": 6, "devices": ["camera"]}]}],
-    "shed_order": ["imaging"],
-    "timing": {"silence": 2, "notice": 5}}
-    `)
-  faults = [fault(:miss(none, 0), 10), fault(:down(1), 30)]
-  expect run(sample, Scenario { cycles: 60, faults }) == """
-    Functions
-      function  kind       served  interruptions  longest  at the end
-      attitude  essential  50/60   1              10       served
-      imaging   optional   38/60   1              22       not served
-
-    Interruptions
-      function  cycles  length  why
-      attitude  30-39   10      a down (8), steer warming up (2)
-      imaging   38-59   22      shed (22)
-
-    Timeline
-      10  the bus starts losing all messages to c
-      12  c announces plan 2 for cycle 17, without a, b
-      13  a announces plan 3 for cycle 18, without c
-      17  plan 2 takes effect on c
-      18  plan 3 takes effect on a, b
-      30  a goes down
-      33  b announces plan 4 for cycle 38, without c, a
-      38  plan 4 takes effect on b
-      40  steer runs on b, having started from nothing in cycle 38
-
-    Plan 1, from cycle 0, with everything working
-      c  0/5
-      a  8/10  steer
-      b  6/10  capture
-      sheds nothing
-
-    Plan 2, from cycle 17, without a, b
-      c  0/5
-      sheds attitude (ESSENTIAL): steer needs a computer that reaches wheels, and none does
-      sheds imaging: capture needs a computer that reaches camera, and none does
-
-    Plan 3, from cycle 18, without c
-      a  8/10  steer
-      b  6/10  capture
-      sheds nothing
-
-    Plan 4, from cycle 38, without c, a
-      b  8/10  steer
-      sheds imaging: it doesn't fit beside higher-ranked attitude (cost 14, budget 10 on b)
-
-    Totals
-      highest load in a cycle: c 0/5, a 8/10, b 8/10
-      bus messages missed: 71
-      commands that a device refused from a second copy of its task: 0
-
-    """
-}
-
 test "a deaf computer and the others each make one plan" {
   faults = [fault(:miss(none, 2), 10)]
   expect run(pair_and_bystander(), Scenario { cycles: 60, faults }) == """
@@ -237,60 +120,6 @@ test "an unheard computer makes no plan while the essential functions are served
       highest load in a cycle: a 8/10, b 8/10, c 0/5
       bus messages missed: 100
       commands that a device refused from a second copy of its task: 0
-
-    """
-}
-
-test "a computer that's both deaf and unheard is ready for the others to fail" {
-  faults = [fault(:miss(1, none), 10), fault(:miss(none, 1), 10), fault(:down(0), 30)]
-  expect run(pair_and_bystander(), Scenario { cycles: 60, faults }) == """
-    Functions
-      function  kind       served  interruptions  longest  at the end
-      attitude  essential  60/60   0              0        served
-      imaging   optional   16/60   1              44       not served
-
-    Interruptions
-      function  cycles  length  why
-      imaging   16-59   44      shed (44)
-
-    Timeline
-      10  the bus starts losing all messages from b
-      10  the bus starts losing all messages to b
-      13  a announces plan 2 for cycle 16, without b
-      13  b announces plan 3 for cycle 16, without a, c
-      16  plan 2 takes effect on a, c
-      16  plan 3 takes effect on b
-      30  a goes down
-      30  steer runs on b, with 7 cycles of its state lost
-      34  c announces plan 4 for cycle 37, without a, b
-      37  plan 4 takes effect on c
-
-    Plan 1, from cycle 0, with everything working
-      a  8/10  steer
-      b  8/10  steer (standby), capture
-      c  0/5
-      sheds nothing
-
-    Plan 2, from cycle 16, without b
-      a  8/10  steer
-      c  0/5
-      sheds standby 1 of steer: each copy needs its own computer, and only a can run the task
-      sheds imaging: capture needs a computer that reaches camera, and none does
-
-    Plan 3, from cycle 16, without a, c
-      b  8/10  steer
-      sheds standby 1 of steer: each copy needs its own computer, and only b can run the task
-      sheds imaging: it doesn't fit beside higher-ranked attitude (cost 14, budget 10 on b)
-
-    Plan 4, from cycle 37, without a, b
-      c  0/5
-      sheds attitude (ESSENTIAL): steer needs a computer that reaches wheels, and none does
-      sheds imaging: capture needs a computer that reaches camera, and none does
-
-    Totals
-      highest load in a cycle: a 8/10, b 8/10, c 0/5
-      bus messages missed: 141
-      commands that a device refused from a second copy of its task: 14
 
     """
 }

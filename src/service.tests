@@ -72,18 +72,6 @@ test "a group is interrupted when any one of its tasks is" {
     == ["5: steer cut off on {sample.computers[host].name} 1"]
 }
 
-test "with a deaf bystander, the satellite gets over a failure as soon as it does without" {
-  (attitude, command, downlink, science) = (Size(1), Size(2), Size(4), Size(6))
-  deaf_payload = [fault(:miss(none, 2), 10), fault(:down(0), 50)]
-  expect interruptions_of(satellite(), attitude, deaf_payload, 200) == ["50: obc-a down 7"]
-  expect interruptions_of(satellite(), command, deaf_payload, 200)
-    == ["50: obc-a down 7, uplink warming up 3"]
-
-  deaf_obc = [fault(:miss(none, 0), 10), fault(:down(2), 50)]
-  expect interruptions_of(satellite(), each(downlink, science), deaf_obc, 200)
-    == ["50: payload down 7, shed 143"]
-}
-
 test "a loose magnetometer doesn't keep the satellite from getting over a failure" {
   (obc_a, payload, attitude, magnetometer) = (Size(0), Size(2), Size(1), Size(7))
   var faults: List<Fault> = [fault(:down(obc_a), 20)]

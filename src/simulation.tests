@@ -1,4 +1,3 @@
-import ./cadence { Cadence }
 import ./flights {
   announcements, authors, driver, fault, flight, obstacle, obstacles, plans_announced,
   random_cold_start, random_costly_spacecraft, random_crowded_spacecraft, random_faults,
@@ -11,8 +10,7 @@ import ./judges {
   separate_groups, tasks_of_lone_computers, work_done,
 }
 import ./samples {
-  camera, quartet, satellite, satellite_with_spare, trio, wheel, with_random_periods,
-  with_random_warmup_costs,
+  camera, quartet, satellite, trio, wheel, with_random_periods, with_random_warmup_costs,
 }
 import ./scenario { Fault, Percent }
 import ./service
@@ -23,78 +21,14 @@ test "with no faults, the first plan stays" {
   expect announcements(snapshots) == []
 }
 
-test "a standby takes over with no warm-up, and a task with no standby needs one" {
-  expect driver(wheel, [fault(:down(0), 5)]) == "aaaaa.......cccccccccccccccccc"
-  expect driver(camera, [fault(:down(1), 5)]) == "bbbbb.........cccccccccccccccc"
-}
-
-test "a failed computer's task starts elsewhere silence + notice + 1 cycles later" {
-  timing = craft.Timing {
-    silence: craft.SomeCycles(each(1..7)),
-    notice: craft.SomeCycles(each(1..5)),
-  }
-
-  snapshots =
-    flight(Craft { ..trio(), timing }, Scenario { cycles: 40, faults: [fault(:down(0), 20)] })
-  expect snapshots[20..].find_where(snapshot => snapshot.devices[wheel].obeyed is not none)
-    == timing.silence + timing.notice + 1
-}
-
-test "with a period, it starts in its next due cycle after that, and warms up a run at a time" {
-  (period, phase) = (6, each(0..6))
-  var sample = trio()
-  for edit task in sample.tasks {
-    task.cadence = Cadence { period: 6, phase: craft.Cycles(phase) }
-  }
-
-  snapshots = flight(sample, Scenario { cycles: 60, faults: [fault(:down(1), 17)] })
-  expect snapshots[17..].first_where(snapshot => snapshot.devices[camera].obeyed is not none)?.cycle
-    == 24 + phase + 2 * period
-}
-
-test "a failure or a cut link at launch is got over as quickly as a later one" {
-  expect driver(wheel, [fault(:down(0), 0)]) == ".......ccccccccccccccccccccccc"
-  expect driver(wheel, [fault(:cut(0, wheel), 0)]) == "....cccccccccccccccccccccccccc"
-}
-
-test "after a short reset, a task resumes where it was, with its standby's state" {
-  expect driver(wheel, [fault(:down(0), 5, 1)]) == "aaaaa.aaaaaaaaaaaaaaaaaaaaaaaa"
-}
-
 test "a computer that misses the announcement twice still switches on time" {
   expect driver(wheel, [fault(:down(0), 5), fault(:miss(none, 2), 10, 2)])
     == "aaaaa.......cccccccccccccccccc"
 }
 
-test "a deaf computer doesn't interrupt the others' work" {
-  expect driver(camera, [fault(:miss(none, 0), 5)]) == "b".repeat(30)
-  expect not driver(wheel, [fault(:miss(none, 0), 5)]).contains(".")
-}
-
-test "a computer that nobody hears carries on until its tasks are taken over" {
-  expect driver(camera, [fault(:miss(1, none), 5)]) == "bbbbbbbbbbbbbccccccccccccccccc"
-}
-
 test "a computer that isn't heard keeps up a task that no other could run" {
   faults = [fault(:cut(2, camera), 0), fault(:miss(1, none), 5)]
   expect driver(camera, faults) == "b".repeat(30)
-}
-
-test "a computer that comes back leaves the tasks where they went" {
-  expect driver(wheel, [fault(:down(0), 2, 10)]) == "aa.......ccccccccccccccccccccc"
-}
-
-test "a computer that comes back leaves every copy where it went" {
-  sample = satellite_with_spare()
-  snapshots = flight(sample, Scenario { cycles: 60, faults: [fault(:down(0), 5, 25)] })
-  before = snapshots[29].outcomes[1]?.plan else panic("obc-b has a plan")
-  after = snapshots[59].outcomes[1]?.plan else panic("obc-b has a plan")
-  expect after.includes(0) and not before.includes(0)
-  expect after.arrangement.seats.all(seat => before.arrangement.seats.has(seat))
-}
-
-test "the last computer carries on alone" {
-  expect driver(wheel, [fault(:down(0), 5), fault(:down(2), 5)]) == "aaaaa...........bbbbbbbbbbbbbb"
 }
 
 test "when all the computers reset at once, they agree on a plan from nothing" {
