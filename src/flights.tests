@@ -240,3 +240,6 @@ pub fn random_cold_start(edit rng: random.Rng, sample: Craft) -> List<Fault> {
     if rng.below(3) == 0 { fault(trouble, 10) } else { fault(trouble, 10, 1) }
   })
 }
+
+// In these flights, a leader once left its followers to a rival that had lost touch with them.
+pub const deserted_seeds: List<Size> = [6466, 18179, 106380]

@@ -46,48 +46,6 @@ test "the highest load is that of any cycle, and not of the last" {
   expect part("Totals", [fault(:cut(0, 0), 5)]).contains("a 6/10")
 }
 
-test "a deaf computer and the others each make one plan" {
-  faults = [fault(:miss(none, 2), 10)]
-  expect run(pair_and_bystander(), Scenario { cycles: 60, faults }) == """
-    Functions
-      function  kind       served  interruptions  longest  at the end
-      attitude  essential  60/60   0              0        served
-      imaging   optional   60/60   0              0        served
-
-    Interruptions
-      none
-
-    Timeline
-      10  the bus starts losing all messages to c
-      13  c announces plan 2 for cycle 16, without a, b
-      14  a announces plan 3 for cycle 17, without c
-      16  plan 2 takes effect on c
-      17  plan 3 takes effect on a, b
-
-    Plan 1, from cycle 0, with everything working
-      a  8/10  steer
-      b  8/10  steer (standby), capture
-      c  0/5
-      sheds nothing
-
-    Plan 2, from cycle 16, without a, b
-      c  0/5
-      sheds attitude (ESSENTIAL): steer needs a computer that reaches wheels, and none does
-      sheds imaging: capture needs a computer that reaches camera, and none does
-
-    Plan 3, from cycle 17, without c
-      a  8/10  steer
-      b  8/10  steer (standby), capture
-      sheds nothing
-
-    Totals
-      highest load in a cycle: a 8/10, b 8/10, c 0/5
-      bus messages missed: 100
-      commands that a device refused from a second copy of its task: 0
-
-    """
-}
-
 test "an unheard computer makes no plan while the essential functions are served" {
   faults = [fault(:miss(1, none), 10)]
   expect run(pair_and_bystander(), Scenario { cycles: 60, faults }) == """

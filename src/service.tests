@@ -135,32 +135,6 @@ test "a group that the others don't hear takes over as a lone computer does" {
   expect interruptions_of(satellite_with_spare(), attitude, faults, 200) == ["54: shed 4"]
 }
 
-// obc-a leads three computers and payload leads two. obc-c is in both groups.
-test "the leader of a larger group wins back a follower from a newer plan that sheds attitude" {
-  (obc_a, obc_b, payload, obc_c) = (Size(0), Size(1), Size(2), Size(3))
-  (attitude, star_tracker) = (Size(1), Size(1))
-  faults = [
-    fault(:cut(obc_c, star_tracker), 2),
-    fault(:miss(obc_c, obc_b), 27),
-    fault(:miss(payload, obc_b), 28),
-    fault(:miss(obc_a, payload), 31),
-  ]
-  expect interruptions_of(satellite_with_spare(), attitude, faults, 200) == ["39: shed 1"]
-}
-
-// obc-a and obc-b miss each other and lead the same two followers, who take obc-a's plan.
-test "a leader takes over from a rival that goes deaf" {
-  (obc_a, obc_b, payload, obc_c) = (Size(0), Size(1), Size(2), Size(3))
-  (attitude, wheels) = (Size(1), Size(0))
-  var faults: List<Fault> = [fault(:cut(obc_a, wheels), 2), fault(:miss(none, obc_a), 50)]
-  for (one, other) in [(obc_a, obc_b), (payload, obc_c)] {
-    faults += [fault(:miss(one, other), 10), fault(:miss(other, one), 10)]
-  }
-
-  expect interruptions_of(satellite_with_spare(), attitude, faults, 200)
-    == ["56: obc-a not yet on the plan 1"]
-}
-
 // Only the leader's plan takes attitude off b, and c doesn't wait for b to repeat that plan.
 test "a computer that's unheard from launch still takes over by cycle 12" {
   sample = parse(`

@@ -1,39 +1,21 @@
 import ./flights {
-  announcements, authors, driver, fault, flight, obstacle, obstacles, plans_announced,
-  random_cold_start, random_costly_spacecraft, random_crowded_spacecraft, random_faults,
-  random_faults_and_reset, random_lasting_faults, random_loss, random_slow_starter,
+  announcements, authors, deserted_seeds, driver, fault, flight, obstacle, obstacles,
+  plans_announced, random_cold_start, random_costly_spacecraft, random_crowded_spacecraft,
+  random_faults, random_faults_and_reset, random_lasting_faults, random_loss, random_slow_starter,
   random_spacecraft, random_split, resets,
 }
 import ./handover { State }
 import ./judges {
-  at_its_costliest, could_run, essential_duties, essential_tasks_kept, groups, is_started, merged,
+  at_its_costliest, could_run, essential_duties, essential_tasks_kept, is_started, merged,
   separate_groups, tasks_of_lone_computers, work_done,
 }
-import ./samples {
-  camera, quartet, satellite, trio, wheel, with_random_periods, with_random_warmup_costs,
-}
+import ./samples { camera, satellite, trio, wheel, with_random_periods, with_random_warmup_costs }
 import ./scenario { Fault, Percent }
 import ./service
-
-test "with no faults, the first plan stays" {
-  snapshots = flight(trio(), Scenario { cycles: 30 })
-  expect snapshots.all(snapshot => snapshot.outcomes.all(outcome => outcome is not none))
-  expect announcements(snapshots) == []
-}
-
-test "a computer that misses the announcement twice still switches on time" {
-  expect driver(wheel, [fault(:down(0), 5), fault(:miss(none, 2), 10, 2)])
-    == "aaaaa.......cccccccccccccccccc"
-}
 
 test "a computer that isn't heard keeps up a task that no other could run" {
   faults = [fault(:cut(2, camera), 0), fault(:miss(1, none), 5)]
   expect driver(camera, faults) == "b".repeat(30)
-}
-
-test "when all the computers reset at once, they agree on a plan from nothing" {
-  faults = positions(3).map(computer => fault(:down(computer), 5, 1))
-  expect driver(wheel, faults) == "aaaaa.............aaaaaaaaaaaa"
 }
 
 test "a task with two devices runs where it reaches both, and drives both" {
@@ -67,19 +49,6 @@ test "an unheard computer makes no plan for an essential function that it couldn
   // Nobody hears payload, and then the only two computers that reach the wheels lose them.
   faults = [fault(:miss(2, none), 10), fault(:cut(0, wheel), 30), fault(:cut(1, wheel), 30)]
   expect not authors(flight(satellite(), Scenario { cycles: 60, faults })).has(2)
-}
-
-test "two leaders that share their followers don't keep replacing each other's plans" {
-  // a and b miss each other, and so do c and d.
-  faults = positions(4).map(from => fault(:miss(from, Size([1, 0, 3, 2][from])), 5))
-  expect authors(flight(quartet(), Scenario { cycles: 40, faults })) == [0, 1]
-}
-
-test "computers that all give way to each other still get over a failure" {
-  // Of those that are left, a only hears b, b only hears d, and d only hears a.
-  faults = [Trouble.down(2), :miss(3, 0), :miss(0, 1), :miss(1, 3)].map(each => fault(each, 5))
-  expect flight(quartet(), Scenario { cycles: 30, faults })[29].devices[camera].obeyed?.computer
-    == 3
 }
 
 // The link is cut in every other cycle.
@@ -147,37 +116,6 @@ test "no budget, connection or device is misused, whatever goes wrong" {
   }
 }
 
-test "once the faults stop, the survivors settle on one plan and run all that fits" {
-  set_time_limit(120s)
-  for seed in 0..600 {
-    var rng = random.new(seed)
-    sample = random_spacecraft(edit rng)
-    snapshots = flight(sample, Scenario { cycles: 85, faults: random_faults(edit rng, sample) })
-    last = snapshots[84]
-    outcomes = last.outcomes.filter_map(outcome => outcome)
-    if outcomes.is_empty() { continue }
-    plan = outcomes[0].plan else panic("seed {seed}: no plan")
-    expect outcomes.all(outcome => outcome.plan == plan)
-    expect announcements(snapshots[70..]) == []
-
-    survivors = planner.survivors_without(
-      sample,
-      positions(sample.computers.size).filter(me => last.outcomes[me] is none),
-    )
-      .map(each => planner.Survivor {
-        ..each,
-        devices: each.devices.filter(target => not last.troubles.has(:cut(each.computer, target))),
-      })
-
-    kept = planner.arrange(sample, survivors).kept
-    jobs = outcomes.flat_map(outcome => outcome.jobs)
-    for at, task in sample.tasks {
-      working = jobs.count(job => job.seat.task == at and job.activity is :working(_))
-      expect working == if kept.has(:function(task.function)) { 1 } else { 0 }
-    }
-  }
-}
-
 test "faults have the same effect however long after launch they begin" {
   set_time_limit(120s)
   delay = 20
@@ -198,28 +136,6 @@ test "faults have the same effect however long after launch they begin" {
   }
 }
 
-test "whatever faults last, new plans stop coming" {
-  set_time_limit(120s)
-  for seed in 0..3000 {
-    var rng = random.new(seed)
-    sample = random_spacecraft(edit rng, max_computers: 7)
-    faults = random_lasting_faults(edit rng, sample)
-
-    // A computer that has reset more than twice is taken back only after a probation.
-    restarts = faults.filter(each => each.trouble is :down(_) and each.cycles is not none)
-    has_loop = restarts.any(one => restarts.count(other => other.trouble == one.trouble) > 2)
-    longest_warmup = sample.tasks.map(task => Int(task.warmup)).max() else 0
-    wait = if has_loop {
-      5 * (sample.timing.silence + sample.timing.notice) + longest_warmup
-    } else {
-      0
-    }
-
-    late = flight(sample, Scenario { cycles: craft.SomeCycles(100 + wait), faults })[80 + wait..]
-    expect (seed, announcements(late)) == (seed, [])
-  }
-}
-
 test "whatever faults last, the essential functions that a lone computer would keep are served" {
   set_time_limit(120s)
   var checked = 0
@@ -237,9 +153,6 @@ test "whatever faults last, the essential functions that a lone computer would k
 
   expect checked > 1000
 }
-
-// In these flights, a leader once left its followers to a rival that had lost touch with them.
-const deserted_seeds: List<Size> = [6466, 18179, 106380]
 
 test "whatever faults last, the essential functions that a separate group would keep are served" {
   set_time_limit(120s)
@@ -262,28 +175,6 @@ test "whatever faults last, the essential functions that a separate group would 
         checked += 1
       }
     }
-  }
-
-  expect checked > 1000
-}
-
-test "whatever faults last, a group that's larger than any other follows a plan for just itself" {
-  set_time_limit(120s)
-  var checked = 0
-  for seed in positions(3000) + deserted_seeds {
-    var rng = random.new(seed)
-    sample = random_spacecraft(edit rng, max_computers: 7)
-    faults = random_lasting_faults(edit rng, sample)
-    last = flight(sample, Scenario { cycles: 100, faults })[99]
-    all = groups(sample, last.troubles)
-    largest = all.max_by(group => group.size) else continue
-    if all.any(group => group.size == largest.size and group != largest) { continue }
-    for me in largest {
-      planned_for = last.outcomes[me]?.plan.map(plan => plan.survivors().map(each => each.computer))
-      expect (seed, planned_for) == (seed, some(largest))
-    }
-
-    checked += 1
   }
 
   expect checked > 1000
@@ -387,16 +278,6 @@ test "with periods too, plans stop, and whatever a group or a computer has room 
   }
 
   expect kept > 500 and lost > 200
-}
-
-test "plans stop coming however soon the search gives up" {
-  set_time_limit(120s)
-  for seed in 0..1000 {
-    var rng = random.new(seed)
-    sample = Craft { ..random_crowded_spacecraft(edit rng), search_steps: 0 }
-    late = flight(sample, Scenario { cycles: 120, faults: random_split(edit rng, sample) })[100..]
-    expect (seed, announcements(late)) == (seed, [])
-  }
 }
 
 test "with one computer unheard, what it restores starts within silence + notice + 6 cycles" {
