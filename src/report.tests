@@ -1,7 +1,6 @@
 import ./flights { fault, one_reset }
 import ./samples {
-  pair_and_bystander, parse, steering_pair, trio, with_costly_turns, with_long_warmup,
-  with_two_warmups, with_understudy,
+  parse, steering_pair, trio, with_costly_turns, with_long_warmup, with_two_warmups,
 }
 import ./scenario { Fault }
 
@@ -44,42 +43,6 @@ test "the totals count what a split bus cost" {
 
 test "the highest load is that of any cycle, and not of the last" {
   expect part("Totals", [fault(:cut(0, 0), 5)]).contains("a 6/10")
-}
-
-test "an unheard computer makes no plan while the essential functions are served" {
-  faults = [fault(:miss(1, none), 10)]
-  expect run(pair_and_bystander(), Scenario { cycles: 60, faults }) == """
-    Functions
-      function  kind       served  interruptions  longest  at the end
-      attitude  essential  60/60   0              0        served
-      imaging   optional   60/60   0              0        served
-
-    Interruptions
-      none
-
-    Timeline
-      10  the bus starts losing all messages from b
-      13  a announces plan 2 for cycle 16, without b
-      16  plan 2 takes effect on a, c
-
-    Plan 1, from cycle 0, with everything working
-      a  8/10  steer
-      b  8/10  steer (standby), capture
-      c  0/5
-      sheds nothing
-
-    Plan 2, from cycle 16, without b
-      a  8/10  steer
-      c  0/5
-      sheds standby 1 of steer: each copy needs its own computer, and only a can run the task
-      sheds imaging: capture needs a computer that reaches camera, and none does
-
-    Totals
-      highest load in a cycle: a 8/10, b 8/10, c 0/5
-      bus messages missed: 100
-      commands that a device refused from a second copy of its task: 0
-
-    """
 }
 
 test "a state can be used in the last cycle before it expires" {
@@ -191,62 +154,6 @@ test "with a short expiry, a standby's state expires while it waits for the plan
       commands that a device refused from a second copy of its task: 0
 
     """
-}
-
-test "a computer that's in touch with only a follower makes no plan while nothing is lost" {
-  faults = [fault(:miss(3, 0), 10), fault(:miss(3, 1), 10), fault(:miss(2, 0), 10)]
-  expect run(with_understudy(), Scenario { cycles: 100, faults }) == """
-    Functions
-      function  kind       served   interruptions  longest  at the end
-      attitude  essential  100/100  0              0        served
-      command   essential  100/100  0              0        served
-      imaging   optional   100/100  0              0        served
-
-    Interruptions
-      none
-
-    Timeline
-      10  the bus starts losing all messages from d to a
-      10  the bus starts losing all messages from d to b
-      10  the bus starts losing all messages from c to a
-      14  b announces plan 2 for cycle 17, without d
-      17  plan 2 takes effect on a, b, c
-
-    Plan 1, from cycle 0, with everything working
-      a  8/10  steer
-      b  8/10  uplink
-      c  0/10
-      d  6/10  capture
-      sheds nothing
-
-    Plan 2, from cycle 17, without d
-      a  8/10  steer
-      b  8/10  uplink
-      c  0/10
-      sheds imaging: capture needs a computer that reaches camera, and none does
-
-    Totals
-      highest load in a cycle: a 8/10, b 8/10, c 0/10, d 6/10
-      bus messages missed: 270
-      commands that a device refused from a second copy of its task: 0
-
-    """
-}
-
-test "the report explains all that's left out by the plan of a computer that steps in" {
-  on_bus: List<Fault> = each(
-    [fault(:miss(3, none), 10)],
-    [fault(:miss(3, 0), 10), fault(:miss(3, 1), 10), fault(:miss(2, 0), 10)],
-  )
-  text = run(with_understudy(), Scenario { cycles: 100, faults: on_bus + [fault(:cut(1, 1), 50)] })
-  expect text.contains("""
-    without a, b, c
-      d  8/10  uplink
-      sheds attitude (ESSENTIAL): it's left to computers outside this plan, which were heard to run it
-      sheds imaging: it doesn't fit beside higher-ranked command (cost 14, budget 10 on d)
-
-    Totals
-    """)
 }
 
 test "two resets prompt no plan" {

@@ -1,8 +1,12 @@
 import ./cadence { Cadence }
 import ./craft { Computer, Cycles, SomeCycles }
-import ./flights { announcements, fault, flight, obstacle, obstacles }
+import ./flights {
+  announcements, authors, driver, fault, flight, interruptions_of, obstacle, obstacles,
+}
 import ./report
-import ./samples { parse, with_understudy }
+import ./samples {
+  camera, pair_and_bystander, parse, satellite, satellite_with_spare, trio, with_understudy,
+}
 import ./scenario { Fault, Scenario }
 import ./simulation { Snapshot }
 
@@ -227,4 +231,181 @@ test "the report has the plans of both sides when an unheard computer steps in" 
       commands that a device refused from a second copy of its task: 0
 
     """
+}
+
+test "a computer that isn't heard keeps up a task that no other could run" {
+  faults = [fault(:cut(2, camera), 0), fault(:miss(1, none), 5)]
+  expect driver(camera, faults) == "b".repeat(30)
+}
+
+test "an unheard computer makes no plan for an essential function that it couldn't run" {
+  // Nobody hears payload, and then the only two computers that reach the wheels lose them.
+  faults = [fault(:miss(2, none), 10), fault(:cut(0, wheels), 30), fault(:cut(1, wheels), 30)]
+  expect not authors(flight(satellite(), Scenario { cycles: 60, faults })).has(2)
+}
+
+test "an unheard computer takes over the essential functions that the others lose" {
+  (attitude, command) = (Size(1), Size(2))
+  failure = [fault(:miss(1, each(none, some(Size(2)))), 10), fault(:down(0), 50)]
+  expect interruptions_of(satellite(), attitude, failure, 200) == ["50: obc-a down 7, shed 2"]
+  expect interruptions_of(satellite(), command, failure, 200)
+    == ["50: obc-a down 7, shed 2, uplink warming up 3"]
+
+  cut = [fault(:miss(1, none), 10), fault(:cut(0, wheels), 50)]
+  expect interruptions_of(satellite(), attitude, cut, 200)
+    == ["50: steer cut off on obc-a 4, shed 3"]
+  expect interruptions_of(satellite(), command, cut, 200) == []
+}
+
+test "a computer that's left out gives up its optional work for a lost essential function" {
+  on_bus: List<Fault> = each([fault(:miss(d, none), 10)], behind_a_follower())
+  sample = with_understudy()
+  snapshots = flight(sample, Scenario { cycles: 100, faults: on_bus + [fault(:cut(b, radio), 50)] })
+
+  (attitude, command, imaging) = (Size(0), Size(1), Size(2))
+  expect snapshots.all(snapshot => obstacle(sample, snapshot, attitude) is none)
+  expect snapshots[..50].all(snapshot => obstacle(sample, snapshot, imaging) is none)
+  for snapshot in snapshots[62..] {
+    expect obstacle(sample, snapshot, command) is none
+    expect obstacle(sample, snapshot, imaging) == :shed
+  }
+
+  expect announcements(snapshots[62..]) == []
+}
+
+test "a group that the others don't hear takes over as a lone computer does" {
+  (obc_a, obc_b, payload, obc_c) = (Size(0), Size(1), Size(2), Size(3))
+  attitude: Size = 1
+  var faults: List<Fault> = [fault(:cut(obc_a, wheels), 50)]
+  for from in [obc_b, obc_c] {
+    for to in [obc_a, payload] { faults.push(fault(:miss(from, to), 10)) }
+  }
+
+  expect interruptions_of(satellite_with_spare(), attitude, faults, 200) == ["54: shed 4"]
+}
+
+// Only the leader's plan takes attitude off b, and c doesn't wait for b to repeat that plan.
+test "a computer that's unheard from launch still takes over by cycle 12" {
+  sample = parse(`
+    {"computers": [
+      {"name": "a", "budget": 1, "devices": ["panels"]},
+      {"name": "b", "budget": 10, "devices": ["wheels"]},
+      {"name": "c", "budget": 10, "devices": ["wheels"]}],
+    "functions": [
+      {"name": "power", "essential": true, "tasks": [
+        {"name": "track", "cost": 1, "devices": ["panels"]}, {"name": "forecast", "cost": 7}]},
+      {"name": "attitude", "essential": true, "tasks": [
+        {"name": "steer", "cost": 8, "devices": ["wheels"]}]}]}
+    `)
+  expect interruptions_of(sample, 1, [fault(:miss(2, none), 0)]) == ["7: shed 3"]
+}
+
+test "an unheard computer keeps its optional work while the others cope" {
+  downlink: Size = 4
+  expect interruptions_of(
+    satellite(),
+    downlink,
+    [fault(:miss(1, none), 10), fault(:down(2), 50)],
+    200,
+  ) == []
+
+  // Here c has to take over from a, and b waits long enough to hear that it will.
+  expect interruptions_of(trio(), 1, [
+    fault(:miss(1, none), 2),
+    fault(:cut(2, 1), 2),
+    fault(:down(0), 15),
+  ]) == []
+}
+
+test "an unheard computer makes no plan while the essential functions are served" {
+  faults = [fault(:miss(1, none), 10)]
+  expect report.run(pair_and_bystander(), Scenario { cycles: 60, faults }) == """
+    Functions
+      function  kind       served  interruptions  longest  at the end
+      attitude  essential  60/60   0              0        served
+      imaging   optional   60/60   0              0        served
+
+    Interruptions
+      none
+
+    Timeline
+      10  the bus starts losing all messages from b
+      13  a announces plan 2 for cycle 16, without b
+      16  plan 2 takes effect on a, c
+
+    Plan 1, from cycle 0, with everything working
+      a  8/10  steer
+      b  8/10  steer (standby), capture
+      c  0/5
+      sheds nothing
+
+    Plan 2, from cycle 16, without b
+      a  8/10  steer
+      c  0/5
+      sheds standby 1 of steer: each copy needs its own computer, and only a can run the task
+      sheds imaging: capture needs a computer that reaches camera, and none does
+
+    Totals
+      highest load in a cycle: a 8/10, b 8/10, c 0/5
+      bus messages missed: 100
+      commands that a device refused from a second copy of its task: 0
+
+    """
+}
+
+test "a computer that's in touch with only a follower makes no plan while nothing is lost" {
+  faults = behind_a_follower()
+  expect report.run(with_understudy(), Scenario { cycles: 100, faults }) == """
+    Functions
+      function  kind       served   interruptions  longest  at the end
+      attitude  essential  100/100  0              0        served
+      command   essential  100/100  0              0        served
+      imaging   optional   100/100  0              0        served
+
+    Interruptions
+      none
+
+    Timeline
+      10  the bus starts losing all messages from d to a
+      10  the bus starts losing all messages from d to b
+      10  the bus starts losing all messages from c to a
+      14  b announces plan 2 for cycle 17, without d
+      17  plan 2 takes effect on a, b, c
+
+    Plan 1, from cycle 0, with everything working
+      a  8/10  steer
+      b  8/10  uplink
+      c  0/10
+      d  6/10  capture
+      sheds nothing
+
+    Plan 2, from cycle 17, without d
+      a  8/10  steer
+      b  8/10  uplink
+      c  0/10
+      sheds imaging: capture needs a computer that reaches camera, and none does
+
+    Totals
+      highest load in a cycle: a 8/10, b 8/10, c 0/10, d 6/10
+      bus messages missed: 270
+      commands that a device refused from a second copy of its task: 0
+
+    """
+}
+
+test "the report explains all that's left out by the plan of a computer that steps in" {
+  on_bus: List<Fault> = each([fault(:miss(d, none), 10)], behind_a_follower())
+  text = report.run(with_understudy(), Scenario {
+    cycles: 100,
+    faults: on_bus + [fault(:cut(1, 1), 50)],
+  })
+
+  expect text.contains("""
+    without a, b, c
+      d  8/10  uplink
+      sheds attitude (ESSENTIAL): it's left to computers outside this plan, which were heard to run it
+      sheds imaging: it doesn't fit beside higher-ranked command (cost 14, budget 10 on d)
+
+    Totals
+    """)
 }

@@ -2,12 +2,10 @@ import random
 import ./cadence { Cadence }
 import ./craft { Computer }
 import ./flights {
-  announcements, fault, flight, interruptions_of, obstacle, random_faults, random_lasting_faults,
+  fault, flight, interruptions_of, obstacle, random_faults, random_lasting_faults,
   random_spacecraft, resets,
 }
-import ./samples {
-  pair_and_bystander, parse, quartet, satellite, satellite_with_spare, trio, with_understudy,
-}
+import ./samples { pair_and_bystander, quartet, satellite, trio }
 import ./scenario { Fault, Percent, Scenario }
 
 test "an interruption is split by what stood in the way" {
@@ -89,83 +87,6 @@ test "the satellite's essential functions get over a computer that keeps resetti
     for essential in 0..3 { expect obstacle(sample, snapshot, essential) is none }
     expect snapshot.outcomes[1]?.plan?.includes(0) == false
   }
-}
-
-test "an unheard computer takes over the essential functions that the others lose" {
-  (attitude, command, wheels) = (Size(1), Size(2), Size(0))
-  failure = [fault(:miss(1, each(none, some(Size(2)))), 10), fault(:down(0), 50)]
-  expect interruptions_of(satellite(), attitude, failure, 200) == ["50: obc-a down 7, shed 2"]
-  expect interruptions_of(satellite(), command, failure, 200)
-    == ["50: obc-a down 7, shed 2, uplink warming up 3"]
-
-  cut = [fault(:miss(1, none), 10), fault(:cut(0, wheels), 50)]
-  expect interruptions_of(satellite(), attitude, cut, 200)
-    == ["50: steer cut off on obc-a 4, shed 3"]
-  expect interruptions_of(satellite(), command, cut, 200) == []
-}
-
-test "a computer that's left out gives up its optional work for a lost essential function" {
-  (a, b, c, d, radio) = (Size(0), Size(1), Size(2), Size(3), Size(1))
-  on_bus: List<Fault> = each(
-    [fault(:miss(d, none), 10)],
-    [fault(:miss(d, a), 10), fault(:miss(d, b), 10), fault(:miss(c, a), 10)],
-  )
-  sample = with_understudy()
-  snapshots = flight(sample, Scenario { cycles: 100, faults: on_bus + [fault(:cut(b, radio), 50)] })
-
-  (attitude, command, imaging) = (Size(0), Size(1), Size(2))
-  expect snapshots.all(snapshot => obstacle(sample, snapshot, attitude) is none)
-  expect snapshots[..50].all(snapshot => obstacle(sample, snapshot, imaging) is none)
-  for snapshot in snapshots[62..] {
-    expect obstacle(sample, snapshot, command) is none
-    expect obstacle(sample, snapshot, imaging) == :shed
-  }
-
-  expect announcements(snapshots[62..]) == []
-}
-
-test "a group that the others don't hear takes over as a lone computer does" {
-  (obc_a, obc_b, payload, obc_c) = (Size(0), Size(1), Size(2), Size(3))
-  (attitude, wheels) = (Size(1), Size(0))
-  var faults: List<Fault> = [fault(:cut(obc_a, wheels), 50)]
-  for from in [obc_b, obc_c] {
-    for to in [obc_a, payload] { faults.push(fault(:miss(from, to), 10)) }
-  }
-
-  expect interruptions_of(satellite_with_spare(), attitude, faults, 200) == ["54: shed 4"]
-}
-
-// Only the leader's plan takes attitude off b, and c doesn't wait for b to repeat that plan.
-test "a computer that's unheard from launch still takes over by cycle 12" {
-  sample = parse(`
-    {"computers": [
-      {"name": "a", "budget": 1, "devices": ["panels"]},
-      {"name": "b", "budget": 10, "devices": ["wheels"]},
-      {"name": "c", "budget": 10, "devices": ["wheels"]}],
-    "functions": [
-      {"name": "power", "essential": true, "tasks": [
-        {"name": "track", "cost": 1, "devices": ["panels"]}, {"name": "forecast", "cost": 7}]},
-      {"name": "attitude", "essential": true, "tasks": [
-        {"name": "steer", "cost": 8, "devices": ["wheels"]}]}]}
-    `)
-  expect interruptions_of(sample, 1, [fault(:miss(2, none), 0)]) == ["7: shed 3"]
-}
-
-test "an unheard computer keeps its optional work while the others cope" {
-  downlink: Size = 4
-  expect interruptions_of(
-    satellite(),
-    downlink,
-    [fault(:miss(1, none), 10), fault(:down(2), 50)],
-    200,
-  ) == []
-
-  // Here c has to take over from a, and b waits long enough to hear that it will.
-  expect interruptions_of(trio(), 1, [
-    fault(:miss(1, none), 2),
-    fault(:cut(2, 1), 2),
-    fault(:down(0), 15),
-  ]) == []
 }
 
 test "a function that an unheard computer has taken over is warming up, and not shed" {

@@ -9,14 +9,9 @@ import ./judges {
   at_its_costliest, could_run, essential_duties, essential_tasks_kept, is_started, merged,
   separate_groups, tasks_of_lone_computers, work_done,
 }
-import ./samples { camera, satellite, trio, wheel, with_random_periods, with_random_warmup_costs }
+import ./samples { camera, trio, wheel, with_random_periods, with_random_warmup_costs }
 import ./scenario { Fault, Percent }
 import ./service
-
-test "a computer that isn't heard keeps up a task that no other could run" {
-  faults = [fault(:cut(2, camera), 0), fault(:miss(1, none), 5)]
-  expect driver(camera, faults) == "b".repeat(30)
-}
 
 test "a task with two devices runs where it reaches both, and drives both" {
   var sample = trio()
@@ -43,12 +38,6 @@ test "the bus loses its share of messages, and the seed says which" {
 test "on a dead bus every computer runs the essential task, and the device obeys one" {
   last = flight(trio(), Scenario { cycles: 30, loss_percent: 100 })[29].devices[wheel]
   expect last.sent.size == 3 and last.obeyed?.computer == 0
-}
-
-test "an unheard computer makes no plan for an essential function that it couldn't run" {
-  // Nobody hears payload, and then the only two computers that reach the wheels lose them.
-  faults = [fault(:miss(2, none), 10), fault(:cut(0, wheel), 30), fault(:cut(1, wheel), 30)]
-  expect not authors(flight(satellite(), Scenario { cycles: 60, faults })).has(2)
 }
 
 // The link is cut in every other cycle.
