@@ -156,40 +156,6 @@ test "with a short expiry, a standby's state expires while it waits for the plan
     """
 }
 
-test "two resets prompt no plan" {
-  faults = [fault(:down(0), 10, 1), fault(:down(0), 14, 1)]
-  expect run(steering_pair(), Scenario { cycles: 60, faults }) == """
-    Functions
-      function  kind       served  interruptions  longest  at the end
-      attitude  essential  58/60   2              1        served
-
-    Interruptions
-      function  cycles  length  why
-      attitude  10-10   1       a down (1)
-      attitude  14-14   1       a down (1)
-
-    Timeline
-      10  a goes down
-      11  a restarts with its memory wiped
-      11  plan 1 takes effect on a, 11 cycles after it began
-      14  a goes down
-      15  a restarts with its memory wiped
-      15  plan 1 takes effect on a, 15 cycles after it began
-
-    Plan 1, from cycle 0, with everything working
-      a  8/10  steer
-      b  2/10  steer (standby)
-      c  0/5
-      sheds nothing
-
-    Totals
-      highest load in a cycle: a 8/10, b 2/10, c 0/5
-      bus messages missed: 0
-      commands that a device refused from a second copy of its task: 0
-
-    """
-}
-
 // b can't run `steer` beside `capture`, since they're both due in cycle 1.
 fn periodic_pair() -> Craft {
   parse(`

@@ -2,11 +2,14 @@ import random
 import ./cadence { Cadence }
 import ./craft { Cycles, SomeCycles, positions }
 import ./flights {
-  fault, flight, obstacle, plans_announced, random_lasting_faults, random_spacecraft, resets,
+  announcements, fault, flight, obstacle, plans_announced, random_lasting_faults, random_loss,
+  random_spacecraft, resets,
 }
+import ./judges { essential_tasks_kept }
 import ./report
 import ./samples { satellite, steering_pair, trio, with_understudy }
-import ./scenario { Fault, Percent, Scenario }
+import ./scenario { Fault, Percent, Scenario, Trouble }
+import ./service
 
 const obc_a: Size = 0
 const obc_b: Size = 1
@@ -79,26 +82,46 @@ test "no function is left to a computer that keeps resetting" {
     .all(snapshot => obstacle(sample, snapshot, 0) is none)
 }
 
-test "two resets never give a computer up, whatever the bus does" {
-  set_time_limit(120s)
-  for seed in 0..500 {
-    var rng = random.new(seed)
-    sample = random_spacecraft(edit rng)
-    var faults =
-      random_lasting_faults(edit rng, sample).filter(each => each.trouble is not :down(_))
-    for me in positions(sample.computers.size) {
-      for _ in 0..2 {
-        faults.push(fault(:down(me), Cycles(rng.below(30)), SomeCycles(1 + rng.below(5))))
-      }
-    }
-
-    snapshots =
-      flight(sample, Scenario { cycles: 50, faults, loss_percent: Percent(rng.below(50)), seed })
-    given_up = snapshots
-      .flat_map(snapshot => snapshot.outcomes)
-      .flat_map(outcome => outcome?.frame.status.given_up else [])
-    expect (seed, given_up) == (seed, [])
+test "the satellite's essential functions get over a computer that keeps resetting" {
+  sample = satellite()
+  for snapshot in flight(sample, Scenario { cycles: 200, faults: resets(0, 10, 4, 48) })[40..] {
+    for essential in 0..3 { expect obstacle(sample, snapshot, essential) is none }
+    expect snapshot.outcomes[1]?.plan?.includes(0) == false
   }
+}
+
+test "two resets prompt no plan" {
+  faults = [fault(:down(0), 10, 1), fault(:down(0), 14, 1)]
+  expect report.run(steering_pair(), Scenario { cycles: 60, faults }) == """
+    Functions
+      function  kind       served  interruptions  longest  at the end
+      attitude  essential  58/60   2              1        served
+
+    Interruptions
+      function  cycles  length  why
+      attitude  10-10   1       a down (1)
+      attitude  14-14   1       a down (1)
+
+    Timeline
+      10  a goes down
+      11  a restarts with its memory wiped
+      11  plan 1 takes effect on a, 11 cycles after it began
+      14  a goes down
+      15  a restarts with its memory wiped
+      15  plan 1 takes effect on a, 15 cycles after it began
+
+    Plan 1, from cycle 0, with everything working
+      a  8/10  steer
+      b  2/10  steer (standby)
+      c  0/5
+      sheds nothing
+
+    Totals
+      highest load in a cycle: a 8/10, b 2/10, c 0/5
+      bus messages missed: 0
+      commands that a device refused from a second copy of its task: 0
+
+    """
 }
 
 test "the report says when a computer is given up, and when it's planned for again" {
@@ -154,4 +177,61 @@ test "the report says when a computer is given up, and when it's planned for aga
       commands that a device refused from a second copy of its task: 33
 
     """
+}
+
+test "two resets never give a computer up, whatever the bus does" {
+  set_time_limit(120s)
+  for seed in 0..500 {
+    var rng = random.new(seed)
+    sample = random_spacecraft(edit rng)
+    var faults =
+      random_lasting_faults(edit rng, sample).filter(each => each.trouble is not :down(_))
+    for me in positions(sample.computers.size) {
+      for _ in 0..2 {
+        faults.push(fault(:down(me), Cycles(rng.below(30)), SomeCycles(1 + rng.below(5))))
+      }
+    }
+
+    snapshots =
+      flight(sample, Scenario { cycles: 50, faults, loss_percent: Percent(rng.below(50)), seed })
+    given_up = snapshots
+      .flat_map(snapshot => snapshot.outcomes)
+      .flat_map(outcome => outcome?.frame.status.given_up else [])
+    expect (seed, given_up) == (seed, [])
+  }
+}
+
+test "a computer that keeps resetting costs no essential function that the others could all keep" {
+  set_time_limit(120s)
+  var spared = 0, needed = 0
+  for seed in 0..1500 {
+    var rng = random.new(seed)
+    sample = random_spacecraft(edit rng)
+    count = sample.computers.size
+    (looping, victim) = (Size(rng.below(count)), Size(rng.below(count)))
+    period = 2 + rng.below(8)
+    loss = random_loss(edit rng, sample, victim)
+    cycles = if rng.below(2) == 0 { some(craft.SomeCycles(1 + rng.below(5))) } else { none }
+    faults = resets(looping, rng.below(10), period, 50)
+      + [fault(loss, craft.Cycles(rng.below(50)), cycles)]
+
+    lasting: List<Trouble> = if cycles is none { [loss] } else { [] }
+    working = positions(count).filter(me => not lasting.has(:down(me)))
+    others = working.filter(me => me != looping)
+    if others.is_empty() { continue }
+    kept = essential_tasks_kept(sample, lasting, others)
+    can_spare = essential_tasks_kept(sample, lasting, working).all(task => kept.has(task))
+    if can_spare { spared += 1 } else { needed += 1 }
+
+    for snapshot in flight(sample, Scenario { cycles: 100, faults })[85..] {
+      expect (seed, snapshot.outcomes[others[0]]?.plan?.includes(looping))
+        == (seed, some(not can_spare))
+      if not can_spare { continue }
+      unserved = kept.filter(task => service.effective_run(sample, snapshot, task) is none)
+      expect (seed, unserved) == (seed, [])
+      expect (seed, announcements([snapshot])) == (seed, [])
+    }
+  }
+
+  expect spared > 500 and needed > 50
 }

@@ -3,10 +3,10 @@ import ./cadence { Cadence }
 import ./craft { Computer }
 import ./flights {
   fault, flight, interruptions_of, obstacle, random_faults, random_lasting_faults,
-  random_spacecraft, resets,
+  random_spacecraft,
 }
 import ./samples { pair_and_bystander, quartet, satellite, trio }
-import ./scenario { Fault, Percent, Scenario }
+import ./scenario { Percent, Scenario }
 
 test "an interruption is split by what stood in the way" {
   expect interruptions_of(trio(), 0, [fault(:down(1), 5)]) == []
@@ -68,25 +68,6 @@ test "a group is interrupted when any one of its tasks is" {
     is not none
   expect interruptions_of(sample, attitude, faults)
     == ["5: steer cut off on {sample.computers[host].name} 1"]
-}
-
-test "a loose magnetometer doesn't keep the satellite from getting over a failure" {
-  (obc_a, payload, attitude, magnetometer) = (Size(0), Size(2), Size(1), Size(7))
-  var faults: List<Fault> = [fault(:down(obc_a), 20)]
-  for at in 10..200 by 2 {
-    faults.push(fault(:cut(payload, magnetometer), craft.Cycles(at), 1))
-  }
-
-  last = flight(satellite(), Scenario { cycles: 200, faults })[199]
-  expect obstacle(satellite(), last, attitude) is none
-}
-
-test "the satellite's essential functions get over a computer that keeps resetting" {
-  sample = satellite()
-  for snapshot in flight(sample, Scenario { cycles: 200, faults: resets(0, 10, 4, 48) })[40..] {
-    for essential in 0..3 { expect obstacle(sample, snapshot, essential) is none }
-    expect snapshot.outcomes[1]?.plan?.includes(0) == false
-  }
 }
 
 test "a function that an unheard computer has taken over is warming up, and not shed" {

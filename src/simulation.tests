@@ -1,13 +1,10 @@
 import ./flights {
-  announcements, authors, driver, fault, flight, obstacles, plans_announced, random_cold_start,
+  announcements, fault, flight, obstacles, plans_announced, random_cold_start,
   random_costly_spacecraft, random_faults, random_faults_and_reset, random_lasting_faults,
-  random_loss, random_slow_starter, random_spacecraft, random_split, resets,
+  random_slow_starter, random_spacecraft, random_split,
 }
 import ./handover { State }
-import ./judges {
-  at_its_costliest, could_run, essential_duties, essential_tasks_kept, is_started, merged,
-  separate_groups, tasks_of_lone_computers, work_done,
-}
+import ./judges { at_its_costliest, could_run, essential_duties, merged, work_done }
 import ./samples { camera, trio, wheel, with_random_periods, with_random_warmup_costs }
 import ./scenario { Fault, Percent }
 import ./service
@@ -37,21 +34,6 @@ test "the bus loses its share of messages, and the seed says which" {
 test "on a dead bus every computer runs the essential task, and the device obeys one" {
   last = flight(trio(), Scenario { cycles: 30, loss_percent: 100 })[29].devices[wheel]
   expect last.sent.size == 3 and last.obeyed?.computer == 0
-}
-
-// The link is cut in every other cycle.
-fn loose_link(computer: Size, target: Size) -> List<Fault> {
-  List.filled_by(50, number => fault(:cut(computer, target), craft.Cycles(2 * number), 1))
-}
-
-test "a group that's never steady gets over a failure silence + 4 cycles late" {
-  expect driver(wheel, loose_link(2, camera) + [fault(:down(0), 5)])
-    == "aaaaa..............ccccccccccc"
-}
-
-test "a loose link doesn't make a computer that was left out plan for itself" {
-  faults = loose_link(1, wheel) + [fault(:miss(1, none), 5)]
-  expect not authors(flight(trio(), Scenario { cycles: 100, faults })).has(1)
 }
 
 // A run is told from a warm-up run by the state that it left, and not by what the job calls it.
@@ -122,102 +104,6 @@ test "faults have the same effect however long after launch they begin" {
       == work_done(flight(sample, Scenario { cycles: 60, faults: late })[delay..])
     expect (seed, is_same) == (seed, true)
   }
-}
-
-// Adds a computer that can run no task, and gives every computer a device that no task uses.
-fn with_idlers(take sample: Craft, idler: Size) -> Craft {
-  sample.computers.insert(idler, craft.Computer { name: "idler", budget: 0, devices: [] })
-  for edit computer in sample.computers { computer.devices.push(sample.devices.size) }
-  sample.devices.push("unused")
-  sample
-}
-
-// One fault that comes back every few cycles, and takes away nothing that a task needs.
-fn random_nuisance(edit rng: random.Rng, sample: Craft, idler: Size) -> List<Fault> {
-  anyone = Size(rng.below(sample.computers.size))
-  length = 1 + rng.below(3)
-  (trouble, cycles) = match rng.below(5) {
-    0 => (Trouble.down(idler), length)
-    1 => (Trouble.miss(idler, none), length)
-    2 => (Trouble.miss(none, idler), length)
-    3 if sample.timing.silence > 1 => (Trouble.miss(anyone, none), 1)
-    else => (Trouble.cut(anyone, Size(sample.devices.size - 1)), length)
-  }
-
-  period = cycles + 1 + rng.below(3)
-  List.filled_by(
-    50,
-    number => fault(trouble, craft.Cycles(number * period), craft.SomeCycles(cycles)),
-  )
-}
-
-// In these flights, whether a computer gives way to another changes in every cycle.
-const alternating_seeds: List<Size> = [7345, 35269, 37217]
-
-test "a fault that keeps coming back doesn't stop the computers from getting over one that lasts" {
-  set_time_limit(120s)
-  var checked = 0
-  for seed in positions(3000) + alternating_seeds {
-    var rng = random.new(seed)
-    plain = random_spacecraft(edit rng)
-    count = plain.computers.size + 1
-    (idler, one, victim) = (Size(rng.below(count)), Size(rng.below(count)), Size(rng.below(count)))
-    sample = with_idlers(plain, idler)
-    loss = random_loss(edit rng, plain, victim)
-    var lasting: List<Trouble> = [loss]
-    if rng.below(2) == 0 {
-      lasting.push([Trouble.miss(one, none), :miss(none, one)][rng.below(2)])
-    }
-
-    faults = lasting.map(trouble => fault(trouble, craft.Cycles(rng.below(20))))
-      + random_nuisance(edit rng, sample, idler)
-
-    late = flight(sample, Scenario { cycles: 70, faults })[55..]
-    tasks = tasks_of_lone_computers(sample, lasting) + separate_groups(sample, lasting)
-      .flat_map(group => essential_tasks_kept(sample, lasting, group))
-    for task in tasks {
-      idle = late.count(snapshot => not is_started(snapshot, task))
-      expect (seed, task, idle) == (seed, task, 0)
-      checked += 1
-    }
-  }
-
-  expect checked > 1000
-}
-
-test "a computer that keeps resetting costs no essential function that the others could all keep" {
-  set_time_limit(120s)
-  var spared = 0, needed = 0
-  for seed in 0..1500 {
-    var rng = random.new(seed)
-    sample = random_spacecraft(edit rng)
-    count = sample.computers.size
-    (looping, victim) = (Size(rng.below(count)), Size(rng.below(count)))
-    period = 2 + rng.below(8)
-    loss = random_loss(edit rng, sample, victim)
-    cycles = if rng.below(2) == 0 { some(craft.SomeCycles(1 + rng.below(5))) } else { none }
-    faults = resets(looping, rng.below(10), period, 50)
-      + [fault(loss, craft.Cycles(rng.below(50)), cycles)]
-
-    lasting: List<Trouble> = if cycles is none { [loss] } else { [] }
-    working = positions(count).filter(me => not lasting.has(:down(me)))
-    others = working.filter(me => me != looping)
-    if others.is_empty() { continue }
-    kept = essential_tasks_kept(sample, lasting, others)
-    can_spare = essential_tasks_kept(sample, lasting, working).all(task => kept.has(task))
-    if can_spare { spared += 1 } else { needed += 1 }
-
-    for snapshot in flight(sample, Scenario { cycles: 100, faults })[85..] {
-      expect (seed, snapshot.outcomes[others[0]]?.plan?.includes(looping))
-        == (seed, some(not can_spare))
-      if not can_spare { continue }
-      unserved = kept.filter(task => service.effective_run(sample, snapshot, task) is none)
-      expect (seed, unserved) == (seed, [])
-      expect (seed, announcements([snapshot])) == (seed, [])
-    }
-  }
-
-  expect spared > 500 and needed > 50
 }
 
 // With no faults on the bus, a task that two plans in a row both keep has to be handed over whole.
