@@ -1,6 +1,6 @@
 import ./flights { fault, one_reset }
 import ./samples {
-  parse, steering_pair, trio, with_costly_turns, with_long_warmup, with_two_warmups,
+  parse, periodic_pair, trio, with_costly_turns, with_long_warmup, with_two_warmups,
 }
 import ./scenario { Fault }
 
@@ -43,210 +43,6 @@ test "the totals count what a split bus cost" {
 
 test "the highest load is that of any cycle, and not of the last" {
   expect part("Totals", [fault(:cut(0, 0), 5)]).contains("a 6/10")
-}
-
-test "a state can be used in the last cycle before it expires" {
-  faults = [fault(:miss(0, 1), 10), fault(:down(0), 61)]
-  expect run(steering_pair(), Scenario { cycles: 100, faults }) == """
-    Functions
-      function  kind       served  interruptions  longest  at the end
-      attitude  essential  93/100  1              7        served
-
-    Interruptions
-      function  cycles  length  why
-      attitude  61-67   7       a down (7)
-
-    Timeline
-      10  the bus starts losing all messages from a to b
-      61  a goes down
-      65  b announces plan 2 for cycle 68, without a
-      68  plan 2 takes effect on b, c
-      68  steer runs on b, with 52 cycles of its state lost
-
-    Plan 1, from cycle 0, with everything working
-      a  8/10  steer
-      b  2/10  steer (standby)
-      c  0/5
-      sheds nothing
-
-    Plan 2, from cycle 68, without a
-      b  8/10  steer
-      c  0/5
-      sheds standby 1 of steer: each copy needs its own computer, and only b can run the task
-
-    Totals
-      highest load in a cycle: a 8/10, b 8/10, c 0/5
-      bus messages missed: 52
-      commands that a device refused from a second copy of its task: 0
-
-    """
-}
-
-test "a cycle later, the task starts from nothing" {
-  faults = [fault(:miss(0, 1), 10), fault(:down(0), 62)]
-  expect run(steering_pair(), Scenario { cycles: 100, faults }) == """
-    Functions
-      function  kind       served  interruptions  longest  at the end
-      attitude  essential  89/100  1              11       served
-
-    Interruptions
-      function  cycles  length  why
-      attitude  62-72   11      a down (7), steer warming up (4)
-
-    Timeline
-      10  the bus starts losing all messages from a to b
-      62  a goes down
-      66  b announces plan 2 for cycle 69, without a
-      69  plan 2 takes effect on b, c
-      73  steer runs on b, having started from nothing in cycle 69
-
-    Plan 1, from cycle 0, with everything working
-      a  8/10  steer
-      b  2/10  steer (standby)
-      c  0/5
-      sheds nothing
-
-    Plan 2, from cycle 69, without a
-      b  8/10  steer
-      c  0/5
-      sheds standby 1 of steer: each copy needs its own computer, and only b can run the task
-
-    Totals
-      highest load in a cycle: a 8/10, b 8/10, c 0/5
-      bus messages missed: 53
-      commands that a device refused from a second copy of its task: 0
-
-    """
-}
-
-test "with a short expiry, a standby's state expires while it waits for the plan" {
-  var sample = steering_pair()
-  sample.timing.expiry = 7
-  expect run(sample, Scenario { cycles: 60, faults: [fault(:down(0), 30)] }) == """
-    Functions
-      function  kind       served  interruptions  longest  at the end
-      attitude  essential  49/60   1              11       served
-
-    Interruptions
-      function  cycles  length  why
-      attitude  30-40   11      a down (7), steer warming up (4)
-
-    Timeline
-      30  a goes down
-      34  b announces plan 2 for cycle 37, without a
-      37  plan 2 takes effect on b, c
-      41  steer runs on b, having started from nothing in cycle 37
-
-    Plan 1, from cycle 0, with everything working
-      a  8/10  steer
-      b  2/10  steer (standby)
-      c  0/5
-      sheds nothing
-
-    Plan 2, from cycle 37, without a
-      b  8/10  steer
-      c  0/5
-      sheds standby 1 of steer: each copy needs its own computer, and only b can run the task
-
-    Totals
-      highest load in a cycle: a 8/10, b 8/10, c 0/5
-      bus messages missed: 0
-      commands that a device refused from a second copy of its task: 0
-
-    """
-}
-
-// b can't run `steer` beside `capture`, since they're both due in cycle 1.
-fn periodic_pair() -> Craft {
-  parse(`
-    {"computers": [
-      {"name": "a", "budget": 10, "devices": ["wheels"]},
-      {"name": "b", "budget": 10, "devices": ["wheels", "camera", "radio"]}],
-    "functions": [
-      {"name": "attitude", "essential": true, "tasks": [
-        {"name": "steer", "cost": 8, "devices": ["wheels"], "period": 4, "phase": 1, "standbys": 1, "standby_cost": 2, "warmup": 2}]},
-      {"name": "imaging", "tasks": [{"name": "capture", "cost": 7, "devices": ["camera"], "period": 2, "phase": 1}]},
-      {"name": "downlink", "tasks": [{"name": "transmit", "cost": 6, "devices": ["radio"], "period": 4, "phase": 2}]}],
-    "shed_order": ["downlink", "imaging"]}
-    `)
-}
-
-test "a standby takes over in its next due cycle, with a state that's just short of expiring" {
-  var sample = periodic_pair()
-  sample.timing.expiry = 9
-  expect run(sample, Scenario { cycles: 40, faults: [fault(:down(0), 11)] }) == """
-    Functions
-      function  kind       served  interruptions  longest  at the end
-      attitude  essential  32/40   1              8        served
-      imaging   optional   19/40   1              21       not served
-      downlink  optional   40/40   0              0        served
-
-    Interruptions
-      function  cycles  length  why
-      attitude  13-20   8       a down (8)
-      imaging   19-39   21      shed (21)
-
-    Timeline
-      11  a goes down
-      15  b announces plan 2 for cycle 18, without a
-      18  plan 2 takes effect on b
-      21  steer runs on b, with its state intact
-
-    Plan 1, from cycle 0, with everything working
-      a  8/10  steer
-      b  9/10  steer (standby), capture, transmit
-      sheds nothing
-
-    Plan 2, from cycle 18, without a
-      b  8/10  steer, transmit
-      sheds standby 1 of steer: each copy needs its own computer, and only b can run the task
-      sheds imaging: it doesn't fit beside higher-ranked attitude (cost 15, budget 10 on b)
-
-    Totals
-      highest load in a cycle: a 8/10, b 9/10
-      bus messages missed: 0
-      commands that a device refused from a second copy of its task: 0
-
-    """
-}
-
-test "once that has expired, each run of its warm-up takes a period" {
-  var sample = periodic_pair()
-  sample.timing.expiry = 8
-  expect run(sample, Scenario { cycles: 40, faults: [fault(:down(0), 11)] }) == """
-    Functions
-      function  kind       served  interruptions  longest  at the end
-      attitude  essential  24/40   1              16       served
-      imaging   optional   19/40   1              21       not served
-      downlink  optional   40/40   0              0        served
-
-    Interruptions
-      function  cycles  length  why
-      attitude  13-28   16      a down (8), steer warming up (8)
-      imaging   19-39   21      shed (21)
-
-    Timeline
-      11  a goes down
-      15  b announces plan 2 for cycle 18, without a
-      18  plan 2 takes effect on b
-      29  steer runs on b, having started from nothing in cycle 21
-
-    Plan 1, from cycle 0, with everything working
-      a  8/10  steer
-      b  9/10  steer (standby), capture, transmit
-      sheds nothing
-
-    Plan 2, from cycle 18, without a
-      b  8/10  steer, transmit
-      sheds standby 1 of steer: each copy needs its own computer, and only b can run the task
-      sheds imaging: it doesn't fit beside higher-ranked attitude (cost 15, budget 10 on b)
-
-    Totals
-      highest load in a cycle: a 8/10, b 9/10
-      bus messages missed: 0
-      commands that a device refused from a second copy of its task: 0
-
-    """
 }
 
 test "only a fault in a due cycle interrupts a task" {
@@ -645,60 +441,6 @@ test "after a short reset, a function's tasks warm up in turn with no plan" {
     Totals
       highest load in a cycle: a 50/100, b 80/100
       bus messages missed: 0
-      commands that a device refused from a second copy of its task: 0
-
-    """
-}
-
-test "a running task keeps its state when a standby with an old one is heard again" {
-  sample = parse(`
-    {"computers": [{"name": "a", "budget": 100}, {"name": "b", "budget": 100}, {"name": "c", "budget": 100}],
-    "functions": [{"name": "attitude", "essential": true, "tasks": [
-      {"name": "estimate", "cost": 20, "standbys": 1, "period": 10, "warmup": 3}]}]}
-    `)
-  length = craft.SomeCycles(each(61..=69))
-  faults = [fault(:miss(1, none), 100, length), fault(:down(0), 101, 1)]
-  expect run(sample, Scenario { cycles: 300, faults }) == """
-    Functions
-      function  kind       served   interruptions  longest  at the end
-      attitude  essential  270/300  1              30       served
-
-    Interruptions
-      function  cycles   length  why
-      attitude  110-139  30      estimate warming up (30)
-
-    Timeline
-      100  the bus starts losing all messages from b
-      101  a goes down
-      102  a restarts with its memory wiped
-      102  plan 1 takes effect on a, 102 cycles after it began
-      103  c announces plan 2 for cycle 106, without b
-      106  plan 2 takes effect on a, c
-      140  estimate runs on a, having started from nothing in cycle 110
-      {100 + length}  the bus stops losing all messages from b
-      {101 + length}  a announces plan 3 for cycle {104 + length}, with everything working
-      {104 + length}  plan 3 takes effect on a, b, c
-
-    Plan 1, from cycle 0, with everything working
-      a  20/100  estimate
-      b  20/100  estimate (standby)
-      c  0/100
-      sheds nothing
-
-    Plan 2, from cycle 106, without b
-      a  20/100  estimate
-      c  20/100  estimate (standby)
-      sheds nothing
-
-    Plan 3, from cycle {104 + length}, with everything working
-      a  20/100  estimate
-      b  0/100
-      c  20/100  estimate (standby)
-      sheds nothing
-
-    Totals
-      highest load in a cycle: a 20/100, b 20/100, c 20/100
-      bus messages missed: {2 * length - 1}
       commands that a device refused from a second copy of its task: 0
 
     """

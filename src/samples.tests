@@ -197,3 +197,18 @@ pub fn with_two_warmups() -> Craft {
         {"name": "steer", "cost": 20, "warmup": 2, "warmup_cost": 60}]}]}
     `)
 }
+
+// b can't run `steer` beside `capture`, since they're both due in cycle 1.
+pub fn periodic_pair() -> Craft {
+  parse(`
+    {"computers": [
+      {"name": "a", "budget": 10, "devices": ["wheels"]},
+      {"name": "b", "budget": 10, "devices": ["wheels", "camera", "radio"]}],
+    "functions": [
+      {"name": "attitude", "essential": true, "tasks": [
+        {"name": "steer", "cost": 8, "devices": ["wheels"], "period": 4, "phase": 1, "standbys": 1, "standby_cost": 2, "warmup": 2}]},
+      {"name": "imaging", "tasks": [{"name": "capture", "cost": 7, "devices": ["camera"], "period": 2, "phase": 1}]},
+      {"name": "downlink", "tasks": [{"name": "transmit", "cost": 6, "devices": ["radio"], "period": 4, "phase": 2}]}],
+    "shed_order": ["downlink", "imaging"]}
+    `)
+}

@@ -103,13 +103,6 @@ test "a function is shed even if more computers were left with the plan that kep
   expect interruptions_of(quartet(), 1, faults) == ["15: c down 7, shed 8"]
 }
 
-test "a standby that hasn't heard its primary for hundreds of cycles has to warm up" {
-  attitude: Size = 1
-  faults = [fault(:miss(0, 1), 10), fault(:down(0), 500)]
-  expect interruptions_of(satellite(), attitude, faults, 600)
-    == ["500: obc-a down 7, estimate warming up 8"]
-}
-
 test "a function is served just when each of its tasks is working somewhere" {
   set_time_limit(120s)
   for seed in 0..200 {

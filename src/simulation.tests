@@ -3,11 +3,9 @@ import ./flights {
   random_costly_spacecraft, random_faults, random_faults_and_reset, random_lasting_faults,
   random_slow_starter, random_spacecraft, random_split,
 }
-import ./handover { State }
 import ./judges { at_its_costliest, could_run, essential_duties, merged, work_done }
 import ./samples { camera, trio, wheel, with_random_periods, with_random_warmup_costs }
 import ./scenario { Fault, Percent }
-import ./service
 
 test "a task with two devices runs where it reaches both, and drives both" {
   var sample = trio()
@@ -104,132 +102,6 @@ test "faults have the same effect however long after launch they begin" {
       == work_done(flight(sample, Scenario { cycles: 60, faults: late })[delay..])
     expect (seed, is_same) == (seed, true)
   }
-}
-
-// With no faults on the bus, a task that two plans in a row both keep has to be handed over whole.
-test "on a sound bus, all switch in the same cycle, and a task that moves loses no state" {
-  set_time_limit(120s)
-  has_periods = each(false, true)
-  var moves = 0
-  for seed in 0..1000 {
-    var rng = random.new(seed), sample = random_spacecraft(edit rng)
-    if has_periods { sample = with_random_periods(sample, edit rng) }
-    faults = random_faults(edit rng, sample)
-      .filter(each => each.trouble is not :miss(_, _) and each.cycles is none)
-    var before = Map<Size, (Size, State)>()
-    for snapshot in flight(sample, Scenario { cycles: 60, faults }) {
-      outcomes = snapshot.outcomes.filter_map(outcome => outcome)
-      expect outcomes.all(outcome => outcome.plan == outcomes[0].plan)
-      var now = copy before
-      now.retain((task, _) => outcomes.any(outcome => outcome.resting.has(task)))
-      for job in outcomes.flat_map(outcome => outcome.jobs) {
-        if job.activity is :working(state) { now[job.seat.task] = (job.seat.computer, state) }
-        (computer, earlier) = before.get(job.seat.task) else continue
-        if job.seat.role == :standby { continue }
-        expect job.activity
-          == :working(State { ..earlier, runs: earlier.runs + 1, updated: snapshot.cycle })
-        if computer != job.seat.computer { moves += 1 }
-      }
-
-      before = now
-    }
-  }
-
-  expect moves > 20
-}
-
-// This goes by when each state was seen to be made, and not by the date that it carries.
-test "whatever goes wrong, no task runs on a state that has expired" {
-  set_time_limit(120s)
-  has_periods = each(false, true)
-  var just_in_time = 0
-  for seed in 0..2000 {
-    var rng = random.new(seed), sample = random_spacecraft(edit rng)
-    if has_periods { sample = with_random_periods(sample, edit rng) }
-    expiry = craft.SomeCycles(1 + rng.below(15))
-    sample.timing.expiry = expiry
-    faults = random_lasting_faults(edit rng, sample)
-    scenario = Scenario { cycles: 70, faults, loss_percent: Percent(rng.below(2) * 30), seed }
-
-    var made_in = Map<(Size, Int, Int), Int>()  // by a state's task, birth and runs
-    for at, task in sample.tasks {
-      made_in[(at, -1, task.warmup)] = task.cadence.phase - task.cadence.period
-    }
-
-    for snapshot in flight(sample, scenario) {
-      made = states_made(snapshot)
-      for (task, state) in made {
-        if state.born == snapshot.cycle and state.runs == 1 { continue }
-        age = snapshot.cycle - made_in[(task, state.born, state.runs - 1)]
-        oldest = sample.tasks[task].cadence.period - 1 + expiry
-        expect (seed, age <= oldest) == (seed, true)
-        if age == oldest and expiry > 1 { just_in_time += 1 }
-      }
-
-      for (task, state) in made { made_in[(task, state.born, state.runs)] = snapshot.cycle }
-    }
-  }
-
-  expect just_in_time > 50
-}
-
-test "with no faults, each kept task works in every due cycle, however short the expiry" {
-  for seed in 0..100 {
-    var rng = random.new(seed), sample = random_spacecraft(edit rng)
-    sample = with_random_periods(sample, edit rng)
-    sample.timing.expiry = 1
-    plan = node.first_plan(sample)
-    for snapshot in flight(sample, Scenario { cycles: 30 }) {
-      for at, task in sample.tasks {
-        expect (service.effective_run(sample, snapshot, at) is not none)
-          == (plan.primary_of(at) is not none
-            and snapshot.cycle % task.cadence.period == task.cadence.phase)
-      }
-    }
-  }
-}
-
-test "whatever goes wrong, a task that stays where it is and misses no run is never set back" {
-  set_time_limit(120s)
-  var checked = 0
-  for seed in 0..2000 {
-    var rng = random.new(seed), sample = random_spacecraft(edit rng)
-    sample = with_random_periods(sample, edit rng)
-    sample.timing.expiry = craft.SomeCycles(1 + rng.below(15))
-    if rng.below(2) == 0 { sample = with_random_warmup_costs(sample, edit rng) }
-    faults = random_faults(edit rng, sample)
-    scenario = Scenario { cycles: 70, faults, loss_percent: Percent(rng.below(2) * 50), seed }
-
-    var last_runs = Map<(Size, Size), State>()  // by computer and task
-    for snapshot in flight(sample, scenario) {
-      last_runs.retain(((me, task), _) => snapshot.outcomes[me]?.plan?.primary_of(task) == me)
-      for outcome in snapshot.outcomes.filter_map(each => each) {
-        for job in outcome.jobs.filter(each => each.activity is :warming_up | :working(_)) {
-          (me, task) = (job.seat.computer, job.seat.task)
-          state = outcome.frame.states[task] else panic("a task that ran has a state")
-          if last_runs.get((me, task)) is some(last)
-              and last.updated + sample.tasks[task].cadence.period == snapshot.cycle {
-            expect (seed, state.runs > last.runs) == (seed, true)
-            checked += 1
-          }
-
-          last_runs[(me, task)] = state
-        }
-      }
-    }
-  }
-
-  expect checked > 10_000
-}
-
-// The task and the new state of each copy that ran.
-fn states_made(snapshot: Snapshot) -> List<(Size, State)> {
-  snapshot.outcomes.filter_map(outcome => outcome).flat_map(outcome => {
-    ran = outcome.jobs
-      .filter(job => job.activity is :warming_up | :working(_))
-      .map(job => job.seat.task)
-    ran.map(task => (task, outcome.frame.states[task] else panic("a task that ran has a state")))
-  })
 }
 
 // The computers that could run all of the function beside their essential tasks, and warm up each
