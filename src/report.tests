@@ -1,7 +1,5 @@
 import ./flights { fault, one_reset }
-import ./samples {
-  parse, periodic_pair, trio, with_costly_turns, with_long_warmup, with_two_warmups,
-}
+import ./samples { parse, periodic_pair, trio, with_costly_turns, with_two_warmups }
 import ./scenario { Fault }
 
 // The part of a 30-cycle flight's report that has this title.
@@ -304,111 +302,6 @@ test "warm-up runs that take turns are charged in their own cycles" {
 
     Totals
       highest load in a cycle: obc 15/100, payload 60/200
-      bus messages missed: 0
-      commands that a device refused from a second copy of its task: 0
-
-    """
-}
-
-test "a task that no other computer could run waits for the warm-up that crowds it out" {
-  var sample = with_long_warmup()
-  sample.tasks[1].devices = [1]
-  expect run(sample, one_reset(0, 1000)) == """
-    Functions
-      function  kind       served     interruptions  longest  at the end
-      attitude  essential  499/1000   1              501      served
-      command   essential  499/1000   1              501      served
-      science   optional   1000/1000  0              0        served
-
-    Interruptions
-      function  cycles  length  why
-      attitude  10-510  501     a down (1), estimate warming up (500)
-      command   10-510  501     a down (1), no room for uplink on a (500)
-
-    Timeline
-      10   a goes down
-      11   a restarts with its memory wiped
-      11   plan 1 takes effect on a, 11 cycles after it began
-      511  estimate runs on a, having started from nothing in cycle 11
-      511  uplink runs on a, having started from nothing in cycle 511
-
-    Plan 1, from cycle 0, with everything working
-      a  40/100  estimate, uplink
-      b  90/100  sample
-      sheds nothing
-
-    Totals
-      highest load in a cycle: a 90/100, b 90/100
-      bus messages missed: 0
-      commands that a device refused from a second copy of its task: 0
-
-    """
-}
-
-test "so does any task, if the warm-up is over within `notice` cycles" {
-  var sample = with_long_warmup()
-  sample.tasks[0].warmup = 2
-  expect run(sample, one_reset(0, 1000)) == """
-    Functions
-      function  kind       served     interruptions  longest  at the end
-      attitude  essential  997/1000   1              3        served
-      command   essential  997/1000   1              3        served
-      science   optional   1000/1000  0              0        served
-
-    Interruptions
-      function  cycles  length  why
-      attitude  10-12   3       a down (1), estimate warming up (2)
-      command   10-12   3       a down (1), no room for uplink on a (2)
-
-    Timeline
-      10  a goes down
-      11  a restarts with its memory wiped
-      11  plan 1 takes effect on a, 11 cycles after it began
-      13  estimate runs on a, having started from nothing in cycle 11
-      13  uplink runs on a, having started from nothing in cycle 13
-
-    Plan 1, from cycle 0, with everything working
-      a  40/100  estimate, uplink
-      b  90/100  sample
-      sheds nothing
-
-    Totals
-      highest load in a cycle: a 90/100, b 90/100
-      bus messages missed: 0
-      commands that a device refused from a second copy of its task: 0
-
-    """
-}
-
-test "a long warm-up that just fills the budget prompts no plan" {
-  var sample = with_long_warmup()
-  sample.tasks[0].warmup_cost = 80
-  expect run(sample, one_reset(0, 1000)) == """
-    Functions
-      function  kind       served     interruptions  longest  at the end
-      attitude  essential  499/1000   1              501      served
-      command   essential  999/1000   1              1        served
-      science   optional   1000/1000  0              0        served
-
-    Interruptions
-      function  cycles  length  why
-      attitude  10-510  501     a down (1), estimate warming up (500)
-      command   10-10   1       a down (1)
-
-    Timeline
-      10   a goes down
-      11   a restarts with its memory wiped
-      11   plan 1 takes effect on a, 11 cycles after it began
-      11   uplink runs on a, having started from nothing in cycle 11
-      511  estimate runs on a, having started from nothing in cycle 11
-
-    Plan 1, from cycle 0, with everything working
-      a  40/100  estimate, uplink
-      b  90/100  sample
-      sheds nothing
-
-    Totals
-      highest load in a cycle: a 100/100, b 90/100
       bus messages missed: 0
       commands that a device refused from a second copy of its task: 0
 

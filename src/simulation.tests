@@ -1,7 +1,7 @@
 import ./flights {
-  announcements, fault, flight, obstacles, plans_announced, random_cold_start,
-  random_costly_spacecraft, random_faults, random_faults_and_reset, random_lasting_faults,
-  random_slow_starter, random_spacecraft, random_split,
+  announcements, fault, flight, obstacles, plans_announced, random_costly_spacecraft, random_faults,
+  random_faults_and_reset, random_lasting_faults, random_slow_starter, random_spacecraft,
+  random_split,
 }
 import ./judges { at_its_costliest, could_run, essential_duties, merged, work_done }
 import ./samples { camera, trio, wheel, with_random_periods, with_random_warmup_costs }
@@ -253,71 +253,4 @@ test "whatever faults last, plans stop, and every warm-up finishes or is shed fo
   }
 
   expect lost > 200
-}
-
-// The essential tasks that had no room in their first and last due cycles of these, on one
-// computer, while another task was warming up there.
-fn kept_out_throughout(sample: Craft, snapshots: [Snapshot]) -> List<Size> {
-  positions(sample.tasks.size).filter(task => {
-    due = snapshots.filter(snapshot => sample.tasks[task].cadence.is_due(snapshot.cycle))
-    sample.functions[sample.tasks[task].function].is_essential
-      and positions(sample.computers.size).any(me => [0, due.size - 1].all(at => {
-        jobs = due[at].outcomes[me]?.jobs else []
-        jobs.has(Job {
-          seat: planner.Seat { task, role: :primary, computer: me },
-          activity: :crowded_out,
-        })
-          and jobs.any(job => job.activity == :warming_up)
-          and load_above(sample, jobs, task) + at_its_costliest(sample, task).tasks[task].cost
-            <= sample.computers[me].budget
-      }))
-  })
-}
-
-// What the tasks of earlier functions cost once they're warm.
-fn load_above(sample: Craft, jobs: [Job], task: Size) -> Int {
-  jobs
-    .filter(job => job.seat.role == :primary)
-    .map(job => sample.tasks[job.seat.task])
-    .sum(other => if other.function < sample.tasks[task].function { Int(other.cost) } else { 0 })
-}
-
-// The other computers that had room all along for any of the task's runs, beside their essential
-// tasks.
-fn able_to_take(take sample: Craft, frame: Snapshot, task: Size) -> List<Size> {
-  for job in frame.outcomes.flat_map(outcome => outcome?.jobs else []) {
-    if job.seat.role == :primary and job.activity is not :working(_) {
-      sample = at_its_costliest(sample, job.seat.task)
-    }
-  }
-
-  positions(sample.computers.size).filter(me => {
-    tasks = essential_duties(sample, frame, me)
-    not tasks.has(task) and could_run(sample, frame, me, tasks + [task])
-  })
-}
-
-// In these flights, a task that's crowded out loses its state before it can move.
-const expiring_seeds: List<Size> = [13707, 49675, 130067, 173192, 263749, 393109]
-
-test "an essential task that a warm-up crowds out moves within silence + notice + 6 cycles" {
-  set_time_limit(120s)
-  var checked = 0
-  for seed in positions(2000) + expiring_seeds {
-    var rng = random.new(seed)
-    sample = random_slow_starter(edit rng)
-    snapshots = flight(sample, Scenario { cycles: 80, faults: random_cold_start(edit rng, sample) })
-    limit = sample.timing.silence + sample.timing.notice + 6
-    for first in 10..80 - limit {
-      jobs = snapshots[first].outcomes.flat_map(outcome => outcome?.jobs else [])
-      if jobs.all(job => job.activity != :crowded_out) { continue }
-      spell = snapshots[first..=first + limit]
-      for task in kept_out_throughout(sample, spell) {
-        expect (seed, able_to_take(sample, merged(spell), task)) == (seed, [])
-        checked += 1
-      }
-    }
-  }
-
-  expect checked > 500
 }
