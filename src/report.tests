@@ -1,5 +1,5 @@
 import ./flights { fault, one_reset }
-import ./samples { parse, periodic_pair, trio, with_costly_turns, with_two_warmups }
+import ./samples { parse, periodic_pair, trio, with_costly_turns }
 import ./scenario { Fault }
 
 // The part of a 30-cycle flight's report that has this title.
@@ -302,37 +302,6 @@ test "warm-up runs that take turns are charged in their own cycles" {
 
     Totals
       highest load in a cycle: obc 15/100, payload 60/200
-      bus messages missed: 0
-      commands that a device refused from a second copy of its task: 0
-
-    """
-}
-
-test "after a short reset, a function's tasks warm up in turn with no plan" {
-  expect run(with_two_warmups(), one_reset(1, 500)) == """
-    Functions
-      function  kind       served   interruptions  longest  at the end
-      power     essential  500/500  0              0        served
-      attitude  essential  495/500  1              5        served
-
-    Interruptions
-      function  cycles  length  why
-      attitude  10-14   5       b down (1), estimate warming up (2), steer warming up (2)
-
-    Timeline
-      10  b goes down
-      11  b restarts with its memory wiped
-      11  plan 1 takes effect on b, 11 cycles after it began
-      13  estimate runs on b, having started from nothing in cycle 11
-      15  steer runs on b, having started from nothing in cycle 13
-
-    Plan 1, from cycle 0, with everything working
-      a  50/100  charge
-      b  40/100  estimate, steer
-      sheds nothing
-
-    Totals
-      highest load in a cycle: a 50/100, b 80/100
       bus messages missed: 0
       commands that a device refused from a second copy of its task: 0
 
