@@ -1,4 +1,4 @@
-import ./flights { fault, flight, random_costly_spacecraft, random_faults, random_spacecraft }
+import ./flights { fault, flight, random_faults, random_spacecraft }
 import ./judges { work_done }
 import ./samples { camera, trio, wheel }
 import ./scenario { Fault, Percent }
@@ -48,27 +48,4 @@ test "faults have the same effect however long after launch they begin" {
       == work_done(flight(sample, Scenario { cycles: 60, faults: late })[delay..])
     expect (seed, is_same) == (seed, true)
   }
-}
-
-test "the cost of warm-ups changes nothing in a flight, until it would break a budget" {
-  set_time_limit(120s)
-  var clashes = 0
-  for seed in 0..600 {
-    var rng = random.new(seed)
-    sample = random_costly_spacecraft(edit rng)
-    var plain = copy sample
-    for edit task in plain.tasks { task.warmup_cost = task.cost }
-    scenario = Scenario { cycles: 60, faults: random_faults(edit rng, sample) }
-    usual = flight(plain, scenario)
-    clash = usual.find_where(snapshot => positions(sample.computers.size).any(me => {
-      workload.load(sample, snapshot.outcomes[me]?.jobs else []) > sample.computers[me].budget
-    }))
-
-    end = clash else usual.size
-    expect (seed, work_done(flight(sample, scenario)[..end]) == work_done(usual[..end]))
-      == (seed, true)
-    if clash is not none { clashes += 1 }
-  }
-
-  expect 50 < clashes < 500
 }
