@@ -49,11 +49,24 @@ The exceptions that these rules name are described under [Limits](README.md#limi
 - A plan still takes on work that others run, where no other essential function needs the room. Functions are left to others whole, and only the side that gives way says so of optional ones. Nothing is left to a computer that keeps resetting.
 - A copy that's between runs is warm when its next run will count. So a computer may let go of a task right after the last run that the other copy can't cover.
 
+### How soon tasks start
+- A deaf computer that has already been planned without doesn't delay a takeover.
+- If one computer is unheard, and another fails or loses a link, the unheard one starts the lost essential tasks that it has room for. It does so within `silence` + `notice` + 6 cycles of the second fault, whichever comes first. If it has to hand over a function that it's running, it also waits until the other copy will be warm in every due cycle.
+- On a sound bus, a crowded-out task that can move does so within `silence` + `notice` + 6 cycles of its first missed run.
+- Periods and warm-ups add to those times. Messages go in every cycle, and a plan starts on its announced cycle, wherever that is in the frame. A task then waits up to `period` - 1 more cycles to be due, and misses that run if it's still waiting for its state. Its warm-up takes `warmup` × `period` cycles, or more if it has to wait for room.
+
+### Repeated resets
+- A computer that keeps resetting is kept, or taken back at once, where doing without it would shed an essential function. It's then planned for like any other. It's kept too if its essential work could only go to another that keeps resetting, or if they all do.
+- Restarts that are a probation or more apart never add up, though each still interrupts the computer's tasks.
+- Each computer judges by those that it's in touch with, and by the restarts that it has heard of. If they all reset at once, the count starts again.
+
 ### State
+- Launch state counts as updated in cycle `phase` - `period`. Holding or passing on a state doesn't refresh it.
 - Of two states that haven't expired, the better is the one that has had more runs, even over one that started afresh and was updated later. But one that will expire before the task is next due never replaces one that won't.
 - A computer drops a task's state once all the plans that it has shed the task. So the task starts from nothing when it returns, unless a computer that was left out still has its state, or its return was announced before it stopped.
 
 ### Warm-ups
+- A task that's warm from launch, takes over a warm state or is waiting for its state pays `cost`, and a standby pays `standby_cost`.
 - A computer that's short of room ranks standbys by their functions, and puts a function's warm-up runs before its other tasks, unless they're waiting for their turn. A copy that's left out costs nothing, and its run isn't one of its `warmup`. It still collects state.
 - Another computer has room for a crowded-out task if that fits in all of its due cycles, with it and that computer's cold essential tasks at `warmup_cost`.
 - None of a function's stalled warm-ups starts if one of them could never have its turn.
@@ -63,6 +76,8 @@ The exceptions that these rules name are described under [Limits](README.md#limi
 ### Reports
 - A run counts only if the task is warmed up, and obeyed by its devices. So a function may be served by a computer that was left out, while the newest plan sheds it.
 - An interruption is explained by the plan that most computers follow, not counting those that were left out of a newer one. But a function that other computers are starting up is never called shed, unless it has stalled there.
+- Before it's first due, a task is served if the first plan keeps it. Lost state is reported as runs × `period` cycles.
+- The loads in `plan`, `schedule` and the report's plans are those of warmed-up tasks. A plan's loads, and the cost in an explanation, are those of the busiest cycle. The report's highest loads are those actually flown, and count warm-up runs.
 - A task that moves before its first run that counts is mentioned only if it lost its state.
 - The report explains each plan that any computer followed. What's shed is blamed on a set of higher-ranked work from which the search could let none off.
 - The schedule covers the frame of all the tasks, even those that are shed.

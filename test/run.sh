@@ -38,6 +38,11 @@ expect_text out 'obc-a, obc-b    attitude, command'
 expect_exit 0 "$PROGRAM" run satellite.json bad-day.json
 expect_text out 'obc-a down (1), uplink warming up (3)'
 
+# README.md's example prints just what it shows.
+sed -n '/^\$ tmp\/main run /,/^```$/p' "$(dirname "$0")/../README.md" | sed '1d;$d' > shown
+expect_exit 0 "$PROGRAM" run pair.json one-failure.json
+diff shown out
+
 expect_exit 2 "$PROGRAM" check missing
 expect_text err 'no such file or folder'
 

@@ -1,0 +1,1 @@
+{ "cycles": 40, "faults": [{ "type": "fail", "computer": "a", "at": 10 }] }
