@@ -68,6 +68,7 @@ fn warmups_to_allow_for(
 ) -> List<Size> {
   craft = warmth.craft
   if own.needs.stalls.any(stall => must_stay_away(craft, own, cold, stall.task)) { return cold }
+  if kept_out.is_empty() { return [] }
   partners = warmth.partners()
   hosts = (own.newest_plan()?.survivors() else []).filter(
     each => partners.any(word => word.status.sender == each.computer)
